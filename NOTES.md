@@ -1,0 +1,18 @@
+# Notes
+
+## Open questions
+- **Can an exclusion span several fields?** SPEC.md doesn't say. Here an exclusion belongs to one
+  field, as in "ports 1 to 1023, except 22", and an excluded key goes on to the later rules.
+- **What can the matcher do?** It's taken to stop at the first entry that matches, with no way to
+  skip ahead. So a blocking entry carries the outcome that the later rules give, which may be "no
+  rule matches". A matcher has to treat that outcome as it treats a miss.
+- **What is "plain prefix expansion" of a rule with exclusions?** It's taken in its strictest sense:
+  the fewest prefixes that hold exactly the values that each field accepts, in every combination.
+
+## Rules that must always hold
+1. Every encoded key gets the outcome of the first rule that it matches, or none if it matches none.
+2. Excluding part of one rule never hides a later rule that should match.
+3. No rule takes more entries than its plain prefix expansion, so neither does the table.
+4. A key or an entry never uses more spare bits than I offered, or a bit outside its field.
+5. The rules' shares add up to the table, and each says what that rule really takes.
+6. A rule or a key that doesn't fit the fields is refused, and never cut down to fit.
