@@ -1,0 +1,23 @@
+// A prefix is a run of values that one value and mask can match: their high bits are fixed, and
+// their low bits are free.
+
+// Both ends are included, so that a prefix can reach the largest u64.
+pub data Prefix { low: u64, high: u64 } where is_aligned(low, high)
+
+fn is_aligned(low: u64, high: u64) -> Bool {
+  free = low ^ high
+  (free & (free +% 1)) == 0 and (low & free) == 0
+}
+
+// Returns the smallest prefix that holds both values.
+pub fn Prefix.around(a: u64, b: u64) -> Prefix {
+  free = if a == b { 0 } else { u64.max_value() >> (a ^ b).leading_zeros() }
+  Prefix { low: a & ~free, high: a | free }
+}
+
+pub fn Prefix.halves(self) -> (Prefix, Prefix) {
+  require @low < @high
+
+  free = (@low ^ @high) >> 1
+  (Prefix { low: @low, high: @low | free }, Prefix { low: @high & ~free, high: @high })
+}
