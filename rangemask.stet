@@ -3,14 +3,26 @@
 
 pub module
 
-import ./rules
+import ./entries
+import ./rows { Region, Row }
+import ./rules as input { value_sets }
 import ./values
 
-pub type Width = rules.Width
+pub type Width = input.Width
 pub type Range = values.Range
-pub type Condition = rules.Condition
-pub type Rule = rules.Rule
-pub type RuleError = rules.RuleError
+pub type Condition = input.Condition
+pub type Rule = input.Rule
+pub type RuleError = input.RuleError
+pub type Pattern = entries.Pattern
+pub type Entry = entries.Entry
+pub type Encoder = entries.Encoder
+pub type KeyError = entries.KeyError
+
+pub type Table {
+  // The first entry that matches an encoded key decides its outcome.
+  pub readonly entries: List<Entry>,
+  pub readonly encoder: Encoder,
+}
 
 pub fn anything() -> Condition { Condition {} }
 
@@ -21,3 +33,26 @@ pub fn between(low: u64, high: u64) -> Condition { any_of([Range { low, high }])
 
 // Accepts the values in any of the ranges, which may overlap and be in any order.
 pub fn any_of(take ranges: List<Range>) -> Condition { Condition { allowed: ranges } }
+
+// Compiles rules over fields of the given widths. Where several rules match a key, the first wins.
+pub fn compile(widths: [Width], rules: [Rule]) -> Table fails RuleError {
+  var accepted = List<List<values.ValueSet>>()
+  for index, rule in rules { accepted.push(value_sets(rule, index, widths)) }
+
+  var built = List<Row>()
+  for index, sets in reverse accepted {
+    for prefixes in rows.combinations(sets.map(set => set.prefixes())) {
+      built.push(Row { region: Region { prefixes }, outcome: rules[index].outcome, rule: index })
+    }
+  }
+
+  encoder = entries.encoder_for(widths)
+  Table { entries: built.reversed().map(row => entries.entry_for(row, encoder)), encoder }
+}
+
+// Does what a matcher would: encodes the key, and returns the outcome of the first entry that
+// matches. It tries the entries one at a time.
+pub fn Table.lookup(self, key: [u64]) -> Int? fails KeyError {
+  encoded = @encoder.encode(key)
+  (try @entries.first_where(entry => entry.matches(encoded))).outcome
+}

@@ -1,0 +1,99 @@
+import random
+import ./model
+
+fn rule(take conditions: List<Condition>, outcome: Int) -> Rule { Rule { conditions, outcome } }
+
+// Writes each entry as its bits and its outcome, as in "01** 1 -> 7".
+fn listing(compiled: Table) -> List<Text> {
+  widths = compiled.encoder.column_widths()
+  compiled.entries.map(entry => {
+    columns = List.filled_by(widths.size, at => entry.patterns[at].to_bits(widths[at]))
+    "{columns.join(" ")} -> {entry.outcome.map(outcome => "{outcome}") else "miss"}"
+  })
+}
+
+// Checks all of the rules in NOTES.md on one table, for every key.
+fn check_table(compiled: Table, widths: [Width], rules: [Rule]) {
+  for key in model.every_key(widths) {
+    expected = model.outcome_by_rules(rules, key)
+    expect model.outcome_by_entries(compiled, key) == expected
+    expect compiled.lookup(key) == expected
+  }
+
+  for index, original in rules {
+    expect compiled.entries.count(entry => entry.rule == index)
+      <= model.plain_size(original, widths)
+  }
+
+  columns = compiled.encoder.column_widths()
+  for entry in compiled.entries {
+    expect entry.patterns.size == columns.size
+    for at, pattern in entry.patterns {
+      expect pattern.mask.bit_width() <= columns[at] and (pattern.value & ~pattern.mask) == 0
+    }
+  }
+}
+
+fn random_range(edit rng: random.Rng, width: Width) -> Range {
+  a = u64(rng.below(1 << width))
+  b = u64(rng.below(1 << width))
+  Range { low: min(a, b), high: max(a, b) }
+}
+
+fn random_condition(edit rng: random.Rng, width: Width) -> Condition {
+  range = random_range(edit rng, width)
+  match rng.below(7) {
+    0 => anything()
+    1 => exactly(range.low)
+    2 => anything().except(range.high, range.high)
+    3 => any_of([range, random_range(edit rng, width)])
+    4 => Condition { allowed: [range], excluded: [random_range(edit rng, width)] }
+    else => any_of([range])
+  }
+}
+
+// Few outcomes and small fields make rules overlap, agree and share their conditions.
+fn random_rules(edit rng: random.Rng, widths: [Width]) -> List<Rule> {
+  List.filled_by(rng.below(7), _ => {
+    rule(widths.map(width => random_condition(edit rng, width)), rng.below(3))
+  })
+}
+
+const small_layouts: List<List<Width>> = [[7], [4, 4], [1, 5, 2], [3, 3, 3]]
+
+test "random rules compile to a table that agrees with the model" (seed: u64) {
+  var rng = random.new(seed)
+  for widths in small_layouts {
+    rules = random_rules(edit rng, widths)
+    check_table(compile(widths, rules), widths, rules)
+  }
+}
+
+test "ranges are expanded, and their prefixes are combined in order" {
+  compiled = compile([3, 2], [rule([between(3, 5), between(1, 2)], 7)])
+  expect listing(compiled) == ["011 01 -> 7", "011 10 -> 7", "10* 01 -> 7", "10* 10 -> 7"]
+}
+
+test "the first rule that matches wins" {
+  compiled = compile([4], [rule([exactly(3)], 1), rule([between(0, 7)], 2), rule([exactly(3)], 3)])
+  expect compiled.lookup([3]) == 1 and compiled.lookup([4]) == 2 and compiled.lookup([8]) is none
+}
+
+test "no rules, no fields and a rule that can't match are all allowed" {
+  expect compile([8], []).lookup([0]) is none
+  expect compile([], [rule([], 5)]).lookup([]) == 5
+  expect compile([8, 8], [rule([between(1, 9), any_of([])], 5)]).entries.is_empty()
+}
+
+test "an error names the first rule that doesn't fit" {
+  rules = [rule([exactly(1)], 0), rule([exactly(256)], 0), rule([], 0)]
+  expect compile([8], rules) fails RuleError.range_too_wide(1, 0, _, 8)
+}
+
+test "a key that doesn't fit is refused" {
+  compiled = compile([8, 4], [rule([anything(), anything()], 1)])
+  expect compiled.lookup([255, 15]) == 1
+  expect compiled.lookup([255, 16]) fails KeyError.value_too_wide(1, 16, 4)
+  expect compiled.lookup([1]) fails KeyError.wrong_field_count(2, 1)
+  expect compiled.lookup([1, 1, 1]) fails KeyError.wrong_field_count(2, 3)
+}
