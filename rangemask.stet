@@ -22,6 +22,17 @@ pub type Table {
   // The first entry that matches an encoded key decides its outcome.
   pub readonly entries: List<Entry>,
   pub readonly encoder: Encoder,
+
+  // There's one for each rule, in the rules' order.
+  pub readonly shares: List<Share>,
+}
+
+// A rule's share of the table.
+pub data Share {
+  entries: Size,
+
+  // How many entries plain prefix expansion would take, or none if that's too many for an Int.
+  plain_entries: Int?,
 }
 
 pub fn anything() -> Condition { Condition {} }
@@ -39,15 +50,26 @@ pub fn compile(widths: [Width], rules: [Rule]) -> Table fails RuleError {
   var accepted = List<List<values.ValueSet>>()
   for index, rule in rules { accepted.push(value_sets(rule, index, widths)) }
 
-  var built = List<Row>()
+  var built = List<Row>(), shares = List<Share>()
   for index, sets in reverse accepted {
-    for prefixes in rows.combinations(sets.map(set => set.prefixes())) {
+    plain = sets.map(set => set.prefixes())
+    size_before = built.size
+    for prefixes in rows.combinations(plain) {
       built.push(Row { region: Region { prefixes }, outcome: rules[index].outcome, rule: index })
     }
+
+    shares.push(Share {
+      entries: built.size - size_before,
+      plain_entries: rows.combination_count(plain),
+    })
   }
 
   encoder = entries.encoder_for(widths)
-  Table { entries: built.reversed().map(row => entries.entry_for(row, encoder)), encoder }
+  Table {
+    entries: built.reversed().map(row => entries.entry_for(row, encoder)),
+    encoder,
+    shares: shares.reversed(),
+  }
 }
 
 // Does what a matcher would: encodes the key, and returns the outcome of the first entry that

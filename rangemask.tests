@@ -20,9 +20,12 @@ fn check_table(compiled: Table, widths: [Width], rules: [Rule]) {
     expect compiled.lookup(key) == expected
   }
 
-  for index, original in rules {
-    expect compiled.entries.count(entry => entry.rule == index)
-      <= model.plain_size(original, widths)
+  expect compiled.shares.size == rules.size
+  expect compiled.shares.sum(share => share.entries) == compiled.entries.size
+  for index, share in compiled.shares {
+    plain_size = model.plain_size(rules[index], widths)
+    expect share.entries == compiled.entries.count(entry => entry.rule == index)
+    expect share.entries <= plain_size and share.plain_entries == plain_size
   }
 
   columns = compiled.encoder.column_widths()
@@ -96,4 +99,10 @@ test "a key that doesn't fit is refused" {
   expect compiled.lookup([255, 16]) fails KeyError.value_too_wide(1, 16, 4)
   expect compiled.lookup([1]) fails KeyError.wrong_field_count(2, 1)
   expect compiled.lookup([1, 1, 1]) fails KeyError.wrong_field_count(2, 3)
+}
+
+test "an empty field makes a share empty, however many prefixes come before it" {
+  conditions = List.filled(20, between(1, u64.max_value() - 1)) + [any_of([])]
+  compiled = compile(List.filled(21, 64), [rule(conditions, 1)])
+  expect compiled.shares[0].entries == 0 and compiled.shares[0].plain_entries == 0
 }

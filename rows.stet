@@ -28,3 +28,12 @@ pub fn combinations(choices: [List<Prefix>]) -> List<List<Prefix>> {
 
   picks
 }
+
+// Returns how many combinations there are, or none if that's too many for an Int.
+pub fn combination_count(choices: [List<Prefix>]) -> Int? {
+  if choices.any(prefixes => prefixes.is_empty()) { return 0 }
+
+  var count = 1
+  for prefixes in choices { count = try count.checked_mul(prefixes.size) }
+  count
+}
