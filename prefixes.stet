@@ -21,3 +21,14 @@ pub fn Prefix.halves(self) -> (Prefix, Prefix) {
   free = (@low ^ @high) >> 1
   (Prefix { low: @low, high: @low | free }, Prefix { low: @high & ~free, high: @high })
 }
+
+pub fn Prefix.meets(self, other: Prefix) -> Bool { @low <= other.high and other.low <= @high }
+
+pub fn Prefix.contains(self, other: Prefix) -> Bool { @low <= other.low and other.high <= @high }
+
+// Two prefixes can only meet if one contains the other.
+pub fn Prefix.intersection(self, other: Prefix) -> Prefix {
+  require @meets(other)
+
+  if @contains(other) { other } else { self }
+}

@@ -50,11 +50,12 @@ pub fn compile(widths: [Width], rules: [Rule]) -> Table fails RuleError {
   var accepted = List<List<values.ValueSet>>()
   for index, rule in rules { accepted.push(value_sets(rule, index, widths)) }
 
+  // The table is built from its end, so these are in reverse order.
   var built = List<Row>(), shares = List<Share>()
   for index, sets in reverse accepted {
     plain = sets.map(set => set.prefixes())
     size_before = built.size
-    for prefixes in rows.combinations(plain) {
+    for prefixes in reverse rows.combinations(plain) {
       built.push(Row { region: Region { prefixes }, outcome: rules[index].outcome, rule: index })
     }
 

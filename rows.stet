@@ -1,9 +1,10 @@
-// The table while it's being built.
-//
-// Rules are compiled from last to first, so a list of rows runs from the lowest priority to the
-// highest. A row that's pushed overrides those before it.
+// The table while it's being built. In a list of rows, the first that holds a key decides it.
 
 import ./prefixes { Prefix }
+
+// How many of the latest rows are searched for one that hides the next. That row is usually close
+// by, and searching them all would take quadratic time. A miss only costs an entry.
+const hiding_window = 32
 
 // The keys whose every field is in that field's prefix.
 pub data Region { prefixes: List<Prefix> }
@@ -11,7 +12,58 @@ pub data Region { prefixes: List<Prefix> }
 // Gives an outcome to a region. `rule` is the rule that needs this row.
 pub data Row { region: Region, outcome: Int?, rule: Size }
 
-// Returns every way to pick one prefix for each field, with the highest values first.
+pub fn Region.meets(self, other: Region) -> Bool {
+  require @prefixes.size == other.prefixes.size
+
+  @prefixes.size.all_below(field => @prefixes[field].meets(other.prefixes[field]))
+}
+
+fn Region.contains(self, other: Region) -> Bool {
+  require @prefixes.size == other.prefixes.size
+
+  @prefixes.size.all_below(field => @prefixes[field].contains(other.prefixes[field]))
+}
+
+fn Region.intersection(self, other: Region) -> Region? {
+  if not @meets(other) { return none }
+  prefixes = List.filled_by(@prefixes.size, field => {
+    @prefixes[field].intersection(other.prefixes[field])
+  })
+
+  Region { prefixes }
+}
+
+// Returns the rows that keep a region out of a rule.
+//
+// A matcher stops at its first match, so these can't send a key on to the later rows. They give
+// the later rows' answers themselves: each one that reaches into the region is repeated, cut down
+// to fit, and a last row catches the rest. The result is none if the search is abandoned, which it
+// only is once more than `limit` rows are needed.
+pub fn block(region: Region, later: [Row], rule: Size, limit: Int) -> List<Row>? {
+  var kept = List<Row>(), fallback: Int? = none
+  for row in later {
+    part = row.region.intersection(region) else continue
+    if row.region.contains(region) {
+      fallback = row.outcome
+      break
+    }
+
+    if kept.last_items(hiding_window).any(earlier => earlier.region.contains(part)) { continue }
+
+    // After a change of outcome, the loop below can't remove the rows that have been kept so far.
+    if kept.size >= limit and kept.last() is some(last) and last.outcome != row.outcome {
+      return none
+    }
+
+    kept.push(Row { region: part, outcome: row.outcome, rule })
+  }
+
+  while kept.last() is some(last) and last.outcome == fallback { _ = kept.pop() }
+  kept.push(Row { region, outcome: fallback, rule })
+  kept
+}
+
+// Returns every way to pick one prefix for each field, in order.
 pub fn combinations(choices: [List<Prefix>]) -> List<List<Prefix>> {
   // Without this test, the fields before an empty one would be multiplied out for nothing.
   if choices.any(prefixes => prefixes.is_empty()) { return [] }
@@ -20,7 +72,7 @@ pub fn combinations(choices: [List<Prefix>]) -> List<List<Prefix>> {
   for prefixes in choices {
     var longer = List<List<Prefix>>()
     for pick in picks {
-      for prefix in reverse prefixes { longer.push(pick + [prefix]) }
+      for prefix in prefixes { longer.push(pick + [prefix]) }
     }
 
     picks = longer
