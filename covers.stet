@@ -1,0 +1,65 @@
+// Chooses the prefixes that a rule matches in each field.
+//
+// A prefix may take in values that the rule doesn't accept, if those holes are blocked first. A
+// rule's rows are then the sum of its fields' blocking rows, plus the product of their prefixes.
+
+import ./prefixes { Prefix }
+import ./values { ValueSet }
+
+// One field of a rule, with the number of rows that it takes to block each hole in its hull.
+pub data PricedField { set: ValueSet, hull: Prefix, prices: Map<Prefix, Int> }
+
+// Prefixes that hold all of a field's values, and the price of blocking the holes in them.
+pub data Cover { prefixes: List<Prefix>, price: Int }
+
+// Starts with one prefix for each field, and keeps making whichever change to one field saves the
+// most rows. Starting there, and not from the plain expansion, keeps the products small.
+pub fn choose_covers(fields: [PricedField]) -> List<Cover> {
+  var covers =
+    fields.map(field => Cover { prefixes: [field.hull], price: field.prices.values().sum() })
+  loop {
+    var product = 1
+    for cover in covers { product *= cover.prefixes.size }
+
+    var best: (Size, Cover)? = none, best_saving = 0
+    for at, field in fields {
+      weight = product / covers[at].prefixes.size
+      (cover, _) = cheapest_cover(field, field.hull, weight)
+      saving = covers[at].cost(weight) - cover.cost(weight)
+      if saving > best_saving {
+        best = (at, cover)
+        best_saving = saving
+      }
+    }
+
+    (at, cover) = best else return covers
+    covers[at] = cover
+  }
+}
+
+// `weight` is the number of rows that each prefix takes, once it's combined with the other fields.
+fn Cover.cost(self, weight: Int) -> Int { @prefixes.size * weight + @price }
+
+// Returns the cheapest cover of the field's values in `outer`, and the price of all its holes.
+fn cheapest_cover(field: PricedField, outer: Prefix, weight: Int) -> (Cover, Int) {
+  decreases outer.high - outer.low
+
+  match field.set.overlap(outer) {
+    :nothing => (
+      Cover { prefixes: [], price: 0 },
+      field.prices.get(outer) else panic("every hole has a price"),
+    )
+    :all_of_it => (Cover { prefixes: [outer], price: 0 }, 0)
+    :some_of_it => {
+      (lower_half, upper_half) = outer.halves()
+      (lower, lower_holes) = cheapest_cover(field, lower_half, weight)
+      (upper, upper_holes) = cheapest_cover(field, upper_half, weight)
+      whole = Cover { prefixes: [outer], price: lower_holes + upper_holes }
+      split = Cover { prefixes: lower.prefixes + upper.prefixes, price: lower.price + upper.price }
+      (
+        if whole.cost(weight) < split.cost(weight) { whole } else { split },
+        lower_holes + upper_holes,
+      )
+    }
+  }
+}

@@ -1,0 +1,34 @@
+import ./values { Range }
+
+// A field whose holes all have the same price.
+fn priced(low: u64, high: u64, price: Int) -> PricedField {
+  set = ValueSet.of([Range { low, high }])
+  hull = set.hull() else panic("the set isn't empty")
+  PricedField {
+    set,
+    hull,
+    prices: Map.of(set.complement().prefixes_in(hull), hole => (hole, price)),
+  }
+}
+
+// Returns each field's number of prefixes, and its price.
+fn chosen(fields: [PricedField]) -> List<(Int, Int)> {
+  choose_covers(fields).map(cover => (cover.prefixes.size, cover.price))
+}
+
+test "holes are blocked only while that's cheaper than expanding around them" {
+  expect chosen([priced(1, 254, 1)]) == [(1, 2)]
+  expect chosen([priced(1, 254, 7)]) == [(14, 0)]
+}
+
+test "one end of a range can be blocked and the other expanded" {
+  expect chosen([priced(1, 128, 1)]) == [(2, 1)]
+}
+
+test "a hole that's too dear for one field pays off when the fields multiply" {
+  expect chosen([priced(1, 254, 9), priced(1, 254, 8)]) == [(14, 0), (1, 16)]
+}
+
+test "the field with the dearer holes is the one that's expanded" {
+  expect chosen([priced(1, 254, 10), priced(1, 254, 80)]) == [(1, 20), (14, 0)]
+}
