@@ -4,7 +4,8 @@
 pub module
 
 import ./entries
-import ./rows { Region, Row }
+import ./plans { Goal, plain_plan, shortest_plan }
+import ./rows { Row }
 import ./rules as input { value_sets }
 import ./values
 
@@ -31,6 +32,9 @@ pub type Table {
 pub data Share {
   entries: Size,
 
+  // How many of those come first to keep excluded keys out of the rest.
+  blocking_entries: Size,
+
   // How many entries plain prefix expansion would take, or none if that's too many for an Int.
   plain_entries: Int?,
 }
@@ -47,22 +51,23 @@ pub fn any_of(take ranges: List<Range>) -> Condition { Condition { allowed: rang
 
 // Compiles rules over fields of the given widths. Where several rules match a key, the first wins.
 pub fn compile(widths: [Width], rules: [Rule]) -> Table fails RuleError {
-  var accepted = List<List<values.ValueSet>>()
-  for index, rule in rules { accepted.push(value_sets(rule, index, widths)) }
+  var goals = List<Goal>()
+  for index, rule in rules {
+    goals.push(Goal { rule: index, sets: value_sets(rule, index, widths), outcome: rule.outcome })
+  }
 
-  // The table is built from its end, so these are in reverse order.
+  // A rule's blocking rows depend on the rules after it, so these are built in reverse order.
   var built = List<Row>(), shares = List<Share>()
-  for index, sets in reverse accepted {
-    plain = sets.map(set => set.prefixes())
-    size_before = built.size
-    for prefixes in reverse rows.combinations(plain) {
-      built.push(Row { region: Region { prefixes }, outcome: rules[index].outcome, rule: index })
-    }
-
+  for goal in reverse goals {
+    plan = shortest_plan(goal, built)
+    rows = plan.rows(goal)
     shares.push(Share {
-      entries: built.size - size_before,
-      plain_entries: rows.combination_count(plain),
+      entries: rows.size,
+      blocking_entries: plan.blocking.size,
+      plain_entries: plain_plan(goal).size(),
     })
+
+    built.append(rows.reversed())
   }
 
   encoder = entries.encoder_for(widths)

@@ -26,6 +26,9 @@ fn check_table(compiled: Table, widths: [Width], rules: [Rule]) {
     plain_size = model.plain_size(rules[index], widths)
     expect share.entries == compiled.entries.count(entry => entry.rule == index)
     expect share.entries <= plain_size and share.plain_entries == plain_size
+
+    matching = compiled.entries.filter(entry => entry.rule == index)[share.blocking_entries..]
+    expect matching.all(entry => entry.outcome == rules[index].outcome)
   }
 
   columns = compiled.encoder.column_widths()
@@ -105,4 +108,45 @@ test "an empty field makes a share empty, however many prefixes come before it" 
   conditions = List.filled(20, between(1, u64.max_value() - 1)) + [any_of([])]
   compiled = compile(List.filled(21, 64), [rule(conditions, 1)])
   expect compiled.shares[0].entries == 0 and compiled.shares[0].plain_entries == 0
+}
+
+test "a range's ends are blocked when that's shorter" {
+  compiled = compile([4], [rule([between(1, 14)], 7)])
+  expect listing(compiled) == ["0000 -> miss", "1111 -> miss", "**** -> 7"]
+  expect compiled.shares == [Share { entries: 3, blocking_entries: 2, plain_entries: 6 }]
+}
+
+test "a blocking entry doesn't hide the later rules" {
+  rules = [
+    rule([anything().except(22, 22), anything()], 1),
+    rule([between(16, 23), exactly(3)], 2),
+    rule([anything(), anything()], 3),
+  ]
+
+  expect listing(compile([8, 2], rules)) == [
+    "00010110 11 -> 2",
+    "00010110 ** -> 3",
+    "******** ** -> 1",
+    "00010*** 11 -> 2",
+    "******** ** -> 3",
+  ]
+}
+
+test "a range is expanded if blocking would repeat too many later entries" {
+  later = List.filled_by(8, value => rule([anything(), exactly(u64(value))], value))
+  compiled = compile([4, 4], [rule([between(1, 15), anything()], 9)] + later)
+  expect compiled.shares[0] == Share { entries: 4, blocking_entries: 0, plain_entries: 4 }
+}
+
+test "rules with the same exclusion don't make each other longer" {
+  rules = List.filled_by(50, index => rule([anything().except(22, 22)], index))
+  expect compile([16], rules).entries.size == 100
+}
+
+test "blocking adds up the fields' costs, where plain expansion would overflow an Int" {
+  top = u64.max_value()
+  compiled = compile(List.filled(20, 64), [rule(List.filled(20, between(1, top - 1)), 1)])
+  expect compiled.shares == [Share { entries: 41, blocking_entries: 40, plain_entries: none }]
+  expect compiled.lookup(List.filled(20, top - 1)) == 1
+  expect compiled.lookup(List.filled(19, top - 1) + [top]) is none
 }

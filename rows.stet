@@ -12,6 +12,12 @@ pub data Region { prefixes: List<Prefix> }
 // Gives an outcome to a region. `rule` is the rule that needs this row.
 pub data Row { region: Region, outcome: Int?, rule: Size }
 
+pub fn Region.narrowed(self, field: Size, prefix: Prefix) -> Region {
+  var narrow = copy self
+  narrow.prefixes[field] = prefix
+  narrow
+}
+
 pub fn Region.meets(self, other: Region) -> Bool {
   require @prefixes.size == other.prefixes.size
 
