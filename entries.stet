@@ -3,6 +3,8 @@
 import ./prefixes { Prefix }
 import ./rows { Row }
 import ./rules { Width, largest_value }
+import ./tags { Tag, pack }
+import ./values { Range }
 
 // Matches the words whose bits under the mask equal the value.
 pub data Pattern { value: u64, mask: u64 }
@@ -18,8 +20,12 @@ pub data Entry {
   rule: Size,
 }
 
-// Turns a key into the columns that the entries test.
-pub type Encoder { widths: List<Width> }
+// Turns a key into the columns that the entries test. The fields come first, unchanged. If any
+// spare bits are used they follow, 64 to a column, starting from the lowest bit.
+pub type Encoder { widths: List<Width>, tags: List<Tag> }
+
+// A spare bit, which is 1 exactly when the field's value is in one of the ranges.
+pub data TagBit { field: Size, ranges: List<Range> }
 
 pub type KeyError =
   | wrong_field_count(expected: Size, found: Size)
@@ -55,10 +61,19 @@ pub fn Entry.matches(self, encoded: [u64]) -> Bool {
   encoded.size.all_below(column => @patterns[column].matches(encoded[column]))
 }
 
-pub fn encoder_for(take widths: List<Width>) -> Encoder { Encoder { widths } }
+pub fn encoder_for(take widths: List<Width>, take tags: List<Tag>) -> Encoder {
+  Encoder { widths, tags }
+}
 
 // Returns the size in bits of each column of an encoded key.
-pub fn Encoder.column_widths(self) -> List<Width> { @widths }
+pub fn Encoder.column_widths(self) -> List<Width> {
+  @widths + List.filled_by(@tags.size.ceil_div(64), word => Width(min(@tags.size - 64 * word, 64)))
+}
+
+// Describes the spare bits that are used, in order, so that an encoder can be built elsewhere.
+pub fn Encoder.tag_bits(self) -> List<TagBit> {
+  @tags.map(tag => TagBit { field: tag.field, ranges: tag.set.ranges })
+}
 
 // Returns the words to look up for a key, which has one value for each field.
 pub fn Encoder.encode(self, key: [u64]) -> List<u64> fails KeyError {
@@ -68,14 +83,16 @@ pub fn Encoder.encode(self, key: [u64]) -> List<u64> fails KeyError {
     if value > largest_value(width) { fail KeyError.value_too_wide(field, value, width) }
   }
 
-  copy key
+  key + pack(@tags.size, tag => @tags[tag].is_set_for(key))
 }
 
 pub fn entry_for(row: Row, encoder: Encoder) -> Entry {
-  patterns = List.filled_by(encoder.widths.size, field => {
+  fields = List.filled_by(encoder.widths.size, field => {
     pattern_for(row.region.prefixes[field], encoder.widths[field])
   })
 
+  tag_words = pack(encoder.tags.size, tag => row.region.tags.has(tag))
+  patterns = fields + tag_words.map(word => Pattern { value: word, mask: word })
   Entry { patterns, outcome: row.outcome, rule: row.rule }
 }
 

@@ -3,10 +3,12 @@
 import ./covers { Cover, PricedField, choose_covers }
 import ./prefixes { Prefix }
 import ./rows { Region, Row, block, combination_count, combinations }
+import ./tags { Tag }
 import ./values { ValueSet }
 
-// A rule that has been checked, with the values that it accepts in each field.
-pub data Goal { rule: Size, sets: List<ValueSet>, outcome: Int }
+// A rule that has been checked, with the values that it accepts in each field and the tags that
+// it needs.
+pub data Goal { rule: Size, sets: List<ValueSet>, outcome: Int, tags: List<Size> = [] }
 
 // The rule's rows are the blocking ones, and then each combination of the fields' prefixes. Those
 // aren't listed yet, since there may be too many.
@@ -19,7 +21,7 @@ pub fn Plan.size(self) -> Int? {
 
 pub fn Plan.rows(self, goal: Goal) -> List<Row> {
   @blocking + combinations(@choices).map(prefixes => {
-    Row { region: Region { prefixes }, outcome: goal.outcome, rule: goal.rule }
+    Row { region: Region { prefixes, tags: goal.tags }, outcome: goal.outcome, rule: goal.rule }
   })
 }
 
@@ -29,29 +31,33 @@ pub fn plain_plan(goal: Goal) -> Plan {
 
 // Returns a plan with blocking rows if one is shorter than the plain plan. `built` has the later
 // rules' rows, in reverse order.
-pub fn shortest_plan(goal: Goal, built: [Row]) -> Plan {
+pub fn shortest_plan(goal: Goal, built: [Row], tags: [Tag]) -> Plan {
   plain = plain_plan(goal)
   limit = plain.size() else Int.max_value()
 
   // A plan that blocks anything has at least two rows.
   if limit <= 2 { return plain }
 
-  plan = blocking_plan(goal, built, limit)
+  plan = blocking_plan(goal, built, tags, limit)
   if plan.size() is some(size) and size < limit { plan } else { plain }
 }
 
-fn blocking_plan(goal: Goal, built: [Row], limit: Int) -> Plan {
-  hull = Region { prefixes: goal.sets.map(set => set.hull() else panic("no set is empty")) }
-  later = built.filter(row => row.region.meets(hull)).reversed()
+fn blocking_plan(goal: Goal, built: [Row], tags: [Tag], limit: Int) -> Plan {
+  hull = Region {
+    prefixes: goal.sets.map(set => set.hull() else panic("no set is empty")),
+    tags: goal.tags,
+  }
+
+  later = built.filter(row => row.region.may_meet(hull)).reversed()
   covers = choose_covers(List.filled_by(goal.sets.size, field => {
-    price_holes(goal, field, hull, later, limit)
+    price_holes(goal, field, hull, later, tags, limit)
   }))
 
   var blocking = List<Row>()
   for field, cover in covers {
     rejected = goal.sets[field].complement()
     for hole in cover.prefixes.flat_map(prefix => rejected.prefixes_in(prefix)) {
-      rows = block(hull.narrowed(field, hole), later, goal.rule, Int.max_value())
+      rows = block(hull.narrowed(field, hole), later, tags, goal.rule, Int.max_value())
       blocking.append(rows else panic("there's no limit"))
     }
   }
@@ -60,11 +66,18 @@ fn blocking_plan(goal: Goal, built: [Row], limit: Int) -> Plan {
 }
 
 // A hole that takes more than `limit` rows is priced at that, which is enough to rule it out.
-fn price_holes(goal: Goal, field: Size, hull: Region, later: [Row], limit: Int) -> PricedField {
+fn price_holes(
+  goal: Goal,
+  field: Size,
+  hull: Region,
+  later: [Row],
+  tags: [Tag],
+  limit: Int,
+) -> PricedField {
   set = goal.sets[field]
   holes = set.complement().prefixes_in(hull.prefixes[field])
   prices = Map.of(holes, hole => {
-    (hole, block(hull.narrowed(field, hole), later, goal.rule, limit)?.size else limit)
+    (hole, block(hull.narrowed(field, hole), later, tags, goal.rule, limit)?.size else limit)
   })
 
   PricedField { set, hull: hull.prefixes[field], prices }

@@ -17,6 +17,7 @@ pub type RuleError = input.RuleError
 pub type Pattern = entries.Pattern
 pub type Entry = entries.Entry
 pub type Encoder = entries.Encoder
+pub type TagBit = entries.TagBit
 pub type KeyError = entries.KeyError
 
 pub type Table {
@@ -59,7 +60,7 @@ pub fn compile(widths: [Width], rules: [Rule]) -> Table fails RuleError {
   // A rule's blocking rows depend on the rules after it, so these are built in reverse order.
   var built = List<Row>(), shares = List<Share>()
   for goal in reverse goals {
-    plan = shortest_plan(goal, built)
+    plan = shortest_plan(goal, built, [])
     rows = plan.rows(goal)
     shares.push(Share {
       entries: rows.size,
@@ -70,7 +71,7 @@ pub fn compile(widths: [Width], rules: [Rule]) -> Table fails RuleError {
     built.append(rows.reversed())
   }
 
-  encoder = entries.encoder_for(widths)
+  encoder = entries.encoder_for(widths, [])
   Table {
     entries: built.reversed().map(row => entries.entry_for(row, encoder)),
     encoder,

@@ -1,3 +1,5 @@
+import ./values { Range, ValueSet }
+
 // These regions have one field.
 fn region(low: u64, high: u64) -> Region { Region { prefixes: [Prefix { low, high }] } }
 
@@ -9,7 +11,7 @@ fn rows_of(lines: [Line]) -> List<Row> {
 
 // Blocks the values from 4 to 7.
 fn blocked(later: [Line], limit: Int = 99) -> List<Line>? {
-  blocking = try block(region(4, 7), rows_of(later), 0, limit)
+  blocking = try block(region(4, 7), rows_of(later), [], 0, limit)
   expect blocking.all(row => row.rule == 0)
   blocking.map(row => (row.region.prefixes[0].low, row.region.prefixes[0].high, row.outcome))
 }
@@ -38,4 +40,18 @@ test "rows that agree with the last one are dropped, unless they hide another" {
 test "the search is only abandoned if the limit is sure to be passed" {
   expect blocked([(4, 4, 1), (5, 5, 2), (6, 6, 3)], 2) is none
   expect blocked([(4, 4, 1), (5, 5, 1), (6, 6, 1), (0, 7, 1)], 1) == [(4, 7, 1)]
+}
+
+// Blocks the values from 4 to 7, ahead of a row that only tests a tag for the given range.
+fn blocked_before_tag(low: u64, high: u64) -> List<(List<Size>, Int?)> {
+  tags = [Tag { field: 0, set: ValueSet.of([Range { low, high }]) }]
+  later = [Row { region: Region { ..region(0, 15), tags: [0] }, outcome: 1, rule: 1 }]
+  blocking = block(region(4, 7), later, tags, 0, 99) else panic("the limit is generous")
+  blocking.map(row => (row.region.tags, row.outcome))
+}
+
+test "a tag is only repeated where the region leaves it open" {
+  expect blocked_before_tag(6, 12) == [([0], 1), ([], none)]
+  expect blocked_before_tag(3, 12) == [([], 1)]
+  expect blocked_before_tag(9, 12) == [([], none)]
 }
