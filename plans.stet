@@ -11,8 +11,23 @@ import ./values { ValueSet }
 pub data Goal { rule: Size, sets: List<ValueSet>, outcome: Int, tags: List<Size> = [] }
 
 // The rule's rows are the blocking ones, and then each combination of the fields' prefixes. Those
-// aren't listed yet, since there may be too many.
-pub data Plan { blocking: List<Row>, choices: List<List<Prefix>> }
+// aren't listed yet, since there may be too many. `prices` counts each field's blocking rows.
+pub data Plan { blocking: List<Row>, choices: List<List<Prefix>>, prices: List<Int> }
+
+// Returns a goal that accepts the same keys, and tests a tag for each of its sets that has one.
+// Such a field still tests the set's hull. That takes no rows, and keeps the rule out of the way
+// of earlier rules' holes.
+pub fn Goal.using(self, tags: [Tag]) -> Goal {
+  var goal = copy self
+  for field, set in @sets {
+    if tags.find_where(each => each.field == field and each.set == set) is some(tag) {
+      goal.sets[field] = set.widened()
+      goal.tags.push(tag)
+    }
+  }
+
+  goal
+}
 
 // Returns the number of rows, or none if that's too many for an Int.
 pub fn Plan.size(self) -> Int? {
@@ -26,7 +41,11 @@ pub fn Plan.rows(self, goal: Goal) -> List<Row> {
 }
 
 pub fn plain_plan(goal: Goal) -> Plan {
-  Plan { blocking: [], choices: goal.sets.map(set => set.prefixes()) }
+  Plan {
+    blocking: [],
+    choices: goal.sets.map(set => set.prefixes()),
+    prices: goal.sets.map(_ => 0),
+  }
 }
 
 // Returns a plan with blocking rows if one is shorter than the plain plan. `built` has the later
@@ -62,7 +81,11 @@ fn blocking_plan(goal: Goal, built: [Row], tags: [Tag], limit: Int) -> Plan {
     }
   }
 
-  Plan { blocking, choices: covers.map(cover => cover.prefixes) }
+  Plan {
+    blocking,
+    choices: covers.map(cover => cover.prefixes),
+    prices: covers.map(cover => cover.price),
+  }
 }
 
 // A hole that takes more than `limit` rows is priced at that, which is enough to rule it out.

@@ -7,6 +7,7 @@ import ./entries
 import ./plans { Goal, plain_plan, shortest_plan }
 import ./rows { Row }
 import ./rules as input { value_sets }
+import ./spending { choose_tags }
 import ./values
 
 pub type Width = input.Width
@@ -51,17 +52,21 @@ pub fn between(low: u64, high: u64) -> Condition { any_of([Range { low, high }])
 pub fn any_of(take ranges: List<Range>) -> Condition { Condition { allowed: ranges } }
 
 // Compiles rules over fields of the given widths. Where several rules match a key, the first wins.
-pub fn compile(widths: [Width], rules: [Rule]) -> Table fails RuleError {
+// `spare_bits` is how many bits the matcher can compare beyond those of the fields.
+pub fn compile(widths: [Width], rules: [Rule], spare_bits: Size = 0) -> Table fails RuleError {
   var goals = List<Goal>()
   for index, rule in rules {
     goals.push(Goal { rule: index, sets: value_sets(rule, index, widths), outcome: rule.outcome })
   }
 
+  tags = choose_tags(goals, spare_bits)
+
   // A rule's blocking rows depend on the rules after it, so these are built in reverse order.
   var built = List<Row>(), shares = List<Share>()
   for goal in reverse goals {
-    plan = shortest_plan(goal, built, [])
-    rows = plan.rows(goal)
+    tagged = goal.using(tags)
+    plan = shortest_plan(tagged, built, tags)
+    rows = plan.rows(tagged)
     shares.push(Share {
       entries: rows.size,
       blocking_entries: plan.blocking.size,
@@ -71,7 +76,7 @@ pub fn compile(widths: [Width], rules: [Rule]) -> Table fails RuleError {
     built.append(rows.reversed())
   }
 
-  encoder = entries.encoder_for(widths, [])
+  encoder = entries.encoder_for(widths, tags)
   Table {
     entries: built.reversed().map(row => entries.entry_for(row, encoder)),
     encoder,

@@ -13,8 +13,14 @@ fn listing(compiled: Table) -> List<Text> {
 }
 
 // Checks all of the rules in NOTES.md on one table, for every key.
-fn check_table(compiled: Table, widths: [Width], rules: [Rule]) {
+fn check_table(widths: [Width], rules: [Rule], spare_bits: Size) {
+  compiled = compile(widths, rules, spare_bits)
+  columns = compiled.encoder.column_widths()
   for key in model.every_key(widths) {
+    encoded = compiled.encoder.encode(key)
+    expect encoded.size == columns.size and encoded[..key.size] == key
+    for at, word in encoded { expect word.bit_width() <= columns[at] }
+
     expected = model.outcome_by_rules(rules, key)
     expect model.outcome_by_entries(compiled, key) == expected
     expect compiled.lookup(key) == expected
@@ -31,7 +37,7 @@ fn check_table(compiled: Table, widths: [Width], rules: [Rule]) {
     expect matching.all(entry => entry.outcome == rules[index].outcome)
   }
 
-  columns = compiled.encoder.column_widths()
+  expect columns[..widths.size] == widths and columns[widths.size..].sum() <= spare_bits
   for entry in compiled.entries {
     expect entry.patterns.size == columns.size
     for at, pattern in entry.patterns {
@@ -71,7 +77,8 @@ test "random rules compile to a table that agrees with the model" (seed: u64) {
   var rng = random.new(seed)
   for widths in small_layouts {
     rules = random_rules(edit rng, widths)
-    check_table(compile(widths, rules), widths, rules)
+    check_table(widths, rules, 0)
+    check_table(widths, rules, 1 + rng.below(4))
   }
 }
 
@@ -149,4 +156,41 @@ test "blocking adds up the fields' costs, where plain expansion would overflow a
   expect compiled.shares == [Share { entries: 41, blocking_entries: 40, plain_entries: none }]
   expect compiled.lookup(List.filled(20, top - 1)) == 1
   expect compiled.lookup(List.filled(19, top - 1) + [top]) is none
+}
+
+fn tagged_ranges(compiled: Table) -> List<(Size, u64, u64)> {
+  compiled.encoder.tag_bits()
+    .flat_map(bit => bit.ranges.map(each => (bit.field, each.low, each.high)))
+}
+
+test "a tagged range takes one entry, and bits that can't help aren't used" {
+  compiled = compile([4], [rule([between(9, 14)], 1), rule([between(0, 3)], 2)], spare_bits: 8)
+  expect listing(compiled) == ["1*** 1 -> 1", "00** * -> 2"]
+  expect tagged_ranges(compiled) == [(0, 9, 14)]
+  expect compiled.encoder.encode([9]) == [9, 1] and compiled.encoder.encode([15]) == [15, 0]
+}
+
+test "a bit goes to the range that costs most after blocking" {
+  // The first takes 14 prefixes or 3 entries with blocking, and the second takes 4 either way.
+  rules = [rule([exactly(0), between(1, 254)], 1), rule([exactly(1), between(86, 255)], 2)]
+  expect tagged_ranges(compile([1, 8], rules, spare_bits: 1)) == [(1, 86, 255)]
+}
+
+test "rules that test the same values share a bit, however they're written" {
+  rules = [
+    rule([exactly(0), between(86, 255)], 1),
+    rule([exactly(1), between(1, 255)], 2),
+    rule([exactly(2), anything().except(0, 0)], 3),
+    rule([exactly(3), between(1, 255)], 4),
+    rule([exactly(4), between(1, 255)], 5),
+  ]
+
+  expect tagged_ranges(compile([3, 8], rules, spare_bits: 1)) == [(1, 1, 255)]
+}
+
+test "more than 64 bits can be spent" {
+  rules = List.filled_by(100, n => rule([between(u64(4 * n + 1), u64(4 * n + 3))], n))
+  spare_bits = each(64, 65, 99, 100, 1000)
+  check_table([9], rules, spare_bits)
+  expect compile([9], rules, spare_bits).entries.size == max(200 - spare_bits, 100)
 }

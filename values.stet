@@ -55,6 +55,12 @@ pub fn ValueSet.hull(self) -> Prefix? {
   Prefix.around((try @ranges.first()).low, (try @ranges.last()).high)
 }
 
+// Returns the set of all the values in the hull.
+pub fn ValueSet.widened(self) -> ValueSet {
+  hull = @hull() else return self
+  ValueSet { ranges: [Range { low: hull.low, high: hull.high }] }
+}
+
 // Returns the fewest prefixes that hold exactly the set's values, in order.
 pub fn ValueSet.prefixes(self) -> List<Prefix> { @prefixes_in(@hull() else return []) }
 

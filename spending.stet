@@ -1,0 +1,93 @@
+// Chooses the sets of values that get the spare bits. Any choice gives a correct table, so the
+// estimates here only affect its length.
+
+import ./plans { Goal, plain_plan, shortest_plan }
+import ./rows { Row }
+import ./tags { Tag }
+
+// While rules are measured, one that takes more rows than this is replaced by its hull. The table
+// without tags may be far too large to build, even when the one with tags is small.
+const largest_measured_rule = 256
+
+// What one field adds to a rule: its prefixes multiply the rows, and its blocking rows add to them.
+data FieldCost { prefixes: Size, blocking_rows: Int }
+
+const tagged_cost = FieldCost { prefixes: 1, blocking_rows: 0 }
+
+// A set that could be tagged, and the rules that test it.
+data Candidate { tag: Tag, rules: List<Size>, saving: Int = Int.max_value() }
+
+// Spends each bit on the set whose tag would save the most rows, over all the rules that test it.
+pub fn choose_tags(goals: [Goal], spare_bits: Size) -> List<Tag> {
+  if spare_bits == 0 { return [] }
+
+  var candidates = candidates_in(goals)
+  if candidates.size <= spare_bits { return candidates.map(candidate => candidate.tag) }
+
+  var costs = measure(goals), chosen = List<Tag>()
+  while chosen.size < spare_bits {
+    // Savings only fall as tags are chosen, so the leader wins if its figure is still right.
+    leader = candidates.find_max_by(each => each.saving) else panic("candidates outnumber the bits")
+    saving = saving_of(candidates[leader], costs)
+    if saving < candidates[leader].saving {
+      candidates[leader].saving = saving
+      continue
+    }
+
+    winner = candidates.remove(leader)
+    for rule in winner.rules { costs[rule][winner.tag.field] = tagged_cost }
+    chosen.push(winner.tag)
+  }
+
+  chosen
+}
+
+// Finds the sets that take more than one prefix, in rules that can match.
+fn candidates_in(goals: [Goal]) -> List<Candidate> {
+  var users = Map<Tag, List<Size>>()
+  for goal in goals {
+    if goal.sets.any(set => set.ranges.is_empty()) { continue }
+    for field, set in goal.sets {
+      if set.prefixes().size > 1 { users.get_or_insert(Tag { field, set }, []).push(goal.rule) }
+    }
+  }
+
+  users.map((tag, rules) => Candidate { tag, rules })
+}
+
+// Compiles the rules without tags, so that no bit goes to a range that blocking already makes
+// cheap.
+fn measure(goals: [Goal]) -> List<List<FieldCost>> {
+  var built = List<Row>(), costs = List<List<FieldCost>>()
+  for goal in reverse goals {
+    var plan = shortest_plan(goal, built, [])
+    costs.push(List.filled_by(goal.sets.size, field => {
+      FieldCost { prefixes: plan.choices[field].size, blocking_rows: plan.prices[field] }
+    }))
+
+    if (plan.size() else Int.max_value()) > largest_measured_rule {
+      plan = plain_plan(Goal { ..goal, sets: goal.sets.map(set => set.widened()) })
+    }
+
+    built.append(plan.rows(goal).reversed())
+  }
+
+  costs.reversed()
+}
+
+// This saturates, since a saving beyond an Int only has to outrank the smaller ones.
+fn saving_of(candidate: Candidate, costs: [List<FieldCost>]) -> Int {
+  var total = 0
+  for rule in candidate.rules {
+    var combinations = 1
+    for field, cost in costs[rule] {
+      factor = if field == candidate.tag.field { cost.prefixes - 1 } else { cost.prefixes }
+      combinations = combinations.saturating_mul(factor)
+    }
+
+    blocking_rows = costs[rule][candidate.tag.field].blocking_rows
+    total = total.saturating_add(combinations).saturating_add(blocking_rows)
+  }
+
+  total
+}
