@@ -10,6 +10,9 @@ import ./rules as input { value_sets }
 import ./spending { choose_tags }
 import ./values
 
+// No list can be longer than this.
+const no_limit = 1 << 56
+
 pub type Width = input.Width
 pub type Range = values.Range
 pub type Condition = input.Condition
@@ -41,6 +44,14 @@ pub data Share {
   plain_entries: Int?,
 }
 
+pub data TooManyEntries { max_entries: Size }
+
+TooManyEntries is Shown {
+  fn text(self) -> Text {
+    "the table would have more entries than max_entries, which is {@max_entries}"
+  }
+}
+
 pub fn anything() -> Condition { Condition {} }
 
 pub fn exactly(value: u64) -> Condition { between(value, value) }
@@ -53,7 +64,15 @@ pub fn any_of(take ranges: List<Range>) -> Condition { Condition { allowed: rang
 
 // Compiles rules over fields of the given widths. Where several rules match a key, the first wins.
 // `spare_bits` is how many bits the matcher can compare beyond those of the fields.
-pub fn compile(widths: [Width], rules: [Rule], spare_bits: Size = 0) -> Table fails RuleError {
+//
+// A few overlapping rules over many fields can need more entries than memory holds. Pass the
+// matcher's capacity as `max_entries`, and the call fails before it builds more than that.
+pub fn compile(
+  widths: [Width],
+  rules: [Rule],
+  spare_bits: Size = 0,
+  max_entries: Size = no_limit,
+) -> Table fails RuleError | TooManyEntries {
   var goals = List<Goal>()
   for index, rule in rules {
     goals.push(Goal { rule: index, sets: value_sets(rule, index, widths), outcome: rule.outcome })
@@ -66,6 +85,9 @@ pub fn compile(widths: [Width], rules: [Rule], spare_bits: Size = 0) -> Table fa
   for goal in reverse goals {
     tagged = goal.using(tags)
     plan = shortest_plan(tagged, built, tags)
+    size = plan.size() else fail TooManyEntries { max_entries }
+    if size > max_entries - built.size { fail TooManyEntries { max_entries } }
+
     rows = plan.rows(tagged)
     shares.push(Share {
       entries: rows.size,

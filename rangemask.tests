@@ -194,3 +194,25 @@ test "more than 64 bits can be spent" {
   check_table([9], rules, spare_bits)
   expect compile([9], rules, spare_bits).entries.size == max(200 - spare_bits, 100)
 }
+
+test "a table may fill max_entries, but not pass it" {
+  rules = [rule([between(1, 14)], 1), rule([exactly(0)], 2)]
+  expect compile([4], rules, max_entries: 4).entries.size == 4
+  expect compile([4], rules, max_entries: 3) fails TooManyEntries { max_entries: 3 }
+}
+
+// Each rule's holes cut through all of the later rules, so the table grows exponentially.
+fn nested_rules() -> List<Rule> {
+  List.filled_by(8, n => {
+    rule(List.filled(8, between(u64(8 - n) * 1001, u64.max_value() - u64(8 - n) * 1001)), n)
+  })
+}
+
+test "rules that would fill memory are stopped by max_entries" {
+  expect compile(List.filled(8, 64), nested_rules(), max_entries: 1000) fails TooManyEntries { .. }
+}
+
+test "tags rescue a table that's too large to build without them" {
+  compiled = compile(List.filled(8, 64), nested_rules(), spare_bits: 63, max_entries: 1000)
+  expect compiled.lookup(List.filled(8, 3003)) == 5
+}

@@ -66,7 +66,7 @@ fn measure(goals: [Goal]) -> List<List<FieldCost>> {
     }))
 
     if (plan.size() else Int.max_value()) > largest_measured_rule {
-      plan = plain_plan(Goal { ..goal, sets: goal.sets.map(set => set.widened()) })
+      plan = plain_plan(widened(goal))
     }
 
     built.append(plan.rows(goal).reversed())
@@ -74,6 +74,8 @@ fn measure(goals: [Goal]) -> List<List<FieldCost>> {
 
   costs.reversed()
 }
+
+fn widened(goal: Goal) -> Goal { Goal { ..goal, sets: goal.sets.map(set => set.widened()) } }
 
 // This saturates, since a saving beyond an Int only has to outrank the smaller ones.
 fn saving_of(candidate: Candidate, costs: [List<FieldCost>]) -> Int {
