@@ -216,3 +216,50 @@ test "tags rescue a table that's too large to build without them" {
   compiled = compile(List.filled(8, 64), nested_rules(), spare_bits: 63, max_entries: 1000)
   expect compiled.lookup(List.filled(8, 3003)) == 5
 }
+
+// Values that are near the ends of a field, or near a power of two.
+fn awkward_value(edit rng: random.Rng, width: Width) -> u64 {
+  value = (u64(rng.below(8)) <<% rng.below(64)) +% u64(rng.below(3)) -% 1
+  (if rng.below(2) == 0 { value } else { ~value }) & (u64.max_value() >> (64 - width))
+}
+
+test "wide fields agree with the model at and beside the ends of every range" (seed: u64) {
+  var rng = random.new(seed)
+  widths: List<Width> = [64, 33]
+  ends = widths.map(width => List.filled_by(5, _ => awkward_value(edit rng, width)).sorted())
+  rules = List.filled_by(4, outcome => {
+    conditions = ends.map(values => {
+      range = between(values[rng.below(2)], values[2 + rng.below(3)])
+      if rng.below(2) == 0 { range } else { range.except(values[rng.below(3)], values[2]) }
+    })
+
+    rule(conditions, outcome)
+  })
+
+  compiled = compile(widths, rules, spare_bits: rng.below(4))
+  probes = ends.map(values => values.flat_map(value => [value -% 1, value, value +% 1]))
+  for first in probes[0] {
+    for second in probes[1].filter(value => value < 1 << 33) {
+      key = [first, second]
+      expect model.outcome_by_entries(compiled, key) == model.outcome_by_rules(rules, key)
+    }
+  }
+}
+
+test "every pair of ranges on a 4-bit field agrees with the model" {
+  var ranges = List<Condition>()
+  for high in u64(0)..16 {
+    for low in 0..=high { ranges.push(between(low, high)) }
+  }
+
+  for first in ranges {
+    for second in ranges { check_table([4], [rule([first], 1), rule([second], 2)], 0) }
+  }
+}
+
+test "a condition may have thousands of ranges" {
+  ranges = List.filled_by(5000, n => Range { low: u64(n) * 1000 + 1, high: u64(n) * 1000 + 999 })
+  compiled = compile([32], [rule([any_of(ranges)], 1)])
+  expect compiled.entries.size < 5020
+  expect compiled.lookup([4_321_001]) == 1 and compiled.lookup([4_321_000]) is none
+}
