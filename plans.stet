@@ -1,6 +1,7 @@
 // Works out the rows of one rule, given those of the rules after it.
 
 import ./covers { Cover, PricedField, choose_covers }
+import ./drafts { Draft }
 import ./prefixes { Prefix }
 import ./rows { Region, Row, block, combination_count, combinations }
 import ./tags { Tag }
@@ -48,26 +49,26 @@ pub fn plain_plan(goal: Goal) -> Plan {
   }
 }
 
-// Returns a plan with blocking rows if one is shorter than the plain plan. `built` has the later
-// rules' rows, in reverse order.
-pub fn shortest_plan(goal: Goal, built: [Row], tags: [Tag]) -> Plan {
+// Returns a plan with blocking rows if one is shorter than the plain plan. `draft` has the later
+// rules' rows.
+pub fn shortest_plan(goal: Goal, draft: Draft, tags: [Tag]) -> Plan {
   plain = plain_plan(goal)
   limit = plain.size() else Int.max_value()
 
   // A plan that blocks anything has at least two rows.
   if limit <= 2 { return plain }
 
-  plan = blocking_plan(goal, built, tags, limit)
+  plan = blocking_plan(goal, draft, tags, limit)
   if plan.size() is some(size) and size < limit { plan } else { plain }
 }
 
-fn blocking_plan(goal: Goal, built: [Row], tags: [Tag], limit: Int) -> Plan {
+fn blocking_plan(goal: Goal, draft: Draft, tags: [Tag], limit: Int) -> Plan {
   hull = Region {
     prefixes: goal.sets.map(set => set.hull() else panic("no set is empty")),
     tags: goal.tags,
   }
 
-  later = built.filter(row => row.region.may_meet(hull)).reversed()
+  later = draft.rows_near(hull)
   covers = choose_covers(List.filled_by(goal.sets.size, field => {
     price_holes(goal, field, hull, later, tags, limit)
   }))

@@ -32,3 +32,8 @@ pub fn Prefix.intersection(self, other: Prefix) -> Prefix {
 
   if @contains(other) { other } else { self }
 }
+
+// Returns the smallest prefix that contains both.
+pub fn Prefix.joined(self, other: Prefix) -> Prefix {
+  Prefix.around(min(@low, other.low), max(@high, other.high))
+}

@@ -3,9 +3,9 @@
 
 pub module
 
+import ./drafts { Draft }
 import ./entries
 import ./plans { Goal, plain_plan, shortest_plan }
-import ./rows { Row }
 import ./rules as input { value_sets }
 import ./spending { choose_tags }
 import ./values
@@ -80,13 +80,12 @@ pub fn compile(
 
   tags = choose_tags(goals, spare_bits)
 
-  // A rule's blocking rows depend on the rules after it, so these are built in reverse order.
-  var built = List<Row>(), shares = List<Share>()
+  var draft = Draft.new(), shares = List<Share>()
   for goal in reverse goals {
     tagged = goal.using(tags)
-    plan = shortest_plan(tagged, built, tags)
+    plan = shortest_plan(tagged, draft, tags)
     size = plan.size() else fail TooManyEntries { max_entries }
-    if size > max_entries - built.size { fail TooManyEntries { max_entries } }
+    if size > max_entries - draft.size { fail TooManyEntries { max_entries } }
 
     rows = plan.rows(tagged)
     shares.push(Share {
@@ -95,12 +94,12 @@ pub fn compile(
       plain_entries: plain_plan(goal).size(),
     })
 
-    built.append(rows.reversed())
+    draft.put_in_front(rows)
   }
 
   encoder = entries.encoder_for(widths, tags)
   Table {
-    entries: built.reversed().map(row => entries.entry_for(row, encoder)),
+    entries: draft.rows().map(row => entries.entry_for(row, encoder)),
     encoder,
     shares: shares.reversed(),
   }

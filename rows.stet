@@ -1,4 +1,5 @@
-// The table while it's being built. In a list of rows, the first that holds a key decides it.
+// Entries in the form that the compiler works with. In a list of rows, the first that holds a key
+// decides it.
 
 import ./prefixes { Prefix }
 import ./tags { Tag }

@@ -1,8 +1,8 @@
 // Chooses the sets of values that get the spare bits. Any choice gives a correct table, so the
 // estimates here only affect its length.
 
+import ./drafts { Draft }
 import ./plans { Goal, plain_plan, shortest_plan }
-import ./rows { Row }
 import ./tags { Tag }
 
 // While rules are measured, one that takes more rows than this is replaced by its hull. The table
@@ -58,9 +58,9 @@ fn candidates_in(goals: [Goal]) -> List<Candidate> {
 // Compiles the rules without tags, so that no bit goes to a range that blocking already makes
 // cheap.
 fn measure(goals: [Goal]) -> List<List<FieldCost>> {
-  var built = List<Row>(), costs = List<List<FieldCost>>()
+  var draft = Draft.new(), costs = List<List<FieldCost>>()
   for goal in reverse goals {
-    var plan = shortest_plan(goal, built, [])
+    var plan = shortest_plan(goal, draft, [])
     costs.push(List.filled_by(goal.sets.size, field => {
       FieldCost { prefixes: plan.choices[field].size, blocking_rows: plan.prices[field] }
     }))
@@ -69,7 +69,7 @@ fn measure(goals: [Goal]) -> List<List<FieldCost>> {
       plan = plain_plan(widened(goal))
     }
 
-    built.append(plan.rows(goal).reversed())
+    draft.put_in_front(plan.rows(goal))
   }
 
   costs.reversed()
