@@ -52,6 +52,8 @@ fn cheapest_cover(field: PricedField, outer: Prefix, weight: Int) -> (Cover, Int
     :all_of_it => (Cover { prefixes: [outer], price: 0 }, 0)
     :some_of_it => {
       (lower_half, upper_half) = outer.halves()
+
+      // allow(deep-input): each level halves the prefix, so there are at most 65.
       (lower, lower_holes) = cheapest_cover(field, lower_half, weight)
       (upper, upper_holes) = cheapest_cover(field, upper_half, weight)
       whole = Cover { prefixes: [outer], price: lower_holes + upper_holes }

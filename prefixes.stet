@@ -2,21 +2,26 @@
 // their low bits are free.
 
 // Both ends are included, so that a prefix can reach the largest u64.
-pub data Prefix { low: u64, high: u64 } where is_aligned(low, high)
+pub data Prefix { low: u64, high: u64 } where low <= high and is_aligned(low, high)
 
 fn is_aligned(low: u64, high: u64) -> Bool {
   free = low ^ high
   (free & (free +% 1)) == 0 and (low & free) == 0
 }
 
+pub spec fn Prefix.has(self, value: u64) -> Bool { @low <= value <= @high }
+
 // Returns the smallest prefix that holds both values.
 pub fn Prefix.around(a: u64, b: u64) -> Prefix {
+  claim result.has(a) and result.has(b)
+
   free = if a == b { 0 } else { u64.max_value() >> (a ^ b).leading_zeros() }
   Prefix { low: a & ~free, high: a | free }
 }
 
 pub fn Prefix.halves(self) -> (Prefix, Prefix) {
   require @low < @high
+  claim result.0.low == @low and result.0.high + 1 == result.1.low and result.1.high == @high
 
   free = (@low ^ @high) >> 1
   (Prefix { low: @low, high: @low | free }, Prefix { low: @high & ~free, high: @high })
@@ -29,11 +34,14 @@ pub fn Prefix.contains(self, other: Prefix) -> Bool { @low <= other.low and othe
 // Two prefixes can only meet if one contains the other.
 pub fn Prefix.intersection(self, other: Prefix) -> Prefix {
   require @meets(other)
+  claim result.low == max(@low, other.low) and result.high == min(@high, other.high)
 
   if @contains(other) { other } else { self }
 }
 
 // Returns the smallest prefix that contains both.
 pub fn Prefix.joined(self, other: Prefix) -> Prefix {
+  claim result.contains(self) and result.contains(other)
+
   Prefix.around(min(@low, other.low), max(@high, other.high))
 }

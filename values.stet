@@ -7,6 +7,23 @@ pub data Range { low: u64, high: u64 }
 
 // The ranges are in order, and no two touch, so sets with the same values are equal.
 pub type ValueSet { pub readonly ranges: List<Range> }
+  claim is_in_order(@ranges)
+
+spec fn is_in_order(ranges: [Range]) -> Bool {
+  (every range in ranges { range.low <= range.high }) and every j in 0..ranges.size {
+    every i in 0..j { ranges[i].high + 1 < ranges[j].low }
+  }
+}
+
+pub spec fn in_ranges(ranges: [Range], value: u64) -> Bool {
+  any range in ranges { range.low <= value <= range.high }
+}
+
+pub spec fn in_prefixes(prefixes: [Prefix], value: u64) -> Bool {
+  any prefix in prefixes { prefix.has(value) }
+}
+
+pub spec fn ValueSet.has(self, value: u64) -> Bool { in_ranges(@ranges, value) }
 
 // How much of a prefix is in a set.
 pub type Overlap = nothing | some_of_it | all_of_it
@@ -14,9 +31,18 @@ pub type Overlap = nothing | some_of_it | all_of_it
 // Returns the set of the values in any of the ranges, which may overlap and be in any order.
 pub fn ValueSet.of(ranges: [Range]) -> ValueSet {
   require ranges.all(range => range.low <= range.high)
+  claim every value: u64 { result.has(value) == in_ranges(ranges, value) }
 
   var merged = List<Range>()
-  for range in ranges.sorted_by(each => each.low) {
+  sorted = ranges.sorted_by(each => each.low)
+  for at, range in sorted {
+    invariant is_in_order(merged)
+    invariant every done in merged {
+      every next in at..sorted.size { done.low <= sorted[next].low }
+    }
+
+    invariant every value: u64 { in_ranges(merged, value) == in_ranges(sorted[..at], value) }
+
     if merged.last() is some(last) and (range.low <= last.high or range.low - 1 == last.high) {
       merged[merged.size - 1] = Range { low: last.low, high: max(last.high, range.high) }
     } else {
@@ -29,8 +55,14 @@ pub fn ValueSet.of(ranges: [Range]) -> ValueSet {
 
 // Returns every other u64.
 pub fn ValueSet.complement(self) -> ValueSet {
+  claim every value: u64 { result.has(value) == not @has(value) }
+
   var gaps = List<Range>(), low: u64 = 0
-  for range in @ranges {
+  for at, range in @ranges {
+    invariant low == if at == 0 { 0 } else { @ranges[at - 1].high + 1 }
+    invariant is_in_order(gaps) and every gap in gaps { gap.high + 1 < low }
+    invariant every value: u64 { in_ranges(gaps, value) == (value < low and not @has(value)) }
+
     if low < range.low { gaps.push(Range { low, high: range.low - 1 }) }
     if range.high == u64.max_value() { return ValueSet { ranges: gaps } }
     low = range.high + 1
@@ -41,10 +73,28 @@ pub fn ValueSet.complement(self) -> ValueSet {
 }
 
 pub fn ValueSet.without(self, excluded: [Range]) -> ValueSet {
+  claim every value: u64 {
+    result.has(value) == (@has(value) and not in_ranges(excluded, value))
+  }
+
   ValueSet.of(@complement().ranges + excluded).complement()
 }
 
 pub fn ValueSet.overlap(self, prefix: Prefix) -> Overlap {
+  claim if result == :nothing {
+    every value: u64 {
+      if prefix.has(value) { not @has(value) }
+    }
+  }
+
+  claim if result == :all_of_it {
+    every value: u64 {
+      if prefix.has(value) { @has(value) }
+    }
+  }
+
+  claim if result == :some_of_it { prefix.low < prefix.high }
+
   range = @ranges.get(@ranges.partition_point(each => each.high < prefix.low)) else return :nothing
   if range.low > prefix.high { return :nothing }
   if range.low <= prefix.low and prefix.high <= range.high { :all_of_it } else { :some_of_it }
@@ -52,27 +102,44 @@ pub fn ValueSet.overlap(self, prefix: Prefix) -> Overlap {
 
 // Returns the smallest prefix that holds the whole set, or none if the set is empty.
 pub fn ValueSet.hull(self) -> Prefix? {
+  claim every value: u64 {
+    if @has(value) { result is some(hull) and hull.has(value) }
+  }
+
   Prefix.around((try @ranges.first()).low, (try @ranges.last()).high)
 }
 
 // Returns the set of all the values in the hull.
 pub fn ValueSet.widened(self) -> ValueSet {
+  claim every value: u64 {
+    if @has(value) { result.has(value) }
+  }
+
   hull = @hull() else return self
   ValueSet { ranges: [Range { low: hull.low, high: hull.high }] }
 }
 
 // Returns the fewest prefixes that hold exactly the set's values, in order.
-pub fn ValueSet.prefixes(self) -> List<Prefix> { @prefixes_in(@hull() else return []) }
+pub fn ValueSet.prefixes(self) -> List<Prefix> {
+  claim every value: u64 { in_prefixes(result, value) == @has(value) }
+
+  @prefixes_in(@hull() else return [])
+}
 
 // Does the same for the part of the set that's inside a prefix.
 pub fn ValueSet.prefixes_in(self, outer: Prefix) -> List<Prefix> {
   decreases outer.high - outer.low
+  claim every value: u64 {
+    in_prefixes(result, value) == (outer.has(value) and @has(value))
+  }
 
   match @overlap(outer) {
     :nothing => []
     :all_of_it => [outer]
     :some_of_it => {
       (lower, upper) = outer.halves()
+
+      // allow(deep-input): each level halves the prefix, so there are at most 65.
       @prefixes_in(lower) + @prefixes_in(upper)
     }
   }
