@@ -1,8 +1,11 @@
 // Entries in the form that the compiler works with. In a list of rows, the first that holds a key
 // decides it.
 
+part proofs/rows
+
 import ./prefixes { Prefix }
-import ./tags { Tag }
+import ./tags { Tag, has_tags }
+import ./values { in_prefixes }
 
 // How many of the latest rows are searched for one that hides the next. That row is usually close
 // by, and searching them all would take quadratic time. A miss only costs an entry.
@@ -14,6 +17,28 @@ pub data Region { prefixes: List<Prefix>, tags: List<Size> = [] }
 // Gives an outcome to a region. `rule` is the rule that needs this row.
 pub data Row { region: Region, outcome: Int?, rule: Size }
 
+pub spec fn is_within(prefixes: [Prefix], key: [u64]) -> Bool {
+  key.size == prefixes.size and every field in 0..key.size { prefixes[field].has(key[field]) }
+}
+
+pub spec fn Region.holds(self, tags: [Tag], key: [u64]) -> Bool {
+  is_within(@prefixes, key) and has_tags(tags, @tags, key)
+}
+
+// The outcome of the first row that holds the key, or `otherwise` if no row does.
+pub spec fn decide(rows: [Row], tags: [Tag], key: [u64], otherwise: Int?) -> Int? {
+  if rows.size == 0 { return otherwise }
+  if rows[0].region.holds(tags, key) {
+    rows[0].outcome
+  } else {
+    decide(rows[1..], tags, key, otherwise)
+  }
+}
+
+pub spec fn any_holds(rows: [Row], tags: [Tag], key: [u64]) -> Bool {
+  any row in rows { row.region.holds(tags, key) }
+}
+
 pub fn Region.narrowed(self, field: Size, prefix: Prefix) -> Region {
   var narrow = copy self
   narrow.prefixes[field] = prefix
@@ -23,25 +48,47 @@ pub fn Region.narrowed(self, field: Size, prefix: Prefix) -> Region {
 // Only looks at the prefixes, so the tags may yet keep the regions apart.
 pub fn Region.may_meet(self, other: Region) -> Bool {
   require @prefixes.size == other.prefixes.size
+  claim every key: List<u64> {
+    if is_within(@prefixes, key) and is_within(other.prefixes, key) { result }
+  }
 
   @prefixes.size.all_below(field => @prefixes[field].meets(other.prefixes[field]))
 }
 
 fn Region.contains(self, other: Region, tags: [Tag]) -> Bool {
   require @prefixes.size == other.prefixes.size
+  claim every key: List<u64> {
+    if result and other.holds(tags, key) { @holds(tags, key) }
+  }
 
   @prefixes.size.all_below(field => @prefixes[field].contains(other.prefixes[field]))
     and @tags.all(tag => other.tags.has(tag) or tags[tag].overlap(other.prefixes) == :all_of_it)
 }
 
 fn Region.intersection(self, other: Region, tags: [Tag]) -> Region? {
+  claim every key: List<u64> {
+    (result is some(both) and both.holds(tags, key))
+      == (@holds(tags, key) and other.holds(tags, key))
+  }
+
   if not @may_meet(other) { return none }
   prefixes = List.filled_by(@prefixes.size, field => {
     @prefixes[field].intersection(other.prefixes[field])
   })
 
+  prove every key: List<u64> {
+    is_within(prefixes, key) == (is_within(@prefixes, key) and is_within(other.prefixes, key))
+  }
+
+  wanted = @tags + other.tags
   var needed = List<Size>()
-  for tag in @tags + other.tags {
+  for at, tag in wanted {
+    invariant every key: List<u64> {
+      if is_within(prefixes, key) {
+        has_tags(tags, needed, key) == has_tags(tags, wanted[..at], key)
+      }
+    }
+
     match tags[tag].overlap(prefixes) {
       :nothing => return none
       :some_of_it => needed.push_unique(tag)
@@ -59,8 +106,25 @@ fn Region.intersection(self, other: Region, tags: [Tag]) -> Region? {
 // to fit, and a last row catches the rest. The result is none if the search is abandoned, which it
 // only is once more than `limit` rows are needed.
 pub fn block(region: Region, later: [Row], tags: [Tag], rule: Size, limit: Int) -> List<Row>? {
+  claim if result is some(rows) {
+    every key: List<u64>, otherwise: Int? {
+      decide(rows, tags, key, otherwise)
+        == if region.holds(tags, key) { decide(later, tags, key, none) } else { otherwise }
+    }
+  }
+
   var kept = List<Row>(), fallback: Int? = none
-  for row in later {
+  for at, row in later {
+    invariant fallback is none
+    invariant every key: List<u64> {
+      if region.holds(tags, key) {
+        decide(later, tags, key, none)
+          == decide(kept, tags, key, decide(later[at..], tags, key, none))
+      } else {
+        not any_holds(kept, tags, key)
+      }
+    }
+
     part = row.region.intersection(region, tags) else continue
     if row.region.contains(region, tags) {
       fallback = row.outcome
@@ -79,27 +143,60 @@ pub fn block(region: Region, later: [Row], tags: [Tag], rule: Size, limit: Int) 
     kept.push(Row { region: part, outcome: row.outcome, rule })
   }
 
-  while kept.last() is some(last) and last.outcome == fallback { _ = kept.pop() }
+  while kept.last() is some(last) and last.outcome == fallback {
+    invariant every key: List<u64> {
+      if region.holds(tags, key) {
+        decide(later, tags, key, none) == decide(kept, tags, key, fallback)
+      } else {
+        not any_holds(kept, tags, key)
+      }
+    }
+
+    _ = kept.pop()
+  }
+
   kept.push(Row { region, outcome: fallback, rule })
   kept
 }
 
+pub spec fn is_covered(choices: [List<Prefix>], key: [u64]) -> Bool {
+  key.size == choices.size
+    and every field in 0..key.size { in_prefixes(choices[field], key[field]) }
+}
+
 // Returns every way to pick one prefix for each field, in order.
 pub fn combinations(choices: [List<Prefix>]) -> List<List<Prefix>> {
+  claim every key: List<u64> {
+    (any pick in result { is_within(pick, key) }) == is_covered(choices, key)
+  }
+
   // Without this test, the fields before an empty one would be multiplied out for nothing.
   if choices.any(prefixes => prefixes.is_empty()) { return [] }
 
   var picks: List<List<Prefix>> = [[]]
-  for prefixes in choices {
-    var longer = List<List<Prefix>>()
-    for pick in picks {
-      for prefix in prefixes { longer.push(pick + [prefix]) }
+  for at, prefixes in choices {
+    invariant every pick in picks { pick.size == at }
+    invariant every key: List<u64> {
+      starts_within_any(picks, key)
+        == (at <= key.size and every field in 0..at { in_prefixes(choices[field], key[field]) })
     }
 
-    picks = longer
+    picks = extended(picks, at, prefixes)
   }
 
   picks
+}
+
+// Adds each of the prefixes to each of the picks, as its field number `field`.
+fn extended(picks: [List<Prefix>], field: Size, prefixes: [Prefix]) -> List<List<Prefix>> {
+  proved require every pick in picks { pick.size == field }
+  claim every pick in result { pick.size == field + 1 }
+  claim every key: List<u64> {
+    starts_within_any(result, key)
+      == (starts_within_any(picks, key) and field < key.size and in_prefixes(prefixes, key[field]))
+  }
+
+  picks.flat_map(pick => prefixes.map(prefix => pick + [prefix]))
 }
 
 // Returns how many combinations there are, or none if that's too many for an Int.

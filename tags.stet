@@ -6,7 +6,16 @@ import ./values { Overlap, ValueSet }
 
 pub data Tag { field: Size, set: ValueSet }
 
+// Whether the key has each of the wanted tags.
+pub spec fn has_tags(tags: [Tag], wanted: [Size], key: [u64]) -> Bool {
+  every tag in wanted { tag < tags.size and tags[tag].holds(key) }
+}
+
+pub spec fn Tag.holds(self, key: [u64]) -> Bool { @field < key.size and @set.has(key[@field]) }
+
 pub fn Tag.is_set_for(self, key: [u64]) -> Bool {
+  claim result == @holds(key)
+
   value = key[@field]
   @set.overlap(Prefix { low: value, high: value }) == :all_of_it
 }

@@ -1,0 +1,23 @@
+part of rows
+
+// Rows that hold the key decide it by themselves, and others leave it alone.
+pub proof fn decide_by_itself(rows: [Row], tags: [Tag], key: [u64], otherwise: Int?) {
+  about decide(rows, tags, key, otherwise)
+  claim decide(rows, tags, key, otherwise)
+    == if any_holds(rows, tags, key) { decide(rows, tags, key, none) } else { otherwise }
+}
+
+pub proof fn decide_joined(front: [Row], back: [Row], tags: [Tag], key: [u64], otherwise: Int?) {
+  about decide(front + back, tags, key, otherwise)
+  claim decide(front + back, tags, key, otherwise)
+    == decide(front, tags, key, decide(back, tags, key, otherwise))
+}
+
+// The key's first fields are within these prefixes.
+spec fn starts_within(prefixes: [Prefix], key: [u64]) -> Bool {
+  prefixes.size <= key.size and every field in 0..prefixes.size { prefixes[field].has(key[field]) }
+}
+
+spec fn starts_within_any(picks: [List<Prefix>], key: [u64]) -> Bool {
+  any pick in picks { starts_within(pick, key) }
+}
