@@ -4,7 +4,7 @@
 // rule's rows are then the sum of its fields' blocking rows, plus the product of their prefixes.
 
 import ./prefixes { Prefix }
-import ./values { ValueSet }
+import ./values { ValueSet, in_prefixes }
 
 // One field of a rule, with the number of rows that it takes to block each hole in its hull.
 pub data PricedField { set: ValueSet, hull: Prefix, prices: Map<Prefix, Int> }
@@ -12,17 +12,38 @@ pub data PricedField { set: ValueSet, hull: Prefix, prices: Map<Prefix, Int> }
 // Prefixes that hold all of a field's values, and the price of blocking the holes in them.
 pub data Cover { prefixes: List<Prefix>, price: Int }
 
+// The cover has all of the set's values in `outer`, and doesn't reach outside it.
+pub spec fn Cover.is_cover_of(self, set: ValueSet, outer: Prefix) -> Bool {
+  every value: u64 {
+    if in_prefixes(@prefixes, value) {
+      outer.has(value)
+    } else {
+      not (outer.has(value) and set.has(value))
+    }
+  }
+}
+
 // Starts with one prefix for each field, and keeps making whichever change to one field saves the
 // most rows. Starting there, and not from the plain expansion, keeps the products small.
 pub fn choose_covers(fields: [PricedField]) -> List<Cover> {
+  claim result.size == fields.size
+  claim every at, field in fields { result[at].is_cover_of(field.set, field.hull) }
+
   var covers =
     fields.map(field => Cover { prefixes: [field.hull], price: field.prices.values().sum() })
   loop {
+    invariant covers.size == fields.size
+    invariant every at, field in fields { covers[at].is_cover_of(field.set, field.hull) }
+
     var product = 1
     for cover in covers { product *= cover.prefixes.size }
 
     var best: (Size, Cover)? = none, best_saving = 0
     for at, field in fields {
+      invariant if best is some(found) {
+        found.0 < fields.size and found.1.is_cover_of(fields[found.0].set, fields[found.0].hull)
+      }
+
       weight = product / covers[at].prefixes.size
       (cover, _) = cheapest_cover(field, field.hull, weight)
       saving = covers[at].cost(weight) - cover.cost(weight)
@@ -43,6 +64,7 @@ fn Cover.cost(self, weight: Int) -> Int { @prefixes.size * weight + @price }
 // Returns the cheapest cover of the field's values in `outer`, and the price of all its holes.
 fn cheapest_cover(field: PricedField, outer: Prefix, weight: Int) -> (Cover, Int) {
   decreases outer.high - outer.low
+  claim result.0.is_cover_of(field.set, outer)
 
   match field.set.overlap(outer) {
     :nothing => (

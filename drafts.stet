@@ -1,17 +1,45 @@
 // The table while it's being built. A rule's blocking rows depend on the rules after it, so it's
 // built from its end, one rule at a time.
 
-import ./rows { Region, Row }
+import ./rows { Region, Row, any_holds, decide, decide_joined, is_within }
+import ./tags { Tag }
 
 // One rule's rows. Most rules are nowhere near each other, and `bounds` lets a search skip them.
 type Section { bounds: Region, rows: List<Row> }
+  claim is_bounded_by(@rows, @bounds)
 
 // The last section is the front of the table.
 pub type Draft { sections: List<Section>, pub readonly size: Size }
 
-pub fn Draft.new() -> Draft { Draft { sections: [], size: 0 } }
+spec fn is_bounded_by(rows: [Row], bounds: Region) -> Bool {
+  every row in rows {
+    every key: List<u64> {
+      if is_within(row.region.prefixes, key) { is_within(bounds.prefixes, key) }
+    }
+  }
+}
+
+// The outcome that the table so far gives a key.
+pub spec fn Draft.outcome(self, tags: [Tag], key: [u64]) -> Int? {
+  outcome_in(@sections, tags, key)
+}
+
+spec fn outcome_in(sections: [Section], tags: [Tag], key: [u64]) -> Int? {
+  front = sections.last() else return none
+  decide(front.rows, tags, key, outcome_in(sections[..sections.size - 1], tags, key))
+}
+
+pub fn Draft.new() -> Draft {
+  claim every tags: List<Tag>, key: List<u64> { result.outcome(tags, key) is none }
+
+  Draft { sections: [], size: 0 }
+}
 
 pub fn Draft.put_in_front(edit self, take rows: List<Row>) {
+  claim every tags: List<Tag>, key: List<u64> {
+    @outcome(tags, key) == decide(old rows, tags, key, (old self).outcome(tags, key))
+  }
+
   if rows.is_empty() { return }
 
   @size += rows.size
@@ -20,29 +48,96 @@ pub fn Draft.put_in_front(edit self, take rows: List<Row>) {
 
 // Returns the rows that could hold a key in the region, in order.
 pub fn Draft.rows_near(self, region: Region) -> List<Row> {
+  claim every tags: List<Tag>, key: List<u64> {
+    if is_within(region.prefixes, key) { decide(result, tags, key, none) == @outcome(tags, key) }
+  }
+
   var near = List<Row>()
-  for section in reverse @sections {
-    if section.bounds.may_meet(region) {
-      near.append(section.rows.filter(row => row.region.may_meet(region)))
+  for at, section in reverse @sections {
+    invariant every tags: List<Tag>, key: List<u64> {
+      if is_within(region.prefixes, key) {
+        decide(near, tags, key, outcome_in(@sections[..at], tags, key)) == @outcome(tags, key)
+      }
     }
+
+    found = section.rows_near(region)
+    prove every tags: List<Tag>, key: List<u64> {
+      if is_within(region.prefixes, key) {
+        decide(near + found, tags, key, outcome_in(@sections[..at], tags, key))
+          == @outcome(tags, key)
+      }
+    } by {
+      spec rest = outcome_in(@sections[..at], tags, key)
+      outcome_with_one_more(@sections, at, tags, key)
+      prove decide(found, tags, key, rest) == decide(section.rows, tags, key, rest)
+      decide_joined(near, found, tags, key, rest)
+    }
+
+    near.append(found)
   }
 
   near
 }
 
+fn Section.rows_near(self, region: Region) -> List<Row> {
+  claim every tags: List<Tag>, key: List<u64> {
+    if is_within(region.prefixes, key) { act_alike(result, @rows, tags, key) }
+  }
+
+  if not @bounds.may_meet(region) { return [] }
+
+  var near = List<Row>()
+  for at, row in @rows {
+    invariant every tags: List<Tag>, key: List<u64> {
+      if is_within(region.prefixes, key) { act_alike(near, @rows[..at], tags, key) }
+    }
+
+    prove identical(@rows[..at + 1], @rows[..at] + [row])
+    if row.region.may_meet(region) { near.push(row) }
+  }
+
+  near
+}
+
+spec fn act_alike(a: [Row], b: [Row], tags: [Tag], key: [u64]) -> Bool {
+  any_holds(a, tags, key) == any_holds(b, tags, key)
+    and decide(a, tags, key, none) == decide(b, tags, key, none)
+}
+
 pub fn Draft.rows(self) -> List<Row> {
+  claim every tags: List<Tag>, key: List<u64> {
+    decide(result, tags, key, none) == @outcome(tags, key)
+  }
+
   var all = List<Row>()
-  for section in reverse @sections { all.extend(section.rows) }
+  for at, section in reverse @sections {
+    invariant every tags: List<Tag>, key: List<u64> {
+      decide(all, tags, key, outcome_in(@sections[..at], tags, key)) == @outcome(tags, key)
+    }
+
+    all.extend(section.rows)
+  }
+
   all
 }
 
 fn bounds_of(rows: [Row]) -> Region {
   require not rows.is_empty()
+  require rows.all(row => row.region.prefixes.size == rows[0].region.prefixes.size)
+  claim is_bounded_by(rows, result)
 
   var bounds = copy rows[0].region.prefixes
-  for row in rows {
+  for at, row in rows {
+    invariant is_bounded_by(rows[..at], Region { prefixes: bounds })
+
     bounds = List.filled_by(bounds.size, field => bounds[field].joined(row.region.prefixes[field]))
   }
 
   Region { prefixes: bounds }
+}
+
+proof fn outcome_with_one_more(sections: [Section], at: Int, tags: [Tag], key: [u64]) {
+  require 0 <= at < sections.size
+  claim outcome_in(sections[..at + 1], tags, key)
+    == decide(sections[at].rows, tags, key, outcome_in(sections[..at], tags, key))
 }

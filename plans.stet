@@ -3,9 +3,11 @@
 import ./covers { Cover, PricedField, choose_covers }
 import ./drafts { Draft }
 import ./prefixes { Prefix }
-import ./rows { Region, Row, block, combination_count, combinations }
-import ./tags { Tag }
-import ./values { ValueSet }
+import ./rows {
+  Region, Row, block, combination_count, combinations, decide, is_covered, is_within, stand_in_for,
+}
+import ./tags { Tag, has_tags }
+import ./values { ValueSet, in_prefixes, in_sets }
 
 // A rule that has been checked, with the values that it accepts in each field and the tags that
 // it needs.
@@ -15,12 +17,42 @@ pub data Goal { rule: Size, sets: List<ValueSet>, outcome: Int, tags: List<Size>
 // aren't listed yet, since there may be too many. `prices` counts each field's blocking rows.
 pub data Plan { blocking: List<Row>, choices: List<List<Prefix>>, prices: List<Int> }
 
+pub spec fn Goal.accepts(self, tags: [Tag], key: [u64]) -> Bool {
+  in_sets(@sets, key) and has_tags(tags, @tags, key)
+}
+
+// The outcome of a key under this rule, if the rules after it would give `otherwise`.
+pub spec fn Goal.decide(self, tags: [Tag], key: [u64], otherwise: Int?) -> Int? {
+  if @accepts(tags, key) { @outcome } else { otherwise }
+}
+
+// The same, under the plan's rows.
+pub spec fn Plan.decide(self, goal: Goal, tags: [Tag], key: [u64], otherwise: Int?) -> Int? {
+  is_matched = is_covered(@choices, key) and has_tags(tags, goal.tags, key)
+  decide(@blocking, tags, key, if is_matched { goal.outcome } else { otherwise })
+}
+
+// In front of the draft, the plan's rows act just as the rule does.
+pub spec fn Plan.is_right(self, goal: Goal, draft: Draft, tags: [Tag]) -> Bool {
+  every key: List<u64> {
+    @decide(goal, tags, key, draft.outcome(tags, key))
+      == goal.decide(tags, key, draft.outcome(tags, key))
+  }
+}
+
 // Returns a goal that accepts the same keys, and tests a tag for each of its sets that has one.
 // Such a field still tests the set's hull. That takes no rows, and keeps the rule out of the way
 // of earlier rules' holes.
 pub fn Goal.using(self, tags: [Tag]) -> Goal {
+  claim result.rule == @rule and result.outcome == @outcome
+  claim every key: List<u64> { result.accepts(tags, key) == @accepts(tags, key) }
+
   var goal = copy self
   for field, set in @sets {
+    invariant goal.rule == @rule and goal.outcome == @outcome and goal.sets.size == @sets.size
+    invariant every later in field..@sets.size { goal.sets[later] == @sets[later] }
+    invariant every key: List<u64> { goal.accepts(tags, key) == @accepts(tags, key) }
+
     if tags.find_where(each => each.field == field and each.set == set) is some(tag) {
       goal.sets[field] = set.widened()
       goal.tags.push(tag)
@@ -36,12 +68,19 @@ pub fn Plan.size(self) -> Int? {
 }
 
 pub fn Plan.rows(self, goal: Goal) -> List<Row> {
+  claim every tags: List<Tag>, key: List<u64>, otherwise: Int? {
+    decide(result, tags, key, otherwise) == @decide(goal, tags, key, otherwise)
+  }
+
   @blocking + combinations(@choices).map(prefixes => {
     Row { region: Region { prefixes, tags: goal.tags }, outcome: goal.outcome, rule: goal.rule }
   })
 }
 
 pub fn plain_plan(goal: Goal) -> Plan {
+  claim result.blocking.is_empty()
+  claim every key: List<u64> { is_covered(result.choices, key) == in_sets(goal.sets, key) }
+
   Plan {
     blocking: [],
     choices: goal.sets.map(set => set.prefixes()),
@@ -52,6 +91,8 @@ pub fn plain_plan(goal: Goal) -> Plan {
 // Returns a plan with blocking rows if one is shorter than the plain plan. `draft` has the later
 // rules' rows.
 pub fn shortest_plan(goal: Goal, draft: Draft, tags: [Tag]) -> Plan {
+  claim result.is_right(goal, draft, tags)
+
   plain = plain_plan(goal)
   limit = plain.size() else Int.max_value()
 
@@ -63,6 +104,8 @@ pub fn shortest_plan(goal: Goal, draft: Draft, tags: [Tag]) -> Plan {
 }
 
 fn blocking_plan(goal: Goal, draft: Draft, tags: [Tag], limit: Int) -> Plan {
+  claim result.is_right(goal, draft, tags)
+
   hull = Region {
     prefixes: goal.sets.map(set => set.hull() else panic("no set is empty")),
     tags: goal.tags,
@@ -73,20 +116,120 @@ fn blocking_plan(goal: Goal, draft: Draft, tags: [Tag], limit: Int) -> Plan {
     price_holes(goal, field, hull, later, tags, limit)
   }))
 
-  var blocking = List<Row>()
-  for field, cover in covers {
-    rejected = goal.sets[field].complement()
-    for hole in cover.prefixes.flat_map(prefix => rejected.prefixes_in(prefix)) {
-      rows = block(hull.narrowed(field, hole), later, tags, goal.rule, Int.max_value())
-      blocking.append(rows else panic("there's no limit"))
+  choices = covers.map(cover => cover.prefixes)
+  holes = holes_in(choices, goal, hull, tags)
+  prove every key: List<u64> {
+    if in_sets(goal.sets, key) { is_within(hull.prefixes, key) and is_covered(choices, key) }
+  }
+
+  prove every key: List<u64> {
+    if is_covered(choices, key) { is_within(hull.prefixes, key) }
+  }
+
+  prove every key: List<u64> {
+    if any_region_holds(holes, tags, key) {
+      is_within(hull.prefixes, key) and not in_sets(goal.sets, key)
     }
   }
 
-  Plan {
-    blocking,
-    choices: covers.map(cover => cover.prefixes),
-    prices: covers.map(cover => cover.price),
+  prove every key: List<u64> {
+    if is_covered(choices, key) and has_tags(tags, goal.tags, key) {
+      in_sets(goal.sets, key) or any_region_holds(holes, tags, key)
+    }
   }
+
+  blocking = block_all(holes, later, tags, goal.rule)
+  plan = Plan { blocking, choices, prices: covers.map(cover => cover.price) }
+  prove every key: List<u64> {
+    plan.decide(goal, tags, key, draft.outcome(tags, key))
+      == goal.decide(tags, key, draft.outcome(tags, key))
+  } by {
+    spec rest = draft.outcome(tags, key)
+    spec matched: Int? = if is_covered(plan.choices, key) and has_tags(tags, goal.tags, key) {
+      goal.outcome
+    } else {
+      rest
+    }
+
+    prove if any_region_holds(holes, tags, key) {
+      decide(later, tags, key, none) == rest and not goal.accepts(tags, key)
+    }
+
+    prove if not any_region_holds(holes, tags, key) { matched == goal.decide(tags, key, rest) }
+    prove decide(plan.blocking, tags, key, matched)
+      == if any_region_holds(holes, tags, key) { rest } else { matched }
+  }
+
+  plan
+}
+
+// Returns regions that take in all the keys that the choices let through by mistake.
+fn holes_in(choices: [List<Prefix>], goal: Goal, hull: Region, tags: [Tag]) -> List<Region> {
+  proved require choices.size == goal.sets.size and hull.prefixes.size == goal.sets.size
+  proved require every field, prefixes in choices {
+    every value: u64 {
+      if in_prefixes(prefixes, value) { hull.prefixes[field].has(value) }
+    }
+  }
+
+  claim every key: List<u64> {
+    any_region_holds(result, tags, key)
+      == (hull.holds(tags, key) and any field in 0..choices.size {
+        in_prefixes(choices[field], key[field]) and not goal.sets[field].has(key[field])
+      })
+  }
+
+  var regions = List<Region>()
+  for at, prefixes in choices {
+    invariant every key: List<u64> {
+      any_region_holds(regions, tags, key)
+        == (hull.holds(tags, key) and any field in 0..at {
+          in_prefixes(choices[field], key[field]) and not goal.sets[field].has(key[field])
+        })
+    }
+
+    holes = goal.sets[at].holes_in(prefixes)
+    regions.append(slices_of(hull, at, holes, tags))
+  }
+
+  regions
+}
+
+fn slices_of(hull: Region, field: Size, holes: [Prefix], tags: [Tag]) -> List<Region> {
+  proved require field < hull.prefixes.size
+  proved require every value: u64 {
+    if in_prefixes(holes, value) { hull.prefixes[field].has(value) }
+  }
+
+  claim every key: List<u64> {
+    any_region_holds(result, tags, key)
+      == (hull.holds(tags, key) and in_prefixes(holes, key[field]))
+  }
+
+  holes.map(hole => hull.narrowed(field, hole))
+}
+
+fn block_all(regions: [Region], later: [Row], tags: [Tag], rule: Size) -> List<Row> {
+  claim every key: List<u64> {
+    stand_in_for(result, later, tags, key, any_region_holds(regions, tags, key))
+  }
+
+  var blocking = List<Row>()
+  for at, region in regions {
+    invariant every key: List<u64> {
+      stand_in_for(blocking, later, tags, key, any_region_holds(regions[..at], tags, key))
+    }
+
+    blocking.append(
+      block(region, later, tags, rule, Int.max_value()) else panic("there's no limit")
+    )
+  }
+
+  blocking
+}
+
+spec fn any_region_holds(regions: [Region], tags: [Tag], key: [u64]) -> Bool {
+  any region in regions { region.holds(tags, key) }
 }
 
 // A hole that takes more than `limit` rows is priced at that, which is enough to rule it out.
@@ -98,8 +241,10 @@ fn price_holes(
   tags: [Tag],
   limit: Int,
 ) -> PricedField {
+  claim result.set == goal.sets[field] and result.hull == hull.prefixes[field]
+
   set = goal.sets[field]
-  holes = set.complement().prefixes_in(hull.prefixes[field])
+  holes = set.holes_in([hull.prefixes[field]])
   prices = Map.of(holes, hole => {
     (hole, block(hull.narrowed(field, hole), later, tags, goal.rule, limit)?.size else limit)
   })

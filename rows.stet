@@ -99,6 +99,20 @@ fn Region.intersection(self, other: Region, tags: [Tag]) -> Region? {
   Region { prefixes, tags: needed }
 }
 
+// If the key is blocked, the rows catch it and give it its later outcome. If not, they let it pass.
+pub spec fn stand_in_for(
+  rows: [Row],
+  later: [Row],
+  tags: [Tag],
+  key: [u64],
+  is_blocked: Bool,
+) -> Bool {
+  any_holds(rows, tags, key) == is_blocked
+    and if is_blocked {
+      decide(rows, tags, key, none) == decide(later, tags, key, none)
+    }
+}
+
 // Returns the rows that keep a region out of a rule.
 //
 // A matcher stops at its first match, so these can't send a key on to the later rows. They give
@@ -107,9 +121,8 @@ fn Region.intersection(self, other: Region, tags: [Tag]) -> Region? {
 // only is once more than `limit` rows are needed.
 pub fn block(region: Region, later: [Row], tags: [Tag], rule: Size, limit: Int) -> List<Row>? {
   claim if result is some(rows) {
-    every key: List<u64>, otherwise: Int? {
-      decide(rows, tags, key, otherwise)
-        == if region.holds(tags, key) { decide(later, tags, key, none) } else { otherwise }
+    every key: List<u64> {
+      stand_in_for(rows, later, tags, key, region.holds(tags, key))
     }
   }
 

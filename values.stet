@@ -25,6 +25,11 @@ pub spec fn in_prefixes(prefixes: [Prefix], value: u64) -> Bool {
 
 pub spec fn ValueSet.has(self, value: u64) -> Bool { in_ranges(@ranges, value) }
 
+// Whether each of the key's fields is in that field's set.
+pub spec fn in_sets(sets: [ValueSet], key: [u64]) -> Bool {
+  key.size == sets.size and every field in 0..key.size { sets[field].has(key[field]) }
+}
+
 // How much of a prefix is in a set.
 pub type Overlap = nothing | some_of_it | all_of_it
 
@@ -143,4 +148,14 @@ pub fn ValueSet.prefixes_in(self, outer: Prefix) -> List<Prefix> {
       @prefixes_in(lower) + @prefixes_in(upper)
     }
   }
+}
+
+// Returns prefixes for the values that are in the given prefixes but not in the set.
+pub fn ValueSet.holes_in(self, prefixes: [Prefix]) -> List<Prefix> {
+  claim every value: u64 {
+    in_prefixes(result, value) == (in_prefixes(prefixes, value) and not @has(value))
+  }
+
+  others = @complement()
+  prefixes.flat_map(prefix => others.prefixes_in(prefix))
 }
