@@ -1,9 +1,11 @@
 // What the matcher is given: entries, and keys that are encoded to be compared with them.
 
+part proofs/entries
+
 import ./prefixes { Prefix }
-import ./rows { Row }
-import ./rules { Width, largest_value }
-import ./tags { Tag, pack }
+import ./rows { Row, decide, is_within }
+import ./rules { Width, key_fits, largest_value }
+import ./tags { Tag, has_tags, pack }
 import ./values { Range }
 
 // Matches the words whose bits under the mask equal the value.
@@ -23,6 +25,7 @@ pub data Entry {
 // Turns a key into the columns that the entries test. The fields come first, unchanged. If any
 // spare bits are used they follow, 64 to a column, starting from the lowest bit.
 pub type Encoder { widths: List<Width>, tags: List<Tag> }
+  where every tag in tags { tag.field < widths.size }
 
 // A spare bit, which is 1 exactly when the field's value is in one of the ranges.
 pub data TagBit { field: Size, ranges: List<Range> }
@@ -42,6 +45,32 @@ KeyError is Shown {
   }
 }
 
+// What a matcher does: it returns the outcome of the first entry whose every column matches.
+pub spec fn outcome_by_entries(entries: [Entry], encoded: [u64]) -> Int? {
+  if entries.size == 0 { return none }
+  if all_match(entries[0].patterns, encoded) {
+    entries[0].outcome
+  } else {
+    outcome_by_entries(entries[1..], encoded)
+  }
+}
+
+pub spec fn all_match(patterns: [Pattern], words: [u64]) -> Bool {
+  words.size == patterns.size
+    and every at in 0..words.size { (words[at] & patterns[at].mask) == patterns[at].value }
+}
+
+pub spec fn Encoder.encodes(self, key: [u64], encoded: [u64]) -> Bool {
+  key_fits(key, @widths)
+    and encoded.size >= key.size
+    and encoded[..key.size] == key
+    and are_tags_of(encoded[key.size..], @tags, key)
+}
+
+pub spec fn is_encoder_for(encoder: Encoder, widths: [Width], tags: [Tag]) -> Bool {
+  identical(encoder.widths, widths) and identical(encoder.tags, tags)
+}
+
 pub fn Pattern.matches(self, word: u64) -> Bool { (word & @mask) == @value }
 
 // Writes the pattern from its highest bit down, with a * for each bit that it ignores.
@@ -57,11 +86,14 @@ pub fn Pattern.to_bits(self, width: Width) -> Text {
 // Tests a key that has been through the table's encoder.
 pub fn Entry.matches(self, encoded: [u64]) -> Bool {
   require encoded.size == @patterns.size
+  claim result == all_match(@patterns, encoded)
 
   encoded.size.all_below(column => @patterns[column].matches(encoded[column]))
 }
 
 pub fn encoder_for(take widths: List<Width>, take tags: List<Tag>) -> Encoder {
+  claim is_encoder_for(result, old widths, old tags)
+
   Encoder { widths, tags }
 }
 
@@ -77,6 +109,10 @@ pub fn Encoder.tag_bits(self) -> List<TagBit> {
 
 // Returns the words to look up for a key, which has one value for each field.
 pub fn Encoder.encode(self, key: [u64]) -> List<u64> fails KeyError {
+  claim never panics
+  claim succeeds == key_fits(key, @widths)
+  claim if succeeds { @encodes(key, result) }
+
   if key.size != @widths.size { fail KeyError.wrong_field_count(@widths.size, key.size) }
   for field, value in key {
     width = @widths[field]
@@ -86,16 +122,75 @@ pub fn Encoder.encode(self, key: [u64]) -> List<u64> fails KeyError {
   key + pack(@tags.size, tag => @tags[tag].is_set_for(key))
 }
 
-pub fn entry_for(row: Row, encoder: Encoder) -> Entry {
-  fields = List.filled_by(encoder.widths.size, field => {
-    pattern_for(row.region.prefixes[field], encoder.widths[field])
-  })
+pub fn entries_for(rows: [Row], encoder: Encoder) -> List<Entry> {
+  claim result.size == rows.size
+  claim every key: List<u64>, encoded: List<u64> {
+    if encoder.encodes(key, encoded) {
+      outcome_by_entries(result, encoded) == decide(rows, encoder.tags, key, none)
+    }
+  }
 
-  tag_words = pack(encoder.tags.size, tag => row.region.tags.has(tag))
-  patterns = fields + tag_words.map(word => Pattern { value: word, mask: word })
-  Entry { patterns, outcome: row.outcome, rule: row.rule }
+  entries = rows.map(row => entry_for(row, encoder))
+  prove every key: List<u64>, encoded: List<u64> {
+    if encoder.encodes(key, encoded) {
+      outcome_by_entries(entries, encoded) == decide(rows, encoder.tags, key, none)
+    }
+  } by {
+    same_outcome(entries, encoded, rows, encoder.tags, key)
+  }
+
+  entries
+}
+
+fn entry_for(row: Row, encoder: Encoder) -> Entry {
+  claim result.outcome == row.outcome and result.rule == row.rule
+  claim every key: List<u64>, encoded: List<u64> {
+    if encoder.encodes(key, encoded) {
+      all_match(result.patterns, encoded) == row.region.holds(encoder.tags, key)
+    }
+  }
+
+  fields = field_patterns(row.region.prefixes, encoder.widths)
+  Entry {
+    patterns: fields + tag_patterns(row.region.tags, encoder.tags),
+    outcome: row.outcome,
+    rule: row.rule,
+  }
+}
+
+fn field_patterns(prefixes: [Prefix], widths: [Width]) -> List<Pattern> {
+  require prefixes.size == widths.size
+  claim result.size == widths.size
+  claim every key: List<u64> {
+    if key_fits(key, widths) { all_match(result, key) == is_within(prefixes, key) }
+  }
+
+  List.filled_by(widths.size, field => pattern_for(prefixes[field], widths[field]))
+}
+
+fn tag_patterns(wanted: [Size], tags: [Tag]) -> List<Pattern> {
+  require wanted.all(tag => tag < tags.size)
+  claim every key: List<u64>, words: List<u64> {
+    if are_tags_of(words, tags, key) { all_match(result, words) == has_tags(tags, wanted, key) }
+  }
+
+  masks = pack(tags.size, tag => wanted.has(Size(tag)))
+  patterns = masks.map(mask => Pattern { value: mask, mask })
+  prove every key: List<u64>, words: List<u64> {
+    if are_tags_of(words, tags, key) { all_match(patterns, words) == has_tags(tags, wanted, key) }
+  } by {
+    masks_test_tags(masks, wanted, words, tags, key)
+  }
+
+  patterns
 }
 
 fn pattern_for(prefix: Prefix, width: Width) -> Pattern {
+  claim every value: u64 {
+    if value <= largest_value(width) {
+      ((value & result.mask) == result.value) == prefix.has(value)
+    }
+  }
+
   Pattern { value: prefix.low, mask: ~(prefix.low ^ prefix.high) & largest_value(width) }
 }

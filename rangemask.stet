@@ -3,12 +3,15 @@
 
 pub module
 
+part proofs/rangemask
+
 import ./drafts { Draft }
-import ./entries
+import ./entries { outcome_by_entries }
 import ./plans { Goal, plain_plan, shortest_plan }
-import ./rules as input { value_sets }
+import ./rules as input { key_fits, outcome_by_rules, value_sets }
 import ./spending { choose_tags }
-import ./values
+import ./tags { Tag }
+import ./values { in_ranges, in_sets }
 
 // No list can be longer than this.
 const no_limit = 1 << 56
@@ -52,15 +55,31 @@ TooManyEntries is Shown {
   }
 }
 
-pub fn anything() -> Condition { Condition {} }
+pub fn anything() -> Condition {
+  claim every value: u64 { result.accepts(value) }
 
-pub fn exactly(value: u64) -> Condition { between(value, value) }
+  Condition {}
+}
+
+pub fn exactly(value: u64) -> Condition {
+  claim every other: u64 { result.accepts(other) == (other == value) }
+
+  between(value, value)
+}
 
 // Accepts the values from low to high, including both.
-pub fn between(low: u64, high: u64) -> Condition { any_of([Range { low, high }]) }
+pub fn between(low: u64, high: u64) -> Condition {
+  claim every value: u64 { result.accepts(value) == (low <= value <= high) }
+
+  any_of([Range { low, high }])
+}
 
 // Accepts the values in any of the ranges, which may overlap and be in any order.
-pub fn any_of(take ranges: List<Range>) -> Condition { Condition { allowed: ranges } }
+pub fn any_of(take ranges: List<Range>) -> Condition {
+  claim every value: u64 { result.accepts(value) == in_ranges(old ranges, value) }
+
+  Condition { allowed: ranges }
+}
 
 // Compiles rules over fields of the given widths. Where several rules match a key, the first wins.
 // `spare_bits` is how many bits the matcher can compare beyond those of the fields.
@@ -73,15 +92,89 @@ pub fn compile(
   spare_bits: Size = 0,
   max_entries: Size = no_limit,
 ) -> Table fails RuleError | TooManyEntries {
+  claim (fails RuleError) == not every rule in rules { rule.fits(widths) }
+  claim if succeeds {
+    every key: List<u64> {
+      if key_fits(key, widths) {
+        outcome_by_entries(result.entries, result.encoder.encode(key))
+          == outcome_by_rules(rules, key)
+      }
+    }
+  }
+
+  claim if succeeds {
+    every key: List<u64> {
+      (result.encoder.encode(key) succeeds) == key_fits(key, widths)
+    }
+  }
+
+  goals = goals_for(rules, widths)
+  tags = choose_tags(goals, spare_bits)
+  (draft, shares) = build(goals, tags, max_entries)
+  encoder = entries.encoder_for(widths, tags)
+  Table { entries: entries.entries_for(draft.rows(), encoder), encoder, shares }
+}
+
+// Does what a matcher would: encodes the key, and returns the outcome of the first entry that
+// matches. It tries the entries one at a time.
+pub fn Table.lookup(self, key: [u64]) -> Int? fails KeyError {
+  claim if succeeds { result == outcome_by_entries(@entries, @encoder.encode(key)) }
+
+  encoded = @encoder.encode(key)
+  for at, entry in @entries {
+    invariant outcome_by_entries(@entries, encoded) == outcome_by_entries(@entries[at..], encoded)
+
+    if entry.matches(encoded) { return entry.outcome }
+  }
+
+  none
+}
+
+fn goals_for(rules: [Rule], widths: [Width]) -> List<Goal> {
+  claim succeeds == every rule in rules { rule.fits(widths) }
+  claim if succeeds { result.size == rules.size }
+  claim if succeeds {
+    every tags: List<Tag>, key: List<u64> {
+      if key_fits(key, widths) {
+        outcome_by_goals(result, tags, key) == outcome_by_rules(rules, key)
+      }
+    }
+  }
+
   var goals = List<Goal>()
   for index, rule in rules {
+    invariant goals.size == index
+    invariant every done in 0..index {
+      rules[done].fits(widths) and is_goal_for(goals[done], rules[done], widths)
+    }
+
     goals.push(Goal { rule: index, sets: value_sets(rule, index, widths), outcome: rule.outcome })
   }
 
-  tags = choose_tags(goals, spare_bits)
+  prove every tags: List<Tag>, key: List<u64> {
+    if key_fits(key, widths) {
+      outcome_by_goals(goals, tags, key) == outcome_by_rules(rules, key)
+    }
+  } by {
+    same_outcome(goals, rules, widths, tags, key)
+  }
+
+  goals
+}
+
+fn build(goals: [Goal], tags: [Tag], max_entries: Size) -> (Draft, List<Share>) {
+  claim if succeeds {
+    every key: List<u64> {
+      result.0.outcome(tags, key) == outcome_by_goals(goals, tags, key)
+    }
+  }
 
   var draft = Draft.new(), shares = List<Share>()
-  for goal in reverse goals {
+  for at, goal in reverse goals {
+    invariant every key: List<u64> {
+      draft.outcome(tags, key) == outcome_by_goals(goals[at..], tags, key)
+    }
+
     tagged = goal.using(tags)
     plan = shortest_plan(tagged, draft, tags)
     size = plan.size() else fail TooManyEntries { max_entries }
@@ -97,17 +190,5 @@ pub fn compile(
     draft.put_in_front(rows)
   }
 
-  encoder = entries.encoder_for(widths, tags)
-  Table {
-    entries: draft.rows().map(row => entries.entry_for(row, encoder)),
-    encoder,
-    shares: shares.reversed(),
-  }
-}
-
-// Does what a matcher would: encodes the key, and returns the outcome of the first entry that
-// matches. It tries the entries one at a time.
-pub fn Table.lookup(self, key: [u64]) -> Int? fails KeyError {
-  encoded = @encoder.encode(key)
-  (try @entries.first_where(entry => entry.matches(encoded))).outcome
+  (draft, shares.reversed())
 }

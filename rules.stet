@@ -1,6 +1,6 @@
 // Rules as the user writes them, and the checks that they fit their fields.
 
-import ./values { Range, ValueSet }
+import ./values { Range, ValueSet, in_ranges, in_sets }
 
 // A field's size in bits. Values are u64s, so a wider field has to be split in two.
 pub type Width = Int where 1 <= it <= 64
@@ -31,21 +31,78 @@ RuleError is Shown {
   }
 }
 
+// What the rules mean. The package's claims are stated in these terms.
+
+pub spec fn outcome_by_rules(rules: [Rule], key: [u64]) -> Int? {
+  if rules.size == 0 { return none }
+  if rules[0].matches(key) { rules[0].outcome } else { outcome_by_rules(rules[1..], key) }
+}
+
+pub spec fn Rule.matches(self, key: [u64]) -> Bool {
+  key.size == @conditions.size
+    and every field in 0..key.size { @conditions[field].accepts(key[field]) }
+}
+
+pub spec fn Condition.accepts(self, value: u64) -> Bool {
+  (if @allowed is some(ranges) { in_ranges(ranges, value) }) and not in_ranges(@excluded, value)
+}
+
+pub spec fn key_fits(key: [u64], widths: [Width]) -> Bool {
+  key.size == widths.size
+    and every field in 0..key.size { key[field] <= largest_value(widths[field]) }
+}
+
+pub spec fn Rule.fits(self, widths: [Width]) -> Bool {
+  @conditions.size == widths.size
+    and every field in 0..widths.size { @conditions[field].fits(widths[field]) }
+}
+
+pub spec fn Condition.fits(self, width: Width) -> Bool {
+  (if @allowed is some(ranges) { ranges_fit(ranges, width) }) and ranges_fit(@excluded, width)
+}
+
+spec fn ranges_fit(ranges: [Range], width: Width) -> Bool {
+  every range in ranges { range.low <= range.high <= largest_value(width) }
+}
+
 // Returns the condition without the values from low to high, including both.
 pub fn Condition.except(self, low: u64, high: u64) -> Condition {
+  claim every value: u64 {
+    result.accepts(value) == (@accepts(value) and not low <= value <= high)
+  }
+
   Condition { ..self, excluded: @excluded + [Range { low, high }] }
 }
 
-pub fn largest_value(width: Width) -> u64 { u64.max_value() >> (64 - width) }
+pub fn largest_value(width: Width) -> u64 {
+  claim result == (1 << width) - 1
+
+  u64.max_value() >> (64 - width)
+}
 
 // Returns the values that the rule accepts in each field. `index` is only for the error.
 pub fn value_sets(rule: Rule, index: Size, widths: [Width]) -> List<ValueSet> {
+  claim succeeds == rule.fits(widths)
+  claim if succeeds {
+    every key: List<u64> {
+      if key_fits(key, widths) { in_sets(result, key) == rule.matches(key) }
+    }
+  }
+
   if rule.conditions.size != widths.size {
     fail RuleError.wrong_field_count(index, widths.size, rule.conditions.size)
   }
 
   var sets = List<ValueSet>()
   for field, condition in rule.conditions {
+    invariant sets.size == field
+    invariant every done in 0..field { rule.conditions[done].fits(widths[done]) }
+    invariant every done in 0..field, value: u64 {
+      if value <= largest_value(widths[done]) {
+        sets[done].has(value) == rule.conditions[done].accepts(value)
+      }
+    }
+
     width = widths[field]
     allowed = condition.allowed else [Range { low: 0, high: largest_value(width) }]
     check_ranges(allowed, index, field, width)
@@ -58,6 +115,8 @@ pub fn value_sets(rule: Rule, index: Size, widths: [Width]) -> List<ValueSet> {
 
 // A reversed range is refused since it could mean either no values or a range that wraps around.
 fn check_ranges(ranges: [Range], rule: Size, field: Size, width: Width) {
+  claim succeeds == ranges_fit(ranges, width)
+
   for range in ranges {
     if range.low > range.high { fail RuleError.reversed_range(rule, field, range) }
     if range.high > largest_value(width) {

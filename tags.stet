@@ -25,10 +25,30 @@ pub fn Tag.overlap(self, prefixes: [Prefix]) -> Overlap { @set.overlap(prefixes[
 
 // Packs `count` tags into words, 64 to each, from the lowest bit up.
 pub fn pack(count: Size, is_set: fn(Int) -> Bool) -> List<u64> {
-  var words = List.filled(count.ceil_div(64), u64(0))
-  for tag in 0..count {
-    if is_set(tag) { words[tag / 64] |= u64(1) << (tag % 64) }
+  claim result.size == count.ceil_div(64)
+  claim every word in 0..result.size, bit in 0..64 {
+    has_bit(result[word], bit) == (64 * word + bit < count and is_set(64 * word + bit))
   }
 
-  words
+  List.filled_by(
+    count.ceil_div(64),
+    word => pack_word(min(count - 64 * word, 64), bit => is_set(64 * word + bit)),
+  )
+}
+
+fn pack_word(count: Int, is_set: fn(Int) -> Bool) -> u64 {
+  require 0 <= count <= 64
+  claim every bit in 0..64 { has_bit(result, bit) == (bit < count and is_set(bit)) }
+
+  var word: u64 = 0
+  proof zero_has_no_bits()
+  for at in 0..count {
+    invariant every bit in 0..64 { has_bit(word, bit) == (bit < at and is_set(bit)) }
+
+    is_one = is_set(at)
+    proof set_bit_if(word, at, is_one)
+    word |= if is_one { u64(1) <<% at } else { 0 }
+  }
+
+  word
 }
