@@ -10,6 +10,7 @@ type Section { bounds: Region, rows: List<Row> }
 
 // The last section is the front of the table.
 pub type Draft { sections: List<Section>, pub readonly size: Size }
+  claim @size == @sections.sum(section => section.rows.size)
 
 spec fn is_bounded_by(rows: [Row], bounds: Region) -> Bool {
   every row in rows {
@@ -30,12 +31,14 @@ spec fn outcome_in(sections: [Section], tags: [Tag], key: [u64]) -> Int? {
 }
 
 pub fn Draft.new() -> Draft {
+  claim result.size == 0
   claim every tags: List<Tag>, key: List<u64> { result.outcome(tags, key) is none }
 
   Draft { sections: [], size: 0 }
 }
 
 pub fn Draft.put_in_front(edit self, take rows: List<Row>) {
+  claim @size == old @size + (old rows).size
   claim every tags: List<Tag>, key: List<u64> {
     @outcome(tags, key) == decide(old rows, tags, key, (old self).outcome(tags, key))
   }
@@ -105,12 +108,14 @@ spec fn act_alike(a: [Row], b: [Row], tags: [Tag], key: [u64]) -> Bool {
 }
 
 pub fn Draft.rows(self) -> List<Row> {
+  claim result.size == @size
   claim every tags: List<Tag>, key: List<u64> {
     decide(result, tags, key, none) == @outcome(tags, key)
   }
 
   var all = List<Row>()
   for at, section in reverse @sections {
+    invariant all.size == @sections[at..].sum(each => each.rows.size)
     invariant every tags: List<Tag>, key: List<u64> {
       decide(all, tags, key, outcome_in(@sections[..at], tags, key)) == @outcome(tags, key)
     }

@@ -104,6 +104,8 @@ pub fn Encoder.column_widths(self) -> List<Width> {
 
 // Describes the spare bits that are used, in order, so that an encoder can be built elsewhere.
 pub fn Encoder.tag_bits(self) -> List<TagBit> {
+  claim result.size == @tags.size
+
   @tags.map(tag => TagBit { field: tag.field, ranges: tag.set.ranges })
 }
 

@@ -4,7 +4,8 @@ import ./covers { Cover, PricedField, choose_covers }
 import ./drafts { Draft }
 import ./prefixes { Prefix }
 import ./rows {
-  Region, Row, block, combination_count, combinations, decide, is_covered, is_within, stand_in_for,
+  Region, Row, block, combination_count, combinations, decide, is_covered, is_within,
+  product_of_sizes, stand_in_for,
 }
 import ./tags { Tag, has_tags }
 import ./values { ValueSet, in_prefixes, in_sets }
@@ -13,9 +14,15 @@ import ./values { ValueSet, in_prefixes, in_sets }
 // it needs.
 pub data Goal { rule: Size, sets: List<ValueSet>, outcome: Int, tags: List<Size> = [] }
 
-// The rule's rows are the blocking ones, and then each combination of the fields' prefixes. Those
-// aren't listed yet, since there may be too many. `prices` counts each field's blocking rows.
-pub data Plan { blocking: List<Row>, choices: List<List<Prefix>>, prices: List<Int> }
+// The rule's rows are the blocking ones, and then each combination of the fields' prefixes, with
+// the tags. Those aren't listed yet, since there may be too many. `prices` counts each field's
+// blocking rows.
+pub data Plan {
+  blocking: List<Row>,
+  choices: List<List<Prefix>>,
+  tags: List<Size>,
+  prices: List<Int>,
+}
 
 pub spec fn Goal.accepts(self, tags: [Tag], key: [u64]) -> Bool {
   in_sets(@sets, key) and has_tags(tags, @tags, key)
@@ -28,9 +35,11 @@ pub spec fn Goal.decide(self, tags: [Tag], key: [u64], otherwise: Int?) -> Int? 
 
 // The same, under the plan's rows.
 pub spec fn Plan.decide(self, goal: Goal, tags: [Tag], key: [u64], otherwise: Int?) -> Int? {
-  is_matched = is_covered(@choices, key) and has_tags(tags, goal.tags, key)
+  is_matched = is_covered(@choices, key) and has_tags(tags, @tags, key)
   decide(@blocking, tags, key, if is_matched { goal.outcome } else { otherwise })
 }
+
+pub spec fn Plan.row_count(self) -> Int { @blocking.size + product_of_sizes(@choices) }
 
 // In front of the draft, the plan's rows act just as the rule does.
 pub spec fn Plan.is_right(self, goal: Goal, draft: Draft, tags: [Tag]) -> Bool {
@@ -64,43 +73,56 @@ pub fn Goal.using(self, tags: [Tag]) -> Goal {
 
 // Returns the number of rows, or none if that's too many for an Int.
 pub fn Plan.size(self) -> Int? {
+  claim if result is some(size) { size == @row_count() } else { @row_count() > Int.max_value() }
+
   (try combination_count(@choices)).checked_add(@blocking.size)
 }
 
 pub fn Plan.rows(self, goal: Goal) -> List<Row> {
+  claim result.size == @row_count()
   claim every tags: List<Tag>, key: List<u64>, otherwise: Int? {
     decide(result, tags, key, otherwise) == @decide(goal, tags, key, otherwise)
   }
 
   @blocking + combinations(@choices).map(prefixes => {
-    Row { region: Region { prefixes, tags: goal.tags }, outcome: goal.outcome, rule: goal.rule }
+    Row { region: Region { prefixes, tags: @tags }, outcome: goal.outcome, rule: goal.rule }
   })
 }
 
 pub fn plain_plan(goal: Goal) -> Plan {
-  claim result.blocking.is_empty()
+  claim result.blocking.is_empty() and result.tags == goal.tags
   claim every key: List<u64> { is_covered(result.choices, key) == in_sets(goal.sets, key) }
 
   Plan {
     blocking: [],
     choices: goal.sets.map(set => set.prefixes()),
+    tags: goal.tags,
     prices: goal.sets.map(_ => 0),
   }
 }
 
-// Returns a plan with blocking rows if one is shorter than the plain plan. `draft` has the later
-// rules' rows.
+// Returns the shortest of three plans: the plain one, one that uses the tags, and one that also
+// blocks. `draft` has the later rules' rows.
 pub fn shortest_plan(goal: Goal, draft: Draft, tags: [Tag]) -> Plan {
   claim result.is_right(goal, draft, tags)
+  claim result.row_count() <= plain_plan(goal).row_count()
 
-  plain = plain_plan(goal)
-  limit = plain.size() else Int.max_value()
+  tagged = goal.using(tags)
+  best = plain_plan(goal).or_shorter(plain_plan(tagged))
+  limit = best.size() else Int.max_value()
 
   // A plan that blocks anything has at least two rows.
-  if limit <= 2 { return plain }
+  if limit <= 2 { return best }
 
-  plan = blocking_plan(goal, draft, tags, limit)
-  if plan.size() is some(size) and size < limit { plan } else { plain }
+  best.or_shorter(blocking_plan(tagged, draft, tags, limit))
+}
+
+fn Plan.or_shorter(take self, take other: Plan) -> Plan {
+  claim identical(result, old self) or identical(result, old other)
+  claim result.row_count() <= (old self).row_count()
+
+  other_size = other.size() else return self
+  if @size() is some(size) and size <= other_size { self } else { other }
 }
 
 fn blocking_plan(goal: Goal, draft: Draft, tags: [Tag], limit: Int) -> Plan {
@@ -139,7 +161,7 @@ fn blocking_plan(goal: Goal, draft: Draft, tags: [Tag], limit: Int) -> Plan {
   }
 
   blocking = block_all(holes, later, tags, goal.rule)
-  plan = Plan { blocking, choices, prices: covers.map(cover => cover.price) }
+  plan = Plan { blocking, choices, tags: goal.tags, prices: covers.map(cover => cover.price) }
   prove every key: List<u64> {
     plan.decide(goal, tags, key, draft.outcome(tags, key))
       == goal.decide(tags, key, draft.outcome(tags, key))

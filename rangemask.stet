@@ -47,6 +47,13 @@ pub data Share {
   plain_entries: Int?,
 }
 
+// The shares add up to the total, and none is more than plain prefix expansion would take.
+spec fn are_shares_of(shares: [Share], total: Int) -> Bool {
+  shares.sum(share => share.entries) == total and every share in shares {
+    if share.plain_entries is some(plain) { share.entries <= plain }
+  }
+}
+
 pub data TooManyEntries { max_entries: Size }
 
 TooManyEntries is Shown {
@@ -108,6 +115,14 @@ pub fn compile(
     }
   }
 
+  claim if succeeds {
+    result.encoder.tag_bits().size <= spare_bits and result.entries.size <= max_entries
+  }
+
+  claim if succeeds {
+    result.shares.size == rules.size and are_shares_of(result.shares, result.entries.size)
+  }
+
   goals = goals_for(rules, widths)
   tags = choose_tags(goals, spare_bits)
   (draft, shares) = build(goals, tags, max_entries)
@@ -164,6 +179,12 @@ fn goals_for(rules: [Rule], widths: [Width]) -> List<Goal> {
 
 fn build(goals: [Goal], tags: [Tag], max_entries: Size) -> (Draft, List<Share>) {
   claim if succeeds {
+    result.1.size == goals.size
+      and are_shares_of(result.1, result.0.size)
+      and result.0.size <= max_entries
+  }
+
+  claim if succeeds {
     every key: List<u64> {
       result.0.outcome(tags, key) == outcome_by_goals(goals, tags, key)
     }
@@ -171,16 +192,18 @@ fn build(goals: [Goal], tags: [Tag], max_entries: Size) -> (Draft, List<Share>) 
 
   var draft = Draft.new(), shares = List<Share>()
   for at, goal in reverse goals {
+    invariant shares.size == goals.size - at
+      and are_shares_of(shares, draft.size)
+      and draft.size <= max_entries
     invariant every key: List<u64> {
       draft.outcome(tags, key) == outcome_by_goals(goals[at..], tags, key)
     }
 
-    tagged = goal.using(tags)
-    plan = shortest_plan(tagged, draft, tags)
+    plan = shortest_plan(goal, draft, tags)
     size = plan.size() else fail TooManyEntries { max_entries }
     if size > max_entries - draft.size { fail TooManyEntries { max_entries } }
 
-    rows = plan.rows(tagged)
+    rows = plan.rows(goal)
     shares.push(Share {
       entries: rows.size,
       blocking_entries: plan.blocking.size,

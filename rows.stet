@@ -177,11 +177,21 @@ pub spec fn is_covered(choices: [List<Prefix>], key: [u64]) -> Bool {
     and every field in 0..key.size { in_prefixes(choices[field], key[field]) }
 }
 
+pub spec fn product_of_sizes(choices: [List<Prefix>]) -> Int {
+  claim result >= 0
+  claim (result == 0) == any prefixes in choices { prefixes.size == 0 }
+
+  last = choices.last() else return 1
+  product_of_sizes(choices[..choices.size - 1]) * last.size
+}
+
 // Returns every way to pick one prefix for each field, in order.
 pub fn combinations(choices: [List<Prefix>]) -> List<List<Prefix>> {
   claim every key: List<u64> {
     (any pick in result { is_within(pick, key) }) == is_covered(choices, key)
   }
+
+  claim result.size == product_of_sizes(choices)
 
   // Without this test, the fields before an empty one would be multiplied out for nothing.
   if choices.any(prefixes => prefixes.is_empty()) { return [] }
@@ -189,6 +199,7 @@ pub fn combinations(choices: [List<Prefix>]) -> List<List<Prefix>> {
   var picks: List<List<Prefix>> = [[]]
   for at, prefixes in choices {
     invariant every pick in picks { pick.size == at }
+    invariant picks.size == product_of_sizes(choices[..at])
     invariant every key: List<u64> {
       starts_within_any(picks, key)
         == (at <= key.size and every field in 0..at { in_prefixes(choices[field], key[field]) })
@@ -204,6 +215,7 @@ pub fn combinations(choices: [List<Prefix>]) -> List<List<Prefix>> {
 fn extended(picks: [List<Prefix>], field: Size, prefixes: [Prefix]) -> List<List<Prefix>> {
   proved require every pick in picks { pick.size == field }
   claim every pick in result { pick.size == field + 1 }
+  claim result.size == picks.size * prefixes.size
   claim every key: List<u64> {
     starts_within_any(result, key)
       == (starts_within_any(picks, key) and field < key.size and in_prefixes(prefixes, key[field]))
@@ -214,9 +226,21 @@ fn extended(picks: [List<Prefix>], field: Size, prefixes: [Prefix]) -> List<List
 
 // Returns how many combinations there are, or none if that's too many for an Int.
 pub fn combination_count(choices: [List<Prefix>]) -> Int? {
+  claim if result is some(count) {
+    count == product_of_sizes(choices)
+  } else {
+    product_of_sizes(choices) > Int.max_value()
+  }
+
   if choices.any(prefixes => prefixes.is_empty()) { return 0 }
 
   var count = 1
-  for prefixes in choices { count = try count.checked_mul(prefixes.size) }
+  for at, prefixes in choices {
+    invariant count == product_of_sizes(choices[..at])
+
+    proof product_only_grows(choices, at + 1)
+    count = try count.checked_mul(prefixes.size)
+  }
+
   count
 }

@@ -19,6 +19,8 @@ data Candidate { tag: Tag, rules: List<Size>, saving: Int = Int.max_value() }
 
 // Spends each bit on the set whose tag would save the most rows, over all the rules that test it.
 pub fn choose_tags(goals: [Goal], spare_bits: Size) -> List<Tag> {
+  claim result.size <= spare_bits
+
   if spare_bits == 0 { return [] }
 
   var candidates = candidates_in(goals)

@@ -21,3 +21,8 @@ spec fn starts_within(prefixes: [Prefix], key: [u64]) -> Bool {
 spec fn starts_within_any(picks: [List<Prefix>], key: [u64]) -> Bool {
   any pick in picks { starts_within(pick, key) }
 }
+
+proof fn product_only_grows(choices: [List<Prefix>], count: Int) {
+  require 0 <= count <= choices.size and every prefixes in choices { prefixes.size > 0 }
+  claim product_of_sizes(choices[..count]) <= product_of_sizes(choices)
+}
