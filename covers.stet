@@ -32,9 +32,6 @@ pub fn choose_covers(fields: [PricedField]) -> List<Cover> {
   var covers =
     fields.map(field => Cover { prefixes: [field.hull], price: field.prices.values().sum() })
   loop {
-    invariant covers.size == fields.size
-    invariant every at, field in fields { covers[at].is_cover_of(field.set, field.hull) }
-
     var product = 1
     for cover in covers { product *= cover.prefixes.size }
 

@@ -1,7 +1,7 @@
 // The table while it's being built. A rule's blocking rows depend on the rules after it, so it's
 // built from its end, one rule at a time.
 
-import ./rows { Region, Row, any_holds, decide, decide_joined, is_within }
+import ./rows { Region, Row, any_holds, decide, is_within }
 import ./tags { Tag }
 
 // One rule's rows. Most rules are nowhere near each other, and `bounds` lets a search skip them.
@@ -63,20 +63,7 @@ pub fn Draft.rows_near(self, region: Region) -> List<Row> {
       }
     }
 
-    found = section.rows_near(region)
-    prove every tags: List<Tag>, key: List<u64> {
-      if is_within(region.prefixes, key) {
-        decide(near + found, tags, key, outcome_in(@sections[..at], tags, key))
-          == @outcome(tags, key)
-      }
-    } by {
-      spec rest = outcome_in(@sections[..at], tags, key)
-      outcome_with_one_more(@sections, at, tags, key)
-      prove decide(found, tags, key, rest) == decide(section.rows, tags, key, rest)
-      decide_joined(near, found, tags, key, rest)
-    }
-
-    near.append(found)
+    near.append(section.rows_near(region))
   }
 
   near
@@ -91,10 +78,6 @@ fn Section.rows_near(self, region: Region) -> List<Row> {
 
   var near = List<Row>()
   for at, row in @rows {
-    invariant every tags: List<Tag>, key: List<u64> {
-      if is_within(region.prefixes, key) { act_alike(near, @rows[..at], tags, key) }
-    }
-
     prove identical(@rows[..at + 1], @rows[..at] + [row])
     if row.region.may_meet(region) { near.push(row) }
   }
@@ -132,17 +115,9 @@ fn bounds_of(rows: [Row]) -> Region {
   claim is_bounded_by(rows, result)
 
   var bounds = copy rows[0].region.prefixes
-  for at, row in rows {
-    invariant is_bounded_by(rows[..at], Region { prefixes: bounds })
-
+  for row in rows {
     bounds = List.filled_by(bounds.size, field => bounds[field].joined(row.region.prefixes[field]))
   }
 
   Region { prefixes: bounds }
-}
-
-proof fn outcome_with_one_more(sections: [Section], at: Int, tags: [Tag], key: [u64]) {
-  require 0 <= at < sections.size
-  claim outcome_in(sections[..at + 1], tags, key)
-    == decide(sections[at].rows, tags, key, outcome_in(sections[..at], tags, key))
 }

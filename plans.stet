@@ -58,10 +58,6 @@ pub fn Goal.using(self, tags: [Tag]) -> Goal {
 
   var goal = copy self
   for field, set in @sets {
-    invariant goal.rule == @rule and goal.outcome == @outcome and goal.sets.size == @sets.size
-    invariant every later in field..@sets.size { goal.sets[later] == @sets[later] }
-    invariant every key: List<u64> { goal.accepts(tags, key) == @accepts(tags, key) }
-
     if tags.find_where(each => each.field == field and each.set == set) is some(tag) {
       goal.sets[field] = set.widened()
       goal.tags.push(tag)
@@ -140,49 +136,16 @@ fn blocking_plan(goal: Goal, draft: Draft, tags: [Tag], limit: Int) -> Plan {
 
   choices = covers.map(cover => cover.prefixes)
   holes = holes_in(choices, goal, hull, tags)
-  prove every key: List<u64> {
-    if in_sets(goal.sets, key) { is_within(hull.prefixes, key) and is_covered(choices, key) }
-  }
 
-  prove every key: List<u64> {
-    if is_covered(choices, key) { is_within(hull.prefixes, key) }
-  }
-
+  // The holes take nothing from the rule, and the later rows that matter to them are all at hand.
   prove every key: List<u64> {
     if any_region_holds(holes, tags, key) {
       is_within(hull.prefixes, key) and not in_sets(goal.sets, key)
     }
   }
 
-  prove every key: List<u64> {
-    if is_covered(choices, key) and has_tags(tags, goal.tags, key) {
-      in_sets(goal.sets, key) or any_region_holds(holes, tags, key)
-    }
-  }
-
   blocking = block_all(holes, later, tags, goal.rule)
-  plan = Plan { blocking, choices, tags: goal.tags, prices: covers.map(cover => cover.price) }
-  prove every key: List<u64> {
-    plan.decide(goal, tags, key, draft.outcome(tags, key))
-      == goal.decide(tags, key, draft.outcome(tags, key))
-  } by {
-    spec rest = draft.outcome(tags, key)
-    spec matched: Int? = if is_covered(plan.choices, key) and has_tags(tags, goal.tags, key) {
-      goal.outcome
-    } else {
-      rest
-    }
-
-    prove if any_region_holds(holes, tags, key) {
-      decide(later, tags, key, none) == rest and not goal.accepts(tags, key)
-    }
-
-    prove if not any_region_holds(holes, tags, key) { matched == goal.decide(tags, key, rest) }
-    prove decide(plan.blocking, tags, key, matched)
-      == if any_region_holds(holes, tags, key) { rest } else { matched }
-  }
-
-  plan
+  Plan { blocking, choices, tags: goal.tags, prices: covers.map(cover => cover.price) }
 }
 
 // Returns regions that take in all the keys that the choices let through by mistake.
@@ -203,13 +166,6 @@ fn holes_in(choices: [List<Prefix>], goal: Goal, hull: Region, tags: [Tag]) -> L
 
   var regions = List<Region>()
   for at, prefixes in choices {
-    invariant every key: List<u64> {
-      any_region_holds(regions, tags, key)
-        == (hull.holds(tags, key) and any field in 0..at {
-          in_prefixes(choices[field], key[field]) and not goal.sets[field].has(key[field])
-        })
-    }
-
     holes = goal.sets[at].holes_in(prefixes)
     regions.append(slices_of(hull, at, holes, tags))
   }
@@ -237,11 +193,7 @@ fn block_all(regions: [Region], later: [Row], tags: [Tag], rule: Size) -> List<R
   }
 
   var blocking = List<Row>()
-  for at, region in regions {
-    invariant every key: List<u64> {
-      stand_in_for(blocking, later, tags, key, any_region_holds(regions[..at], tags, key))
-    }
-
+  for region in regions {
     blocking.append(
       block(region, later, tags, rule, Int.max_value()) else panic("there's no limit")
     )

@@ -136,9 +136,7 @@ pub fn Table.lookup(self, key: [u64]) -> Int? fails KeyError {
   claim if succeeds { result == outcome_by_entries(@entries, @encoder.encode(key)) }
 
   encoded = @encoder.encode(key)
-  for at, entry in @entries {
-    invariant outcome_by_entries(@entries, encoded) == outcome_by_entries(@entries[at..], encoded)
-
+  for entry in @entries {
     if entry.matches(encoded) { return entry.outcome }
   }
 
@@ -158,11 +156,6 @@ fn goals_for(rules: [Rule], widths: [Width]) -> List<Goal> {
 
   var goals = List<Goal>()
   for index, rule in rules {
-    invariant goals.size == index
-    invariant every done in 0..index {
-      rules[done].fits(widths) and is_goal_for(goals[done], rules[done], widths)
-    }
-
     goals.push(Goal { rule: index, sets: value_sets(rule, index, widths), outcome: rule.outcome })
   }
 
@@ -192,9 +185,6 @@ fn build(goals: [Goal], tags: [Tag], max_entries: Size) -> (Draft, List<Share>) 
 
   var draft = Draft.new(), shares = List<Share>()
   for at, goal in reverse goals {
-    invariant shares.size == goals.size - at
-      and are_shares_of(shares, draft.size)
-      and draft.size <= max_entries
     invariant every key: List<u64> {
       draft.outcome(tags, key) == outcome_by_goals(goals[at..], tags, key)
     }

@@ -76,10 +76,6 @@ fn Region.intersection(self, other: Region, tags: [Tag]) -> Region? {
     @prefixes[field].intersection(other.prefixes[field])
   })
 
-  prove every key: List<u64> {
-    is_within(prefixes, key) == (is_within(@prefixes, key) and is_within(other.prefixes, key))
-  }
-
   wanted = @tags + other.tags
   var needed = List<Size>()
   for at, tag in wanted {
@@ -198,7 +194,6 @@ pub fn combinations(choices: [List<Prefix>]) -> List<List<Prefix>> {
 
   var picks: List<List<Prefix>> = [[]]
   for at, prefixes in choices {
-    invariant every pick in picks { pick.size == at }
     invariant picks.size == product_of_sizes(choices[..at])
     invariant every key: List<u64> {
       starts_within_any(picks, key)

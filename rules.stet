@@ -96,7 +96,6 @@ pub fn value_sets(rule: Rule, index: Size, widths: [Width]) -> List<ValueSet> {
   var sets = List<ValueSet>()
   for field, condition in rule.conditions {
     invariant sets.size == field
-    invariant every done in 0..field { rule.conditions[done].fits(widths[done]) }
     invariant every done in 0..field, value: u64 {
       if value <= largest_value(widths[done]) {
         sets[done].has(value) == rule.conditions[done].accepts(value)

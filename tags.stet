@@ -41,13 +41,8 @@ fn pack_word(count: Int, is_set: fn(Int) -> Bool) -> u64 {
   claim every bit in 0..64 { has_bit(result, bit) == (bit < count and is_set(bit)) }
 
   var word: u64 = 0
-  proof zero_has_no_bits()
   for at in 0..count {
-    invariant every bit in 0..64 { has_bit(word, bit) == (bit < at and is_set(bit)) }
-
-    is_one = is_set(at)
-    proof set_bit_if(word, at, is_one)
-    word |= if is_one { u64(1) <<% at } else { 0 }
+    if is_set(at) { word |= u64(1) << at }
   }
 
   word

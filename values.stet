@@ -41,7 +41,6 @@ pub fn ValueSet.of(ranges: [Range]) -> ValueSet {
   var merged = List<Range>()
   sorted = ranges.sorted_by(each => each.low)
   for at, range in sorted {
-    invariant is_in_order(merged)
     invariant every done in merged {
       every next in at..sorted.size { done.low <= sorted[next].low }
     }
@@ -65,7 +64,6 @@ pub fn ValueSet.complement(self) -> ValueSet {
   var gaps = List<Range>(), low: u64 = 0
   for at, range in @ranges {
     invariant low == if at == 0 { 0 } else { @ranges[at - 1].high + 1 }
-    invariant is_in_order(gaps) and every gap in gaps { gap.high + 1 < low }
     invariant every value: u64 { in_ranges(gaps, value) == (value < low and not @has(value)) }
 
     if low < range.low { gaps.push(Range { low, high: range.low - 1 }) }

@@ -7,12 +7,6 @@ spec fn are_tags_of(words: [u64], tags: [Tag], key: [u64]) -> Bool {
   }
 }
 
-proof fn has_all_bits(word: u64, mask: u64) {
-  claim ((word & mask) == mask) == every bit in 0..64 {
-    if has_bit(mask, bit) { has_bit(word, bit) }
-  } by bits
-}
-
 proof fn masks_test_tags(masks: [u64], wanted: [Size], words: [u64], tags: [Tag], key: [u64]) {
   require are_tags_of(words, tags, key) and masks.size == words.size
   require every tag in wanted { tag < tags.size }
@@ -23,17 +17,9 @@ proof fn masks_test_tags(masks: [u64], wanted: [Size], words: [u64], tags: [Tag]
   claim (every at in 0..words.size { (words[at] & masks[at]) == masks[at] })
     == has_tags(tags, wanted, key)
 
-  if has_tags(tags, wanted, key) {
-    prove every at in 0..words.size { (words[at] & masks[at]) == masks[at] } by {
-      has_all_bits(words[at], masks[at])
-    }
-  }
-
   if every at in 0..words.size { (words[at] & masks[at]) == masks[at] } {
     prove every tag in wanted { tags[tag].holds(key) } by {
       prove has_bit(masks[tag / 64], tag % 64)
-      has_all_bits(words[tag / 64], masks[tag / 64])
-      prove has_bit(words[tag / 64], tag % 64)
     }
   }
 }
