@@ -92,7 +92,7 @@ pub fn any_of(take ranges: List<Range>) -> Condition {
 // `spare_bits` is how many bits the matcher can compare beyond those of the fields.
 //
 // A few overlapping rules over many fields can need more entries than memory holds. Pass the
-// matcher's capacity as `max_entries`, and the call fails before it builds more than that.
+// matcher's capacity as `max_entries`, and the call fails at the first rule that doesn't fit.
 pub fn compile(
   widths: [Width],
   rules: [Rule],
@@ -133,6 +133,7 @@ pub fn compile(
 // Does what a matcher would: encodes the key, and returns the outcome of the first entry that
 // matches. It tries the entries one at a time.
 pub fn Table.lookup(self, key: [u64]) -> Int? fails KeyError {
+  claim succeeds == (@encoder.encode(key) succeeds)
   claim if succeeds { result == outcome_by_entries(@entries, @encoder.encode(key)) }
 
   encoded = @encoder.encode(key)

@@ -16,10 +16,15 @@ fn listing(compiled: Table) -> List<Text> {
 fn check_table(widths: [Width], rules: [Rule], spare_bits: Size) {
   compiled = compile(widths, rules, spare_bits)
   columns = compiled.encoder.column_widths()
+  tag_bits = compiled.encoder.tag_bits()
   for key in model.every_key(widths) {
     encoded = compiled.encoder.encode(key)
     expect encoded.size == columns.size and encoded[..key.size] == key
     for at, word in encoded { expect word.bit_width() <= columns[at] }
+    for at, bit in tag_bits {
+      is_set = (encoded[key.size + at / 64] >> (at % 64)) & 1 == 1
+      expect is_set == bit.ranges.any(range => range.low <= key[bit.field] <= range.high)
+    }
 
     expected = model.outcome_by_rules(rules, key)
     expect model.outcome_by_entries(compiled, key) == expected
@@ -263,3 +268,7 @@ test "a condition may have thousands of ranges" {
   expect compiled.entries.size < 5020
   expect compiled.lookup([4_321_001]) == 1 and compiled.lookup([4_321_000]) is none
 }
+
+expect "{KeyError.wrong_field_count(2, 1)}" == "the key has 1 value for 2 fields"
+expect "{KeyError.value_too_wide(1, 16, 4)}" == "field 1 of the key: 16 doesn't fit in 4 bits"
+expect "{TooManyEntries { max_entries: 3 }}".ends_with("max_entries, which is 3")
