@@ -16,3 +16,16 @@
 4. A key or an entry never uses more spare bits than I offered, or a bit outside its field.
 5. The rules' shares add up to the table, and each says what that rule really takes.
 6. A rule or a key that doesn't fit the fields is refused, and never cut down to fit.
+
+## Other rules that a user would notice
+- A range whose low end is above its high end is refused, since it could mean either no values or a
+  range that wraps around. So is an exclusion that reaches past its field.
+- A rule that accepts no key is allowed, and takes no entries. One that earlier rules hide completely
+  still takes its entries.
+- A rule's entries are together, in the rules' order, with its blocking entries first. Later rules'
+  entries that are repeated to block something count against the rule that blocks.
+- A rule only gets blocking entries if they make it strictly shorter.
+- Rules that accept the same values in the same field share one tag. A set and its opposite don't.
+- A set that's a single prefix is never tagged, so spare bits may be left over.
+- Tags are chosen by estimated savings. Very rarely, one more spare bit makes the table longer, though
+  never longer than plain prefix expansion.
