@@ -21,9 +21,18 @@ pub fn outcome_by_rules(rules: [Rule], key: [u64]) -> Int? {
   none
 }
 
+// Encodes a key as README.md says to, from the encoder's description alone.
+pub fn encode(compiled: Table, key: [u64]) -> List<u64> {
+  var words = key + List.filled(compiled.encoder.column_widths().size - key.size, u64(0))
+  for at, bit in compiled.encoder.tag_bits() {
+    if is_in(bit.ranges, key[bit.field]) { words[key.size + at / 64] |= u64(1) << (at % 64) }
+  }
+
+  words
+}
+
 // A matcher that knows only about values and masks.
-pub fn outcome_by_entries(compiled: Table, key: [u64]) -> Int? {
-  words = compiled.encoder.encode(key)
+pub fn outcome_by_entries(compiled: Table, words: [u64]) -> Int? {
   for entry in compiled.entries {
     patterns = entry.patterns
     if words.size.all_below(at => (words[at] & patterns[at].mask) == patterns[at].value) {
@@ -34,8 +43,9 @@ pub fn outcome_by_entries(compiled: Table, key: [u64]) -> Int? {
   none
 }
 
-// Counts the aligned blocks that a condition accepts whole, and whose parent it doesn't.
-fn prefix_count(condition: Condition, width: Int) -> Int {
+// Counts the aligned blocks that a condition accepts whole, and whose parent it doesn't. It looks
+// at every value, so it's only for narrow fields.
+pub fn prefix_count_by_values(condition: Condition, width: Int) -> Int {
   var whole = List.filled_by(1 << width, value => accepts(condition, u64(value))), count = 0
   while whole.size > 1 {
     count += whole.chunks(2).filter(pair => pair[0] != pair[1]).size
@@ -45,17 +55,71 @@ fn prefix_count(condition: Condition, width: Int) -> Int {
   if whole[0] { 1 } else { count }
 }
 
+// Returns the values at which a condition's answer may change, in order, with the field's first
+// value and the one after its last.
+fn edges(condition: Condition, width: Int) -> List<i128> {
+  var found: List<i128> = [0, i128(1) << width]
+  for range in (condition.allowed else []) + condition.excluded {
+    found.extend([i128(range.low), i128(range.high) + 1])
+  }
+
+  Set.of(found).keys().sorted()
+}
+
+// Counts the blocks from `start` up to `end`, always taking the largest aligned one that fits.
+fn block_count(start: i128, end: i128) -> Int {
+  var count = 0, next = start
+  while next < end {
+    var size: i128 = 1
+    while next % (2 * size) == 0 and next + 2 * size <= end { size *= 2 }
+    next += size
+    count += 1
+  }
+
+  count
+}
+
+// Adds up the blocks in each unbroken run of values that a condition accepts.
+pub fn prefix_count(condition: Condition, width: Int) -> Int {
+  cuts = edges(condition, width)
+  var count = 0, start: i128 = 0
+  for at in 1..cuts.size {
+    if not accepts(condition, u64(cuts[at - 1])) {
+      count += block_count(start, cuts[at - 1])
+      start = cuts[at]
+    }
+  }
+
+  count + block_count(start, i128(1) << width)
+}
+
 pub fn plain_size(rule: Rule, widths: [Int]) -> Int {
   var size = 1
   for field, width in widths { size *= prefix_count(rule.conditions[field], width) }
   size
 }
 
-pub fn every_key(widths: [Int]) -> List<List<u64>> {
+fn combinations(choices: [List<u64>]) -> List<List<u64>> {
   var keys: List<List<u64>> = [[]]
-  for width in widths {
-    keys = keys.flat_map(key => List.filled_by(1 << width, value => key + [u64(value)]))
+  for values in choices {
+    keys = keys.flat_map(key => values.map(value => key + [value]))
   }
 
   keys
+}
+
+pub fn every_key(widths: [Int]) -> List<List<u64>> {
+  combinations(widths.map(width => List.filled_by(1 << width, value => u64(value))))
+}
+
+// Returns the keys whose every field is at or beside an end of that field or of one of its ranges.
+pub fn edge_keys(widths: [Int], rules: [Rule]) -> List<List<u64>> {
+  combinations(List.filled_by(widths.size, field => {
+    values = rules
+      .flat_map(rule => edges(rule.conditions[field], widths[field]))
+      .flat_map(edge => [edge - 2, edge - 1, edge, edge + 1])
+      .filter(value => 0 <= value < i128(1) << widths[field])
+
+    Set.of(values).keys().map(value => u64(value))
+  }))
 }

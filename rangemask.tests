@@ -12,22 +12,21 @@ fn listing(compiled: Table) -> List<Text> {
   })
 }
 
-// Checks all of the rules in NOTES.md on one table, for every key.
 fn check_table(widths: [Width], rules: [Rule], spare_bits: Size) {
+  check_keys(widths, rules, spare_bits, model.every_key(widths))
+}
+
+// Checks all of the rules in NOTES.md on one table, for the given keys.
+fn check_keys(widths: [Width], rules: [Rule], spare_bits: Size, keys: [List<u64>]) {
   compiled = compile(widths, rules, spare_bits)
   columns = compiled.encoder.column_widths()
-  tag_bits = compiled.encoder.tag_bits()
-  for key in model.every_key(widths) {
-    encoded = compiled.encoder.encode(key)
-    expect encoded.size == columns.size and encoded[..key.size] == key
+  for key in keys {
+    encoded = model.encode(compiled, key)
+    expect compiled.encoder.encode(key) == encoded
     for at, word in encoded { expect word.bit_width() <= columns[at] }
-    for at, bit in tag_bits {
-      is_set = (encoded[key.size + at / 64] >> (at % 64)) & 1 == 1
-      expect is_set == bit.ranges.any(range => range.low <= key[bit.field] <= range.high)
-    }
 
     expected = model.outcome_by_rules(rules, key)
-    expect model.outcome_by_entries(compiled, key) == expected
+    expect model.outcome_by_entries(compiled, encoded) == expected
     expect compiled.lookup(key) == expected
   }
 
@@ -241,13 +240,43 @@ test "wide fields agree with the model at and beside the ends of every range" (s
     rule(conditions, outcome)
   })
 
-  compiled = compile(widths, rules, spare_bits: rng.below(4))
-  probes = ends.map(values => values.flat_map(value => [value -% 1, value, value +% 1]))
-  for first in probes[0] {
-    for second in probes[1].filter(value => value < 1 << 33) {
-      key = [first, second]
-      expect model.outcome_by_entries(compiled, key) == model.outcome_by_rules(rules, key)
-    }
+  check_keys(widths, rules, rng.below(4), model.edge_keys(widths, rules))
+}
+
+fn awkward_range(edit rng: random.Rng, width: Width) -> Range {
+  ends = List.filled_by(2, _ => {
+    if rng.below(3) == 0 { rng.next() >> (64 - width) } else { awkward_value(edit rng, width) }
+  })
+
+  Range { low: min(ends[0], ends[1]), high: max(ends[0], ends[1]) }
+}
+
+fn awkward_condition(edit rng: random.Rng, width: Width) -> Condition {
+  allowed = List.filled_by(rng.below(3), _ => awkward_range(edit rng, width))
+  Condition {
+    allowed: if allowed.is_empty() { none } else { allowed },
+    excluded: List.filled_by(rng.below(3), _ => awkward_range(edit rng, width)),
+  }
+}
+
+test "a field of any width agrees with the model" (seed: u64) {
+  var rng = random.new(seed)
+  for width in 1..=64 {
+    rules = List.filled_by(2, outcome => rule([awkward_condition(edit rng, width)], outcome))
+    check_keys([width], rules, rng.below(2), model.edge_keys([width], rules))
+  }
+}
+
+test "the tags of a wide field can fill more than one column" {
+  rules = List.filled_by(70, n => rule([between((u64(n) << 57) + 1, (u64(n) << 57) + 999)], n))
+  check_keys([64], rules, each(63, 64, 65, 70), model.edge_keys([64], rules))
+}
+
+test "the model's count of prefixes agrees with looking at every value" (seed: u64) {
+  var rng = random.new(seed)
+  for width in 1..=9 {
+    condition = awkward_condition(edit rng, width)
+    expect model.prefix_count(condition, width) == model.prefix_count_by_values(condition, width)
   }
 }
 
