@@ -6,8 +6,11 @@
 import ./prefixes { Prefix }
 import ./values { ValueSet, in_prefixes }
 
+// A number of blocking rows.
+pub type Price = Int where it >= 0
+
 // One field of a rule, with the number of rows that it takes to block each hole in its hull.
-pub data PricedField { set: ValueSet, hull: Prefix, prices: Map<Prefix, Int> }
+pub data PricedField { set: ValueSet, hull: Prefix, prices: Map<Prefix, Price> }
 
 // Prefixes that hold all of a field's values, and the price of blocking the holes in them.
 pub data Cover { prefixes: List<Prefix>, price: Int }
@@ -21,6 +24,10 @@ pub spec fn Cover.is_cover_of(self, set: ValueSet, outer: Prefix) -> Bool {
       not (outer.has(value) and set.has(value))
     }
   }
+}
+
+pub fn PricedField.price_of(self, hole: Prefix) -> Price {
+  @prices.get(hole) else panic("every hole has a price")
 }
 
 // Starts with one prefix for each field, and keeps making whichever change to one field saves the
@@ -64,10 +71,7 @@ fn cheapest_cover(field: PricedField, outer: Prefix, weight: Int) -> (Cover, Int
   claim result.0.is_cover_of(field.set, outer)
 
   match field.set.overlap(outer) {
-    :nothing => (
-      Cover { prefixes: [], price: 0 },
-      field.prices.get(outer) else panic("every hole has a price"),
-    )
+    :nothing => (Cover { prefixes: [], price: 0 }, field.price_of(outer))
     :all_of_it => (Cover { prefixes: [outer], price: 0 }, 0)
     :some_of_it => {
       (lower_half, upper_half) = outer.halves()

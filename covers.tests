@@ -1,7 +1,7 @@
 import ./values { Range }
 
 // A field whose holes all have the same price.
-fn priced(low: u64, high: u64, price: Int) -> PricedField {
+fn priced(low: u64, high: u64, price: Price) -> PricedField {
   set = ValueSet.of([Range { low, high }])
   hull = set.hull() else panic("the set isn't empty")
   PricedField {

@@ -1,11 +1,11 @@
 // Works out the rows of one rule, given those of the rules after it.
 
-import ./covers { Cover, PricedField, choose_covers }
+import ./covers { Price, choose_covers }
 import ./drafts { Draft }
+import ./holes { Blocker, Hole, holes_in }
 import ./prefixes { Prefix }
 import ./rows {
-  Region, Row, block, combination_count, combinations, decide, is_covered, is_within,
-  product_of_sizes, stand_in_for,
+  Region, Row, combination_count, combinations, decide, is_covered, is_within, product_of_sizes,
 }
 import ./tags { Tag, has_tags }
 import ./values { ValueSet, in_prefixes, in_sets }
@@ -14,11 +14,12 @@ import ./values { ValueSet, in_prefixes, in_sets }
 // it needs.
 pub data Goal { rule: Size, sets: List<ValueSet>, outcome: Int, tags: List<Size> = [] }
 
-// The rule's rows are the blocking ones, and then each combination of the fields' prefixes, with
-// the tags. Those aren't listed yet, since there may be too many. `prices` counts each field's
-// blocking rows.
+// The rule's rows are those that block the holes, and then each combination of the fields'
+// prefixes, with the tags. None are listed yet, since there may be too many. `prices` counts each
+// field's blocking rows.
 pub data Plan {
-  blocking: List<Row>,
+  blocker: Blocker = Blocker {},
+  holes: List<Hole> = [],
   choices: List<List<Prefix>>,
   tags: List<Size>,
   prices: List<Int>,
@@ -35,15 +36,17 @@ pub spec fn Goal.decide(self, tags: [Tag], key: [u64], otherwise: Int?) -> Int? 
 
 // The same, under the plan's rows.
 pub spec fn Plan.decide(self, goal: Goal, tags: [Tag], key: [u64], otherwise: Int?) -> Int? {
-  is_matched = is_covered(@choices, key) and has_tags(tags, @tags, key)
-  decide(@blocking, tags, key, if is_matched { goal.outcome } else { otherwise })
+  if @blocker.blocks(@holes, tags, key) { return decide(@blocker.later, tags, key, none) }
+  if is_covered(@choices, key) and has_tags(tags, @tags, key) { goal.outcome } else { otherwise }
 }
 
-pub spec fn Plan.row_count(self) -> Int { @blocking.size + product_of_sizes(@choices) }
+pub spec fn Plan.row_count(self) -> Int {
+  @holes.sum(hole => hole.price) + product_of_sizes(@choices)
+}
 
-// In front of the draft, the plan's rows act just as the rule does.
+// The plan's rows can be listed, and in front of the draft they act just as the rule does.
 pub spec fn Plan.is_right(self, goal: Goal, draft: Draft, tags: [Tag]) -> Bool {
-  every key: List<u64> {
+  @blocker.can_list(@holes, tags) and every key: List<u64> {
     @decide(goal, tags, key, draft.outcome(tags, key))
       == goal.decide(tags, key, draft.outcome(tags, key))
   }
@@ -71,26 +74,28 @@ pub fn Goal.using(self, tags: [Tag]) -> Goal {
 pub fn Plan.size(self) -> Int? {
   claim if result is some(size) { size == @row_count() } else { @row_count() > Int.max_value() }
 
-  (try combination_count(@choices)).checked_add(@blocking.size)
+  var size = try combination_count(@choices)
+  for hole in @holes { size = try size.checked_add(hole.price) }
+  size
 }
 
-pub fn Plan.rows(self, goal: Goal) -> List<Row> {
+pub fn Plan.rows(self, goal: Goal, tags: [Tag]) -> List<Row> {
+  proved require @blocker.can_list(@holes, tags)
   claim result.size == @row_count()
-  claim every tags: List<Tag>, key: List<u64>, otherwise: Int? {
+  claim every key: List<u64>, otherwise: Int? {
     decide(result, tags, key, otherwise) == @decide(goal, tags, key, otherwise)
   }
 
-  @blocking + combinations(@choices).map(prefixes => {
+  @blocker.rows(@holes, tags) + combinations(@choices).map(prefixes => {
     Row { region: Region { prefixes, tags: @tags }, outcome: goal.outcome, rule: goal.rule }
   })
 }
 
 pub fn plain_plan(goal: Goal) -> Plan {
-  claim result.blocking.is_empty() and result.tags == goal.tags
+  claim result.holes.is_empty() and result.tags == goal.tags
   claim every key: List<u64> { is_covered(result.choices, key) == in_sets(goal.sets, key) }
 
   Plan {
-    blocking: [],
     choices: goal.sets.map(set => set.prefixes()),
     tags: goal.tags,
     prices: goal.sets.map(_ => 0),
@@ -110,7 +115,8 @@ pub fn shortest_plan(goal: Goal, draft: Draft, tags: [Tag]) -> Plan {
   // A plan that blocks anything has at least two rows.
   if limit <= 2 { return best }
 
-  best.or_shorter(blocking_plan(tagged, draft, tags, limit))
+  plan = blocking_plan(tagged, draft, tags, limit)
+  if plan.size() is some(size) and size < limit { plan } else { best }
 }
 
 fn Plan.or_shorter(take self, take other: Plan) -> Plan {
@@ -121,107 +127,28 @@ fn Plan.or_shorter(take self, take other: Plan) -> Plan {
   if @size() is some(size) and size <= other_size { self } else { other }
 }
 
-fn blocking_plan(goal: Goal, draft: Draft, tags: [Tag], limit: Int) -> Plan {
-  claim result.is_right(goal, draft, tags)
+// The plan is only of use if it's shorter than `limit`.
+fn blocking_plan(goal: Goal, draft: Draft, tags: [Tag], limit: Price) -> Plan {
+  claim if result.row_count() < limit { result.is_right(goal, draft, tags) }
 
   hull = Region {
     prefixes: goal.sets.map(set => set.hull() else panic("no set is empty")),
     tags: goal.tags,
   }
 
-  later = draft.rows_near(hull)
-  covers = choose_covers(List.filled_by(goal.sets.size, field => {
-    price_holes(goal, field, hull, later, tags, limit)
-  }))
-
+  blocker = Blocker { later: draft.rows_near(hull), hull, rule: goal.rule, limit }
+  fields =
+    List.filled_by(goal.sets.size, field => blocker.price_holes(field, goal.sets[field], tags))
+  covers = choose_covers(fields)
   choices = covers.map(cover => cover.prefixes)
-  holes = holes_in(choices, goal, hull, tags)
+  holes = holes_in(choices, fields)
 
   // The holes take nothing from the rule, and the later rows that matter to them are all at hand.
   prove every key: List<u64> {
-    if any_region_holds(holes, tags, key) {
-      is_within(hull.prefixes, key) and not in_sets(goal.sets, key)
+    if blocker.blocks(holes, tags, key) {
+      is_within(blocker.hull.prefixes, key) and not in_sets(goal.sets, key)
     }
   }
 
-  blocking = block_all(holes, later, tags, goal.rule)
-  Plan { blocking, choices, tags: goal.tags, prices: covers.map(cover => cover.price) }
-}
-
-// Returns regions that take in all the keys that the choices let through by mistake.
-fn holes_in(choices: [List<Prefix>], goal: Goal, hull: Region, tags: [Tag]) -> List<Region> {
-  proved require choices.size == goal.sets.size and hull.prefixes.size == goal.sets.size
-  proved require every field, prefixes in choices {
-    every value: u64 {
-      if in_prefixes(prefixes, value) { hull.prefixes[field].has(value) }
-    }
-  }
-
-  claim every key: List<u64> {
-    any_region_holds(result, tags, key)
-      == (hull.holds(tags, key) and any field in 0..choices.size {
-        in_prefixes(choices[field], key[field]) and not goal.sets[field].has(key[field])
-      })
-  }
-
-  var regions = List<Region>()
-  for at, prefixes in choices {
-    holes = goal.sets[at].holes_in(prefixes)
-    regions.append(slices_of(hull, at, holes, tags))
-  }
-
-  regions
-}
-
-fn slices_of(hull: Region, field: Size, holes: [Prefix], tags: [Tag]) -> List<Region> {
-  proved require field < hull.prefixes.size
-  proved require every value: u64 {
-    if in_prefixes(holes, value) { hull.prefixes[field].has(value) }
-  }
-
-  claim every key: List<u64> {
-    any_region_holds(result, tags, key)
-      == (hull.holds(tags, key) and in_prefixes(holes, key[field]))
-  }
-
-  holes.map(hole => hull.narrowed(field, hole))
-}
-
-fn block_all(regions: [Region], later: [Row], tags: [Tag], rule: Size) -> List<Row> {
-  claim every key: List<u64> {
-    stand_in_for(result, later, tags, key, any_region_holds(regions, tags, key))
-  }
-
-  var blocking = List<Row>()
-  for region in regions {
-    blocking.append(
-      block(region, later, tags, rule, Int.max_value()) else panic("there's no limit")
-    )
-  }
-
-  blocking
-}
-
-spec fn any_region_holds(regions: [Region], tags: [Tag], key: [u64]) -> Bool {
-  any region in regions { region.holds(tags, key) }
-}
-
-// A hole that takes more than `limit` rows is priced at that, which is enough to rule it out.
-fn price_holes(
-  goal: Goal,
-  field: Size,
-  hull: Region,
-  later: [Row],
-  tags: [Tag],
-  limit: Int,
-) -> PricedField {
-  claim result.set == goal.sets[field] and result.hull == hull.prefixes[field]
-
-  set = goal.sets[field]
-  holes = set.holes_in([hull.prefixes[field]])
-  prices = Map.of(holes, hole => {
-    (hole, block(hull.narrowed(field, hole), later, tags, goal.rule, limit)?.size else limit)
-  })
-
-  PricedField { set, hull: hull.prefixes[field], prices }
+  Plan { blocker, holes, choices, tags: goal.tags, prices: covers.map(cover => cover.price) }
 }

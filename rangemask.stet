@@ -194,10 +194,10 @@ fn build(goals: [Goal], tags: [Tag], max_entries: Size) -> (Draft, List<Share>) 
     size = plan.size() else fail TooManyEntries { max_entries }
     if size > max_entries - draft.size { fail TooManyEntries { max_entries } }
 
-    rows = plan.rows(goal)
+    rows = plan.rows(goal, tags)
     shares.push(Share {
       entries: rows.size,
-      blocking_entries: plan.blocking.size,
+      blocking_entries: plan.holes.sum(hole => hole.price),
       plain_entries: plain_plan(goal).size(),
     })
 

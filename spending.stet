@@ -71,7 +71,7 @@ fn measure(goals: [Goal]) -> List<List<FieldCost>> {
       plan = plain_plan(widened(goal))
     }
 
-    draft.put_in_front(plan.rows(goal))
+    draft.put_in_front(plan.rows(goal, []))
   }
 
   costs.reversed()

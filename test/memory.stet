@@ -1,0 +1,65 @@
+// Checks that `max_entries` guards memory: rules that need a huge table have to be refused before
+// much of it is built.
+
+import rangemask { Condition, Range, Rule, TooManyEntries, Width, anything, compile, exactly }
+import tasks
+
+// Each of these takes hundreds of megabytes, or more, if a rule's entries are listed before they're
+// counted.
+const memory_limit = 32 << 20
+
+data Case { name: Text, widths: List<Width>, rules: List<Rule>, spare_bits: Size }
+
+// Accepts anything but the values 1, 1001, 2001 and so on.
+fn with_holes(count: Size) -> Condition {
+  Condition {
+    excluded: List.filled_by(count, n => Range { low: u64(n) * 1000 + 1, high: u64(n) * 1000 + 1 }),
+  }
+}
+
+// Blocking any one of the first rule's holes repeats all of the later rules.
+fn costly_holes(hole_count: Size, later_count: Size, spare_bits: Size) -> Case {
+  holes = with_holes(hole_count)
+  first = Rule { conditions: [holes, holes, anything()], outcome: -1 }
+  later = List.filled_by(later_count, n => {
+    Rule { conditions: [anything(), anything(), exactly(u64(n))], outcome: n }
+  })
+
+  Case { name: "costly holes", widths: [32, 32, 16], rules: [first] + later, spare_bits }
+}
+
+// Each hole takes one entry, but that entry has a thousand columns.
+fn many_fields(spare_bits: Size) -> Case {
+  rule = Rule { conditions: List.filled(1000, with_holes(20)), outcome: 0 }
+  Case { name: "many fields", widths: List.filled(1000, 32), rules: [rule], spare_bits }
+}
+
+fn ending(case: Case) -> Text {
+  tasks.isolated(limits: tasks.Limits { memory: memory_limit }, () => {
+    _ = compile(
+      case.widths,
+      case.rules,
+      case.spare_bits,
+      max_entries: 10_000,
+    ) catch TooManyEntries(_) {
+      return "refused"
+    }
+
+    "compiled"
+  }) catch e {
+    "{e}"
+  }
+}
+
+fn main() -> u8 {
+  // With a spare bit, the rules are first measured, to choose a tag.
+  cases = [costly_holes(4000, 6000, 0), costly_holes(1000, 1500, 1), many_fields(0), many_fields(1)]
+  var code: u8 = 0
+  for case in cases {
+    found = ending(case)
+    Console.print("{case.name}, with {case.spare_bits.with_noun("spare bit")}: {found}")
+    if found != "refused" { code = 1 }
+  }
+
+  code
+}
