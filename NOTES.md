@@ -28,4 +28,5 @@
 - Rules that accept the same values in the same field share one tag. A set and its opposite don't.
 - A set that's a single prefix is never tagged, so spare bits may be left over.
 - Tags are chosen by estimated savings. Very rarely, one more spare bit makes the table longer, though
-  never longer than plain prefix expansion.
+  never longer than plain prefix expansion. To save memory, the estimates are rougher once the rules
+  would take more than 16,384 entries plus 16 for each rule without tags.

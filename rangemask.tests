@@ -162,6 +162,14 @@ test "blocking adds up the fields' costs, where plain expansion would overflow a
   expect compiled.lookup(List.filled(19, top - 1) + [top]) is none
 }
 
+// Accepts `count` single values, a thousand apart.
+fn scattered(count: Size, start: u64) -> Condition {
+  any_of(List.filled_by(count, n => Range {
+    low: start + u64(n) * 1000,
+    high: start + u64(n) * 1000,
+  }))
+}
+
 fn tagged_ranges(compiled: Table) -> List<(Size, u64, u64)> {
   compiled.encoder.tag_bits()
     .flat_map(bit => bit.ranges.map(each => (bit.field, each.low, each.high)))
@@ -190,6 +198,20 @@ test "rules that test the same values share a bit, however they're written" {
   ]
 
   expect tagged_ranges(compile([3, 8], rules, spare_bits: 1)) == [(1, 1, 255)]
+}
+
+test "a bit goes to the costliest range even when there are too many rows to measure" {
+  // The first rule takes 200 entries, and each of the others takes fewer.
+  later = List.filled_by(150, n => {
+    rule([exactly(u64(n)), scattered(16, u64(n)), scattered(16, u64(n))], n)
+  })
+
+  rules = [rule([exactly(150), anything(), scattered(200, 0)], 150)] + later
+  shares = compile([8, 32, 32], rules).shares
+  expect shares[0].entries == 200 and shares[1..].all(share => 140 < share.entries < 200)
+
+  bits = compile([8, 32, 32], rules, spare_bits: 1).encoder.tag_bits()
+  expect bits.map(bit => (bit.field, bit.ranges.size)) == [(2, 200)]
 }
 
 test "more than 64 bits can be spent" {

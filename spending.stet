@@ -9,6 +9,12 @@ import ./tags { Tag }
 // without tags may be far too large to build, even when the one with tags is small.
 const largest_measured_rule = 256
 
+// So is one that would take the measured rows past a fixed allowance plus some for each rule, which
+// keeps their memory close to the rules' own. `max_entries` isn't used for this, since the tags,
+// and so the table's length, would then depend on it.
+const measured_rows_allowance = 1 << 14
+const measured_rows_per_rule = 16
+
 // What one field adds to a rule: its prefixes multiply the rows, and its blocking rows add to them.
 data FieldCost { prefixes: Size, blocking_rows: Int }
 
@@ -67,7 +73,8 @@ fn measure(goals: [Goal]) -> List<List<FieldCost>> {
       FieldCost { prefixes: plan.choices[field].size, blocking_rows: plan.prices[field] }
     }))
 
-    if (plan.size() else Int.max_value()) > largest_measured_rule {
+    room = measured_rows_allowance + measured_rows_per_rule * costs.size - draft.size
+    if (plan.size() else Int.max_value()) > min(room, largest_measured_rule) {
       plan = plain_plan(widened(goal))
     }
 

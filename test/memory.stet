@@ -1,7 +1,9 @@
 // Checks that `max_entries` guards memory: rules that need a huge table have to be refused before
 // much of it is built.
 
-import rangemask { Condition, Range, Rule, TooManyEntries, Width, anything, compile, exactly }
+import rangemask {
+  Condition, Range, Rule, TooManyEntries, Width, any_of, anything, compile, exactly,
+}
 import tasks
 
 // Each of these takes hundreds of megabytes, or more, if a rule's entries are listed before they're
@@ -34,6 +36,16 @@ fn many_fields(spare_bits: Size) -> Case {
   Case { name: "many fields", widths: List.filled(1000, 32), rules: [rule], spare_bits }
 }
 
+// No two rules overlap, and each takes about 150 entries.
+fn many_costly_rules(spare_bits: Size) -> Case {
+  scattered = any_of(List.filled_by(16, n => Range { low: u64(n) * 1000, high: u64(n) * 1000 }))
+  rules = List.filled_by(2000, n => {
+    Rule { conditions: [exactly(u64(n)), scattered, scattered], outcome: n }
+  })
+
+  Case { name: "many costly rules", widths: [32, 32, 32], rules, spare_bits }
+}
+
 fn ending(case: Case) -> Text {
   tasks.isolated(limits: tasks.Limits { memory: memory_limit }, () => {
     _ = compile(
@@ -53,7 +65,14 @@ fn ending(case: Case) -> Text {
 
 fn main() -> u8 {
   // With a spare bit, the rules are first measured, to choose a tag.
-  cases = [costly_holes(4000, 6000, 0), costly_holes(1000, 1500, 1), many_fields(0), many_fields(1)]
+  cases = [
+    costly_holes(4000, 6000, 0),
+    costly_holes(1000, 1500, 1),
+    many_fields(0),
+    many_fields(1),
+    many_costly_rules(0),
+    many_costly_rules(1),
+  ]
   var code: u8 = 0
   for case in cases {
     found = ending(case)
