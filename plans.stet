@@ -5,8 +5,10 @@ import ./drafts { Draft }
 import ./holes { Blocker, Hole, holes_in }
 import ./prefixes { Prefix }
 import ./rows {
-  Region, Row, combination_count, combinations, decide, is_covered, is_within, product_of_sizes,
+  Region, Row, combination_count, combinations, decide, is_covered, is_within,
+  product_follows_sizes, product_of_sizes,
 }
+import ./rules { is_at_most }
 import ./tags { Tag, has_tags }
 import ./values { ValueSet, in_prefixes, in_sets }
 
@@ -27,6 +29,20 @@ pub data Plan {
 
 pub spec fn Goal.accepts(self, tags: [Tag], key: [u64]) -> Bool {
   in_sets(@sets, key) and has_tags(tags, @tags, key)
+}
+
+pub spec fn Goal.expands_to(self, choices: [List<Prefix>]) -> Bool {
+  choices.size == @sets.size
+    and every field in 0..@sets.size { @sets[field].is_held_by(choices[field]) }
+}
+
+pub spec fn Goal.has_plain_size(self, size: Int?) -> Bool {
+  (any choices: List<List<Prefix>> {
+    @expands_to(choices) and if size is some(n) { n == product_of_sizes(choices) }
+  })
+    and every choices: List<List<Prefix>> {
+      if @expands_to(choices) { is_at_most(size, product_of_sizes(choices)) }
+    }
 }
 
 // The outcome of a key under this rule, if the rules after it would give `otherwise`.
@@ -94,12 +110,27 @@ pub fn Plan.rows(self, goal: Goal, tags: [Tag]) -> List<Row> {
 pub fn plain_plan(goal: Goal) -> Plan {
   claim result.holes.is_empty() and result.tags == goal.tags
   claim every key: List<u64> { is_covered(result.choices, key) == in_sets(goal.sets, key) }
-
-  Plan {
-    choices: goal.sets.map(set => set.prefixes()),
-    tags: goal.tags,
-    prices: goal.sets.map(_ => 0),
+  claim goal.expands_to(result.choices)
+  claim every others: List<List<Prefix>> {
+    if goal.expands_to(others) { result.row_count() <= product_of_sizes(others) }
   }
+
+  choices = goal.sets.map(set => set.prefixes())
+  prove every others: List<List<Prefix>> {
+    if goal.expands_to(others) { product_of_sizes(choices) <= product_of_sizes(others) }
+  } by {
+    product_follows_sizes(choices, others)
+  }
+
+  Plan { choices, tags: goal.tags, prices: goal.sets.map(_ => 0) }
+}
+
+// Returns how many rows plain prefix expansion takes, or none if that's too many for an Int.
+pub fn plain_size(goal: Goal) -> Int? {
+  claim goal.has_plain_size(result)
+  claim if result is some(size) { size == plain_plan(goal).row_count() }
+
+  plain_plan(goal).size()
 }
 
 // Returns the shortest of three plans: the plain one, one that uses the tags, and one that also

@@ -5,8 +5,16 @@
 pub data Prefix { low: u64, high: u64 } where low <= high and is_aligned(low, high)
 
 fn is_aligned(low: u64, high: u64) -> Bool {
+  // The claims about the fewest prefixes rely on this, since they range over every Prefix.
+  claim result == any bits in 0..65 { is_block(low, high, bits) }
+
   free = low ^ high
+  prove if (free & (free +% 1)) == 0 and (low & free) == 0 { is_block(low, high, free.bit_width()) }
   (free & (free +% 1)) == 0 and (low & free) == 0
+}
+
+spec fn is_block(low: u64, high: u64, bits: Int) -> Bool {
+  0 <= bits <= 64 and (low & ((1 << bits) - 1)) == 0 and high == low + (1 << bits) - 1
 }
 
 pub spec fn Prefix.has(self, value: u64) -> Bool { @low <= value <= @high }
@@ -22,6 +30,11 @@ pub fn Prefix.around(a: u64, b: u64) -> Prefix {
 pub fn Prefix.halves(self) -> (Prefix, Prefix) {
   require @low < @high
   claim result.0.low == @low and result.0.high + 1 == result.1.low and result.1.high == @high
+
+  // A prefix can't reach across the middle of another without containing it.
+  claim every other: Prefix {
+    if other.low < result.1.low <= other.high { other.contains(self) }
+  }
 
   free = (@low ^ @high) >> 1
   (Prefix { low: @low, high: @low | free }, Prefix { low: @high & ~free, high: @high })

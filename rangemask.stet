@@ -7,8 +7,12 @@ part proofs/rangemask
 
 import ./drafts { Draft }
 import ./entries { outcome_by_entries }
-import ./plans { Goal, plain_plan, shortest_plan }
-import ./rules as input { key_fits, outcome_by_rules, value_sets }
+import ./plans { Goal, plain_size, shortest_plan }
+import ./prefixes { Prefix }
+import ./rules as input {
+  are_sets_of, expands_to, is_plain_size, key_fits, outcome_by_rules, value_sets,
+}
+import ./rows { product_of_sizes }
 import ./spending { choose_tags }
 import ./tags { Tag }
 import ./values { in_ranges, in_sets }
@@ -123,9 +127,26 @@ pub fn compile(
     result.shares.size == rules.size and are_shares_of(result.shares, result.entries.size)
   }
 
+  claim if succeeds {
+    every at, share in result.shares { is_plain_size(share.plain_entries, rules[at], widths) }
+  }
+
+  // No rule would be shorter as prefixes, however they were chosen.
+  claim if succeeds {
+    every at, share in result.shares {
+      every choices: List<List<Prefix>> {
+        if expands_to(rules[at], choices, widths) { share.entries <= product_of_sizes(choices) }
+      }
+    }
+  }
+
   goals = goals_for(rules, widths)
   tags = choose_tags(goals, spare_bits)
   (draft, shares) = build(goals, tags, max_entries)
+  prove every at, share in shares { is_plain_size(share.plain_entries, rules[at], widths) } by {
+    same_plain_size(goals[at], rules[at], widths, share.plain_entries)
+  }
+
   encoder = entries.encoder_for(widths, tags)
   Table { entries: entries.entries_for(draft.rows(), encoder), encoder, shares }
 }
@@ -146,7 +167,10 @@ pub fn Table.lookup(self, key: [u64]) -> Int? fails KeyError {
 
 fn goals_for(rules: [Rule], widths: [Width]) -> List<Goal> {
   claim succeeds == every rule in rules { rule.fits(widths) }
-  claim if succeeds { result.size == rules.size }
+  claim if succeeds {
+    result.size == rules.size and every at, goal in result { is_goal_for(goal, rules[at], widths) }
+  }
+
   claim if succeeds {
     every tags: List<Tag>, key: List<u64> {
       if key_fits(key, widths) {
@@ -184,10 +208,19 @@ fn build(goals: [Goal], tags: [Tag], max_entries: Size) -> (Draft, List<Share>) 
     }
   }
 
+  claim if succeeds {
+    every at, share in result.1 { goals[at].has_plain_size(share.plain_entries) }
+  }
+
   var draft = Draft.new(), shares = List<Share>()
   for at, goal in reverse goals {
     invariant every key: List<u64> {
       draft.outcome(tags, key) == outcome_by_goals(goals[at..], tags, key)
+    }
+
+    invariant shares.size == goals.size - at
+    invariant every done, share in shares {
+      goals[goals.size - 1 - done].has_plain_size(share.plain_entries)
     }
 
     plan = shortest_plan(goal, draft, tags)
@@ -198,7 +231,7 @@ fn build(goals: [Goal], tags: [Tag], max_entries: Size) -> (Draft, List<Share>) 
     shares.push(Share {
       entries: rows.size,
       blocking_entries: plan.holes.sum(hole => hole.price),
-      plain_entries: plain_plan(goal).size(),
+      plain_entries: plain_size(goal),
     })
 
     draft.put_in_front(rows)

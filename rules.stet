@@ -1,6 +1,8 @@
 // Rules as the user writes them, and the checks that they fit their fields.
 
-import ./values { Range, ValueSet, in_ranges, in_sets }
+import ./prefixes { Prefix }
+import ./rows { product_of_sizes }
+import ./values { Range, ValueSet, in_prefixes, in_ranges }
 
 // A field's size in bits. Values are u64s, so a wider field has to be split in two.
 pub type Width = Int where 1 <= it <= 64
@@ -47,6 +49,42 @@ pub spec fn Condition.accepts(self, value: u64) -> Bool {
   (if @allowed is some(ranges) { in_ranges(ranges, value) }) and not in_ranges(@excluded, value)
 }
 
+// For each field, the prefixes hold exactly the values that the rule accepts there. A prefix
+// expansion has an entry for each way to pick one from every field.
+pub spec fn expands_to(rule: Rule, choices: [List<Prefix>], widths: [Width]) -> Bool {
+  choices.size == widths.size and every field in 0..widths.size, value: u64 {
+    in_prefixes(choices[field], value) == rule.accepts_in(field, value, widths)
+  }
+}
+
+spec fn Rule.accepts_in(self, field: Int, value: u64, widths: [Width]) -> Bool {
+  0 <= field < min(widths.size, @conditions.size)
+    and value <= largest_value(widths[field])
+    and @conditions[field].accepts(value)
+}
+
+// `size` is that of the rule's shortest prefix expansion, or none if that's too large for an Int.
+pub spec fn is_plain_size(size: Int?, rule: Rule, widths: [Width]) -> Bool {
+  (any choices: List<List<Prefix>> {
+    expands_to(rule, choices, widths) and if size is some(n) { n == product_of_sizes(choices) }
+  })
+    and every choices: List<List<Prefix>> {
+      if expands_to(rule, choices, widths) { is_at_most(size, product_of_sizes(choices)) }
+    }
+}
+
+pub spec fn is_at_most(size: Int?, limit: Int) -> Bool {
+  if size is some(n) { n <= limit } else { Int.max_value() < limit }
+}
+
+pub spec fn are_sets_of(sets: [ValueSet], rule: Rule, widths: [Width]) -> Bool {
+  sets.size == widths.size
+    and rule.conditions.size == widths.size
+    and every field in 0..widths.size, value: u64 {
+      sets[field].has(value) == rule.accepts_in(field, value, widths)
+    }
+}
+
 pub spec fn key_fits(key: [u64], widths: [Width]) -> Bool {
   key.size == widths.size
     and every field in 0..key.size { key[field] <= largest_value(widths[field]) }
@@ -83,11 +121,7 @@ pub fn largest_value(width: Width) -> u64 {
 // Returns the values that the rule accepts in each field. `index` is only for the error.
 pub fn value_sets(rule: Rule, index: Size, widths: [Width]) -> List<ValueSet> {
   claim succeeds == rule.fits(widths)
-  claim if succeeds {
-    every key: List<u64> {
-      if key_fits(key, widths) { in_sets(result, key) == rule.matches(key) }
-    }
-  }
+  claim if succeeds { are_sets_of(result, rule, widths) }
 
   if rule.conditions.size != widths.size {
     fail RuleError.wrong_field_count(index, widths.size, rule.conditions.size)
@@ -97,9 +131,7 @@ pub fn value_sets(rule: Rule, index: Size, widths: [Width]) -> List<ValueSet> {
   for field, condition in rule.conditions {
     invariant sets.size == field
     invariant every done in 0..field, value: u64 {
-      if value <= largest_value(widths[done]) {
-        sets[done].has(value) == rule.conditions[done].accepts(value)
-      }
+      sets[done].has(value) == rule.accepts_in(done, value, widths)
     }
 
     width = widths[field]

@@ -25,6 +25,10 @@ pub spec fn in_prefixes(prefixes: [Prefix], value: u64) -> Bool {
 
 pub spec fn ValueSet.has(self, value: u64) -> Bool { in_ranges(@ranges, value) }
 
+pub spec fn ValueSet.is_held_by(self, prefixes: [Prefix]) -> Bool {
+  every value: u64 { in_prefixes(prefixes, value) == @has(value) }
+}
+
 // Whether each of the key's fields is in that field's set.
 pub spec fn in_sets(sets: [ValueSet], key: [u64]) -> Bool {
   key.size == sets.size and every field in 0..key.size { sets[field].has(key[field]) }
@@ -96,10 +100,16 @@ pub fn ValueSet.overlap(self, prefix: Prefix) -> Overlap {
     }
   }
 
-  claim if result == :some_of_it { prefix.low < prefix.high }
+  claim if result == :some_of_it {
+    prefix.low < prefix.high and any value: u64 { prefix.has(value) and not @has(value) }
+  }
 
   range = @ranges.get(@ranges.partition_point(each => each.high < prefix.low)) else return :nothing
   if range.low > prefix.high { return :nothing }
+
+  // The values on either side of a range aren't in the set.
+  prove range.low == 0 or not @has(range.low - 1)
+  prove range.high == u64.max_value() or not @has(range.high + 1)
   if range.low <= prefix.low and prefix.high <= range.high { :all_of_it } else { :some_of_it }
 }
 
@@ -124,7 +134,10 @@ pub fn ValueSet.widened(self) -> ValueSet {
 
 // Returns the fewest prefixes that hold exactly the set's values, in order.
 pub fn ValueSet.prefixes(self) -> List<Prefix> {
-  claim every value: u64 { in_prefixes(result, value) == @has(value) }
+  claim @is_held_by(result)
+  claim every others: List<Prefix> {
+    if @is_held_by(others) { result.size <= others.size }
+  }
 
   @prefixes_in(@hull() else return [])
 }
@@ -134,6 +147,14 @@ pub fn ValueSet.prefixes_in(self, outer: Prefix) -> List<Prefix> {
   decreases outer.high - outer.low
   claim every value: u64 {
     in_prefixes(result, value) == (outer.has(value) and @has(value))
+  }
+
+  // Any other prefixes that hold the set have as many that start in `outer`, unless one of them
+  // reaches in from below.
+  claim every others: List<Prefix> {
+    if @is_held_by(others) and not any other in others { other.low < outer.low <= other.high } {
+      result.size <= others.count(other => outer.has(other.low))
+    }
   }
 
   match @overlap(outer) {

@@ -26,3 +26,8 @@ proof fn product_only_grows(choices: [List<Prefix>], count: Int) {
   require 0 <= count <= choices.size and every prefixes in choices { prefixes.size > 0 }
   claim product_of_sizes(choices[..count]) <= product_of_sizes(choices)
 }
+
+pub proof fn product_follows_sizes(fewer: [List<Prefix>], more: [List<Prefix>]) {
+  require fewer.size == more.size and every at in 0..fewer.size { fewer[at].size <= more[at].size }
+  claim product_of_sizes(fewer) <= product_of_sizes(more)
+}
