@@ -6,7 +6,7 @@ import ./prefixes { Prefix }
 import ./rows { Row, decide, is_within }
 import ./rules { Width, key_fits, largest_value }
 import ./tags { Tag, has_tags, pack }
-import ./values { Range }
+import ./values { Range, in_ranges }
 
 // Matches the words whose bits under the mask equal the value.
 pub data Pattern { value: u64, mask: u64 }
@@ -60,6 +60,29 @@ pub spec fn all_match(patterns: [Pattern], words: [u64]) -> Bool {
     and every at in 0..words.size { (words[at] & patterns[at].mask) == patterns[at].value }
 }
 
+// The columns are the fields, and then the tags, 64 to a column.
+pub spec fn are_columns_for(columns: [Width], widths: [Width], tag_count: Int) -> Bool {
+  columns.size == widths.size + tag_count.ceil_div(64)
+    and columns[..widths.size] == widths
+    and every word in 0..tag_count.ceil_div(64) {
+      columns[widths.size + word] == min(tag_count - 64 * word, 64)
+    }
+}
+
+// How to encode a key from an encoder's description. This fixes every bit of the result.
+spec fn is_encoding_of(encoded: [u64], key: [u64], bits: [TagBit]) -> Bool {
+  encoded.size == key.size + bits.size.ceil_div(64)
+    and encoded[..key.size] == key
+    and every word in 0..bits.size.ceil_div(64), bit in 0..64 {
+      has_bit(encoded[key.size + word], bit)
+        == (64 * word + bit < bits.size and bits[64 * word + bit].holds(key))
+    }
+}
+
+spec fn TagBit.holds(self, key: [u64]) -> Bool {
+  @field < key.size and in_ranges(@ranges, key[@field])
+}
+
 pub spec fn Encoder.encodes(self, key: [u64], encoded: [u64]) -> Bool {
   key_fits(key, @widths)
     and encoded.size >= key.size
@@ -99,12 +122,20 @@ pub fn encoder_for(take widths: List<Width>, take tags: List<Tag>) -> Encoder {
 
 // Returns the size in bits of each column of an encoded key.
 pub fn Encoder.column_widths(self) -> List<Width> {
+  claim never panics
+  claim are_columns_for(result, @widths, @tags.size)
+  claim result.sum() == @widths.sum() + @tags.size
+
   @widths + List.filled_by(@tags.size.ceil_div(64), word => Width(min(@tags.size - 64 * word, 64)))
 }
 
 // Describes the spare bits that are used, in order, so that an encoder can be built elsewhere.
 pub fn Encoder.tag_bits(self) -> List<TagBit> {
+  claim never panics
   claim result.size == @tags.size
+  claim every at, bit in result {
+    bit.field == @tags[at].field and bit.ranges == @tags[at].set.ranges
+  }
 
   @tags.map(tag => TagBit { field: tag.field, ranges: tag.set.ranges })
 }
@@ -114,6 +145,11 @@ pub fn Encoder.encode(self, key: [u64]) -> List<u64> fails KeyError {
   claim never panics
   claim succeeds == key_fits(key, @widths)
   claim if succeeds { @encodes(key, result) }
+
+  // An encoder that's built from `tag_bits` and `column_widths` gives the same words.
+  claim if succeeds {
+    is_encoding_of(result, key, @tag_bits()) and key_fits(result, @column_widths())
+  }
 
   if key.size != @widths.size { fail KeyError.wrong_field_count(@widths.size, key.size) }
   for field, value in key {

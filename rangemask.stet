@@ -6,7 +6,7 @@ pub module
 part proofs/rangemask
 
 import ./drafts { Draft }
-import ./entries { outcome_by_entries }
+import ./entries { are_columns_for, outcome_by_entries }
 import ./plans { Goal, plain_size, shortest_plan }
 import ./prefixes { Prefix }
 import ./rules as input {
@@ -117,6 +117,14 @@ pub fn compile(
     every key: List<u64> {
       (result.encoder.encode(key) succeeds) == key_fits(key, widths)
     }
+  }
+
+  claim if succeeds {
+    are_columns_for(result.encoder.column_widths(), widths, result.encoder.tag_bits().size)
+  }
+
+  claim if succeeds {
+    result.encoder.column_widths().sum() <= widths.sum() + spare_bits
   }
 
   claim if succeeds {

@@ -30,6 +30,8 @@ pub fn pack(count: Size, is_set: fn(Int) -> Bool) -> List<u64> {
     has_bit(result[word], bit) == (64 * word + bit < count and is_set(64 * word + bit))
   }
 
+  claim every word in 0..result.size { result[word] < 1 << min(count - 64 * word, 64) }
+
   List.filled_by(
     count.ceil_div(64),
     word => pack_word(min(count - 64 * word, 64), bit => is_set(64 * word + bit)),
@@ -39,6 +41,7 @@ pub fn pack(count: Size, is_set: fn(Int) -> Bool) -> List<u64> {
 fn pack_word(count: Int, is_set: fn(Int) -> Bool) -> u64 {
   require 0 <= count <= 64
   claim every bit in 0..64 { has_bit(result, bit) == (bit < count and is_set(bit)) }
+  claim result < 1 << count
 
   var word: u64 = 0
   for at in 0..count {
