@@ -17,7 +17,7 @@ pub data Cover { prefixes: List<Prefix>, price: Int }
 
 // The cover has all of the set's values in `outer`, and doesn't reach outside it.
 pub spec fn Cover.is_cover_of(self, set: ValueSet, outer: Prefix) -> Bool {
-  every value: u64 {
+  (every prefix in @prefixes { outer.contains(prefix) }) and every value: u64 {
     if in_prefixes(@prefixes, value) {
       outer.has(value)
     } else {

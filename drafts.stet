@@ -30,8 +30,16 @@ spec fn outcome_in(sections: [Section], tags: [Tag], key: [u64]) -> Int? {
   decide(front.rows, tags, key, outcome_in(sections[..sections.size - 1], tags, key))
 }
 
+// The rows so far, in the table's order.
+pub spec fn Draft.listed(self) -> [Row] { rows_in(@sections) }
+
+spec fn rows_in(sections: [Section]) -> [Row] {
+  front = sections.last() else return []
+  front.rows + rows_in(sections[..sections.size - 1])
+}
+
 pub fn Draft.new() -> Draft {
-  claim result.size == 0
+  claim result.size == 0 and result.listed().is_empty()
   claim every tags: List<Tag>, key: List<u64> { result.outcome(tags, key) is none }
 
   Draft { sections: [], size: 0 }
@@ -39,6 +47,7 @@ pub fn Draft.new() -> Draft {
 
 pub fn Draft.put_in_front(edit self, take rows: List<Row>) {
   claim @size == old @size + (old rows).size
+  claim identical(@listed(), old rows + (old self).listed())
   claim every tags: List<Tag>, key: List<u64> {
     @outcome(tags, key) == decide(old rows, tags, key, (old self).outcome(tags, key))
   }
@@ -91,7 +100,7 @@ spec fn act_alike(a: [Row], b: [Row], tags: [Tag], key: [u64]) -> Bool {
 }
 
 pub fn Draft.rows(self) -> List<Row> {
-  claim result.size == @size
+  claim result.size == @size and identical(result, @listed())
   claim every tags: List<Tag>, key: List<u64> {
     decide(result, tags, key, none) == @outcome(tags, key)
   }
@@ -99,6 +108,7 @@ pub fn Draft.rows(self) -> List<Row> {
   var all = List<Row>()
   for at, section in reverse @sections {
     invariant all.size == @sections[at..].sum(each => each.rows.size)
+    invariant identical(all + rows_in(@sections[..at]), @listed())
     invariant every tags: List<Tag>, key: List<u64> {
       decide(all, tags, key, outcome_in(@sections[..at], tags, key)) == @outcome(tags, key)
     }

@@ -4,7 +4,7 @@ part proofs/entries
 
 import ./prefixes { Prefix }
 import ./rows { Row, decide, is_within }
-import ./rules { Width, key_fits, largest_value }
+import ./rules { Width, key_fits, largest_value, whole_fields }
 import ./tags { Tag, has_tags, pack }
 import ./values { Range, in_ranges }
 
@@ -59,6 +59,14 @@ pub spec fn all_match(patterns: [Pattern], words: [u64]) -> Bool {
   words.size == patterns.size
     and every at in 0..words.size { (words[at] & patterns[at].mask) == patterns[at].value }
 }
+
+// There's a pattern for each column. No mask has a bit outside its column, and no value has one
+// outside its mask.
+pub spec fn patterns_fit(patterns: [Pattern], columns: [Width]) -> Bool {
+  patterns.size == columns.size and every at in 0..columns.size { patterns[at].fits(columns[at]) }
+}
+
+spec fn Pattern.fits(self, width: Width) -> Bool { @mask < 1 << width and (@value & ~@mask) == 0 }
 
 // The columns are the fields, and then the tags, 64 to a column.
 pub spec fn are_columns_for(columns: [Width], widths: [Width], tag_count: Int) -> Bool {
@@ -162,6 +170,12 @@ pub fn Encoder.encode(self, key: [u64]) -> List<u64> fails KeyError {
 
 pub fn entries_for(rows: [Row], encoder: Encoder) -> List<Entry> {
   claim result.size == rows.size
+  claim every at, row in rows {
+    if row.region.is_inside(whole_fields(encoder.widths)) {
+      patterns_fit(result[at].patterns, encoder.column_widths())
+    }
+  }
+
   claim every key: List<u64>, encoded: List<u64> {
     if encoder.encodes(key, encoded) {
       outcome_by_entries(result, encoded) == decide(rows, encoder.tags, key, none)
@@ -182,6 +196,10 @@ pub fn entries_for(rows: [Row], encoder: Encoder) -> List<Entry> {
 
 fn entry_for(row: Row, encoder: Encoder) -> Entry {
   claim result.outcome == row.outcome and result.rule == row.rule
+  claim if row.region.is_inside(whole_fields(encoder.widths)) {
+    patterns_fit(result.patterns, encoder.column_widths())
+  }
+
   claim every key: List<u64>, encoded: List<u64> {
     if encoder.encodes(key, encoded) {
       all_match(result.patterns, encoded) == row.region.holds(encoder.tags, key)
@@ -189,16 +207,25 @@ fn entry_for(row: Row, encoder: Encoder) -> Entry {
   }
 
   fields = field_patterns(row.region.prefixes, encoder.widths)
-  Entry {
-    patterns: fields + tag_patterns(row.region.tags, encoder.tags),
-    outcome: row.outcome,
-    rule: row.rule,
+  tags = tag_patterns(row.region.tags, encoder.tags)
+  prove if row.region.is_inside(whole_fields(encoder.widths)) {
+    patterns_fit(fields, encoder.widths)
   }
+
+  prove if patterns_fit(fields, encoder.widths) {
+    patterns_fit(fields + tags, encoder.column_widths())
+  }
+
+  Entry { patterns: fields + tags, outcome: row.outcome, rule: row.rule }
 }
 
 fn field_patterns(prefixes: [Prefix], widths: [Width]) -> List<Pattern> {
   require prefixes.size == widths.size
   claim result.size == widths.size
+  claim every field, width in widths {
+    if prefixes[field].high <= largest_value(width) { result[field].fits(width) }
+  }
+
   claim every key: List<u64> {
     if key_fits(key, widths) { all_match(result, key) == is_within(prefixes, key) }
   }
@@ -208,6 +235,8 @@ fn field_patterns(prefixes: [Prefix], widths: [Width]) -> List<Pattern> {
 
 fn tag_patterns(wanted: [Size], tags: [Tag]) -> List<Pattern> {
   require wanted.all(tag => tag < tags.size)
+  claim result.size == tags.size.ceil_div(64)
+  claim every word, pattern in result { pattern.fits(min(tags.size - 64 * word, 64)) }
   claim every key: List<u64>, words: List<u64> {
     if are_tags_of(words, tags, key) { all_match(result, words) == has_tags(tags, wanted, key) }
   }
@@ -224,6 +253,7 @@ fn tag_patterns(wanted: [Size], tags: [Tag]) -> List<Pattern> {
 }
 
 fn pattern_for(prefix: Prefix, width: Width) -> Pattern {
+  claim if prefix.high <= largest_value(width) { result.fits(width) }
   claim every value: u64 {
     if value <= largest_value(width) {
       ((value & result.mask) == result.value) == prefix.has(value)

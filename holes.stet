@@ -54,7 +54,9 @@ pub fn Blocker.price_holes(self, field: Size, set: ValueSet, tags: [Tag]) -> Pri
 pub fn holes_in(choices: [List<Prefix>], fields: [PricedField]) -> List<Hole> {
   proved require choices.size == fields.size
   claim every hole in result {
-    hole.field < fields.size and fields[hole.field].prices.get(hole.prefix) == hole.price
+    hole.field < fields.size
+      and fields[hole.field].prices.get(hole.prefix) == hole.price
+      and any prefix in choices[hole.field] { prefix.contains(hole.prefix) }
   }
 
   claim every key: List<u64> {
@@ -73,7 +75,9 @@ pub fn holes_in(choices: [List<Prefix>], fields: [PricedField]) -> List<Hole> {
 
 fn holes_in_field(prefixes: [Prefix], field: Size, priced: PricedField) -> List<Hole> {
   claim every hole in result {
-    hole.field == field and priced.prices.get(hole.prefix) == hole.price
+    hole.field == field
+      and priced.prices.get(hole.prefix) == hole.price
+      and any prefix in prefixes { prefix.contains(hole.prefix) }
   }
 
   claim every key: List<u64> {
@@ -87,15 +91,16 @@ fn holes_in_field(prefixes: [Prefix], field: Size, priced: PricedField) -> List<
 
 pub spec fn Blocker.can_list(self, holes: [Hole], tags: [Tag]) -> Bool {
   @has_priced(holes, tags) and every hole in holes {
-    hole.price < @limit and hole.field < @hull.prefixes.size and every value: u64 {
-      if hole.prefix.has(value) { @hull.prefixes[hole.field].has(value) }
-    }
+    hole.price < @limit
+      and hole.field < @hull.prefixes.size
+      and @hull.prefixes[hole.field].contains(hole.prefix)
   }
 }
 
 pub fn Blocker.rows(self, holes: [Hole], tags: [Tag]) -> List<Row> {
   proved require @can_list(holes, tags)
   claim result.size == holes.sum(hole => hole.price)
+  claim every row in result { row.rule == @rule and row.region.is_inside(@hull.prefixes) }
   claim every key: List<u64> {
     stand_in_for(result, @later, tags, key, @blocks(holes, tags, key))
   }

@@ -45,6 +45,10 @@ pub spec fn Goal.has_plain_size(self, size: Int?) -> Bool {
     }
 }
 
+pub spec fn Goal.is_inside(self, outer: [Prefix]) -> Bool {
+  @sets.size == outer.size and every field in 0..outer.size { @sets[field].is_inside(outer[field]) }
+}
+
 // The outcome of a key under this rule, if the rules after it would give `otherwise`.
 pub spec fn Goal.decide(self, tags: [Tag], key: [u64], otherwise: Int?) -> Int? {
   if @accepts(tags, key) { @outcome } else { otherwise }
@@ -58,6 +62,14 @@ pub spec fn Plan.decide(self, goal: Goal, tags: [Tag], key: [u64], otherwise: In
 
 pub spec fn Plan.row_count(self) -> Int {
   @holes.sum(hole => hole.price) + product_of_sizes(@choices)
+}
+
+pub spec fn Plan.is_inside(self, outer: [Prefix]) -> Bool {
+  (@holes.is_empty() or @blocker.hull.is_inside(outer))
+    and @choices.size == outer.size
+    and every field in 0..outer.size {
+      every prefix in @choices[field] { outer[field].contains(prefix) }
+    }
 }
 
 // The plan's rows can be listed, and in front of the draft they act just as the rule does.
@@ -74,6 +86,9 @@ pub spec fn Plan.is_right(self, goal: Goal, draft: Draft, tags: [Tag]) -> Bool {
 pub fn Goal.using(self, tags: [Tag]) -> Goal {
   claim result.rule == @rule and result.outcome == @outcome
   claim every key: List<u64> { result.accepts(tags, key) == @accepts(tags, key) }
+  claim every outer: List<Prefix> {
+    if @is_inside(outer) { result.is_inside(outer) }
+  }
 
   var goal = copy self
   for field, set in @sets {
@@ -102,6 +117,12 @@ pub fn Plan.rows(self, goal: Goal, tags: [Tag]) -> List<Row> {
     decide(result, tags, key, otherwise) == @decide(goal, tags, key, otherwise)
   }
 
+  claim every outer: List<Prefix> {
+    if @is_inside(outer) {
+      every row in result { row.region.is_inside(outer) }
+    }
+  }
+
   @blocker.rows(@holes, tags) + combinations(@choices).map(prefixes => {
     Row { region: Region { prefixes, tags: @tags }, outcome: goal.outcome, rule: goal.rule }
   })
@@ -111,6 +132,10 @@ pub fn plain_plan(goal: Goal) -> Plan {
   claim result.holes.is_empty() and result.tags == goal.tags
   claim every key: List<u64> { is_covered(result.choices, key) == in_sets(goal.sets, key) }
   claim goal.expands_to(result.choices)
+  claim every outer: List<Prefix> {
+    if goal.is_inside(outer) { result.is_inside(outer) }
+  }
+
   claim every others: List<List<Prefix>> {
     if goal.expands_to(others) { result.row_count() <= product_of_sizes(others) }
   }
@@ -138,6 +163,9 @@ pub fn plain_size(goal: Goal) -> Int? {
 pub fn shortest_plan(goal: Goal, draft: Draft, tags: [Tag]) -> Plan {
   claim result.is_right(goal, draft, tags)
   claim result.row_count() <= plain_plan(goal).row_count()
+  claim every outer: List<Prefix> {
+    if goal.is_inside(outer) { result.is_inside(outer) }
+  }
 
   tagged = goal.using(tags)
   best = plain_plan(goal).or_shorter(plain_plan(tagged))
@@ -161,6 +189,9 @@ fn Plan.or_shorter(take self, take other: Plan) -> Plan {
 // The plan is only of use if it's shorter than `limit`.
 fn blocking_plan(goal: Goal, draft: Draft, tags: [Tag], limit: Price) -> Plan {
   claim if result.row_count() < limit { result.is_right(goal, draft, tags) }
+  claim every outer: List<Prefix> {
+    if goal.is_inside(outer) { result.is_inside(outer) }
+  }
 
   hull = Region {
     prefixes: goal.sets.map(set => set.hull() else panic("no set is empty")),

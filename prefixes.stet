@@ -5,12 +5,15 @@
 pub data Prefix { low: u64, high: u64 } where low <= high and is_aligned(low, high)
 
 fn is_aligned(low: u64, high: u64) -> Bool {
-  // The claims about the fewest prefixes rely on this, since they range over every Prefix.
-  claim result == any bits in 0..65 { is_block(low, high, bits) }
-
   free = low ^ high
-  prove if (free & (free +% 1)) == 0 and (low & free) == 0 { is_block(low, high, free.bit_width()) }
   (free & (free +% 1)) == 0 and (low & free) == 0
+}
+
+// The claims about the fewest prefixes range over every Prefix, so they rely on this.
+pub proof fn prefixes_are_the_aligned_blocks(low: u64, high: u64) {
+  claim is_aligned(low, high) == any bits in 0..65 { is_block(low, high, bits) }
+
+  prove if is_aligned(low, high) { is_block(low, high, (low ^ high).bit_width()) }
 }
 
 spec fn is_block(low: u64, high: u64, bits: Int) -> Bool {
@@ -22,9 +25,28 @@ pub spec fn Prefix.has(self, value: u64) -> Bool { @low <= value <= @high }
 // Returns the smallest prefix that holds both values.
 pub fn Prefix.around(a: u64, b: u64) -> Prefix {
   claim result.has(a) and result.has(b)
+  claim every other: Prefix {
+    if other.has(a) and other.has(b) { other.contains(result) }
+  }
 
-  free = if a == b { 0 } else { u64.max_value() >> (a ^ b).leading_zeros() }
+  free = free_bits(a, b)
+  prove every other: Prefix {
+    if other.has(a) and other.has(b) { other.low <= (a & ~free) and (a | free) <= other.high }
+  } by {
+    frees_no_more(a, b, other.low, other.high)
+  }
+
   Prefix { low: a & ~free, high: a | free }
+}
+
+proof fn frees_no_more(a: u64, b: u64, low: u64, high: u64) {
+  require is_aligned(low, high) and low <= a <= high and low <= b <= high
+  claim low <= (a & ~free_bits(a, b)) and (a | free_bits(a, b)) <= high by bits
+}
+
+// The bits from the highest in which the values differ, down.
+fn free_bits(a: u64, b: u64) -> u64 {
+  if a == b { 0 } else { u64.max_value() >> (a ^ b).leading_zeros() }
 }
 
 pub fn Prefix.halves(self) -> (Prefix, Prefix) {

@@ -6,11 +6,11 @@ pub module
 part proofs/rangemask
 
 import ./drafts { Draft }
-import ./entries { are_columns_for, outcome_by_entries }
+import ./entries { are_columns_for, outcome_by_entries, patterns_fit }
 import ./plans { Goal, plain_size, shortest_plan }
 import ./prefixes { Prefix }
 import ./rules as input {
-  are_sets_of, expands_to, is_plain_size, key_fits, outcome_by_rules, value_sets,
+  are_sets_of, expands_to, is_plain_size, key_fits, outcome_by_rules, value_sets, whole_fields,
 }
 import ./rows { product_of_sizes }
 import ./spending { choose_tags }
@@ -124,6 +124,10 @@ pub fn compile(
   }
 
   claim if succeeds {
+    every entry in result.entries { patterns_fit(entry.patterns, result.encoder.column_widths()) }
+  }
+
+  claim if succeeds {
     result.encoder.column_widths().sum() <= widths.sum() + spare_bits
   }
 
@@ -155,6 +159,7 @@ pub fn compile(
     same_plain_size(goals[at], rules[at], widths, share.plain_entries)
   }
 
+  prove every goal in goals { goal.is_inside(whole_fields(widths)) }
   encoder = entries.encoder_for(widths, tags)
   Table { entries: entries.entries_for(draft.rows(), encoder), encoder, shares }
 }
@@ -218,6 +223,14 @@ fn build(goals: [Goal], tags: [Tag], max_entries: Size) -> (Draft, List<Share>) 
 
   claim if succeeds {
     every at, share in result.1 { goals[at].has_plain_size(share.plain_entries) }
+  }
+
+  claim if succeeds {
+    every outer: List<Prefix> {
+      if every goal in goals { goal.is_inside(outer) } {
+        every row in result.0.listed() { row.region.is_inside(outer) }
+      }
+    }
   }
 
   var draft = Draft.new(), shares = List<Share>()

@@ -25,6 +25,12 @@ pub spec fn Region.holds(self, tags: [Tag], key: [u64]) -> Bool {
   is_within(@prefixes, key) and has_tags(tags, @tags, key)
 }
 
+// The region has the same fields as `outer`, and stays inside it in each.
+pub spec fn Region.is_inside(self, outer: [Prefix]) -> Bool {
+  @prefixes.size == outer.size
+    and every field in 0..outer.size { outer[field].contains(@prefixes[field]) }
+}
+
 // The outcome of the first row that holds the key, or `otherwise` if no row does.
 pub spec fn decide(rows: [Row], tags: [Tag], key: [u64], otherwise: Int?) -> Int? {
   if rows.size == 0 { return otherwise }
@@ -70,6 +76,8 @@ fn Region.intersection(self, other: Region, tags: [Tag]) -> Region? {
     (result is some(both) and both.holds(tags, key))
       == (@holds(tags, key) and other.holds(tags, key))
   }
+
+  claim if result is some(both) { both.is_inside(other.prefixes) }
 
   if not @may_meet(other) { return none }
   prefixes = List.filled_by(@prefixes.size, field => {
@@ -120,6 +128,10 @@ pub fn block(region: Region, later: [Row], tags: [Tag], rule: Size, limit: Int) 
     every key: List<u64> {
       stand_in_for(rows, later, tags, key, region.holds(tags, key))
     }
+  }
+
+  claim if result is some(rows) {
+    every row in rows { row.rule == rule and row.region.is_inside(region.prefixes) }
   }
 
   var kept = List<Row>(), fallback: Int? = none
@@ -181,6 +193,10 @@ pub spec fn product_of_sizes(choices: [List<Prefix>]) -> Int {
   product_of_sizes(choices[..choices.size - 1]) * last.size
 }
 
+pub spec fn is_pick_from(pick: [Prefix], choices: [List<Prefix>]) -> Bool {
+  pick.size == choices.size and every field in 0..pick.size { choices[field].has(pick[field]) }
+}
+
 // Returns every way to pick one prefix for each field, in order.
 pub fn combinations(choices: [List<Prefix>]) -> List<List<Prefix>> {
   claim every key: List<u64> {
@@ -188,6 +204,7 @@ pub fn combinations(choices: [List<Prefix>]) -> List<List<Prefix>> {
   }
 
   claim result.size == product_of_sizes(choices)
+  claim every pick in result { is_pick_from(pick, choices) }
 
   // Without this test, the fields before an empty one would be multiplied out for nothing.
   if choices.any(prefixes => prefixes.is_empty()) { return [] }
@@ -195,6 +212,7 @@ pub fn combinations(choices: [List<Prefix>]) -> List<List<Prefix>> {
   var picks: List<List<Prefix>> = [[]]
   for at, prefixes in choices {
     invariant picks.size == product_of_sizes(choices[..at])
+    invariant every pick in picks { is_pick_from(pick, choices[..at]) }
     invariant every key: List<u64> {
       starts_within_any(picks, key)
         == (at <= key.size and every field in 0..at { in_prefixes(choices[field], key[field]) })
@@ -209,7 +227,12 @@ pub fn combinations(choices: [List<Prefix>]) -> List<List<Prefix>> {
 // Adds each of the prefixes to each of the picks, as its field number `field`.
 fn extended(picks: [List<Prefix>], field: Size, prefixes: [Prefix]) -> List<List<Prefix>> {
   proved require every pick in picks { pick.size == field }
-  claim every pick in result { pick.size == field + 1 }
+  claim every pick in result {
+    pick.size == field + 1
+      and prefixes.has(pick[field])
+      and any start in picks { identical(pick[..field], start) }
+  }
+
   claim result.size == picks.size * prefixes.size
   claim every key: List<u64> {
     starts_within_any(result, key)

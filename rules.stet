@@ -118,6 +118,11 @@ pub fn largest_value(width: Width) -> u64 {
   u64.max_value() >> (64 - width)
 }
 
+// The prefix of all the values that each field can take.
+pub spec fn whole_fields(widths: [Width]) -> [Prefix] {
+  widths.map(width => Prefix { low: 0, high: largest_value(width) })
+}
+
 // Returns the values that the rule accepts in each field. `index` is only for the error.
 pub fn value_sets(rule: Rule, index: Size, widths: [Width]) -> List<ValueSet> {
   claim succeeds == rule.fits(widths)

@@ -25,6 +25,12 @@ pub spec fn in_prefixes(prefixes: [Prefix], value: u64) -> Bool {
 
 pub spec fn ValueSet.has(self, value: u64) -> Bool { in_ranges(@ranges, value) }
 
+pub spec fn ValueSet.is_inside(self, outer: Prefix) -> Bool {
+  every value: u64 {
+    if @has(value) { outer.has(value) }
+  }
+}
+
 pub spec fn ValueSet.is_held_by(self, prefixes: [Prefix]) -> Bool {
   every value: u64 { in_prefixes(prefixes, value) == @has(value) }
 }
@@ -119,6 +125,10 @@ pub fn ValueSet.hull(self) -> Prefix? {
     if @has(value) { result is some(hull) and hull.has(value) }
   }
 
+  claim every outer: Prefix {
+    if @is_inside(outer) and result is some(hull) { outer.contains(hull) }
+  }
+
   Prefix.around((try @ranges.first()).low, (try @ranges.last()).high)
 }
 
@@ -128,6 +138,10 @@ pub fn ValueSet.widened(self) -> ValueSet {
     if @has(value) { result.has(value) }
   }
 
+  claim every outer: Prefix {
+    if @is_inside(outer) { result.is_inside(outer) }
+  }
+
   hull = @hull() else return self
   ValueSet { ranges: [Range { low: hull.low, high: hull.high }] }
 }
@@ -135,6 +149,12 @@ pub fn ValueSet.widened(self) -> ValueSet {
 // Returns the fewest prefixes that hold exactly the set's values, in order.
 pub fn ValueSet.prefixes(self) -> List<Prefix> {
   claim @is_held_by(result)
+  claim every outer: Prefix {
+    if @is_inside(outer) {
+      every prefix in result { outer.contains(prefix) }
+    }
+  }
+
   claim every others: List<Prefix> {
     if @is_held_by(others) { result.size <= others.size }
   }
@@ -148,6 +168,8 @@ pub fn ValueSet.prefixes_in(self, outer: Prefix) -> List<Prefix> {
   claim every value: u64 {
     in_prefixes(result, value) == (outer.has(value) and @has(value))
   }
+
+  claim every prefix in result { outer.contains(prefix) }
 
   // Any other prefixes that hold the set have as many that start in `outer`, unless one of them
   // reaches in from below.
@@ -173,6 +195,10 @@ pub fn ValueSet.prefixes_in(self, outer: Prefix) -> List<Prefix> {
 pub fn ValueSet.holes_in(self, prefixes: [Prefix]) -> List<Prefix> {
   claim every value: u64 {
     in_prefixes(result, value) == (in_prefixes(prefixes, value) and not @has(value))
+  }
+
+  claim every hole in result {
+    any prefix in prefixes { prefix.contains(hole) }
   }
 
   others = @complement()
