@@ -169,7 +169,7 @@ pub fn Encoder.encode(self, key: [u64]) -> List<u64> fails KeyError {
 }
 
 pub fn entries_for(rows: [Row], encoder: Encoder) -> List<Entry> {
-  claim result.size == rows.size
+  claim result.size == rows.size and every at, row in rows { result[at].rule == row.rule }
   claim every at, row in rows {
     if row.region.is_inside(whole_fields(encoder.widths)) {
       patterns_fit(result[at].patterns, encoder.column_widths())

@@ -1,6 +1,6 @@
 // A slow, plain reading of the specification, which calls none of the package's logic.
 
-import ./rangemask { Condition, Range, Rule, Table }
+import ./rangemask { Condition, Entry, Range, Rule, Table }
 
 fn is_in(ranges: [Range], value: u64) -> Bool {
   ranges.any(range => range.low <= value <= range.high)
@@ -32,15 +32,12 @@ pub fn encode(compiled: Table, key: [u64]) -> List<u64> {
 }
 
 // A matcher that knows only about values and masks.
-pub fn outcome_by_entries(compiled: Table, words: [u64]) -> Int? {
-  for entry in compiled.entries {
-    patterns = entry.patterns
-    if words.size.all_below(at => (words[at] & patterns[at].mask) == patterns[at].value) {
-      return entry.outcome
-    }
-  }
+pub fn matches(entry: Entry, words: [u64]) -> Bool {
+  words.size.all_below(at => (words[at] & entry.patterns[at].mask) == entry.patterns[at].value)
+}
 
-  none
+pub fn outcome_by_entries(compiled: Table, words: [u64]) -> Int? {
+  (try compiled.entries.first_where(entry => matches(entry, words))).outcome
 }
 
 // Counts the aligned blocks that a condition accepts whole, and whose parent it doesn't. It looks

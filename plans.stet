@@ -74,10 +74,12 @@ pub spec fn Plan.is_inside(self, outer: [Prefix]) -> Bool {
 
 // The plan's rows can be listed, and in front of the draft they act just as the rule does.
 pub spec fn Plan.is_right(self, goal: Goal, draft: Draft, tags: [Tag]) -> Bool {
-  @blocker.can_list(@holes, tags) and every key: List<u64> {
-    @decide(goal, tags, key, draft.outcome(tags, key))
-      == goal.decide(tags, key, draft.outcome(tags, key))
-  }
+  @blocker.can_list(@holes, tags)
+    and (@holes.is_empty() or @blocker.rule == goal.rule)
+    and every key: List<u64> {
+      @decide(goal, tags, key, draft.outcome(tags, key))
+        == goal.decide(tags, key, draft.outcome(tags, key))
+    }
 }
 
 // Returns a goal that accepts the same keys, and tests a tag for each of its sets that has one.
@@ -113,6 +115,10 @@ pub fn Plan.size(self) -> Int? {
 pub fn Plan.rows(self, goal: Goal, tags: [Tag]) -> List<Row> {
   proved require @blocker.can_list(@holes, tags)
   claim result.size == @row_count()
+  claim if @holes.is_empty() or @blocker.rule == goal.rule {
+    every row in result { row.rule == goal.rule }
+  }
+
   claim every key: List<u64>, otherwise: Int? {
     decide(result, tags, key, otherwise) == @decide(goal, tags, key, otherwise)
   }

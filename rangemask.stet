@@ -12,7 +12,7 @@ import ./prefixes { Prefix }
 import ./rules as input {
   are_sets_of, expands_to, is_plain_size, key_fits, outcome_by_rules, value_sets, whole_fields,
 }
-import ./rows { product_of_sizes }
+import ./rows { Row, product_of_sizes }
 import ./spending { choose_tags }
 import ./tags { Tag }
 import ./values { in_ranges, in_sets }
@@ -139,6 +139,17 @@ pub fn compile(
     result.shares.size == rules.size and are_shares_of(result.shares, result.entries.size)
   }
 
+  // Each rule's entries are together, in the rules' order, and its share counts them.
+  claim if succeeds {
+    every at, share in result.shares {
+      share.entries == result.entries.count(entry => entry.rule == at)
+    }
+  }
+
+  claim if succeeds {
+    every at in 1..result.entries.size { result.entries[at - 1].rule <= result.entries[at].rule }
+  }
+
   claim if succeeds {
     every at, share in result.shares { is_plain_size(share.plain_entries, rules[at], widths) }
   }
@@ -181,7 +192,8 @@ pub fn Table.lookup(self, key: [u64]) -> Int? fails KeyError {
 fn goals_for(rules: [Rule], widths: [Width]) -> List<Goal> {
   claim succeeds == every rule in rules { rule.fits(widths) }
   claim if succeeds {
-    result.size == rules.size and every at, goal in result { is_goal_for(goal, rules[at], widths) }
+    result.size == rules.size
+      and every at, goal in result { goal.rule == at and is_goal_for(goal, rules[at], widths) }
   }
 
   claim if succeeds {
@@ -209,6 +221,7 @@ fn goals_for(rules: [Rule], widths: [Width]) -> List<Goal> {
 }
 
 fn build(goals: [Goal], tags: [Tag], max_entries: Size) -> (Draft, List<Share>) {
+  proved require every at, goal in goals { goal.rule == at }
   claim if succeeds {
     result.1.size == goals.size
       and are_shares_of(result.1, result.0.size)
@@ -233,6 +246,11 @@ fn build(goals: [Goal], tags: [Tag], max_entries: Size) -> (Draft, List<Share>) 
     }
   }
 
+  claim if succeeds {
+    are_in_order(result.0.listed())
+      and every at, share in result.1 { share.entries == rows_of_rule(result.0.listed(), at) }
+  }
+
   var draft = Draft.new(), shares = List<Share>()
   for at, goal in reverse goals {
     invariant every key: List<u64> {
@@ -242,6 +260,11 @@ fn build(goals: [Goal], tags: [Tag], max_entries: Size) -> (Draft, List<Share>) 
     invariant shares.size == goals.size - at
     invariant every done, share in shares {
       goals[goals.size - 1 - done].has_plain_size(share.plain_entries)
+    }
+
+    invariant are_in_order(draft.listed()) and every row in draft.listed() { row.rule >= at }
+    invariant every done, share in shares {
+      share.entries == rows_of_rule(draft.listed(), goals.size - 1 - done)
     }
 
     plan = shortest_plan(goal, draft, tags)

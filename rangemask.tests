@@ -28,6 +28,7 @@ fn check_keys(widths: [Width], rules: [Rule], spare_bits: Size, keys: [List<u64>
     expected = model.outcome_by_rules(rules, key)
     expect model.outcome_by_entries(compiled, encoded) == expected
     expect compiled.lookup(key) == expected
+    check_blocking(compiled, rules, key, encoded)
   }
 
   expect compiled.shares.size == rules.size
@@ -47,6 +48,18 @@ fn check_keys(widths: [Width], rules: [Rule], spare_bits: Size, keys: [List<u64>
     for at, pattern in entry.patterns {
       expect pattern.mask.bit_width() <= columns[at] and (pattern.value & ~pattern.mask) == 0
     }
+  }
+}
+
+// A rule accepts a key exactly when the first of its entries that matches isn't a blocking one.
+fn check_blocking(compiled: Table, rules: [Rule], key: [u64], encoded: [u64]) {
+  var start = 0
+  for index, share in compiled.shares {
+    own = compiled.entries[start..start + share.entries]
+    first = own.find_where(entry => model.matches(entry, encoded))
+    is_accepted = model.outcome_by_rules(rules[index..index + 1], key) is not none
+    expect (first is some(at) and at >= share.blocking_entries) == is_accepted
+    start += share.entries
   }
 }
 

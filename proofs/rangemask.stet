@@ -33,3 +33,9 @@ proof fn same_outcome(goals: [Goal], rules: [Rule], widths: [Width], tags: [Tag]
     same_outcome(goals[1..], rules[1..], widths, tags, key)
   }
 }
+
+spec fn are_in_order(rows: [Row]) -> Bool {
+  every at in 1..rows.size { rows[at - 1].rule <= rows[at].rule }
+}
+
+spec fn rows_of_rule(rows: [Row], rule: Int) -> Int { rows.count(row => row.rule == rule) }
