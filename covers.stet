@@ -6,14 +6,14 @@
 import ./prefixes { Prefix }
 import ./values { ValueSet, in_prefixes }
 
-// A number of blocking rows.
+// A number of rows.
 pub type Price = Int where it >= 0
 
 // One field of a rule, with the number of rows that it takes to block each hole in its hull.
 pub data PricedField { set: ValueSet, hull: Prefix, prices: Map<Prefix, Price> }
 
 // Prefixes that hold all of a field's values, and the price of blocking the holes in them.
-pub data Cover { prefixes: List<Prefix>, price: Int }
+pub data Cover { prefixes: List<Prefix>, price: Price }
 
 // The cover has all of the set's values in `outer`, and doesn't reach outside it.
 pub spec fn Cover.is_cover_of(self, set: ValueSet, outer: Prefix) -> Bool {
@@ -26,6 +26,10 @@ pub spec fn Cover.is_cover_of(self, set: ValueSet, outer: Prefix) -> Bool {
   }
 }
 
+pub spec fn PricedField.has_prices_in(self, outer: Prefix) -> Bool {
+  every hole in @set.holes_under(outer) { @prices.has(hole) }
+}
+
 pub fn PricedField.price_of(self, hole: Prefix) -> Price {
   @prices.get(hole) else panic("every hole has a price")
 }
@@ -33,21 +37,36 @@ pub fn PricedField.price_of(self, hole: Prefix) -> Price {
 // Starts with one prefix for each field, and keeps making whichever change to one field saves the
 // most rows. Starting there, and not from the plain expansion, keeps the products small.
 pub fn choose_covers(fields: [PricedField]) -> List<Cover> {
+  proved require every field in fields {
+    field.has_prices_in(field.hull)
+      and not field.set.ranges.is_empty()
+      and field.set.is_inside(field.hull)
+  }
+
+  claim never panics except ["deep recursion"]
+  claim terminates
   claim result.size == fields.size
+  claim every at, field in fields {
+    every prefix in result[at].prefixes { field.has_prices_in(prefix) }
+  }
+
   claim every at, field in fields { result[at].is_cover_of(field.set, field.hull) }
 
   var covers =
-    fields.map(field => Cover { prefixes: [field.hull], price: field.prices.values().sum() })
+    fields.map(field => Cover { prefixes: [field.hull], price: total_of(field.prices.values()) })
   loop {
-    var product = 1
-    for cover in covers { product *= cover.prefixes.size }
+    decreases row_count(covers)
+    invariant covers.size == fields.size
+      and every at, field in fields { covers[at].suits(field, field.hull) }
 
+    product = product_of(covers)
     var best: (Size, Cover)? = none, best_saving = 0
     for at, field in fields {
       invariant if best is some(found) {
-        found.0 < fields.size and found.1.is_cover_of(fields[found.0].set, fields[found.0].hull)
+        found.0 < fields.size and found.1.suits(fields[found.0], fields[found.0].hull)
       }
 
+      prove in_prefixes(covers[at].prefixes, field.set.ranges[0].low)
       weight = product / covers[at].prefixes.size
       (cover, _) = cheapest_cover(field, field.hull, weight)
       saving = covers[at].cost(weight) - cover.cost(weight)
@@ -58,17 +77,46 @@ pub fn choose_covers(fields: [PricedField]) -> List<Cover> {
     }
 
     (at, cover) = best else return covers
+    before = row_count(covers)
     covers[at] = cover
+
+    // A saving is always real, unless the counts have saturated.
+    if row_count(covers) >= before { return covers }
   }
 }
 
+spec fn Cover.suits(self, field: PricedField, outer: Prefix) -> Bool {
+  @is_cover_of(field.set, outer) and every prefix in @prefixes { field.has_prices_in(prefix) }
+}
+
+// The counts in this search saturate. They only guide it, since any cover gives a correct table,
+// and a plan's rows are counted again exactly.
+fn row_count(covers: [Cover]) -> Price {
+  product_of(covers).saturating_add(total_of(covers.map(cover => cover.price)))
+}
+
+fn product_of(covers: [Cover]) -> Price {
+  var product: Price = 1
+  for cover in covers { product = product.saturating_mul(cover.prefixes.size) }
+  product
+}
+
+fn total_of(prices: [Price]) -> Price {
+  var total: Price = 0
+  for price in prices { total = total.saturating_add(price) }
+  total
+}
+
 // `weight` is the number of rows that each prefix takes, once it's combined with the other fields.
-fn Cover.cost(self, weight: Int) -> Int { @prefixes.size * weight + @price }
+fn Cover.cost(self, weight: Price) -> Price {
+  weight.saturating_mul(@prefixes.size).saturating_add(@price)
+}
 
 // Returns the cheapest cover of the field's values in `outer`, and the price of all its holes.
-fn cheapest_cover(field: PricedField, outer: Prefix, weight: Int) -> (Cover, Int) {
+fn cheapest_cover(field: PricedField, outer: Prefix, weight: Price) -> (Cover, Price) {
+  proved require field.has_prices_in(outer)
   decreases outer.high - outer.low
-  claim result.0.is_cover_of(field.set, outer)
+  claim result.0.suits(field, outer)
 
   match field.set.overlap(outer) {
     :nothing => (Cover { prefixes: [], price: 0 }, field.price_of(outer))
@@ -79,12 +127,14 @@ fn cheapest_cover(field: PricedField, outer: Prefix, weight: Int) -> (Cover, Int
       // allow(deep-input): each level halves the prefix, so there are at most 65.
       (lower, lower_holes) = cheapest_cover(field, lower_half, weight)
       (upper, upper_holes) = cheapest_cover(field, upper_half, weight)
-      whole = Cover { prefixes: [outer], price: lower_holes + upper_holes }
-      split = Cover { prefixes: lower.prefixes + upper.prefixes, price: lower.price + upper.price }
-      (
-        if whole.cost(weight) < split.cost(weight) { whole } else { split },
-        lower_holes + upper_holes,
-      )
+      all_holes = lower_holes.saturating_add(upper_holes)
+      whole = Cover { prefixes: [outer], price: all_holes }
+      split = Cover {
+        prefixes: lower.prefixes + upper.prefixes,
+        price: lower.price.saturating_add(upper.price),
+      }
+
+      (if whole.cost(weight) < split.cost(weight) { whole } else { split }, all_holes)
     }
   }
 }

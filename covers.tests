@@ -32,3 +32,7 @@ test "a hole that's too dear for one field pays off when the fields multiply" {
 test "the field with the dearer holes is the one that's expanded" {
   expect chosen([priced(1, 254, 10), priced(1, 254, 80)]) == [(1, 20), (14, 0)]
 }
+
+test "prices that add up to more than an Int can hold don't stop the search" {
+  expect chosen([priced(1, 254, Int.max_value())]) == [(14, 0)]
+}

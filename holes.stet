@@ -39,11 +39,12 @@ spec fn Blocker.takes(self, field: Size, prefix: Prefix, tags: [Tag], size: Int)
 }
 
 pub fn Blocker.price_holes(self, field: Size, set: ValueSet, tags: [Tag]) -> PricedField {
+  claim result.has_prices_in(result.hull)
   claim result.set == set and result.hull == @hull.prefixes[field]
   claim every hole, price in result.prices { price == @limit or @takes(field, hole, tags, price) }
 
   hull = @hull.prefixes[field]
-  prices = Map.of(set.holes_in([hull]), hole => {
+  prices = Map.of(set.holes_in(hull), hole => {
     (hole, Price(@rows_for(field, hole, tags)?.size else @limit))
   })
 
@@ -53,6 +54,10 @@ pub fn Blocker.price_holes(self, field: Size, set: ValueSet, tags: [Tag]) -> Pri
 // Returns the holes that the choices of prefixes let through by mistake.
 pub fn holes_in(choices: [List<Prefix>], fields: [PricedField]) -> List<Hole> {
   proved require choices.size == fields.size
+  proved require every field, priced in fields {
+    every prefix in choices[field] { priced.has_prices_in(prefix) }
+  }
+
   claim every hole in result {
     hole.field < fields.size
       and fields[hole.field].prices.get(hole.prefix) == hole.price
@@ -74,6 +79,7 @@ pub fn holes_in(choices: [List<Prefix>], fields: [PricedField]) -> List<Hole> {
 }
 
 fn holes_in_field(prefixes: [Prefix], field: Size, priced: PricedField) -> List<Hole> {
+  proved require every prefix in prefixes { priced.has_prices_in(prefix) }
   claim every hole in result {
     hole.field == field
       and priced.prices.get(hole.prefix) == hole.price
@@ -85,7 +91,8 @@ fn holes_in_field(prefixes: [Prefix], field: Size, priced: PricedField) -> List<
       == (field < key.size and in_prefixes(prefixes, key[field]) and not priced.set.has(key[field]))
   }
 
-  priced.set.holes_in(prefixes)
+  prefixes
+    .flat_map(prefix => priced.set.holes_in(prefix))
     .map(prefix => Hole { field, prefix, price: priced.price_of(prefix) })
 }
 

@@ -187,6 +187,7 @@ pub fn shortest_plan(goal: Goal, draft: Draft, tags: [Tag]) -> Plan {
 fn Plan.or_shorter(take self, take other: Plan) -> Plan {
   claim identical(result, old self) or identical(result, old other)
   claim result.row_count() <= (old self).row_count()
+  claim if (old other).row_count() == 0 { result.row_count() == 0 }
 
   other_size = other.size() else return self
   if @size() is some(size) and size <= other_size { self } else { other }
@@ -194,6 +195,7 @@ fn Plan.or_shorter(take self, take other: Plan) -> Plan {
 
 // The plan is only of use if it's shorter than `limit`.
 fn blocking_plan(goal: Goal, draft: Draft, tags: [Tag], limit: Price) -> Plan {
+  proved require every set in goal.sets { not set.ranges.is_empty() }
   claim if result.row_count() < limit { result.is_right(goal, draft, tags) }
   claim every outer: List<Prefix> {
     if goal.is_inside(outer) { result.is_inside(outer) }
