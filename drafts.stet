@@ -7,6 +7,7 @@ import ./tags { Tag }
 // One rule's rows. Most rules are nowhere near each other, and `bounds` lets a search skip them.
 type Section { bounds: Region, rows: List<Row> }
   claim is_bounded_by(@rows, @bounds)
+  claim @rows.size > 0 and @bounds.prefixes.size == @rows[0].region.prefixes.size
 
 // The last section is the front of the table.
 pub type Draft { sections: List<Section>, pub readonly size: Size }
@@ -46,6 +47,8 @@ pub fn Draft.new() -> Draft {
 }
 
 pub fn Draft.put_in_front(edit self, take rows: List<Row>) {
+  proved require every row in rows { row.region.prefixes.size == rows[0].region.prefixes.size }
+  proved require @size + rows.size <= Size.largest()
   claim @size == old @size + (old rows).size
   claim identical(@listed(), old rows + (old self).listed())
   claim every tags: List<Tag>, key: List<u64> {
@@ -60,6 +63,9 @@ pub fn Draft.put_in_front(edit self, take rows: List<Row>) {
 
 // Returns the rows that could hold a key in the region, in order.
 pub fn Draft.rows_near(self, region: Region) -> List<Row> {
+  proved require every row in @listed() { row.region.prefixes.size == region.prefixes.size }
+  claim never panics
+  claim every row in result { @listed().has(row) }
   claim every tags: List<Tag>, key: List<u64> {
     if is_within(region.prefixes, key) { decide(result, tags, key, none) == @outcome(tags, key) }
   }
@@ -72,6 +78,10 @@ pub fn Draft.rows_near(self, region: Region) -> List<Row> {
       }
     }
 
+    invariant every row in near { @listed().has(row) }
+    invariant every row in rows_in(@sections[..at]) { @listed().has(row) }
+
+    prove every row in section.rows { @listed().has(row) }
     near.append(section.rows_near(region))
   }
 
@@ -79,6 +89,7 @@ pub fn Draft.rows_near(self, region: Region) -> List<Row> {
 }
 
 fn Section.rows_near(self, region: Region) -> List<Row> {
+  claim every row in result { @rows.has(row) }
   claim every tags: List<Tag>, key: List<u64> {
     if is_within(region.prefixes, key) { act_alike(result, @rows, tags, key) }
   }
@@ -122,7 +133,7 @@ pub fn Draft.rows(self) -> List<Row> {
 fn bounds_of(rows: [Row]) -> Region {
   require not rows.is_empty()
   require rows.all(row => row.region.prefixes.size == rows[0].region.prefixes.size)
-  claim is_bounded_by(rows, result)
+  claim is_bounded_by(rows, result) and result.prefixes.size == rows[0].region.prefixes.size
 
   var bounds = copy rows[0].region.prefixes
   for row in rows {

@@ -3,7 +3,7 @@
 part proofs/entries
 
 import ./prefixes { Prefix }
-import ./rows { Row, decide, is_within }
+import ./rows { Row, are_valid, decide, is_within }
 import ./rules { Width, key_fits, largest_value, whole_fields }
 import ./tags { Tag, has_tags, pack }
 import ./values { Range, in_ranges }
@@ -91,6 +91,8 @@ spec fn TagBit.holds(self, key: [u64]) -> Bool {
   @field < key.size and in_ranges(@ranges, key[@field])
 }
 
+pub spec fn Encoder.column_count(self) -> Int { @widths.size + @tags.size.ceil_div(64) }
+
 pub spec fn Encoder.encodes(self, key: [u64], encoded: [u64]) -> Bool {
   key_fits(key, @widths)
     and encoded.size >= key.size
@@ -123,6 +125,7 @@ pub fn Entry.matches(self, encoded: [u64]) -> Bool {
 }
 
 pub fn encoder_for(take widths: List<Width>, take tags: List<Tag>) -> Encoder {
+  proved require every tag in tags { tag.field < widths.size }
   claim is_encoder_for(result, old widths, old tags)
 
   Encoder { widths, tags }
@@ -151,6 +154,7 @@ pub fn Encoder.tag_bits(self) -> List<TagBit> {
 // Returns the words to look up for a key, which has one value for each field.
 pub fn Encoder.encode(self, key: [u64]) -> List<u64> fails KeyError {
   claim never panics
+  claim terminates
   claim succeeds == key_fits(key, @widths)
   claim if succeeds { @encodes(key, result) }
 
@@ -169,7 +173,9 @@ pub fn Encoder.encode(self, key: [u64]) -> List<u64> fails KeyError {
 }
 
 pub fn entries_for(rows: [Row], encoder: Encoder) -> List<Entry> {
+  proved require are_valid(rows, encoder.widths.size, encoder.tags)
   claim result.size == rows.size and every at, row in rows { result[at].rule == row.rule }
+  claim every entry in result { entry.patterns.size == encoder.column_count() }
   claim every at, row in rows {
     if row.region.is_inside(whole_fields(encoder.widths)) {
       patterns_fit(result[at].patterns, encoder.column_widths())
@@ -195,7 +201,9 @@ pub fn entries_for(rows: [Row], encoder: Encoder) -> List<Entry> {
 }
 
 fn entry_for(row: Row, encoder: Encoder) -> Entry {
+  proved require row.region.is_valid(encoder.widths.size, encoder.tags)
   claim result.outcome == row.outcome and result.rule == row.rule
+  claim result.patterns.size == encoder.column_count()
   claim if row.region.is_inside(whole_fields(encoder.widths)) {
     patterns_fit(result.patterns, encoder.column_widths())
   }

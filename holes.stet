@@ -3,7 +3,7 @@
 
 import ./covers { Price, PricedField }
 import ./prefixes { Prefix }
-import ./rows { Region, Row, block, stand_in_for }
+import ./rows { Region, Row, are_valid, block, stand_in_for }
 import ./tags { Tag }
 import ./values { ValueSet, in_prefixes }
 
@@ -17,6 +17,10 @@ pub data Blocker {
   later: List<Row> = [],
   rule: Size = 0,
   limit: Price = 0,
+}
+
+pub spec fn Blocker.is_valid(self, tags: [Tag]) -> Bool {
+  @hull.is_valid(@hull.prefixes.size, tags) and are_valid(@later, @hull.prefixes.size, tags)
 }
 
 pub spec fn Blocker.blocks(self, holes: [Hole], tags: [Tag], key: [u64]) -> Bool {
@@ -35,10 +39,14 @@ pub spec fn Blocker.has_priced(self, holes: [Hole], tags: [Tag]) -> Bool {
 }
 
 spec fn Blocker.takes(self, field: Size, prefix: Prefix, tags: [Tag], size: Int) -> Bool {
-  @rows_for(field, prefix, tags) is some(rows) and rows.size == size
+  @is_valid(tags)
+    and field < @hull.prefixes.size
+    and @rows_for(field, prefix, tags) is some(rows)
+    and rows.size == size
 }
 
 pub fn Blocker.price_holes(self, field: Size, set: ValueSet, tags: [Tag]) -> PricedField {
+  proved require @is_valid(tags) and field < @hull.prefixes.size
   claim result.has_prices_in(result.hull)
   claim result.set == set and result.hull == @hull.prefixes[field]
   claim every hole, price in result.prices { price == @limit or @takes(field, hole, tags, price) }
@@ -97,7 +105,7 @@ fn holes_in_field(prefixes: [Prefix], field: Size, priced: PricedField) -> List<
 }
 
 pub spec fn Blocker.can_list(self, holes: [Hole], tags: [Tag]) -> Bool {
-  @has_priced(holes, tags) and every hole in holes {
+  @is_valid(tags) and @has_priced(holes, tags) and every hole in holes {
     hole.price < @limit
       and hole.field < @hull.prefixes.size
       and @hull.prefixes[hole.field].contains(hole.prefix)
@@ -107,6 +115,7 @@ pub spec fn Blocker.can_list(self, holes: [Hole], tags: [Tag]) -> Bool {
 pub fn Blocker.rows(self, holes: [Hole], tags: [Tag]) -> List<Row> {
   proved require @can_list(holes, tags)
   claim result.size == holes.sum(hole => hole.price)
+    and are_valid(result, @hull.prefixes.size, tags)
   claim every row in result { row.rule == @rule and row.region.is_inside(@hull.prefixes) }
   claim every key: List<u64> {
     stand_in_for(result, @later, tags, key, @blocks(holes, tags, key))
@@ -121,5 +130,7 @@ pub fn Blocker.rows(self, holes: [Hole], tags: [Tag]) -> List<Row> {
 }
 
 fn Blocker.rows_for(self, field: Size, prefix: Prefix, tags: [Tag]) -> List<Row>? {
+  proved require @is_valid(tags) and field < @hull.prefixes.size
+
   block(@hull.narrowed(field, prefix), @later, tags, @rule, @limit)
 }

@@ -5,11 +5,11 @@ import ./drafts { Draft }
 import ./holes { Blocker, Hole, holes_in }
 import ./prefixes { Prefix }
 import ./rows {
-  Region, Row, combination_count, combinations, decide, is_covered, is_within,
-  product_follows_sizes, product_of_sizes,
+  Region, Row, are_valid, combination_count, combinations, decide, is_covered, is_within,
+  product_follows_sizes, product_of_ones, product_of_sizes,
 }
 import ./rules { is_at_most }
-import ./tags { Tag, has_tags }
+import ./tags { Tag, are_tags_for, has_tags }
 import ./values { ValueSet, in_prefixes, in_sets }
 
 // A rule that has been checked, with the values that it accepts in each field and the tags that
@@ -72,21 +72,35 @@ pub spec fn Plan.is_inside(self, outer: [Prefix]) -> Bool {
     }
 }
 
-// The plan's rows can be listed, and in front of the draft they act just as the rule does.
+pub spec fn Plan.can_list(self, goal: Goal, tags: [Tag]) -> Bool {
+  @choices.size == goal.sets.size
+    and are_tags_for(goal.sets.size, @tags, tags)
+    and @blocker.can_list(@holes, tags)
+    and (@holes.is_empty()
+      or (@blocker.rule == goal.rule and @blocker.hull.prefixes.size == goal.sets.size))
+}
+
+// In front of the draft, the plan's rows act just as the rule does.
 pub spec fn Plan.is_right(self, goal: Goal, draft: Draft, tags: [Tag]) -> Bool {
-  @blocker.can_list(@holes, tags)
-    and (@holes.is_empty() or @blocker.rule == goal.rule)
-    and every key: List<u64> {
-      @decide(goal, tags, key, draft.outcome(tags, key))
-        == goal.decide(tags, key, draft.outcome(tags, key))
-    }
+  @can_list(goal, tags) and every key: List<u64> {
+    @decide(goal, tags, key, draft.outcome(tags, key))
+      == goal.decide(tags, key, draft.outcome(tags, key))
+  }
+}
+
+// The goals are numbered in order, have the same fields, and need no tags yet.
+pub spec fn are_fresh(goals: [Goal]) -> Bool {
+  every at, goal in goals {
+    goal.rule == at and goal.sets.size == goals[0].sets.size and goal.tags.is_empty()
+  }
 }
 
 // Returns a goal that accepts the same keys, and tests a tag for each of its sets that has one.
 // Such a field still tests the set's hull. That takes no rows, and keeps the rule out of the way
 // of earlier rules' holes.
 pub fn Goal.using(self, tags: [Tag]) -> Goal {
-  claim result.rule == @rule and result.outcome == @outcome
+  claim result.rule == @rule and result.outcome == @outcome and result.sets.size == @sets.size
+  claim if @tags.is_empty() { are_tags_for(@sets.size, result.tags, tags) }
   claim every key: List<u64> { result.accepts(tags, key) == @accepts(tags, key) }
   claim every outer: List<Prefix> {
     if @is_inside(outer) { result.is_inside(outer) }
@@ -112,13 +126,24 @@ pub fn Plan.size(self) -> Int? {
   size
 }
 
-pub fn Plan.rows(self, goal: Goal, tags: [Tag]) -> List<Row> {
-  proved require @blocker.can_list(@holes, tags)
-  claim result.size == @row_count()
-  claim if @holes.is_empty() or @blocker.rule == goal.rule {
-    every row in result { row.rule == goal.rule }
+pub fn Plan.blocking_size(self) -> Size {
+  proved require @row_count() <= Size.largest()
+  claim result == @holes.sum(hole => hole.price)
+
+  var size = 0
+  for at, hole in @holes {
+    invariant size == @holes[..at].sum(each => each.price)
+
+    size += hole.price
   }
 
+  size
+}
+
+pub fn Plan.rows(self, goal: Goal, tags: [Tag]) -> List<Row> {
+  proved require @can_list(goal, tags)
+  claim result.size == @row_count() and are_valid(result, goal.sets.size, tags)
+  claim every row in result { row.rule == goal.rule }
   claim every key: List<u64>, otherwise: Int? {
     decide(result, tags, key, otherwise) == @decide(goal, tags, key, otherwise)
   }
@@ -135,7 +160,10 @@ pub fn Plan.rows(self, goal: Goal, tags: [Tag]) -> List<Row> {
 }
 
 pub fn plain_plan(goal: Goal) -> Plan {
-  claim result.holes.is_empty() and result.tags == goal.tags
+  claim result.holes.is_empty()
+    and result.tags == goal.tags
+    and result.prices.size == goal.sets.size
+  claim identical(result.blocker, Blocker {})
   claim every key: List<u64> { is_covered(result.choices, key) == in_sets(goal.sets, key) }
   claim goal.expands_to(result.choices)
   claim every outer: List<Prefix> {
@@ -156,6 +184,18 @@ pub fn plain_plan(goal: Goal) -> Plan {
   Plan { choices, tags: goal.tags, prices: goal.sets.map(_ => 0) }
 }
 
+// Returns a plan that takes at most one row, and matches the whole of the goal's hull.
+pub fn hull_plan(goal: Goal) -> Plan {
+  claim result.row_count() <= 1
+  claim every tags: List<Tag> {
+    if goal.tags.is_empty() { result.can_list(goal, tags) }
+  }
+
+  choices = goal.sets.map(set => if set.hull() is some(hull) { [hull] } else { List<Prefix>() })
+  proof product_of_ones(choices)
+  Plan { choices, tags: goal.tags, prices: goal.sets.map(_ => 0) }
+}
+
 // Returns how many rows plain prefix expansion takes, or none if that's too many for an Int.
 pub fn plain_size(goal: Goal) -> Int? {
   claim goal.has_plain_size(result)
@@ -167,7 +207,10 @@ pub fn plain_size(goal: Goal) -> Int? {
 // Returns the shortest of three plans: the plain one, one that uses the tags, and one that also
 // blocks. `draft` has the later rules' rows.
 pub fn shortest_plan(goal: Goal, draft: Draft, tags: [Tag]) -> Plan {
-  claim result.is_right(goal, draft, tags)
+  proved require goal.tags.is_empty() and are_valid(draft.listed(), goal.sets.size, tags)
+  claim never panics except ["deep recursion"]
+  claim terminates
+  claim result.is_right(goal, draft, tags) and result.prices.size == goal.sets.size
   claim result.row_count() <= plain_plan(goal).row_count()
   claim every outer: List<Prefix> {
     if goal.is_inside(outer) { result.is_inside(outer) }
@@ -196,6 +239,9 @@ fn Plan.or_shorter(take self, take other: Plan) -> Plan {
 // The plan is only of use if it's shorter than `limit`.
 fn blocking_plan(goal: Goal, draft: Draft, tags: [Tag], limit: Price) -> Plan {
   proved require every set in goal.sets { not set.ranges.is_empty() }
+  proved require are_tags_for(goal.sets.size, goal.tags, tags)
+    and are_valid(draft.listed(), goal.sets.size, tags)
+  claim result.prices.size == goal.sets.size
   claim if result.row_count() < limit { result.is_right(goal, draft, tags) }
   claim every outer: List<Prefix> {
     if goal.is_inside(outer) { result.is_inside(outer) }

@@ -7,12 +7,12 @@ part proofs/rangemask
 
 import ./drafts { Draft }
 import ./entries { are_columns_for, outcome_by_entries, patterns_fit }
-import ./plans { Goal, plain_size, shortest_plan }
+import ./plans { Goal, are_fresh, plain_size, shortest_plan }
 import ./prefixes { Prefix }
 import ./rules as input {
   are_sets_of, expands_to, is_plain_size, key_fits, outcome_by_rules, value_sets, whole_fields,
 }
-import ./rows { Row, product_of_sizes }
+import ./rows { Row, are_valid, product_of_sizes }
 import ./spending { choose_tags }
 import ./tags { Tag }
 import ./values { in_ranges, in_sets }
@@ -39,6 +39,7 @@ pub type Table {
   // There's one for each rule, in the rules' order.
   pub readonly shares: List<Share>,
 }
+  claim every entry in @entries { entry.patterns.size == @encoder.column_count() }
 
 // A rule's share of the table.
 pub data Share {
@@ -103,6 +104,9 @@ pub fn compile(
   spare_bits: Size = 0,
   max_entries: Size = no_limit,
 ) -> Table fails RuleError | TooManyEntries {
+  // The recursions halve a prefix at each level, so they're at most 65 deep.
+  claim never panics except ["deep recursion"]
+  claim terminates
   claim (fails RuleError) == not every rule in rules { rule.fits(widths) }
   claim if succeeds {
     every key: List<u64> {
@@ -178,6 +182,8 @@ pub fn compile(
 // Does what a matcher would: encodes the key, and returns the outcome of the first entry that
 // matches. It tries the entries one at a time.
 pub fn Table.lookup(self, key: [u64]) -> Int? fails KeyError {
+  claim never panics
+  claim terminates
   claim succeeds == (@encoder.encode(key) succeeds)
   claim if succeeds { result == outcome_by_entries(@entries, @encoder.encode(key)) }
 
@@ -221,7 +227,15 @@ fn goals_for(rules: [Rule], widths: [Width]) -> List<Goal> {
 }
 
 fn build(goals: [Goal], tags: [Tag], max_entries: Size) -> (Draft, List<Share>) {
-  proved require every at, goal in goals { goal.rule == at }
+  proved require are_fresh(goals)
+  claim if succeeds {
+    if goals.size > 0 {
+      are_valid(result.0.listed(), goals[0].sets.size, tags)
+    } else {
+      result.0.listed().is_empty()
+    }
+  }
+
   claim if succeeds {
     result.1.size == goals.size
       and are_shares_of(result.1, result.0.size)
@@ -267,6 +281,12 @@ fn build(goals: [Goal], tags: [Tag], max_entries: Size) -> (Draft, List<Share>) 
       share.entries == rows_of_rule(draft.listed(), goals.size - 1 - done)
     }
 
+    invariant if at < goals.size {
+      are_valid(draft.listed(), goals[0].sets.size, tags)
+    } else {
+      draft.listed().is_empty()
+    }
+
     plan = shortest_plan(goal, draft, tags)
     size = plan.size() else fail TooManyEntries { max_entries }
     if size > max_entries - draft.size { fail TooManyEntries { max_entries } }
@@ -274,7 +294,7 @@ fn build(goals: [Goal], tags: [Tag], max_entries: Size) -> (Draft, List<Share>) 
     rows = plan.rows(goal, tags)
     shares.push(Share {
       entries: rows.size,
-      blocking_entries: plan.holes.sum(hole => hole.price),
+      blocking_entries: plan.blocking_size(),
       plain_entries: plain_size(goal),
     })
 

@@ -4,7 +4,7 @@
 part proofs/rows
 
 import ./prefixes { Prefix }
-import ./tags { Tag, has_tags }
+import ./tags { Tag, are_tags_for, has_tags }
 import ./values { in_prefixes }
 
 // How many of the latest rows are searched for one that hides the next. That row is usually close
@@ -23,6 +23,15 @@ pub spec fn is_within(prefixes: [Prefix], key: [u64]) -> Bool {
 
 pub spec fn Region.holds(self, tags: [Tag], key: [u64]) -> Bool {
   is_within(@prefixes, key) and has_tags(tags, @tags, key)
+}
+
+// The region has this many fields, and each of its tags exists and is for one of them.
+pub spec fn Region.is_valid(self, field_count: Int, tags: [Tag]) -> Bool {
+  @prefixes.size == field_count and are_tags_for(field_count, @tags, tags)
+}
+
+pub spec fn are_valid(rows: [Row], field_count: Int, tags: [Tag]) -> Bool {
+  every row in rows { row.region.is_valid(field_count, tags) }
 }
 
 // The region has the same fields as `outer`, and stays inside it in each.
@@ -46,6 +55,8 @@ pub spec fn any_holds(rows: [Row], tags: [Tag], key: [u64]) -> Bool {
 }
 
 pub fn Region.narrowed(self, field: Size, prefix: Prefix) -> Region {
+  proved require field < @prefixes.size
+
   var narrow = copy self
   narrow.prefixes[field] = prefix
   narrow
@@ -58,11 +69,14 @@ pub fn Region.may_meet(self, other: Region) -> Bool {
     if is_within(@prefixes, key) and is_within(other.prefixes, key) { result }
   }
 
+  claim result == every field in 0..@prefixes.size { @prefixes[field].meets(other.prefixes[field]) }
+
   @prefixes.size.all_below(field => @prefixes[field].meets(other.prefixes[field]))
 }
 
 fn Region.contains(self, other: Region, tags: [Tag]) -> Bool {
   require @prefixes.size == other.prefixes.size
+  proved require @is_valid(other.prefixes.size, tags)
   claim every key: List<u64> {
     if result and other.holds(tags, key) { @holds(tags, key) }
   }
@@ -72,12 +86,14 @@ fn Region.contains(self, other: Region, tags: [Tag]) -> Bool {
 }
 
 fn Region.intersection(self, other: Region, tags: [Tag]) -> Region? {
+  proved require @is_valid(other.prefixes.size, tags) and other.is_valid(other.prefixes.size, tags)
   claim every key: List<u64> {
     (result is some(both) and both.holds(tags, key))
       == (@holds(tags, key) and other.holds(tags, key))
   }
 
   claim if result is some(both) { both.is_inside(other.prefixes) }
+  claim if result is some(both) { both.is_valid(other.prefixes.size, tags) }
 
   if not @may_meet(other) { return none }
   prefixes = List.filled_by(@prefixes.size, field => {
@@ -124,6 +140,11 @@ pub spec fn stand_in_for(
 // to fit, and a last row catches the rest. The result is none if the search is abandoned, which it
 // only is once more than `limit` rows are needed.
 pub fn block(region: Region, later: [Row], tags: [Tag], rule: Size, limit: Int) -> List<Row>? {
+  proved require region.is_valid(region.prefixes.size, tags)
+    and are_valid(later, region.prefixes.size, tags)
+  claim never panics
+  claim terminates
+  claim if result is some(rows) { are_valid(rows, region.prefixes.size, tags) }
   claim if result is some(rows) {
     every key: List<u64> {
       stand_in_for(rows, later, tags, key, region.holds(tags, key))
@@ -136,7 +157,7 @@ pub fn block(region: Region, later: [Row], tags: [Tag], rule: Size, limit: Int) 
 
   var kept = List<Row>(), fallback: Int? = none
   for at, row in later {
-    invariant fallback is none
+    invariant fallback is none and are_valid(kept, region.prefixes.size, tags)
     invariant every key: List<u64> {
       if region.holds(tags, key) {
         decide(later, tags, key, none)

@@ -2,7 +2,8 @@
 // estimates here only affect its length.
 
 import ./drafts { Draft }
-import ./plans { Goal, plain_plan, shortest_plan }
+import ./plans { Goal, are_fresh, hull_plan, shortest_plan }
+import ./rows { are_valid }
 import ./tags { Tag }
 
 // While rules are measured, one that takes more rows than this is replaced by its hull. The table
@@ -23,9 +24,21 @@ const tagged_cost = FieldCost { prefixes: 1, blocking_rows: 0 }
 // A set that could be tagged, and the rules that test it.
 data Candidate { tag: Tag, rules: List<Size>, saving: Int = Int.max_value() }
 
+spec fn Candidate.is_among(self, goals: [Goal]) -> Bool {
+  goals.size > 0 and @tag.field < goals[0].sets.size and every rule in @rules { rule < goals.size }
+}
+
+spec fn are_costs_of(costs: [List<FieldCost>], goals: [Goal]) -> Bool {
+  costs.size == goals.size and every fields in costs { fields.size == goals[0].sets.size }
+}
+
 // Spends each bit on the set whose tag would save the most rows, over all the rules that test it.
 pub fn choose_tags(goals: [Goal], spare_bits: Size) -> List<Tag> {
+  proved require are_fresh(goals)
+  claim never panics except ["deep recursion"]
+  claim terminates
   claim result.size <= spare_bits
+  claim every tag in result { goals.size > 0 and tag.field < goals[0].sets.size }
 
   if spare_bits == 0 { return [] }
 
@@ -34,6 +47,11 @@ pub fn choose_tags(goals: [Goal], spare_bits: Size) -> List<Tag> {
 
   var costs = measure(goals), chosen = List<Tag>()
   while chosen.size < spare_bits {
+    decreases (spare_bits - chosen.size, candidates.sum(each => each.saving - Int.min_value()))
+    invariant candidates.size + chosen.size > spare_bits
+    invariant every candidate in candidates { candidate.is_among(goals) }
+    invariant are_costs_of(costs, goals)
+
     // Savings only fall as tags are chosen, so the leader wins if its figure is still right.
     leader = candidates.find_max_by(each => each.saving) else panic("candidates outnumber the bits")
     saving = saving_of(candidates[leader], costs)
@@ -52,6 +70,9 @@ pub fn choose_tags(goals: [Goal], spare_bits: Size) -> List<Tag> {
 
 // Finds the sets that take more than one prefix, in rules that can match.
 fn candidates_in(goals: [Goal]) -> List<Candidate> {
+  proved require are_fresh(goals)
+  claim every candidate in result { candidate.is_among(goals) }
+
   var users = Map<Tag, List<Size>>()
   for goal in goals {
     if goal.sets.any(set => set.ranges.is_empty()) { continue }
@@ -66,16 +87,27 @@ fn candidates_in(goals: [Goal]) -> List<Candidate> {
 // Compiles the rules without tags, so that no bit goes to a range that blocking already makes
 // cheap.
 fn measure(goals: [Goal]) -> List<List<FieldCost>> {
+  proved require are_fresh(goals)
+  claim are_costs_of(result, goals)
+
   var draft = Draft.new(), costs = List<List<FieldCost>>()
-  for goal in reverse goals {
+  for at, goal in reverse goals {
+    invariant costs.size == goals.size - at
+    invariant goals.size > 0 and are_valid(draft.listed(), goals[0].sets.size, [])
+      or draft.listed().is_empty()
+
+    // The rows that are kept stay within the allowance.
+    invariant draft.size <= measured_rows_allowance + measured_rows_per_rule * costs.size
+
     var plan = shortest_plan(goal, draft, [])
+    prove plan.choices.size == goal.sets.size and plan.prices.size == goal.sets.size
     costs.push(List.filled_by(goal.sets.size, field => {
       FieldCost { prefixes: plan.choices[field].size, blocking_rows: plan.prices[field] }
     }))
 
     room = measured_rows_allowance + measured_rows_per_rule * costs.size - draft.size
     if (plan.size() else Int.max_value()) > min(room, largest_measured_rule) {
-      plan = plain_plan(widened(goal))
+      plan = hull_plan(goal)
     }
 
     draft.put_in_front(plan.rows(goal, []))
@@ -84,10 +116,12 @@ fn measure(goals: [Goal]) -> List<List<FieldCost>> {
   costs.reversed()
 }
 
-fn widened(goal: Goal) -> Goal { Goal { ..goal, sets: goal.sets.map(set => set.widened()) } }
-
 // This saturates, since a saving beyond an Int only has to outrank the smaller ones.
 fn saving_of(candidate: Candidate, costs: [List<FieldCost>]) -> Int {
+  proved require every rule in candidate.rules {
+    rule < costs.size and candidate.tag.field < costs[rule].size
+  }
+
   var total = 0
   for rule in candidate.rules {
     var combinations = 1

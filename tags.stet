@@ -11,6 +11,10 @@ pub spec fn has_tags(tags: [Tag], wanted: [Size], key: [u64]) -> Bool {
   every tag in wanted { tag < tags.size and tags[tag].holds(key) }
 }
 
+pub spec fn are_tags_for(field_count: Int, wanted: [Size], tags: [Tag]) -> Bool {
+  every tag in wanted { tag < tags.size and tags[tag].field < field_count }
+}
+
 pub spec fn Tag.holds(self, key: [u64]) -> Bool { @field < key.size and @set.has(key[@field]) }
 
 pub fn Tag.is_set_for(self, key: [u64]) -> Bool {

@@ -31,3 +31,8 @@ pub proof fn product_follows_sizes(fewer: [List<Prefix>], more: [List<Prefix>]) 
   require fewer.size == more.size and every at in 0..fewer.size { fewer[at].size <= more[at].size }
   claim product_of_sizes(fewer) <= product_of_sizes(more)
 }
+
+pub proof fn product_of_ones(choices: [List<Prefix>]) {
+  require every prefixes in choices { prefixes.size <= 1 }
+  claim product_of_sizes(choices) <= 1
+}
