@@ -59,6 +59,18 @@ spec fn are_shares_of(shares: [Share], total: Int) -> Bool {
   }
 }
 
+// A rule's prefixes for each field.
+type Expansion = List<List<Prefix>>
+
+spec fn are_expansions_of(expansions: [Expansion], rules: [Rule], widths: [Width]) -> Bool {
+  expansions.size == rules.size
+    and every at, rule in rules { expands_to(rule, expansions[at], widths) }
+}
+
+spec fn total_size(expansions: [Expansion]) -> Int {
+  expansions.sum(each => product_of_sizes(each))
+}
+
 pub data TooManyEntries { max_entries: Size }
 
 TooManyEntries is Shown {
@@ -108,6 +120,14 @@ pub fn compile(
   claim never panics except ["deep recursion"]
   claim terminates
   claim (fails RuleError) == not every rule in rules { rule.fits(widths) }
+
+  // If any prefix expansion of the rules would fit, then so does the table.
+  claim every expansions: List<Expansion> {
+    if are_expansions_of(expansions, rules, widths) and total_size(expansions) <= max_entries {
+      never fails TooManyEntries
+    }
+  }
+
   claim if succeeds {
     every key: List<u64> {
       if key_fits(key, widths) {
@@ -161,13 +181,17 @@ pub fn compile(
   // No rule would be shorter as prefixes, however they were chosen.
   claim if succeeds {
     every at, share in result.shares {
-      every choices: List<List<Prefix>> {
+      every choices: Expansion {
         if expands_to(rules[at], choices, widths) { share.entries <= product_of_sizes(choices) }
       }
     }
   }
 
   goals = goals_for(rules, widths)
+  prove every expansions: List<Expansion> {
+    if are_expansions_of(expansions, rules, widths) { expand_goals(expansions, goals) }
+  }
+
   tags = choose_tags(goals, spare_bits)
   (draft, shares) = build(goals, tags, max_entries)
   prove every at, share in shares { is_plain_size(share.plain_entries, rules[at], widths) } by {
@@ -177,6 +201,24 @@ pub fn compile(
   prove every goal in goals { goal.is_inside(whole_fields(widths)) }
   encoder = entries.encoder_for(widths, tags)
   Table { entries: entries.entries_for(draft.rows(), encoder), encoder, shares }
+}
+
+// `max_entries` refuses just the tables that are longer than it, and has no effect on the others.
+pub proof fn max_entries_only_refuses_what_is_too_long(
+  widths: [Width],
+  rules: [Rule],
+  spare_bits: Size,
+  roomy: Size,
+  max_entries: Size,
+) {
+  claim if compile(widths, rules, spare_bits, roomy) returns table {
+    if table.entries.size <= max_entries {
+      compile(widths, rules, spare_bits, max_entries).entries == table.entries
+        and compile(widths, rules, spare_bits, max_entries).encoder == table.encoder
+    } else {
+      compile(widths, rules, spare_bits, max_entries) fails TooManyEntries
+    }
+  }
 }
 
 // Does what a matcher would: encodes the key, and returns the outcome of the first entry that
@@ -228,6 +270,12 @@ fn goals_for(rules: [Rule], widths: [Width]) -> List<Goal> {
 
 fn build(goals: [Goal], tags: [Tag], max_entries: Size) -> (Draft, List<Share>) {
   proved require are_fresh(goals)
+  claim if succeeds { identical(draft_for(goals, tags), some(result.0)) }
+  claim if draft_for(goals, tags) is some(whole) { succeeds == (whole.size <= max_entries) }
+  claim every expansions: List<Expansion> {
+    if expand_goals(expansions, goals) and total_size(expansions) <= max_entries { succeeds }
+  }
+
   claim if succeeds {
     if goals.size > 0 {
       are_valid(result.0.listed(), goals[0].sets.size, tags)
@@ -287,6 +335,13 @@ fn build(goals: [Goal], tags: [Tag], max_entries: Size) -> (Draft, List<Share>) 
       draft.listed().is_empty()
     }
 
+    invariant identical(draft_for(goals[at..], tags), some(draft))
+
+    invariant every expansions: List<Expansion> {
+      if expand_goals(expansions, goals) { draft.size <= total_size(expansions[at..]) }
+    }
+
+    proof drafts_only_grow(goals, tags, at)
     plan = shortest_plan(goal, draft, tags)
     size = plan.size() else fail TooManyEntries { max_entries }
     if size > max_entries - draft.size { fail TooManyEntries { max_entries } }

@@ -240,6 +240,22 @@ test "a table may fill max_entries, but not pass it" {
   expect compile([4], rules, max_entries: 3) fails TooManyEntries { max_entries: 3 }
 }
 
+test "max_entries refuses random rules only if their table is longer, and never changes it" (
+  seed: u64,
+) {
+  var rng = random.new(seed)
+  for widths in small_layouts {
+    rules = random_rules(edit rng, widths)
+    spare_bits = rng.below(3)
+    compiled = compile(widths, rules, spare_bits)
+    size = compiled.entries.size
+    expect compile(widths, rules, spare_bits, size) == compiled
+    if size > 0 {
+      expect compile(widths, rules, spare_bits, size - 1) fails TooManyEntries { .. }
+    }
+  }
+}
+
 // Each rule's holes cut through all of the later rules, so the table grows exponentially.
 fn nested_rules() -> List<Rule> {
   List.filled_by(8, n => {

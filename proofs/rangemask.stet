@@ -39,3 +39,40 @@ spec fn are_in_order(rows: [Row]) -> Bool {
 }
 
 spec fn rows_of_rule(rows: [Row], rule: Int) -> Int { rows.count(row => row.rule == rule) }
+
+// The table that the goals come to when there's no limit, or none if it can't be held at all.
+spec fn draft_for(goals: [Goal], tags: [Tag]) -> Draft? {
+  if goals.size == 0 { return Draft.new() }
+  later = try draft_for(goals[1..], tags)
+  if not (goals[0].tags.is_empty() and are_valid(later.listed(), goals[0].sets.size, tags)) {
+    return none
+  }
+
+  with_goal(later, goals[0], tags)
+}
+
+// One step of `build`, with no limit. Only proofs call this.
+fn with_goal(later: Draft, goal: Goal, tags: [Tag]) -> Draft? {
+  proved require goal.tags.is_empty() and are_valid(later.listed(), goal.sets.size, tags)
+
+  plan = shortest_plan(goal, later, tags)
+  if (try plan.size()) > no_limit - later.size { return none }
+
+  var draft = copy later
+  draft.put_in_front(plan.rows(goal, tags))
+  draft
+}
+
+proof fn drafts_only_grow(goals: [Goal], tags: [Tag], at: Int) {
+  require 0 <= at <= goals.size
+  decreases at
+  claim if draft_for(goals, tags) is some(whole) {
+    draft_for(goals[at..], tags) is some(part) and part.size <= whole.size
+  }
+
+  if at > 0 { drafts_only_grow(goals, tags, at - 1) }
+}
+
+spec fn expand_goals(expansions: [Expansion], goals: [Goal]) -> Bool {
+  expansions.size == goals.size and every at, goal in goals { goal.expands_to(expansions[at]) }
+}
