@@ -7,7 +7,7 @@ part proofs/rangemask
 
 import ./drafts { Draft }
 import ./entries { are_columns_for, outcome_by_entries, patterns_fit }
-import ./plans { Goal, are_fresh, plain_size, shortest_plan }
+import ./plans { Goal, Plan, are_fresh, plain_size, shortest_plan }
 import ./prefixes { Prefix }
 import ./rules as input {
   are_sets_of, expands_to, is_plain_size, key_fits, outcome_by_rules, value_sets, whole_fields,
@@ -270,6 +270,9 @@ fn goals_for(rules: [Rule], widths: [Width]) -> List<Goal> {
 
 fn build(goals: [Goal], tags: [Tag], max_entries: Size) -> (Draft, List<Share>) {
   proved require are_fresh(goals)
+
+  // Rows are only listed once they're known to fit.
+  claim before Plan.rows(plan, _, _) { plan.row_count() <= max_entries }
   claim if succeeds { identical(draft_for(goals, tags), some(result.0)) }
   claim if draft_for(goals, tags) is some(whole) { succeeds == (whole.size <= max_entries) }
   claim every expansions: List<Expansion> {
@@ -343,6 +346,16 @@ fn build(goals: [Goal], tags: [Tag], max_entries: Size) -> (Draft, List<Share>) 
 
     proof drafts_only_grow(goals, tags, at)
     plan = shortest_plan(goal, draft, tags)
+
+    // The rule's plan is no longer than any expansion of it, so it leaves room for the others'.
+    prove every expansions: List<Expansion> {
+      if expand_goals(expansions, goals) {
+        draft.size + plan.row_count() <= total_size(expansions[at..]) <= total_size(expansions)
+      }
+    } by {
+      total_size_splits(expansions, at)
+    }
+
     size = plan.size() else fail TooManyEntries { max_entries }
     if size > max_entries - draft.size { fail TooManyEntries { max_entries } }
 

@@ -76,3 +76,10 @@ proof fn drafts_only_grow(goals: [Goal], tags: [Tag], at: Int) {
 spec fn expand_goals(expansions: [Expansion], goals: [Goal]) -> Bool {
   expansions.size == goals.size and every at, goal in goals { goal.expands_to(expansions[at]) }
 }
+
+proof fn total_size_splits(expansions: [Expansion], at: Int) {
+  require 0 <= at < expansions.size
+  claim total_size(expansions[at..])
+    == product_of_sizes(expansions[at]) + total_size(expansions[at + 1..])
+  claim total_size(expansions[at..]) <= total_size(expansions)
+}
