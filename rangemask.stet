@@ -10,7 +10,8 @@ import ./entries { are_columns_for, outcome_by_entries, patterns_fit }
 import ./plans { Goal, Plan, are_fresh, plain_size, shortest_plan }
 import ./prefixes { Prefix }
 import ./rules as input {
-  are_sets_of, expands_to, is_plain_size, key_fits, outcome_by_rules, value_sets, whole_fields,
+  are_sets_of, expands_to, is_plain_size, key_fits, outcome_by_rules, ranges_fit, value_sets,
+  whole_fields,
 }
 import ./rows { Row, are_valid, product_of_sizes }
 import ./spending { choose_tags }
@@ -152,6 +153,12 @@ pub fn compile(
   }
 
   claim if succeeds {
+    every bit in result.encoder.tag_bits() {
+      bit.field < widths.size and ranges_fit(bit.ranges, widths[bit.field])
+    }
+  }
+
+  claim if succeeds {
     result.encoder.column_widths().sum() <= widths.sum() + spare_bits
   }
 
@@ -199,6 +206,11 @@ pub fn compile(
   }
 
   prove every goal in goals { goal.is_inside(whole_fields(widths)) }
+  prove every tag in tags { tag.set.is_inside(whole_fields(widths)[tag.field]) }
+  prove every tag in tags {
+    every range in tag.set.ranges { tag.set.has(range.high) }
+  }
+
   encoder = entries.encoder_for(widths, tags)
   Table { entries: entries.entries_for(draft.rows(), encoder), encoder, shares }
 }

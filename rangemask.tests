@@ -43,6 +43,10 @@ fn check_keys(widths: [Width], rules: [Rule], spare_bits: Size, keys: [List<u64>
   }
 
   expect columns[..widths.size] == widths and columns[widths.size..].sum() <= spare_bits
+  for bit in compiled.encoder.tag_bits() {
+    expect bit.ranges.all(range => range.high.bit_width() <= widths[bit.field])
+  }
+
   for entry in compiled.entries {
     expect entry.patterns.size == columns.size
     for at, pattern in entry.patterns {

@@ -99,7 +99,7 @@ pub spec fn Condition.fits(self, width: Width) -> Bool {
   (if @allowed is some(ranges) { ranges_fit(ranges, width) }) and ranges_fit(@excluded, width)
 }
 
-spec fn ranges_fit(ranges: [Range], width: Width) -> Bool {
+pub spec fn ranges_fit(ranges: [Range], width: Width) -> Bool {
   every range in ranges { range.low <= range.high <= largest_value(width) }
 }
 

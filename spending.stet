@@ -24,8 +24,14 @@ const tagged_cost = FieldCost { prefixes: 1, blocking_rows: 0 }
 // A set that could be tagged, and the rules that test it.
 data Candidate { tag: Tag, rules: List<Size>, saving: Int = Int.max_value() }
 
+pub spec fn is_tested_in(goals: [Goal], tag: Tag) -> Bool {
+  any goal in goals {
+    tag.field < goal.sets.size and identical(goal.sets[tag.field], tag.set)
+  }
+}
+
 spec fn Candidate.is_among(self, goals: [Goal]) -> Bool {
-  goals.size > 0 and @tag.field < goals[0].sets.size and every rule in @rules { rule < goals.size }
+  is_tested_in(goals, @tag) and every rule in @rules { rule < goals.size }
 }
 
 spec fn are_costs_of(costs: [List<FieldCost>], goals: [Goal]) -> Bool {
@@ -38,7 +44,7 @@ pub fn choose_tags(goals: [Goal], spare_bits: Size) -> List<Tag> {
   claim never panics except ["deep recursion"]
   claim terminates
   claim result.size <= spare_bits
-  claim every tag in result { goals.size > 0 and tag.field < goals[0].sets.size }
+  claim every tag in result { is_tested_in(goals, tag) }
 
   if spare_bits == 0 { return [] }
 
