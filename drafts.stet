@@ -78,10 +78,8 @@ pub fn Draft.rows_near(self, region: Region) -> List<Row> {
       }
     }
 
-    invariant every row in near { @listed().has(row) }
     invariant every row in rows_in(@sections[..at]) { @listed().has(row) }
 
-    prove every row in section.rows { @listed().has(row) }
     near.append(section.rows_near(region))
   }
 
@@ -119,7 +117,6 @@ pub fn Draft.rows(self) -> List<Row> {
   var all = List<Row>()
   for at, section in reverse @sections {
     invariant all.size == @sections[at..].sum(each => each.rows.size)
-    invariant identical(all + rows_in(@sections[..at]), @listed())
     invariant every tags: List<Tag>, key: List<u64> {
       decide(all, tags, key, outcome_in(@sections[..at], tags, key)) == @outcome(tags, key)
     }

@@ -220,10 +220,6 @@ fn entry_for(row: Row, encoder: Encoder) -> Entry {
     patterns_fit(fields, encoder.widths)
   }
 
-  prove if patterns_fit(fields, encoder.widths) {
-    patterns_fit(fields + tags, encoder.column_widths())
-  }
-
   Entry { patterns: fields + tags, outcome: row.outcome, rule: row.rule }
 }
 

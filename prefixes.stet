@@ -1,6 +1,8 @@
 // A prefix is a run of values that one value and mask can match: their high bits are fixed, and
 // their low bits are free.
 
+part proofs/prefixes
+
 // Both ends are included, so that a prefix can reach the largest u64.
 pub data Prefix { low: u64, high: u64 } where low <= high and is_aligned(low, high)
 
@@ -37,11 +39,6 @@ pub fn Prefix.around(a: u64, b: u64) -> Prefix {
   }
 
   Prefix { low: a & ~free, high: a | free }
-}
-
-proof fn frees_no_more(a: u64, b: u64, low: u64, high: u64) {
-  require is_aligned(low, high) and low <= a <= high and low <= b <= high
-  claim low <= (a & ~free_bits(a, b)) and (a | free_bits(a, b)) <= high by bits
 }
 
 // The bits from the highest in which the values differ, down.

@@ -372,6 +372,13 @@ fn build(goals: [Goal], tags: [Tag], max_entries: Size) -> (Draft, List<Share>) 
     if size > max_entries - draft.size { fail TooManyEntries { max_entries } }
 
     rows = plan.rows(goal, tags)
+
+    // The new rows count for this rule alone, which has no others.
+    prove every rule in at..goals.size {
+      rows_of_rule(rows + draft.listed(), rule)
+        == if rule == at { rows.size } else { rows_of_rule(draft.listed(), rule) }
+    }
+
     shares.push(Share {
       entries: rows.size,
       blocking_entries: plan.blocking_size(),

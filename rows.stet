@@ -194,6 +194,8 @@ pub fn block(region: Region, later: [Row], tags: [Tag], rule: Size, limit: Int) 
       }
     }
 
+    // The last row gives the keys that reach it just what they'd get without it.
+    prove identical(kept, kept[..kept.size - 1] + [last])
     _ = kept.pop()
   }
 
@@ -233,7 +235,6 @@ pub fn combinations(choices: [List<Prefix>]) -> List<List<Prefix>> {
   var picks: List<List<Prefix>> = [[]]
   for at, prefixes in choices {
     invariant picks.size == product_of_sizes(choices[..at])
-    invariant every pick in picks { is_pick_from(pick, choices[..at]) }
     invariant every key: List<u64> {
       starts_within_any(picks, key)
         == (at <= key.size and every field in 0..at { in_prefixes(choices[field], key[field]) })

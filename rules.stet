@@ -135,9 +135,6 @@ pub fn value_sets(rule: Rule, index: Size, widths: [Width]) -> List<ValueSet> {
   var sets = List<ValueSet>()
   for field, condition in rule.conditions {
     invariant sets.size == field
-    invariant every done in 0..field, value: u64 {
-      sets[done].has(value) == rule.accepts_in(done, value, widths)
-    }
 
     width = widths[field]
     allowed = condition.allowed else [Range { low: 0, high: largest_value(width) }]

@@ -54,9 +54,7 @@ pub fn choose_tags(goals: [Goal], spare_bits: Size) -> List<Tag> {
   var costs = measure(goals), chosen = List<Tag>()
   while chosen.size < spare_bits {
     decreases (spare_bits - chosen.size, candidates.sum(each => each.saving - Int.min_value()))
-    invariant candidates.size + chosen.size > spare_bits
     invariant every candidate in candidates { candidate.is_among(goals) }
-    invariant are_costs_of(costs, goals)
 
     // Savings only fall as tags are chosen, so the leader wins if its figure is still right.
     leader = candidates.find_max_by(each => each.saving) else panic("candidates outnumber the bits")

@@ -74,6 +74,8 @@ pub fn ValueSet.complement(self) -> ValueSet {
   var gaps = List<Range>(), low: u64 = 0
   for at, range in @ranges {
     invariant low == if at == 0 { 0 } else { @ranges[at - 1].high + 1 }
+
+    // The gaps so far hold the values below `low` that aren't in the set.
     invariant every value: u64 { in_ranges(gaps, value) == (value < low and not @has(value)) }
 
     if low < range.low { gaps.push(Range { low, high: range.low - 1 }) }

@@ -9,18 +9,9 @@ spec fn is_goal_for(goal: Goal, rule: Rule, widths: [Width]) -> Bool {
   goal.outcome == rule.outcome and goal.tags.is_empty() and are_sets_of(goal.sets, rule, widths)
 }
 
-proof fn same_keys(goal: Goal, rule: Rule, widths: [Width], key: [u64]) {
-  require is_goal_for(goal, rule, widths) and key_fits(key, widths)
-  claim in_sets(goal.sets, key) == rule.matches(key)
-}
-
 proof fn same_plain_size(goal: Goal, rule: Rule, widths: [Width], size: Int?) {
   require is_goal_for(goal, rule, widths) and goal.has_plain_size(size)
   claim is_plain_size(size, rule, widths)
-
-  prove every choices: List<List<Prefix>> {
-    goal.expands_to(choices) == expands_to(rule, choices, widths)
-  }
 }
 
 proof fn same_outcome(goals: [Goal], rules: [Rule], widths: [Width], tags: [Tag], key: List<u64>) {
@@ -28,10 +19,7 @@ proof fn same_outcome(goals: [Goal], rules: [Rule], widths: [Width], tags: [Tag]
   require every at, goal in goals { is_goal_for(goal, rules[at], widths) }
   claim outcome_by_goals(goals, tags, key) == outcome_by_rules(rules, key)
 
-  if goals.size > 0 {
-    same_keys(goals[0], rules[0], widths, key)
-    same_outcome(goals[1..], rules[1..], widths, tags, key)
-  }
+  if goals.size > 0 { same_outcome(goals[1..], rules[1..], widths, tags, key) }
 }
 
 spec fn are_in_order(rows: [Row]) -> Bool {
