@@ -16,6 +16,9 @@
 4. A key or an entry never uses more spare bits than I offered, or a bit outside its field.
 5. The rules' shares add up to the table, and each says what that rule really takes.
 6. A rule or a key that doesn't fit the fields is refused, and never cut down to fit.
+7. Rules that fit the fields get their table, unless it's longer than `max_entries`. That limit never
+   changes a table, and rules that would pass it are refused without building the excess.
+8. An encoder that's built from `tag_bits` and `column_widths` gives the same words as `encode`.
 
 ## Other rules that a user would notice
 - A range whose low end is above its high end is refused, since it could mean either no values or a

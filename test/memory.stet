@@ -6,8 +6,8 @@ import rangemask {
 }
 import tasks
 
-// Each of these takes hundreds of megabytes, or more, if a rule's entries are listed before they're
-// counted.
+// Each case needs more than this if rows are listed before they're counted, or kept without a
+// limit.
 const memory_limit = 32 << 20
 
 data Case { name: Text, widths: List<Width>, rules: List<Rule>, spare_bits: Size }
