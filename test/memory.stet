@@ -6,8 +6,7 @@ import rangemask {
 }
 import tasks
 
-// Each case needs more than this if rows are listed before they're counted, or kept without a
-// limit.
+// Listing rows before they're counted, or keeping every measured row, takes well over this.
 const memory_limit = 32 << 20
 
 data Case { name: Text, widths: List<Width>, rules: List<Rule>, spare_bits: Size }
