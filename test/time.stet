@@ -1,34 +1,104 @@
-// Checks that a long list of addresses doesn't multiply the time that the later rules take.
+// Checks that a rule with a long list adds to the time that the later rules take, and doesn't
+// multiply it.
 
 import random
-import rangemask { Condition, Range, Rule, any_of, anything, compile }
+import rangemask { Condition, Range, Rule, Width, any_of, anything, between, compile, exactly }
 import tasks
 
-const cpu_limit = 10s
+// The fields are a source, a destination and a port.
+const widths: List<Width> = [32, 32, 16]
 
-fn addresses(edit rng: random.Rng, count: Size) -> Condition {
-  any_of(List.filled_by(count, _ => {
-    address = u64(rng.below(1 << 32))
-    Range { low: address, high: address }
-  }))
+// Together, the rules may take this many times what they take apart. Comparing each of the list's
+// gaps with every later entry takes several times more.
+const slowdown_limit = 10
+
+const list_size = 2000
+
+// `apart` is the time that the rules' parts take to compile by themselves.
+data Part { name: Text, rules: List<Rule>, apart: Duration }
+
+fn part(name: Str, take rules: List<Rule>) -> Part {
+  start = Clock.monotonic()
+  _ = compile(widths, rules)
+  Part { name, rules, apart: Clock.monotonic() - start }
 }
 
-fn ending(rules: [Rule]) -> Text {
-  tasks.isolated(limits: tasks.Limits { cpu: :total(cpu_limit) }, () => {
-    "{compile([32, 32], rules).entries.size} entries"
-  }) catch e {
-    "{e}"
+fn Part.before(self, later: Part) -> Part {
+  Part {
+    name: "{@name} before {later.name}",
+    rules: @rules + later.rules,
+    apart: @apart + later.apart,
+  }
+}
+
+// Returns ranges of one size, in random places.
+fn ranges(edit rng: random.Rng, count: Size, size: u64) -> List<Range> {
+  List.filled_by(count, _ => {
+    low = u64(rng.below((1 << 32) - Int(size)))
+    Range { low, high: low + size - 1 }
+  })
+}
+
+fn from_source(take source: Condition, outcome: Int) -> Rule {
+  Rule { conditions: [source, anything(), anything()], outcome }
+}
+
+fn to_destination(take destination: Condition, outcome: Int) -> Rule {
+  Rule { conditions: [anything(), destination, anything()], outcome }
+}
+
+fn lists(edit rng: random.Rng) -> List<Part> {
+  addresses = any_of(ranges(edit rng, list_size, 1))
+  high_ports = Rule { conditions: [addresses, anything(), between(1024, 65_535)], outcome: 1 }
+  [
+    part("addresses", [from_source(addresses, 1)]),
+    part("addresses on high ports", [high_ports]),
+    part("ranges", [from_source(any_of(ranges(edit rng, list_size, 1000)), 1)]),
+    part("exclusions", [from_source(Condition { excluded: ranges(edit rng, list_size, 1) }, 1)]),
+  ]
+}
+
+fn later_rules(edit rng: random.Rng) -> List<Part> {
+  sources = part("sources", [from_source(any_of(ranges(edit rng, 1000, 100_000)), 2)])
+  destinations = part("destinations", [to_destination(any_of(ranges(edit rng, 2000, 1)), 3)])
+  services = part("services", ranges(edit rng, 1000, 1).map(host => {
+    Rule { conditions: [anything(), any_of([host]), exactly(443)], outcome: rng.below(4) }
+  }))
+
+  [sources, destinations, services, sources.before(services)]
+}
+
+// Returns the number of entries, or none if they take too long to compile.
+fn size_within(limit: Duration, rules: [Rule]) -> Int? {
+  tasks.isolated(limits: tasks.Limits { cpu: :total(limit) }, () => {
+    compile(widths, rules).entries.size
+  }) catch tasks.StopReport(_) {
+    return none
   }
 }
 
 fn main() -> u8 {
-  var rng = random.new(1)
-  rules = [
-    Rule { conditions: [addresses(edit rng, 5000), anything()], outcome: 1 },
-    Rule { conditions: [anything(), addresses(edit rng, 5000)], outcome: 2 },
+  var rng = random.new(1), code: u8 = 0
+  two_lists = [
+    from_source(any_of(ranges(edit rng, 5000, 1)), 1),
+    to_destination(any_of(ranges(edit rng, 5000, 1)), 2),
   ]
 
-  found = ending(rules)
-  Console.print("5,000 sources, and then 5,000 destinations: {found}")
-  if found == "10000 entries" { 0 } else { 1 }
+  if size_within(10s, two_lists) != 10_000 {
+    Console.print("5,000 sources before 5,000 destinations: not 10,000 entries within 10 s")
+    code = 1
+  }
+
+  all_later = later_rules(edit rng)
+  for list in lists(edit rng) {
+    for later in all_later {
+      both = list.before(later)
+      if size_within(both.apart * slowdown_limit, both.rules) is none {
+        Console.print("{both.name}: over {slowdown_limit} times the {both.apart.ms()} ms apart")
+        code = 1
+      }
+    }
+  }
+
+  code
 }
