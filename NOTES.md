@@ -28,6 +28,8 @@
 - A rule's entries are together, in the rules' order, with its blocking entries first. Later rules'
   entries that are repeated to block something count against the rule that blocks.
 - A rule only gets blocking entries if they make it strictly shorter.
+- In a long list (over 128 gaps, counted as prefixes), a gap that over 64 later entries run through
+  may be expanded around, even where blocking it would have been a little shorter.
 - Rules that accept the same values in the same field share one tag. A set and its opposite don't.
 - A set that's a single prefix is never tagged, so spare bits may be left over.
 - Tags are chosen by estimated savings. Very rarely, one more spare bit makes the table longer, though

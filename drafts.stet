@@ -1,7 +1,7 @@
 // The table while it's being built. A rule's blocking rows depend on the rules after it, so it's
 // built from its end, one rule at a time.
 
-import ./rows { Region, Row, any_holds, decide, is_within }
+import ./rows { Region, Row, act_alike, decide, is_within }
 import ./tags { Tag }
 
 // One rule's rows. Most rules are nowhere near each other, and `bounds` lets a search skip them.
@@ -101,11 +101,6 @@ fn Section.rows_near(self, region: Region) -> List<Row> {
   }
 
   near
-}
-
-spec fn act_alike(a: [Row], b: [Row], tags: [Tag], key: [u64]) -> Bool {
-  any_holds(a, tags, key) == any_holds(b, tags, key)
-    and decide(a, tags, key, none) == decide(b, tags, key, none)
 }
 
 pub fn Draft.rows(self) -> List<Row> {

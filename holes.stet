@@ -1,14 +1,18 @@
 // The pieces of a rule's hull that are blocked. Their rows are counted before they're listed, since
 // each hole may repeat all of the later rows, and together they may not fit in memory.
 
-import ./covers { Price, PricedField }
+import ./covers { Price }
 import ./prefixes { Prefix }
-import ./rows { Region, Row, are_valid, block, stand_in_for }
+import ./rows { Region, Row, are_valid, block, decide, rows_reaching, stand_in_for }
 import ./tags { Tag }
-import ./values { ValueSet, in_prefixes }
+import ./values { Range, ValueSet, in_prefixes }
+
+// The later rows are searched once for this many neighboring holes, which make up an area. Each
+// hole is then only compared with the rows that reach its area.
+const holes_per_area = 64
 
 // The keys in the hull that have this field in this prefix. `price` is the rows that block them.
-pub data Hole { field: Size, prefix: Prefix, price: Price }
+pub data Hole { field: Size, prefix: Prefix, area: Range, price: Price }
 
 // What it takes to block a rule's holes. `later` has the later rules' rows that are near its hull.
 // A hole that takes more than `limit` rows may be priced at that, and then can't be listed.
@@ -34,74 +38,99 @@ pub spec fn any_hole_has(holes: [Hole], key: [u64]) -> Bool {
 // Unless it's the limit, a hole's price is exactly the number of rows that `rows` lists for it.
 pub spec fn Blocker.has_priced(self, holes: [Hole], tags: [Tag]) -> Bool {
   every hole in holes {
-    hole.price == @limit or @takes(hole.field, hole.prefix, tags, hole.price)
+    hole.area.low <= hole.prefix.low
+      and hole.prefix.high <= hole.area.high
+      and (hole.price == @limit or @takes_its_price(hole, tags))
   }
 }
 
-spec fn Blocker.takes(self, field: Size, prefix: Prefix, tags: [Tag], size: Int) -> Bool {
+spec fn Blocker.takes_its_price(self, hole: Hole, tags: [Tag]) -> Bool {
   @is_valid(tags)
-    and field < @hull.prefixes.size
-    and @rows_for(field, prefix, tags) is some(rows)
-    and rows.size == size
-}
-
-pub fn Blocker.price_holes(self, field: Size, set: ValueSet, tags: [Tag]) -> PricedField {
-  proved require @is_valid(tags) and field < @hull.prefixes.size
-  claim result.has_prices_in(result.hull)
-  claim result.set == set and result.hull == @hull.prefixes[field]
-  claim every hole, price in result.prices { price == @limit or @takes(field, hole, tags, price) }
-
-  hull = @hull.prefixes[field]
-  prices = Map.of(set.holes_in(hull), hole => {
-    (hole, Price(@rows_for(field, hole, tags)?.size else @limit))
-  })
-
-  PricedField { set, hull, prices }
+    and hole.field < @hull.prefixes.size
+    and @near(hole.field, hole.area, tags).rows_for(hole.field, hole.prefix, tags) is some(rows)
+    and rows.size == hole.price
 }
 
 // Returns the holes that the choices of prefixes let through by mistake.
-pub fn holes_in(choices: [List<Prefix>], fields: [PricedField]) -> List<Hole> {
-  proved require choices.size == fields.size
-  proved require every field, priced in fields {
-    every prefix in choices[field] { priced.has_prices_in(prefix) }
-  }
-
+pub fn Blocker.holes_in(
+  self,
+  choices: [List<Prefix>],
+  sets: [ValueSet],
+  tags: [Tag],
+) -> List<Hole> {
+  proved require @is_valid(tags) and choices.size == sets.size == @hull.prefixes.size
+  claim @has_priced(result, tags)
   claim every hole in result {
-    hole.field < fields.size
-      and fields[hole.field].prices.get(hole.prefix) == hole.price
-      and any prefix in choices[hole.field] { prefix.contains(hole.prefix) }
+    hole.field < sets.size and any prefix in choices[hole.field] { prefix.contains(hole.prefix) }
   }
 
   claim every key: List<u64> {
-    if key.size == fields.size {
-      any_hole_has(result, key) == any field in 0..fields.size {
-        in_prefixes(choices[field], key[field]) and not fields[field].set.has(key[field])
+    if key.size == sets.size {
+      any_hole_has(result, key) == any field in 0..sets.size {
+        in_prefixes(choices[field], key[field]) and not sets[field].has(key[field])
       }
     }
   }
 
   var holes = List<Hole>()
-  for field, priced in fields { holes.append(holes_in_field(choices[field], field, priced)) }
+  for field, set in sets {
+    invariant every key: List<u64> {
+      if key.size == sets.size {
+        any_hole_has(holes, key) == any done in 0..field {
+          in_prefixes(choices[done], key[done]) and not sets[done].has(key[done])
+        }
+      }
+    }
+
+    holes.append(@holes_in_field(choices[field], field, set, tags))
+  }
 
   holes
 }
 
-fn holes_in_field(prefixes: [Prefix], field: Size, priced: PricedField) -> List<Hole> {
-  proved require every prefix in prefixes { priced.has_prices_in(prefix) }
+fn Blocker.holes_in_field(
+  self,
+  prefixes: [Prefix],
+  field: Size,
+  set: ValueSet,
+  tags: [Tag],
+) -> List<Hole> {
+  proved require @is_valid(tags) and field < @hull.prefixes.size
+  claim @has_priced(result, tags)
   claim every hole in result {
-    hole.field == field
-      and priced.prices.get(hole.prefix) == hole.price
-      and any prefix in prefixes { prefix.contains(hole.prefix) }
+    hole.field == field and any prefix in prefixes { prefix.contains(hole.prefix) }
   }
 
   claim every key: List<u64> {
     any_hole_has(result, key)
-      == (field < key.size and in_prefixes(prefixes, key[field]) and not priced.set.has(key[field]))
+      == (field < key.size and in_prefixes(prefixes, key[field]) and not set.has(key[field]))
   }
 
-  prefixes
-    .flat_map(prefix => priced.set.holes_in(prefix))
-    .map(prefix => Hole { field, prefix, price: priced.price_of(prefix) })
+  gaps = prefixes.flat_map(prefix => set.holes_in(prefix))
+  var holes = List<Hole>()
+  while holes.size < gaps.size {
+    decreases gaps.size - holes.size
+    invariant holes.size <= gaps.size and @has_priced(holes, tags)
+    invariant every at, hole in holes { hole.field == field and hole.prefix == gaps[at] }
+
+    holes.append(@holes_in_area(field, gaps[holes.size..].first_items(holes_per_area), tags))
+  }
+
+  holes
+}
+
+fn Blocker.holes_in_area(self, field: Size, gaps: [Prefix], tags: [Tag]) -> List<Hole> {
+  proved require @is_valid(tags) and field < @hull.prefixes.size
+  claim result.size == gaps.size and @has_priced(result, tags)
+  claim every at, hole in result { hole.field == field and hole.prefix == gaps[at] }
+
+  area = Range {
+    low: gaps.map(gap => gap.low).min() else return [],
+    high: gaps.map(gap => gap.high).max() else return [],
+  }
+
+  near = @near(field, area, tags)
+  gaps.map(prefix => Hole { field, prefix, area, price: near.price_of(field, prefix, tags) })
 }
 
 pub spec fn Blocker.can_list(self, holes: [Hole], tags: [Tag]) -> Bool {
@@ -121,12 +150,43 @@ pub fn Blocker.rows(self, holes: [Hole], tags: [Tag]) -> List<Row> {
     stand_in_for(result, @later, tags, key, @blocks(holes, tags, key))
   }
 
-  var blocking = List<Row>()
-  for hole in holes {
-    blocking.append(@rows_for(hole.field, hole.prefix, tags) else panic("it's under the limit"))
+  var blocking = List<Row>(), near = Blocker {}
+  for at, hole in holes {
+    invariant at == 0 or identical(near, @near(holes[at - 1].field, holes[at - 1].area, tags))
+
+    if at == 0 or holes[at - 1].field != hole.field or holes[at - 1].area != hole.area {
+      near = @near(hole.field, hole.area, tags)
+    }
+
+    blocking.append(near.rows_for(hole.field, hole.prefix, tags) else panic("it's under the limit"))
   }
 
   blocking
+}
+
+// Returns a blocker for the holes in one area, without the later rows that don't reach it.
+fn Blocker.near(self, field: Size, area: Range, tags: [Tag]) -> Blocker {
+  proved require @is_valid(tags) and field < @hull.prefixes.size
+  claim result.is_valid(tags)
+  claim identical(result.hull, @hull) and result.rule == @rule and result.limit == @limit
+  claim every key: List<u64> {
+    if field < key.size and area.low <= key[field] <= area.high {
+      decide(result.later, tags, key, none) == decide(@later, tags, key, none)
+    }
+  }
+
+  @with_later(rows_reaching(@later, field, area))
+}
+
+pub fn Blocker.with_later(self, take later: List<Row>) -> Blocker {
+  Blocker { hull: @hull, later, rule: @rule, limit: @limit }
+}
+
+// Returns how many rows block one hole, or the limit if the search for them is abandoned.
+pub fn Blocker.price_of(self, field: Size, prefix: Prefix, tags: [Tag]) -> Price {
+  proved require @is_valid(tags) and field < @hull.prefixes.size
+
+  @rows_for(field, prefix, tags)?.size else @limit
 }
 
 fn Blocker.rows_for(self, field: Size, prefix: Prefix, tags: [Tag]) -> List<Row>? {

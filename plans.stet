@@ -2,8 +2,9 @@
 
 import ./covers { Price, choose_covers }
 import ./drafts { Draft }
-import ./holes { Blocker, Hole, holes_in }
+import ./holes { Blocker, Hole }
 import ./prefixes { Prefix }
+import ./prices { price_holes }
 import ./rows {
   Region, Row, are_valid, combination_count, combinations, decide, is_covered, is_within,
   product_follows_sizes, product_of_ones, product_of_sizes,
@@ -17,14 +18,12 @@ import ./values { ValueSet, in_prefixes, in_sets }
 pub data Goal { rule: Size, sets: List<ValueSet>, outcome: Int, tags: List<Size> = [] }
 
 // The rule's rows are those that block the holes, and then each combination of the fields'
-// prefixes, with the tags. None are listed yet, since there may be too many. `prices` counts each
-// field's blocking rows.
+// prefixes, with the tags. None are listed yet, since there may be too many.
 pub data Plan {
   blocker: Blocker = Blocker {},
   holes: List<Hole> = [],
   choices: List<List<Prefix>>,
   tags: List<Size>,
-  prices: List<Int>,
 }
 
 pub spec fn Goal.accepts(self, tags: [Tag], key: [u64]) -> Bool {
@@ -160,9 +159,7 @@ pub fn Plan.rows(self, goal: Goal, tags: [Tag]) -> List<Row> {
 }
 
 pub fn plain_plan(goal: Goal) -> Plan {
-  claim result.holes.is_empty()
-    and result.tags == goal.tags
-    and result.prices.size == goal.sets.size
+  claim result.holes.is_empty() and result.tags == goal.tags
   claim identical(result.blocker, Blocker {})
   claim every key: List<u64> { is_covered(result.choices, key) == in_sets(goal.sets, key) }
   claim goal.expands_to(result.choices)
@@ -181,7 +178,7 @@ pub fn plain_plan(goal: Goal) -> Plan {
     product_follows_sizes(choices, others)
   }
 
-  Plan { choices, tags: goal.tags, prices: goal.sets.map(_ => 0) }
+  Plan { choices, tags: goal.tags }
 }
 
 // Returns a plan that takes at most one row, and matches the whole of the goal's hull.
@@ -193,7 +190,7 @@ pub fn hull_plan(goal: Goal) -> Plan {
 
   choices = goal.sets.map(set => if set.hull() is some(hull) { [hull] } else { List<Prefix>() })
   proof product_of_ones(choices)
-  Plan { choices, tags: goal.tags, prices: goal.sets.map(_ => 0) }
+  Plan { choices, tags: goal.tags }
 }
 
 // Returns how many rows plain prefix expansion takes, or none if that's too many for an Int.
@@ -210,7 +207,7 @@ pub fn shortest_plan(goal: Goal, draft: Draft, tags: [Tag]) -> Plan {
   proved require goal.tags.is_empty() and are_valid(draft.listed(), goal.sets.size, tags)
   claim never panics except ["deep recursion"]
   claim terminates
-  claim result.is_right(goal, draft, tags) and result.prices.size == goal.sets.size
+  claim result.is_right(goal, draft, tags)
   claim result.row_count() <= plain_plan(goal).row_count()
   claim every outer: List<Prefix> {
     if goal.is_inside(outer) { result.is_inside(outer) }
@@ -241,7 +238,6 @@ fn blocking_plan(goal: Goal, draft: Draft, tags: [Tag], limit: Price) -> Plan {
   proved require every set in goal.sets { not set.ranges.is_empty() }
   proved require are_tags_for(goal.sets.size, goal.tags, tags)
     and are_valid(draft.listed(), goal.sets.size, tags)
-  claim result.prices.size == goal.sets.size
   claim if result.row_count() < limit { result.is_right(goal, draft, tags) }
   claim every outer: List<Prefix> {
     if goal.is_inside(outer) { result.is_inside(outer) }
@@ -254,10 +250,9 @@ fn blocking_plan(goal: Goal, draft: Draft, tags: [Tag], limit: Price) -> Plan {
 
   blocker = Blocker { later: draft.rows_near(hull), hull, rule: goal.rule, limit }
   fields =
-    List.filled_by(goal.sets.size, field => blocker.price_holes(field, goal.sets[field], tags))
-  covers = choose_covers(fields)
-  choices = covers.map(cover => cover.prefixes)
-  holes = holes_in(choices, fields)
+    List.filled_by(goal.sets.size, field => price_holes(blocker, field, goal.sets[field], tags))
+  choices = choose_covers(fields).map(cover => cover.prefixes)
+  holes = blocker.holes_in(choices, goal.sets, tags)
 
   // The holes take nothing from the rule, and the later rows that matter to them are all at hand.
   prove every key: List<u64> {
@@ -266,5 +261,5 @@ fn blocking_plan(goal: Goal, draft: Draft, tags: [Tag], limit: Price) -> Plan {
     }
   }
 
-  Plan { blocker, holes, choices, tags: goal.tags, prices: covers.map(cover => cover.price) }
+  Plan { blocker, holes, choices, tags: goal.tags }
 }

@@ -117,7 +117,7 @@ pub fn compile(
   spare_bits: Size = 0,
   max_entries: Size = no_limit,
 ) -> Table fails RuleError | TooManyEntries {
-  // The recursions halve a prefix at each level, so they're at most 65 deep.
+  // The recursions halve a prefix or a list at each level, so they're at most 65 deep.
   claim never panics except ["deep recursion"]
   claim terminates
   claim (fails RuleError) == not every rule in rules { rule.fits(widths) }

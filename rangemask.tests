@@ -353,6 +353,31 @@ test "a condition may have thousands of ranges" {
   expect compiled.lookup([4_321_001]) == 1 and compiled.lookup([4_321_000]) is none
 }
 
+test "lists in front of lists agree with the model" (seed: u64) {
+  var rng = random.new(seed)
+  rules = List.filled_by(3, _ => {
+    ranges = List.filled_by(70, _ => {
+      low = u64(rng.below(1020))
+      Range { low, high: low + u64(rng.below(2)) }
+    })
+
+    list = if rng.below(2) == 0 { any_of(ranges) } else { Condition { excluded: ranges } }
+    rule([list, random_condition(edit rng, 1)], rng.below(3))
+  })
+
+  keys = List.filled_by(200, _ => List.filled_by(2, field => u64(rng.below([1024, 2][field]))))
+  check_keys([10, 1], rules, rng.below(2), keys)
+}
+
+test "a list's gaps are blocked cheaply in front of many rules that agree with the default" {
+  list = Condition { excluded: scattered(200, 0).allowed else [] }
+  later = List.filled_by(200, n => rule([exactly(u64(n) * 1000), exactly(u64(n))], 0))
+    + List.filled_by(100, n => rule([anything(), exactly(u64(n))], 0))
+    + [rule([anything(), anything()], 0)]
+
+  expect compile([32, 8], [rule([list, anything()], 1)] + later).shares[0].entries == 201
+}
+
 expect "{KeyError.wrong_field_count(2, 1)}" == "the key has 1 value for 2 fields"
 expect "{KeyError.value_too_wide(1, 16, 4)}" == "field 1 of the key: 16 doesn't fit in 4 bits"
 expect "{TooManyEntries { max_entries: 3 }}".ends_with("max_entries, which is 3")

@@ -5,7 +5,7 @@ part proofs/rows
 
 import ./prefixes { Prefix }
 import ./tags { Tag, are_tags_for, has_tags }
-import ./values { in_prefixes }
+import ./values { Range, in_prefixes }
 
 // How many of the latest rows are searched for one that hides the next. That row is usually close
 // by, and searching them all would take quadratic time. A miss only costs an entry.
@@ -54,6 +54,11 @@ pub spec fn any_holds(rows: [Row], tags: [Tag], key: [u64]) -> Bool {
   any row in rows { row.region.holds(tags, key) }
 }
 
+pub spec fn act_alike(a: [Row], b: [Row], tags: [Tag], key: [u64]) -> Bool {
+  any_holds(a, tags, key) == any_holds(b, tags, key)
+    and decide(a, tags, key, none) == decide(b, tags, key, none)
+}
+
 pub fn Region.narrowed(self, field: Size, prefix: Prefix) -> Region {
   proved require field < @prefixes.size
 
@@ -74,7 +79,14 @@ pub fn Region.may_meet(self, other: Region) -> Bool {
   @prefixes.size.all_below(field => @prefixes[field].meets(other.prefixes[field]))
 }
 
-fn Region.contains(self, other: Region, tags: [Tag]) -> Bool {
+// Whether the region treats all of the prefix's values alike in this field, and takes them in.
+pub fn Region.spans(self, field: Size, prefix: Prefix, tags: [Tag]) -> Bool {
+  proved require @is_valid(@prefixes.size, tags) and field < @prefixes.size
+
+  @prefixes[field].contains(prefix) and @tags.all(tag => tags[tag].field != field)
+}
+
+pub fn Region.contains(self, other: Region, tags: [Tag]) -> Bool {
   require @prefixes.size == other.prefixes.size
   proved require @is_valid(other.prefixes.size, tags)
   claim every key: List<u64> {
@@ -117,6 +129,25 @@ fn Region.intersection(self, other: Region, tags: [Tag]) -> Region? {
   }
 
   Region { prefixes, tags: needed }
+}
+
+// Returns the rows that have some value in the range in this field, in order.
+pub fn rows_reaching(rows: [Row], field: Size, range: Range) -> List<Row> {
+  proved require every row in rows { field < row.region.prefixes.size }
+  claim every row in result { rows.has(row) }
+  claim every tags: List<Tag>, key: List<u64> {
+    if field < key.size and range.low <= key[field] <= range.high {
+      act_alike(result, rows, tags, key)
+    }
+  }
+
+  var near = List<Row>()
+  for at, row in rows {
+    prove identical(rows[..at + 1], rows[..at] + [row])
+    if row.region.prefixes[field].reaches(range.low, range.high) { near.push(row) }
+  }
+
+  near
 }
 
 // If the key is blocked, the rows catch it and give it its later outcome. If not, they let it pass.

@@ -1,4 +1,4 @@
-import ./values { Range, ValueSet }
+import ./values { ValueSet }
 
 // These regions have one field.
 fn region(low: u64, high: u64) -> Region { Region { prefixes: [Prefix { low, high }] } }

@@ -2,7 +2,7 @@
 // estimates here only affect its length.
 
 import ./drafts { Draft }
-import ./plans { Goal, are_fresh, hull_plan, shortest_plan }
+import ./plans { Goal, Plan, are_fresh, hull_plan, shortest_plan }
 import ./rows { are_valid }
 import ./tags { Tag }
 
@@ -104,10 +104,7 @@ fn measure(goals: [Goal]) -> List<List<FieldCost>> {
     invariant draft.size <= measured_rows_allowance + measured_rows_per_rule * costs.size
 
     var plan = shortest_plan(goal, draft, [])
-    prove plan.choices.size == goal.sets.size and plan.prices.size == goal.sets.size
-    costs.push(List.filled_by(goal.sets.size, field => {
-      FieldCost { prefixes: plan.choices[field].size, blocking_rows: plan.prices[field] }
-    }))
+    costs.push(costs_in(plan))
 
     room = measured_rows_allowance + measured_rows_per_rule * costs.size - draft.size
     if (plan.size() else Int.max_value()) > min(room, largest_measured_rule) {
@@ -118,6 +115,19 @@ fn measure(goals: [Goal]) -> List<List<FieldCost>> {
   }
 
   costs.reversed()
+}
+
+fn costs_in(plan: Plan) -> List<FieldCost> {
+  proved require every hole in plan.holes { hole.field < plan.choices.size }
+  claim result.size == plan.choices.size
+
+  var costs = plan.choices.map(prefixes => FieldCost { prefixes: prefixes.size, blocking_rows: 0 })
+  for hole in plan.holes {
+    edit cost = costs[hole.field]
+    cost.blocking_rows = cost.blocking_rows.saturating_add(hole.price)
+  }
+
+  costs
 }
 
 // This saturates, since a saving beyond an Int only has to outrank the smaller ones.
