@@ -231,6 +231,16 @@ test "a bit goes to the costliest range even when there are too many rows to mea
   expect bits.map(bit => (bit.field, bit.ranges.size)) == [(2, 200)]
 }
 
+test "a bit goes to the range that long lists after it make costly" {
+  // Without tags, the shared range takes 3,000 entries, and each list takes 500.
+  rules = List.filled_by(100, n => rule([exactly(u64(n)), between(1, 65_534), anything()], 1))
+    + List.filled_by(2, n => rule([anything(), anything(), scattered(500, u64(n))], 2 + n))
+
+  compiled = compile([8, 16, 32], rules, spare_bits: 1)
+  expect compiled.entries.size == 1100
+  expect tagged_ranges(compiled) == [(1, 1, 65_534)]
+}
+
 test "more than 64 bits can be spent" {
   rules = List.filled_by(100, n => rule([between(u64(4 * n + 1), u64(4 * n + 3))], n))
   spare_bits = each(64, 65, 99, 100, 1000)
