@@ -241,6 +241,46 @@ test "a bit goes to the range that long lists after it make costly" {
   expect tagged_ranges(compiled) == [(1, 1, 65_534)]
 }
 
+// Accepts `count` single values, as close together as two such sets can be.
+fn dotted(count: Size, start: u64) -> Condition {
+  any_of(List.filled_by(count, n => Range { low: start + u64(n) * 2, high: start + u64(n) * 2 }))
+}
+
+// Each rule tests one of a few sets, small or large, so its entries are all that set's cost.
+test "a bit saves at least what tagging the costliest set would" (seed: u64) {
+  var rng = random.new(seed)
+  sets = [(1, between(1 + u64(rng.below(999)), 65_534 - u64(rng.below(999))))]
+    + List.filled_by(2, n => (2, dotted(2 + rng.below(400), u64(n))))
+
+  picks = List.filled(rng.below(30), 0) + [1, 2]
+  rules = List.filled_by(picks.size, at => {
+    (field, set) = sets[picks[at]]
+    var conditions: List<Condition> = [anything(), anything(), anything()]
+    if field == 1 { conditions[0] = exactly(u64(at)) }
+    conditions[field] = set
+    rule(conditions, at)
+  })
+
+  widths: List<Width> = [8, 16, 10]
+  untagged = compile(widths, rules)
+  var savings = List.filled(sets.size, 0)
+  for at, share in untagged.shares { savings[picks[at]] += share.entries - 1 }
+
+  saved = untagged.entries.size - compile(widths, rules, spare_bits: 1).entries.size
+  expect savings.all(saving => saved >= saving)
+}
+
+test "a bit goes to a long list if that also shortens the rule that repeats it" {
+  // Blocking the exclusion takes more entries than the list does, but only because of the list.
+  rules = [
+    rule([scattered(290, 500), anything().except(22, 22)], 1),
+    rule([scattered(300, 0), anything()], 2),
+  ]
+
+  expect compile([32, 16], rules).shares.map(share => share.blocking_entries) == [301, 0]
+  expect compile([32, 16], rules, spare_bits: 1).entries.size == 293
+}
+
 test "more than 64 bits can be spent" {
   rules = List.filled_by(100, n => rule([between(u64(4 * n + 1), u64(4 * n + 3))], n))
   spare_bits = each(64, 65, 99, 100, 1000)
