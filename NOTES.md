@@ -32,6 +32,8 @@
   may be expanded around, even where blocking it would have been a little shorter.
 - Rules that accept the same values in the same field share one tag. A set and its opposite don't.
 - A set that's a single prefix is never tagged, so spare bits may be left over.
-- Tags are chosen by estimated savings. Very rarely, one more spare bit makes the table longer, though
-  never longer than plain prefix expansion. To save memory, the estimates are rougher once the rules
-  would take more than 16,384 entries plus 16 for each rule without tags.
+- Tags are chosen by estimated savings. To save memory, the estimates are rougher once the rules
+  would take more than 16,384 entries plus 16 for each rule without tags, or fewer with over 16 fields.
+  To save time, they leave out what rules of over 256 entries do to earlier ones, if those large
+  rules are only about a 64th of the table or less.
+- One more spare bit can make the table longer, though never longer than plain prefix expansion.

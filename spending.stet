@@ -6,20 +6,31 @@ import ./plans { Goal, Plan, are_fresh, hull_plan, shortest_plan }
 import ./rows { are_valid }
 import ./tags { Tag }
 
-// While rules are measured, one that takes more rows than this is replaced by its hull. The table
-// without tags may be far too large to build, even when the one with tags is small.
-const largest_measured_rule = 256
-
-// So is one that would take the measured rows past a fixed allowance plus some for each rule, which
-// keeps their memory close to the rules' own. `max_entries` isn't used for this, since the tags,
-// and so the table's length, would then depend on it.
+// The table without tags may be far too large to build, even when the one with tags is small. So
+// while rules are measured, one is replaced by its hull if it would take the rows past a fixed
+// allowance plus some for each rule, which keeps their memory close to the rules' own.
+// `max_entries` isn't used for this, since the tags, and so the table's length, would then depend
+// on it.
 const measured_rows_allowance = 1 << 14
 const measured_rows_per_rule = 16
+
+// The fixed allowance is for rows of up to this many fields, and shrinks for wider ones.
+const measured_row_width = 16
+
+// A rule that takes more rows than this is large. It makes the holes in earlier rules dear, unless
+// it gets a tag itself.
+const largest_small_rule = 256
+
+// Large rules aren't worth more trials if they're at most one part in this many of the table.
+const negligible_part = 64
 
 // What one field adds to a rule: its prefixes multiply the rows, and its blocking rows add to them.
 data FieldCost { prefixes: Size, blocking_rows: Int }
 
 const tagged_cost = FieldCost { prefixes: 1, blocking_rows: 0 }
+
+// Each rule's costs, and the rows of the whole table and of its large rules. Those two saturate.
+data Measurement { costs: List<List<FieldCost>>, row_count: Int, large_rows: Int }
 
 // A set that could be tagged, and the rules that test it.
 data Candidate { tag: Tag, rules: List<Size>, saving: Int = Int.max_value() }
@@ -38,7 +49,9 @@ spec fn are_costs_of(costs: [List<FieldCost>], goals: [Goal]) -> Bool {
   costs.size == goals.size and every fields in costs { fields.size == goals[0].sets.size }
 }
 
-// Spends each bit on the set whose tag would save the most rows, over all the rules that test it.
+// The rules are measured without tags, so that no bit goes to a range that blocking already makes
+// cheap. If there are large rules, the bits are spent twice: once as if those get tags, and once as
+// if they don't. Either can be far better, so the choice that gives the shorter table wins.
 pub fn choose_tags(goals: [Goal], spare_bits: Size) -> List<Tag> {
   proved require are_fresh(goals)
   claim never panics except ["deep recursion"]
@@ -48,10 +61,33 @@ pub fn choose_tags(goals: [Goal], spare_bits: Size) -> List<Tag> {
 
   if spare_bits == 0 { return [] }
 
-  var candidates = candidates_in(goals)
+  candidates = candidates_in(goals)
   if candidates.size <= spare_bits { return candidates.map(candidate => candidate.tag) }
 
-  var costs = measure(goals), chosen = List<Tag>()
+  shrunk = measure(goals, [], longest_kept: largest_small_rule)
+  first = costliest(goals, candidates, shrunk.costs, spare_bits)
+  if shrunk.large_rows <= shrunk.row_count / negligible_part { return first }
+
+  second = costliest(goals, candidates, measure(goals, []).costs, spare_bits)
+  if second.all(tag => first.has(tag)) { return first }
+  if measure(goals, second).row_count < measure(goals, first).row_count { second } else { first }
+}
+
+// Spends each bit on the set whose tag would save the most rows, over all the rules that test it.
+fn costliest(
+  goals: [Goal],
+  take candidates: List<Candidate>,
+  take costs: List<List<FieldCost>>,
+  spare_bits: Size,
+) -> List<Tag> {
+  proved require are_fresh(goals) and are_costs_of(costs, goals) and spare_bits < candidates.size
+  proved require every candidate in candidates { candidate.is_among(goals) }
+  claim never panics
+  claim terminates
+  claim result.size <= spare_bits
+  claim every tag in result { is_tested_in(goals, tag) }
+
+  var chosen = List<Tag>()
   while chosen.size < spare_bits {
     decreases (spare_bits - chosen.size, candidates.sum(each => each.saving - Int.min_value()))
     invariant every candidate in candidates { candidate.is_among(goals) }
@@ -88,33 +124,36 @@ fn candidates_in(goals: [Goal]) -> List<Candidate> {
   users.map((tag, rules) => Candidate { tag, rules })
 }
 
-// Compiles the rules without tags, so that no bit goes to a range that blocking already makes
-// cheap.
-fn measure(goals: [Goal]) -> List<List<FieldCost>> {
+// Compiles the rules on trial. To the rules before it, one that takes more than `longest_kept` rows
+// looks like its hull, which is about what a tag would make of it.
+fn measure(goals: [Goal], tags: [Tag], longest_kept: Int = Int.max_value()) -> Measurement {
   proved require are_fresh(goals)
-  claim are_costs_of(result, goals)
+  claim are_costs_of(result.costs, goals)
 
-  var draft = Draft.new(), costs = List<List<FieldCost>>()
+  field_count = goals.first()?.sets.size else 0
+  allowance = measured_rows_allowance / max(field_count.ceil_div(measured_row_width), 1)
+
+  var draft = Draft.new(), costs = List<List<FieldCost>>(), row_count = 0, large_rows = 0
   for at, goal in reverse goals {
     invariant costs.size == goals.size - at
-    invariant goals.size > 0 and are_valid(draft.listed(), goals[0].sets.size, [])
+    invariant goals.size > 0 and are_valid(draft.listed(), goals[0].sets.size, tags)
       or draft.listed().is_empty()
 
     // The rows that are kept stay within the allowance.
-    invariant draft.size <= measured_rows_allowance + measured_rows_per_rule * costs.size
+    invariant draft.size <= allowance + measured_rows_per_rule * costs.size
 
-    var plan = shortest_plan(goal, draft, [])
+    var plan = shortest_plan(goal, draft, tags)
     costs.push(costs_in(plan))
+    size = plan.size() else Int.max_value()
+    row_count = row_count.saturating_add(size)
+    if size > largest_small_rule { large_rows = large_rows.saturating_add(size) }
 
-    room = measured_rows_allowance + measured_rows_per_rule * costs.size - draft.size
-    if (plan.size() else Int.max_value()) > min(room, largest_measured_rule) {
-      plan = hull_plan(goal)
-    }
-
-    draft.put_in_front(plan.rows(goal, []))
+    room = allowance + measured_rows_per_rule * costs.size - draft.size
+    if size > min(room, longest_kept) { plan = hull_plan(goal) }
+    draft.put_in_front(plan.rows(goal, tags))
   }
 
-  costs.reversed()
+  Measurement { costs: costs.reversed(), row_count, large_rows }
 }
 
 fn costs_in(plan: Plan) -> List<FieldCost> {

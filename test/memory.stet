@@ -30,8 +30,8 @@ fn costly_holes(hole_count: Size, later_count: Size, spare_bits: Size) -> Case {
 }
 
 // Each hole takes one entry, but that entry has a thousand columns.
-fn many_fields(spare_bits: Size) -> Case {
-  rule = Rule { conditions: List.filled(1000, with_holes(20)), outcome: 0 }
+fn many_fields(hole_count: Size, spare_bits: Size) -> Case {
+  rule = Rule { conditions: List.filled(1000, with_holes(hole_count)), outcome: 0 }
   Case { name: "many fields", widths: List.filled(1000, 32), rules: [rule], spare_bits }
 }
 
@@ -67,8 +67,9 @@ fn main() -> u8 {
   cases = [
     costly_holes(4000, 6000, 0),
     costly_holes(1000, 1500, 1),
-    many_fields(0),
-    many_fields(1),
+    many_fields(20, 0),
+    many_fields(20, 1),
+    many_fields(15, 1),  // Narrow entries would be measured in full at this count.
     many_costly_rules(0),
     many_costly_rules(1),
   ]
