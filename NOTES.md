@@ -8,6 +8,14 @@
   rule matches". A matcher has to treat that outcome as it treats a miss.
 - **What is "plain prefix expansion" of a rule with exclusions?** It's taken in its strictest sense:
   the fewest prefixes that hold exactly the values that each field accepts, in every combination.
+- **May one more spare bit make the table longer?** Here it may, so rules that fit `max_entries` can
+  be refused once another bit is offered. It happened at some number of bits for 2% of random sets of
+  10 rules, by up to 44%, and for a quarter of those with 40. One was longer than with no bits at
+  all. The alternative is to compile with each number of bits and keep the shortest table, which
+  multiplies the time by the number of bits.
+- **Which range is "costliest"?** Here it's the one whose own rules are estimated to shrink most,
+  which isn't always the one that would shrink the table most. The alternative is a trial table for
+  each range and each bit, which only small sets of rules could afford.
 
 ## Rules that must always hold
 1. Every encoded key gets the outcome of the first rule that it matches, or none if it matches none.
@@ -32,8 +40,6 @@
   may be expanded around, even where blocking it would have been a little shorter.
 - Rules that accept the same values in the same field share one tag. A set and its opposite don't.
 - A set that's a single prefix is never tagged, so spare bits may be left over.
-- Tags are chosen by estimated savings. To save memory, the estimates are rougher once the rules
-  would take more than 16,384 entries plus 16 for each rule without tags, or fewer with over 16 fields.
-  To save time, they leave out what rules of over 256 entries do to earlier ones, if those large
-  rules are only about a 64th of the table or less.
-- One more spare bit can make the table longer, though never longer than plain prefix expansion.
+- To save memory, tags are chosen by rougher estimates once the rules would take more than 16,384
+  entries plus 16 for each rule without tags, or fewer with over 16 fields. To save time, the
+  estimates are also rougher if rules of over 256 entries are only about a 64th of the table or less.

@@ -110,7 +110,7 @@ pub fn any_of(take ranges: List<Range>) -> Condition {
 // `spare_bits` is how many bits the matcher can compare beyond those of the fields.
 //
 // A few overlapping rules over many fields can need more entries than memory holds. Pass the
-// matcher's capacity as `max_entries`, and the call fails at the first rule that doesn't fit.
+// matcher's capacity as `max_entries`, and the call fails as soon as the table would pass it.
 pub fn compile(
   widths: [Width],
   rules: [Rule],
