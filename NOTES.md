@@ -1,21 +1,7 @@
 # Notes
 
 ## Open questions
-- **Can an exclusion span several fields?** SPEC.md doesn't say. Here an exclusion belongs to one
-  field, as in "ports 1 to 1023, except 22", and an excluded key goes on to the later rules.
-- **What can the matcher do?** It's taken to stop at the first entry that matches, with no way to
-  skip ahead. So a blocking entry carries the outcome that the later rules give, which may be "no
-  rule matches". A matcher has to treat that outcome as it treats a miss.
-- **What is "plain prefix expansion" of a rule with exclusions?** It's taken in its strictest sense:
-  the fewest prefixes that hold exactly the values that each field accepts, in every combination.
-- **May one more spare bit make the table longer?** Here it may, so rules that fit `max_entries` can
-  be refused once another bit is offered. It happened at some number of bits for 2% of random sets of
-  10 rules, by up to 44%, and for a quarter of those with 40. One was longer than with no bits at
-  all. The alternative is to compile with each number of bits and keep the shortest table, which
-  multiplies the time by the number of bits.
-- **Which range is "costliest"?** Here it's the one whose own rules are estimated to shrink most,
-  which isn't always the one that would shrink the table most. The alternative is a trial table for
-  each range and each bit, which only small sets of rules could afford.
+None.
 
 ## Rules that must always hold
 1. Every encoded key gets the outcome of the first rule that it matches, or none if it matches none.
@@ -24,15 +10,34 @@
 4. A key or an entry never uses more spare bits than I offered, or a bit outside its field.
 5. The rules' shares add up to the table, and each says what that rule really takes.
 6. A rule or a key that doesn't fit the fields is refused, and never cut down to fit.
-7. Rules that fit the fields get their table, unless it's longer than `max_entries`. That limit never
-   changes a table, and rules that would pass it are refused without building the excess.
+7. Rules that fit the fields get their table, unless it's longer than `max_entries` or trimming it
+   would pass `max_steps`. Neither limit ever changes a table or a report. Without trimming, rules
+   that would pass `max_entries` are refused without building the excess.
 8. An encoder that's built from `tag_bits` and `column_widths` gives the same words as `encode`.
+9. Trimming changes no key's outcome, and never makes the table longer than the untrimmed one with
+   the same spare bits.
+10. Deleting any one entry from a trimmed table changes the outcome of some key, as the encoder
+    encodes it. A miss is an outcome like any other.
+11. A rule is reported as hidden exactly when no key matches it first, and then it takes no entries.
+12. The report gives each other rule a key that it's the first to match. It gives a hidden rule a
+    list of earlier rules, in order and not hidden, that accept all of its keys, with none to spare.
+13. A trimmed table's encoder has no tag that no entry tests.
+14. With trimming, `max_entries` judges the trimmed table. `max_steps` bounds the time and memory
+    that trimming adds, including entries that are built only to be deleted. It's never counted by
+    the clock, and nothing comes back half trimmed.
 
 ## Other rules that a user would notice
+- An exclusion belongs to one field, and an excluded key goes on to the later rules.
+- The matcher stops at the first entry that matches, and an entry may carry a miss.
+- Plain prefix expansion is the fewest prefixes that hold exactly the values that each field accepts,
+  in every combination.
+- One more spare bit may make the table longer.
+- The costliest range is the one whose own rules are estimated to shrink most. With trimming, only
+  the rules that aren't hidden count, unless that would break rule 9.
 - A range whose low end is above its high end is refused, since it could mean either no values or a
   range that wraps around. So is an exclusion that reaches past its field.
-- A rule that accepts no key is allowed, and takes no entries. One that earlier rules hide completely
-  still takes its entries.
+- A rule that accepts no key is allowed, and takes no entries. Without trimming, one that earlier
+  rules hide completely still takes its entries.
 - A rule's entries are together, in the rules' order, with its blocking entries first. Later rules'
   entries that are repeated to block something count against the rule that blocks.
 - A rule only gets blocking entries if they make it strictly shorter.
