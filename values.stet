@@ -95,6 +95,27 @@ pub fn ValueSet.without(self, excluded: [Range]) -> ValueSet {
   ValueSet.of(@complement().ranges + excluded).complement()
 }
 
+pub fn ValueSet.intersection(self, other: ValueSet) -> ValueSet {
+  ValueSet.of(@ranges.flat_map(range => other.ranges_in(range)))
+}
+
+// Returns the parts of the set that are inside a range.
+fn ValueSet.ranges_in(self, outer: Range) -> List<Range> {
+  rest = @ranges[@ranges.partition_point(each => each.high < outer.low)..]
+  rest[..rest.partition_point(each => each.low <= outer.high)].map(range => {
+    Range { low: max(range.low, outer.low), high: min(range.high, outer.high) }
+  })
+}
+
+pub fn ValueSet.contains(self, other: ValueSet) -> Bool {
+  other.ranges.all(range => @has_all(range))
+}
+
+pub fn ValueSet.has_all(self, wanted: Range) -> Bool {
+  range = @ranges.get(@ranges.partition_point(each => each.high < wanted.low)) else return false
+  range.low <= wanted.low and wanted.high <= range.high
+}
+
 pub fn ValueSet.overlap(self, prefix: Prefix) -> Overlap {
   claim if result == :nothing {
     every value: u64 {

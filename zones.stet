@@ -1,0 +1,77 @@
+// A zone is the keys that a rule or a row holds, in a form that can be cut up exactly.
+
+import ./values { Range, ValueSet }
+import ./work { Amount }
+
+// The keys whose every field is in that field's set. `bounds` has each set's lowest and highest
+// value, which run backward if it's empty.
+pub type Zone { pub readonly sets: List<ValueSet>, pub readonly bounds: List<Range> }
+
+pub const no_values = Range { low: u64.max_value(), high: 0 }
+
+// About what a zone takes in memory for each of its ranges, if each is in a field by itself.
+pub const bytes_per_range = 80
+
+pub fn Zone.of(take sets: List<ValueSet>) -> Zone {
+  Zone { bounds: sets.map(set => bounds_of(set)), sets }
+}
+
+fn bounds_of(set: ValueSet) -> Range {
+  first = set.ranges.first() else return no_values
+  Range { low: first.low, high: set.ranges[set.ranges.size - 1].high }
+}
+
+// Counts the ranges, which time and memory follow. An empty set and the zone itself count too.
+pub fn Zone.size(self) -> Amount {
+  var size: Amount = 1
+  for set in @sets { size = size.saturating_add(max(set.ranges.size, 1)) }
+  size
+}
+
+// Returns none if the zone has no keys.
+pub fn Zone.lowest_key(self) -> List<u64>? {
+  if @sets.any(set => set.ranges.is_empty()) { return none }
+  @bounds.map(range => range.low)
+}
+
+pub fn Zone.has(self, key: [u64]) -> Bool {
+  require key.size == @sets.size
+
+  key.size.all_below(field => @sets[field].has_all(Range { low: key[field], high: key[field] }))
+}
+
+// Only looks at the bounds, so the sets may yet keep the zone out of them.
+pub fn Zone.may_reach(self, bounds: [Range]) -> Bool { bounds_meet(@bounds, bounds) }
+
+pub fn bounds_meet(a: [Range], b: [Range]) -> Bool {
+  require a.size == b.size
+
+  a.size.all_below(field => a[field].low <= b[field].high and b[field].low <= a[field].high)
+}
+
+// Returns the first field in which `other` has values that this zone lacks.
+pub fn Zone.first_cut(self, other: Zone) -> Size? {
+  require @sets.size == other.sets.size
+
+  for field, set in @sets {
+    if not set.contains(other.sets[field]) { return field }
+  }
+
+  none
+}
+
+pub fn Zone.intersection(self, other: Zone) -> Zone {
+  require @sets.size == other.sets.size
+
+  Zone.of(List.filled_by(@sets.size, field => @sets[field].intersection(other.sets[field])))
+}
+
+// Returns the keys that have this field in the set, and the rest.
+pub fn Zone.split(self, field: Size, set: ValueSet) -> (Zone, Zone) {
+  require field < @sets.size
+
+  var inside = copy @sets, outside = copy @sets
+  inside[field] = @sets[field].intersection(set)
+  outside[field] = @sets[field].without(inside[field].ranges)
+  (Zone.of(inside), Zone.of(outside))
+}
