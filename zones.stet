@@ -41,12 +41,12 @@ pub fn Zone.has(self, key: [u64]) -> Bool {
 }
 
 // Only looks at the bounds, so the sets may yet keep the zone out of them.
-pub fn Zone.may_reach(self, bounds: [Range]) -> Bool { bounds_meet(@bounds, bounds) }
+pub fn Zone.may_reach(self, bounds: [Range]) -> Bool {
+  require bounds.size == @bounds.size
 
-pub fn bounds_meet(a: [Range], b: [Range]) -> Bool {
-  require a.size == b.size
-
-  a.size.all_below(field => a[field].low <= b[field].high and b[field].low <= a[field].high)
+  bounds.size.all_below(field => {
+    @bounds[field].low <= bounds[field].high and bounds[field].low <= @bounds[field].high
+  })
 }
 
 // Returns the first field in which `other` has values that this zone lacks.
