@@ -1,0 +1,91 @@
+// Deletes the rows that decide no key, and the tags that no row is then left to test.
+
+import ./index { Index }
+import ./rows { Region, Row }
+import ./search { search, search_both }
+import ./tags { Tag }
+import ./values { Range, ValueSet }
+import ./work { Work }
+import ./zones { Zone, bytes_per_range }
+
+// The rows that are being sifted, and the keys that each holds. `is_kept` is true for a row until
+// it's found to be needless.
+data Sieve { rows: [Row], zones: List<Zone>, is_kept: List<Bool> }
+
+// Works from the last row to the first. A row that's kept has a key that no earlier row holds, so
+// deleting earlier rows can't make it needless, and one pass is enough.
+pub fn needed_rows(rows: [Row], tags: [Tag], field_count: Size, edit work: Work) -> List<Row> {
+  var zones = List<Zone>()
+  for row in rows { zones.push(zone_of(row.region, tags, edit work)) }
+
+  index = Index.of(zones, field_count, edit work)
+  var sieve = Sieve { rows, zones, is_kept: List.filled(rows.size, true) }
+  for at in reverse 0..rows.size {
+    near = index.near(sieve.zones[at], sieve.zones, edit work)
+    sieve.is_kept[at] = sieve.is_needed(at, near, edit work)
+  }
+
+  var kept = List<Row>()
+  for at, row in rows {
+    if sieve.is_kept[at] { kept.push(row) }
+  }
+
+  kept
+}
+
+// A tag is read as the set that it stands for, so no key has a bit that contradicts its field.
+fn zone_of(region: Region, tags: [Tag], edit work: Work) -> Zone {
+  var sets =
+    region.prefixes.map(prefix => ValueSet.of([Range { low: prefix.low, high: prefix.high }]))
+  for wanted in region.tags {
+    tag = tags[wanted]
+    sets[tag.field] = sets[tag.field].intersection(tag.set)
+  }
+
+  zone = Zone.of(sets)
+  work.keep(zone.size(), bytes_per_range)
+  zone
+}
+
+// Whether some key reaches this row, and would get another outcome without it. `near` has the rows
+// that may share a key with it.
+fn Sieve.is_needed(self, at: Size, near: [Size], edit work: Work) -> Bool {
+  zone = @zones[at]
+  outcome = @rows[at].outcome
+
+  // A key that one of these rows holds doesn't get here, or gets the same outcome further down.
+  var harmless = near.filter(n => n < at)
+  if search(zone, @zones, harmless, edit work) is :covered_by(_) { return false }
+
+  for later in near.filter(n => n > at and @is_kept[n]).sorted() {
+    if @rows[later].outcome == outcome {
+      work.spend(zone.size())
+      if @zones[later].first_cut(zone) is none { return false }
+      harmless.push(later)
+    } else if search_both(zone, @zones[later], @zones, harmless, edit work) is :uncovered(_) {
+      return true
+    }
+  }
+
+  outcome is not none and search(zone, @zones, harmless, edit work) is :uncovered(_)
+}
+
+// Returns the rows and the tags that they test, which keep their order but are numbered afresh.
+pub fn without_unused_tags(rows: [Row], tags: [Tag]) -> (List<Row>, List<Tag>) {
+  var is_tested = List.filled(tags.size, false)
+  for row in rows {
+    for tag in row.region.tags { is_tested[tag] = true }
+  }
+
+  var used = List<Tag>(), numbers = List<Size>()
+  for at, tag in tags {
+    numbers.push(used.size)
+    if is_tested[at] { used.push(tag) }
+  }
+
+  renumbered = rows.map(row => {
+    Row { ..row, region: Region { ..row.region, tags: row.region.tags.map(tag => numbers[tag]) } }
+  })
+
+  (renumbered, used)
+}
