@@ -3,10 +3,12 @@
 
 pub module
 
-part proofs/rangemask
+part trimming, proofs/rangemask
 
 import ./drafts { Draft }
 import ./entries { are_columns_for, outcome_by_entries, patterns_fit }
+import ./hidden { find_hidden }
+import ./needless { needed_rows, without_unused_tags }
 import ./plans { Goal, Plan, are_fresh, plain_size, shortest_plan }
 import ./prefixes { Prefix }
 import ./rules as input {
@@ -16,7 +18,8 @@ import ./rules as input {
 import ./rows { Row, are_valid, product_of_sizes }
 import ./spending { choose_tags }
 import ./tags { Tag }
-import ./values { in_ranges, in_sets }
+import ./values { ValueSet, in_ranges, in_sets }
+import ./work { Work }
 
 // No list can be longer than this.
 const no_limit = 1 << 56

@@ -14,8 +14,9 @@ const hiding_window = 32
 // The keys whose every field is in that field's prefix, and that have all of these tags.
 pub data Region { prefixes: List<Prefix>, tags: List<Size> = [] }
 
-// Gives an outcome to a region. `rule` is the rule that needs this row.
-pub data Row { region: Region, outcome: Int?, rule: Size }
+// Gives an outcome to a region. `rule` is the rule that needs this row, and a blocking row keeps
+// keys out of the rest of that rule's.
+pub data Row { region: Region, outcome: Int?, rule: Size, is_blocking: Bool = false }
 
 pub spec fn is_within(prefixes: [Prefix], key: [u64]) -> Bool {
   key.size == prefixes.size and every field in 0..key.size { prefixes[field].has(key[field]) }
@@ -213,7 +214,7 @@ pub fn block(region: Region, later: [Row], tags: [Tag], rule: Size, limit: Int) 
       return none
     }
 
-    kept.push(Row { region: part, outcome: row.outcome, rule })
+    kept.push(Row { region: part, outcome: row.outcome, rule, is_blocking: true })
   }
 
   while kept.last() is some(last) and last.outcome == fallback {
@@ -230,7 +231,7 @@ pub fn block(region: Region, later: [Row], tags: [Tag], rule: Size, limit: Int) 
     _ = kept.pop()
   }
 
-  kept.push(Row { region, outcome: fallback, rule })
+  kept.push(Row { region, outcome: fallback, rule, is_blocking: true })
   kept
 }
 

@@ -21,10 +21,13 @@ pub type Work { max_steps: Size, left: Amount }
 
 pub fn Work.new(max_steps: Size) -> Work { Work { max_steps, left: max_steps } }
 
+// Fails, for work that no limit would allow.
+pub fn Work.give_up(self) -> never { fail TooManySteps { max_steps: @max_steps } }
+
 // Pays for doing something `count` times.
 pub fn Work.spend(edit self, count: Amount, steps_each: Amount = 1) {
   steps = count.saturating_mul(steps_each)
-  if steps > @left { fail TooManySteps { max_steps: @max_steps } }
+  if steps > @left { @give_up() }
   @left -= steps
 }
 
