@@ -11,14 +11,16 @@ fn accepts(condition: Condition, value: u64) -> Bool {
   not is_in(condition.excluded, value)
 }
 
-pub fn outcome_by_rules(rules: [Rule], key: [u64]) -> Int? {
-  for rule in rules {
-    if key.size.all_below(field => accepts(rule.conditions[field], key[field])) {
-      return rule.outcome
-    }
-  }
+pub fn rule_accepts(rule: Rule, key: [u64]) -> Bool {
+  key.size.all_below(field => accepts(rule.conditions[field], key[field]))
+}
 
-  none
+pub fn first_match(rules: [Rule], key: [u64]) -> Size? {
+  rules.find_where(rule => rule_accepts(rule, key))
+}
+
+pub fn outcome_by_rules(rules: [Rule], key: [u64]) -> Int? {
+  rules[try first_match(rules, key)].outcome
 }
 
 // Encodes a key as README.md says to, from the encoder's description alone.
@@ -38,6 +40,13 @@ pub fn matches(entry: Entry, words: [u64]) -> Bool {
 
 pub fn outcome_by_entries(compiled: Table, words: [u64]) -> Int? {
   (try compiled.entries.first_where(entry => matches(entry, words))).outcome
+}
+
+// Returns the entry whose deletion would change this key's outcome. Only its first match can.
+pub fn entry_needed_by(compiled: Table, words: [u64]) -> Size? {
+  at = try compiled.entries.find_where(entry => matches(entry, words))
+  next = compiled.entries[at + 1..].first_where(entry => matches(entry, words))
+  if next?.outcome == compiled.entries[at].outcome { none } else { at }
 }
 
 // Counts the aligned blocks that a condition accepts whole, and whose parent it doesn't. It looks

@@ -16,9 +16,23 @@ fn check_table(widths: [Width], rules: [Rule], spare_bits: Size) {
   check_keys(widths, rules, spare_bits, model.every_key(widths))
 }
 
-// Checks all of the rules in NOTES.md on one table, for the given keys.
+// Checks the rules in NOTES.md on one untrimmed table, for the given keys.
 fn check_keys(widths: [Width], rules: [Rule], spare_bits: Size, keys: [List<u64>]) {
   compiled = compile(widths, rules, spare_bits)
+  check_compiled(compiled, widths, rules, spare_bits, keys)
+  for key in keys {
+    check_blocking(compiled, rules, key, model.encode(compiled, key))
+  }
+}
+
+// Checks what holds of any table, trimmed or not.
+fn check_compiled(
+  compiled: Table,
+  widths: [Width],
+  rules: [Rule],
+  spare_bits: Size,
+  keys: [List<u64>],
+) {
   columns = compiled.encoder.column_widths()
   for key in keys {
     encoded = model.encode(compiled, key)
@@ -28,7 +42,6 @@ fn check_keys(widths: [Width], rules: [Rule], spare_bits: Size, keys: [List<u64>
     expected = model.outcome_by_rules(rules, key)
     expect model.outcome_by_entries(compiled, encoded) == expected
     expect compiled.lookup(key) == expected
-    check_blocking(compiled, rules, key, encoded)
   }
 
   expect compiled.shares.size == rules.size

@@ -1,3 +1,6 @@
+import random
+import ./model
+
 fn shares_in(trimmed: Trimmed) -> List<Size> { trimmed.table.shares.map(share => share.entries) }
 
 fn key_for(trimmed: Trimmed, at: Size) -> List<u64> {
@@ -113,3 +116,138 @@ test "a thousand rules can hide one, and max_steps has an error of its own" {
 }
 
 expect "{TooManySteps { max_steps: 3 }}".ends_with("max_steps, which is 3")
+
+// Checks the rules in NOTES.md on one trimmed table. The keys have to include one of each kind that
+// the rules and the entries can tell apart.
+fn check_trimmed(widths: [Width], rules: [Rule], spare_bits: Size, keys: [List<u64>]) {
+  trimmed = compile_trimmed(widths, rules, spare_bits)
+  compiled = trimmed.table
+  check_compiled(compiled, widths, rules, spare_bits, keys)
+  check_report(trimmed, rules, keys)
+  expect compiled.entries.size <= compile(widths, rules, spare_bits).entries.size
+
+  encoded = keys.map(key => model.encode(compiled, key))
+  needed = Set.of(encoded.filter_map(words => model.entry_needed_by(compiled, words)))
+  expect needed.size == compiled.entries.size
+
+  // An entry is a blocking one exactly if it matches no key that its own rule accepts.
+  for at, entry in compiled.entries {
+    place = at - shares_in(trimmed)[..entry.rule].sum()
+    expect (place < compiled.shares[entry.rule].blocking_entries) == keys.size.all_below(n => {
+      not (model.matches(entry, encoded[n]) and model.rule_accepts(rules[entry.rule], keys[n]))
+    })
+  }
+
+  expect compiled.shares.all(share => share.blocking_entries <= share.entries)
+  for n, _ in compiled.encoder.tag_bits() {
+    expect compiled.entries.any(entry => {
+      (entry.patterns[widths.size + n / 64].mask >> (n % 64)) & 1 == 1
+    })
+  }
+}
+
+fn check_report(trimmed: Trimmed, rules: [Rule], keys: [List<u64>]) {
+  reached = Set.of(keys.filter_map(key => model.first_match(rules, key)))
+  expect trimmed.report.size == rules.size
+  for at, finding in trimmed.report {
+    expect finding.is_hidden() == not reached.has(at)
+    match finding {
+      :reached_by(key) => {
+        expect trimmed.table.encoder.encode(key) succeeds
+        expect model.first_match(rules, key) == at
+      }
+      :hidden_by(cover) => {
+        expect trimmed.table.shares[at].entries == 0
+        expect cover.is_sorted() and cover.all(n => n < at and reached.has(n))
+
+        // Each key has a taker in the list, and each member of the list is some key's only one.
+        takers = keys
+          .filter(key => model.rule_accepts(rules[at], key))
+          .map(key => cover.filter(n => model.rule_accepts(rules[n], key)))
+
+        expect takers.all(each => not each.is_empty())
+        expect cover.all(n => takers.has([n]))
+      }
+    }
+  }
+}
+
+test "random rules are trimmed as the model says" (seed: u64) {
+  var rng = random.new(seed)
+  for widths in small_layouts {
+    rules = random_rules(edit rng, widths) + random_rules(edit rng, widths)
+    check_trimmed(widths, rules, 0, model.every_key(widths))
+    check_trimmed(widths, rules, 1 + rng.below(4), model.every_key(widths))
+  }
+}
+
+test "many narrow rules are trimmed as the model says" (seed: u64) {
+  var rng = random.new(seed)
+  rules = List.filled_by(60, n => {
+    conditions = List.filled_by(2, _ => {
+      low = u64(rng.below(16))
+      between(low, min(low + u64(rng.below(2 + n / 4)), 15))
+    })
+
+    rule(conditions, rng.below(3))
+  })
+
+  check_trimmed([4, 4], rules, rng.below(4), model.every_key([4, 4]))
+}
+
+test "a field of any width is trimmed as the model says" (seed: u64) {
+  var rng = random.new(seed)
+  width: Width = 1 + rng.below(64)
+  rules = List.filled_by(5, _ => rule([awkward_condition(edit rng, width)], rng.below(2)))
+  spare_bits = rng.below(3)
+
+  // The entries' own ends can tell keys apart too.
+  spans = compile_trimmed([width], rules, spare_bits).table.entries.map(entry => {
+    Pattern { value, mask } = entry.patterns[0]
+    rule([between(value, value | (~mask & (u64.max_value() >> (64 - width))))], 0)
+  })
+
+  check_trimmed([width], rules, spare_bits, model.edge_keys([width], rules + spans))
+}
+
+test "no rules, no fields and over 64 tags can all be trimmed" {
+  check_trimmed([2], [], 1, model.every_key([2]))
+  check_trimmed([], [rule([], 5), rule([], 6)], 1, model.every_key([]))
+
+  // Every third rule agrees with the default, so its tag is dropped.
+  rules = List.filled_by(100, n => rule([between(u64(4 * n + 1), u64(4 * n + 3))], n % 3))
+    + [rule([anything()], 0)]
+
+  check_trimmed([9], rules, 100, model.every_key([9]))
+  expect compile_trimmed([9], rules, 100).table.encoder.column_widths() == [9, 64, 2]
+}
+
+test "the limits can refuse random rules, but never change their table or report" (seed: u64) {
+  var rng = random.new(seed)
+  for widths in small_layouts {
+    rules = random_rules(edit rng, widths)
+    spare_bits = rng.below(3)
+    trimmed = compile_trimmed(widths, rules, spare_bits)
+    size = trimmed.table.entries.size
+    expect compile_trimmed(widths, rules, spare_bits, size) == trimmed
+    if size > 0 {
+      expect compile_trimmed(widths, rules, spare_bits, size - 1) fails TooManyEntries { .. }
+    }
+
+    var max_steps = 1
+    loop {
+      limited = compile_trimmed(widths, rules, spare_bits, size, max_steps) catch TooManySteps(_) {
+        max_steps += 1 + max_steps / 2
+        continue
+      }
+
+      expect limited == trimmed
+      break
+    }
+  }
+}
+
+test "hidden rules don't have to fit in memory" {
+  rules = [rule(List.filled(8, anything()), 9)] + nested_rules()
+  expect compile_trimmed(List.filled(8, 64), rules, max_steps: 10_000_000).table.entries.size == 1
+}
