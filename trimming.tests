@@ -251,3 +251,33 @@ test "hidden rules don't have to fit in memory" {
   rules = [rule(List.filled(8, anything()), 9)] + nested_rules()
   expect compile_trimmed(List.filled(8, 64), rules, max_steps: 10_000_000).table.entries.size == 1
 }
+
+test "the table is no longer for losing a hidden rule that made blocking cheap" {
+  // Without rule 3, blocking 22 would repeat all of the last rules, so rule 1 takes 7 prefixes.
+  rules = [
+    rule([exactly(22), anything()], 20),
+    rule([between(0, 127).except(22, 22), anything()], 21),
+    rule([between(32, 63).except(40, 40), exactly(0)], 22),
+    rule([exactly(22), anything()], 23),
+  ] + List.filled_by(7, n => rule([anything(), exactly(u64(n))], n))
+
+  expect compile([8, 3], rules).entries.size == 13
+  expect compile_trimmed([8, 3], rules[..2] + rules[4..]).table.entries.size == 15
+  expect shares_in(compile_trimmed([8, 3], rules))[..4] == [1, 1, 0, 0]
+  check_trimmed([8, 3], rules, 0, model.every_key([8, 3]))
+}
+
+test "the table is no longer for losing a hidden rule that drew the bit to a better range" {
+  // The last range is repeated to block each 0, which its own cost doesn't show.
+  shared = rule([anything(), anything(), dotted(4, 1)], 9)
+  rules = List.filled_by(
+    3,
+    n => rule([exactly(u64(n)), between(1 + 64 * u64(n), 64 * u64(n) + 63), anything()], n),
+  ) + [shared, shared]
+
+  widths: List<Width> = [2, 8, 3]
+  untrimmed = compile(widths, rules, 1)
+  expect compile_trimmed(widths, rules[..4], 1).table.entries.size > untrimmed.entries.size
+  expect tagged_ranges(compile_trimmed(widths, rules, 1).table) == tagged_ranges(untrimmed)
+  check_trimmed(widths, rules, 1, model.every_key(widths))
+}
