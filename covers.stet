@@ -101,7 +101,7 @@ fn product_of(covers: [Cover]) -> Price {
   product
 }
 
-fn total_of(prices: [Price]) -> Price {
+pub fn total_of(prices: [Price]) -> Price {
   var total: Price = 0
   for price in prices { total = total.saturating_add(price) }
   total

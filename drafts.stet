@@ -3,6 +3,7 @@
 
 import ./rows { Region, Row, act_alike, decide, is_within }
 import ./tags { Tag }
+import ./work { Amount }
 
 // One rule's rows. Most rules are nowhere near each other, and `bounds` lets a search skip them.
 type Section { bounds: Region, rows: List<Row> }
@@ -84,6 +85,22 @@ pub fn Draft.rows_near(self, region: Region) -> List<Row> {
   }
 
   near
+}
+
+// Counts a step for each comparison that `rows_near` makes, and `weigh` for each row that it
+// returns.
+pub fn Draft.steps_near(self, region: Region, weigh: fn(Row) -> Amount) -> Amount {
+  var steps: Amount = @sections.size
+  for section in @sections {
+    if not section.bounds.may_meet(region) { continue }
+
+    steps = steps.saturating_add(section.rows.size)
+    for row in section.rows {
+      if row.region.may_meet(region) { steps = steps.saturating_add(weigh(row)) }
+    }
+  }
+
+  steps
 }
 
 fn Section.rows_near(self, region: Region) -> List<Row> {

@@ -12,7 +12,7 @@ import ./tags { Tag }
 import ./values { ValueSet }
 
 // Up to this many holes are each compared with every later row. No single range has more.
-const few_holes = 128
+pub const few_holes = 128
 
 // Past that, a hole's price is estimated if more than this many later rows run right through it.
 // Each row that's repeated for a hole counts against it, and leaving it unblocked takes at most 64

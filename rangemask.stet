@@ -16,8 +16,9 @@ import ./rules as input {
   whole_fields,
 }
 import ./rows { Row, are_valid, product_of_sizes }
-import ./spending { choose_tags }
+import ./spending { choose_tags, choose_tags_within }
 import ./tags { Tag }
+import ./tolls { pay_for_plan }
 import ./values { ValueSet, in_ranges, in_sets }
 import ./work { Work }
 

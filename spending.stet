@@ -5,6 +5,8 @@ import ./drafts { Draft }
 import ./plans { Goal, Plan, are_fresh, hull_plan, shortest_plan }
 import ./rows { are_valid }
 import ./tags { Tag }
+import ./tolls { pay_for_plan }
+import ./work { Work }
 
 // The table without tags may be far too large to build, even when the one with tags is small. So
 // while rules are measured, one is replaced by its hull if it would take the rows past a fixed
@@ -49,9 +51,6 @@ spec fn are_costs_of(costs: [List<FieldCost>], goals: [Goal]) -> Bool {
   costs.size == goals.size and every fields in costs { fields.size == goals[0].sets.size }
 }
 
-// The rules are measured without tags, so that no bit goes to a range that blocking already makes
-// cheap. If there are large rules, the bits are spent twice: once as if those get tags, and once as
-// if they don't. Either can be far better, so the choice that gives the shorter table wins.
 pub fn choose_tags(goals: [Goal], spare_bits: Size) -> List<Tag> {
   proved require are_fresh(goals)
   claim never panics except ["deep recursion"]
@@ -59,18 +58,37 @@ pub fn choose_tags(goals: [Goal], spare_bits: Size) -> List<Tag> {
   claim result.size <= spare_bits
   claim every tag in result { is_tested_in(goals, tag) }
 
+  var work = Work.unlimited()
+  choose_tags_within(goals, spare_bits, edit work) catch _ { panic("the work has no limit") }
+}
+
+// The rules are measured without tags, so that no bit goes to a range that blocking already makes
+// cheap. If there are large rules, the bits are spent twice: once as if those get tags, and once as
+// if they don't. Either can be far better, so the choice that gives the shorter table wins.
+pub fn choose_tags_within(goals: [Goal], spare_bits: Size, edit work: Work) -> List<Tag> {
+  proved require are_fresh(goals)
+  claim never panics except ["deep recursion"]
+  claim terminates
+  claim if succeeds { result.size <= spare_bits }
+  claim if succeeds {
+    every tag in result { is_tested_in(goals, tag) }
+  }
+
   if spare_bits == 0 { return [] }
 
   candidates = candidates_in(goals)
   if candidates.size <= spare_bits { return candidates.map(candidate => candidate.tag) }
 
-  shrunk = measure(goals, [], longest_kept: largest_small_rule)
-  first = costliest(goals, candidates, shrunk.costs, spare_bits)
+  shrunk = measure(goals, [], edit work, longest_kept: largest_small_rule)
+  first = costliest(goals, candidates, shrunk.costs, spare_bits, edit work)
   if shrunk.large_rows <= shrunk.row_count / negligible_part { return first }
 
-  second = costliest(goals, candidates, measure(goals, []).costs, spare_bits)
+  whole = measure(goals, [], edit work)
+  second = costliest(goals, candidates, whole.costs, spare_bits, edit work)
   if second.all(tag => first.has(tag)) { return first }
-  if measure(goals, second).row_count < measure(goals, first).row_count { second } else { first }
+
+  second_size = measure(goals, second, edit work).row_count
+  if second_size < measure(goals, first, edit work).row_count { second } else { first }
 }
 
 // Spends each bit on the set whose tag would save the most rows, over all the rules that test it.
@@ -79,13 +97,16 @@ fn costliest(
   take candidates: List<Candidate>,
   take costs: List<List<FieldCost>>,
   spare_bits: Size,
+  edit work: Work,
 ) -> List<Tag> {
   proved require are_fresh(goals) and are_costs_of(costs, goals) and spare_bits < candidates.size
   proved require every candidate in candidates { candidate.is_among(goals) }
   claim never panics
   claim terminates
-  claim result.size <= spare_bits
-  claim every tag in result { is_tested_in(goals, tag) }
+  claim if succeeds { result.size <= spare_bits }
+  claim if succeeds {
+    every tag in result { is_tested_in(goals, tag) }
+  }
 
   var chosen = List<Tag>()
   while chosen.size < spare_bits {
@@ -94,6 +115,8 @@ fn costliest(
 
     // Savings only fall as tags are chosen, so the leader wins if its figure is still right.
     leader = candidates.find_max_by(each => each.saving) else panic("candidates outnumber the bits")
+    work.spend(candidates.size)
+    work.spend(candidates[leader].rules.size, goals[0].sets.size)
     saving = saving_of(candidates[leader], costs)
     if saving < candidates[leader].saving {
       candidates[leader].saving = saving
@@ -126,9 +149,14 @@ fn candidates_in(goals: [Goal]) -> List<Candidate> {
 
 // Compiles the rules on trial. To the rules before it, one that takes more than `longest_kept` rows
 // looks like its hull, which is about what a tag would make of it.
-fn measure(goals: [Goal], tags: [Tag], longest_kept: Int = Int.max_value()) -> Measurement {
+fn measure(
+  goals: [Goal],
+  tags: [Tag],
+  edit work: Work,
+  longest_kept: Int = Int.max_value(),
+) -> Measurement {
   proved require are_fresh(goals)
-  claim are_costs_of(result.costs, goals)
+  claim if succeeds { are_costs_of(result.costs, goals) }
 
   field_count = goals.first()?.sets.size else 0
   allowance = measured_rows_allowance / max(field_count.ceil_div(measured_row_width), 1)
@@ -142,6 +170,7 @@ fn measure(goals: [Goal], tags: [Tag], longest_kept: Int = Int.max_value()) -> M
     // The rows that are kept stay within the allowance.
     invariant draft.size <= allowance + measured_rows_per_rule * costs.size
 
+    pay_for_plan(goal, draft, tags, edit work)
     var plan = shortest_plan(goal, draft, tags)
     costs.push(costs_in(plan))
     size = plan.size() else Int.max_value()

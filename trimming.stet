@@ -55,10 +55,11 @@ fn trimmed_rows(
     if report[at].is_hidden() { emptied(goals[at]) } else { goals[at] }
   })
 
-  tags = choose_tags(live, spare_bits)
+  tags = choose_tags_within(live, spare_bits, edit budget)
   built = live_rows(live, report, tags, no_limit, edit budget) else budget.give_up()
   rows = needed_rows(built, tags, field_count, edit budget)
 
+  // `compile` chooses these tags too, whatever its limit, so they aren't work that trimming adds.
   usual_tags = choose_tags(goals, spare_bits)
   if rows.size > 0
       and live_rows(goals, report, usual_tags, rows.size - 1, edit budget) is some(usual) {
@@ -82,6 +83,7 @@ fn live_rows(
 ) -> List<Row>? {
   var draft = Draft.new()
   for goal in reverse goals {
+    pay_for_plan(goal, draft, tags, edit budget)
     plan = shortest_plan(goal, draft, tags)
     size = plan.size() else Int.max_value()
     if size > limit - draft.size { return none }

@@ -281,3 +281,13 @@ test "the table is no longer for losing a hidden rule that drew the bit to a bet
   expect tagged_ranges(compile_trimmed(widths, rules, 1).table) == tagged_ranges(untrimmed)
   check_trimmed(widths, rules, 1, model.every_key(widths))
 }
+
+test "max_steps stops rules whose entries would fill memory, before max_entries can judge" {
+  expect compile_trimmed(
+    List.filled(8, 64),
+    nested_rules(),
+    each(0, 1),
+    1000,
+    50_000_000,
+  ) fails TooManySteps { .. }
+}

@@ -17,18 +17,24 @@ TooManySteps is Shown {
   }
 }
 
-pub type Work { max_steps: Size, left: Amount }
+// `left` is none if there's no limit.
+pub type Work { max_steps: Size, left: Amount? }
 
 pub fn Work.new(max_steps: Size) -> Work { Work { max_steps, left: max_steps } }
+
+pub fn Work.unlimited() -> Work { Work { max_steps: 0, left: none } }
+
+pub fn Work.is_limited(self) -> Bool { @left is not none }
 
 // Fails, for work that no limit would allow.
 pub fn Work.give_up(self) -> never { fail TooManySteps { max_steps: @max_steps } }
 
 // Pays for doing something `count` times.
 pub fn Work.spend(edit self, count: Amount, steps_each: Amount = 1) {
+  left = @left else return
   steps = count.saturating_mul(steps_each)
-  if steps > @left { @give_up() }
-  @left -= steps
+  if steps > left { @give_up() }
+  @left = left - steps
 }
 
 // Pays for the memory of `count` things.

@@ -1,0 +1,23 @@
+import ./values { Range, ValueSet }
+import ./work { TooManySteps }
+
+fn set_of(low: u64, high: u64) -> ValueSet { ValueSet.of([Range { low, high }]) }
+
+// Pays for a rule with a hundred holes, in front of later rules that each run through all of them.
+fn pay(later_count: Size, take work: Work) {
+  var draft = Draft.new()
+  for n in 0..later_count {
+    later = Goal { rule: 1, sets: [set_of(0, 65_535), set_of(u64(n), u64(n))], outcome: 0 }
+    draft.put_in_front(plain_plan(later).rows(later, []))
+  }
+
+  holes = List.filled_by(100, n => Range { low: u64(n) * 600, high: u64(n) * 600 })
+  goal = Goal { rule: 0, sets: [set_of(0, 65_535).without(holes), set_of(0, 65_535)], outcome: 1 }
+  pay_for_plan(goal, draft, [], edit work)
+}
+
+test "a rule's toll grows with the later rows that its holes are compared with" {
+  expect pay(10, Work.new(6_000_000)) succeeds
+  expect pay(3000, Work.new(6_000_000)) fails TooManySteps { .. }
+  expect pay(3000, Work.unlimited()) succeeds
+}
