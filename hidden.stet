@@ -2,7 +2,7 @@
 
 import ./index { Index }
 import ./plans { Goal }
-import ./search { search, search_both }
+import ./search { search }
 import ./work { Work }
 import ./zones { Zone, bytes_per_range }
 
@@ -24,11 +24,13 @@ pub fn find_hidden(goals: [Goal], field_count: Size, edit work: Work) -> List<Fi
   index = Index.of(zones, field_count, edit work)
   var report = List<Finding>()
   for at, zone in zones {
-    // A hidden rule takes no key that the others don't, so it's left out.
-    earlier = index.near(zone, zones, edit work).filter(n => n < at and not report[n].is_hidden())
-    report.push(match search(zone, zones, earlier, edit work) {
+    // A hidden rule takes no key that the others don't, so it's left out. There may be thousands in
+    // one place, so they're passed over once, and not for each key that's tried.
+    earlier = index.near(zone.bounds, zones, edit work, n => n < at and not report[n].is_hidden())
+    answer = search(zone, zones, Index.flat(earlier, field_count), edit work, _ => true)
+    report.push(match answer {
       :uncovered(key) => :reached_by(key)
-      :covered_by(cover) => :hidden_by(without_spares(cover.sorted(), zone, zones, edit work))
+      :covered_by(cover) => :hidden_by(without_spares(cover, zone, zones, edit work))
     })
   }
 
@@ -37,19 +39,15 @@ pub fn find_hidden(goals: [Goal], field_count: Size, edit work: Work) -> List<Fi
 
 // Drops each member whose part of the zone the rest also cover. One pass is enough, since a member
 // that's needed stays needed as others go.
-fn without_spares(
-  take cover: List<Size>,
-  zone: Zone,
-  zones: [Zone],
-  edit work: Work,
-) -> List<Size> {
-  for at in reverse 0..cover.size {
-    rest = cover[..at] + cover[at + 1..]
-    if search_both(zone, zones[cover[at]], zones, rest, edit work) is :covered_by(_) {
-      cover = rest
-    }
+fn without_spares(cover: Set<Size>, zone: Zone, zones: [Zone], edit work: Work) -> List<Size> {
+  var kept = cover.keys().sorted()
+  for at in reverse 0..kept.size {
+    rest = kept[..at] + kept[at + 1..]
+    part = zone.intersection(zones[kept[at]], edit work)
+    answer = search(part, zones, Index.flat(rest, zone.sets.size), edit work, _ => true)
+    if answer is :covered_by(_) { kept = rest }
   }
 
-  work.keep(cover.size, 8)
-  cover
+  work.keep(kept.size, 8)
+  kept
 }

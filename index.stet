@@ -5,7 +5,7 @@
 
 import ./values { Range }
 import ./work { Work }
-import ./zones { Zone, no_values }
+import ./zones { Zone, bounds_meet, no_values }
 
 // A node with more zones than this is divided, unless it's too deep.
 const leaf_size = 8
@@ -13,6 +13,9 @@ const deepest = 48
 
 // How many of a node's zones are looked at to choose its division.
 const sample_size = 16
+
+// Besides comparing its bounds, a visit to a node or a zone usually waits for memory.
+const steps_per_visit = 20
 
 // Zones are referred to by their indexes. A node has either members or children.
 pub type Index { bounds: List<Range>, members: List<Size>, children: List<Index> }
@@ -23,6 +26,15 @@ type Side = below | across | above
 
 pub fn Index.of(zones: [Zone], field_count: Size, edit work: Work) -> Index {
   node_of(zones, List.filled_by(zones.size, at => Size(at)), field_count, deepest, edit work)
+}
+
+// Returns an index of just these zones. It's free to make, but each search looks at all of them.
+pub fn Index.flat(take members: List<Size>, field_count: Size) -> Index {
+  Index {
+    bounds: List.filled(field_count, Range { low: 0, high: u64.max_value() }),
+    members,
+    children: [],
+  }
 }
 
 fn node_of(
@@ -92,22 +104,52 @@ fn best_cut(zones: [Zone], members: [Size], field_count: Size) -> Cut? {
 
 fn middle_of(range: Range) -> u64 { range.low + range.high.saturating_sub(range.low) / 2 }
 
-// Returns, in no order, at least the zones that share a key with this one.
-pub fn Index.near(self, zone: Zone, zones: [Zone], edit work: Work) -> List<Size> {
+// Returns, in no order, the wanted zones that may reach the bounds. It stops once it has `enough`.
+pub fn Index.near(
+  self,
+  bounds: [Range],
+  zones: [Zone],
+  edit work: Work,
+  is_wanted: fn(Size) -> Bool,
+  enough: Size = Size.largest(),
+) -> List<Size> {
   var found = List<Size>()
-  @add_near(zone, zones, edit found, edit work)
+  @add_near(bounds, zones, edit found, edit work, is_wanted, enough)
   found
 }
 
-fn Index.add_near(self, zone: Zone, zones: [Zone], edit found: List<Size>, edit work: Work) {
-  work.spend(@bounds.size + 1)
-  if not zone.may_reach(@bounds) { return }
+// Returns, in no order, the wanted zones that have the key.
+pub fn Index.holders(
+  self,
+  key: [u64],
+  zones: [Zone],
+  edit work: Work,
+  is_wanted: fn(Size) -> Bool,
+) -> List<Size> {
+  near = @near(key.map(value => Range { low: value, high: value }), zones, edit work, is_wanted)
+  work.spend(near.size, key.size * steps_per_visit)
+  near.filter(at => zones[at].has(key))
+}
 
-  work.spend(@members.size, @bounds.size + 1)
+fn Index.add_near(
+  self,
+  bounds: [Range],
+  zones: [Zone],
+  edit found: List<Size>,
+  edit work: Work,
+  is_wanted: fn(Size) -> Bool,
+  enough: Size,
+) {
+  work.spend(1, bounds.size + steps_per_visit)
+  if found.size >= enough or not bounds_meet(@bounds, bounds) { return }
+
+  work.spend(@members.size, bounds.size + steps_per_visit)
   for at in @members {
-    if zone.may_reach(zones[at].bounds) { found.push(at) }
+    if is_wanted(at) and bounds_meet(zones[at].bounds, bounds) { found.push(at) }
   }
 
   // allow(deep-input): there are at most `deepest` levels.
-  for child in @children { child.add_near(zone, zones, edit found, edit work) }
+  for child in @children {
+    child.add_near(bounds, zones, edit found, edit work, is_wanted, enough)
+  }
 }

@@ -13,11 +13,11 @@ test "the index finds just what comparing every zone would" (seed: u64) {
   zones = List.filled_by(rng.below(200), _ => random_zone(edit rng))
   index = Index.of(zones, 3, edit work)
   for zone in zones.first_items(10) {
-    meeting = List
-      .filled_by(zones.size, at => Size(at))
-      .filter(at => { zone.intersection(zones[at]).lowest_key() is not none })
+    meeting = List.filled_by(zones.size, at => Size(at)).filter(at => {
+      zone.intersection(zones[at], edit work).lowest_key() is not none
+    })
 
-    expect index.near(zone, zones, edit work).sorted() == meeting
+    expect index.near(zone.bounds, zones, edit work, _ => true).sorted() == meeting
   }
 }
 
@@ -26,6 +26,6 @@ test "a search looks at few of the zones that are far away" {
     Zone.of([ValueSet.of([Range { low: u64(n), high: u64(n) }])])
   })
 
-  var plenty = Work.new(1 << 40), little = Work.new(200)
-  expect Index.of(zones, 1, edit plenty).near(zones[1234], zones, edit little) == [1234]
+  var plenty = Work.new(1 << 40), little = Work.new(1000)
+  expect Index.of(zones, 1, edit plenty).holders([1234], zones, edit little, _ => true) == [1234]
 }

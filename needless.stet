@@ -2,7 +2,7 @@
 
 import ./index { Index }
 import ./rows { Region, Row }
-import ./search { search, search_both }
+import ./search { search }
 import ./tags { Tag }
 import ./values { Range, ValueSet }
 import ./work { Work }
@@ -10,7 +10,7 @@ import ./zones { Zone, bytes_per_range }
 
 // The rows that are being sifted, and the keys that each holds. `is_kept` is true for a row until
 // it's found to be needless.
-data Sieve { rows: [Row], zones: List<Zone>, is_kept: List<Bool> }
+data Sieve { rows: [Row], zones: List<Zone>, index: Index, is_kept: List<Bool> }
 
 // Works from the last row to the first. A row that's kept has a key that no earlier row holds, so
 // deleting earlier rows can't make it needless, and one pass is enough.
@@ -19,11 +19,8 @@ pub fn needed_rows(rows: [Row], tags: [Tag], field_count: Size, edit work: Work)
   for row in rows { zones.push(zone_of(row.region, tags, edit work)) }
 
   index = Index.of(zones, field_count, edit work)
-  var sieve = Sieve { rows, zones, is_kept: List.filled(rows.size, true) }
-  for at in reverse 0..rows.size {
-    near = index.near(sieve.zones[at], sieve.zones, edit work)
-    sieve.is_kept[at] = sieve.is_needed(at, near, edit work)
-  }
+  var sieve = Sieve { rows, zones, index, is_kept: List.filled(rows.size, true) }
+  for at in reverse 0..rows.size { sieve.is_kept[at] = sieve.is_needed(at, edit work) }
 
   var kept = List<Row>()
   for at, row in rows {
@@ -47,27 +44,41 @@ fn zone_of(region: Region, tags: [Tag], edit work: Work) -> Zone {
   zone
 }
 
-// Whether some key reaches this row, and would get another outcome without it. `near` has the rows
-// that may share a key with it.
-fn Sieve.is_needed(self, at: Size, near: [Size], edit work: Work) -> Bool {
+// Whether some key reaches this row, and would get another outcome without it. A row may overlap
+// thousands of others, so the cheap ways to settle that come first.
+fn Sieve.is_needed(self, at: Size, edit work: Work) -> Bool {
   zone = @zones[at]
   outcome = @rows[at].outcome
+  :uncovered(key) = search(zone, @zones, @index, edit work, n => n < at) else return false
 
-  // A key that one of these rows holds doesn't get here, or gets the same outcome further down.
-  var harmless = near.filter(n => n < at)
-  if search(zone, @zones, harmless, edit work) is :covered_by(_) { return false }
+  below = @index.holders(key, @zones, edit work, n => n > at and @is_kept[n])
+  next = if below.min() is some(n) { @rows[n].outcome } else { none }
+  if next != outcome { return true }
 
-  for later in near.filter(n => n > at and @is_kept[n]).sorted() {
-    if @rows[later].outcome == outcome {
-      work.spend(zone.size())
-      if @zones[later].first_cut(zone) is none { return false }
-      harmless.push(later)
-    } else if search_both(zone, @zones[later], @zones, harmless, edit work) is :uncovered(_) {
-      return true
+  // None of this row's keys could get past a row that has them all.
+  work.spend(below.size, zone.size())
+  last = below.filter(n => @zones[n].first_cut(zone) is none).min()
+  for enough in [1, Size.largest()] {
+    rivals = @index.near(zone.bounds, @zones, edit work, n => {
+      at < n <= (last else n) and @is_kept[n] and @rows[n].outcome != outcome
+    }, enough)
+
+    for rival in rivals {
+      if @falls_to(rival, at, zone.intersection(@zones[rival], edit work), edit work) {
+        return true
+      }
     }
   }
 
-  outcome is not none and search(zone, @zones, harmless, edit work) is :uncovered(_)
+  last is none and outcome is not none and @falls_to(@rows.size, at, zone, edit work)
+}
+
+// Whether some key in the zone gets as far as row `at`, and then isn't given that row's outcome by
+// any other row before `end`.
+fn Sieve.falls_to(self, end: Size, at: Size, zone: Zone, edit work: Work) -> Bool {
+  search(zone, @zones, @index, edit work, n => {
+    n < at or (at < n < end and @is_kept[n] and @rows[n].outcome == @rows[at].outcome)
+  }) is :uncovered(_)
 }
 
 // Returns the rows and the tags that they test, which keep their order but are numbered afresh.

@@ -1,68 +1,58 @@
 // Searches a zone for a key that's in none of some other zones. Every question that trimming asks
 // comes down to this one. The answer is exact, and on contrived zones takes exponential time.
 
+import ./index { Index }
 import ./work { Amount, Work }
-import ./zones { Zone, bytes_per_range }
+import ./zones { Zone, bytes_per_range, steps_per_range_made }
 
-// Zones are referred to by their indexes. A cover may name one twice, or one that it could spare.
-pub type Answer = uncovered(key: List<u64>) | covered_by(List<Size>)
+// Zones are referred to by their indexes. A cover may have some that it could spare.
+pub type Answer = uncovered(key: List<u64>) | covered_by(Set<Size>)
 
-// What it takes to make a zone, for each of its ranges.
-const steps_per_range_made = 50
+// What it takes to compare a piece with a zone, for each of its ranges.
+const steps_per_range_compared = 20
 
-// A part of the zone that's still to be searched, and the zones that may reach it. `bytes` is the
-// memory of this piece and of those that wait behind it.
-data Piece { zone: Zone, near: List<Size>, bytes: Amount }
+// A part of the zone that's still to be searched. `size` counts its ranges, and those of the pieces
+// that wait behind it.
+data Piece { zone: Zone, size: Amount }
 
-// Tries a piece's lowest key. If some zone has that key, it either has the whole piece, or the
+// The other zones are those in the index for which `counts` is true.
+//
+// It tries a piece's lowest key. If some zone has that key, it either has the whole piece, or the
 // piece is split along one of its edges.
-pub fn search(zone: Zone, zones: [Zone], among: [Size], edit work: Work) -> Answer {
-  var waiting = List<Piece>(), cover = List<Size>()
-  add_piece(edit waiting, zone, zones, among, edit work)
+pub fn search(
+  zone: Zone,
+  zones: [Zone],
+  index: Index,
+  edit work: Work,
+  counts: fn(Size) -> Bool,
+) -> Answer {
+  var waiting = List<Piece>(), cover = Set<Size>()
+  add_piece(edit waiting, zone, edit work)
   while waiting.pop() is some(piece) {
-    work.spend(piece.near.size + 1, piece.zone.sets.size + 1)
     key = piece.zone.lowest_key() else continue
-    holders = piece.near.filter(at => zones[at].has(key))
+    holders = index.holders(key, zones, edit work, counts)
 
-    work.spend(holders.size, piece.zone.size())
+    work.spend(holders.size, piece.zone.size().saturating_mul(steps_per_range_compared))
     best = holders.min_by(at => shortfall(zones[at], piece.zone)) else return :uncovered(key)
     field = zones[best].first_cut(piece.zone) else {
-      work.spend(cover.size)
-      cover.push_unique(best)
+      cover.add(best)
       continue
     }
 
     // The outside is searched first, since it's the likelier to have a key.
-    work.spend(zones[best].size())
     (inside, outside) = piece.zone.split(field, zones[best].sets[field])
-    add_piece(edit waiting, inside, zones, piece.near, edit work)
-    add_piece(edit waiting, outside, zones, piece.near, edit work)
+    add_piece(edit waiting, inside, edit work)
+    add_piece(edit waiting, outside, edit work)
   }
 
   :covered_by(cover)
 }
 
-// Does the same for the keys that are in both zones.
-pub fn search_both(a: Zone, b: Zone, zones: [Zone], among: [Size], edit work: Work) -> Answer {
-  work.spend(a.size(), steps_per_range_made)
-  search(a.intersection(b), zones, among, edit work)
-}
-
-fn add_piece(
-  edit waiting: List<Piece>,
-  take zone: Zone,
-  zones: [Zone],
-  among: [Size],
-  edit work: Work,
-) {
+fn add_piece(edit waiting: List<Piece>, take zone: Zone, edit work: Work) {
+  size = zone.size().saturating_add(waiting.last()?.size else 0)
   work.spend(zone.size(), steps_per_range_made)
-  work.spend(among.size, zone.sets.size)
-  near = among.filter(at => zones[at].may_reach(zone.bounds))
-
-  own_bytes = zone.size().saturating_mul(bytes_per_range).saturating_add(16 * near.size)
-  bytes = own_bytes.saturating_add(waiting.last()?.bytes else 0)
-  work.borrow(bytes)
-  waiting.push(Piece { zone, near, bytes })
+  work.borrow(size, bytes_per_range)
+  waiting.push(Piece { zone, size })
 }
 
 // Ranks a zone by how many of the piece's fields it cuts, and then by how little of the piece it

@@ -8,8 +8,8 @@ fn block(ends: [(u64, u64)]) -> Zone {
 }
 
 fn search_all(zone: Zone, zones: [Zone], max_steps: Size = 1 << 40) -> Answer {
-  var work = Work.new(max_steps)
-  search(zone, zones, List.filled_by(zones.size, at => Size(at)), edit work)
+  var plenty = Work.unlimited(), work = Work.new(max_steps)
+  search(zone, zones, Index.of(zones, zone.sets.size, edit plenty), edit work, _ => true)
 }
 
 test "one uncovered key is found among 2^128" {
@@ -25,7 +25,7 @@ test "one uncovered key is found among 2^128" {
 
 test "a zone that has every key is preferred to many small ones" {
   zones = List.filled_by(100, n => block([(u64(n), u64(n))])) + [block([(0, 99)])]
-  expect search_all(block([(0, 99)]), zones) == :covered_by([100])
+  expect search_all(block([(0, 99)]), zones) == :covered_by(Set.of([100]))
 }
 
 test "a search stops when its steps run out" {

@@ -3,7 +3,7 @@
 part of rangemask
 
 // README.md gives the time and memory that this allows.
-pub const default_max_steps = 16_000_000_000
+pub const default_max_steps = 100_000_000_000
 
 // About what a row takes in memory, with its copies, for each of its fields and one more.
 const row_bytes_per_field = 100

@@ -7,7 +7,7 @@
 // A number of steps, or of bytes. Counts saturate, since one that large is past any limit.
 pub type Amount = Int where it >= 0
 
-const steps_per_byte = 8
+const steps_per_byte = 50
 
 pub data TooManySteps { max_steps: Size }
 

@@ -1,7 +1,7 @@
 // A zone is the keys that a rule or a row holds, in a form that can be cut up exactly.
 
 import ./values { Range, ValueSet }
-import ./work { Amount }
+import ./work { Amount, Work }
 
 // The keys whose every field is in that field's set. `bounds` has each set's lowest and highest
 // value, which run backward if it's empty.
@@ -11,6 +11,9 @@ pub const no_values = Range { low: u64.max_value(), high: 0 }
 
 // About what a zone takes in memory for each of its ranges, if each is in a field by itself.
 pub const bytes_per_range = 80
+
+// What it takes to make a zone, for each of its ranges.
+pub const steps_per_range_made = 100
 
 pub fn Zone.of(take sets: List<ValueSet>) -> Zone {
   Zone { bounds: sets.map(set => bounds_of(set)), sets }
@@ -40,13 +43,10 @@ pub fn Zone.has(self, key: [u64]) -> Bool {
   key.size.all_below(field => @sets[field].has_all(Range { low: key[field], high: key[field] }))
 }
 
-// Only looks at the bounds, so the sets may yet keep the zone out of them.
-pub fn Zone.may_reach(self, bounds: [Range]) -> Bool {
-  require bounds.size == @bounds.size
+pub fn bounds_meet(a: [Range], b: [Range]) -> Bool {
+  require a.size == b.size
 
-  bounds.size.all_below(field => {
-    @bounds[field].low <= bounds[field].high and bounds[field].low <= @bounds[field].high
-  })
+  a.size.all_below(field => a[field].low <= b[field].high and b[field].low <= a[field].high)
 }
 
 // Returns the first field in which `other` has values that this zone lacks.
@@ -60,9 +60,10 @@ pub fn Zone.first_cut(self, other: Zone) -> Size? {
   none
 }
 
-pub fn Zone.intersection(self, other: Zone) -> Zone {
+pub fn Zone.intersection(self, other: Zone, edit work: Work) -> Zone {
   require @sets.size == other.sets.size
 
+  work.spend(@size(), steps_per_range_made)
   Zone.of(List.filled_by(@sets.size, field => @sets[field].intersection(other.sets[field])))
 }
 
