@@ -87,14 +87,19 @@ pub fn Draft.rows_near(self, region: Region) -> List<Row> {
   near
 }
 
-// Counts a step for each comparison that `rows_near` makes, and `weigh` for each row that it
+// Adds up `per_test` for each comparison that `rows_near` makes, and `weigh` for each row that it
 // returns.
-pub fn Draft.steps_near(self, region: Region, weigh: fn(Row) -> Amount) -> Amount {
-  var steps: Amount = @sections.size
+pub fn Draft.steps_near(
+  self,
+  region: Region,
+  per_test: Amount,
+  weigh: fn(Row) -> Amount,
+) -> Amount {
+  var steps = per_test.saturating_mul(@sections.size)
   for section in @sections {
     if not section.bounds.may_meet(region) { continue }
 
-    steps = steps.saturating_add(section.rows.size)
+    steps = steps.saturating_add(per_test.saturating_mul(section.rows.size))
     for row in section.rows {
       if row.region.may_meet(region) { steps = steps.saturating_add(weigh(row)) }
     }

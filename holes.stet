@@ -9,7 +9,7 @@ import ./values { Range, ValueSet, in_prefixes }
 
 // The later rows are searched once for this many neighboring holes, which make up an area. Each
 // hole is then only compared with the rows that reach its area.
-const holes_per_area = 64
+pub const holes_per_area = 64
 
 // The keys in the hull that have this field in this prefix. `price` is the rows that block them.
 pub data Hole { field: Size, prefix: Prefix, area: Range, price: Price }

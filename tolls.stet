@@ -3,6 +3,7 @@
 
 import ./covers { total_of }
 import ./drafts { Draft }
+import ./holes { holes_per_area }
 import ./plans { Goal, plain_plan }
 import ./prefixes { Prefix }
 import ./prices { few_holes }
@@ -14,12 +15,22 @@ import ./work { Amount, Work }
 const bytes_per_range = 6000
 
 // Each prefix and hole is found a few times, and then weighed in each round of the search for
-// covers. There's about a round for each field that has holes.
+// covers. A round splits one field, which at least doubles the rule's combinations.
 const steps_per_piece = 500
 const steps_per_piece_per_round = 50
+const most_rounds = 64
 
-// Cutting a later row down to a hole, and checking whether the rows before it hide it.
-const steps_per_field_repeated = 20
+// What the planner does to a later row takes so many steps, and so many more for each field.
+table Chore         | steps: Amount | steps_per_field: Amount {
+  compare_with_rule | 20            | 1
+  copy_out          | 100           | 5
+  compare_with_hole | 3             | 1
+  repeat_for_hole   | 60            | 4
+}
+
+fn Chore.cost(self, count: Amount, field_count: Size) -> Amount {
+  count.saturating_mul(@steps + @steps_per_field * field_count)
+}
 
 pub fn pay_for_plan(goal: Goal, draft: Draft, tags: [Tag], edit work: Work) {
   if not work.is_limited() { return }
@@ -36,29 +47,33 @@ pub fn pay_for_plan(goal: Goal, draft: Draft, tags: [Tag], edit work: Work) {
 
   hull = Region { prefixes: tagged.sets.map(set => set.hull() else panic("no set is empty")) }
   holes = List.filled_by(field_count, field => tagged.sets[field].holes_in(hull.prefixes[field]))
-  rounds = holes.count(each => not each.is_empty())
+  rounds = min(holes.count(each => not each.is_empty()), most_rounds)
   for field, set in tagged.sets {
     pieces = holes[field].size + set.prefixes().size
     work.spend(pieces, steps_per_piece + steps_per_piece_per_round * rounds)
   }
 
-  work.spend(draft.steps_near(hull, row => steps_against(row, holes, plain_size)), field_count)
+  per_test = Chore.compare_with_rule.cost(1, field_count)
+  work.spend(draft.steps_near(hull, per_test, row => steps_against(row, holes, plain_size)))
 }
 
-// The steps for each field that it takes to compare one later row with the holes.
+// The steps that it takes to weigh one later row against each field's holes.
 fn steps_against(row: Row, holes: [List<Prefix>], plain_size: Amount) -> Amount {
-  var steps: Amount = steps_per_field_repeated
+  var steps = Chore.copy_out.cost(1, holes.size)
   for field, prefixes in holes {
     own = row.region.prefixes[field]
     rest = prefixes[prefixes.partition_point(hole => hole.high < own.low)..]
     reached = rest.partition_point(hole => hole.low <= own.high)
 
-    // In a long list, rows are only repeated for the holes that are chosen, which are fewer than
-    // the plain expansion's rows.
+    // In a long list, a row is only counted against most of the holes that it reaches. It's
+    // compared with each area of those that are chosen, which are fewer than the plain expansion's
+    // rows.
+    comparisons = min(prefixes.size, few_holes) + min(prefixes.size, plain_size) / holes_per_area
     repeats = min(reached, max(few_holes, plain_size))
     steps = steps
-      .saturating_add(min(prefixes.size, few_holes) + reached / holes.size)
-      .saturating_add(repeats * steps_per_field_repeated)
+      .saturating_add(reached)
+      .saturating_add(Chore.compare_with_hole.cost(comparisons, holes.size))
+      .saturating_add(Chore.repeat_for_hole.cost(repeats, holes.size))
   }
 
   steps
