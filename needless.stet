@@ -57,7 +57,7 @@ fn Sieve.is_needed(self, at: Size, edit work: Work) -> Bool {
 
   // None of this row's keys could get past a row that has them all.
   work.spend(below.size, zone.size())
-  last = below.filter(n => @zones[n].first_cut(zone) is none).min()
+  last = below.filter(n => @zones[n].contains(zone)).min()
   for enough in [1, Size.largest()] {
     rivals = @index.near(zone.bounds, @zones, edit work, n => {
       at < n <= (last else n) and @is_kept[n] and @rows[n].outcome != outcome

@@ -3,7 +3,7 @@
 
 import ./index { Index }
 import ./work { Amount, Work }
-import ./zones { Zone, bytes_per_range, steps_per_range_made }
+import ./zones { Zone, bytes_per_range }
 
 // Zones are referred to by their indexes. A cover may have some that it could spare.
 pub type Answer = uncovered(key: List<u64>) | covered_by(Set<Size>)
@@ -17,8 +17,7 @@ data Piece { zone: Zone, size: Amount }
 
 // The other zones are those in the index for which `counts` is true.
 //
-// It tries a piece's lowest key. If some zone has that key, it either has the whole piece, or the
-// piece is split along one of its edges.
+// It tries a piece's lowest key. If some zone has that key, it's cut out of the piece.
 pub fn search(
   zone: Zone,
   zones: [Zone],
@@ -34,15 +33,12 @@ pub fn search(
 
     work.spend(holders.size, piece.zone.size().saturating_mul(steps_per_range_compared))
     best = holders.min_by(at => shortfall(zones[at], piece.zone)) else return :uncovered(key)
-    field = zones[best].first_cut(piece.zone) else {
-      cover.add(best)
-      continue
-    }
+    cover.add(best)
 
-    // The outside is searched first, since it's the likelier to have a key.
-    (inside, outside) = piece.zone.split(field, zones[best].sets[field])
-    add_piece(edit waiting, inside, edit work)
-    add_piece(edit waiting, outside, edit work)
+    // The first part is searched first, since it's usually the largest.
+    for part in reverse piece.zone.without(zones[best], edit work) {
+      add_piece(edit waiting, part, edit work)
+    }
   }
 
   :covered_by(cover)
@@ -50,7 +46,7 @@ pub fn search(
 
 fn add_piece(edit waiting: List<Piece>, take zone: Zone, edit work: Work) {
   size = zone.size().saturating_add(waiting.last()?.size else 0)
-  work.spend(zone.size(), steps_per_range_made)
+  work.spend(zone.size(), steps_per_range_compared)
   work.borrow(size, bytes_per_range)
   waiting.push(Piece { zone, size })
 }

@@ -13,7 +13,7 @@ pub const no_values = Range { low: u64.max_value(), high: 0 }
 pub const bytes_per_range = 80
 
 // What it takes to make a zone, for each of its ranges.
-pub const steps_per_range_made = 100
+const steps_per_range_made = 100
 
 pub fn Zone.of(take sets: List<ValueSet>) -> Zone {
   Zone { bounds: sets.map(set => bounds_of(set)), sets }
@@ -49,30 +49,37 @@ pub fn bounds_meet(a: [Range], b: [Range]) -> Bool {
   a.size.all_below(field => a[field].low <= b[field].high and b[field].low <= a[field].high)
 }
 
-// Returns the first field in which `other` has values that this zone lacks.
-pub fn Zone.first_cut(self, other: Zone) -> Size? {
+pub fn Zone.contains(self, other: Zone) -> Bool {
   require @sets.size == other.sets.size
 
-  for field, set in @sets {
-    if not set.contains(other.sets[field]) { return field }
-  }
-
-  none
+  @sets.size.all_below(field => @sets[field].contains(other.sets[field]))
 }
 
 pub fn Zone.intersection(self, other: Zone, edit work: Work) -> Zone {
   require @sets.size == other.sets.size
 
-  work.spend(@size(), steps_per_range_made)
-  Zone.of(List.filled_by(@sets.size, field => @sets[field].intersection(other.sets[field])))
+  both = Zone.of(List.filled_by(@sets.size, field => @sets[field].intersection(other.sets[field])))
+  work.spend(max(@size(), both.size()), steps_per_range_made)
+  both
 }
 
-// Returns the keys that have this field in the set, and the rest.
-pub fn Zone.split(self, field: Size, set: ValueSet) -> (Zone, Zone) {
-  require field < @sets.size
+// Returns the keys that `other` lacks, as a zone for each field in which they first leave it.
+pub fn Zone.without(self, other: Zone, edit work: Work) -> List<Zone> {
+  require @sets.size == other.sets.size
 
-  var inside = copy @sets, outside = copy @sets
-  inside[field] = @sets[field].intersection(set)
-  outside[field] = @sets[field].without(inside[field].ranges)
-  (Zone.of(inside), Zone.of(outside))
+  var parts = List<Zone>(), inside = copy @sets
+  for field, set in @sets {
+    if other.sets[field].contains(set) { continue }
+
+    common = set.intersection(other.sets[field])
+    inside[field] = set.without(common.ranges)
+    part = Zone.of(inside)
+    inside[field] = common
+
+    work.spend(part.size().saturating_add(common.ranges.size), steps_per_range_made)
+    work.borrow(part.size().saturating_mul(parts.size + 1), bytes_per_range)
+    parts.push(part)
+  }
+
+  parts
 }
