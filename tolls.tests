@@ -17,7 +17,7 @@ fn pay(later_count: Size, take work: Work) {
 }
 
 test "a rule's toll grows with the later rows that its holes are compared with" {
-  expect pay(10, Work.new(40_000_000)) succeeds
-  expect pay(10_000, Work.new(40_000_000)) fails TooManySteps { .. }
+  expect pay(10, Work.new(60_000_000)) succeeds
+  expect pay(10_000, Work.new(60_000_000)) fails TooManySteps { .. }
   expect pay(10_000, Work.unlimited()) succeeds
 }

@@ -3,10 +3,11 @@
 part of rangemask
 
 // README.md gives the time and memory that this allows.
-pub const default_max_steps = 100_000_000_000
+pub const default_max_steps = 150_000_000_000
 
-// About what a row takes in memory, with its copies, for each of its fields and one more.
-const row_bytes_per_field = 100
+// About what a row takes in memory, with its copies.
+const bytes_per_row = 300
+const bytes_per_row_field = 60
 
 pub type Finding = hidden.Finding
 pub type TooManySteps = work.TooManySteps
@@ -87,7 +88,7 @@ fn live_rows(
     plan = shortest_plan(goal, draft, tags)
     size = plan.size() else Int.max_value()
     if size > limit - draft.size { return none }
-    budget.keep(size, row_bytes_per_field * (goal.sets.size + 1))
+    budget.keep(size, bytes_per_row + bytes_per_row_field * goal.sets.size)
     draft.put_in_front(plan.rows(goal, tags))
   }
 

@@ -1,5 +1,5 @@
-// Counts the work of trimming against the caller's limit. A step is about what it takes to compare
-// two ranges. Memory is paid for in steps too, so that one limit bounds both.
+// Counts the work of trimming against the caller's limit. The costs are weighed so that a step
+// takes up to about a nanosecond. Memory is paid for in steps too, so that one limit bounds both.
 //
 // Code can spend steps, but can't ask how many are left. So the limit can stop it, but can't change
 // its answer.
@@ -7,7 +7,7 @@
 // A number of steps, or of bytes. Counts saturate, since one that large is past any limit.
 pub type Amount = Int where it >= 0
 
-const steps_per_byte = 50
+const steps_per_byte = 75
 
 pub data TooManySteps { max_steps: Size }
 

@@ -1,0 +1,114 @@
+// Checks that the default `max_steps` lets large firewalls trim within a minute, and that a lower
+// one stops contrived rules within the time and memory that README.md gives for it.
+
+import rangemask {
+  Condition, Range, Rule, TooManySteps, Width, anything, between, compile_trimmed,
+  default_max_steps, exactly,
+}
+import tasks
+import ../bench/firewall
+
+data Case { name: Text, widths: List<Width>, rules: List<Rule> }
+
+// This allows about 1.5 s and 20 MB. The time limit leaves room for a slow machine.
+const few_steps = default_max_steps / 100
+const small_limits = tasks.Limits { cpu: :total(10s), memory: 32 << 20 }
+const large_limits = tasks.Limits { cpu: :total(60s), memory: 512 << 20 }
+
+// The last rule is hidden, since 14 fields can't all have different values out of 13. The search
+// can only find that out by trying them.
+fn pigeonholes() -> Case {
+  var rules = List<Rule>()
+  for a in 0..14 {
+    for b in 0..a {
+      for value in u64(0)..13 {
+        conditions =
+          List.filled_by(14, at => if at == a or at == b { exactly(value) } else { anything() })
+        rules.push(Rule { conditions, outcome: 1 })
+      }
+    }
+  }
+
+  rules.push(Rule { conditions: List.filled(14, between(0, 12)), outcome: 2 })
+  Case { name: "pigeonholes", widths: List.filled(14, 4), rules }
+}
+
+// Each rule's holes cut through all of the later rules, so the table grows exponentially.
+fn nested() -> Case {
+  rules = List.filled_by(8, n => {
+    margin = u64(8 - n) * 1001
+    Rule { conditions: List.filled(8, between(margin, u64.max_value() - margin)), outcome: n }
+  })
+
+  Case { name: "nested rules", widths: List.filled(8, 64), rules }
+}
+
+// There are few entries, but each hole is compared with every later rule while they're planned.
+fn slow_to_plan() -> Case {
+  holes = List.filled_by(1000, n => Range { low: u64(n) * 1000 + 1, high: u64(n) * 1000 + 1 })
+  lists = List.filled_by(100, n => {
+    Rule { conditions: [Condition { excluded: holes }, exactly(u64(n)), anything()], outcome: 1 }
+  })
+
+  later = List.filled_by(3000, n => {
+    Rule { conditions: [anything(), between(0, 255), exactly(u64(n))], outcome: 0 }
+  })
+
+  default = Rule { conditions: [anything(), anything(), anything()], outcome: 0 }
+  Case {
+    name: "rules that are slow to plan",
+    widths: [32, 16, 16],
+    rules: lists + later + [default],
+  }
+}
+
+fn ending(case: Case, spare_bits: Size, max_steps: Size, limits: tasks.Limits) -> Text {
+  tasks.isolated(limits: limits, () => {
+    trimmed = compile_trimmed(
+      case.widths,
+      case.rules,
+      spare_bits,
+      max_steps: max_steps,
+    ) catch TooManySteps(_) {
+      return "refused"
+    }
+
+    hidden = trimmed.report.count(finding => finding.is_hidden())
+    if hidden > case.rules.size / 2 {
+      "most hidden"
+    } else if hidden < case.rules.size / 10 {
+      "few hidden"
+    } else {
+      "{hidden} hidden"
+    }
+  }) catch e {
+    "{e}"
+  }
+}
+
+fn is_as_expected(case: Case, spare_bits: Size, expected: Str) -> Bool {
+  found = if expected == "refused" {
+    ending(case, spare_bits, few_steps, small_limits)
+  } else {
+    ending(case, spare_bits, default_max_steps, large_limits)
+  }
+
+  Console.print("{case.name}, with {spare_bits.with_noun("spare bit")}: {found}")
+  found == expected
+}
+
+fn main() -> u8 {
+  made = Case { name: "a firewall", widths: firewall.widths, rules: firewall.rules(10_000) }
+  sorted = Case { ..made, name: "a sorted firewall", rules: firewall.narrowest_first(made.rules) }
+  results = [
+    is_as_expected(made, 16, "most hidden"),
+    is_as_expected(sorted, 0, "few hidden"),
+    is_as_expected(sorted, 16, "few hidden"),
+    is_as_expected(pigeonholes(), 0, "refused"),
+    is_as_expected(nested(), 0, "refused"),
+    is_as_expected(nested(), 1, "refused"),
+    is_as_expected(slow_to_plan(), 0, "refused"),
+  ]
+
+  if results.all(is_right => is_right) { 0 } else { 1 }
+}
