@@ -95,8 +95,13 @@ pub fn Draft.steps_near(
   per_test: Amount,
   weigh: fn(Row) -> Amount,
 ) -> Amount {
+  proved require every row in @listed() { row.region.prefixes.size == region.prefixes.size }
+
   var steps = per_test.saturating_mul(@sections.size)
-  for section in @sections {
+  for at, section in reverse @sections {
+    invariant every row in rows_in(@sections[..at]) { @listed().has(row) }
+
+    prove every row in section.rows { @listed().has(row) }
     if not section.bounds.may_meet(region) { continue }
 
     steps = steps.saturating_add(per_test.saturating_mul(section.rows.size))

@@ -68,6 +68,13 @@ pub spec fn patterns_fit(patterns: [Pattern], columns: [Width]) -> Bool {
 
 spec fn Pattern.fits(self, width: Width) -> Bool { @mask < 1 << width and (@value & ~@mask) == 0 }
 
+// The entry's mask has the bit for tag n.
+pub spec fn Entry.tests_tag(self, n: Int, field_count: Int) -> Bool {
+  0 <= n
+    and 0 <= field_count + n / 64 < @patterns.size
+    and has_bit(@patterns[field_count + n / 64].mask, n % 64)
+}
+
 // The columns are the fields, and then the tags, 64 to a column.
 pub spec fn are_columns_for(columns: [Width], widths: [Width], tag_count: Int) -> Bool {
   columns.size == widths.size + tag_count.ceil_div(64)
@@ -188,6 +195,17 @@ pub fn entries_for(rows: [Row], encoder: Encoder) -> List<Entry> {
     }
   }
 
+  claim every at in 0..rows.size, key: List<u64>, encoded: List<u64> {
+    if encoder.encodes(key, encoded) {
+      outcome_by_entries(result.without(at), encoded)
+        == decide(rows.without(at), encoder.tags, key, none)
+    }
+  }
+
+  claim every at, row in rows {
+    every tag in row.region.tags { result[at].tests_tag(tag, encoder.widths.size) }
+  }
+
   entries = rows.map(row => entry_for(row, encoder))
   prove every key: List<u64>, encoded: List<u64> {
     if encoder.encodes(key, encoded) {
@@ -197,6 +215,15 @@ pub fn entries_for(rows: [Row], encoder: Encoder) -> List<Entry> {
     same_outcome(entries, encoded, rows, encoder.tags, key)
   }
 
+  prove every at in 0..rows.size, key: List<u64>, encoded: List<u64> {
+    if encoder.encodes(key, encoded) {
+      outcome_by_entries(entries.without(at), encoded)
+        == decide(rows.without(at), encoder.tags, key, none)
+    }
+  } by {
+    same_outcome(entries.without(at), encoded, rows.without(at), encoder.tags, key)
+  }
+
   entries
 }
 
@@ -204,6 +231,7 @@ fn entry_for(row: Row, encoder: Encoder) -> Entry {
   proved require row.region.is_valid(encoder.widths.size, encoder.tags)
   claim result.outcome == row.outcome and result.rule == row.rule
   claim result.patterns.size == encoder.column_count()
+  claim every tag in row.region.tags { result.tests_tag(tag, encoder.widths.size) }
   claim if row.region.is_inside(whole_fields(encoder.widths)) {
     patterns_fit(result.patterns, encoder.column_widths())
   }
@@ -240,6 +268,7 @@ fn field_patterns(prefixes: [Prefix], widths: [Width]) -> List<Pattern> {
 fn tag_patterns(wanted: [Size], tags: [Tag]) -> List<Pattern> {
   require wanted.all(tag => tag < tags.size)
   claim result.size == tags.size.ceil_div(64)
+  claim every tag in wanted { has_bit(result[tag / 64].mask, tag % 64) }
   claim every word, pattern in result { pattern.fits(min(tags.size - 64 * word, 64)) }
   claim every key: List<u64>, words: List<u64> {
     if are_tags_of(words, tags, key) { all_match(result, words) == has_tags(tags, wanted, key) }

@@ -87,6 +87,13 @@ pub spec fn Plan.is_right(self, goal: Goal, draft: Draft, tags: [Tag]) -> Bool {
   }
 }
 
+// The plan's own rows take each key that the rule accepts, even if the later rules would agree.
+pub spec fn Plan.takes_all_of(self, goal: Goal, tags: [Tag]) -> Bool {
+  every key: List<u64> {
+    if goal.accepts(tags, key) { is_covered(@choices, key) and has_tags(tags, @tags, key) }
+  }
+}
+
 // The goals are numbered in order, have the same fields, and need no tags yet.
 pub spec fn are_fresh(goals: [Goal]) -> Bool {
   every at, goal in goals {
@@ -208,6 +215,7 @@ pub fn shortest_plan(goal: Goal, draft: Draft, tags: [Tag]) -> Plan {
   claim never panics except ["deep recursion"]
   claim terminates
   claim result.is_right(goal, draft, tags)
+  claim result.takes_all_of(goal, tags)
   claim result.row_count() <= plain_plan(goal).row_count()
   claim every outer: List<Prefix> {
     if goal.is_inside(outer) { result.is_inside(outer) }
@@ -239,6 +247,7 @@ fn blocking_plan(goal: Goal, draft: Draft, tags: [Tag], limit: Price) -> Plan {
   proved require are_tags_for(goal.sets.size, goal.tags, tags)
     and are_valid(draft.listed(), goal.sets.size, tags)
   claim if result.row_count() < limit { result.is_right(goal, draft, tags) }
+  claim result.takes_all_of(goal, tags)
   claim every outer: List<Prefix> {
     if goal.is_inside(outer) { result.is_inside(outer) }
   }

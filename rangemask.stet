@@ -3,20 +3,22 @@
 
 pub module
 
-part trimming, proofs/rangemask
+part trimming, proofs/rangemask, proofs/trimming
 
 import ./drafts { Draft }
 import ./entries { are_columns_for, outcome_by_entries, patterns_fit }
-import ./hidden { find_hidden }
-import ./needless { needed_rows, without_unused_tags }
+import ./hidden { find_hidden, is_report_on }
+import ./needless {
+  are_all_needed, are_all_tested, depends_on, is_renumbered, needed_rows, without_unused_tags,
+}
 import ./plans { Goal, Plan, are_fresh, plain_size, shortest_plan }
 import ./prefixes { Prefix }
 import ./rules as input {
   are_sets_of, expands_to, is_plain_size, key_fits, outcome_by_rules, ranges_fit, value_sets,
   whole_fields,
 }
-import ./rows { Row, are_valid, product_of_sizes }
-import ./spending { choose_tags, choose_tags_within }
+import ./rows { Row, any_holds, are_in_order, are_valid, decide, product_of_sizes, rows_of_rule }
+import ./spending { choose_tags, choose_tags_within, is_tested_in }
 import ./tags { Tag }
 import ./tolls { pay_for_plan }
 import ./values { ValueSet, in_ranges, in_sets }

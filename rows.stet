@@ -35,6 +35,12 @@ pub spec fn are_valid(rows: [Row], field_count: Int, tags: [Tag]) -> Bool {
   every row in rows { row.region.is_valid(field_count, tags) }
 }
 
+pub spec fn are_in_order(rows: [Row]) -> Bool {
+  every at in 1..rows.size { rows[at - 1].rule <= rows[at].rule }
+}
+
+pub spec fn rows_of_rule(rows: [Row], rule: Int) -> Int { rows.count(row => row.rule == rule) }
+
 // The region has the same fields as `outer`, and stays inside it in each.
 pub spec fn Region.is_inside(self, outer: [Prefix]) -> Bool {
   @prefixes.size == outer.size

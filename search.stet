@@ -3,7 +3,7 @@
 
 import ./index { Index }
 import ./work { Amount, Work }
-import ./zones { Zone, bytes_per_range }
+import ./zones { Zone, bytes_per_range, have_fields }
 
 // Zones are referred to by their indexes. A cover may have some that it could spare.
 pub type Answer = uncovered(key: List<u64>) | covered_by(Set<Size>)
@@ -15,6 +15,10 @@ const steps_per_range_compared = 20
 // that wait behind it.
 data Piece { zone: Zone, size: Amount }
 
+spec fn is_waiting(waiting: [Piece], key: [u64]) -> Bool {
+  any piece in waiting { piece.zone.holds(key) }
+}
+
 // The other zones are those in the index for which `counts` is true.
 //
 // It tries a piece's lowest key. If some zone has that key, it's cut out of the piece.
@@ -25,35 +29,77 @@ pub fn search(
   edit work: Work,
   counts: fn(Size) -> Bool,
 ) -> Answer {
+  proved require have_fields(zones, zone.sets.size) and index.is_valid(zones, zone.sets.size)
+  proved require work.is_limited
+  claim terminates
+  claim if succeeds and result is :uncovered(key) {
+    zone.holds(key) and every at, other in zones {
+      if index.lists(at) and counts(at) { not other.holds(key) }
+    }
+  }
+
+  claim if succeeds and result is :covered_by(cover) {
+    (every at in cover { at < zones.size and index.lists(at) and counts(at) })
+      and every key: List<u64> {
+        if zone.holds(key) {
+          any at in cover { zones[at].holds(key) }
+        }
+      }
+  }
+
   var waiting = List<Piece>(), cover = Set<Size>()
-  add_piece(edit waiting, zone, edit work)
+  add_pieces(edit waiting, [zone], edit work)
   while waiting.pop() is some(piece) {
+    decreases (work.steps_left(), waiting.size)
+    invariant every at in cover { at < zones.size and index.lists(at) and counts(at) }
+    invariant every each in waiting { each.zone.sets.size == zone.sets.size }
+    invariant every each in waiting, key: List<u64> {
+      if each.zone.holds(key) { zone.holds(key) }
+    }
+
+    invariant every key: List<u64> {
+      if zone.holds(key) {
+        is_waiting(waiting, key) or any at in cover { zones[at].holds(key) }
+      }
+    }
+
     key = piece.zone.lowest_key() else continue
     holders = index.holders(key, zones, edit work, counts)
 
     work.spend(holders.size, piece.zone.size().saturating_mul(steps_per_range_compared))
     best = holders.min_by(at => shortfall(zones[at], piece.zone)) else return :uncovered(key)
     cover.add(best)
-
-    // The first part is searched first, since it's usually the largest.
-    for part in reverse piece.zone.without(zones[best], edit work) {
-      add_piece(edit waiting, part, edit work)
-    }
+    add_pieces(edit waiting, piece.zone.without(zones[best], edit work), edit work)
   }
 
   :covered_by(cover)
 }
 
-fn add_piece(edit waiting: List<Piece>, take zone: Zone, edit work: Work) {
-  size = zone.size().saturating_add(waiting.last()?.size else 0)
-  work.spend(zone.size(), steps_per_range_compared)
-  work.borrow(size, bytes_per_range)
-  waiting.push(Piece { zone, size })
+// The first part will be searched first, since it's usually the largest.
+fn add_pieces(edit waiting: List<Piece>, parts: [Zone], edit work: Work) {
+  claim work.steps_left() <= (old work).steps_left()
+  claim every piece in waiting { (old waiting).has(piece) or parts.has(piece.zone) }
+  claim if succeeds {
+    every key: List<u64> {
+      is_waiting(waiting, key)
+        == (is_waiting(old waiting, key) or any part in parts { part.holds(key) })
+    }
+  }
+
+  for zone in reverse parts {
+    size = zone.size().saturating_add(waiting.last()?.size else 0)
+    work.spend(zone.size(), steps_per_range_compared)
+    work.borrow(size, bytes_per_range)
+    waiting.push(Piece { zone, size })
+  }
 }
 
 // Ranks a zone by how many of the piece's fields it cuts, and then by how little of the piece it
 // seems to have. This only guides the search, since any zone that has the key would do.
 fn shortfall(zone: Zone, piece: Zone) -> (Int, F64) {
+  proved require zone.sets.size == piece.sets.size
+  claim never panics
+
   var cuts = 0, share = 1.0
   for field, set in piece.sets {
     if zone.sets[field].contains(set) { continue }

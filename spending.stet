@@ -69,6 +69,7 @@ pub fn choose_tags_within(goals: [Goal], spare_bits: Size, edit work: Work) -> L
   proved require are_fresh(goals)
   claim never panics except ["deep recursion"]
   claim terminates
+  claim if not work.is_limited { succeeds }
   claim if succeeds { result.size <= spare_bits }
   claim if succeeds {
     every tag in result { is_tested_in(goals, tag) }
@@ -103,6 +104,7 @@ fn costliest(
   proved require every candidate in candidates { candidate.is_among(goals) }
   claim never panics
   claim terminates
+  claim if not work.is_limited { succeeds }
   claim if succeeds { result.size <= spare_bits }
   claim if succeeds {
     every tag in result { is_tested_in(goals, tag) }
@@ -156,6 +158,8 @@ fn measure(
   longest_kept: Int = Int.max_value(),
 ) -> Measurement {
   proved require are_fresh(goals)
+  claim never panics except ["deep recursion"]
+  claim if not work.is_limited { succeeds }
   claim if succeeds { are_costs_of(result.costs, goals) }
 
   field_count = goals.first()?.sets.size else 0

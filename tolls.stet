@@ -7,7 +7,7 @@ import ./holes { holes_per_area }
 import ./plans { Goal, plain_plan }
 import ./prefixes { Prefix }
 import ./prices { few_holes }
-import ./rows { Region, Row }
+import ./rows { Region, Row, are_valid }
 import ./tags { Tag }
 import ./work { Amount, Work }
 
@@ -33,7 +33,12 @@ fn Chore.cost(self, count: Amount, field_count: Size) -> Amount {
 }
 
 pub fn pay_for_plan(goal: Goal, draft: Draft, tags: [Tag], edit work: Work) {
-  if not work.is_limited() { return }
+  proved require goal.tags.is_empty() and are_valid(draft.listed(), goal.sets.size, tags)
+  claim never panics except ["deep recursion"]
+  claim terminates
+  claim if not work.is_limited { succeeds }
+
+  if not work.is_limited { return }
 
   field_count = goal.sets.size
   work.spend(tags.size + steps_per_piece, field_count + 1)
@@ -59,6 +64,8 @@ pub fn pay_for_plan(goal: Goal, draft: Draft, tags: [Tag], edit work: Work) {
 
 // The steps that it takes to weigh one later row against each field's holes.
 fn steps_against(row: Row, holes: [List<Prefix>], plain_size: Amount) -> Amount {
+  proved require row.region.prefixes.size == holes.size
+
   var steps = Chore.copy_out.cost(1, holes.size)
   for field, prefixes in holes {
     own = row.region.prefixes[field]

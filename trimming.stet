@@ -19,6 +19,67 @@ pub type Trimmed {
   pub readonly report: List<Finding>,
 }
 
+// Of the keys that fit the fields, the rule accepts this one and no earlier rule does.
+spec fn is_first_match(at: Int, key: [u64], rules: [Rule], widths: [Width]) -> Bool {
+  is_accepted_by(at, key, rules, widths)
+    and every n in 0..at { not is_accepted_by(n, key, rules, widths) }
+}
+
+spec fn is_accepted_by(at: Int, key: [u64], rules: [Rule], widths: [Width]) -> Bool {
+  0 <= at < rules.size and key_fits(key, widths) and rules[at].matches(key)
+}
+
+// The rules in the cover accept all of this one's keys, and none of them could be left out.
+spec fn is_least_cover(cover: [Size], at: Int, rules: [Rule], widths: [Width]) -> Bool {
+  (every key: List<u64> {
+    if is_accepted_by(at, key, rules, widths) {
+      any n in cover { is_accepted_by(n, key, rules, widths) }
+    }
+  })
+    and every place in 0..cover.size {
+      any key: List<u64> {
+        is_accepted_by(at, key, rules, widths) and every other, n in cover {
+          other == place or not is_accepted_by(n, key, rules, widths)
+        }
+      }
+    }
+}
+
+spec fn is_true_report(report: [Finding], rules: [Rule], widths: [Width]) -> Bool {
+  report.size == rules.size and every at, finding in report {
+    match finding {
+      :reached_by(key) => is_first_match(at, key, rules, widths)
+      :hidden_by(cover) => cover.is_sorted()
+        and (every n in cover { n < at and report[n] is :reached_by(_) })
+        and is_least_cover(cover, at, rules, widths)
+    }
+  }
+}
+
+// The columns are the fields and then the tags, and the entries and the tags fit them.
+spec fn Table.has_columns_for(self, widths: [Width]) -> Bool {
+  are_columns_for(@encoder.column_widths(), widths, @encoder.tag_bits().size)
+    and (every entry in @entries { patterns_fit(entry.patterns, @encoder.column_widths()) })
+    and every bit in @encoder.tag_bits() {
+      bit.field < widths.size and ranges_fit(bit.ranges, widths[bit.field])
+    }
+}
+
+// Each rule's entries are together, in the rules' order. Its share counts them, and no prefix
+// expansion of it would be shorter.
+spec fn Table.has_shares_for(self, rules: [Rule], widths: [Width]) -> Bool {
+  @shares.size == rules.size
+    and @shares.sum(share => share.entries) == @entries.size
+    and (every at in 1..@entries.size { @entries[at - 1].rule <= @entries[at].rule })
+    and every at, share in @shares {
+      share.entries == @entries.count(entry => entry.rule == at)
+        and is_plain_size(share.plain_entries, rules[at], widths)
+        and every choices: Expansion {
+          if expands_to(rules[at], choices, widths) { share.entries <= product_of_sizes(choices) }
+        }
+    }
+}
+
 // Compiles rules as `compile` does, but leaves out every entry that could be deleted without
 // changing a key's outcome, and reports which rules are the first match for no key.
 //
@@ -31,15 +92,129 @@ pub fn compile_trimmed(
   max_entries: Size = no_limit,
   max_steps: Size = default_max_steps,
 ) -> Trimmed fails RuleError | TooManyEntries | TooManySteps {
+  claim never panics except ["deep recursion"]
+  claim terminates
+  claim (fails RuleError) == not every rule in rules { rule.fits(widths) }
+
+  // Trimming changes no key's outcome, and never makes the table longer.
+  claim if succeeds {
+    every key: List<u64> {
+      if key_fits(key, widths) {
+        outcome_by_entries(result.table.entries, result.table.encoder.encode(key))
+          == outcome_by_rules(rules, key)
+      }
+    }
+  }
+
+  claim if succeeds {
+    if compile(widths, rules, spare_bits) returns untrimmed {
+      result.table.entries.size <= untrimmed.entries.size
+    }
+  }
+
+  // Deleting any one entry changes the outcome of some key.
+  claim if succeeds {
+    every at in 0..result.table.entries.size {
+      any key: List<u64> {
+        key_fits(key, widths)
+          and if result.table.encoder.encode(key) returns words {
+            outcome_by_entries(result.table.entries.without(at), words)
+              != outcome_by_rules(rules, key)
+          }
+      }
+    }
+  }
+
+  // A rule is reported as hidden exactly when no key matches it first, and then takes no entries.
+  claim if succeeds { is_true_report(result.report, rules, widths) }
+  claim if succeeds {
+    every at, finding in result.report {
+      finding.is_hidden() == not any key: List<u64> { is_first_match(at, key, rules, widths) }
+    }
+  }
+
+  claim if succeeds {
+    every at, finding in result.report {
+      if finding.is_hidden() { result.table.shares[at].entries == 0 }
+    }
+  }
+
+  // Some entry tests each tag.
+  claim if succeeds {
+    every n in 0..result.table.encoder.tag_bits().size {
+      any entry in result.table.entries { entry.tests_tag(n, widths.size) }
+    }
+  }
+
+  // The rest is as for `compile`.
+  claim if succeeds {
+    every key: List<u64> {
+      (result.table.encoder.encode(key) succeeds) == key_fits(key, widths)
+    }
+  }
+
+  claim if succeeds { result.table.has_columns_for(widths) }
+  claim if succeeds { result.table.has_shares_for(rules, widths) }
+  claim if succeeds {
+    result.table.encoder.tag_bits().size <= spare_bits and result.table.entries.size <= max_entries
+  }
+
+  // `max_entries` is only compared with the finished rows. The lemma below rests on these two.
+  claim if every rule in rules { rule.fits(widths) } {
+    if trim_within(max_steps, goals_for(rules, widths), widths, spare_bits) returns found {
+      if found.1.size <= max_entries { succeeds } else { fails TooManyEntries }
+    }
+  }
+
+  claim if succeeds {
+    trim_within(max_steps, goals_for(rules, widths), widths, spare_bits).1.size
+      == result.table.entries.size
+  }
+
   goals = goals_for(rules, widths)
-  var budget = Work.new(max_steps)
-  report = find_hidden(goals, widths.size, edit budget)
-  (rows, tags) = trimmed_rows(goals, report, widths.size, spare_bits, edit budget)
+  (report, rows, tags) = trim_within(max_steps, goals, widths, spare_bits)
+  proof report_is_true(report, goals, rules, widths)
   if rows.size > max_entries { fail TooManyEntries { max_entries } }
 
-  encoder = entries.encoder_for(widths, tags)
   shares = shares_of(rows, goals)
-  Trimmed { table: Table { entries: entries.entries_for(rows, encoder), encoder, shares }, report }
+  prove every at, share in shares { is_plain_size(share.plain_entries, rules[at], widths) } by {
+    same_plain_size(goals[at], rules[at], widths, share.plain_entries)
+  }
+
+  Trimmed { table: table_of(rows, tags, widths, shares), report }
+}
+
+// `max_entries` refuses just the trimmed tables that are longer than it, and has no other effect.
+pub proof fn max_entries_judges_the_trimmed_table(
+  widths: [Width],
+  rules: [Rule],
+  spare_bits: Size,
+  roomy: Size,
+  max_entries: Size,
+  max_steps: Size,
+) {
+  claim if compile_trimmed(widths, rules, spare_bits, roomy, max_steps) returns trimmed {
+    if trimmed.table.entries.size <= max_entries {
+      compile_trimmed(widths, rules, spare_bits, max_entries, max_steps) == trimmed
+    } else {
+      compile_trimmed(widths, rules, spare_bits, max_entries, max_steps) fails TooManyEntries
+    }
+  }
+}
+
+// Does all of the work that `max_steps` limits, and returns the report, the rows and their tags.
+fn trim_within(
+  max_steps: Size,
+  goals: [Goal],
+  widths: [Width],
+  spare_bits: Size,
+) -> (List<Finding>, List<Row>, List<Tag>) {
+  proved require are_fresh(goals) and every goal in goals { goal.is_inside(whole_fields(widths)) }
+
+  var budget = Work.new(max_steps)
+  report = find_hidden(goals, widths.size, edit budget)
+  (rows, tags) = trimmed_rows(goals, report, widths, spare_bits, edit budget)
+  (report, rows, tags)
 }
 
 // The table is made as if the hidden rules weren't there. But tags and blocking are chosen
@@ -48,62 +223,225 @@ pub fn compile_trimmed(
 fn trimmed_rows(
   goals: [Goal],
   report: [Finding],
-  field_count: Size,
+  widths: [Width],
   spare_bits: Size,
   edit budget: Work,
 ) -> (List<Row>, List<Tag>) {
-  live = List.filled_by(goals.size, at => {
-    if report[at].is_hidden() { emptied(goals[at]) } else { goals[at] }
-  })
+  proved require budget.is_limited and can_trim(goals, report, widths)
+  claim never panics except ["deep recursion"]
+  claim if succeeds { are_rows_for(result.0, result.1, goals, report, widths) }
+  claim if succeeds {
+    are_all_needed(result.0, result.1) and result.1.size <= spare_bits
+  }
 
+  claim if succeeds {
+    are_all_tested(result.1, result.0) and tags_fit(result.1, widths)
+  }
+
+  claim if succeeds and draft_for(goals, choose_tags(goals, spare_bits)) is some(untrimmed) {
+    result.0.size <= untrimmed.size
+  }
+
+  live = without_hidden(goals, report)
+  proof can_trim_without_hidden(goals, live, report, widths)
   tags = choose_tags_within(live, spare_bits, edit budget)
-  built = live_rows(live, report, tags, no_limit, edit budget) else budget.give_up()
-  rows = needed_rows(built, tags, field_count, edit budget)
+  built = live_rows(live, report, widths, tags, no_limit, edit budget) else budget.give_up()
+  proof rows_suit_hidden_too(built, tags, goals, live, report, widths)
+  (rows, used) = trim(built, tags, goals, report, widths, edit budget)
 
   // `compile` chooses these tags too, whatever its limit, so they aren't work that trimming adds.
   usual_tags = choose_tags(goals, spare_bits)
   if rows.size > 0
-      and live_rows(goals, report, usual_tags, rows.size - 1, edit budget) is some(usual) {
-    return without_unused_tags(needed_rows(usual, usual_tags, field_count, edit budget), usual_tags)
+      and live_rows(goals, report, widths, usual_tags, rows.size - 1, edit budget) is some(usual) {
+    return trim(usual, usual_tags, goals, report, widths, edit budget)
   }
 
-  without_unused_tags(rows, tags)
+  (rows, used)
 }
 
-// Returns a goal that holds the rule's place, but takes no rows and wants no tags.
-fn emptied(goal: Goal) -> Goal { Goal { ..goal, sets: goal.sets.map(_ => ValueSet.of([])) } }
+// Deletes the needless rows and the unused tags. Only the claims use `goals` and `report`.
+fn trim(
+  rows: [Row],
+  tags: [Tag],
+  goals: [Goal],
+  report: [Finding],
+  widths: [Width],
+  edit budget: Work,
+) -> (List<Row>, List<Tag>) {
+  proved require budget.is_limited
+    and are_rows_for(rows, tags, goals, report, widths)
+    and tags_fit(tags, widths)
+  claim if succeeds { are_rows_for(result.0, result.1, goals, report, widths) }
+  claim if succeeds { are_all_needed(result.0, result.1) }
+  claim if succeeds {
+    are_all_tested(result.1, result.0) and tags_fit(result.1, widths)
+  }
+
+  claim if succeeds { result.0.size <= rows.size and result.1.size <= tags.size }
+
+  needed = needed_rows(rows, tags, widths.size, edit budget)
+  (renumbered, used) = without_unused_tags(needed, tags)
+  proof renumbering_changes_nothing(renumbered, used, needed, tags)
+  (renumbered, used)
+}
+
+// Empties each hidden goal, so that it holds its rule's place but takes no rows and wants no tags.
+fn without_hidden(goals: [Goal], report: [Finding]) -> List<Goal> {
+  proved require are_fresh(goals) and report.size == goals.size
+  claim never panics
+  claim is_live_part(result, goals, report)
+
+  var live = copy goals
+  for at, finding in report {
+    if finding.is_hidden() {
+      live[at].sets = List.filled(goals[at].sets.size, ValueSet.empty())
+    }
+  }
+
+  live
+}
 
 // Makes the rows that `build` would, and returns those of the rules that aren't hidden. The result
 // is none if `build` would make more than `limit` rows in all.
 fn live_rows(
   goals: [Goal],
   report: [Finding],
+  widths: [Width],
   tags: [Tag],
   limit: Size,
   edit budget: Work,
 ) -> List<Row>? {
+  proved require can_trim(goals, report, widths)
+  claim never panics except ["deep recursion"]
+  claim if succeeds and result is some(rows) { are_rows_for(rows, tags, goals, report, widths) }
+  claim if succeeds and draft_for(goals, tags) is some(whole) {
+    if result is some(rows) { rows.size <= whole.size } else { whole.size > limit }
+  }
+
   var draft = Draft.new()
-  for goal in reverse goals {
+  for at, goal in reverse goals {
+    invariant identical(draft_for(goals[at..], tags), some(draft)) and draft.size <= limit
+    invariant are_valid(draft.listed(), widths.size, tags)
+    invariant every row in draft.listed() { row.rule < goals.size }
+    invariant every key: List<u64> {
+      draft.outcome(tags, key) == outcome_by_goals(goals[at..], tags, key)
+    }
+
+    invariant are_rows_from(at, shown(draft.listed(), report), tags, goals, report, widths)
+
+    proof drafts_only_grow(goals, tags, at)
     pay_for_plan(goal, draft, tags, edit budget)
     plan = shortest_plan(goal, draft, tags)
     size = plan.size() else Int.max_value()
     if size > limit - draft.size { return none }
     budget.keep(size, bytes_per_row + bytes_per_row_field * goal.sets.size)
-    draft.put_in_front(plan.rows(goal, tags))
+    rows = plan.rows(goal, tags)
+    prove goal.is_inside(whole_fields(widths)) and goal.sets.size == widths.size and goal.rule == at
+    prove is_short_for(rows.size, goal)
+    prove every key: List<u64> {
+      if in_sets(goal.sets, key) { any_holds(rows, tags, key) }
+    } by {
+      prove decide(rows, tags, key, none) == decide(rows, tags, key, some(0))
+    }
+
+    proof rows_go_in_front(rows, draft.listed(), at, tags, goals, report, widths)
+    draft.put_in_front(rows)
   }
 
   draft.rows().filter(row => not report[row.rule].is_hidden())
 }
 
 fn shares_of(rows: [Row], goals: [Goal]) -> List<Share> {
+  proved require every row in rows { row.rule < goals.size }
+  claim result.size == goals.size and result.sum(share => share.entries) == rows.size
+  claim every at, share in result {
+    share.entries == rows_of_rule(rows, at) and goals[at].has_plain_size(share.plain_entries)
+  }
+
   var shares = goals.map(goal => {
     Share { entries: 0, blocking_entries: 0, plain_entries: plain_size(goal) }
   })
 
-  for row in rows {
+  for done, row in rows {
+    invariant shares.size == goals.size and shares.sum(share => share.entries) == done
+    invariant every at, share in shares {
+      share.blocking_entries <= share.entries <= done
+        and share.entries == rows_of_rule(rows[..done], at)
+        and goals[at].has_plain_size(share.plain_entries)
+    }
+
     shares[row.rule].entries += 1
     if row.is_blocking { shares[row.rule].blocking_entries += 1 }
   }
 
   shares
+}
+
+fn table_of(rows: [Row], tags: [Tag], widths: [Width], take shares: List<Share>) -> Table {
+  proved require are_valid(rows, widths.size, tags) and tags_fit(tags, widths)
+  proved require every row in rows { row.region.is_inside(whole_fields(widths)) }
+  proved require are_all_needed(rows, tags) and are_all_tested(tags, rows)
+  claim identical(result.shares, old shares) and result.has_columns_for(widths)
+  claim result.entries.size == rows.size
+    and every at, row in rows { result.entries[at].rule == row.rule }
+  claim result.encoder.tag_bits().size == tags.size
+  claim every n in 0..tags.size {
+    any entry in result.entries { entry.tests_tag(n, widths.size) }
+  }
+
+  claim every key: List<u64> {
+    (result.encoder.encode(key) succeeds) == key_fits(key, widths)
+  }
+
+  claim every key: List<u64> {
+    if key_fits(key, widths) {
+      outcome_by_entries(result.entries, result.encoder.encode(key))
+        == decide(rows, tags, key, none)
+    }
+  }
+
+  claim every at in 0..rows.size {
+    any key: List<u64> {
+      key_fits(key, widths)
+        and if result.encoder.encode(key) returns words {
+          outcome_by_entries(result.entries.without(at), words) != decide(rows, tags, key, none)
+        }
+    }
+  }
+
+  prove every tag in tags { ranges_fit(tag.set.ranges, widths[tag.field]) } by {
+    ranges_inside_fit(tag, widths)
+  }
+
+  encoder = entries.encoder_for(widths, tags)
+  prove are_columns_for(encoder.column_widths(), widths, encoder.tag_bits().size)
+  prove every bit in encoder.tag_bits() {
+    bit.field < widths.size and ranges_fit(bit.ranges, widths[bit.field])
+  }
+
+  listed = entries.entries_for(rows, encoder)
+  prove every at in 0..rows.size, key: List<u64> {
+    if depends_on(rows, at, tags, key) {
+      key_fits(key, widths)
+        and if encoder.encode(key) returns words {
+          outcome_by_entries(listed.without(at), words) != decide(rows, tags, key, none)
+        }
+    }
+  } by {
+    deleting_changes_outcome(rows, at, tags, key)
+    keys_inside_fit(rows[at], tags, key, widths)
+  }
+
+  prove every at in 0..rows.size {
+    any key: List<u64> {
+      key_fits(key, widths)
+        and if encoder.encode(key) returns words {
+          outcome_by_entries(listed.without(at), words) != decide(rows, tags, key, none)
+        }
+    }
+  } by {
+    prove any key: List<u64> { depends_on(rows, at, tags, key) }
+  }
+
+  Table { entries: listed, encoder, shares }
 }

@@ -43,6 +43,12 @@ pub spec fn in_sets(sets: [ValueSet], key: [u64]) -> Bool {
 // How much of a prefix is in a set.
 pub type Overlap = nothing | some_of_it | all_of_it
 
+pub fn ValueSet.empty() -> ValueSet {
+  claim result.ranges.is_empty()
+
+  ValueSet { ranges: [] }
+}
+
 // Returns the set of the values in any of the ranges, which may overlap and be in any order.
 pub fn ValueSet.of(ranges: [Range]) -> ValueSet {
   require ranges.all(range => range.low <= range.high)
@@ -96,11 +102,29 @@ pub fn ValueSet.without(self, excluded: [Range]) -> ValueSet {
 }
 
 pub fn ValueSet.intersection(self, other: ValueSet) -> ValueSet {
-  ValueSet.of(@ranges.flat_map(range => other.ranges_in(range)))
+  claim every value: u64 { result.has(value) == (@has(value) and other.has(value)) }
+
+  var common = List<Range>()
+  for at, range in @ranges {
+    invariant every each in common { each.low <= each.high }
+    invariant every value: u64 {
+      in_ranges(common, value) == (in_ranges(@ranges[..at], value) and other.has(value))
+    }
+
+    common.append(other.ranges_in(range))
+  }
+
+  ValueSet.of(common)
 }
 
 // Returns the parts of the set that are inside a range.
 fn ValueSet.ranges_in(self, outer: Range) -> List<Range> {
+  proved require outer.low <= outer.high
+  claim every range in result { range.low <= range.high }
+  claim every value: u64 {
+    in_ranges(result, value) == (@has(value) and outer.low <= value <= outer.high)
+  }
+
   rest = @ranges[@ranges.partition_point(each => each.high < outer.low)..]
   rest[..rest.partition_point(each => each.low <= outer.high)].map(range => {
     Range { low: max(range.low, outer.low), high: min(range.high, outer.high) }
@@ -108,10 +132,19 @@ fn ValueSet.ranges_in(self, outer: Range) -> List<Range> {
 }
 
 pub fn ValueSet.contains(self, other: ValueSet) -> Bool {
+  claim every value: u64 {
+    if result and other.has(value) { @has(value) }
+  }
+
   other.ranges.all(range => @has_all(range))
 }
 
 pub fn ValueSet.has_all(self, wanted: Range) -> Bool {
+  claim if wanted.low == wanted.high { result == @has(wanted.low) }
+  claim every value: u64 {
+    if result and wanted.low <= value <= wanted.high { @has(value) }
+  }
+
   range = @ranges.get(@ranges.partition_point(each => each.high < wanted.low)) else return false
   range.low <= wanted.low and wanted.high <= range.high
 }

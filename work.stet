@@ -17,24 +17,24 @@ TooManySteps is Shown {
   }
 }
 
-// `left` is none if there's no limit.
-pub type Work { max_steps: Size, left: Amount? }
+pub type Work { pub readonly is_limited: Bool, max_steps: Size, left: Amount }
 
-pub fn Work.new(max_steps: Size) -> Work { Work { max_steps, left: max_steps } }
+pub spec fn Work.steps_left(self) -> Int { @left }
 
-pub fn Work.unlimited() -> Work { Work { max_steps: 0, left: none } }
+pub fn Work.new(max_steps: Size) -> Work { Work { is_limited: true, max_steps, left: max_steps } }
 
-pub fn Work.is_limited(self) -> Bool { @left is not none }
+pub fn Work.unlimited() -> Work { Work { is_limited: false, max_steps: 0, left: 0 } }
 
 // Fails, for work that no limit would allow.
 pub fn Work.give_up(self) -> never { fail TooManySteps { max_steps: @max_steps } }
 
 // Pays for doing something `count` times.
 pub fn Work.spend(edit self, count: Amount, steps_each: Amount = 1) {
-  left = @left else return
+  if not @is_limited { return }
+
   steps = count.saturating_mul(steps_each)
-  if steps > left { @give_up() }
-  @left = left - steps
+  if steps > @left { @give_up() }
+  @left -= steps
 }
 
 // Pays for the memory of `count` things.

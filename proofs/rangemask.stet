@@ -22,12 +22,6 @@ proof fn same_outcome(goals: [Goal], rules: [Rule], widths: [Width], tags: [Tag]
   if goals.size > 0 { same_outcome(goals[1..], rules[1..], widths, tags, key) }
 }
 
-spec fn are_in_order(rows: [Row]) -> Bool {
-  every at in 1..rows.size { rows[at - 1].rule <= rows[at].rule }
-}
-
-spec fn rows_of_rule(rows: [Row], rule: Int) -> Int { rows.count(row => row.rule == rule) }
-
 // The table that the goals come to when there's no limit, or none if it can't be held at all.
 spec fn draft_for(goals: [Goal], tags: [Tag]) -> Draft? {
   if goals.size == 0 { return Draft.new() }
