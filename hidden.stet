@@ -7,7 +7,7 @@ import ./plans { Goal }
 import ./search { search }
 import ./values { in_sets }
 import ./work { Work }
-import ./zones { Zone, bytes_per_range, have_fields, in_bounds }
+import ./zones { Zone, have_fields, in_bounds }
 
 pub type Finding =
   // The rule is the first to match this key.
@@ -51,7 +51,7 @@ pub fn find_hidden(goals: [Goal], field_count: Size, edit work: Work) -> List<Fi
   claim if succeeds { is_report_on(result, goals) }
 
   zones = goals.map(goal => Zone.of(goal.sets))
-  for zone in zones { work.keep(zone.size(), bytes_per_range) }
+  for zone in zones { work.keep(1, zone.bytes()) }
 
   index = Index.of(zones, field_count, edit work)
   var report = List<Finding>()

@@ -8,7 +8,7 @@ import ./search { search }
 import ./tags { Tag, has_tags }
 import ./values { Range, ValueSet, in_sets }
 import ./work { Work }
-import ./zones { Zone, bytes_per_range, have_fields, in_bounds }
+import ./zones { Zone, have_fields, in_bounds }
 
 // The rows that are being sifted, and the keys that each holds. `is_kept` is true for a row until
 // it's found to be needless.
@@ -117,7 +117,7 @@ fn zone_of(region: Region, tags: [Tag], edit work: Work) -> Zone {
   }
 
   zone = Zone.of(sets)
-  work.keep(zone.size(), bytes_per_range)
+  work.keep(1, zone.bytes())
   zone
 }
 

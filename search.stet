@@ -3,7 +3,7 @@
 
 import ./index { Index }
 import ./work { Amount, Work }
-import ./zones { Zone, bytes_per_range, have_fields }
+import ./zones { Zone, have_fields }
 
 // Zones are referred to by their indexes. A cover may have some that it could spare.
 pub type Answer = uncovered(key: List<u64>) | covered_by(Set<Size>)
@@ -11,9 +11,9 @@ pub type Answer = uncovered(key: List<u64>) | covered_by(Set<Size>)
 // What it takes to compare a piece with a zone, for each of its ranges.
 const steps_per_range_compared = 20
 
-// A part of the zone that's still to be searched. `size` counts its ranges, and those of the pieces
+// A part of the zone that's still to be searched. `bytes` is its memory, with that of the pieces
 // that wait behind it.
-data Piece { zone: Zone, size: Amount }
+data Piece { zone: Zone, bytes: Amount }
 
 spec fn is_waiting(waiting: [Piece], key: [u64]) -> Bool {
   any piece in waiting { piece.zone.holds(key) }
@@ -87,10 +87,10 @@ fn add_pieces(edit waiting: List<Piece>, parts: [Zone], edit work: Work) {
   }
 
   for zone in reverse parts {
-    size = zone.size().saturating_add(waiting.last()?.size else 0)
+    bytes = zone.bytes().saturating_add(waiting.last()?.bytes else 0)
     work.spend(zone.size(), steps_per_range_compared)
-    work.borrow(size, bytes_per_range)
-    waiting.push(Piece { zone, size })
+    work.borrow(1, bytes)
+    waiting.push(Piece { zone, bytes })
   }
 }
 

@@ -43,7 +43,7 @@ pub fn Work.keep(edit self, count: Amount, bytes_each: Amount) {
 }
 
 // Checks that there's room for memory that will soon be freed, and so needn't be paid for.
-pub fn Work.borrow(self, count: Amount, bytes_each: Amount = 1) {
+pub fn Work.borrow(self, count: Amount, bytes_each: Amount) {
   var trial = copy self
   trial.keep(count, bytes_each)
 }

@@ -28,8 +28,9 @@ pub spec fn have_fields(zones: [Zone], field_count: Int) -> Bool {
 
 pub const no_values = Range { low: u64.max_value(), high: 0 }
 
-// About what a zone takes in memory for each of its ranges, if each is in a field by itself.
-pub const bytes_per_range = 80
+// About what a zone takes in memory, with the room that its lists have to grow.
+const bytes_per_field = 48
+const bytes_per_range = 32
 
 // What it takes to make a zone, for each of its ranges.
 const steps_per_range_made = 100
@@ -47,13 +48,17 @@ fn bounds_of(set: ValueSet) -> Range {
   Range { low: first.low, high: set.ranges[set.ranges.size - 1].high }
 }
 
-// Counts the ranges, which time and memory follow. An empty set and the zone itself count too.
+// Counts the ranges, which time follows. An empty set and the zone itself count too.
 pub fn Zone.size(self) -> Amount {
   claim result >= 1
 
   var size: Amount = 1
   for set in @sets { size = size.saturating_add(max(set.ranges.size, 1)) }
   size
+}
+
+pub fn Zone.bytes(self) -> Amount {
+  @size().saturating_mul(bytes_per_range).saturating_add((@sets.size + 1) * bytes_per_field)
 }
 
 // Returns none if the zone has no keys.
@@ -135,7 +140,7 @@ pub fn Zone.without(self, other: Zone, edit work: Work) -> List<Zone> {
     inside[field] = common
 
     work.spend(part.size().saturating_add(common.ranges.size), steps_per_range_made)
-    work.borrow(part.size().saturating_mul(parts.size + 1), bytes_per_range)
+    work.borrow(parts.size + 1, part.bytes())
     parts.push(part)
   }
 
