@@ -25,7 +25,7 @@ table Chore         | steps: Amount | steps_per_field: Amount {
   compare_with_rule | 20            | 1
   copy_out          | 100           | 5
   compare_with_hole | 3             | 1
-  repeat_for_hole   | 60            | 4
+  repeat_for_hole   | 200           | 4
 }
 
 fn Chore.cost(self, count: Amount, field_count: Size) -> Amount {
