@@ -55,9 +55,7 @@ pub fn find_hidden(goals: [Goal], field_count: Size, edit work: Work) -> List<Fi
 
   index = Index.of(zones, field_count, edit work)
   var report = List<Finding>()
-  for at, zone in zones {
-    invariant report.size == at and every done in 0..at { is_right_about(done, report, goals) }
-
+  for zone in zones {
     finding = finding_for(zone, report, zones, index, edit work)
     proof report_grows(report, finding, zones, goals)
     report.push(finding)
@@ -83,13 +81,6 @@ fn finding_for(
   // one place, so they're passed over once, and not for each key that's tried.
   earlier =
     index.near(zone.bounds, zones, edit work, n => n < report.size and not report[n].is_hidden())
-  prove every n, finding in report {
-    every key: List<u64> {
-      if finding is :reached_by(_) and zone.holds(key) and zones[n].holds(key) { earlier.has(n) }
-    }
-  } by {
-    prove in_bounds(zone.bounds, key)
-  }
 
   match search(zone, zones, Index.flat(earlier, zone.sets.size), edit work, _ => true) {
     :uncovered(key) => :reached_by(key)

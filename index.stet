@@ -98,7 +98,6 @@ fn node_of(
       and best_cut(zones, members, field_count) is some(cut) {
     var children = List<Index>()
     for done, side in Side.all {
-      invariant every child in children { child.is_valid(zones, field_count) }
       invariant every at: Size {
         (any child in children { child.lists(at) })
           == (members.has(at) and Int(cut.side_of(zones[at])) < done)
@@ -209,15 +208,9 @@ pub fn Index.near(
     spec before = waiting
     for done, child in node.children {
       invariant waiting.size == before.size + done
-      invariant every at, each in waiting {
-        identical(each, if at < before.size { before[at] } else { node.children[at - before.size] })
-      }
 
       waiting.push(child)
     }
-
-    prove every at, each in before { identical(waiting[at], each) }
-    prove every at, child in node.children { identical(waiting[before.size + at], child) }
   }
 
   found

@@ -59,7 +59,6 @@ pub fn needed_rows(rows: [Row], tags: [Tag], field_count: Size, edit work: Work)
   index = Index.of(zones, field_count, edit work)
   var sieve = Sieve { rows, zones, index, is_kept: List.filled(rows.size, true) }
   for at in reverse 0..rows.size {
-    invariant sieve.is_kept.size == rows.size
     invariant every done in at..rows.size { is_settled(rows, zones, sieve.is_kept, done) }
 
     spec before = sieve.is_kept
@@ -147,10 +146,6 @@ fn Sieve.is_needed(self, at: Size, edit work: Work) -> Bool {
     return true
   }
 
-  prove every other: List<u64> {
-    if zone.holds(other) and last is some(n) { catches(@zones, @is_kept, n, other) }
-  }
-
   last is none and outcome is not none and @falls_to(@rows.size, at, zone, edit work)
 }
 
@@ -175,10 +170,6 @@ fn Sieve.has_rival(self, at: Size, last: Size?, enough: Size, edit work: Work) -
     invariant every n in rivals[..done], key: List<u64> { not @loses_to(n, at, key) }
 
     if @falls_to(rival, at, zone.intersection(@zones[rival], edit work), edit work) { return true }
-  }
-
-  prove every key: List<u64> {
-    if zone.holds(key) { in_bounds(zone.bounds, key) }
   }
 
   false

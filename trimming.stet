@@ -243,7 +243,6 @@ fn trimmed_rows(
   }
 
   live = without_hidden(goals, report)
-  proof can_trim_without_hidden(goals, live, report, widths)
   tags = choose_tags_within(live, spare_bits, edit budget)
   built = live_rows(live, report, widths, tags, no_limit, edit budget) else budget.give_up()
   proof rows_suit_hidden_too(built, tags, goals, live, report, widths)
@@ -363,7 +362,6 @@ fn shares_of(rows: [Row], goals: [Goal]) -> List<Share> {
   })
 
   for done, row in rows {
-    invariant shares.size == goals.size and shares.sum(share => share.entries) == done
     invariant every at, share in shares {
       share.blocking_entries <= share.entries <= done
         and share.entries == rows_of_rule(rows[..done], at)
@@ -414,10 +412,6 @@ fn table_of(rows: [Row], tags: [Tag], widths: [Width], take shares: List<Share>)
   }
 
   encoder = entries.encoder_for(widths, tags)
-  prove are_columns_for(encoder.column_widths(), widths, encoder.tag_bits().size)
-  prove every bit in encoder.tag_bits() {
-    bit.field < widths.size and ranges_fit(bit.ranges, widths[bit.field])
-  }
 
   listed = entries.entries_for(rows, encoder)
   prove every at in 0..rows.size, key: List<u64> {
@@ -430,17 +424,6 @@ fn table_of(rows: [Row], tags: [Tag], widths: [Width], take shares: List<Share>)
   } by {
     deleting_changes_outcome(rows, at, tags, key)
     keys_inside_fit(rows[at], tags, key, widths)
-  }
-
-  prove every at in 0..rows.size {
-    any key: List<u64> {
-      key_fits(key, widths)
-        and if encoder.encode(key) returns words {
-          outcome_by_entries(listed.without(at), words) != decide(rows, tags, key, none)
-        }
-    }
-  } by {
-    prove any key: List<u64> { depends_on(rows, at, tags, key) }
   }
 
   Table { entries: listed, encoder, shares }

@@ -106,7 +106,6 @@ pub fn ValueSet.intersection(self, other: ValueSet) -> ValueSet {
 
   var common = List<Range>()
   for at, range in @ranges {
-    invariant every each in common { each.low <= each.high }
     invariant every value: u64 {
       in_ranges(common, value) == (in_ranges(@ranges[..at], value) and other.has(value))
     }

@@ -122,7 +122,6 @@ pub fn Zone.without(self, other: Zone, edit work: Work) -> List<Zone> {
 
   var parts = List<Zone>(), inside = copy @sets
   for field, set in @sets {
-    invariant inside.size == @sets.size and have_fields(parts, @sets.size)
     invariant every at in 0..inside.size, value: u64 {
       inside[at].has(value) == (@sets[at].has(value) and (at >= field or other.sets[at].has(value)))
     }

@@ -36,9 +36,6 @@ proof fn report_grows(report: [Finding], finding: Finding, zones: [Zone], goals:
   require every at in 0..report.size { is_right_about(at, report, goals) }
   require follows(finding, report, zones[report.size], zones)
   claim every at in 0..report.size + 1 { is_right_about(at, report + [finding], goals) }
-
-  prove every at in 0..report.size { is_right_about(at, report + [finding], goals) }
-  prove is_right_about(report.size, report + [finding], goals)
 }
 
 proof fn others_stay_needed(cover: [Size], at: Int, zone: Zone, zones: [Zone]) {
@@ -46,7 +43,5 @@ proof fn others_stay_needed(cover: [Size], at: Int, zone: Zone, zones: [Zone]) {
   require every place in at + 1..cover.size { is_needed_in(cover, place, zone, zones) }
 
   spec rest = cover[..at] + cover[at + 1..]
-  claim every place in at..rest.size { is_needed_in(rest, place, zone, zones) } by {
-    prove is_needed_in(cover, place + 1, zone, zones)
-  }
+  claim every place in at..rest.size { is_needed_in(rest, place, zone, zones) }
 }

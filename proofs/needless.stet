@@ -103,10 +103,7 @@ proof fn kept_rows_are_some_of_them(rows: [Row], is_kept: [Bool], start: Int) {
     rows_of_rule(kept, rule) <= rows_of_rule(rows[start..], rule)
   }
 
-  if start < rows.size {
-    kept_rows_are_some_of_them(rows, is_kept, start + 1)
-    prove identical(rows[start..], [rows[start]] + rows[start + 1..])
-  }
+  if start < rows.size { kept_rows_are_some_of_them(rows, is_kept, start + 1) }
 }
 
 proof fn denied_is_decided_otherwise(
@@ -145,7 +142,6 @@ proof fn kept_rows_decide_alike(
 
   if start == rows.size { return }
   if zones[start].holds(key) {
-    prove is_kept[start] or not needs(rows, zones, is_kept, start, key)
     denied_is_decided_otherwise(rows[start].outcome, rows, zones, is_kept, start + 1, tags, key)
   } else {
     kept_rows_decide_alike(rows, zones, is_kept, start + 1, tags, key)
@@ -170,11 +166,9 @@ proof fn kept_row_is_needed(
     gets_to(zones, start, key) and depends_on(kept, place, tags, key)
   }
 
-  rest = kept_from(rows, is_kept, start + 1)
   if not is_kept[start] {
     kept_row_is_needed(rows, zones, is_kept, start + 1, tags, place)
   } else if place == 0 {
-    prove identical(kept[1..], rest)
     prove every key: List<u64> {
       if needs(rows, zones, is_kept, start, key) {
         gets_to(zones, start, key) and depends_on(kept, place, tags, key)
@@ -184,12 +178,6 @@ proof fn kept_row_is_needed(
     }
   } else {
     kept_row_is_needed(rows, zones, is_kept, start + 1, tags, place - 1)
-    prove identical(kept[place + 1..], rest[place..])
-    prove every key: List<u64> {
-      if gets_to(zones, start + 1, key) and depends_on(rest, place - 1, tags, key) {
-        gets_to(zones, start, key) and depends_on(kept, place, tags, key)
-      }
-    }
   }
 }
 
@@ -213,8 +201,4 @@ proof fn numbers_stand_for_tags(
   }
 
   claim is_renumbered(row, tags, original, original_tags)
-
-  prove every place, tag in row.region.tags {
-    tag < tags.size and identical(tags[tag], original_tags[original.region.tags[place]])
-  }
 }

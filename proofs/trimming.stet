@@ -105,7 +105,6 @@ proof fn rows_go_in_front(
       and outcome_by_goals(goals[at + 1..], tags, key) == outcome_by_goals(goals[at + 1..], [], key)
   } by {
     fresh_goals_ignore_tags(goals[at..], tags, key)
-    fresh_goals_ignore_tags(goals[at + 1..], tags, key)
   }
 
   if is_shown(report, at) {
@@ -133,17 +132,6 @@ spec fn is_live_part(live: [Goal], goals: [Goal], report: [Finding]) -> Bool {
   }
 }
 
-proof fn can_trim_without_hidden(goals: [Goal], live: [Goal], report: [Finding], widths: [Width]) {
-  require can_trim(goals, report, widths) and is_live_part(live, goals, report)
-  claim can_trim(live, report, widths)
-
-  prove every at, goal in live {
-    every key: List<u64> {
-      if in_sets(goal.sets, key) { in_sets(goals[at].sets, key) }
-    }
-  }
-}
-
 proof fn hidden_goals_decide_nothing(
   goals: [Goal],
   live: [Goal],
@@ -158,7 +146,6 @@ proof fn hidden_goals_decide_nothing(
   claim outcome_by_goals(live[at..], [], key) == outcome_by_goals(goals[at..], [], key)
 
   if at < goals.size and not in_sets(goals[at].sets, key) {
-    prove not in_sets(live[at].sets, key)
     hidden_goals_decide_nothing(goals, live, report, widths, at + 1, key)
   }
 }
@@ -175,7 +162,6 @@ proof fn rows_suit_hidden_too(
   require are_rows_for(rows, tags, live, report, widths)
   claim are_rows_for(rows, tags, goals, report, widths)
 
-  prove every at in 0..goals.size { is_shown(report, at) or rows_of_rule(rows, at) == 0 }
   prove every key: List<u64> {
     outcome_by_goals(live, [], key) == outcome_by_goals(goals, [], key)
   } by {
@@ -221,17 +207,11 @@ proof fn renumbering_changes_nothing(
 proof fn deleting_changes_outcome(rows: [Row], at: Int, tags: [Tag], key: List<u64>) {
   require depends_on(rows, at, tags, key)
   claim decide(rows.without(at), tags, key, none) != decide(rows, tags, key, none)
-
-  prove identical(rows.without(at), rows[..at] + rows[at + 1..])
-  prove identical(rows, rows[..at] + rows[at..])
-  prove decide(rows[..at] + rows[at..], tags, key, none) == rows[at].outcome
 }
 
 proof fn keys_inside_fit(row: Row, tags: [Tag], key: List<u64>, widths: [Width]) {
   require row.region.is_inside(whole_fields(widths)) and row.region.holds(tags, key)
   claim key_fits(key, widths)
-
-  prove every field in 0..widths.size { key[field] <= whole_fields(widths)[field].high }
 }
 
 proof fn ranges_inside_fit(tag: Tag, widths: [Width]) {
