@@ -45,6 +45,10 @@ None.
   may be expanded around, even where blocking it would have been a little shorter.
 - Rules that accept the same values in the same field share one tag. A set and its opposite don't.
 - A set that's a single prefix is never tagged, so spare bits may be left over.
+- Trimming deletes entries from the last to the first, so the table has no needless entry but may
+  not be the shortest possible. A rule can be left with only blocking entries, and a bit that's freed
+  isn't given to another range.
+- If rules are over both `max_steps` and `max_entries`, the error is `TooManySteps`.
 - To save memory, tags are chosen by rougher estimates once the rules would take more than 16,384
   entries plus 16 for each rule without tags, or fewer with over 16 fields. To save time, the
   estimates are also rougher if rules of over 256 entries are only about a 64th of the table or less.
