@@ -4,20 +4,23 @@
 None.
 
 ## Rules that must always hold
-1. Every encoded key gets the outcome of the first rule that it matches, or none if it matches none.
+1. Every encoded key gets the outcome of the first rule that it matches. If it matches none, it gets
+   the default outcome, or a miss if I gave no default.
 2. Excluding part of one rule never hides a later rule that should match.
 3. No rule takes more entries than its plain prefix expansion, so neither does the table.
 4. A key or an entry never uses more spare bits than I offered, or a bit outside its field.
 5. The rules' shares add up to the table, and each says what that rule really takes.
-6. A rule or a key that doesn't fit the fields is refused, and never cut down to fit.
+6. A rule or a key that doesn't fit the fields is refused, and never cut down to fit or given the
+   default.
 7. Rules that fit the fields get their table, unless it's longer than `max_entries` or trimming it
    would pass `max_steps`. Neither limit ever changes a table or a report. Without trimming, rules
    that would pass `max_entries` are refused without building the excess.
 8. An encoder that's built from `tag_bits` and `column_widths` gives the same words as `encode`.
 9. Trimming changes no key's outcome, and never makes the table longer than the untrimmed one with
-   the same spare bits.
+   the same spare bits and default.
 10. Deleting any one entry from a trimmed table changes the outcome of some key, as the encoder
-    encodes it. A miss is an outcome like any other.
+    encodes it. A miss is an outcome like any other, and a key that then matches no entry gets the
+    default, if there is one.
 11. A rule is reported as hidden exactly when no key matches it first, and then it takes no entries.
 12. The report gives each other rule a key that it's the first to match. It gives a hidden rule a
     list of earlier rules, in order and not hidden, that accept all of its keys, with none to spare.
@@ -25,10 +28,12 @@ None.
 14. With trimming, `max_entries` judges the trimmed table. `max_steps` bounds the time and memory
     that trimming adds, including entries that are built only to be deleted. It's never counted by
     the clock, and nothing comes back half trimmed.
+15. The table says what its default is, or that it has none. With a default, no entry carries a miss.
+16. The default isn't a rule. It takes no entry, and has no share and no place in the report.
 
 ## Other rules that a user would notice
 - An exclusion belongs to one field, and an excluded key goes on to the later rules.
-- The matcher stops at the first entry that matches, and an entry may carry a miss.
+- The matcher stops at the first entry that matches, and without a default an entry may carry a miss.
 - Plain prefix expansion is the fewest prefixes that hold exactly the values that each field accepts,
   in every combination.
 - One more spare bit may make the table longer.
@@ -43,6 +48,10 @@ None.
 - A rule only gets blocking entries if they make it strictly shorter.
 - In a long list (over 128 gaps, counted as prefixes), a gap that over 64 later entries run through
   may be expanded around, even where blocking it would have been a little shorter.
+- A default can change the entries' patterns, as a last rule that matches anything would: later rules
+  whose outcome is the default often needn't be repeated to block something.
+- A rule whose outcome is the default is still a rule. Without trimming it takes its entries, and the
+  default never hides it.
 - Rules that accept the same values in the same field share one tag. A set and its opposite don't.
 - A set that's a single prefix is never tagged, so spare bits may be left over.
 - Trimming deletes entries from the last to the first, so the table has no needless entry but may
