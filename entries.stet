@@ -15,7 +15,7 @@ pub data Entry {
   // There's one for each column of an encoded key, and all of them have to match.
   patterns: List<Pattern>,
 
-  // If this is none, the search ends as if no entry had matched.
+  // If this is none, the search ends as a miss. It's never none in a table that has a default.
   outcome: Int?,
 
   // The index of the rule whose share this entry is part of.
@@ -24,8 +24,14 @@ pub data Entry {
 
 // Turns a key into the columns that the entries test. The fields come first, unchanged. If any
 // spare bits are used they follow, 64 to a column, starting from the lowest bit.
-pub type Encoder { widths: List<Width>, tags: List<Tag> }
-  where every tag in tags { tag.field < widths.size }
+pub type Encoder {
+  widths: List<Width>,
+  tags: List<Tag>,
+
+  // This is the table's, and has no effect on encoding. It's kept here since any new field in
+  // `Table` would break the programs that take one apart with a pattern.
+  default_outcome: Int?,
+} where every tag in tags { tag.field < widths.size }
 
 // A spare bit, which is 1 exactly when the field's value is in one of the ranges.
 pub data TagBit { field: Size, ranges: List<Range> }
@@ -45,13 +51,14 @@ KeyError is Shown {
   }
 }
 
-// What a matcher does: it returns the outcome of the first entry whose every column matches.
-pub spec fn outcome_by_entries(entries: [Entry], encoded: [u64]) -> Int? {
-  if entries.size == 0 { return none }
+// What a matcher does: it returns the outcome of the first entry whose every column matches, or
+// its default if there's no such entry.
+pub spec fn outcome_by_entries(entries: [Entry], encoded: [u64], default_outcome: Int?) -> Int? {
+  if entries.size == 0 { return default_outcome }
   if all_match(entries[0].patterns, encoded) {
     entries[0].outcome
   } else {
-    outcome_by_entries(entries[1..], encoded)
+    outcome_by_entries(entries[1..], encoded, default_outcome)
   }
 }
 
@@ -131,12 +138,19 @@ pub fn Entry.matches(self, encoded: [u64]) -> Bool {
   encoded.size.all_below(column => @patterns[column].matches(encoded[column]))
 }
 
-pub fn encoder_for(take widths: List<Width>, take tags: List<Tag>) -> Encoder {
+pub fn encoder_for(
+  take widths: List<Width>,
+  take tags: List<Tag>,
+  default_outcome: Int?,
+) -> Encoder {
   proved require every tag in tags { tag.field < widths.size }
-  claim is_encoder_for(result, old widths, old tags)
+  claim is_encoder_for(result, old widths, old tags) and default_in(result) == default_outcome
 
-  Encoder { widths, tags }
+  Encoder { widths, tags, default_outcome }
 }
+
+// This isn't a method, so that the package's users only find it on `Table`.
+pub fn default_in(encoder: Encoder) -> Int? { encoder.default_outcome }
 
 // Returns the size in bits of each column of an encoded key.
 pub fn Encoder.column_widths(self) -> List<Width> {
@@ -183,6 +197,10 @@ pub fn entries_for(rows: [Row], encoder: Encoder) -> List<Entry> {
   proved require are_valid(rows, encoder.widths.size, encoder.tags)
   claim result.size == rows.size and every at, row in rows { result[at].rule == row.rule }
   claim every entry in result { entry.patterns.size == encoder.column_count() }
+  claim if encoder.default_outcome is not none {
+    every entry in result { entry.outcome is not none }
+  }
+
   claim every at, row in rows {
     if row.region.is_inside(whole_fields(encoder.widths)) {
       patterns_fit(result[at].patterns, encoder.column_widths())
@@ -191,14 +209,15 @@ pub fn entries_for(rows: [Row], encoder: Encoder) -> List<Entry> {
 
   claim every key: List<u64>, encoded: List<u64> {
     if encoder.encodes(key, encoded) {
-      outcome_by_entries(result, encoded) == decide(rows, encoder.tags, key, none)
+      outcome_by_entries(result, encoded, encoder.default_outcome)
+        == (decide(rows, encoder.tags, key, none) else encoder.default_outcome)
     }
   }
 
   claim every at in 0..rows.size, key: List<u64>, encoded: List<u64> {
     if encoder.encodes(key, encoded) {
-      outcome_by_entries(result.without(at), encoded)
-        == decide(rows.without(at), encoder.tags, key, none)
+      outcome_by_entries(result.without(at), encoded, encoder.default_outcome)
+        == (decide(rows.without(at), encoder.tags, key, none) else encoder.default_outcome)
     }
   }
 
@@ -209,19 +228,27 @@ pub fn entries_for(rows: [Row], encoder: Encoder) -> List<Entry> {
   entries = rows.map(row => entry_for(row, encoder))
   prove every key: List<u64>, encoded: List<u64> {
     if encoder.encodes(key, encoded) {
-      outcome_by_entries(entries, encoded) == decide(rows, encoder.tags, key, none)
+      outcome_by_entries(entries, encoded, encoder.default_outcome)
+        == (decide(rows, encoder.tags, key, none) else encoder.default_outcome)
     }
   } by {
-    same_outcome(entries, encoded, rows, encoder.tags, key)
+    same_outcome(entries, encoded, rows, encoder.tags, key, encoder.default_outcome)
   }
 
   prove every at in 0..rows.size, key: List<u64>, encoded: List<u64> {
     if encoder.encodes(key, encoded) {
-      outcome_by_entries(entries.without(at), encoded)
-        == decide(rows.without(at), encoder.tags, key, none)
+      outcome_by_entries(entries.without(at), encoded, encoder.default_outcome)
+        == (decide(rows.without(at), encoder.tags, key, none) else encoder.default_outcome)
     }
   } by {
-    same_outcome(entries.without(at), encoded, rows.without(at), encoder.tags, key)
+    same_outcome(
+      entries.without(at),
+      encoded,
+      rows.without(at),
+      encoder.tags,
+      key,
+      encoder.default_outcome,
+    )
   }
 
   entries
@@ -229,7 +256,7 @@ pub fn entries_for(rows: [Row], encoder: Encoder) -> List<Entry> {
 
 fn entry_for(row: Row, encoder: Encoder) -> Entry {
   proved require row.region.is_valid(encoder.widths.size, encoder.tags)
-  claim result.outcome == row.outcome and result.rule == row.rule
+  claim result.outcome == (row.outcome else encoder.default_outcome) and result.rule == row.rule
   claim result.patterns.size == encoder.column_count()
   claim every tag in row.region.tags { result.tests_tag(tag, encoder.widths.size) }
   claim if row.region.is_inside(whole_fields(encoder.widths)) {
@@ -248,7 +275,11 @@ fn entry_for(row: Row, encoder: Encoder) -> Entry {
     patterns_fit(fields, encoder.widths)
   }
 
-  Entry { patterns: fields + tags, outcome: row.outcome, rule: row.rule }
+  Entry {
+    patterns: fields + tags,
+    outcome: row.outcome else encoder.default_outcome,
+    rule: row.rule,
+  }
 }
 
 fn field_patterns(prefixes: [Prefix], widths: [Width]) -> List<Pattern> {

@@ -3,9 +3,11 @@ import ./values { ValueSet }
 
 // Tag n is set for the values from n up.
 fn encoder_with(tag_count: Size) -> Encoder {
-  encoder_for([8], List.filled_by(tag_count, n => {
+  tags = List.filled_by(tag_count, n => {
     Tag { field: 0, set: ValueSet.of([Range { low: u64(n), high: 255 }]) }
-  }))
+  })
+
+  encoder_for([8], tags, none)
 }
 
 test "tags follow the fields, 64 to a column" {

@@ -19,8 +19,8 @@ pub fn first_match(rules: [Rule], key: [u64]) -> Size? {
   rules.find_where(rule => rule_accepts(rule, key))
 }
 
-pub fn outcome_by_rules(rules: [Rule], key: [u64]) -> Int? {
-  rules[try first_match(rules, key)].outcome
+pub fn outcome_by_rules(rules: [Rule], key: [u64], default_outcome: Int?) -> Int? {
+  rules[first_match(rules, key) else return default_outcome].outcome
 }
 
 // Encodes a key as README.md says to, from the encoder's description alone.
@@ -39,7 +39,11 @@ pub fn matches(entry: Entry, words: [u64]) -> Bool {
 }
 
 pub fn outcome_by_entries(compiled: Table, words: [u64]) -> Int? {
-  (try compiled.entries.first_where(entry => matches(entry, words))).outcome
+  search(compiled.entries, words, compiled.default_outcome())
+}
+
+fn search(entries: [Entry], words: [u64], setting: Int?) -> Int? {
+  (entries.first_where(entry => matches(entry, words)) else return setting).outcome
 }
 
 // Returns the entry whose deletion would change this key's outcome. Only its first match can.

@@ -14,8 +14,8 @@ import ./tags { Tag, are_tags_for, has_tags }
 import ./values { ValueSet, in_prefixes, in_sets }
 
 // A rule that has been checked, with the values that it accepts in each field and the tags that
-// it needs.
-pub data Goal { rule: Size, sets: List<ValueSet>, outcome: Int, tags: List<Size> = [] }
+// it needs. Its outcome is that of its rows, so it's none if the rule's is the table's default.
+pub data Goal { rule: Size, sets: List<ValueSet>, outcome: Int?, tags: List<Size> = [] }
 
 // The rule's rows are those that block the holes, and then each combination of the fields'
 // prefixes, with the tags. None are listed yet, since there may be too many.

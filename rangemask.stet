@@ -6,7 +6,7 @@ pub module
 part trimming, proofs/rangemask, proofs/trimming
 
 import ./drafts { Draft }
-import ./entries { are_columns_for, outcome_by_entries, patterns_fit }
+import ./entries { are_columns_for, default_in, outcome_by_entries, patterns_fit }
 import ./hidden { find_hidden, is_report_on }
 import ./needless {
   are_all_needed, are_all_tested, depends_on, is_renumbered, needed_rows, without_unused_tags,
@@ -47,6 +47,12 @@ pub type Table {
   pub readonly shares: List<Share>,
 }
   claim every entry in @entries { entry.patterns.size == @encoder.column_count() }
+
+// The table says what its default is, and if there is one then no entry carries a miss.
+spec fn Table.has_default(self, default_outcome: Int?) -> Bool {
+  @default_outcome() == default_outcome
+    and (default_outcome is none or every entry in @entries { entry.outcome is not none })
+}
 
 // A rule's share of the table.
 pub data Share {
@@ -117,11 +123,15 @@ pub fn any_of(take ranges: List<Range>) -> Condition {
 //
 // A few overlapping rules over many fields can need more entries than memory holds. Pass the
 // matcher's capacity as `max_entries`, and the call fails as soon as the table would pass it.
+//
+// A key that matches no rule gets `default_outcome`, or a miss if that's none. The default takes no
+// entry, so the matcher has to give it to the keys that match no entry.
 pub fn compile(
   widths: [Width],
   rules: [Rule],
   spare_bits: Size = 0,
   max_entries: Size = no_limit,
+  default_outcome: Int? = none,
 ) -> Table fails RuleError | TooManyEntries {
   // The recursions halve a prefix or a list at each level, so they're at most 65 deep.
   claim never panics except ["deep recursion"]
@@ -138,11 +148,13 @@ pub fn compile(
   claim if succeeds {
     every key: List<u64> {
       if key_fits(key, widths) {
-        outcome_by_entries(result.entries, result.encoder.encode(key))
-          == outcome_by_rules(rules, key)
+        outcome_by_entries(result.entries, result.encoder.encode(key), result.default_outcome())
+          == outcome_by_rules(rules, key, default_outcome)
       }
     }
   }
+
+  claim if succeeds { result.has_default(default_outcome) }
 
   claim if succeeds {
     every key: List<u64> {
@@ -200,7 +212,7 @@ pub fn compile(
     }
   }
 
-  goals = goals_for(rules, widths)
+  goals = goals_for(rules, widths, default_outcome)
   prove every expansions: List<Expansion> {
     if are_expansions_of(expansions, rules, widths) { expand_goals(expansions, goals) }
   }
@@ -217,7 +229,7 @@ pub fn compile(
     every range in tag.set.ranges { tag.set.has(range.high) }
   }
 
-  encoder = entries.encoder_for(widths, tags)
+  encoder = entries.encoder_for(widths, tags, default_outcome)
   Table { entries: entries.entries_for(draft.rows(), encoder), encoder, shares }
 }
 
@@ -228,34 +240,43 @@ pub proof fn max_entries_only_refuses_what_is_too_long(
   spare_bits: Size,
   roomy: Size,
   max_entries: Size,
+  default_outcome: Int?,
 ) {
-  claim if compile(widths, rules, spare_bits, roomy) returns table {
+  claim if compile(widths, rules, spare_bits, roomy, default_outcome) returns table {
     if table.entries.size <= max_entries {
-      compile(widths, rules, spare_bits, max_entries).entries == table.entries
-        and compile(widths, rules, spare_bits, max_entries).encoder == table.encoder
+      compile(widths, rules, spare_bits, max_entries, default_outcome).entries == table.entries
+        and compile(widths, rules, spare_bits, max_entries, default_outcome).encoder
+          == table.encoder
     } else {
-      compile(widths, rules, spare_bits, max_entries) fails TooManyEntries
+      compile(widths, rules, spare_bits, max_entries, default_outcome) fails TooManyEntries
     }
   }
 }
 
+// Returns what the matcher has to give a key that matches no entry, or none if that's a miss.
+pub fn Table.default_outcome(self) -> Int? { default_in(@encoder) }
+
 // Does what a matcher would: encodes the key, and returns the outcome of the first entry that
-// matches. It tries the entries one at a time.
+// matches, or else the default. It tries the entries one at a time.
 pub fn Table.lookup(self, key: [u64]) -> Int? fails KeyError {
   claim never panics
   claim terminates
   claim succeeds == (@encoder.encode(key) succeeds)
-  claim if succeeds { result == outcome_by_entries(@entries, @encoder.encode(key)) }
+  claim if succeeds {
+    result == outcome_by_entries(@entries, @encoder.encode(key), @default_outcome())
+  }
 
   encoded = @encoder.encode(key)
   for entry in @entries {
     if entry.matches(encoded) { return entry.outcome }
   }
 
-  none
+  @default_outcome()
 }
 
-fn goals_for(rules: [Rule], widths: [Width]) -> List<Goal> {
+// A rule that gives the default gets a goal with no outcome. So its keys look just like those that
+// match nothing, and no row is spent on telling them apart.
+fn goals_for(rules: [Rule], widths: [Width], default_outcome: Int?) -> List<Goal> {
   claim succeeds == every rule in rules { rule.fits(widths) }
   claim if succeeds {
     result.size == rules.size
@@ -265,22 +286,25 @@ fn goals_for(rules: [Rule], widths: [Width]) -> List<Goal> {
   claim if succeeds {
     every tags: List<Tag>, key: List<u64> {
       if key_fits(key, widths) {
-        outcome_by_goals(result, tags, key) == outcome_by_rules(rules, key)
+        (outcome_by_goals(result, tags, key) else default_outcome)
+          == outcome_by_rules(rules, key, default_outcome)
       }
     }
   }
 
   var goals = List<Goal>()
   for index, rule in rules {
-    goals.push(Goal { rule: index, sets: value_sets(rule, index, widths), outcome: rule.outcome })
+    outcome = if rule.outcome == default_outcome { none } else { rule.outcome }
+    goals.push(Goal { rule: index, sets: value_sets(rule, index, widths), outcome })
   }
 
   prove every tags: List<Tag>, key: List<u64> {
     if key_fits(key, widths) {
-      outcome_by_goals(goals, tags, key) == outcome_by_rules(rules, key)
+      (outcome_by_goals(goals, tags, key) else default_outcome)
+        == outcome_by_rules(rules, key, default_outcome)
     }
   } by {
-    same_outcome(goals, rules, widths, tags, key)
+    same_outcome(goals, rules, widths, default_outcome, tags, key)
   }
 
   goals

@@ -12,14 +12,20 @@ fn listing(compiled: Table) -> List<Text> {
   })
 }
 
-fn check_table(widths: [Width], rules: [Rule], spare_bits: Size) {
-  check_keys(widths, rules, spare_bits, model.every_key(widths))
+fn check_table(widths: [Width], rules: [Rule], spare_bits: Size, default_outcome: Int? = none) {
+  check_keys(widths, rules, spare_bits, model.every_key(widths), default_outcome)
 }
 
 // Checks the rules in NOTES.md on one untrimmed table, for the given keys.
-fn check_keys(widths: [Width], rules: [Rule], spare_bits: Size, keys: [List<u64>]) {
-  compiled = compile(widths, rules, spare_bits)
-  check_compiled(compiled, widths, rules, spare_bits, keys)
+fn check_keys(
+  widths: [Width],
+  rules: [Rule],
+  spare_bits: Size,
+  keys: [List<u64>],
+  default_outcome: Int? = none,
+) {
+  compiled = compile(widths, rules, spare_bits, default_outcome: default_outcome)
+  check_compiled(compiled, widths, rules, spare_bits, keys, default_outcome)
   for key in keys {
     check_blocking(compiled, rules, key, model.encode(compiled, key))
   }
@@ -32,14 +38,18 @@ fn check_compiled(
   rules: [Rule],
   spare_bits: Size,
   keys: [List<u64>],
+  default_outcome: Int?,
 ) {
+  expect compiled.default_outcome() == default_outcome
+  expect default_outcome is none or compiled.entries.all(entry => entry.outcome is not none)
+
   columns = compiled.encoder.column_widths()
   for key in keys {
     encoded = model.encode(compiled, key)
     expect compiled.encoder.encode(key) == encoded
     for at, word in encoded { expect word.bit_width() <= columns[at] }
 
-    expected = model.outcome_by_rules(rules, key)
+    expected = model.outcome_by_rules(rules, key, default_outcome)
     expect model.outcome_by_entries(compiled, encoded) == expected
     expect compiled.lookup(key) == expected
   }
@@ -74,7 +84,7 @@ fn check_blocking(compiled: Table, rules: [Rule], key: [u64], encoded: [u64]) {
   for index, share in compiled.shares {
     own = compiled.entries[start..start + share.entries]
     first = own.find_where(entry => model.matches(entry, encoded))
-    is_accepted = model.outcome_by_rules(rules[index..index + 1], key) is not none
+    is_accepted = model.rule_accepts(rules[index], key)
     expect (first is some(at) and at >= share.blocking_entries) == is_accepted
     start += share.entries
   }
@@ -439,6 +449,81 @@ test "a list's gaps are blocked cheaply in front of many rules that agree with t
     + [rule([anything(), anything()], 0)]
 
   expect compile([32, 8], [rule([list, anything()], 1)] + later).shares[0].entries == 201
+}
+
+fn outcomes_in(compiled: Table) -> List<Int?> { compiled.entries.map(entry => entry.outcome) }
+
+test "blocking entries carry the default in place of a miss" {
+  rules = [rule([between(1, 254)], 3)]
+  compiled = compile([8], rules, default_outcome: 9)
+  expect outcomes_in(compiled) == [9, 9, 3]
+  expect compiled.shares == [Share { entries: 3, blocking_entries: 2, plain_entries: 14 }]
+  expect compiled.lookup([0]) == 9 and compiled.lookup([255]) == 9
+  expect compiled.lookup([1]) == 3 and compiled.lookup([254]) == 3
+
+  without = compile([8], rules)
+  expect without.default_outcome() is none and without.lookup([0]) is none
+  expect outcomes_in(without) == [none, none, 3]
+}
+
+test "the default takes no entry, and goes to the keys that match none" {
+  compiled = compile([8], [rule([between(16, 31)], 1)], max_entries: 1, default_outcome: 0)
+  expect compiled.entries.size == 1 and compiled.default_outcome() == 0
+  expect compiled.lookup([31]) == 1
+  expect not compiled.entries[0].matches(compiled.encoder.encode([32]))
+  expect compiled.lookup([32]) == 0
+}
+
+test "with no rules, each key that fits gets the default, and the others are refused" {
+  default_outcome = each(-1, Int.min_value(), Int.max_value())
+  compiled = compile([8], [], max_entries: 0, default_outcome: default_outcome)
+  expect compiled.entries.is_empty() and compiled.shares.is_empty()
+  expect compiled.lookup([0]) == default_outcome and compiled.lookup([255]) == default_outcome
+  expect compiled.lookup([256]) fails KeyError.value_too_wide(0, 256, 8)
+  expect compiled.lookup([]) fails KeyError.wrong_field_count(1, 0)
+}
+
+test "an excluded key only gets the default if no later rule matches it" {
+  rules = [
+    rule([exactly(6), between(1024, 65_535).except(8080, 8080)], 1),
+    rule([anything(), between(8000, 8999)], 2),
+  ]
+
+  compiled = compile([8, 16], rules, spare_bits: 1, default_outcome: 5)
+  expect outcomes_in(compiled) == [5, 2, 1, 2]
+  expect compiled.lookup([6, 80]) == 5 and compiled.lookup([17, 80]) == 5
+  expect compiled.lookup([6, 8080]) == 2 and compiled.lookup([6, 8081]) == 1
+}
+
+test "the table keeps a default that no key gets" {
+  compiled = compile([8], [rule([between(0, 63)], 1), rule([anything()], 2)], default_outcome: 7)
+  expect outcomes_in(compiled) == [1, 2] and compiled.default_outcome() == 7
+}
+
+test "a later rule that gives the default isn't repeated to block something" {
+  rules = [rule([anything().except(22, 22), anything()], 1), rule([anything(), exactly(3)], 0)]
+  expect outcomes_in(compile([8, 2], rules, default_outcome: 9)) == [0, 9, 1, 0]
+  expect outcomes_in(compile([8, 2], rules, default_outcome: 0)) == [0, 1, 0]
+}
+
+// The rules' outcomes are 0 to 2, so the default is often one of them.
+test "random rules with a default agree with the model" (seed: u64) {
+  var rng = random.new(seed)
+  for widths in small_layouts {
+    check_table(widths, random_rules(edit rng, widths), rng.below(4), rng.below(4))
+  }
+}
+
+test "a default saves just the entry that a last rule for anything would take" (seed: u64) {
+  var rng = random.new(seed)
+  for widths in small_layouts {
+    rules = random_rules(edit rng, widths)
+    spare_bits = rng.below(3)
+    last = rule(widths.map(_ => anything()), rng.below(4))
+    longer = compile(widths, rules + [last], spare_bits).entries
+    size = longer.size - 1
+    expect compile(widths, rules, spare_bits, size, last.outcome).entries == longer[..size]
+  }
 }
 
 expect "{KeyError.wrong_field_count(2, 1)}" == "the key has 1 value for 2 fields"

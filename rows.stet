@@ -16,6 +16,9 @@ pub data Region { prefixes: List<Prefix>, tags: List<Size> = [] }
 
 // Gives an outcome to a region. `rule` is the rule that needs this row, and a blocking row keeps
 // keys out of the rest of that rule's.
+//
+// An outcome of none is whatever a key gets if no row holds it: the table's default, or else a
+// miss.
 pub data Row { region: Region, outcome: Int?, rule: Size, is_blocking: Bool = false }
 
 pub spec fn is_within(prefixes: [Prefix], key: [u64]) -> Bool {

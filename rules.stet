@@ -35,9 +35,10 @@ RuleError is Shown {
 
 // What the rules mean. The package's claims are stated in these terms.
 
-pub spec fn outcome_by_rules(rules: [Rule], key: [u64]) -> Int? {
-  if rules.size == 0 { return none }
-  if rules[0].matches(key) { rules[0].outcome } else { outcome_by_rules(rules[1..], key) }
+pub spec fn outcome_by_rules(rules: [Rule], key: [u64], default_outcome: Int?) -> Int? {
+  if rules.size == 0 { return default_outcome }
+  if rules[0].matches(key) { return rules[0].outcome }
+  outcome_by_rules(rules[1..], key, default_outcome)
 }
 
 pub spec fn Rule.matches(self, key: [u64]) -> Bool {

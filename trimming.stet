@@ -100,8 +100,8 @@ pub fn compile_trimmed(
   claim if succeeds {
     every key: List<u64> {
       if key_fits(key, widths) {
-        outcome_by_entries(result.table.entries, result.table.encoder.encode(key))
-          == outcome_by_rules(rules, key)
+        outcome_by_entries(result.table.entries, result.table.encoder.encode(key), none)
+          == outcome_by_rules(rules, key, none)
       }
     }
   }
@@ -118,8 +118,8 @@ pub fn compile_trimmed(
       any key: List<u64> {
         key_fits(key, widths)
           and if result.table.encoder.encode(key) returns words {
-            outcome_by_entries(result.table.entries.without(at), words)
-              != outcome_by_rules(rules, key)
+            outcome_by_entries(result.table.entries.without(at), words, none)
+              != outcome_by_rules(rules, key, none)
           }
       }
     }
@@ -161,17 +161,17 @@ pub fn compile_trimmed(
 
   // `max_entries` is only compared with the finished rows. The lemma below rests on these two.
   claim if every rule in rules { rule.fits(widths) } {
-    if trim_within(max_steps, goals_for(rules, widths), widths, spare_bits) returns found {
+    if trim_within(max_steps, goals_for(rules, widths, none), widths, spare_bits) returns found {
       if found.1.size <= max_entries { succeeds } else { fails TooManyEntries }
     }
   }
 
   claim if succeeds {
-    trim_within(max_steps, goals_for(rules, widths), widths, spare_bits).1.size
+    trim_within(max_steps, goals_for(rules, widths, none), widths, spare_bits).1.size
       == result.table.entries.size
   }
 
-  goals = goals_for(rules, widths)
+  goals = goals_for(rules, widths, none)
   (report, rows, tags) = trim_within(max_steps, goals, widths, spare_bits)
   proof report_is_true(report, goals, rules, widths)
   if rows.size > max_entries { fail TooManyEntries { max_entries } }
@@ -393,7 +393,7 @@ fn table_of(rows: [Row], tags: [Tag], widths: [Width], take shares: List<Share>)
 
   claim every key: List<u64> {
     if key_fits(key, widths) {
-      outcome_by_entries(result.entries, result.encoder.encode(key))
+      outcome_by_entries(result.entries, result.encoder.encode(key), none)
         == decide(rows, tags, key, none)
     }
   }
@@ -402,7 +402,8 @@ fn table_of(rows: [Row], tags: [Tag], widths: [Width], take shares: List<Share>)
     any key: List<u64> {
       key_fits(key, widths)
         and if result.encoder.encode(key) returns words {
-          outcome_by_entries(result.entries.without(at), words) != decide(rows, tags, key, none)
+          outcome_by_entries(result.entries.without(at), words, none)
+            != decide(rows, tags, key, none)
         }
     }
   }
@@ -411,14 +412,14 @@ fn table_of(rows: [Row], tags: [Tag], widths: [Width], take shares: List<Share>)
     ranges_inside_fit(tag, widths)
   }
 
-  encoder = entries.encoder_for(widths, tags)
+  encoder = entries.encoder_for(widths, tags, none)
 
   listed = entries.entries_for(rows, encoder)
   prove every at in 0..rows.size, key: List<u64> {
     if depends_on(rows, at, tags, key) {
       key_fits(key, widths)
         and if encoder.encode(key) returns words {
-          outcome_by_entries(listed.without(at), words) != decide(rows, tags, key, none)
+          outcome_by_entries(listed.without(at), words, none) != decide(rows, tags, key, none)
         }
     }
   } by {

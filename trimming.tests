@@ -122,7 +122,7 @@ expect "{TooManySteps { max_steps: 3 }}".ends_with("max_steps, which is 3")
 fn check_trimmed(widths: [Width], rules: [Rule], spare_bits: Size, keys: [List<u64>]) {
   trimmed = compile_trimmed(widths, rules, spare_bits)
   compiled = trimmed.table
-  check_compiled(compiled, widths, rules, spare_bits, keys)
+  check_compiled(compiled, widths, rules, spare_bits, keys, none)
   check_report(trimmed, rules, keys)
   expect compiled.entries.size <= compile(widths, rules, spare_bits).entries.size
 

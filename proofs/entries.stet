@@ -24,12 +24,20 @@ proof fn masks_test_tags(masks: [u64], wanted: [Size], words: [u64], tags: [Tag]
   }
 }
 
-proof fn same_outcome(entries: [Entry], encoded: [u64], rows: [Row], tags: [Tag], key: [u64]) {
+proof fn same_outcome(
+  entries: [Entry],
+  encoded: [u64],
+  rows: [Row],
+  tags: [Tag],
+  key: [u64],
+  default_outcome: Int?,
+) {
   require entries.size == rows.size
   require every at, row in rows {
-    entries[at].outcome == row.outcome
+    entries[at].outcome == (row.outcome else default_outcome)
       and all_match(entries[at].patterns, encoded) == row.region.holds(tags, key)
   }
 
-  claim outcome_by_entries(entries, encoded) == decide(rows, tags, key, none)
+  claim outcome_by_entries(entries, encoded, default_outcome)
+    == (decide(rows, tags, key, none) else default_outcome)
 }

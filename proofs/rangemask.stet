@@ -6,7 +6,7 @@ spec fn outcome_by_goals(goals: [Goal], tags: [Tag], key: [u64]) -> Int? {
 }
 
 spec fn is_goal_for(goal: Goal, rule: Rule, widths: [Width]) -> Bool {
-  goal.outcome == rule.outcome and goal.tags.is_empty() and are_sets_of(goal.sets, rule, widths)
+  goal.tags.is_empty() and are_sets_of(goal.sets, rule, widths)
 }
 
 proof fn same_plain_size(goal: Goal, rule: Rule, widths: [Width], size: Int?) {
@@ -14,12 +14,26 @@ proof fn same_plain_size(goal: Goal, rule: Rule, widths: [Width], size: Int?) {
   claim is_plain_size(size, rule, widths)
 }
 
-proof fn same_outcome(goals: [Goal], rules: [Rule], widths: [Width], tags: [Tag], key: List<u64>) {
+proof fn same_outcome(
+  goals: [Goal],
+  rules: [Rule],
+  widths: [Width],
+  default_outcome: Int?,
+  tags: [Tag],
+  key: List<u64>,
+) {
   require goals.size == rules.size and key_fits(key, widths)
-  require every at, goal in goals { is_goal_for(goal, rules[at], widths) }
-  claim outcome_by_goals(goals, tags, key) == outcome_by_rules(rules, key)
+  require every at, goal in goals {
+    is_goal_for(goal, rules[at], widths)
+      and (goal.outcome else default_outcome) == rules[at].outcome
+  }
 
-  if goals.size > 0 { same_outcome(goals[1..], rules[1..], widths, tags, key) }
+  claim (outcome_by_goals(goals, tags, key) else default_outcome)
+    == outcome_by_rules(rules, key, default_outcome)
+
+  if goals.size > 0 {
+    same_outcome(goals[1..], rules[1..], widths, default_outcome, tags, key)
+  }
 }
 
 // The table that the goals come to when there's no limit, or none if it can't be held at all.
