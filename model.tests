@@ -49,8 +49,8 @@ fn search(entries: [Entry], words: [u64], setting: Int?) -> Int? {
 // Returns the entry whose deletion would change this key's outcome. Only its first match can.
 pub fn entry_needed_by(compiled: Table, words: [u64]) -> Size? {
   at = try compiled.entries.find_where(entry => matches(entry, words))
-  next = compiled.entries[at + 1..].first_where(entry => matches(entry, words))
-  if next?.outcome == compiled.entries[at].outcome { none } else { at }
+  without = search(compiled.entries[at + 1..], words, compiled.default_outcome())
+  if without == compiled.entries[at].outcome { none } else { at }
 }
 
 // Counts the aligned blocks that a condition accepts whole, and whose parent it doesn't. It looks

@@ -85,12 +85,15 @@ spec fn Table.has_shares_for(self, rules: [Rule], widths: [Width]) -> Bool {
 //
 // `max_entries` judges the trimmed table. `max_steps` limits the time and memory that trimming
 // adds, and the call fails as soon as it would be passed.
+//
+// With a `default_outcome`, an entry is also left out if its keys would get the same from that.
 pub fn compile_trimmed(
   widths: [Width],
   rules: [Rule],
   spare_bits: Size = 0,
   max_entries: Size = no_limit,
   max_steps: Size = default_max_steps,
+  default_outcome: Int? = none,
 ) -> Trimmed fails RuleError | TooManyEntries | TooManySteps {
   claim never panics except ["deep recursion"]
   claim terminates
@@ -100,14 +103,17 @@ pub fn compile_trimmed(
   claim if succeeds {
     every key: List<u64> {
       if key_fits(key, widths) {
-        outcome_by_entries(result.table.entries, result.table.encoder.encode(key), none)
-          == outcome_by_rules(rules, key, none)
+        outcome_by_entries(
+          result.table.entries,
+          result.table.encoder.encode(key),
+          result.table.default_outcome(),
+        ) == outcome_by_rules(rules, key, default_outcome)
       }
     }
   }
 
   claim if succeeds {
-    if compile(widths, rules, spare_bits) returns untrimmed {
+    if compile(widths, rules, spare_bits, no_limit, default_outcome) returns untrimmed {
       result.table.entries.size <= untrimmed.entries.size
     }
   }
@@ -118,8 +124,11 @@ pub fn compile_trimmed(
       any key: List<u64> {
         key_fits(key, widths)
           and if result.table.encoder.encode(key) returns words {
-            outcome_by_entries(result.table.entries.without(at), words, none)
-              != outcome_by_rules(rules, key, none)
+            outcome_by_entries(
+              result.table.entries.without(at),
+              words,
+              result.table.default_outcome(),
+            ) != outcome_by_rules(rules, key, default_outcome)
           }
       }
     }
@@ -153,6 +162,7 @@ pub fn compile_trimmed(
     }
   }
 
+  claim if succeeds { result.table.has_default(default_outcome) }
   claim if succeeds { result.table.has_columns_for(widths) }
   claim if succeeds { result.table.has_shares_for(rules, widths) }
   claim if succeeds {
@@ -161,17 +171,22 @@ pub fn compile_trimmed(
 
   // `max_entries` is only compared with the finished rows. The lemma below rests on these two.
   claim if every rule in rules { rule.fits(widths) } {
-    if trim_within(max_steps, goals_for(rules, widths, none), widths, spare_bits) returns found {
+    if trim_within(
+      max_steps,
+      goals_for(rules, widths, default_outcome),
+      widths,
+      spare_bits,
+    ) returns found {
       if found.1.size <= max_entries { succeeds } else { fails TooManyEntries }
     }
   }
 
   claim if succeeds {
-    trim_within(max_steps, goals_for(rules, widths, none), widths, spare_bits).1.size
+    trim_within(max_steps, goals_for(rules, widths, default_outcome), widths, spare_bits).1.size
       == result.table.entries.size
   }
 
-  goals = goals_for(rules, widths, none)
+  goals = goals_for(rules, widths, default_outcome)
   (report, rows, tags) = trim_within(max_steps, goals, widths, spare_bits)
   proof report_is_true(report, goals, rules, widths)
   if rows.size > max_entries { fail TooManyEntries { max_entries } }
@@ -181,7 +196,7 @@ pub fn compile_trimmed(
     same_plain_size(goals[at], rules[at], widths, share.plain_entries)
   }
 
-  Trimmed { table: table_of(rows, tags, widths, shares), report }
+  Trimmed { table: table_of(rows, tags, widths, shares, default_outcome), report }
 }
 
 // `max_entries` refuses just the trimmed tables that are longer than it, and has no other effect.
@@ -192,12 +207,17 @@ pub proof fn max_entries_judges_the_trimmed_table(
   roomy: Size,
   max_entries: Size,
   max_steps: Size,
+  default_outcome: Int?,
 ) {
-  claim if compile_trimmed(widths, rules, spare_bits, roomy, max_steps) returns trimmed {
+  claim if compile_trimmed(
+    widths, rules, spare_bits, roomy, max_steps, default_outcome,
+  ) returns trimmed {
     if trimmed.table.entries.size <= max_entries {
-      compile_trimmed(widths, rules, spare_bits, max_entries, max_steps) == trimmed
+      compile_trimmed(widths, rules, spare_bits, max_entries, max_steps, default_outcome) == trimmed
     } else {
-      compile_trimmed(widths, rules, spare_bits, max_entries, max_steps) fails TooManyEntries
+      compile_trimmed(
+        widths, rules, spare_bits, max_entries, max_steps, default_outcome,
+      ) fails TooManyEntries
     }
   }
 }
@@ -375,11 +395,18 @@ fn shares_of(rows: [Row], goals: [Goal]) -> List<Share> {
   shares
 }
 
-fn table_of(rows: [Row], tags: [Tag], widths: [Width], take shares: List<Share>) -> Table {
+fn table_of(
+  rows: [Row],
+  tags: [Tag],
+  widths: [Width],
+  take shares: List<Share>,
+  default_outcome: Int?,
+) -> Table {
   proved require are_valid(rows, widths.size, tags) and tags_fit(tags, widths)
   proved require every row in rows { row.region.is_inside(whole_fields(widths)) }
   proved require are_all_needed(rows, tags) and are_all_tested(tags, rows)
   claim identical(result.shares, old shares) and result.has_columns_for(widths)
+  claim result.has_default(default_outcome)
   claim result.entries.size == rows.size
     and every at, row in rows { result.entries[at].rule == row.rule }
   claim result.encoder.tag_bits().size == tags.size
@@ -393,8 +420,8 @@ fn table_of(rows: [Row], tags: [Tag], widths: [Width], take shares: List<Share>)
 
   claim every key: List<u64> {
     if key_fits(key, widths) {
-      outcome_by_entries(result.entries, result.encoder.encode(key), none)
-        == decide(rows, tags, key, none)
+      outcome_by_entries(result.entries, result.encoder.encode(key), default_outcome)
+        == (decide(rows, tags, key, none) else default_outcome)
     }
   }
 
@@ -402,8 +429,8 @@ fn table_of(rows: [Row], tags: [Tag], widths: [Width], take shares: List<Share>)
     any key: List<u64> {
       key_fits(key, widths)
         and if result.encoder.encode(key) returns words {
-          outcome_by_entries(result.entries.without(at), words, none)
-            != decide(rows, tags, key, none)
+          outcome_by_entries(result.entries.without(at), words, default_outcome)
+            != (decide(rows, tags, key, none) else default_outcome)
         }
     }
   }
@@ -412,14 +439,15 @@ fn table_of(rows: [Row], tags: [Tag], widths: [Width], take shares: List<Share>)
     ranges_inside_fit(tag, widths)
   }
 
-  encoder = entries.encoder_for(widths, tags, none)
+  encoder = entries.encoder_for(widths, tags, default_outcome)
 
   listed = entries.entries_for(rows, encoder)
   prove every at in 0..rows.size, key: List<u64> {
     if depends_on(rows, at, tags, key) {
       key_fits(key, widths)
         and if encoder.encode(key) returns words {
-          outcome_by_entries(listed.without(at), words, none) != decide(rows, tags, key, none)
+          outcome_by_entries(listed.without(at), words, default_outcome)
+            != (decide(rows, tags, key, none) else default_outcome)
         }
     }
   } by {

@@ -119,12 +119,19 @@ expect "{TooManySteps { max_steps: 3 }}".ends_with("max_steps, which is 3")
 
 // Checks the rules in NOTES.md on one trimmed table. The keys have to include one of each kind that
 // the rules and the entries can tell apart.
-fn check_trimmed(widths: [Width], rules: [Rule], spare_bits: Size, keys: [List<u64>]) {
-  trimmed = compile_trimmed(widths, rules, spare_bits)
+fn check_trimmed(
+  widths: [Width],
+  rules: [Rule],
+  spare_bits: Size,
+  keys: [List<u64>],
+  default_outcome: Int? = none,
+) {
+  trimmed = compile_trimmed(widths, rules, spare_bits, default_outcome: default_outcome)
   compiled = trimmed.table
-  check_compiled(compiled, widths, rules, spare_bits, keys, none)
+  check_compiled(compiled, widths, rules, spare_bits, keys, default_outcome)
   check_report(trimmed, rules, keys)
-  expect compiled.entries.size <= compile(widths, rules, spare_bits).entries.size
+  untrimmed = compile(widths, rules, spare_bits, default_outcome: default_outcome)
+  expect compiled.entries.size <= untrimmed.entries.size
 
   encoded = keys.map(key => model.encode(compiled, key))
   needed = Set.of(encoded.filter_map(words => model.entry_needed_by(compiled, words)))
@@ -290,4 +297,37 @@ test "max_steps stops rules whose entries would fill memory, before max_entries 
     1000,
     50_000_000,
   ) fails TooManySteps { .. }
+}
+
+test "no rules and a default trim to nothing" {
+  trimmed = compile_trimmed([8], [], max_entries: 0, default_outcome: -1)
+  compiled = trimmed.table
+  expect compiled.entries.is_empty() and compiled.shares.is_empty() and trimmed.report.is_empty()
+  expect compiled.lookup([0]) == -1 and compiled.lookup([255]) == -1
+  expect compiled.lookup([256]) fails KeyError.value_too_wide(0, 256, 8)
+}
+
+test "the default has no place in the report" {
+  rules = [rule([between(0, 127)], 1), rule([between(10, 20)], 2), rule([between(128, 191)], 3)]
+  trimmed = compile_trimmed([8], rules, default_outcome: 0)
+  compiled = trimmed.table
+  expect compiled.entries.size == 2
+  expect trimmed.report.size == 3 and trimmed.report[1] == :hidden_by([0])
+  expect compiled.lookup([15]) == 1 and compiled.lookup([191]) == 3 and compiled.lookup([200]) == 0
+}
+
+test "an entry that gives the default is only kept if it keeps keys from a later one" {
+  rules = [rule([exactly(5)], 0), rule([between(0, 15)], 1), rule([between(17, 200)], 0)]
+  trimmed = compile_trimmed([8], rules, 1, max_entries: 2, default_outcome: 0)
+  expect listing(trimmed.table) == ["00000101 -> 0", "0000**** -> 1"]
+  expect shares_in(trimmed) == [1, 1, 0] and 17 <= key_for(trimmed, 2)[0] <= 200
+}
+
+// The rules' outcomes are 0 to 2, so the default is often one of them.
+test "random rules with a default are trimmed as the model says" (seed: u64) {
+  var rng = random.new(seed)
+  for widths in small_layouts {
+    rules = random_rules(edit rng, widths) + random_rules(edit rng, widths)
+    check_trimmed(widths, rules, rng.below(4), model.every_key(widths), rng.below(4))
+  }
 }
