@@ -8,7 +8,7 @@ import rangemask {
 import tasks
 import ../bench/firewall
 
-data Case { name: Text, widths: List<Width>, rules: List<Rule> }
+data Case { name: Text, widths: List<Width>, rules: List<Rule>, default_outcome: Int? = none }
 
 // This allows about 1.5 s and 20 MB. The time limit leaves room for a slow machine.
 const few_steps = default_max_steps / 100
@@ -69,6 +69,7 @@ fn ending(case: Case, spare_bits: Size, max_steps: Size, limits: tasks.Limits) -
       case.rules,
       spare_bits,
       max_steps: max_steps,
+      default_outcome: case.default_outcome,
     ) catch TooManySteps(_) {
       return "refused"
     }
@@ -100,10 +101,12 @@ fn is_as_expected(case: Case, spare_bits: Size, expected: Str) -> Bool {
 fn main() -> u8 {
   made = Case { name: "a firewall", widths: firewall.widths, rules: firewall.rules(10_000) }
   sorted = Case { ..made, name: "a sorted firewall", rules: firewall.narrowest_first(made.rules) }
+  with_default = Case { ..sorted, name: "a sorted firewall and a default", default_outcome: 0 }
   results = [
     is_as_expected(made, 16, "most hidden"),
     is_as_expected(sorted, 0, "few hidden"),
     is_as_expected(sorted, 16, "few hidden"),
+    is_as_expected(with_default, 0, "few hidden"),
     is_as_expected(pigeonholes(), 0, "refused"),
     is_as_expected(nested(), 0, "refused"),
     is_as_expected(nested(), 1, "refused"),
