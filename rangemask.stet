@@ -279,6 +279,10 @@ pub fn Table.lookup(self, key: [u64]) -> Int? fails KeyError {
 fn goals_for(rules: [Rule], widths: [Width], default_outcome: Int?) -> List<Goal> {
   claim succeeds == every rule in rules { rule.fits(widths) }
   claim if succeeds {
+    every goal in result { avoids(goal.outcome, default_outcome) }
+  }
+
+  claim if succeeds {
     result.size == rules.size
       and every at, goal in result { goal.rule == at and is_goal_for(goal, rules[at], widths) }
   }

@@ -196,6 +196,7 @@ pub fn compile_trimmed(
     same_plain_size(goals[at], rules[at], widths, share.plain_entries)
   }
 
+  proof needed_rows_avoid_default(rows, tags, goals, default_outcome)
   Trimmed { table: table_of(rows, tags, widths, shares, default_outcome), report }
 }
 
@@ -405,6 +406,7 @@ fn table_of(
   proved require are_valid(rows, widths.size, tags) and tags_fit(tags, widths)
   proved require every row in rows { row.region.is_inside(whole_fields(widths)) }
   proved require are_all_needed(rows, tags) and are_all_tested(tags, rows)
+  proved require every row in rows { avoids(row.outcome, default_outcome) }
   claim identical(result.shares, old shares) and result.has_columns_for(widths)
   claim result.has_default(default_outcome)
   claim result.entries.size == rows.size
@@ -452,6 +454,8 @@ fn table_of(
     }
   } by {
     deleting_changes_outcome(rows, at, tags, key)
+    rows_avoid_default(rows, tags, key, default_outcome)
+    rows_avoid_default(rows.without(at), tags, key, default_outcome)
     keys_inside_fit(rows[at], tags, key, widths)
   }
 

@@ -5,6 +5,11 @@ spec fn outcome_by_goals(goals: [Goal], tags: [Tag], key: [u64]) -> Int? {
   goals[0].decide(tags, key, outcome_by_goals(goals[1..], tags, key))
 }
 
+// The default is only ever written as none, so outcomes that differ still do once it's filled in.
+spec fn avoids(outcome: Int?, default_outcome: Int?) -> Bool {
+  outcome is none or outcome != default_outcome
+}
+
 spec fn is_goal_for(goal: Goal, rule: Rule, widths: [Width]) -> Bool {
   goal.tags.is_empty() and are_sets_of(goal.sets, rule, widths)
 }

@@ -209,6 +209,39 @@ proof fn deleting_changes_outcome(rows: [Row], at: Int, tags: [Tag], key: List<u
   claim decide(rows.without(at), tags, key, none) != decide(rows, tags, key, none)
 }
 
+proof fn goals_avoid_default(goals: [Goal], key: List<u64>, default_outcome: Int?) {
+  require every goal in goals { avoids(goal.outcome, default_outcome) }
+  claim avoids(outcome_by_goals(goals, [], key), default_outcome)
+}
+
+proof fn rows_avoid_default(rows: [Row], tags: [Tag], key: List<u64>, default_outcome: Int?) {
+  require every row in rows { avoids(row.outcome, default_outcome) }
+  claim avoids(decide(rows, tags, key, none), default_outcome)
+}
+
+proof fn first_match_decides(rows: [Row], at: Int, tags: [Tag], key: List<u64>) {
+  require depends_on(rows, at, tags, key)
+  claim decide(rows, tags, key, none) == rows[at].outcome
+}
+
+// A row that's needed decides some key, so its outcome is one that the goals give.
+proof fn needed_rows_avoid_default(rows: [Row], tags: [Tag], goals: [Goal], default_outcome: Int?) {
+  require are_all_needed(rows, tags)
+    and every goal in goals { avoids(goal.outcome, default_outcome) }
+  require every key: List<u64> {
+    decide(rows, tags, key, none) == outcome_by_goals(goals, [], key)
+  }
+
+  claim every row in rows { avoids(row.outcome, default_outcome) }
+
+  prove every at in 0..rows.size, key: List<u64> {
+    if depends_on(rows, at, tags, key) { avoids(rows[at].outcome, default_outcome) }
+  } by {
+    first_match_decides(rows, at, tags, key)
+    goals_avoid_default(goals, key, default_outcome)
+  }
+}
+
 proof fn keys_inside_fit(row: Row, tags: [Tag], key: List<u64>, widths: [Width]) {
   require row.region.is_inside(whole_fields(widths)) and row.region.holds(tags, key)
   claim key_fits(key, widths)
