@@ -59,6 +59,7 @@ pub fn needed_rows(rows: [Row], tags: [Tag], field_count: Size, edit work: Work)
   index = Index.of(zones, field_count, edit work)
   var sieve = Sieve { rows, zones, index, is_kept: List.filled(rows.size, true) }
   for at in reverse 0..rows.size {
+    // Each row so far is kept exactly if some key needs it.
     invariant every done in at..rows.size { is_settled(rows, zones, sieve.is_kept, done) }
 
     spec before = sieve.is_kept
