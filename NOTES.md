@@ -49,7 +49,8 @@ None.
 - In a long list (over 128 gaps, counted as prefixes), a gap that over 64 later entries run through
   may be expanded around, even where blocking it would have been a little shorter.
 - A default can change the entries' patterns, as a last rule that matches anything would: later rules
-  whose outcome is the default often needn't be repeated to block something.
+  whose outcome is the default often needn't be repeated to block something. That tends to shorten
+  the table, but may make it longer than with no default.
 - A rule whose outcome is the default is still a rule. Without trimming it takes its entries, and the
   default never hides it.
 - Rules that accept the same values in the same field share one tag. A set and its opposite don't.
