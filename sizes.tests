@@ -1,0 +1,49 @@
+// Rules whose short table is known.
+
+import ./rangemask {
+  Condition, Range, Rule, Table, Width, any_of, anything, compile, compile_trimmed, exactly,
+}
+
+fn rule(take conditions: List<Condition>, outcome: Int) -> Rule { Rule { conditions, outcome } }
+
+fn single_values(count: Size, step: u64, first: u64) -> List<Range> {
+  List.filled_by(count, n => Range { low: first + u64(n) * step, high: first + u64(n) * step })
+}
+
+fn points(count: Size, step: u64, first: u64) -> Condition {
+  any_of(single_values(count, step, first))
+}
+
+fn except_points(count: Size, step: u64, first: u64) -> Condition {
+  Condition { excluded: single_values(count, step, first) }
+}
+
+fn untrimmed_and_trimmed(widths: [Width], rules: [Rule], spare_bits: Size = 0) -> List<Table> {
+  [compile(widths, rules, spare_bits), compile_trimmed(widths, rules, spare_bits).table]
+}
+
+// The fields are an address, a port and a protocol. No excluded address is in the group.
+fn exclusions_before_group(excluding: Condition, port_count: Size) -> List<Rule> {
+  [rule([excluding, anything(), exactly(6)], 1)] + List.filled_by(port_count, port => {
+    rule([points(100, 40_000_000, 7), exactly(u64(port)), anything()], 2)
+  })
+}
+
+test "exclusions are blocked in front of many rules for a tagged group" {
+  rules = exclusions_before_group(except_points(129, 20_000_000, 1001), 65)
+  for compiled in untrimmed_and_trimmed([32, 16, 8], rules, 1) {
+    expect compiled.entries.size <= 195
+    expect compiled.lookup([7, 0, 6]) == 1 and compiled.lookup([7, 64, 17]) == 2
+    expect compiled.lookup([1001, 0, 6]) is none
+  }
+
+  expect compile([32, 16, 8], rules, 1, 1000, default_outcome: 0).lookup([1001, 0, 6]) == 0
+}
+
+test "exclusions are still blocked with more rules for the group, or more exclusions" {
+  more_rules = exclusions_before_group(except_points(129, 20_000_000, 1001), 500)
+  expect compile([32, 16, 8], more_rules, 1).entries.size <= 630
+
+  more_exclusions = exclusions_before_group(except_points(1000, 4_000_000, 1001), 65)
+  expect compile([32, 16, 8], more_exclusions, 1).entries.size <= 1066
+}
