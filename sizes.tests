@@ -1,7 +1,9 @@
 // Rules whose short table is known.
 
+import random
 import ./rangemask {
-  Condition, Range, Rule, Table, Width, any_of, anything, compile, compile_trimmed, exactly,
+  Condition, Range, Rule, Table, Width, any_of, anything, between, compile, compile_trimmed,
+  exactly,
 }
 
 fn rule(take conditions: List<Condition>, outcome: Int) -> Rule { Rule { conditions, outcome } }
@@ -46,4 +48,23 @@ test "exclusions are still blocked with more rules for the group, or more exclus
 
   more_exclusions = exclusions_before_group(except_points(1000, 4_000_000, 1001), 65)
   expect compile([32, 16, 8], more_exclusions, 1).entries.size <= 1066
+}
+
+// The first rule only leaves out even addresses, and only takes an even host. The groups are odd.
+test "later rules that match no excluded key add nothing to the rule that excludes it" (seed: u64) {
+  var rng = random.new(seed)
+  count = 120 + rng.below(40)
+  first = rule([except_points(count, 24, 2 * u64(rng.below(99))), exactly(100), anything()], 1)
+  group = points(8, 560, 1 + 2 * u64(rng.below(40)))
+  field = rng.below(2)
+  strangers = List.filled_by(60 + rng.below(40), port => {
+    var conditions: List<Condition> = [anything(), anything(), exactly(u64(port))]
+    conditions[field] = group
+    rule(conditions, 2 + rng.below(2))
+  })
+
+  // Each excluded key gets its outcome from a single entry, whether or not this rule has it.
+  last = rule([between(0, (1 << rng.below(13)) - 1), anything(), anything()], 4)
+  compiled = compile([12, 12, 8], [first] + strangers + [last], spare_bits: 1)
+  expect compiled.shares[0].entries <= count + 1
 }
