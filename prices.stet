@@ -58,6 +58,7 @@ fn prices_of_many(blocker: Blocker, field: Size, holes: [Prefix], tags: [Tag]) -
   hull = blocker.hull.prefixes[field]
   var spanning = List<Size>(), others = List<Size>()
   for at, row in blocker.later {
+    if not row.region.may_hold_some_of(blocker.hull, tags) { continue }
     if row.region.spans(field, hull, tags) { spanning.push(at) } else { others.push(at) }
     if row.region.contains(blocker.hull, tags) { break }
   }
@@ -73,9 +74,8 @@ fn Pricer.prices_of(self, holes: [Prefix], others: [Size]) -> List<Price> {
   claim result.size == holes.size
 
   if holes.is_empty() { return [] }
-  near = others.filter(at => {
-    @blocker.later[at].region.prefixes[@field].reaches(holes[0].low, holes[holes.size - 1].high)
-  })
+  around = @blocker.hull.narrowed(@field, holes[0].joined(holes[holes.size - 1]))
+  near = others.filter(at => @blocker.later[at].region.may_hold_some_of(around, @tags))
 
   if near.is_empty() { return List.filled(holes.size, @shared) }
   if holes.size == 1 { return [@price_of(holes[0], near)] }

@@ -89,6 +89,16 @@ pub fn Region.may_meet(self, other: Region) -> Bool {
   @prefixes.size.all_below(field => @prefixes[field].meets(other.prefixes[field]))
 }
 
+// Also looks at the tags that this region tests, which may rule out all of the other's keys.
+pub fn Region.may_hold_some_of(self, other: Region, tags: [Tag]) -> Bool {
+  proved require @is_valid(other.prefixes.size, tags)
+  claim every key: List<u64> {
+    if @holds(tags, key) and other.holds(tags, key) { result }
+  }
+
+  @may_meet(other) and @tags.all(tag => tags[tag].overlap(other.prefixes) != :nothing)
+}
+
 // Whether the region treats all of the prefix's values alike in this field, and takes them in.
 pub fn Region.spans(self, field: Size, prefix: Prefix, tags: [Tag]) -> Bool {
   proved require @is_valid(@prefixes.size, tags) and field < @prefixes.size
