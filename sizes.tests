@@ -68,3 +68,23 @@ test "later rules that match no excluded key add nothing to the rule that exclud
   compiled = compile([12, 12, 8], [first] + strangers + [last], spare_bits: 1)
   expect compiled.shares[0].entries <= count + 1
 }
+
+// The fields are two addresses and a port. Every rule tests the group, and the last also a list.
+fn rules_for_group(group: Condition, list: Condition, port_count: Size) -> List<Rule> {
+  List.filled_by(port_count, port => rule([group, anything(), exactly(u64(port))], 1))
+    + [rule([group, list, exactly(443)], 2)]
+}
+
+test "the bit goes to the group that every rule tests" {
+  group = points(50, 80_000_000, 7)
+  list = points(40, 80_000_000, 1001)
+  for compiled in untrimmed_and_trimmed([32, 32, 16], rules_for_group(group, list, 20), 1) {
+    expect compiled.entries.size <= 60
+    expect compiled.encoder.tag_bits().map(bit => (bit.field, bit.ranges.size)) == [(0, 50)]
+  }
+
+  expect compile([32, 32, 16], rules_for_group(group, list, 1), 1).entries.size <= 41
+
+  longer = rules_for_group(points(1000, 4_000_000, 7), points(900, 4_000_000, 1001), 18)
+  expect compile([32, 32, 16], longer, 1).entries.size <= 918
+}
