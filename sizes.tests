@@ -88,3 +88,37 @@ test "the bit goes to the group that every rule tests" {
   longer = rules_for_group(points(1000, 4_000_000, 7), points(900, 4_000_000, 1001), 18)
   expect compile([32, 32, 16], longer, 1).entries.size <= 918
 }
+
+// Makes a set whose gaps are cheap to block, dear to block, or some of each.
+fn random_set(edit rng: random.Rng) -> Condition {
+  scattered = single_values(2 + rng.below(12), 128, u64(rng.below(128)))
+  upper = Range { low: 2048, high: 4095 }
+  upper_gaps = single_values(1 + rng.below(12), 128, 2048 + u64(rng.below(128)))
+  match rng.below(4) {
+    0 => Condition { excluded: scattered }
+    1 => Condition { allowed: scattered + [upper], excluded: upper_gaps }
+    else => any_of(scattered)
+  }
+}
+
+// No two of these rules overlap, so a set with a tag costs them just what a single value would.
+test "no other set would have made better use of the bit" (seed: u64) {
+  var rng = random.new(seed)
+  sets = List.filled_by(2, _ => [random_set(edit rng), random_set(edit rng), anything()])
+  rules = List.filled_by(1 + rng.below(5), n => {
+    rule([sets[0][rng.below(3)], sets[1][rng.below(3)], exactly(u64(n))], n)
+  })
+
+  widths: List<Width> = [12, 12, 3]
+  size = compile(widths, rules, spare_bits: 1).entries.size
+  for field, choices in sets {
+    for set in choices {
+      var as_if_tagged = copy rules
+      for edit each in as_if_tagged {
+        if each.conditions[field] == set { each.conditions[field] = exactly(0) }
+      }
+
+      expect size <= compile(widths, as_if_tagged).entries.size
+    }
+  }
+}
