@@ -9,8 +9,14 @@ import ./values { ValueSet, in_prefixes }
 // A number of rows.
 pub type Price = Int where it >= 0
 
-// One field of a rule, with the number of rows that it takes to block each hole in its hull.
-pub data PricedField { set: ValueSet, hull: Prefix, prices: Map<Prefix, Price> }
+// One field of a rule, with the number of rows that it takes to block the holes in its hull. A hole
+// that isn't listed has the price `otherwise`, and by default is too dear to block.
+pub data PricedField {
+  set: ValueSet,
+  hull: Prefix,
+  prices: Map<Prefix, Price>,
+  otherwise: Price = Int.max_value(),
+}
 
 // Prefixes that hold all of a field's values, and the price of blocking the holes in them.
 pub data Cover { prefixes: List<Prefix>, price: Price }
@@ -26,30 +32,18 @@ pub spec fn Cover.is_cover_of(self, set: ValueSet, outer: Prefix) -> Bool {
   }
 }
 
-pub spec fn PricedField.has_prices_in(self, outer: Prefix) -> Bool {
-  every hole in @set.holes_under(outer) { @prices.has(hole) }
-}
-
-pub fn PricedField.price_of(self, hole: Prefix) -> Price {
-  @prices.get(hole) else panic("every hole has a price")
-}
+pub fn PricedField.price_of(self, hole: Prefix) -> Price { @prices.get(hole) else @otherwise }
 
 // Starts with one prefix for each field, and keeps making whichever change to one field saves the
 // most rows. Starting there, and not from the plain expansion, keeps the products small.
 pub fn choose_covers(fields: [PricedField]) -> List<Cover> {
   proved require every field in fields {
-    field.has_prices_in(field.hull)
-      and not field.set.ranges.is_empty()
-      and field.set.is_inside(field.hull)
+    not field.set.ranges.is_empty() and field.set.is_inside(field.hull)
   }
 
   claim never panics except ["deep recursion"]
   claim terminates
   claim result.size == fields.size
-  claim every at, field in fields {
-    every prefix in result[at].prefixes { field.has_prices_in(prefix) }
-  }
-
   claim every at, field in fields { result[at].is_cover_of(field.set, field.hull) }
 
   var covers =
@@ -57,18 +51,18 @@ pub fn choose_covers(fields: [PricedField]) -> List<Cover> {
   loop {
     decreases row_count(covers)
     invariant covers.size == fields.size
-      and every at, field in fields { covers[at].suits(field, field.hull) }
+      and every at, field in fields { covers[at].is_cover_of(field.set, field.hull) }
 
     product = product_of(covers)
     var best: (Size, Cover)? = none, best_saving = 0
     for at, field in fields {
       invariant if best is some(found) {
-        found.0 < fields.size and found.1.suits(fields[found.0], fields[found.0].hull)
+        found.0 < fields.size and found.1.is_cover_of(fields[found.0].set, fields[found.0].hull)
       }
 
       prove in_prefixes(covers[at].prefixes, field.set.ranges[0].low)
       weight = product / covers[at].prefixes.size
-      (cover, _) = cheapest_cover(field, field.hull, weight)
+      cover = field.cheapest_cover(weight)
       saving = covers[at].cost(weight) - cover.cost(weight)
       if saving > best_saving {
         best = (at, cover)
@@ -83,10 +77,6 @@ pub fn choose_covers(fields: [PricedField]) -> List<Cover> {
     // A saving is always real, unless the counts have saturated.
     if row_count(covers) >= before { return covers }
   }
-}
-
-spec fn Cover.suits(self, field: PricedField, outer: Prefix) -> Bool {
-  @is_cover_of(field.set, outer) and every prefix in @prefixes { field.has_prices_in(prefix) }
 }
 
 // The counts in this search saturate. They only guide it, since any cover gives a correct table,
@@ -112,11 +102,14 @@ fn Cover.cost(self, weight: Price) -> Price {
   weight.saturating_mul(@prefixes.size).saturating_add(@price)
 }
 
+pub fn PricedField.cheapest_cover(self, weight: Price) -> Cover {
+  cheapest_cover_in(self, @hull, weight).0
+}
+
 // Returns the cheapest cover of the field's values in `outer`, and the price of all its holes.
-fn cheapest_cover(field: PricedField, outer: Prefix, weight: Price) -> (Cover, Price) {
-  proved require field.has_prices_in(outer)
+fn cheapest_cover_in(field: PricedField, outer: Prefix, weight: Price) -> (Cover, Price) {
   decreases outer.high - outer.low
-  claim result.0.suits(field, outer)
+  claim result.0.is_cover_of(field.set, outer)
 
   match field.set.overlap(outer) {
     :nothing => (Cover { prefixes: [], price: 0 }, field.price_of(outer))
@@ -125,8 +118,8 @@ fn cheapest_cover(field: PricedField, outer: Prefix, weight: Price) -> (Cover, P
       (lower_half, upper_half) = outer.halves()
 
       // allow(deep-input): each level halves the prefix, so there are at most 65.
-      (lower, lower_holes) = cheapest_cover(field, lower_half, weight)
-      (upper, upper_holes) = cheapest_cover(field, upper_half, weight)
+      (lower, lower_holes) = cheapest_cover_in(field, lower_half, weight)
+      (upper, upper_holes) = cheapest_cover_in(field, upper_half, weight)
       all_holes = lower_holes.saturating_add(upper_holes)
       whole = Cover { prefixes: [outer], price: all_holes }
       split = Cover {

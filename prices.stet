@@ -35,7 +35,6 @@ pub fn price_holes(blocker: Blocker, field: Size, set: ValueSet, tags: [Tag]) ->
   proved require blocker.is_valid(tags) and field < blocker.hull.prefixes.size
   claim never panics except ["deep recursion"]
   claim terminates
-  claim result.has_prices_in(result.hull)
   claim result.set == set and result.hull == blocker.hull.prefixes[field]
 
   hull = blocker.hull.prefixes[field]

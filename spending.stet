@@ -1,8 +1,10 @@
 // Chooses the sets of values that get the spare bits. Any choice gives a correct table, so the
 // estimates here only affect its length.
 
+import ./covers { Price, PricedField, total_of }
 import ./drafts { Draft }
 import ./plans { Goal, Plan, are_fresh, hull_plan, shortest_plan }
+import ./prefixes { Prefix }
 import ./rows { are_valid }
 import ./tags { Tag }
 import ./tolls { pay_for_plan }
@@ -27,9 +29,13 @@ const largest_small_rule = 256
 const negligible_part = 64
 
 // What one field adds to a rule: its prefixes multiply the rows, and its blocking rows add to them.
-data FieldCost { prefixes: Size, blocking_rows: Int }
+data CoverCost { prefixes: Size, blocking_rows: Price }
 
-const tagged_cost = FieldCost { prefixes: 1, blocking_rows: 0 }
+// A field's holes may only be blocked because another field multiplies its prefixes. Once that one
+// has a tag, this one can change to the cover that it would have `alone`.
+data FieldCost { planned: CoverCost, alone: CoverCost }
+
+const tagged_cost = CoverCost { prefixes: 1, blocking_rows: 0 }
 
 // Each rule's costs, and the rows of the whole table and of its large rules. Those two saturate.
 data Measurement { costs: List<List<FieldCost>>, row_count: Int, large_rows: Int }
@@ -115,7 +121,7 @@ fn costliest(
     decreases (spare_bits - chosen.size, candidates.sum(each => each.saving - Int.min_value()))
     invariant every candidate in candidates { candidate.is_among(goals) }
 
-    // Savings only fall as tags are chosen, so the leader wins if its figure is still right.
+    // Savings seldom rise as tags are chosen, so the leader wins if its figure hasn't fallen.
     leader = candidates.find_max_by(each => each.saving) else panic("candidates outnumber the bits")
     work.spend(candidates.size)
     work.spend(candidates[leader].rules.size, goals[0].sets.size)
@@ -126,7 +132,7 @@ fn costliest(
     }
 
     winner = candidates.remove(leader)
-    for rule in winner.rules { costs[rule][winner.tag.field] = tagged_cost }
+    for rule in winner.rules { _ = apply_tag(edit costs[rule], winner.tag.field) }
     chosen.push(winner.tag)
   }
 
@@ -176,7 +182,7 @@ fn measure(
 
     pay_for_plan(goal, draft, tags, edit work)
     var plan = shortest_plan(goal, draft, tags)
-    costs.push(costs_in(plan))
+    costs.push(costs_in(plan, goal))
     size = plan.size() else Int.max_value()
     row_count = row_count.saturating_add(size)
     if size > largest_small_rule { large_rows = large_rows.saturating_add(size) }
@@ -189,20 +195,32 @@ fn measure(
   Measurement { costs: costs.reversed(), row_count, large_rows }
 }
 
-fn costs_in(plan: Plan) -> List<FieldCost> {
+fn costs_in(plan: Plan, goal: Goal) -> List<FieldCost> {
+  proved require plan.choices.size == goal.sets.size
   proved require every hole in plan.holes { hole.field < plan.choices.size }
   claim result.size == plan.choices.size
 
-  var costs = plan.choices.map(prefixes => FieldCost { prefixes: prefixes.size, blocking_rows: 0 })
-  for hole in plan.holes {
-    edit cost = costs[hole.field]
-    cost.blocking_rows = cost.blocking_rows.saturating_add(hole.price)
-  }
+  var prices = List.filled(plan.choices.size, Map<Prefix, Price>())
+  for hole in plan.holes { prices[hole.field][hole.prefix] = hole.price }
 
-  costs
+  List.filled_by(plan.choices.size, field => {
+    blocking_rows = total_of(prices[field].values())
+    planned = CoverCost { prefixes: plan.choices[field].size, blocking_rows }
+    set = goal.sets[field]
+    if blocking_rows > 0 and set.hull() is some(hull) {
+      // With nothing to multiply its prefixes, the field wouldn't block any other holes.
+      cover = PricedField { set, hull, prices: prices[field] }.cheapest_cover(1)
+      FieldCost {
+        planned,
+        alone: CoverCost { prefixes: cover.prefixes.size, blocking_rows: cover.price },
+      }
+    } else {
+      FieldCost { planned, alone: planned }
+    }
+  })
 }
 
-// This saturates, since a saving beyond an Int only has to outrank the smaller ones.
+// Savings saturate, since one beyond an Int only has to outrank the smaller ones.
 fn saving_of(candidate: Candidate, costs: [List<FieldCost>]) -> Int {
   proved require every rule in candidate.rules {
     rule < costs.size and candidate.tag.field < costs[rule].size
@@ -210,15 +228,39 @@ fn saving_of(candidate: Candidate, costs: [List<FieldCost>]) -> Int {
 
   var total = 0
   for rule in candidate.rules {
-    var combinations = 1
-    for field, cost in costs[rule] {
-      factor = if field == candidate.tag.field { cost.prefixes - 1 } else { cost.prefixes }
-      combinations = combinations.saturating_mul(factor)
-    }
-
-    blocking_rows = costs[rule][candidate.tag.field].blocking_rows
-    total = total.saturating_add(combinations).saturating_add(blocking_rows)
+    var trial = copy costs[rule]
+    total = total.saturating_add(apply_tag(edit trial, candidate.tag.field))
   }
 
   total
+}
+
+// Changes a rule's costs to what they'd be with a tag for one field, and returns the rows saved.
+fn apply_tag(edit costs: List<FieldCost>, field: Size) -> Int {
+  proved require field < costs.size
+  claim costs.size == (old costs).size
+
+  untagged = costs[field].planned
+  costs[field] = FieldCost { planned: tagged_cost, alone: tagged_cost }
+
+  var product: Price = 1
+  for cost in costs { product = product.saturating_mul(cost.planned.prefixes) }
+
+  var saving = product.saturating_mul(untagged.prefixes - 1).saturating_add(untagged.blocking_rows)
+  for edit cost in costs {
+    weight = product / max(cost.planned.prefixes, 1)
+    gain = cost.planned.rows(weight) - cost.alone.rows(weight)
+    if gain > 0 {
+      cost.planned = cost.alone
+      product = weight.saturating_mul(cost.alone.prefixes)
+      saving = saving.saturating_add(gain)
+    }
+  }
+
+  saving
+}
+
+// `weight` is the product of the other fields' prefixes.
+fn CoverCost.rows(self, weight: Price) -> Price {
+  weight.saturating_mul(@prefixes).saturating_add(@blocking_rows)
 }

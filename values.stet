@@ -249,7 +249,6 @@ pub fn ValueSet.prefixes_in(self, outer: Prefix) -> List<Prefix> {
 // Returns the largest prefixes in `outer` that have none of the set's values, in order.
 pub fn ValueSet.holes_in(self, outer: Prefix) -> List<Prefix> {
   decreases outer.high - outer.low
-  claim identical(result, @holes_under(outer))
   claim every hole in result { outer.contains(hole) }
   claim every value: u64 {
     in_prefixes(result, value) == (outer.has(value) and not @has(value))
@@ -264,16 +263,5 @@ pub fn ValueSet.holes_in(self, outer: Prefix) -> List<Prefix> {
       // allow(deep-input): each level halves the prefix, so there are at most 65.
       @holes_in(lower) + @holes_in(upper)
     }
-  }
-}
-
-// The holes that any search reaches, if it halves each prefix that's only partly in the set.
-pub spec fn ValueSet.holes_under(self, outer: Prefix) -> [Prefix] {
-  decreases outer.high - outer.low
-
-  match @overlap(outer) {
-    :nothing => [outer]
-    :all_of_it => []
-    :some_of_it => @holes_under(outer.halves().0) + @holes_under(outer.halves().1)
   }
 }
