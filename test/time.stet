@@ -2,7 +2,9 @@
 // multiply it.
 
 import random
-import rangemask { Condition, Range, Rule, Width, any_of, anything, between, compile, exactly }
+import rangemask {
+  Condition, Range, Rule, Table, Width, any_of, anything, between, compile, exactly,
+}
 import tasks
 
 // The fields are a source, a destination and a port.
@@ -68,13 +70,30 @@ fn later_rules(edit rng: random.Rng) -> List<Part> {
   [sources, destinations, services, sources.before(services)]
 }
 
-// Returns the number of entries, or none if they take too long to compile.
-fn size_within(limit: Duration, rules: [Rule]) -> Int? {
+// Returns none if the rules take too long to compile.
+fn table_within(limit: Duration, rules: [Rule]) -> Table? {
   tasks.isolated(limits: tasks.Limits { cpu: :total(limit) }, () => {
-    compile(widths, rules).entries.size
+    compile(widths, rules)
   }) catch tasks.StopReport(_) {
     return none
   }
+}
+
+fn hosts_before_list() -> List<Rule> {
+  hosts = List.filled_by(10_000, host => {
+    Rule { conditions: [anything(), exactly(u64(host)), anything().except(22, 22)], outcome: 1 }
+  })
+
+  addresses = List.filled_by(100_000, n => 1001 + u64(n) * 40_009)
+  hosts + [from_source(any_of(addresses.map(value => Range { low: value, high: value })), 2)]
+}
+
+fn is_right_for_hosts_before_list(compiled: Table) -> Bool {
+  compiled.entries.size <= 260_000
+    and compiled.lookup([1001, 5, 23]) == 1
+    and compiled.lookup([1001, 5, 22]) == 2
+    and compiled.lookup([1001, 10_000, 23]) == 2
+    and compiled.lookup([1002, 5, 22]) is none
 }
 
 fn main() -> u8 {
@@ -84,8 +103,14 @@ fn main() -> u8 {
     to_destination(any_of(ranges(edit rng, 5000, 1)), 2),
   ]
 
-  if size_within(10s, two_lists) != 10_000 {
+  if table_within(10s, two_lists)?.entries.size != 10_000 {
     Console.print("5,000 sources before 5,000 destinations: not 10,000 entries within 10 s")
+    code = 1
+  }
+
+  if not (table_within(10s, hosts_before_list()) is some(compiled)
+      and is_right_for_hosts_before_list(compiled)) {
+    Console.print("10,000 hosts before 100,000 addresses: not the right table within 10 s")
     code = 1
   }
 
@@ -93,7 +118,7 @@ fn main() -> u8 {
   for list in lists(edit rng) {
     for later in all_later {
       both = list.before(later)
-      if size_within(both.apart * slowdown_limit, both.rules) is none {
+      if table_within(both.apart * slowdown_limit, both.rules) is none {
         Console.print("{both.name}: over {slowdown_limit} times the {both.apart.ms()} ms apart")
         code = 1
       }
