@@ -1,5 +1,5 @@
-// Checks that a rule with a long list adds to the time that the later rules take, and doesn't
-// multiply it.
+// Checks that a rule with a long list adds to the time that the other rules take, and doesn't
+// multiply it, wherever it stands among them.
 
 import random
 import rangemask {
@@ -11,10 +11,10 @@ import tasks
 const widths: List<Width> = [32, 32, 16]
 
 // Together, the rules may take this many times what they take apart. Comparing each of the list's
-// gaps with every later entry takes several times more.
+// gaps or entries with every other rule takes several times more.
 const slowdown_limit = 10
 
-const list_size = 2000
+const list_size = 5000
 
 // `apart` is the time that the rules' parts take to compile by themselves.
 data Part { name: Text, rules: List<Rule>, apart: Duration }
@@ -30,6 +30,15 @@ fn Part.before(self, later: Part) -> Part {
     name: "{@name} before {later.name}",
     rules: @rules + later.rules,
     apart: @apart + later.apart,
+  }
+}
+
+fn Part.amid(self, others: Part) -> Part {
+  half = others.rules.size / 2
+  Part {
+    name: "{@name} amid {others.name}",
+    rules: others.rules[..half] + @rules + others.rules[half..],
+    apart: @apart + others.apart,
   }
 }
 
@@ -54,20 +63,50 @@ fn lists(edit rng: random.Rng) -> List<Part> {
   high_ports = Rule { conditions: [addresses, anything(), between(1024, 65_535)], outcome: 1 }
   [
     part("addresses", [from_source(addresses, 1)]),
+    part("addresses that agree with the rest", [
+      from_source(addresses, 1),
+      from_source(anything(), 1),
+    ]),
     part("addresses on high ports", [high_ports]),
     part("ranges", [from_source(any_of(ranges(edit rng, list_size, 1000)), 1)]),
     part("exclusions", [from_source(Condition { excluded: ranges(edit rng, list_size, 1) }, 1)]),
   ]
 }
 
-fn later_rules(edit rng: random.Rng) -> List<Part> {
+// Makes a rule for each of many destinations. Its source is drawn from a few.
+fn hosts(edit rng: random.Rng, name: Str, sources: [Condition], port: Condition) -> Part {
+  part(name, ranges(edit rng, 3000, 1).map(host => {
+    source = sources[rng.below(sources.size)]
+    Rule { conditions: [source, any_of([host]), port], outcome: rng.below(4) }
+  }))
+}
+
+fn other_rules(edit rng: random.Rng) -> List<Part> {
   sources = part("sources", [from_source(any_of(ranges(edit rng, 1000, 100_000)), 2)])
   destinations = part("destinations", [to_destination(any_of(ranges(edit rng, 2000, 1)), 3)])
   services = part("services", ranges(edit rng, 1000, 1).map(host => {
     Rule { conditions: [anything(), any_of([host]), exactly(443)], outcome: rng.below(4) }
   }))
 
-  [sources, destinations, services, sources.before(services)]
+  not_ssh = anything().except(22, 22)
+  singles = ranges(edit rng, 100, 1).map(source => any_of([source]))
+  groups = List.filled_by(10, _ => any_of(ranges(edit rng, 10, 1)))
+  [
+    sources,
+    destinations,
+    services,
+    sources.before(services),
+    hosts(edit rng, "hosts with a closed port", [anything()], not_ssh),
+    hosts(edit rng, "pairs of hosts", singles, not_ssh),
+    hosts(edit rng, "hosts for half of the sources", [between(0, (1 << 31) - 1)], exactly(443)),
+    hosts(
+      edit rng,
+      "hosts with a closed network",
+      [anything().except(10 << 24, (11 << 24) - 1)],
+      exactly(443),
+    ),
+    hosts(edit rng, "hosts for groups", groups, exactly(443)),
+  ]
 }
 
 // Returns none if the rules take too long to compile.
@@ -114,13 +153,14 @@ fn main() -> u8 {
     code = 1
   }
 
-  all_later = later_rules(edit rng)
+  all_others = other_rules(edit rng)
   for list in lists(edit rng) {
-    for later in all_later {
-      both = list.before(later)
-      if table_within(both.apart * slowdown_limit, both.rules) is none {
-        Console.print("{both.name}: over {slowdown_limit} times the {both.apart.ms()} ms apart")
-        code = 1
+    for others in all_others {
+      for both in [list.before(others), list.amid(others), others.before(list)] {
+        if table_within(both.apart * slowdown_limit, both.rules) is none {
+          Console.print("{both.name}: over {slowdown_limit} times the {both.apart.ms()} ms apart")
+          code = 1
+        }
       }
     }
   }
