@@ -34,6 +34,24 @@ pub spec fn Cover.is_cover_of(self, set: ValueSet, outer: Prefix) -> Bool {
 
 pub fn PricedField.price_of(self, hole: Prefix) -> Price { @prices.get(hole) else @otherwise }
 
+// Returns each field's holes that could be worth blocking, in order. The others wouldn't be, even
+// if each took just one row and the other fields were all expanded. That rules out nearly all of
+// the holes in a list of addresses, without a look at the later rows.
+pub fn promising_holes(sets: [ValueSet], hull: [Prefix]) -> List<List<Prefix>> {
+  proved require sets.size == hull.size
+  claim result.size == sets.size
+
+  counts = List.filled_by(sets.size, field => sets[field].prefixes_in(hull[field]).size)
+  var product: Price = 1
+  for count in counts { product = product.saturating_mul(count) }
+
+  List.filled_by(sets.size, field => {
+    at_best = PricedField { set: sets[field], hull: hull[field], prices: Map(), otherwise: 1 }
+    cover = at_best.cheapest_cover(product / max(counts[field], 1))
+    cover.prefixes.flat_map(prefix => sets[field].holes_in(prefix))
+  })
+}
+
 // Starts with one prefix for each field, and keeps making whichever change to one field saves the
 // most rows. Starting there, and not from the plain expansion, keeps the products small.
 pub fn choose_covers(fields: [PricedField]) -> List<Cover> {
@@ -46,8 +64,11 @@ pub fn choose_covers(fields: [PricedField]) -> List<Cover> {
   claim result.size == fields.size
   claim every at, field in fields { result[at].is_cover_of(field.set, field.hull) }
 
-  var covers =
-    fields.map(field => Cover { prefixes: [field.hull], price: total_of(field.prices.values()) })
+  var covers = fields.map(field => {
+    prices = field.set.holes_in(field.hull).map(hole => field.price_of(hole))
+    Cover { prefixes: [field.hull], price: total_of(prices) }
+  })
+
   loop {
     decreases row_count(covers)
     invariant covers.size == fields.size

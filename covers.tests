@@ -16,6 +16,18 @@ fn chosen(fields: [PricedField]) -> List<(Int, Int)> {
   choose_covers(fields).map(cover => (cover.prefixes.size, cover.price))
 }
 
+fn promising(ranges: [(u64, u64)]) -> List<List<u64>> {
+  sets = ranges.map(((low, high)) => ValueSet.of([Range { low, high }]))
+  hull = sets.map(set => set.hull() else panic("no set is empty"))
+  promising_holes(sets, hull).map(holes => holes.map(hole => hole.low))
+}
+
+test "a hole is only promising if blocking it could save a row" {
+  expect promising([(1, 254)]) == [[0, 255]]
+  expect promising([(3, 4)]) == [[]]
+  expect promising([(3, 4), (1, 254)]) == [[0, 2, 5, 6], [0, 255]]
+}
+
 test "holes are blocked only while that's cheaper than expanding around them" {
   expect chosen([priced(1, 254, 1)]) == [(1, 2)]
   expect chosen([priced(1, 254, 7)]) == [(14, 0)]

@@ -1,6 +1,6 @@
 // Works out the rows of one rule, given those of the rules after it.
 
-import ./covers { Price, choose_covers }
+import ./covers { Price, PricedField, choose_covers, promising_holes }
 import ./drafts { Draft }
 import ./holes { Blocker, Hole }
 import ./prefixes { Prefix }
@@ -257,9 +257,15 @@ fn blocking_plan(goal: Goal, draft: Draft, tags: [Tag], limit: Price) -> Plan {
     tags: goal.tags,
   }
 
+  promising = promising_holes(goal.sets, hull.prefixes)
+  if promising.all(holes => holes.is_empty()) { return plain_plan(goal) }
+
   blocker = Blocker { later: draft.rows_near(hull), hull, rule: goal.rule, limit }
-  fields =
-    List.filled_by(goal.sets.size, field => price_holes(blocker, field, goal.sets[field], tags))
+  fields = List.filled_by(goal.sets.size, field => {
+    prices = price_holes(blocker, field, promising[field], tags)
+    PricedField { set: goal.sets[field], hull: hull.prefixes[field], prices, otherwise: limit }
+  })
+
   choices = choose_covers(fields).map(cover => cover.prefixes)
   holes = blocker.holes_in(choices, goal.sets, tags)
 

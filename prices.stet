@@ -4,12 +4,11 @@
 // A list of addresses has about twenty holes for each, which is too many to compare with every
 // later row. So their prices share the work, and the dear ones are only estimated.
 
-import ./covers { Price, PricedField }
+import ./covers { Price }
 import ./holes { Blocker }
 import ./prefixes { Prefix }
 import ./rows { Region }
 import ./tags { Tag }
-import ./values { ValueSet }
 
 // Up to this many holes are each compared with every later row. No single range has more.
 pub const few_holes = 128
@@ -31,14 +30,17 @@ spec fn Pricer.has_rows(self, indexes: [Size]) -> Bool {
   every at in indexes { at < @blocker.later.size }
 }
 
-pub fn price_holes(blocker: Blocker, field: Size, set: ValueSet, tags: [Tag]) -> PricedField {
+// The holes are in order.
+pub fn price_holes(
+  blocker: Blocker,
+  field: Size,
+  holes: [Prefix],
+  tags: [Tag],
+) -> Map<Prefix, Price> {
   proved require blocker.is_valid(tags) and field < blocker.hull.prefixes.size
   claim never panics except ["deep recursion"]
   claim terminates
-  claim result.set == set and result.hull == blocker.hull.prefixes[field]
 
-  hull = blocker.hull.prefixes[field]
-  holes = set.holes_in(hull)
   prices = if holes.size <= few_holes {
     holes.map(hole => blocker.price_of(field, hole, tags))
   } else {
@@ -47,7 +49,7 @@ pub fn price_holes(blocker: Blocker, field: Size, set: ValueSet, tags: [Tag]) ->
 
   var by_hole = Map<Prefix, Price>()
   for at, hole in holes { by_hole[hole] = prices[at] }
-  PricedField { set, hull, prices: by_hole }
+  by_hole
 }
 
 fn prices_of_many(blocker: Blocker, field: Size, holes: [Prefix], tags: [Tag]) -> List<Price> {

@@ -1,6 +1,6 @@
 import random
 import ./rows { Row }
-import ./values { Range }
+import ./values { Range, ValueSet }
 
 fn random_prefix(edit rng: random.Rng) -> Prefix {
   low = u64(rng.below(1 << 12))
@@ -34,9 +34,9 @@ fn prices_and_sizes(edit rng: random.Rng, blocker: Blocker) -> List<(Price, Pric
     Range { low: value, high: value }
   }))
 
-  priced = price_holes(blocker, 0, set, two_tags())
-  expect priced.prices.size > few_holes
-  priced.prices.map((hole, price) => (price, blocker.price_of(0, hole, two_tags())))
+  prices = price_holes(blocker, 0, set.holes_in(whole), two_tags())
+  expect prices.size > few_holes
+  prices.map((hole, price) => (price, blocker.price_of(0, hole, two_tags())))
 }
 
 test "a list's holes have their exact prices in front of a few rows" (seed: u64) {
