@@ -1,26 +1,20 @@
 // The table while it's being built. A rule's blocking rows depend on the rules after it, so it's
 // built from its end, one rule at a time.
 
-import ./rows { Region, Row, act_alike, decide, is_within }
+import ./later { Later }
+import ./rows { Region, Row, are_valid, bounds_of, decide, is_bounded_by }
+import ./runs { Run, rows_in, runs_of }
 import ./tags { Tag }
 import ./work { Amount }
 
 // One rule's rows. Most rules are nowhere near each other, and `bounds` lets a search skip them.
-type Section { bounds: Region, rows: List<Row> }
-  claim is_bounded_by(@rows, @bounds)
-  claim @rows.size > 0 and @bounds.prefixes.size == @rows[0].region.prefixes.size
+type Section { bounds: Region, runs: List<Run> }
+  claim is_bounded_by(rows_in(@runs), @bounds)
+  claim rows_in(@runs).size > 0 and @bounds.prefixes.size == rows_in(@runs)[0].region.prefixes.size
 
 // The last section is the front of the table.
 pub type Draft { sections: List<Section>, pub readonly size: Size }
-  claim @size == @sections.sum(section => section.rows.size)
-
-spec fn is_bounded_by(rows: [Row], bounds: Region) -> Bool {
-  every row in rows {
-    every key: List<u64> {
-      if is_within(row.region.prefixes, key) { is_within(bounds.prefixes, key) }
-    }
-  }
-}
+  claim @size == @sections.sum(section => rows_in(section.runs).size)
 
 // The outcome that the table so far gives a key.
 pub spec fn Draft.outcome(self, tags: [Tag], key: [u64]) -> Int? {
@@ -29,15 +23,15 @@ pub spec fn Draft.outcome(self, tags: [Tag], key: [u64]) -> Int? {
 
 spec fn outcome_in(sections: [Section], tags: [Tag], key: [u64]) -> Int? {
   front = sections.last() else return none
-  decide(front.rows, tags, key, outcome_in(sections[..sections.size - 1], tags, key))
+  decide(rows_in(front.runs), tags, key, outcome_in(sections[..sections.size - 1], tags, key))
 }
 
 // The rows so far, in the table's order.
-pub spec fn Draft.listed(self) -> [Row] { rows_in(@sections) }
+pub spec fn Draft.listed(self) -> [Row] { listed_in(@sections) }
 
-spec fn rows_in(sections: [Section]) -> [Row] {
+spec fn listed_in(sections: [Section]) -> [Row] {
   front = sections.last() else return []
-  front.rows + rows_in(sections[..sections.size - 1])
+  rows_in(front.runs) + listed_in(sections[..sections.size - 1])
 }
 
 pub fn Draft.new() -> Draft {
@@ -47,87 +41,48 @@ pub fn Draft.new() -> Draft {
   Draft { sections: [], size: 0 }
 }
 
-pub fn Draft.put_in_front(edit self, take rows: List<Row>) {
+pub fn Draft.put_in_front(edit self, rows: [Row]) {
   proved require every row in rows { row.region.prefixes.size == rows[0].region.prefixes.size }
   proved require @size + rows.size <= Size.largest()
-  claim @size == old @size + (old rows).size
-  claim identical(@listed(), old rows + (old self).listed())
+  claim @size == old @size + rows.size
+  claim identical(@listed(), rows + (old self).listed())
   claim every tags: List<Tag>, key: List<u64> {
-    @outcome(tags, key) == decide(old rows, tags, key, (old self).outcome(tags, key))
+    @outcome(tags, key) == decide(rows, tags, key, (old self).outcome(tags, key))
   }
 
   if rows.is_empty() { return }
 
   @size += rows.size
-  @sections.push(Section { bounds: bounds_of(rows), rows })
+  @sections.push(Section { bounds: bounds_of(rows), runs: runs_of(rows) })
 }
 
-// Returns the rows that could hold a key in the region, in order.
-pub fn Draft.rows_near(self, region: Region) -> List<Row> {
-  proved require every row in @listed() { row.region.prefixes.size == region.prefixes.size }
-  claim never panics
-  claim every row in result { @listed().has(row) }
-  claim every tags: List<Tag>, key: List<u64> {
-    if is_within(region.prefixes, key) { decide(result, tags, key, none) == @outcome(tags, key) }
+// Returns the rows that matter to the keys in a region.
+pub fn Draft.within(self, region: Region, tags: [Tag]) -> Later {
+  proved require region.is_valid(region.prefixes.size, tags)
+    and are_valid(@listed(), region.prefixes.size, tags)
+  claim result.suits(region, tags)
+  claim every key: List<u64> {
+    if region.holds(tags, key) { result.outcome(tags, key) == @outcome(tags, key) }
   }
 
-  var near = List<Row>()
-  for at, section in reverse @sections {
-    invariant every tags: List<Tag>, key: List<u64> {
-      if is_within(region.prefixes, key) {
-        decide(near, tags, key, outcome_in(@sections[..at], tags, key)) == @outcome(tags, key)
-      }
-    }
-
-    invariant every row in rows_in(@sections[..at]) { @listed().has(row) }
-
-    near.append(section.rows_near(region))
+  var near = List<Run>()
+  for section in reverse @sections {
+    if section.bounds.may_meet(region) { near.extend(section.runs) }
   }
 
-  near
+  Later { runs: near }.within(region, tags)
 }
 
-// Adds up `per_test` for each comparison that `rows_near` makes, and `weigh` for each row that it
-// returns.
-pub fn Draft.steps_near(
-  self,
-  region: Region,
-  per_test: Amount,
-  weigh: fn(Row) -> Amount,
-) -> Amount {
+// Counts the sections and runs that `within` compares with the region.
+pub fn Draft.comparisons_with(self, region: Region) -> Amount {
   proved require every row in @listed() { row.region.prefixes.size == region.prefixes.size }
 
-  var steps = per_test.saturating_mul(@sections.size)
-  for at, section in reverse @sections {
-    invariant every row in rows_in(@sections[..at]) { @listed().has(row) }
-
-    prove every row in section.rows { @listed().has(row) }
-    if not section.bounds.may_meet(region) { continue }
-
-    steps = steps.saturating_add(per_test.saturating_mul(section.rows.size))
-    for row in section.rows {
-      if row.region.may_meet(region) { steps = steps.saturating_add(weigh(row)) }
-    }
+  var count: Amount = @sections.size
+  for section in @sections {
+    if section.bounds.may_meet(region) { count = count.saturating_add(section.runs.size) }
   }
 
-  steps
-}
-
-fn Section.rows_near(self, region: Region) -> List<Row> {
-  claim every row in result { @rows.has(row) }
-  claim every tags: List<Tag>, key: List<u64> {
-    if is_within(region.prefixes, key) { act_alike(result, @rows, tags, key) }
-  }
-
-  if not @bounds.may_meet(region) { return [] }
-
-  var near = List<Row>()
-  for at, row in @rows {
-    prove identical(@rows[..at + 1], @rows[..at] + [row])
-    if row.region.may_meet(region) { near.push(row) }
-  }
-
-  near
+  count
 }
 
 pub fn Draft.rows(self) -> List<Row> {
@@ -138,26 +93,13 @@ pub fn Draft.rows(self) -> List<Row> {
 
   var all = List<Row>()
   for at, section in reverse @sections {
-    invariant all.size == @sections[at..].sum(each => each.rows.size)
+    invariant all.size == @sections[at..].sum(each => rows_in(each.runs).size)
     invariant every tags: List<Tag>, key: List<u64> {
       decide(all, tags, key, outcome_in(@sections[..at], tags, key)) == @outcome(tags, key)
     }
 
-    all.extend(section.rows)
+    for run in section.runs { run.add_to(edit all) }
   }
 
   all
-}
-
-fn bounds_of(rows: [Row]) -> Region {
-  require not rows.is_empty()
-  require rows.all(row => row.region.prefixes.size == rows[0].region.prefixes.size)
-  claim is_bounded_by(rows, result) and result.prefixes.size == rows[0].region.prefixes.size
-
-  var bounds = copy rows[0].region.prefixes
-  for row in rows {
-    bounds = List.filled_by(bounds.size, field => bounds[field].joined(row.region.prefixes[field]))
-  }
-
-  Region { prefixes: bounds }
 }

@@ -2,30 +2,25 @@
 // each hole may repeat all of the later rows, and together they may not fit in memory.
 
 import ./covers { Price }
+import ./later { Later, block, stand_in_for }
 import ./prefixes { Prefix }
-import ./rows { Region, Row, are_valid, block, decide, rows_reaching, stand_in_for }
+import ./rows { Region, Row, are_valid }
 import ./tags { Tag }
-import ./values { Range, ValueSet, in_prefixes }
+import ./values { ValueSet, in_prefixes }
 
-// The later rows are searched once for this many neighboring holes, which make up an area. Each
-// hole is then only compared with the rows that reach its area.
-pub const holes_per_area = 64
+// The keys in the hull that have this field in this prefix.
+pub data Hole { field: Size, prefix: Prefix }
 
-// The keys in the hull that have this field in this prefix. `price` is the rows that block them.
-pub data Hole { field: Size, prefix: Prefix, area: Range, price: Price }
-
-// What it takes to block a rule's holes. `later` has the later rules' rows that are near its hull.
+// What it takes to block a rule's holes. `later` has the later rules' rows that matter in its hull.
 // A hole that takes more than `limit` rows may be priced at that, and then can't be listed.
 pub data Blocker {
   hull: Region = Region { prefixes: [] },
-  later: List<Row> = [],
+  later: Later = Later {},
   rule: Size = 0,
   limit: Price = 0,
 }
 
-pub spec fn Blocker.is_valid(self, tags: [Tag]) -> Bool {
-  @hull.is_valid(@hull.prefixes.size, tags) and are_valid(@later, @hull.prefixes.size, tags)
-}
+pub spec fn Blocker.is_valid(self, tags: [Tag]) -> Bool { @later.suits(@hull, tags) }
 
 pub spec fn Blocker.blocks(self, holes: [Hole], tags: [Tag], key: [u64]) -> Bool {
   @hull.holds(tags, key) and any_hole_has(holes, key)
@@ -35,31 +30,29 @@ pub spec fn any_hole_has(holes: [Hole], key: [u64]) -> Bool {
   any hole in holes { hole.field < key.size and hole.prefix.has(key[hole.field]) }
 }
 
-// Unless it's the limit, a hole's price is exactly the number of rows that `rows` lists for it.
-pub spec fn Blocker.has_priced(self, holes: [Hole], tags: [Tag]) -> Bool {
-  every hole in holes {
-    hole.area.low <= hole.prefix.low
-      and hole.prefix.high <= hole.area.high
-      and (hole.price == @limit or @takes_its_price(hole, tags))
+pub spec fn Blocker.can_block(self, holes: [Hole], tags: [Tag]) -> Bool {
+  @is_valid(tags) and every hole in holes {
+    hole.field < @hull.prefixes.size and @hull.prefixes[hole.field].contains(hole.prefix)
   }
 }
 
-spec fn Blocker.takes_its_price(self, hole: Hole, tags: [Tag]) -> Bool {
-  @is_valid(tags)
-    and hole.field < @hull.prefixes.size
-    and @near(hole.field, hole.area, tags).rows_for(hole.field, hole.prefix, tags) is some(rows)
-    and rows.size == hole.price
+// Unless it's the limit, a hole's price is exactly the number of rows that `rows` lists for it.
+pub spec fn Blocker.has_priced(self, holes: [Hole], prices: [Price], tags: [Tag]) -> Bool {
+  decreases holes.size
+
+  if not @can_block(holes, tags) or prices.size != holes.size { return false }
+  if holes.size == 0 { return true }
+  if holes.size == 1 { return prices[0] == @price_of(holes[0], tags) }
+
+  half = split_point(holes)
+  near = @near(holes, tags)
+  near.has_priced(holes[..half], prices[..half], tags)
+    and near.has_priced(holes[half..], prices[half..], tags)
 }
 
 // Returns the holes that the choices of prefixes let through by mistake.
-pub fn Blocker.holes_in(
-  self,
-  choices: [List<Prefix>],
-  sets: [ValueSet],
-  tags: [Tag],
-) -> List<Hole> {
-  proved require @is_valid(tags) and choices.size == sets.size == @hull.prefixes.size
-  claim @has_priced(result, tags)
+pub fn holes_in(choices: [List<Prefix>], sets: [ValueSet]) -> List<Hole> {
+  proved require choices.size == sets.size
   claim every hole in result {
     hole.field < sets.size and any prefix in choices[hole.field] { prefix.contains(hole.prefix) }
   }
@@ -82,21 +75,13 @@ pub fn Blocker.holes_in(
       }
     }
 
-    holes.append(@holes_in_field(choices[field], field, set, tags))
+    holes.append(holes_in_field(choices[field], field, set))
   }
 
   holes
 }
 
-fn Blocker.holes_in_field(
-  self,
-  prefixes: [Prefix],
-  field: Size,
-  set: ValueSet,
-  tags: [Tag],
-) -> List<Hole> {
-  proved require @is_valid(tags) and field < @hull.prefixes.size
-  claim @has_priced(result, tags)
+fn holes_in_field(prefixes: [Prefix], field: Size, set: ValueSet) -> List<Hole> {
   claim every hole in result {
     hole.field == field and any prefix in prefixes { prefix.contains(hole.prefix) }
   }
@@ -106,91 +91,101 @@ fn Blocker.holes_in_field(
       == (field < key.size and in_prefixes(prefixes, key[field]) and not set.has(key[field]))
   }
 
-  gaps = prefixes.flat_map(prefix => set.holes_in(prefix))
-  var holes = List<Hole>()
-  while holes.size < gaps.size {
-    decreases gaps.size - holes.size
-    invariant holes.size <= gaps.size and @has_priced(holes, tags)
-    invariant every at, hole in holes { hole.field == field and hole.prefix == gaps[at] }
-
-    holes.append(@holes_in_area(field, gaps[holes.size..].first_items(holes_per_area), tags))
-  }
-
-  holes
+  prefixes.flat_map(prefix => set.holes_in(prefix)).map(prefix => Hole { field, prefix })
 }
 
-fn Blocker.holes_in_area(self, field: Size, gaps: [Prefix], tags: [Tag]) -> List<Hole> {
-  proved require @is_valid(tags) and field < @hull.prefixes.size
-  claim result.size == gaps.size and @has_priced(result, tags)
-  claim every at, hole in result { hole.field == field and hole.prefix == gaps[at] }
+// Returns where to divide holes that are in order. Within a field, that's between the halves of
+// their area, since a part that straddled those would still have all of the area's rows.
+pub fn split_point(holes: [Hole]) -> Size {
+  proved require holes.size > 1
+  claim 0 < result < holes.size
 
-  area = Range {
-    low: gaps.map(gap => gap.low).min() else return [],
-    high: gaps.map(gap => gap.high).max() else return [],
-  }
+  first = holes[0]
+  last = holes[holes.size - 1]
+  if first.field != last.field { return holes.size / 2 }
 
-  near = @near(field, area, tags)
-  gaps.map(prefix => Hole { field, prefix, area, price: near.price_of(field, prefix, tags) })
+  area = first.prefix.joined(last.prefix)
+  middle = area.low + (area.high - area.low) / 2
+  1 + holes[1..holes.size - 1].partition_point(hole => hole.prefix.low <= middle)
 }
 
-pub spec fn Blocker.can_list(self, holes: [Hole], tags: [Tag]) -> Bool {
-  @is_valid(tags) and @has_priced(holes, tags) and every hole in holes {
-    hole.price < @limit
-      and hole.field < @hull.prefixes.size
-      and @hull.prefixes[hole.field].contains(hole.prefix)
-  }
+// The list is divided again and again, so that each hole is only compared with the rows near it.
+pub fn Blocker.prices_of(self, holes: [Hole], tags: [Tag]) -> List<Price> {
+  proved require @can_block(holes, tags)
+  decreases holes.size
+  claim result.size == holes.size and @has_priced(holes, result, tags)
+
+  if holes.size <= 1 { return holes.map(hole => @price_of(hole, tags)) }
+
+  half = split_point(holes)
+  near = @near(holes, tags)
+
+  // allow(deep-input): each level halves the list or its area, so there are at most 121.
+  near.prices_of(holes[..half], tags) + near.prices_of(holes[half..], tags)
 }
 
-pub fn Blocker.rows(self, holes: [Hole], tags: [Tag]) -> List<Row> {
-  proved require @can_list(holes, tags)
-  claim result.size == holes.sum(hole => hole.price)
-    and are_valid(result, @hull.prefixes.size, tags)
+pub spec fn Blocker.can_list(self, holes: [Hole], prices: [Price], tags: [Tag]) -> Bool {
+  @can_block(holes, tags)
+    and @has_priced(holes, prices, tags)
+    and every price in prices { price < @limit }
+}
+
+// It takes the same steps as `prices_of`, so that it finds just the rows that were counted.
+pub fn Blocker.rows(self, holes: [Hole], prices: [Price], tags: [Tag]) -> List<Row> {
+  proved require @can_list(holes, prices, tags)
+  decreases holes.size
+  claim result.size == prices.sum() and are_valid(result, @hull.prefixes.size, tags)
   claim every row in result { row.rule == @rule and row.region.is_inside(@hull.prefixes) }
   claim every key: List<u64> {
     stand_in_for(result, @later, tags, key, @blocks(holes, tags, key))
   }
 
-  var blocking = List<Row>(), near = Blocker {}
-  for at, hole in holes {
-    invariant at == 0 or identical(near, @near(holes[at - 1].field, holes[at - 1].area, tags))
-
-    if at == 0 or holes[at - 1].field != hole.field or holes[at - 1].area != hole.area {
-      near = @near(hole.field, hole.area, tags)
-    }
-
-    blocking.append(near.rows_for(hole.field, hole.prefix, tags) else panic("it's under the limit"))
+  if holes.is_empty() { return [] }
+  if holes.size == 1 {
+    return @rows_for(holes[0], tags) else panic("it's under the limit")
   }
 
-  blocking
+  half = split_point(holes)
+  near = @near(holes, tags)
+
+  // allow(deep-input): each level halves the list or its area, so there are at most 121.
+  var rows = near.rows(holes[..half], prices[..half], tags)
+  rows.append(near.rows(holes[half..], prices[half..], tags))
+  rows
 }
 
-// Returns a blocker for the holes in one area, without the later rows that don't reach it.
-fn Blocker.near(self, field: Size, area: Range, tags: [Tag]) -> Blocker {
-  proved require @is_valid(tags) and field < @hull.prefixes.size
+// Returns a blocker for just these holes, without the later rows that don't matter around them.
+fn Blocker.near(self, holes: [Hole], tags: [Tag]) -> Blocker {
+  proved require @can_block(holes, tags) and holes.size > 0
   claim result.is_valid(tags)
   claim identical(result.hull, @hull) and result.rule == @rule and result.limit == @limit
   claim every key: List<u64> {
-    if field < key.size and area.low <= key[field] <= area.high {
-      decide(result.later, tags, key, none) == decide(@later, tags, key, none)
-    }
+    if @blocks(holes, tags, key) { result.later.outcome(tags, key) == @later.outcome(tags, key) }
   }
 
-  @with_later(rows_reaching(@later, field, area))
+  field = holes[0].field
+  var area = holes[0].prefix
+  for hole in holes {
+    if hole.field != field { return self }
+    area = area.joined(hole.prefix)
+  }
+
+  @with_later(@later.within(@hull.narrowed(field, area), tags))
 }
 
-pub fn Blocker.with_later(self, take later: List<Row>) -> Blocker {
+pub fn Blocker.with_later(self, take later: Later) -> Blocker {
   Blocker { hull: @hull, later, rule: @rule, limit: @limit }
 }
 
 // Returns how many rows block one hole, or the limit if the search for them is abandoned.
-pub fn Blocker.price_of(self, field: Size, prefix: Prefix, tags: [Tag]) -> Price {
-  proved require @is_valid(tags) and field < @hull.prefixes.size
+pub fn Blocker.price_of(self, hole: Hole, tags: [Tag]) -> Price {
+  proved require @is_valid(tags) and hole.field < @hull.prefixes.size
 
-  @rows_for(field, prefix, tags)?.size else @limit
+  @rows_for(hole, tags)?.size else @limit
 }
 
-fn Blocker.rows_for(self, field: Size, prefix: Prefix, tags: [Tag]) -> List<Row>? {
-  proved require @is_valid(tags) and field < @hull.prefixes.size
+fn Blocker.rows_for(self, hole: Hole, tags: [Tag]) -> List<Row>? {
+  proved require @is_valid(tags) and hole.field < @hull.prefixes.size
 
-  block(@hull.narrowed(field, prefix), @later, tags, @rule, @limit)
+  block(@hull.narrowed(hole.field, hole.prefix), @later, tags, @rule, @limit)
 }

@@ -2,9 +2,9 @@
 
 import ./covers { Price, PricedField, choose_covers, promising_holes }
 import ./drafts { Draft }
-import ./holes { Blocker, Hole }
+import ./holes { Blocker, Hole, holes_in }
 import ./prefixes { Prefix }
-import ./prices { price_holes }
+import ./prices { few_holes, price_holes }
 import ./rows {
   Region, Row, are_valid, combination_count, combinations, decide, is_covered, is_within,
   product_follows_sizes, product_of_ones, product_of_sizes,
@@ -22,6 +22,7 @@ pub data Goal { rule: Size, sets: List<ValueSet>, outcome: Int?, tags: List<Size
 pub data Plan {
   blocker: Blocker = Blocker {},
   holes: List<Hole> = [],
+  prices: List<Price> = [],
   choices: List<List<Prefix>>,
   tags: List<Size>,
 }
@@ -55,13 +56,11 @@ pub spec fn Goal.decide(self, tags: [Tag], key: [u64], otherwise: Int?) -> Int? 
 
 // The same, under the plan's rows.
 pub spec fn Plan.decide(self, goal: Goal, tags: [Tag], key: [u64], otherwise: Int?) -> Int? {
-  if @blocker.blocks(@holes, tags, key) { return decide(@blocker.later, tags, key, none) }
+  if @blocker.blocks(@holes, tags, key) { return @blocker.later.outcome(tags, key) }
   if is_covered(@choices, key) and has_tags(tags, @tags, key) { goal.outcome } else { otherwise }
 }
 
-pub spec fn Plan.row_count(self) -> Int {
-  @holes.sum(hole => hole.price) + product_of_sizes(@choices)
-}
+pub spec fn Plan.row_count(self) -> Int { @prices.sum() + product_of_sizes(@choices) }
 
 pub spec fn Plan.is_inside(self, outer: [Prefix]) -> Bool {
   (@holes.is_empty() or @blocker.hull.is_inside(outer))
@@ -74,7 +73,7 @@ pub spec fn Plan.is_inside(self, outer: [Prefix]) -> Bool {
 pub spec fn Plan.can_list(self, goal: Goal, tags: [Tag]) -> Bool {
   @choices.size == goal.sets.size
     and are_tags_for(goal.sets.size, @tags, tags)
-    and @blocker.can_list(@holes, tags)
+    and @blocker.can_list(@holes, @prices, tags)
     and (@holes.is_empty()
       or (@blocker.rule == goal.rule and @blocker.hull.prefixes.size == goal.sets.size))
 }
@@ -128,22 +127,15 @@ pub fn Plan.size(self) -> Int? {
   claim if result is some(size) { size == @row_count() } else { @row_count() > Int.max_value() }
 
   var size = try combination_count(@choices)
-  for hole in @holes { size = try size.checked_add(hole.price) }
+  for price in @prices { size = try size.checked_add(price) }
   size
 }
 
 pub fn Plan.blocking_size(self) -> Size {
   proved require @row_count() <= Size.largest()
-  claim result == @holes.sum(hole => hole.price)
+  claim result == @prices.sum()
 
-  var size = 0
-  for at, hole in @holes {
-    invariant size == @holes[..at].sum(each => each.price)
-
-    size += hole.price
-  }
-
-  size
+  @prices.sum()
 }
 
 pub fn Plan.rows(self, goal: Goal, tags: [Tag]) -> List<Row> {
@@ -160,13 +152,13 @@ pub fn Plan.rows(self, goal: Goal, tags: [Tag]) -> List<Row> {
     }
   }
 
-  @blocker.rows(@holes, tags) + combinations(@choices).map(prefixes => {
+  @blocker.rows(@holes, @prices, tags) + combinations(@choices).map(prefixes => {
     Row { region: Region { prefixes, tags: @tags }, outcome: goal.outcome, rule: goal.rule }
   })
 }
 
 pub fn plain_plan(goal: Goal) -> Plan {
-  claim result.holes.is_empty() and result.tags == goal.tags
+  claim result.holes.is_empty() and result.prices.is_empty() and result.tags == goal.tags
   claim identical(result.blocker, Blocker {})
   claim every key: List<u64> { is_covered(result.choices, key) == in_sets(goal.sets, key) }
   claim goal.expands_to(result.choices)
@@ -260,14 +252,18 @@ fn blocking_plan(goal: Goal, draft: Draft, tags: [Tag], limit: Price) -> Plan {
   promising = promising_holes(goal.sets, hull.prefixes)
   if promising.all(holes => holes.is_empty()) { return plain_plan(goal) }
 
-  blocker = Blocker { later: draft.rows_near(hull), hull, rule: goal.rule, limit }
+  // The prices of many holes are estimated by counting rows, which mustn't include hidden ones.
+  var later = draft.within(hull, tags)
+  if promising.any(holes => holes.size > few_holes) { later = later.without_hidden(hull, tags) }
+
+  blocker = Blocker { later, hull, rule: goal.rule, limit }
   fields = List.filled_by(goal.sets.size, field => {
     prices = price_holes(blocker, field, promising[field], tags)
     PricedField { set: goal.sets[field], hull: hull.prefixes[field], prices, otherwise: limit }
   })
 
   choices = choose_covers(fields).map(cover => cover.prefixes)
-  holes = blocker.holes_in(choices, goal.sets, tags)
+  holes = holes_in(choices, goal.sets)
 
   // The holes take nothing from the rule, and the later rows that matter to them are all at hand.
   prove every key: List<u64> {
@@ -276,5 +272,5 @@ fn blocking_plan(goal: Goal, draft: Draft, tags: [Tag], limit: Price) -> Plan {
     }
   }
 
-  Plan { blocker, holes, choices, tags: goal.tags }
+  Plan { prices: blocker.prices_of(holes, tags), blocker, holes, choices, tags: goal.tags }
 }

@@ -61,9 +61,6 @@ pub fn Prefix.halves(self) -> (Prefix, Prefix) {
 
 pub fn Prefix.meets(self, other: Prefix) -> Bool { @low <= other.high and other.low <= @high }
 
-// Whether the prefix has any of the values from low to high.
-pub fn Prefix.reaches(self, low: u64, high: u64) -> Bool { @low <= high and low <= @high }
-
 pub fn Prefix.contains(self, other: Prefix) -> Bool { @low <= other.low and other.high <= @high }
 
 // Two prefixes can only meet if one contains the other.

@@ -1,125 +1,118 @@
 // Prices the holes in one field of a rule, for the search for covers. A price is never too low, but
 // it only guides that search: the rows of the holes that it chooses are counted again exactly.
 //
-// A list of addresses has about twenty holes for each, which is too many to compare with every
-// later row. So their prices share the work, and the dear ones are only estimated.
+// A long list has too many holes to compare each with every later row. So their prices share the
+// work, and the dear ones are only estimated.
 
-import ./covers { Price }
-import ./holes { Blocker }
+import ./covers { Price, total_of }
+import ./holes { Blocker, Hole, split_point }
+import ./later { Later, block }
 import ./prefixes { Prefix }
-import ./rows { Region }
+import ./runs { Run }
 import ./tags { Tag }
 
 // Up to this many holes are each compared with every later row. No single range has more.
 pub const few_holes = 128
 
-// Past that, a hole's price is estimated if more than this many later rows run right through it.
-// Each row that's repeated for a hole counts against it, and leaving it unblocked takes at most 64
-// more prefixes, so such a hole seldom pays.
-const few_crossing_rows = 64
-
-// Later rows are referred to by their indexes in `blocker.later`. The `spanning` ones don't depend
-// on this field, so all of the holes that no other row reaches have the same price, `shared`.
-data Pricer { blocker: read Blocker, tags: [Tag], field: Size, spanning: List<Size>, shared: Price }
-
-spec fn Pricer.is_valid(self) -> Bool {
-  @blocker.is_valid(@tags) and @field < @blocker.hull.prefixes.size and @has_rows(@spanning)
-}
-
-spec fn Pricer.has_rows(self, indexes: [Size]) -> Bool {
-  every at in indexes { at < @blocker.later.size }
-}
+// Past that, a hole's price is estimated if more than this many later rows matter in it. Each row
+// that's repeated for a hole counts against it, and leaving it unblocked takes at most 64 more
+// prefixes, so such a hole seldom pays.
+pub const few_rows = 64
 
 // The holes are in order.
 pub fn price_holes(
   blocker: Blocker,
   field: Size,
-  holes: [Prefix],
+  prefixes: [Prefix],
   tags: [Tag],
 ) -> Map<Prefix, Price> {
   proved require blocker.is_valid(tags) and field < blocker.hull.prefixes.size
   claim never panics except ["deep recursion"]
   claim terminates
 
+  holes = prefixes.map(prefix => Hole { field, prefix })
   prices = if holes.size <= few_holes {
-    holes.map(hole => blocker.price_of(field, hole, tags))
+    holes.map(hole => blocker.price_of(hole, tags))
   } else {
-    prices_of_many(blocker, field, holes, tags)
+    prices_of_many(blocker, field, holes, tags, 0)
   }
 
   var by_hole = Map<Prefix, Price>()
-  for at, hole in holes { by_hole[hole] = prices[at] }
+  for at, hole in holes { by_hole[hole.prefix] = prices[at] }
   by_hole
 }
 
-fn prices_of_many(blocker: Blocker, field: Size, holes: [Prefix], tags: [Tag]) -> List<Price> {
-  proved require blocker.is_valid(tags) and field < blocker.hull.prefixes.size
-  claim result.size == holes.size
-
-  hull = blocker.hull.prefixes[field]
-  var spanning = List<Size>(), others = List<Size>()
-  for at, row in blocker.later {
-    if not row.region.may_hold_some_of(blocker.hull, tags) { continue }
-    if row.region.spans(field, hull, tags) { spanning.push(at) } else { others.push(at) }
-    if row.region.contains(blocker.hull, tags) { break }
-  }
-
-  shared = blocker.with_later(spanning.map(at => blocker.later[at])).price_of(field, hull, tags)
-  Pricer { blocker, tags, field, spanning, shared }.prices_of(holes, others)
-}
-
-// The holes are in order, and `others` has the rows that may reach them, apart from `spanning`.
-fn Pricer.prices_of(self, holes: [Prefix], others: [Size]) -> List<Price> {
-  proved require @is_valid() and @has_rows(others)
+// Divides the holes until the later rows treat them all alike. `left_out` counts the rows that
+// reach all of them, but have been thinned out of the blocker's.
+fn prices_of_many(
+  blocker: Blocker,
+  field: Size,
+  holes: [Hole],
+  tags: [Tag],
+  left_out: Price,
+) -> List<Price> {
+  proved require blocker.is_valid(tags) and field < blocker.hull.prefixes.size and holes.size > 0
   decreases holes.size
   claim result.size == holes.size
 
-  if holes.is_empty() { return [] }
-  around = @blocker.hull.narrowed(@field, holes[0].joined(holes[holes.size - 1]))
-  near = others.filter(at => @blocker.later[at].region.may_hold_some_of(around, @tags))
+  area = holes[0].prefix.joined(holes[holes.size - 1].prefix)
+  region = blocker.hull.narrowed(field, area)
+  later = blocker.later.within(region, tags)
+  if holes.size == 1 or later.runs.all(run => run.spans(field, area, tags)) {
+    if later.runs.size <= few_rows
+        and block(region, later, tags, blocker.rule, few_rows) is some(rows) {
+      return List.filled(holes.size, rows.size)
+    }
 
-  if near.is_empty() { return List.filled(holes.size, @shared) }
-  if holes.size == 1 { return [@price_of(holes[0], near)] }
+    return List.filled(holes.size, total_of([later.row_count(), left_out, 1]))
+  }
 
-  // allow(deep-input): each level halves the list, so there are at most 57.
-  @prices_of(holes[..holes.size / 2], near) + @prices_of(holes[holes.size / 2..], near)
+  (runs, dropped) = thinned(opened(later.runs, holes.size, field, area, tags), field, area, tags)
+  near = blocker.with_later(Later { runs, fallback: later.fallback })
+  half = split_point(holes)
+  all_left_out = left_out.saturating_add(dropped)
+
+  // allow(deep-input): each level halves the area, so there are at most 65.
+  prices_of_many(near, field, holes[..half], tags, all_left_out)
+    + prices_of_many(near, field, holes[half..], tags, all_left_out)
 }
 
-fn Pricer.price_of(self, hole: Prefix, near: [Size]) -> Price {
-  proved require @is_valid() and @has_rows(near)
-  claim never panics
+// Replaces each short bundle with its parts, unless it spans the area. Some of those may span it,
+// and the rest only reach a few of the holes.
+fn opened(runs: [Run], longest: Size, field: Size, area: Prefix, tags: [Tag]) -> List<Run> {
+  var all = List<Run>()
+  for run in runs {
+    if run is :bundle(bundle) and run.size() <= longest and not run.spans(field, area, tags) {
+      all.extend(bundle.parts)
+    } else {
+      all.push(run)
+    }
+  }
 
-  // The first row that holds all of the hole hides the rest. Of `spanning`, only the last can.
-  region = @blocker.hull.narrowed(@field, hole)
-  closing = (near + @spanning.last_items(1))
-    .filter(at => @blocker.later[at].region.contains(region, @tags))
-    .min()
-
-  prove if closing is some(at) { at < @blocker.later.size }
-
-  // The rows just before it aren't repeated if they agree with it.
-  end = closing else @blocker.later.size
-  fallback = @blocker.later.get(end)?.outcome
-  needed = max(@end_of_needed(@spanning, end, fallback), @end_of_needed(near, end, fallback))
-  spanning = below(@spanning, needed)
-  others = below(near, needed)
-
-  crossing = others.count(at => @blocker.later[at].region.prefixes[@field].contains(hole))
-  if spanning.size + crossing > few_crossing_rows { return spanning.size + others.size + 1 }
-
-  prove @has_rows(spanning + others)
-  var rows = (spanning + others).sorted()
-  if closing is some(at) { rows.push(at) }
-  prove @has_rows(rows)
-  @blocker.with_later(rows.map(at => @blocker.later[at])).price_of(@field, hole, @tags)
+  all
 }
 
-// Returns the index after the last of these rows that's before `end` and has another outcome.
-fn Pricer.end_of_needed(self, rows: [Size], end: Int, fallback: Int?) -> Int {
-  proved require @has_rows(rows)
+// Of the runs that span the area, keeps just enough to show that a hole is dear, and counts the
+// other rows. Rows aren't repeated if they and all after them agree with the fallback, so each
+// unbroken stretch also keeps its last two changes of outcome.
+fn thinned(runs: [Run], field: Size, area: Prefix, tags: [Tag]) -> (List<Run>, Price) {
+  var kept = List<Run>(), dropped: Price = 0, spanning = 0, in_stretch = 0
+  for run in runs {
+    if not run.spans(field, area, tags) {
+      in_stretch = 0
+    } else if spanning <= few_rows {
+      spanning += 1
+    } else if in_stretch > 0 and run.only_gives(kept[kept.size - 1].first_outcome()) {
+      dropped = dropped.saturating_add(run.size())
+      continue
+    } else if in_stretch == 2 {
+      dropped = dropped.saturating_add(kept.remove(kept.size - 2).size())
+    } else {
+      in_stretch += 1
+    }
 
-  last = below(rows, end).last_where(at => @blocker.later[at].outcome != fallback) else return 0
-  last + 1
+    kept.push(run)
+  }
+
+  (kept, dropped)
 }
-
-fn below(indexes: [Size], end: Int) -> [Size] { indexes[..indexes.partition_point(at => at < end)] }

@@ -5,11 +5,7 @@ part proofs/rows
 
 import ./prefixes { Prefix }
 import ./tags { Tag, are_tags_for, has_tags }
-import ./values { Range, in_prefixes }
-
-// How many of the latest rows are searched for one that hides the next. That row is usually close
-// by, and searching them all would take quadratic time. A miss only costs an entry.
-const hiding_window = 32
+import ./values { in_prefixes }
 
 // The keys whose every field is in that field's prefix, and that have all of these tags.
 pub data Region { prefixes: List<Prefix>, tags: List<Size> = [] }
@@ -64,11 +60,6 @@ pub spec fn any_holds(rows: [Row], tags: [Tag], key: [u64]) -> Bool {
   any row in rows { row.region.holds(tags, key) }
 }
 
-pub spec fn act_alike(a: [Row], b: [Row], tags: [Tag], key: [u64]) -> Bool {
-  any_holds(a, tags, key) == any_holds(b, tags, key)
-    and decide(a, tags, key, none) == decide(b, tags, key, none)
-}
-
 pub fn Region.narrowed(self, field: Size, prefix: Prefix) -> Region {
   proved require field < @prefixes.size
 
@@ -117,7 +108,7 @@ pub fn Region.contains(self, other: Region, tags: [Tag]) -> Bool {
     and @tags.all(tag => other.tags.has(tag) or tags[tag].overlap(other.prefixes) == :all_of_it)
 }
 
-fn Region.intersection(self, other: Region, tags: [Tag]) -> Region? {
+pub fn Region.intersection(self, other: Region, tags: [Tag]) -> Region? {
   proved require @is_valid(other.prefixes.size, tags) and other.is_valid(other.prefixes.size, tags)
   claim every key: List<u64> {
     (result is some(both) and both.holds(tags, key))
@@ -151,107 +142,25 @@ fn Region.intersection(self, other: Region, tags: [Tag]) -> Region? {
   Region { prefixes, tags: needed }
 }
 
-// Returns the rows that have some value in the range in this field, in order.
-pub fn rows_reaching(rows: [Row], field: Size, range: Range) -> List<Row> {
-  proved require every row in rows { field < row.region.prefixes.size }
-  claim every row in result { rows.has(row) }
-  claim every tags: List<Tag>, key: List<u64> {
-    if field < key.size and range.low <= key[field] <= range.high {
-      act_alike(result, rows, tags, key)
-    }
-  }
-
-  var near = List<Row>()
-  for at, row in rows {
-    prove identical(rows[..at + 1], rows[..at] + [row])
-    if row.region.prefixes[field].reaches(range.low, range.high) { near.push(row) }
-  }
-
-  near
-}
-
-// If the key is blocked, the rows catch it and give it its later outcome. If not, they let it pass.
-pub spec fn stand_in_for(
-  rows: [Row],
-  later: [Row],
-  tags: [Tag],
-  key: [u64],
-  is_blocked: Bool,
-) -> Bool {
-  any_holds(rows, tags, key) == is_blocked
-    and if is_blocked {
-      decide(rows, tags, key, none) == decide(later, tags, key, none)
-    }
-}
-
-// Returns the rows that keep a region out of a rule.
-//
-// A matcher stops at its first match, so these can't send a key on to the later rows. They give
-// the later rows' answers themselves: each one that reaches into the region is repeated, cut down
-// to fit, and a last row catches the rest. The result is none if the search is abandoned, which it
-// only is once more than `limit` rows are needed.
-pub fn block(region: Region, later: [Row], tags: [Tag], rule: Size, limit: Int) -> List<Row>? {
-  proved require region.is_valid(region.prefixes.size, tags)
-    and are_valid(later, region.prefixes.size, tags)
-  claim never panics
-  claim terminates
-  claim if result is some(rows) { are_valid(rows, region.prefixes.size, tags) }
-  claim if result is some(rows) {
+pub spec fn is_bounded_by(rows: [Row], bounds: Region) -> Bool {
+  every row in rows {
     every key: List<u64> {
-      stand_in_for(rows, later, tags, key, region.holds(tags, key))
+      if is_within(row.region.prefixes, key) { is_within(bounds.prefixes, key) }
     }
   }
+}
 
-  claim if result is some(rows) {
-    every row in rows { row.rule == rule and row.region.is_inside(region.prefixes) }
+pub fn bounds_of(rows: [Row]) -> Region {
+  require not rows.is_empty()
+  require rows.all(row => row.region.prefixes.size == rows[0].region.prefixes.size)
+  claim is_bounded_by(rows, result) and result.prefixes.size == rows[0].region.prefixes.size
+
+  var bounds = copy rows[0].region.prefixes
+  for row in rows {
+    bounds = List.filled_by(bounds.size, field => bounds[field].joined(row.region.prefixes[field]))
   }
 
-  var kept = List<Row>(), fallback: Int? = none
-  for at, row in later {
-    invariant fallback is none and are_valid(kept, region.prefixes.size, tags)
-    invariant every key: List<u64> {
-      if region.holds(tags, key) {
-        decide(later, tags, key, none)
-          == decide(kept, tags, key, decide(later[at..], tags, key, none))
-      } else {
-        not any_holds(kept, tags, key)
-      }
-    }
-
-    part = row.region.intersection(region, tags) else continue
-    if row.region.contains(region, tags) {
-      fallback = row.outcome
-      break
-    }
-
-    if kept.last_items(hiding_window).any(earlier => earlier.region.contains(part, tags)) {
-      continue
-    }
-
-    // After a change of outcome, the loop below can't remove the rows that have been kept so far.
-    if kept.size >= limit and kept.last() is some(last) and last.outcome != row.outcome {
-      return none
-    }
-
-    kept.push(Row { region: part, outcome: row.outcome, rule, is_blocking: true })
-  }
-
-  while kept.last() is some(last) and last.outcome == fallback {
-    invariant every key: List<u64> {
-      if region.holds(tags, key) {
-        decide(later, tags, key, none) == decide(kept, tags, key, fallback)
-      } else {
-        not any_holds(kept, tags, key)
-      }
-    }
-
-    // The last row gives the keys that reach it just what they'd get without it.
-    prove identical(kept, kept[..kept.size - 1] + [last])
-    _ = kept.pop()
-  }
-
-  kept.push(Row { region, outcome: fallback, rule, is_blocking: true })
-  kept
+  Region { prefixes: bounds }
 }
 
 pub spec fn is_covered(choices: [List<Prefix>], key: [u64]) -> Bool {

@@ -122,3 +122,28 @@ test "no other set would have made better use of the bit" (seed: u64) {
     }
   }
 }
+
+// Returns the entries that a rule for one host takes, with a closed port, in front of other rules.
+fn host_share(later: [Rule], default_outcome: Int? = none) -> Size {
+  host = rule([anything(), exactly(5), anything().except(22, 22)], 1)
+  compile([32, 32, 16], [host] + later, default_outcome: default_outcome).shares[0].entries
+}
+
+test "a long list only makes a gap dear if its entries would have to be repeated" {
+  addresses = points(1000, 40_009, 1001)
+  list = rule([addresses, anything(), anything()], 2)
+  expect host_share([list]) == 16
+  expect host_share([list], default_outcome: 2) == 2
+  expect host_share([list, rule([anything(), anything(), exactly(22)], 2)]) == 2
+  expect host_share([rule([addresses, anything(), between(1024, 65_535)], 2)]) == 2
+  expect host_share([rule([anything(), addresses, anything()], 2)]) == 2
+  expect host_share([rule([between(0, (1 << 30) - 1), anything(), exactly(22)], 3), list]) == 3
+}
+
+test "hidden rules don't make a long list's gaps dear" {
+  later = [rule([anything(), between(0, 127)], 2)]
+    + List.filled_by(100, port => rule([anything(), exactly(u64(port))], 3))
+
+  rules = [rule([except_points(200, 20_000_000, 1001), anything()], 1)] + later
+  expect compile([32, 16], rules).shares[0].entries == 401
+}

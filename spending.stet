@@ -201,7 +201,7 @@ fn costs_in(plan: Plan, goal: Goal) -> List<FieldCost> {
   claim result.size == plan.choices.size
 
   var prices = List.filled(plan.choices.size, Map<Prefix, Price>())
-  for hole in plan.holes { prices[hole.field][hole.prefix] = hole.price }
+  for at, hole in plan.holes { prices[hole.field][hole.prefix] = plan.prices[at] }
 
   List.filled_by(plan.choices.size, field => {
     blocking_rows = total_of(prices[field].values())

@@ -3,11 +3,11 @@
 
 import ./covers { total_of }
 import ./drafts { Draft }
-import ./holes { holes_per_area }
 import ./plans { Goal, plain_plan }
 import ./prefixes { Prefix }
 import ./prices { few_holes }
-import ./rows { Region, Row, are_valid }
+import ./rows { Region, are_valid }
+import ./runs { Run }
 import ./tags { Tag }
 import ./work { Amount, Work }
 
@@ -58,24 +58,26 @@ pub fn pay_for_plan(goal: Goal, draft: Draft, tags: [Tag], edit work: Work) {
     work.spend(pieces, steps_per_piece + steps_per_piece_per_round * rounds)
   }
 
-  per_test = Chore.compare_with_rule.cost(1, field_count)
-  work.spend(draft.steps_near(hull, per_test, row => steps_against(row, holes, plain_size)))
+  work.spend(Chore.compare_with_rule.cost(draft.comparisons_with(hull), field_count))
+  for run in draft.within(hull, tags).runs {
+    work.spend(run.size(), steps_against(run, holes, plain_size))
+  }
 }
 
-// The steps that it takes to weigh one later row against each field's holes.
-fn steps_against(row: Row, holes: [List<Prefix>], plain_size: Amount) -> Amount {
-  proved require row.region.prefixes.size == holes.size
+// The steps that it takes to weigh each row of a later run against each field's holes.
+fn steps_against(run: Run, holes: [List<Prefix>], plain_size: Amount) -> Amount {
+  proved require run.bounds().prefixes.size == holes.size
 
   var steps = Chore.copy_out.cost(1, holes.size)
   for field, prefixes in holes {
-    own = row.region.prefixes[field]
+    own = run.bounds().prefixes[field]
     rest = prefixes[prefixes.partition_point(hole => hole.high < own.low)..]
     reached = rest.partition_point(hole => hole.low <= own.high)
 
     // In a long list, a row is only counted against most of the holes that it reaches. It's
     // compared with each area of those that are chosen, which are fewer than the plain expansion's
     // rows.
-    comparisons = min(prefixes.size, few_holes) + min(prefixes.size, plain_size) / holes_per_area
+    comparisons = min(prefixes.size, few_holes) + min(prefixes.size, plain_size) / 64
     repeats = min(reached, max(few_holes, plain_size))
     steps = steps
       .saturating_add(reached)

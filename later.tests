@@ -1,4 +1,7 @@
-import ./values { ValueSet }
+import random
+import ./prefixes { Prefix }
+import ./runs { runs_of }
+import ./values { Range, ValueSet }
 
 // These regions have one field.
 fn region(low: u64, high: u64) -> Region { Region { prefixes: [Prefix { low, high }] } }
@@ -10,8 +13,8 @@ fn rows_of(lines: [Line]) -> List<Row> {
 }
 
 // Blocks the values from 4 to 7.
-fn blocked(later: [Line], limit: Int = 99) -> List<Line>? {
-  blocking = try block(region(4, 7), rows_of(later), [], 0, limit)
+fn blocked(later: [Line], limit: Price = 99) -> List<Line>? {
+  blocking = try block(region(4, 7), Later { runs: runs_of(rows_of(later)) }, [], 0, limit)
   expect blocking.all(row => row.rule == 0)
   blocking.map(row => (row.region.prefixes[0].low, row.region.prefixes[0].high, row.outcome))
 }
@@ -46,7 +49,8 @@ test "the search is only abandoned if the limit is sure to be passed" {
 fn blocked_before_tag(low: u64, high: u64) -> List<(List<Size>, Int?)> {
   tags = [Tag { field: 0, set: ValueSet.of([Range { low, high }]) }]
   later = [Row { region: Region { ..region(0, 15), tags: [0] }, outcome: 1, rule: 1 }]
-  blocking = block(region(4, 7), later, tags, 0, 99) else panic("the limit is generous")
+  blocking = block(region(4, 7), Later { runs: runs_of(later) }, tags, 0, 99)
+    else panic("the limit is generous")
   blocking.map(row => (row.region.tags, row.outcome))
 }
 
@@ -54,4 +58,27 @@ test "a tag is only repeated where the region leaves it open" {
   expect blocked_before_tag(6, 12) == [([0], 1), ([], none)]
   expect blocked_before_tag(3, 12) == [([], 1)]
   expect blocked_before_tag(9, 12) == [([], none)]
+}
+
+// Most are small, and most have the same outcome, as in a list.
+fn random_lines(edit rng: random.Rng, count: Size) -> List<Line> {
+  List.filled_by(count, _ => {
+    low = u64(rng.below(4096))
+    prefix = Prefix.around(low, low ^ u64(rng.below(1 << rng.below(8))))
+    (prefix.low, prefix.high, if rng.below(50) == 0 { none } else { 1 })
+  })
+}
+
+test "bundled rows are blocked just as loose ones are" (seed: u64) {
+  var rng = random.new(seed)
+  rows = rows_of(random_lines(edit rng, 257 + rng.below(100)))
+  fallback = if rng.below(2) == 0 { none } else { 1 }
+  bundled = Later { runs: runs_of(rows), fallback }
+  loose = Later { runs: rows.flat_map(row => runs_of([row])), fallback }
+  expect bundled.runs.size == 1 and loose.runs.size == rows.size
+
+  for (low, high, _) in random_lines(edit rng, 10) + [(0, 4095, none)] {
+    expect block(region(low, high), bundled, [], 0, 999)
+      == block(region(low, high), loose, [], 0, 999)
+  }
 }

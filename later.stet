@@ -1,0 +1,168 @@
+// What the rules after one do with the keys in a region, and the rows that stand in for them there.
+
+import ./covers { Price, total_of }
+import ./rows { Region, Row, any_holds, are_valid, decide }
+import ./runs { Run, rows_in }
+import ./tags { Tag }
+
+// How many of the latest rows are searched for one that hides the next. That row is usually close
+// by, and searching them all would take quadratic time. A miss only costs an entry.
+const hiding_window = 32
+
+// Bundles may be searched this many times for each row that a region is allowed, and for a few
+// more. That's enough to find each of its rows in a long list, but not to go through many hidden
+// ones.
+const looks_per_row = 8
+const spare_rows = 8
+
+// A key that none of the rows holds gets the fallback.
+pub data Later { runs: List<Run> = [], fallback: Int? = none }
+
+pub spec fn Later.outcome(self, tags: [Tag], key: [u64]) -> Int? {
+  decide(rows_in(@runs), tags, key, @fallback)
+}
+
+pub spec fn Later.is_valid(self, field_count: Int, tags: [Tag]) -> Bool {
+  are_valid(rows_in(@runs), field_count, tags)
+}
+
+pub spec fn Later.suits(self, region: Region, tags: [Tag]) -> Bool {
+  region.is_valid(region.prefixes.size, tags) and @is_valid(region.prefixes.size, tags)
+}
+
+pub spec fn Later.agrees_with(self, other: Later, region: Region, tags: [Tag]) -> Bool {
+  every key: List<u64> {
+    if region.holds(tags, key) { @outcome(tags, key) == other.outcome(tags, key) }
+  }
+}
+
+pub fn Later.row_count(self) -> Price { total_of(@runs.map(run => run.size())) }
+
+// Returns just the runs that matter in the region. The first row that holds all of it becomes the
+// fallback, and the runs just before that aren't needed if they agree with it.
+pub fn Later.within(self, region: Region, tags: [Tag]) -> Later {
+  proved require @suits(region, tags)
+  claim result.suits(region, tags) and result.agrees_with(self, region, tags)
+
+  var near = List<Run>(), fallback = @fallback
+  for run in @runs {
+    if not run.may_hold_some_of(region, tags) { continue }
+    if run is :single(row) and row.region.contains(region, tags) {
+      fallback = row.outcome
+      break
+    }
+
+    near.push(run)
+  }
+
+  while near.last() is some(last) and last.only_gives(fallback) { _ = near.pop() }
+  Later { runs: near, fallback }
+}
+
+// Leaves out the runs whose keys in the region are all taken by a row shortly before them.
+pub fn Later.without_hidden(self, region: Region, tags: [Tag]) -> Later {
+  proved require @suits(region, tags)
+  claim result.suits(region, tags) and result.agrees_with(self, region, tags)
+
+  var shown = List<Run>()
+  for run in @runs {
+    part = run.bounds().intersection(region, tags) else continue
+    is_hidden = shown.last_items(hiding_window)
+      .any(earlier => { earlier is :single(row) and row.region.contains(part, tags) })
+
+    if not is_hidden { shown.push(run) }
+  }
+
+  Later { runs: shown, fallback: @fallback }
+}
+
+// If the key is blocked, the rows catch it and give it its later outcome. If not, they let it pass.
+pub spec fn stand_in_for(
+  rows: [Row],
+  later: Later,
+  tags: [Tag],
+  key: [u64],
+  is_blocked: Bool,
+) -> Bool {
+  any_holds(rows, tags, key) == is_blocked
+    and if is_blocked { decide(rows, tags, key, none) == later.outcome(tags, key) }
+}
+
+// The most runs inside bundles that `block` looks at.
+pub fn most_looks(limit: Price) -> Price {
+  limit.saturating_add(spare_rows).saturating_mul(looks_per_row)
+}
+
+// Returns the rows that keep a region out of a rule.
+//
+// A matcher stops at its first match, so these can't send a key on to the later rows. They give
+// the later rows' answers themselves: each one that reaches into the region is repeated, cut down
+// to fit, and a last row catches the rest. The result is none if the search is abandoned, because
+// more than `limit` rows seem to be needed.
+pub fn block(region: Region, later: Later, tags: [Tag], rule: Size, limit: Price) -> List<Row>? {
+  proved require later.suits(region, tags)
+  claim never panics except ["deep recursion"]
+  claim terminates
+  claim if result is some(rows) { are_valid(rows, region.prefixes.size, tags) }
+  claim if result is some(rows) {
+    every key: List<u64> {
+      stand_in_for(rows, later, tags, key, region.holds(tags, key))
+    }
+  }
+
+  claim if result is some(rows) {
+    every row in rows { row.rule == rule and row.region.is_inside(region.prefixes) }
+  }
+
+  near = later.within(region, tags)
+  var kept = List<Row>(), looks: Price = most_looks(limit).saturating_add(near.runs.size)
+  fallback = match repeat(near.runs, region, tags, rule, limit, edit kept, edit looks) {
+    :open => near.fallback
+    :closed(outcome) => outcome
+    :abandoned => return none
+  }
+
+  while kept.last() is some(last) and last.outcome == fallback { _ = kept.pop() }
+  kept.push(Row { region, outcome: fallback, rule, is_blocking: true })
+  kept
+}
+
+// A region is closed by a row that holds all of it.
+type Progress = open | closed(outcome: Int?) | abandoned
+
+// Adds to `kept` the part of each row that's in the region, unless an earlier one hides it.
+fn repeat(
+  runs: [Run],
+  region: Region,
+  tags: [Tag],
+  rule: Size,
+  limit: Price,
+  edit kept: List<Row>,
+  edit looks: Price,
+) -> Progress {
+  for run in runs {
+    if not run.may_hold_some_of(region, tags) { continue }
+    if run is :single(row) and row.region.contains(region, tags) { return :closed(row.outcome) }
+    if looks == 0 { return :abandoned }
+    looks -= 1
+
+    part = run.bounds().intersection(region, tags) else continue
+    if kept.last_items(hiding_window).any(earlier => earlier.region.contains(part, tags)) {
+      continue
+    }
+
+    match run {
+      :single(row) => {
+        if kept.size >= limit { return :abandoned }
+        kept.push(Row { region: part, outcome: row.outcome, rule, is_blocking: true })
+      }
+      :bundle(bundle) => {
+        // allow(deep-input): bundles are at most 20 deep.
+        progress = repeat(bundle.parts, region, tags, rule, limit, edit kept, edit looks)
+        if progress != :open { return progress }
+      }
+    }
+  }
+
+  :open
+}

@@ -1,0 +1,190 @@
+// The rows after a rule, in a form that can be searched without looking at them all.
+//
+// A list of addresses takes so many rows that each earlier rule can't go through them. So they're
+// tied into bundles, which can be passed over or given up on whole.
+
+import ./prefixes { Prefix }
+import ./rows { Region, Row, any_holds, are_valid, bounds_of, is_bounded_by, is_within }
+import ./tags { Tag }
+import ./values { Range, ValueSet, in_sets }
+
+// Up to this many of a rule's rows are left loose.
+const most_loose_rows = 256
+
+const parts_per_bundle = 8
+
+// Some rows that are next to each other in the table. A copy shares them.
+pub type Run = single(Frozen<Row>) | bundle(Frozen<Bundle>)
+
+pub type Bundle {
+  pub readonly parts: List<Run>,
+  size: Size,
+
+  // It has the tags that all of the rows test.
+  bounds: Region,
+
+  // For each field, the values that some row has, and whether all of the rows have the same ones.
+  sets: List<ValueSet>,
+  is_uniform: List<Bool>,
+
+  // The first row's outcome, and whether any other row's differs.
+  outcome: Int?,
+  is_mixed: Bool,
+}
+  claim @sets.size == @is_uniform.size == @bounds.prefixes.size
+  claim sums_up(rows_in(@parts), @bounds, @sets)
+  claim @is_mixed or every row in rows_in(@parts) { row.outcome == @outcome }
+
+spec fn sums_up(rows: [Row], bounds: Region, sets: [ValueSet]) -> Bool {
+  rows.size > 0
+    and bounds.prefixes.size == rows[0].region.prefixes.size
+    and is_bounded_by(rows, bounds)
+    and every row in rows {
+      (every tag in bounds.tags { row.region.tags.has(tag) }) and every key: List<u64> {
+        if is_within(row.region.prefixes, key) { in_sets(sets, key) }
+      }
+    }
+}
+
+pub spec fn Run.rows(self) -> [Row] {
+  match self {
+    :single(row) => [row]
+    :bundle(bundle) => rows_in(bundle.parts)
+  }
+}
+
+pub spec fn rows_in(runs: [Run]) -> [Row] { runs.flat_map(run => run.rows()) }
+
+// A rule's blocking rows are kept apart from the rest, which then have just one outcome.
+pub fn runs_of(rows: [Row]) -> List<Run> {
+  proved require every row in rows { row.region.prefixes.size == rows[0].region.prefixes.size }
+  claim identical(rows_in(result), rows)
+
+  blocking = rows.count(row => row.is_blocking)
+  tied_if_many(rows[..blocking]) + tied_if_many(rows[blocking..])
+}
+
+fn tied_if_many(rows: [Row]) -> List<Run> {
+  proved require every row in rows { row.region.prefixes.size == rows[0].region.prefixes.size }
+  claim identical(rows_in(result), rows)
+
+  if rows.size > most_loose_rows { return [tied(rows)] }
+  rows.map(row => Run.single(Frozen.of(row)))
+}
+
+fn tied(rows: [Row]) -> Run {
+  proved require rows.size > 0
+  proved require every row in rows { row.region.prefixes.size == rows[0].region.prefixes.size }
+  decreases rows.size
+  claim identical(result.rows(), rows)
+
+  first = rows[0]
+  if rows.size == 1 { return :single(Frozen.of(first)) }
+
+  part_size = if rows.size <= 2 * parts_per_bundle {
+    1
+  } else {
+    max(rows.size.ceil_div(parts_per_bundle), parts_per_bundle)
+  }
+
+  var parts = List<Run>(), done = 0
+  while done < rows.size {
+    decreases rows.size - done
+    invariant 0 <= done <= rows.size and identical(rows_in(parts), rows[..done])
+
+    // allow(deep-input): each level divides the rows by eight, so there are at most 20.
+    part = rows[done..].first_items(part_size)
+    parts.push(tied(part))
+    done += part.size
+  }
+
+  field_count = first.region.prefixes.size
+  tags = first.region.tags.filter(tag => rows.all(row => row.region.tags.has(tag)))
+  :bundle(Frozen.of(Bundle {
+    parts,
+    size: rows.size,
+    bounds: Region { prefixes: bounds_of(rows).prefixes, tags },
+    sets: List.filled_by(field_count, field => values_in(rows, field)),
+    is_uniform: List.filled_by(field_count, field => {
+      rows.all(row => row.region.prefixes[field] == first.region.prefixes[field])
+    }),
+    outcome: first.outcome,
+    is_mixed: rows.any(row => row.outcome != first.outcome),
+  }))
+}
+
+fn values_in(rows: [Row], field: Size) -> ValueSet {
+  proved require every row in rows { field < row.region.prefixes.size }
+  claim every row in rows, value: u64 {
+    if row.region.prefixes[field].has(value) { result.has(value) }
+  }
+
+  ValueSet.of(rows.map(row => {
+    prefix = row.region.prefixes[field]
+    Range { low: prefix.low, high: prefix.high }
+  }))
+}
+
+// Adds copies of the run's rows to a list.
+pub fn Run.add_to(self, edit rows: List<Row>) {
+  claim identical(rows, old rows + @rows())
+
+  match self {
+    :single(row) => rows.push(row)
+
+    // allow(deep-input): bundles are at most 20 deep.
+    :bundle(bundle) => for part in bundle.parts { part.add_to(edit rows) }
+  }
+}
+
+pub fn Run.size(self) -> Size {
+  match self {
+    :single(_) => 1
+    :bundle(bundle) => bundle.size
+  }
+}
+
+// A region that holds all of the run's keys.
+pub fn Run.bounds(self) -> read Region {
+  match self {
+    :single(row) => row.region
+    :bundle(bundle) => bundle.bounds
+  }
+}
+
+pub fn Run.first_outcome(self) -> Int? {
+  match self {
+    :single(row) => row.outcome
+    :bundle(bundle) => bundle.outcome
+  }
+}
+
+pub fn Run.only_gives(self, outcome: Int?) -> Bool {
+  claim if result {
+    every row in @rows() { row.outcome == outcome }
+  }
+
+  @first_outcome() == outcome and not (self is :bundle(bundle) and bundle.is_mixed)
+}
+
+pub fn Run.may_hold_some_of(self, region: Region, tags: [Tag]) -> Bool {
+  proved require are_valid(@rows(), region.prefixes.size, tags)
+  claim every key: List<u64> {
+    if region.holds(tags, key) and any_holds(@rows(), tags, key) { result }
+  }
+
+  if not @bounds().may_hold_some_of(region, tags) { return false }
+  :bundle(bundle) = self else return true
+  bundle.sets.size.all_below(
+    field => bundle.sets[field].overlap(region.prefixes[field]) != :nothing
+  )
+}
+
+// Whether every row takes in all of the prefix's values in this field.
+pub fn Run.spans(self, field: Size, prefix: Prefix, tags: [Tag]) -> Bool {
+  proved require @bounds().is_valid(@bounds().prefixes.size, tags)
+    and field < @bounds().prefixes.size
+
+  @bounds().spans(field, prefix, tags)
+    and not (self is :bundle(bundle) and not bundle.is_uniform[field])
+}
