@@ -147,3 +147,38 @@ test "hidden rules don't make a long list's gaps dear" {
   rules = [rule([except_points(200, 20_000_000, 1001), anything()], 1)] + later
   expect compile([32, 16], rules).shares[0].entries == 401
 }
+
+fn one_of(values: [u64]) -> Condition {
+  any_of(values.map(value => Range { low: value, high: value }))
+}
+
+// The fields are a protocol, an address and two ports.
+fn protocols_before_icmp(protocols: [u64]) -> List<Rule> {
+  [rule([one_of(protocols), anything(), between(1, 65_534), between(1, 65_534)], 1)]
+    + single_values(1000, 3, 1000).map(address => {
+      rule([exactly(1), any_of([address]), anything(), anything()], 2)
+    })
+}
+
+test "rules for ICMP don't inflate a rule for TCP or UDP" {
+  widths: List<Width> = [8, 32, 16, 16]
+  rules = protocols_before_icmp([6, 17])
+  for compiled in untrimmed_and_trimmed(widths, rules) {
+    expect compiled.entries.size <= 1010
+    expect compiled.lookup([17, 5, 1, 65_534]) == 1 and compiled.lookup([1, 1003, 0, 0]) == 2
+    expect compiled.lookup([6, 1000, 0, 80]) is none and compiled.lookup([7, 1000, 80, 80]) is none
+  }
+
+  expect compile(widths, rules, max_entries: 2048) succeeds
+  expect compile(widths, protocols_before_icmp([6, 17, 132])).entries.size <= 1015
+}
+
+test "rules for the ports between a rule's two don't inflate it" {
+  rules = [rule([except_points(100, 40_000_000, 1001), one_of([80, 443])], 1)]
+    + List.filled_by(100, n => rule([anything(), exactly(100 + u64(n))], 2))
+
+  compiled = compile([32, 16], rules)
+  expect compiled.entries.size <= 302
+  expect compiled.lookup([1002, 443]) == 1 and compiled.lookup([1001, 150]) == 2
+  expect compiled.lookup([1001, 80]) is none
+}
