@@ -182,3 +182,28 @@ test "rules for the ports between a rule's two don't inflate it" {
   expect compiled.lookup([1002, 443]) == 1 and compiled.lookup([1001, 150]) == 2
   expect compiled.lookup([1001, 80]) is none
 }
+
+// The later rules have random values in the two narrow fields, or any, so some share the first
+// rule's values, and the rest lie between or beside them.
+test "a rule is no longer than if it were written once for each of its values" (seed: u64) {
+  var rng = random.new(seed)
+  values =
+    List.filled_by(2, _ => Set.of(List.filled_by(1 + rng.below(3), _ => u64(rng.below(16)))).keys())
+  ports = List.filled_by(2, _ => between(1 + u64(rng.below(2)), 254))
+  kinds = List.filled_by(1 + rng.below(3), _ => {
+    List.filled_by(2, _ => if rng.below(3) == 0 { anything() } else { exactly(u64(rng.below(16))) })
+  })
+
+  later = List.filled_by(rng.below(60), host => {
+    rule(kinds[rng.below(kinds.size)] + [anything(), anything(), exactly(u64(host))], 2 + host % 2)
+  })
+
+  whole = rule([one_of(values[0]), one_of(values[1])] + ports + [anything()], 1)
+  by_hand = values[0].flat_map(a => {
+    values[1].map(b => rule([exactly(a), exactly(b)] + ports + [anything()], 1))
+  })
+
+  widths: List<Width> = [4, 4, 8, 8, 6]
+  expect compile(widths, [whole] + later).entries.size
+    <= compile(widths, by_hand + later).entries.size
+}
