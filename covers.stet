@@ -35,19 +35,22 @@ pub spec fn Cover.is_cover_of(self, set: ValueSet, outer: Prefix) -> Bool {
 pub fn PricedField.price_of(self, hole: Prefix) -> Price { @prices.get(hole) else @otherwise }
 
 // Returns each field's holes that could be worth blocking, in order. The others wouldn't be, even
-// if each took just one row and the other fields were all expanded. That rules out nearly all of
-// the holes in a list of addresses, without a look at the later rows.
-pub fn promising_holes(sets: [ValueSet], hull: [Prefix]) -> List<List<Prefix>> {
-  proved require sets.size == hull.size
+// if each took just one row and the other fields all had their `plain` prefixes. That rules out
+// nearly all of the holes in a list of addresses, without a look at the later rows.
+pub fn promising_holes(
+  sets: [ValueSet],
+  hull: [Prefix],
+  plain: [List<Prefix>],
+) -> List<List<Prefix>> {
+  proved require sets.size == hull.size == plain.size
   claim result.size == sets.size
 
-  counts = List.filled_by(sets.size, field => sets[field].prefixes_in(hull[field]).size)
   var product: Price = 1
-  for count in counts { product = product.saturating_mul(count) }
+  for prefixes in plain { product = product.saturating_mul(prefixes.size) }
 
   List.filled_by(sets.size, field => {
     at_best = PricedField { set: sets[field], hull: hull[field], prices: Map(), otherwise: 1 }
-    cover = at_best.cheapest_cover(product / max(counts[field], 1))
+    cover = at_best.cheapest_cover(product / max(plain[field].size, 1))
     cover.prefixes.flat_map(prefix => sets[field].holes_in(prefix))
   })
 }
@@ -55,10 +58,6 @@ pub fn promising_holes(sets: [ValueSet], hull: [Prefix]) -> List<List<Prefix>> {
 // Starts with one prefix for each field, and keeps making whichever change to one field saves the
 // most rows. Starting there, and not from the plain expansion, keeps the products small.
 pub fn choose_covers(fields: [PricedField]) -> List<Cover> {
-  proved require every field in fields {
-    not field.set.ranges.is_empty() and field.set.is_inside(field.hull)
-  }
-
   claim never panics except ["deep recursion"]
   claim terminates
   claim result.size == fields.size
@@ -81,8 +80,7 @@ pub fn choose_covers(fields: [PricedField]) -> List<Cover> {
         found.0 < fields.size and found.1.is_cover_of(fields[found.0].set, fields[found.0].hull)
       }
 
-      prove in_prefixes(covers[at].prefixes, field.set.ranges[0].low)
-      weight = product / covers[at].prefixes.size
+      weight = product / max(covers[at].prefixes.size, 1)
       cover = field.cheapest_cover(weight)
       saving = covers[at].cost(weight) - cover.cost(weight)
       if saving > best_saving {
@@ -102,7 +100,7 @@ pub fn choose_covers(fields: [PricedField]) -> List<Cover> {
 
 // The counts in this search saturate. They only guide it, since any cover gives a correct table,
 // and a plan's rows are counted again exactly.
-fn row_count(covers: [Cover]) -> Price {
+pub fn row_count(covers: [Cover]) -> Price {
   product_of(covers).saturating_add(total_of(covers.map(cover => cover.price)))
 }
 

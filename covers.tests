@@ -19,7 +19,8 @@ fn chosen(fields: [PricedField]) -> List<(Int, Int)> {
 fn promising(ranges: [(u64, u64)]) -> List<List<u64>> {
   sets = ranges.map(((low, high)) => ValueSet.of([Range { low, high }]))
   hull = sets.map(set => set.hull() else panic("no set is empty"))
-  promising_holes(sets, hull).map(holes => holes.map(hole => hole.low))
+  promising_holes(sets, hull, sets.map(set => set.prefixes()))
+    .map(holes => holes.map(hole => hole.low))
 }
 
 test "a hole is only promising if blocking it could save a row" {

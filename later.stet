@@ -38,25 +38,43 @@ pub spec fn Later.agrees_with(self, other: Later, region: Region, tags: [Tag]) -
 
 pub fn Later.row_count(self) -> Price { total_of(@runs.map(run => run.size())) }
 
-// Returns just the runs that matter in the region. The first row that holds all of it becomes the
-// fallback, and the runs just before that aren't needed if they agree with it.
+// Returns just the runs that matter in the region.
 pub fn Later.within(self, region: Region, tags: [Tag]) -> Later {
   proved require @suits(region, tags)
   claim result.suits(region, tags) and result.agrees_with(self, region, tags)
 
-  var near = List<Run>(), fallback = @fallback
-  for run in @runs {
-    if not run.may_hold_some_of(region, tags) { continue }
+  (end, fallback) = @ending_in(region, tags)
+  Later { runs: @runs[..end].filter(run => run.may_hold_some_of(region, tags)), fallback }
+}
+
+// Returns how many of the runs are needed in the region, and its fallback. That comes from the
+// first row that holds all of it, and the runs just before that one aren't needed if they agree
+// with it.
+fn Later.ending_in(self, region: Region, tags: [Tag]) -> (Size, Int?) {
+  proved require @suits(region, tags)
+  claim result.0 <= @runs.size
+  claim every key: List<u64> {
+    if region.holds(tags, key) {
+      decide(rows_in(@runs[..result.0]), tags, key, result.1) == @outcome(tags, key)
+    }
+  }
+
+  var end = @runs.size, fallback = @fallback
+  for at, run in @runs {
     if run is :single(row) and row.region.contains(region, tags) {
+      end = at
       fallback = row.outcome
       break
     }
-
-    near.push(run)
   }
 
-  while near.last() is some(last) and last.only_gives(fallback) { _ = near.pop() }
-  Later { runs: near, fallback }
+  while end > 0
+      and (@runs[end - 1].only_gives(fallback)
+        or not @runs[end - 1].may_hold_some_of(region, tags)) {
+    end -= 1
+  }
+
+  (end, fallback)
 }
 
 // Leaves out the runs whose keys in the region are all taken by a row shortly before them.
@@ -114,10 +132,10 @@ pub fn block(region: Region, later: Later, tags: [Tag], rule: Size, limit: Price
     every row in rows { row.rule == rule and row.region.is_inside(region.prefixes) }
   }
 
-  near = later.within(region, tags)
-  var kept = List<Row>(), looks: Price = most_looks(limit).saturating_add(near.runs.size)
-  fallback = match repeat(near.runs, region, tags, rule, limit, edit kept, edit looks) {
-    :open => near.fallback
+  (end, otherwise) = later.ending_in(region, tags)
+  var kept = List<Row>(), looks: Price = most_looks(limit).saturating_add(end)
+  fallback = match repeat(later.runs[..end], region, tags, rule, limit, edit kept, edit looks) {
+    :open => otherwise
     :closed(outcome) => outcome
     :abandoned => return none
   }

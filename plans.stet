@@ -1,10 +1,10 @@
 // Works out the rows of one rule, given those of the rules after it.
 
-import ./covers { Price, PricedField, choose_covers, promising_holes }
+import ./covers { Price }
+import ./divisions { Division, divisions_of }
 import ./drafts { Draft }
-import ./holes { Blocker, Hole, holes_in }
+import ./pieces { Piece, Survey }
 import ./prefixes { Prefix }
-import ./prices { few_holes, price_holes }
 import ./rows {
   Region, Row, are_valid, combination_count, combinations, decide, is_covered, is_within,
   product_follows_sizes, product_of_ones, product_of_sizes,
@@ -17,15 +17,9 @@ import ./values { ValueSet, in_prefixes, in_sets }
 // it needs. Its outcome is that of its rows, so it's none if the rule's is the table's default.
 pub data Goal { rule: Size, sets: List<ValueSet>, outcome: Int?, tags: List<Size> = [] }
 
-// The rule's rows are those that block the holes, and then each combination of the fields'
-// prefixes, with the tags. None are listed yet, since there may be too many.
-pub data Plan {
-  blocker: Blocker = Blocker {},
-  holes: List<Hole> = [],
-  prices: List<Price> = [],
-  choices: List<List<Prefix>>,
-  tags: List<Size>,
-}
+// The rule's rows are all of its pieces' blocking rows, and then their other rows, with the tags.
+// If the hull is divided, `parts` says into how many for each field.
+pub data Plan { pieces: List<Piece>, tags: List<Size>, parts: List<Size> = [] }
 
 pub spec fn Goal.accepts(self, tags: [Tag], key: [u64]) -> Bool {
   in_sets(@sets, key) and has_tags(tags, @tags, key)
@@ -56,26 +50,33 @@ pub spec fn Goal.decide(self, tags: [Tag], key: [u64], otherwise: Int?) -> Int? 
 
 // The same, under the plan's rows.
 pub spec fn Plan.decide(self, goal: Goal, tags: [Tag], key: [u64], otherwise: Int?) -> Int? {
-  if @blocker.blocks(@holes, tags, key) { return @blocker.later.outcome(tags, key) }
-  if is_covered(@choices, key) and has_tags(tags, @tags, key) { goal.outcome } else { otherwise }
+  decide_by_holes(@pieces, tags, key, if @matches(tags, key) { goal.outcome } else { otherwise })
 }
 
-pub spec fn Plan.row_count(self) -> Int { @prices.sum() + product_of_sizes(@choices) }
+spec fn decide_by_holes(pieces: [Piece], tags: [Tag], key: [u64], otherwise: Int?) -> Int? {
+  last = pieces.last() else return otherwise
+  rest = if last.blocker.blocks(last.holes, tags, key) {
+    last.blocker.later.outcome(tags, key)
+  } else {
+    otherwise
+  }
+
+  decide_by_holes(pieces[..pieces.size - 1], tags, key, rest)
+}
+
+pub spec fn Plan.matches(self, tags: [Tag], key: [u64]) -> Bool {
+  has_tags(tags, @tags, key) and any piece in @pieces { is_covered(piece.choices, key) }
+}
+
+pub spec fn Plan.row_count(self) -> Int { @pieces.sum(piece => piece.row_count()) }
 
 pub spec fn Plan.is_inside(self, outer: [Prefix]) -> Bool {
-  (@holes.is_empty() or @blocker.hull.is_inside(outer))
-    and @choices.size == outer.size
-    and every field in 0..outer.size {
-      every prefix in @choices[field] { outer[field].contains(prefix) }
-    }
+  every piece in @pieces { piece.is_inside(outer) }
 }
 
 pub spec fn Plan.can_list(self, goal: Goal, tags: [Tag]) -> Bool {
-  @choices.size == goal.sets.size
-    and are_tags_for(goal.sets.size, @tags, tags)
-    and @blocker.can_list(@holes, @prices, tags)
-    and (@holes.is_empty()
-      or (@blocker.rule == goal.rule and @blocker.hull.prefixes.size == goal.sets.size))
+  are_tags_for(goal.sets.size, @tags, tags)
+    and every piece in @pieces { piece.can_list(goal.sets.size, goal.rule, tags) }
 }
 
 // In front of the draft, the plan's rows act just as the rule does.
@@ -89,7 +90,7 @@ pub spec fn Plan.is_right(self, goal: Goal, draft: Draft, tags: [Tag]) -> Bool {
 // The plan's own rows take each key that the rule accepts, even if the later rules would agree.
 pub spec fn Plan.takes_all_of(self, goal: Goal, tags: [Tag]) -> Bool {
   every key: List<u64> {
-    if goal.accepts(tags, key) { is_covered(@choices, key) and has_tags(tags, @tags, key) }
+    if goal.accepts(tags, key) { @matches(tags, key) }
   }
 }
 
@@ -126,16 +127,16 @@ pub fn Goal.using(self, tags: [Tag]) -> Goal {
 pub fn Plan.size(self) -> Int? {
   claim if result is some(size) { size == @row_count() } else { @row_count() > Int.max_value() }
 
-  var size = try combination_count(@choices)
-  for price in @prices { size = try size.checked_add(price) }
+  var size = 0
+  for piece in @pieces { size = try size.checked_add(try piece.size()) }
   size
 }
 
 pub fn Plan.blocking_size(self) -> Size {
   proved require @row_count() <= Size.largest()
-  claim result == @prices.sum()
+  claim result == @pieces.sum(piece => piece.prices.sum())
 
-  @prices.sum()
+  @pieces.sum(piece => piece.prices.sum())
 }
 
 pub fn Plan.rows(self, goal: Goal, tags: [Tag]) -> List<Row> {
@@ -152,16 +153,28 @@ pub fn Plan.rows(self, goal: Goal, tags: [Tag]) -> List<Row> {
     }
   }
 
-  @blocker.rows(@holes, @prices, tags) + combinations(@choices).map(prefixes => {
-    Row { region: Region { prefixes, tags: @tags }, outcome: goal.outcome, rule: goal.rule }
-  })
+  var rows = List<Row>()
+  for piece in @pieces {
+    rows.append(piece.blocker.rows(piece.holes, piece.prices, tags))
+  }
+
+  for piece in @pieces {
+    rows.append(combinations(piece.choices).map(prefixes => {
+      Row { region: Region { prefixes, tags: @tags }, outcome: goal.outcome, rule: goal.rule }
+    }))
+  }
+
+  rows
 }
 
 pub fn plain_plan(goal: Goal) -> Plan {
-  claim result.holes.is_empty() and result.prices.is_empty() and result.tags == goal.tags
-  claim identical(result.blocker, Blocker {})
-  claim every key: List<u64> { is_covered(result.choices, key) == in_sets(goal.sets, key) }
-  claim goal.expands_to(result.choices)
+  claim result.tags == goal.tags and result.pieces.size == 1
+  claim identical(result.pieces[0], Piece { choices: result.pieces[0].choices })
+  claim every key: List<u64> {
+    is_covered(result.pieces[0].choices, key) == in_sets(goal.sets, key)
+  }
+
+  claim goal.expands_to(result.pieces[0].choices)
   claim every outer: List<Prefix> {
     if goal.is_inside(outer) { result.is_inside(outer) }
   }
@@ -177,7 +190,7 @@ pub fn plain_plan(goal: Goal) -> Plan {
     product_follows_sizes(choices, others)
   }
 
-  Plan { choices, tags: goal.tags }
+  Plan { pieces: [Piece { choices }], tags: goal.tags }
 }
 
 // Returns a plan that takes at most one row, and matches the whole of the goal's hull.
@@ -189,7 +202,7 @@ pub fn hull_plan(goal: Goal) -> Plan {
 
   choices = goal.sets.map(set => if set.hull() is some(hull) { [hull] } else { List<Prefix>() })
   proof product_of_ones(choices)
-  Plan { choices, tags: goal.tags }
+  Plan { pieces: [Piece { choices }], tags: goal.tags }
 }
 
 // Returns how many rows plain prefix expansion takes, or none if that's too many for an Int.
@@ -200,8 +213,8 @@ pub fn plain_size(goal: Goal) -> Int? {
   plain_plan(goal).size()
 }
 
-// Returns the shortest of three plans: the plain one, one that uses the tags, and one that also
-// blocks. `draft` has the later rules' rows.
+// Returns the shortest of these plans: the plain one, one that uses the tags, one that also blocks,
+// and some that divide the hull first. `draft` has the later rules' rows.
 pub fn shortest_plan(goal: Goal, draft: Draft, tags: [Tag]) -> Plan {
   proved require goal.tags.is_empty() and are_valid(draft.listed(), goal.sets.size, tags)
   claim never panics except ["deep recursion"]
@@ -214,14 +227,24 @@ pub fn shortest_plan(goal: Goal, draft: Draft, tags: [Tag]) -> Plan {
   }
 
   tagged = goal.using(tags)
-  best = plain_plan(goal).or_shorter(plain_plan(tagged))
-  limit = best.size() else Int.max_value()
+  plain = plain_plan(tagged)
+  var best = if tagged.tags.is_empty() { plain } else { plain_plan(goal).or_shorter(plain) }
 
   // A plan that blocks anything has at least two rows.
-  if limit <= 2 { return best }
+  if best.size() is some(size) and size <= 2 { return best }
 
-  plan = blocking_plan(tagged, draft, tags, limit)
-  if plan.size() is some(size) and size < limit { plan } else { best }
+  survey = survey_of(tagged, plain, draft, tags)
+  if survey.shortest(tagged.sets, goal.rule, tags, best.size() else Int.max_value())
+      is some(piece) {
+    best = Plan { pieces: [piece], tags: tagged.tags }
+  }
+
+  for division in divisions_of(tagged.sets, survey, tags) {
+    limit = best.size() else Int.max_value()
+    best = divided_plan(tagged, division, survey, tags, limit) else continue
+  }
+
+  best
 }
 
 fn Plan.or_shorter(take self, take other: Plan) -> Plan {
@@ -233,44 +256,26 @@ fn Plan.or_shorter(take self, take other: Plan) -> Plan {
   if @size() is some(size) and size <= other_size { self } else { other }
 }
 
-// The plan is only of use if it's shorter than `limit`.
-fn blocking_plan(goal: Goal, draft: Draft, tags: [Tag], limit: Price) -> Plan {
-  proved require every set in goal.sets { not set.ranges.is_empty() }
-  proved require are_tags_for(goal.sets.size, goal.tags, tags)
-    and are_valid(draft.listed(), goal.sets.size, tags)
-  claim if result.row_count() < limit { result.is_right(goal, draft, tags) }
-  claim result.takes_all_of(goal, tags)
-  claim every outer: List<Prefix> {
-    if goal.is_inside(outer) { result.is_inside(outer) }
+// Surveys the goal's whole hull. `plain` is its plain plan.
+pub fn survey_of(goal: Goal, plain: Plan, draft: Draft, tags: [Tag]) -> Survey {
+  prefixes = goal.sets.map(set => set.hull() else panic("no set is empty"))
+  Survey.of(
+    goal.sets,
+    Region { prefixes, tags: goal.tags },
+    plain.pieces[0],
+    tags,
+    hull => draft.within(hull, tags),
+  )
+}
+
+// Returns none unless the plan takes fewer rows than the limit.
+fn divided_plan(goal: Goal, division: Division, whole: Survey, tags: [Tag], limit: Price) -> Plan? {
+  var pieces = List<Piece>(), left = limit
+  for prefixes in combinations(division) {
+    piece = try whole.part(goal.sets, prefixes, tags).shortest(goal.sets, goal.rule, tags, left)
+    left -= try piece.size()
+    pieces.push(piece)
   }
 
-  hull = Region {
-    prefixes: goal.sets.map(set => set.hull() else panic("no set is empty")),
-    tags: goal.tags,
-  }
-
-  promising = promising_holes(goal.sets, hull.prefixes)
-  if promising.all(holes => holes.is_empty()) { return plain_plan(goal) }
-
-  // The prices of many holes are estimated by counting rows, which mustn't include hidden ones.
-  var later = draft.within(hull, tags)
-  if promising.any(holes => holes.size > few_holes) { later = later.without_hidden(hull, tags) }
-
-  blocker = Blocker { later, hull, rule: goal.rule, limit }
-  fields = List.filled_by(goal.sets.size, field => {
-    prices = price_holes(blocker, field, promising[field], tags)
-    PricedField { set: goal.sets[field], hull: hull.prefixes[field], prices, otherwise: limit }
-  })
-
-  choices = choose_covers(fields).map(cover => cover.prefixes)
-  holes = holes_in(choices, goal.sets)
-
-  // The holes take nothing from the rule, and the later rows that matter to them are all at hand.
-  prove every key: List<u64> {
-    if blocker.blocks(holes, tags, key) {
-      is_within(blocker.hull.prefixes, key) and not in_sets(goal.sets, key)
-    }
-  }
-
-  Plan { prices: blocker.prices_of(holes, tags), blocker, holes, choices, tags: goal.tags }
+  Plan { pieces, tags: goal.tags, parts: division.map(prefixes => prefixes.size) }
 }

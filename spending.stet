@@ -33,7 +33,9 @@ data CoverCost { prefixes: Size, blocking_rows: Price }
 
 // A field's holes may only be blocked because another field multiplies its prefixes. Once that one
 // has a tag, this one can change to the cover that it would have `alone`.
-data FieldCost { planned: CoverCost, alone: CoverCost }
+//
+// If the rule is divided, this is for a typical piece, and the field has more than one part.
+data FieldCost { planned: CoverCost, alone: CoverCost, parts: Size }
 
 const tagged_cost = CoverCost { prefixes: 1, blocking_rows: 0 }
 
@@ -196,26 +198,27 @@ fn measure(
 }
 
 fn costs_in(plan: Plan, goal: Goal) -> List<FieldCost> {
-  proved require plan.choices.size == goal.sets.size
-  proved require every hole in plan.holes { hole.field < plan.choices.size }
-  claim result.size == plan.choices.size
+  proved require plan.pieces.size > 0
+  claim result.size == goal.sets.size
 
-  var prices = List.filled(plan.choices.size, Map<Prefix, Price>())
-  for at, hole in plan.holes { prices[hole.field][hole.prefix] = plan.prices[at] }
+  by_size = plan.pieces.sorted_by(piece => piece.size() else Int.max_value())
+  typical = by_size[by_size.size / 2]
+  var prices = List.filled(goal.sets.size, Map<Prefix, Price>())
+  for at, hole in typical.holes { prices[hole.field][hole.prefix] = typical.prices[at] }
 
-  List.filled_by(plan.choices.size, field => {
+  List.filled_by(goal.sets.size, field => {
     blocking_rows = total_of(prices[field].values())
-    planned = CoverCost { prefixes: plan.choices[field].size, blocking_rows }
-    set = goal.sets[field]
-    if blocking_rows > 0 and set.hull() is some(hull) {
-      // With nothing to multiply its prefixes, the field wouldn't block any other holes.
-      cover = PricedField { set, hull, prices: prices[field] }.cheapest_cover(1)
-      FieldCost {
-        planned,
-        alone: CoverCost { prefixes: cover.prefixes.size, blocking_rows: cover.price },
-      }
-    } else {
-      FieldCost { planned, alone: planned }
+    planned = CoverCost { prefixes: typical.choices[field].size, blocking_rows }
+    parts = plan.parts.get(field) else 1
+    if blocking_rows == 0 { return FieldCost { planned, alone: planned, parts } }
+
+    // With nothing to multiply its prefixes, the field wouldn't block any other holes.
+    hull = typical.blocker.hull.prefixes[field]
+    cover = PricedField { set: goal.sets[field], hull, prices: prices[field] }.cheapest_cover(1)
+    FieldCost {
+      planned,
+      alone: CoverCost { prefixes: cover.prefixes.size, blocking_rows: cover.price },
+      parts,
     }
   })
 }
@@ -240,13 +243,19 @@ fn apply_tag(edit costs: List<FieldCost>, field: Size) -> Int {
   proved require field < costs.size
   claim costs.size == (old costs).size
 
-  untagged = costs[field].planned
-  costs[field] = FieldCost { planned: tagged_cost, alone: tagged_cost }
+  untagged = costs[field]
+  costs[field] = FieldCost { planned: tagged_cost, alone: tagged_cost, parts: 1 }
 
-  var product: Price = 1
-  for cost in costs { product = product.saturating_mul(cost.planned.prefixes) }
+  var product: Price = 1, pieces: Price = 1
+  for cost in costs {
+    product = product.saturating_mul(cost.planned.prefixes)
+    pieces = pieces.saturating_mul(cost.parts)
+  }
 
-  var saving = product.saturating_mul(untagged.prefixes - 1).saturating_add(untagged.blocking_rows)
+  // The field's parts come to one, which has a single prefix and no holes.
+  others = total_of(costs.map(cost => cost.planned.blocking_rows))
+  before = untagged.planned.rows(product).saturating_add(others).saturating_mul(untagged.parts)
+  var saving = before - product.saturating_add(others)
   for edit cost in costs {
     weight = product / max(cost.planned.prefixes, 1)
     gain = cost.planned.rows(weight) - cost.alone.rows(weight)
@@ -257,7 +266,7 @@ fn apply_tag(edit costs: List<FieldCost>, field: Size) -> Int {
     }
   }
 
-  saving
+  saving.saturating_mul(pieces)
 }
 
 // `weight` is the product of the other fields' prefixes.
