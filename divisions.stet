@@ -4,7 +4,7 @@
 // between the rule's values in another field. A rule for TCP or UDP would repeat every rule for
 // ICMP. A piece only repeats the rows that reach it.
 
-import ./covers { Price }
+import ./covers { Price, total_of }
 import ./pieces { Survey }
 import ./prefixes { Prefix }
 import ./rows { Region, is_covered }
@@ -37,25 +37,11 @@ spec fn are_parts_of(parts: [Prefix], set: ValueSet, outer: Prefix) -> Bool {
 pub fn divisions_of(sets: [ValueSet], survey: Survey, tags: [Tag]) -> List<Division> {
   claim every division in result { is_division_of(division, sets, survey.hull.prefixes) }
 
-  Survey { hull, holes, later, .. } = survey
-
-  // Dividing a field is only of use against the rows that make another field's holes dear.
-  reached = later.runs.map(run => fields_reached(run, holes))
+  hull = survey.hull
+  reaches = survey.later.runs.map(run => reach_of(run, survey.holes))
   var divided = List<(Size, List<Prefix>)>()
   for field, set in sets {
-    var uneven = List<Run>(), uneven_rows: Price = 0, spanning_rows: Price = 1
-    for at, run in later.runs {
-      if reached[at].all(other => other == field) { continue }
-      if run.spans(field, hull.prefixes[field], tags) {
-        spanning_rows = spanning_rows.saturating_add(run.size())
-      } else {
-        uneven.push(run)
-        uneven_rows = uneven_rows.saturating_add(run.size())
-      }
-    }
-
-    most = (uneven_rows / spanning_rows).clamp(few_parts, most_pieces)
-    if parts_of(set, hull, field, uneven, tags, most) is some(parts) and parts.size > 1 {
+    if parts_for(field, set, survey, reaches, tags) is some(parts) and parts.size > 1 {
       divided.push((field, parts))
     }
   }
@@ -76,17 +62,51 @@ pub fn divisions_of(sets: [ValueSet], survey: Survey, tags: [Tag]) -> List<Divis
   divisions
 }
 
-// Returns the first two fields in which the run may reach a hole.
-fn fields_reached(run: Run, holes: [List<Prefix>]) -> List<Size> {
-  var fields = List<Size>()
+// The fields in which a run may reach some promising hole, and those in which it misses some. Each
+// list stops at two, which is enough to tell whether there's any but a given one.
+data Reach { hits: List<Size> = [], misses: List<Size> = [] }
+
+fn reach_of(run: Run, holes: [List<Prefix>]) -> Reach {
+  var reach = Reach {}
   for field, prefixes in holes {
-    own = run.bounds().prefixes[field]
-    next = prefixes.get(prefixes.partition_point(hole => hole.high < own.low)) else continue
-    if next.meets(own) { fields.push(field) }
-    if fields.size == 2 { break }
+    count = run.count_reached(field, prefixes)
+    if count > 0 and reach.hits.size < 2 { reach.hits.push(field) }
+    if count < prefixes.size and reach.misses.size < 2 { reach.misses.push(field) }
   }
 
-  fields
+  reach
+}
+
+// Returns the parts to divide one field into, or none if that's unlikely to pay.
+fn parts_for(
+  field: Size,
+  set: ValueSet,
+  survey: Survey,
+  reaches: [Reach],
+  tags: [Tag],
+) -> List<Prefix>? {
+  if survey.plain.choices[field].size < 2 { return none }
+
+  // Dividing is only of use against the rows that make another field's holes dear.
+  var uneven = List<Run>(), spanning_rows: Price = 0, rows_in_every_hole: Price = 0
+  for at, run in survey.later.runs {
+    if reaches[at].hits.all(other => other == field) { continue }
+    if not run.spans(field, survey.hull.prefixes[field], tags) {
+      uneven.push(run)
+      continue
+    }
+
+    spanning_rows = spanning_rows.saturating_add(run.size())
+    if reaches[at].misses.all(other => other == field) {
+      rows_in_every_hole = rows_in_every_hole.saturating_add(run.size())
+    }
+  }
+
+  if survey.plain.size() is some(size) and rows_in_every_hole >= size { return none }
+
+  uneven_rows = total_of(uneven.map(run => run.size()))
+  most = (uneven_rows / max(spanning_rows, 1)).clamp(few_parts, most_pieces)
+  parts_of(set, survey.hull, field, uneven, tags, most)
 }
 
 // Halves one field of the region until the runs treat each part's values alike, or the set has them

@@ -2,10 +2,9 @@
 // built from its end, one rule at a time.
 
 import ./later { Later }
-import ./rows { Region, Row, are_valid, bounds_of, decide, is_bounded_by }
+import ./rows { Region, Row, bounds_of, decide, is_bounded_by, is_within }
 import ./runs { Run, rows_in, runs_of }
 import ./tags { Tag }
-import ./work { Amount }
 
 // One rule's rows. Most rules are nowhere near each other, and `bounds` lets a search skip them.
 type Section { bounds: Region, runs: List<Run> }
@@ -56,13 +55,14 @@ pub fn Draft.put_in_front(edit self, rows: [Row]) {
   @sections.push(Section { bounds: bounds_of(rows), runs: runs_of(rows) })
 }
 
-// Returns the rows that matter to the keys in a region.
-pub fn Draft.within(self, region: Region, tags: [Tag]) -> Later {
-  proved require region.is_valid(region.prefixes.size, tags)
-    and are_valid(@listed(), region.prefixes.size, tags)
-  claim result.suits(region, tags)
-  claim every key: List<u64> {
-    if region.holds(tags, key) { result.outcome(tags, key) == @outcome(tags, key) }
+pub fn Draft.section_count(self) -> Size { @sections.size }
+
+// Returns the rows of the rules that could hold a key in the region.
+pub fn Draft.near(self, region: Region) -> Later {
+  proved require every row in @listed() { row.region.prefixes.size == region.prefixes.size }
+  claim every row in rows_in(result.runs) { @listed().has(row) }
+  claim every tags: List<Tag>, key: List<u64> {
+    if is_within(region.prefixes, key) { result.outcome(tags, key) == @outcome(tags, key) }
   }
 
   var near = List<Run>()
@@ -70,19 +70,7 @@ pub fn Draft.within(self, region: Region, tags: [Tag]) -> Later {
     if section.bounds.may_meet(region) { near.extend(section.runs) }
   }
 
-  Later { runs: near }.within(region, tags)
-}
-
-// Counts the sections and runs that `within` compares with the region.
-pub fn Draft.comparisons_with(self, region: Region) -> Amount {
-  proved require every row in @listed() { row.region.prefixes.size == region.prefixes.size }
-
-  var count: Amount = @sections.size
-  for section in @sections {
-    if section.bounds.may_meet(region) { count = count.saturating_add(section.runs.size) }
-  }
-
-  count
+  Later { runs: near }
 }
 
 pub fn Draft.rows(self) -> List<Row> {

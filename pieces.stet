@@ -44,61 +44,72 @@ pub fn Piece.size(self) -> Int? {
   size
 }
 
-// What there is to weigh in a piece: its plain prefixes, each field's promising holes, and the
-// later rows in its hull.
-pub data Survey { hull: Region, plain: Piece, holes: List<List<Prefix>>, later: Later }
+// Counts again the rows of a piece whose prices were estimated. None are counted past the limit.
+pub fn Piece.counted(take self, tags: [Tag], limit: Price) -> Piece {
+  @blocker.limit = limit
+  @prices = @blocker.prices_of(@holes, tags)
+  self
+}
 
-// `later_in` is only called if some hole is promising.
-pub fn Survey.of(
-  sets: [ValueSet],
-  take hull: Region,
-  take plain: Piece,
-  tags: [Tag],
-  later_in: fn(Region) -> Later,
-) -> Survey {
-  holes = promising_holes(sets, hull.prefixes, plain.choices)
-  if holes.all(each => each.is_empty()) { return Survey { hull, plain, holes, later: Later {} } }
+// What there is to weigh in a piece: its plain prefixes, each field's promising holes, and the
+// later rows that matter in its hull.
+pub data Survey { hull: Region, plain: Piece, holes: List<List<Prefix>>, later: Later = Later {} }
+
+// The survey has no later rows until it's given them by `face`.
+pub fn Survey.of(sets: [ValueSet], take hull: Region, take plain: Piece) -> Survey {
+  Survey { holes: promising_holes(sets, hull.prefixes, plain.choices), hull, plain }
+}
+
+pub fn Survey.is_promising(self) -> Bool { @holes.any(each => not each.is_empty()) }
+
+pub fn Survey.face(edit self, later: Later, tags: [Tag]) {
+  @later = later.within(@hull, tags)
 
   // The prices of many holes are estimated by counting rows, which mustn't include hidden ones.
-  var later = later_in(hull)
-  if holes.any(each => each.size > few_holes) { later = later.without_hidden(hull, tags) }
-  Survey { hull, plain, holes, later }
+  if @holes.any(each => each.size > few_holes) { @later = @later.without_hidden(@hull, tags) }
 }
 
 // Surveys a part of the hull.
 pub fn Survey.part(self, sets: [ValueSet], take prefixes: List<Prefix>, tags: [Tag]) -> Survey {
   choices = List.filled_by(sets.size, field => sets[field].prefixes_in(prefixes[field]))
-  Survey.of(
-    sets,
-    Region { prefixes, tags: @hull.tags },
-    Piece { choices },
-    tags,
-    hull => @later.within(hull, tags),
-  )
+  var part = Survey.of(sets, Region { prefixes, tags: @hull.tags }, Piece { choices })
+  if part.is_promising() { part.face(@later, tags) }
+  part
 }
 
-// Returns none unless the piece takes fewer rows than the limit.
-pub fn Survey.shortest(self, sets: [ValueSet], rule: Size, tags: [Tag], limit: Price) -> Piece? {
+// Returns the piece that looks shortest, if it's under the limit. Its prices may be estimates.
+pub fn Survey.sketch(self, sets: [ValueSet], rule: Size, tags: [Tag], limit: Price) -> Piece? {
   if @plain.size() is some(size) and size < limit {
-    return @blocking(sets, rule, tags, size) else @plain
+    return @sketch_with_holes(sets, rule, tags, size) else @plain
   }
 
-  @blocking(sets, rule, tags, limit)
+  @sketch_with_holes(sets, rule, tags, limit)
 }
 
-fn Survey.blocking(self, sets: [ValueSet], rule: Size, tags: [Tag], limit: Price) -> Piece? {
-  if @holes.all(each => each.is_empty()) { return none }
+fn Survey.sketch_with_holes(
+  self,
+  sets: [ValueSet],
+  rule: Size,
+  tags: [Tag],
+  limit: Price,
+) -> Piece? {
+  if not @is_promising() { return none }
 
   blocker = Blocker { hull: @hull, later: @later, rule, limit }
-  covers = choose_covers(List.filled_by(sets.size, field => {
+  fields = List.filled_by(sets.size, field => {
     prices = price_holes(blocker, field, @holes[field], tags)
     PricedField { set: sets[field], hull: @hull.prefixes[field], prices, otherwise: limit }
-  }))
+  })
 
+  covers = choose_covers(fields)
   if row_count(covers) >= limit { return none }
 
   choices = covers.map(cover => cover.prefixes)
   holes = holes_in(choices, sets)
-  piece = Piece { prices: blocker.prices_of(holes, tags), blocker, holes, choices }
-  if (try piece.size()) < limit { piece } else { none }
+  Piece {
+    prices: holes.map(hole => fields[hole.field].price_of(hole.prefix)),
+    blocker,
+    holes,
+    choices,
+  }
 }

@@ -1,9 +1,7 @@
-// Works out the rows of one rule, given those of the rules after it.
+// A plan says which rows one rule takes, before they're listed.
 
-import ./covers { Price }
-import ./divisions { Division, divisions_of }
 import ./drafts { Draft }
-import ./pieces { Piece, Survey }
+import ./pieces { Piece }
 import ./prefixes { Prefix }
 import ./rows {
   Region, Row, are_valid, combination_count, combinations, decide, is_covered, is_within,
@@ -213,69 +211,11 @@ pub fn plain_size(goal: Goal) -> Int? {
   plain_plan(goal).size()
 }
 
-// Returns the shortest of these plans: the plain one, one that uses the tags, one that also blocks,
-// and some that divide the hull first. `draft` has the later rules' rows.
-pub fn shortest_plan(goal: Goal, draft: Draft, tags: [Tag]) -> Plan {
-  proved require goal.tags.is_empty() and are_valid(draft.listed(), goal.sets.size, tags)
-  claim never panics except ["deep recursion"]
-  claim terminates
-  claim result.is_right(goal, draft, tags)
-  claim result.takes_all_of(goal, tags)
-  claim result.row_count() <= plain_plan(goal).row_count()
-  claim every outer: List<Prefix> {
-    if goal.is_inside(outer) { result.is_inside(outer) }
-  }
-
-  tagged = goal.using(tags)
-  plain = plain_plan(tagged)
-  var best = if tagged.tags.is_empty() { plain } else { plain_plan(goal).or_shorter(plain) }
-
-  // A plan that blocks anything has at least two rows.
-  if best.size() is some(size) and size <= 2 { return best }
-
-  survey = survey_of(tagged, plain, draft, tags)
-  if survey.shortest(tagged.sets, goal.rule, tags, best.size() else Int.max_value())
-      is some(piece) {
-    best = Plan { pieces: [piece], tags: tagged.tags }
-  }
-
-  for division in divisions_of(tagged.sets, survey, tags) {
-    limit = best.size() else Int.max_value()
-    best = divided_plan(tagged, division, survey, tags, limit) else continue
-  }
-
-  best
-}
-
-fn Plan.or_shorter(take self, take other: Plan) -> Plan {
+pub fn Plan.or_shorter(take self, take other: Plan) -> Plan {
   claim identical(result, old self) or identical(result, old other)
   claim result.row_count() <= (old self).row_count()
   claim if (old other).row_count() == 0 { result.row_count() == 0 }
 
   other_size = other.size() else return self
   if @size() is some(size) and size <= other_size { self } else { other }
-}
-
-// Surveys the goal's whole hull. `plain` is its plain plan.
-pub fn survey_of(goal: Goal, plain: Plan, draft: Draft, tags: [Tag]) -> Survey {
-  prefixes = goal.sets.map(set => set.hull() else panic("no set is empty"))
-  Survey.of(
-    goal.sets,
-    Region { prefixes, tags: goal.tags },
-    plain.pieces[0],
-    tags,
-    hull => draft.within(hull, tags),
-  )
-}
-
-// Returns none unless the plan takes fewer rows than the limit.
-fn divided_plan(goal: Goal, division: Division, whole: Survey, tags: [Tag], limit: Price) -> Plan? {
-  var pieces = List<Piece>(), left = limit
-  for prefixes in combinations(division) {
-    piece = try whole.part(goal.sets, prefixes, tags).shortest(goal.sets, goal.rule, tags, left)
-    left -= try piece.size()
-    pieces.push(piece)
-  }
-
-  Plan { pieces, tags: goal.tags, parts: division.map(prefixes => prefixes.size) }
 }

@@ -11,7 +11,8 @@ import ./hidden { find_hidden, is_report_on }
 import ./needless {
   are_all_needed, are_all_tested, depends_on, is_renumbered, needed_rows, without_unused_tags,
 }
-import ./plans { Goal, Plan, are_fresh, plain_size, shortest_plan }
+import ./planning { shortest_plan }
+import ./plans { Goal, Plan, are_fresh, plain_size }
 import ./prefixes { Prefix }
 import ./rules as input {
   are_sets_of, expands_to, is_plain_size, key_fits, outcome_by_rules, ranges_fit, value_sets,
@@ -20,7 +21,7 @@ import ./rules as input {
 import ./rows { Row, any_holds, are_in_order, are_valid, decide, product_of_sizes, rows_of_rule }
 import ./spending { choose_tags, choose_tags_within, is_tested_in }
 import ./tags { Tag }
-import ./tolls { pay_for_plan }
+import ./tolls { paid_plan }
 import ./values { ValueSet, in_ranges, in_sets }
 import ./work { Work }
 

@@ -188,3 +188,10 @@ pub fn Run.spans(self, field: Size, prefix: Prefix, tags: [Tag]) -> Bool {
   @bounds().spans(field, prefix, tags)
     and not (self is :bundle(bundle) and not bundle.is_uniform[field])
 }
+
+// Counts the prefixes, which are in order, that the run may reach in this field.
+pub fn Run.count_reached(self, field: Size, prefixes: [Prefix]) -> Size {
+  own = @bounds().prefixes[field]
+  rest = prefixes[prefixes.partition_point(prefix => prefix.high < own.low)..]
+  rest.partition_point(prefix => prefix.low <= own.high)
+}

@@ -3,11 +3,11 @@
 
 import ./covers { Price, PricedField, total_of }
 import ./drafts { Draft }
-import ./plans { Goal, Plan, are_fresh, hull_plan, shortest_plan }
+import ./plans { Goal, Plan, are_fresh, hull_plan }
 import ./prefixes { Prefix }
 import ./rows { are_valid }
 import ./tags { Tag }
-import ./tolls { pay_for_plan }
+import ./tolls { paid_plan }
 import ./work { Work }
 
 // The table without tags may be far too large to build, even when the one with tags is small. So
@@ -182,8 +182,7 @@ fn measure(
     // The rows that are kept stay within the allowance.
     invariant draft.size <= allowance + measured_rows_per_rule * costs.size
 
-    pay_for_plan(goal, draft, tags, edit work)
-    var plan = shortest_plan(goal, draft, tags)
+    var plan = paid_plan(goal, draft, tags, edit work)
     costs.push(costs_in(plan, goal))
     size = plan.size() else Int.max_value()
     row_count = row_count.saturating_add(size)

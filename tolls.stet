@@ -1,14 +1,20 @@
-// Charges trimming for planning a rule, before it's planned. The planner doesn't count its own
-// steps, so that `compile` doesn't pay for counting. These are estimates of the most it could take.
+// Charges trimming for planning a rule, before each step of that is taken. The planner doesn't
+// count its own steps, so that `compile` doesn't pay for counting. These are estimates of the most
+// that each could take, given what the one before it found.
 
-import ./covers { total_of }
+import ./covers { Price, total_of }
+import ./divisions { Division }
 import ./drafts { Draft }
-import ./plans { Goal, plain_plan }
+import ./later { most_looks }
+import ./pieces { Piece, Survey }
+import ./planning { Outline, limit_of, shortest_plan }
+import ./plans { Goal, Plan }
 import ./prefixes { Prefix }
-import ./prices { few_holes }
-import ./rows { Region, are_valid }
+import ./prices { few_holes, few_rows }
+import ./rows { are_valid, combination_count }
 import ./runs { Run }
 import ./tags { Tag }
+import ./values { ValueSet }
 import ./work { Amount, Work }
 
 // What the planner holds for each range of the rule, at most.
@@ -16,74 +22,188 @@ const bytes_per_range = 6000
 
 // Each prefix and hole is found a few times, and then weighed in each round of the search for
 // covers. A round splits one field, which at least doubles the rule's combinations.
-const steps_per_piece = 500
-const steps_per_piece_per_round = 50
+const steps_per_prefix = 500
+const steps_per_prefix_per_round = 50
 const most_rounds = 64
 
-// What the planner does to a later row takes so many steps, and so many more for each field.
+// What the planner does to a later run takes so many steps, and so many more for each field. A run
+// is passed down, in the division of a list of holes, to each part of it that it reaches.
 table Chore         | steps: Amount | steps_per_field: Amount {
   compare_with_rule | 20            | 1
   copy_out          | 100           | 5
-  compare_with_hole | 3             | 1
-  repeat_for_hole   | 200           | 4
+  compare_with_hole | 5             | 1
+  pass_down         | 50            | 3
+  repeat_for_hole   | 150           | 4
 }
+
+// About how many times a long list of holes is divided on the way to one of them.
+const depth_of_holes = 25
 
 fn Chore.cost(self, count: Amount, field_count: Size) -> Amount {
   count.saturating_mul(@steps + @steps_per_field * field_count)
 }
 
-pub fn pay_for_plan(goal: Goal, draft: Draft, tags: [Tag], edit work: Work) {
+pub fn paid_plan(goal: Goal, draft: Draft, tags: [Tag], edit work: Work) -> Plan {
   proved require goal.tags.is_empty() and are_valid(draft.listed(), goal.sets.size, tags)
   claim never panics except ["deep recursion"]
   claim terminates
   claim if not work.is_limited { succeeds }
+  claim if succeeds { identical(result, shortest_plan(goal, draft, tags)) }
 
-  if not work.is_limited { return }
+  if not work.is_limited { return shortest_plan(goal, draft, tags) }
 
   field_count = goal.sets.size
-  work.spend(tags.size + steps_per_piece, field_count + 1)
+  work.spend(tags.size + steps_per_prefix, field_count + 1)
   work.borrow(total_of(goal.sets.map(set => set.ranges.size)), bytes_per_range)
-  for set in goal.sets { work.spend(set.prefixes().size, steps_per_piece) }
+  prefix_counts: List<Price> = goal.sets.map(set => prefixes_and_holes(set))
+  work.spend(total_of(prefix_counts), steps_per_prefix)
 
-  // Nothing is blocked in a rule that's this short.
-  tagged = goal.using(tags)
-  plain_size = plain_plan(tagged).size() else Int.max_value()
-  if plain_size <= 2 { return }
-
-  hull = Region { prefixes: tagged.sets.map(set => set.hull() else panic("no set is empty")) }
-  holes = List.filled_by(field_count, field => tagged.sets[field].holes_in(hull.prefixes[field]))
-  rounds = min(holes.count(each => not each.is_empty()), most_rounds)
-  for field, set in tagged.sets {
-    pieces = holes[field].size + set.prefixes().size
-    work.spend(pieces, steps_per_piece + steps_per_piece_per_round * rounds)
+  // This step only goes through the later rows a few times, and their memory has cost far more. So
+  // it can be paid for afterward.
+  outline = Outline.of(goal, draft, tags)
+  limit = limit_of(outline.unblocked)
+  if outline.survey is some(survey) {
+    work.spend(Chore.compare_with_rule.cost(draft.section_count() + outline.compared, field_count))
+    pay_for_fields(survey, outline.divisions, prefix_counts, tags, edit work)
+    pay_for_runs(survey, outline.divisions, limit, tags, edit work)
   }
 
-  work.spend(Chore.compare_with_rule.cost(draft.comparisons_with(hull), field_count))
-  for run in draft.within(hull, tags).runs {
-    work.spend(run.size(), steps_against(run, holes, plain_size))
+  sketch = outline.sketch(tags)
+  if sketch is some(plan) {
+    for piece in plan.pieces { pay_for_counting(piece, limit, edit work) }
+  }
+
+  outline.finish(sketch, tags)
+}
+
+fn prefixes_and_holes(set: ValueSet) -> Amount {
+  hull = set.hull() else return 0
+  set.prefixes().size + set.holes_in(hull).size
+}
+
+// Pays for weighing each field's prefixes and holes, in the whole hull and in the pieces.
+fn pay_for_fields(
+  survey: Survey,
+  divisions: [Division],
+  prefix_counts: [Price],
+  tags: [Tag],
+  edit work: Work,
+) {
+  rounds = min(survey.plain.choices.count(prefixes => prefixes.size > 1), most_rounds)
+  rows = min(survey.later.row_count(), few_rows)
+  pieces: List<Price> = divisions.map(division => combination_count(division) else Int.max_value())
+  for field, holes in survey.holes {
+    // A divided field's values are shared out among its parts.
+    var times: Amount = 1
+    for at, division in divisions {
+      times = times.saturating_add(pieces[at] / max(division[field].size, 1))
+    }
+
+    work.spend(
+      times.saturating_mul(prefix_counts[field]),
+      steps_per_prefix + steps_per_prefix_per_round * rounds,
+    )
+    if holes.size > few_holes {
+      work.spend(
+        times,
+        Chore.repeat_for_hole.cost(most_prices(survey, field, tags) * rows, survey.holes.size),
+      )
+    }
+  }
+
+  work.spend(
+    total_of(pieces),
+    Chore.compare_with_rule.cost(survey.later.runs.size, survey.holes.size),
+  )
+}
+
+// Returns how many of a field's many holes may be priced one at a time. The rest share a price,
+// since no later row tells them apart.
+fn most_prices(survey: Survey, field: Size, tags: [Tag]) -> Size {
+  count = survey.holes[field].size
+  var places = Set<Prefix>()
+  for run in survey.later.runs {
+    if run.spans(field, survey.hull.prefixes[field], tags) { continue }
+    if may_straggle(run) { return count }
+    places.add(run.bounds().prefixes[field])
+  }
+
+  min(count, 1 + places.size * depth_of_holes)
+}
+
+// Whether the run may be passed down to all of the holes that it reaches. A single row with no tag
+// treats those alike, so it only follows one path.
+fn may_straggle(run: Run) -> Bool { run.size() > 1 or not run.bounds().tags.is_empty() }
+
+// Pays for weighing each later run against the holes, in the whole hull and each piece it reaches.
+fn pay_for_runs(
+  survey: Survey,
+  divisions: [Division],
+  limit: Amount,
+  tags: [Tag],
+  edit work: Work,
+) {
+  for run in survey.later.runs {
+    var steps = Chore.copy_out.cost(1, survey.holes.size)
+    for field, holes in survey.holes {
+      steps = steps.saturating_add(
+        if holes.size <= few_holes {
+          steps_for_few(run, field, holes, limit)
+        } else {
+          steps_for_many(run, field, holes, survey.hull.prefixes[field], tags)
+        }
+      )
+    }
+
+    var times: Amount = 1
+    for division in divisions { times = times.saturating_add(pieces_reached(run, division)) }
+    work.spend(times, steps)
   }
 }
 
-// The steps that it takes to weigh each row of a later run against each field's holes.
-fn steps_against(run: Run, holes: [List<Prefix>], plain_size: Amount) -> Amount {
-  proved require run.bounds().prefixes.size == holes.size
-
-  var steps = Chore.copy_out.cost(1, holes.size)
-  for field, prefixes in holes {
-    own = run.bounds().prefixes[field]
-    rest = prefixes[prefixes.partition_point(hole => hole.high < own.low)..]
-    reached = rest.partition_point(hole => hole.low <= own.high)
-
-    // In a long list, a row is only counted against most of the holes that it reaches. It's
-    // compared with each area of those that are chosen, which are fewer than the plain expansion's
-    // rows.
-    comparisons = min(prefixes.size, few_holes) + min(prefixes.size, plain_size) / 64
-    repeats = min(reached, max(few_holes, plain_size))
-    steps = steps
-      .saturating_add(reached)
-      .saturating_add(Chore.compare_with_hole.cost(comparisons, holes.size))
-      .saturating_add(Chore.repeat_for_hole.cost(repeats, holes.size))
+// At each level, a run is searched and then thinned, in both halves. A bundle is opened if it has
+// no more rows than there are holes.
+fn steps_for_many(run: Run, field: Size, holes: [Prefix], hull: Prefix, tags: [Tag]) -> Amount {
+  rows = min(run.size(), holes.size)
+  var passes: Amount = rows * 4 * depth_of_holes
+  if not run.spans(field, hull, tags) and may_straggle(run) {
+    stragglers = if tags.is_empty() { 1 } else { rows }
+    passes = passes.saturating_add(stragglers.saturating_mul(2 * run.count_reached(field, holes)))
   }
 
-  steps
+  Chore.pass_down.cost(passes, run.bounds().prefixes.size)
+}
+
+// The steps that it takes to compare a run with each of a few holes, and repeat it for them.
+fn steps_for_few(run: Run, field: Size, holes: [Prefix], limit: Amount) -> Amount {
+  field_count = run.bounds().prefixes.size
+  repeats = run.count_reached(field, holes).saturating_mul(min(run.size(), most_looks(limit)))
+  Chore.compare_with_hole.cost(holes.size, field_count)
+    .saturating_add(Chore.repeat_for_hole.cost(repeats, field_count))
+}
+
+// A piece's rows are found twice, once to count them and once to list them.
+fn pay_for_counting(piece: Piece, limit: Amount, edit work: Work) {
+  field_count = piece.choices.size
+  var holes = List.filled(field_count, List<Prefix>())
+  for hole in piece.holes { holes[hole.field].push(hole.prefix) }
+
+  work.spend(2, Chore.repeat_for_hole.cost(total_of(piece.prices), field_count))
+  for field, prefixes in holes {
+    if prefixes.is_empty() { continue }
+    for run in piece.blocker.later.runs {
+      passes = run.count_reached(field, prefixes) + min(prefixes.size, depth_of_holes)
+      work.spend(2, Chore.pass_down.cost(passes, field_count))
+      if prefixes.size <= few_holes { work.spend(2, steps_for_few(run, field, prefixes, limit)) }
+    }
+  }
+}
+
+fn pieces_reached(run: Run, division: Division) -> Amount {
+  var count: Amount = 1
+  for field, parts in division {
+    count = count.saturating_mul(run.count_reached(field, parts))
+  }
+
+  count
 }

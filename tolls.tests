@@ -1,3 +1,4 @@
+import ./plans { plain_plan }
 import ./values { Range, ValueSet }
 import ./work { TooManySteps }
 
@@ -13,7 +14,7 @@ fn pay(later_count: Size, take work: Work) {
 
   holes = List.filled_by(100, n => Range { low: u64(n) * 600, high: u64(n) * 600 })
   goal = Goal { rule: 0, sets: [set_of(0, 65_535).without(holes), set_of(0, 65_535)], outcome: 1 }
-  pay_for_plan(goal, draft, [], edit work)
+  _ = paid_plan(goal, draft, [], edit work)
 }
 
 test "a rule's toll grows with the later rows that its holes are compared with" {

@@ -350,8 +350,7 @@ fn live_rows(
     invariant are_rows_from(at, shown(draft.listed(), report), tags, goals, report, widths)
 
     proof drafts_only_grow(goals, tags, at)
-    pay_for_plan(goal, draft, tags, edit budget)
-    plan = shortest_plan(goal, draft, tags)
+    plan = paid_plan(goal, draft, tags, edit budget)
     size = plan.size() else Int.max_value()
     if size > limit - draft.size { return none }
     budget.keep(size, bytes_per_row + bytes_per_row_field * goal.sets.size)
