@@ -11,6 +11,8 @@ pub type Answer = uncovered(key: List<u64>) | covered_by(Set<Size>)
 // What it takes to compare a piece with a zone, for each of its ranges.
 const steps_per_range_compared = 20
 
+const cuts_per_probe = 4
+
 // A part of the zone that's still to be searched. `bytes` is its memory, with that of the pieces
 // that wait behind it.
 data Piece { zone: Zone, bytes: Amount }
@@ -21,7 +23,8 @@ spec fn is_waiting(waiting: [Piece], key: [u64]) -> Bool {
 
 // The other zones are those in the index for which `counts` is true.
 //
-// It tries a piece's lowest key. If some zone has that key, it's cut out of the piece.
+// It tries a piece's lowest key. If some zone has that key, it's cut out of the piece. Rules for a
+// run of values would all be cut out in turn, so it sometimes tries a key far from that one first.
 pub fn search(
   zone: Zone,
   zones: [Zone],
@@ -64,6 +67,12 @@ pub fn search(
     }
 
     key = piece.zone.lowest_key() else continue
+    if cover.size % cuts_per_probe == cuts_per_probe - 1
+        and piece.zone.inner_key() is some(probe)
+        and index.holders(probe, zones, edit work, counts).is_empty() {
+      return :uncovered(probe)
+    }
+
     holders = index.holders(key, zones, edit work, counts)
 
     work.spend(holders.size, piece.zone.size().saturating_mul(steps_per_range_compared))

@@ -73,6 +73,22 @@ pub fn Zone.lowest_key(self) -> List<u64>? {
   @bounds.map(range => range.low)
 }
 
+// Returns a key well inside the zone, away from the ends and round numbers that rules tend to name.
+pub fn Zone.inner_key(self) -> List<u64>? {
+  claim if result is some(key) { @holds(key) }
+
+  if @sets.any(set => set.ranges.is_empty()) { return none }
+  @sets.map(set => inner_value(set))
+}
+
+fn inner_value(set: ValueSet) -> u64 {
+  proved require not set.ranges.is_empty()
+  claim set.has(result)
+
+  range = set.ranges[set.ranges.size - 1]
+  range.high - (range.high - range.low) / 3
+}
+
 pub fn Zone.has(self, key: [u64]) -> Bool {
   require key.size == @sets.size
   claim result == @holds(key)
