@@ -8,7 +8,7 @@ import ./covers { Price, total_of }
 import ./pieces { Survey }
 import ./prefixes { Prefix }
 import ./rows { Region, is_covered }
-import ./runs { Run }
+import ./runs { Run, are_valid_runs }
 import ./tags { Tag }
 import ./values { ValueSet, in_prefixes, in_sets }
 
@@ -23,8 +23,9 @@ const few_parts = 8
 pub type Division = List<List<Prefix>>
 
 pub spec fn is_division_of(division: [List<Prefix>], sets: [ValueSet], hull: [Prefix]) -> Bool {
-  division.size == sets.size == hull.size
-    and every field in 0..sets.size { are_parts_of(division[field], sets[field], hull[field]) }
+  division.size == sets.size == hull.size and every field in 0..sets.size {
+    division[field].size > 0 and are_parts_of(division[field], sets[field], hull[field])
+  }
 }
 
 spec fn are_parts_of(parts: [Prefix], set: ValueSet, outer: Prefix) -> Bool {
@@ -35,12 +36,19 @@ spec fn are_parts_of(parts: [Prefix], set: ValueSet, outer: Prefix) -> Bool {
 
 // Returns the divisions that are worth trying: each field by itself, and several together.
 pub fn divisions_of(sets: [ValueSet], survey: Survey, tags: [Tag]) -> List<Division> {
+  proved require survey.is_valid(sets.size, tags)
   claim every division in result { is_division_of(division, sets, survey.hull.prefixes) }
 
   hull = survey.hull
   reaches = survey.later.runs.map(run => reach_of(run, survey.holes))
   var divided = List<(Size, List<Prefix>)>()
   for field, set in sets {
+    invariant every each in divided {
+      each.0 < sets.size
+        and each.1.size > 0
+        and are_parts_of(each.1, sets[each.0], hull.prefixes[each.0])
+    }
+
     if parts_for(field, set, survey, reaches, tags) is some(parts) and parts.size > 1 {
       divided.push((field, parts))
     }
@@ -49,6 +57,9 @@ pub fn divisions_of(sets: [ValueSet], survey: Survey, tags: [Tag]) -> List<Divis
   whole = hull.prefixes.map(prefix => List.filled(1, prefix))
   var divisions = List<Division>(), together = copy whole, count = 1
   for (field, parts) in divided.sorted_by(each => each.1.size) {
+    invariant 1 <= count <= most_pieces and is_division_of(together, sets, hull.prefixes)
+    invariant every division in divisions { is_division_of(division, sets, hull.prefixes) }
+
     var alone = copy whole
     alone[field] = parts
     divisions.push(alone)
@@ -67,6 +78,8 @@ pub fn divisions_of(sets: [ValueSet], survey: Survey, tags: [Tag]) -> List<Divis
 data Reach { hits: List<Size> = [], misses: List<Size> = [] }
 
 fn reach_of(run: Run, holes: [List<Prefix>]) -> Reach {
+  proved require run.bounds().prefixes.size == holes.size
+
   var reach = Reach {}
   for field, prefixes in holes {
     count = run.count_reached(field, prefixes)
@@ -85,13 +98,18 @@ fn parts_for(
   reaches: [Reach],
   tags: [Tag],
 ) -> List<Prefix>? {
+  proved require survey.is_valid(survey.holes.size, tags)
+    and field < survey.holes.size
+    and reaches.size == survey.later.runs.size
+  claim if result is some(parts) { are_parts_of(parts, set, survey.hull.prefixes[field]) }
+
   if survey.plain.choices[field].size < 2 { return none }
 
   // Dividing is only of use against the rows that make another field's holes dear.
   var uneven = List<Run>(), spanning_rows: Price = 0, rows_in_every_hole: Price = 0
   for at, run in survey.later.runs {
     if reaches[at].hits.all(other => other == field) { continue }
-    if not run.spans(field, survey.hull.prefixes[field], tags) {
+    if not run.spans(survey.hull, field, tags) {
       uneven.push(run)
       continue
     }
@@ -106,35 +124,37 @@ fn parts_for(
 
   uneven_rows = total_of(uneven.map(run => run.size()))
   most = (uneven_rows / max(spanning_rows, 1)).clamp(few_parts, most_pieces)
-  parts_of(set, survey.hull, field, uneven, tags, most)
+  parts_of(set, survey.hull.prefixes[field], survey.hull, field, uneven, tags, most)
 }
 
-// Halves one field of the region until the runs treat each part's values alike, or the set has them
+// Halves a prefix in one field until the runs treat each part's values alike, or the set has them
 // all. The result is none if that takes more than `most` parts.
 fn parts_of(
   set: ValueSet,
-  region: Region,
+  outer: Prefix,
+  hull: Region,
   field: Size,
   runs: [Run],
   tags: [Tag],
   most: Int,
 ) -> List<Prefix>? {
-  decreases region.prefixes[field].high - region.prefixes[field].low
-  claim if result is some(parts) { are_parts_of(parts, set, region.prefixes[field]) }
+  proved require field < hull.prefixes.size and are_valid_runs(runs, hull.prefixes.size, tags)
+  decreases outer.high - outer.low
+  claim if result is some(parts) { are_parts_of(parts, set, outer) }
 
-  outer = region.prefixes[field]
   overlap = set.overlap(outer)
   if overlap == :nothing { return [] }
   if most < 1 { return none }
   if overlap == :all_of_it { return [outer] }
 
+  region = hull.narrowed(field, outer)
   uneven =
-    runs.filter(run => run.may_hold_some_of(region, tags) and not run.spans(field, outer, tags))
+    runs.filter(run => run.may_hold_some_of(region, tags) and not run.spans(region, field, tags))
   if uneven.is_empty() { return [outer] }
 
-  // allow(deep-input): each level halves the prefix, so there are at most 65.
   (lower_half, upper_half) = outer.halves()
-  lower = try parts_of(set, region.narrowed(field, lower_half), field, uneven, tags, most)
-  lower
-    + try parts_of(set, region.narrowed(field, upper_half), field, uneven, tags, most - lower.size)
+
+  // allow(deep-input): each level halves the prefix, so there are at most 65.
+  lower = try parts_of(set, lower_half, hull, field, uneven, tags, most)
+  lower + try parts_of(set, upper_half, hull, field, uneven, tags, most - lower.size)
 }

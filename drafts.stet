@@ -3,7 +3,7 @@
 
 import ./later { Later }
 import ./rows { Region, Row, bounds_of, decide, is_bounded_by, is_within }
-import ./runs { Run, rows_in, runs_of }
+import ./runs { Run, add_rows, rows_in, runs_of }
 import ./tags { Tag }
 
 // One rule's rows. Most rules are nowhere near each other, and `bounds` lets a search skip them.
@@ -66,7 +66,17 @@ pub fn Draft.near(self, region: Region) -> Later {
   }
 
   var near = List<Run>()
-  for section in reverse @sections {
+  for at, section in reverse @sections {
+    invariant every tags: List<Tag>, key: List<u64> {
+      if is_within(region.prefixes, key) {
+        decide(rows_in(near), tags, key, outcome_in(@sections[..at], tags, key))
+          == @outcome(tags, key)
+      }
+    }
+
+    invariant every row in rows_in(near) + listed_in(@sections[..at]) { @listed().has(row) }
+
+    prove identical(rows_in(near + section.runs), rows_in(near) + rows_in(section.runs))
     if section.bounds.may_meet(region) { near.extend(section.runs) }
   }
 
@@ -86,7 +96,7 @@ pub fn Draft.rows(self) -> List<Row> {
       decide(all, tags, key, outcome_in(@sections[..at], tags, key)) == @outcome(tags, key)
     }
 
-    for run in section.runs { run.add_to(edit all) }
+    add_rows(edit all, section.runs)
   }
 
   all

@@ -126,6 +126,7 @@ pub fn Blocker.prices_of(self, holes: [Hole], tags: [Tag]) -> List<Price> {
 
 pub spec fn Blocker.can_list(self, holes: [Hole], prices: [Price], tags: [Tag]) -> Bool {
   @can_block(holes, tags)
+    and prices.size == holes.size
     and @has_priced(holes, prices, tags)
     and every price in prices { price < @limit }
 }
@@ -165,7 +166,9 @@ fn Blocker.near(self, holes: [Hole], tags: [Tag]) -> Blocker {
 
   field = holes[0].field
   var area = holes[0].prefix
-  for hole in holes {
+  for at, hole in holes {
+    invariant every done in holes[..at] { done.field == field and area.contains(done.prefix) }
+
     if hole.field != field { return self }
     area = area.joined(hole.prefix)
   }

@@ -1,8 +1,10 @@
 // What the rules after one do with the keys in a region, and the rows that stand in for them there.
 
+part proofs/later
+
 import ./covers { Price, total_of }
 import ./rows { Region, Row, any_holds, are_valid, decide }
-import ./runs { Run, rows_in }
+import ./runs { Run, are_valid_runs, rows_in }
 import ./tags { Tag }
 
 // How many of the latest rows are searched for one that hides the next. That row is usually close
@@ -23,7 +25,7 @@ pub spec fn Later.outcome(self, tags: [Tag], key: [u64]) -> Int? {
 }
 
 pub spec fn Later.is_valid(self, field_count: Int, tags: [Tag]) -> Bool {
-  are_valid(rows_in(@runs), field_count, tags)
+  are_valid_runs(@runs, field_count, tags)
 }
 
 pub spec fn Later.suits(self, region: Region, tags: [Tag]) -> Bool {
@@ -44,7 +46,16 @@ pub fn Later.within(self, region: Region, tags: [Tag]) -> Later {
   claim result.suits(region, tags) and result.agrees_with(self, region, tags)
 
   (end, fallback) = @ending_in(region, tags)
-  Later { runs: @runs[..end].filter(run => run.may_hold_some_of(region, tags)), fallback }
+  var near = List<Run>()
+  for at, run in @runs[..end] {
+    invariant are_valid_runs(near, region.prefixes.size, tags)
+    invariant act_alike(rows_in(near), rows_in(@runs[..at]), region, tags)
+
+    proof one_more_run(@runs, at)
+    if run.may_hold_some_of(region, tags) { near.push(run) }
+  }
+
+  Later { runs: near, fallback }
 }
 
 // Returns how many of the runs are needed in the region, and its fallback. That comes from the
@@ -62,6 +73,7 @@ fn Later.ending_in(self, region: Region, tags: [Tag]) -> (Size, Int?) {
   var end = @runs.size, fallback = @fallback
   for at, run in @runs {
     if run is :single(row) and row.region.contains(region, tags) {
+      proof one_more_run(@runs, at)
       end = at
       fallback = row.outcome
       break
@@ -71,6 +83,13 @@ fn Later.ending_in(self, region: Region, tags: [Tag]) -> (Size, Int?) {
   while end > 0
       and (@runs[end - 1].only_gives(fallback)
         or not @runs[end - 1].may_hold_some_of(region, tags)) {
+    invariant 0 <= end <= @runs.size and every key: List<u64> {
+      if region.holds(tags, key) {
+        decide(rows_in(@runs[..end]), tags, key, fallback) == @outcome(tags, key)
+      }
+    }
+
+    proof one_more_run(@runs, end - 1)
     end -= 1
   }
 
@@ -83,15 +102,30 @@ pub fn Later.without_hidden(self, region: Region, tags: [Tag]) -> Later {
   claim result.suits(region, tags) and result.agrees_with(self, region, tags)
 
   var shown = List<Run>()
-  for run in @runs {
-    part = run.bounds().intersection(region, tags) else continue
-    is_hidden = shown.last_items(hiding_window)
-      .any(earlier => { earlier is :single(row) and row.region.contains(part, tags) })
+  for at, run in @runs {
+    invariant are_valid_runs(shown, region.prefixes.size, tags)
+    invariant act_alike(rows_in(shown), rows_in(@runs[..at]), region, tags)
 
-    if not is_hidden { shown.push(run) }
+    proof one_more_run(@runs, at)
+    if not is_hidden(run, shown, region, tags) { shown.push(run) }
   }
 
   Later { runs: shown, fallback: @fallback }
+}
+
+fn is_hidden(run: Run, earlier: [Run], region: Region, tags: [Tag]) -> Bool {
+  proved require region.is_valid(region.prefixes.size, tags)
+    and run.is_valid(region.prefixes.size, tags)
+    and are_valid_runs(earlier, region.prefixes.size, tags)
+  claim every key: List<u64> {
+    if result and region.holds(tags, key) and any_holds(run.rows(), tags, key) {
+      any_holds(rows_in(earlier), tags, key)
+    }
+  }
+
+  part = run.bounds().intersection(region, tags) else return true
+  earlier.last_items(hiding_window)
+    .any(each => each is :single(row) and row.region.contains(part, tags))
 }
 
 // If the key is blocked, the rows catch it and give it its later outcome. If not, they let it pass.
@@ -140,7 +174,19 @@ pub fn block(region: Region, later: Later, tags: [Tag], rule: Size, limit: Price
     :abandoned => return none
   }
 
-  while kept.last() is some(last) and last.outcome == fallback { _ = kept.pop() }
+  while kept.last() is some(last) and last.outcome == fallback {
+    invariant are_parts_of(region, kept, rule, tags)
+    invariant every key: List<u64> {
+      if region.holds(tags, key) {
+        later.outcome(tags, key) == decide(kept, tags, key, fallback)
+      }
+    }
+
+    // The last row gives the keys that reach it just what they'd get without it.
+    prove identical(kept, kept[..kept.size - 1] + [last])
+    _ = kept.pop()
+  }
+
   kept.push(Row { region, outcome: fallback, rule, is_blocking: true })
   kept
 }
@@ -158,7 +204,17 @@ fn repeat(
   edit kept: List<Row>,
   edit looks: Price,
 ) -> Progress {
-  for run in runs {
+  proved require region.is_valid(region.prefixes.size, tags)
+    and are_valid_runs(runs, region.prefixes.size, tags)
+  proved require are_parts_of(region, kept, rule, tags)
+  claim are_parts_of(region, kept, rule, tags)
+  claim result.repeats(kept, old kept, runs, region, tags)
+
+  for at, run in runs {
+    invariant are_parts_of(region, kept, rule, tags)
+    invariant act_alike(kept, old kept + rows_in(runs[..at]), region, tags)
+
+    proof one_more_run(runs, at)
     if not run.may_hold_some_of(region, tags) { continue }
     if run is :single(row) and row.region.contains(region, tags) { return :closed(row.outcome) }
     if looks == 0 { return :abandoned }

@@ -5,8 +5,8 @@ import ./holes { Blocker, Hole, holes_in }
 import ./later { Later }
 import ./prefixes { Prefix }
 import ./prices { few_holes, price_holes }
-import ./rows { Region, combination_count, is_covered, product_of_sizes }
-import ./tags { Tag }
+import ./rows { Region, combination_count, is_covered, is_within, product_of_sizes }
+import ./tags { Tag, has_tags }
 import ./values { ValueSet, in_sets }
 
 // The piece's rows are those that block the holes, as many for each as its price, and one for each
@@ -35,6 +35,48 @@ pub spec fn Piece.can_list(self, field_count: Int, rule: Int, tags: [Tag]) -> Bo
       or (@blocker.rule == rule and @blocker.hull.prefixes.size == field_count))
 }
 
+pub spec fn Piece.can_count(self, field_count: Int, tags: [Tag]) -> Bool {
+  @choices.size == field_count
+    and @blocker.can_block(@holes, tags)
+    and (@holes.is_empty() or @blocker.hull.prefixes.size == field_count)
+}
+
+// The piece stays inside the hull. It only blocks keys that aren't in the sets, and gives them
+// their later outcomes, and any other key that it matches is in the sets.
+pub spec fn Piece.is_sound(
+  self,
+  sets: [ValueSet],
+  rule: Int,
+  hull: Region,
+  later: Later,
+  tags: [Tag],
+) -> Bool {
+  @can_count(sets.size, tags)
+    and @is_inside(hull.prefixes)
+    and (@holes.is_empty() or @blocker.rule == rule)
+    and every key: List<u64> {
+      if @blocker.blocks(@holes, tags, key) {
+        hull.holds(tags, key)
+          and not in_sets(sets, key)
+          and @blocker.later.outcome(tags, key) == later.outcome(tags, key)
+      } else if is_covered(@choices, key) and has_tags(tags, hull.tags, key) {
+        in_sets(sets, key)
+      }
+    }
+}
+
+pub spec fn Piece.covers(self, sets: [ValueSet], prefixes: [Prefix]) -> Bool {
+  every key: List<u64> {
+    if is_within(prefixes, key) and in_sets(sets, key) { is_covered(@choices, key) }
+  }
+}
+
+pub spec fn Piece.is_plain(self, sets: [ValueSet], prefixes: [Prefix]) -> Bool {
+  identical(self, Piece { choices: @choices }) and @is_inside(prefixes) and every key: List<u64> {
+    is_covered(@choices, key) == (is_within(prefixes, key) and in_sets(sets, key))
+  }
+}
+
 // Returns the number of rows, or none if that's too many for an Int.
 pub fn Piece.size(self) -> Int? {
   claim if result is some(size) { size == @row_count() } else { @row_count() > Int.max_value() }
@@ -46,6 +88,16 @@ pub fn Piece.size(self) -> Int? {
 
 // Counts again the rows of a piece whose prices were estimated. None are counted past the limit.
 pub fn Piece.counted(take self, tags: [Tag], limit: Price) -> Piece {
+  proved require @blocker.can_block(@holes, tags)
+  claim identical(result, Piece {
+    ..old self,
+    blocker: Blocker { ..old @blocker, limit },
+    prices: result.prices,
+  })
+
+  claim result.prices.size == result.holes.size
+    and result.blocker.has_priced(result.holes, result.prices, tags)
+
   @blocker.limit = limit
   @prices = @blocker.prices_of(@holes, tags)
   self
@@ -55,35 +107,72 @@ pub fn Piece.counted(take self, tags: [Tag], limit: Price) -> Piece {
 // later rows that matter in its hull.
 pub data Survey { hull: Region, plain: Piece, holes: List<List<Prefix>>, later: Later = Later {} }
 
+pub spec fn Survey.is_valid(self, field_count: Int, tags: [Tag]) -> Bool {
+  @hull.prefixes.size == @holes.size == @plain.choices.size == field_count
+    and @later.suits(@hull, tags)
+}
+
+pub spec fn Survey.is_of(self, sets: [ValueSet], tags: [Tag]) -> Bool {
+  @is_valid(sets.size, tags) and @plain.is_plain(sets, @hull.prefixes)
+}
+
 // The survey has no later rows until it's given them by `face`.
 pub fn Survey.of(sets: [ValueSet], take hull: Region, take plain: Piece) -> Survey {
+  proved require sets.size == hull.prefixes.size == plain.choices.size
+  claim identical(result, Survey { hull: old hull, plain: old plain, holes: result.holes })
+    and result.holes.size == sets.size
+
   Survey { holes: promising_holes(sets, hull.prefixes, plain.choices), hull, plain }
 }
 
 pub fn Survey.is_promising(self) -> Bool { @holes.any(each => not each.is_empty()) }
 
 pub fn Survey.face(edit self, later: Later, tags: [Tag]) {
+  proved require later.suits(@hull, tags)
+  claim identical(self, Survey { ..old self, later: @later })
+  claim @later.suits(@hull, tags) and @later.agrees_with(later, @hull, tags)
+
   @later = later.within(@hull, tags)
 
   // The prices of many holes are estimated by counting rows, which mustn't include hidden ones.
   if @holes.any(each => each.size > few_holes) { @later = @later.without_hidden(@hull, tags) }
 }
 
-// Surveys a part of the hull.
-pub fn Survey.part(self, sets: [ValueSet], take prefixes: List<Prefix>, tags: [Tag]) -> Survey {
-  choices = List.filled_by(sets.size, field => sets[field].prefixes_in(prefixes[field]))
-  var part = Survey.of(sets, Region { prefixes, tags: @hull.tags }, Piece { choices })
-  if part.is_promising() { part.face(@later, tags) }
-  part
-}
-
 // Returns the piece that looks shortest, if it's under the limit. Its prices may be estimates.
 pub fn Survey.sketch(self, sets: [ValueSet], rule: Size, tags: [Tag], limit: Price) -> Piece? {
+  proved require @is_of(sets, tags)
+  claim if result is some(piece) {
+    piece.is_sound(sets, rule, @hull, @later, tags) and piece.covers(sets, @hull.prefixes)
+  }
+
+  claim if result is some(piece) { @is_promising() or piece.holes.is_empty() }
+
   if @plain.size() is some(size) and size < limit {
     return @sketch_with_holes(sets, rule, tags, size) else @plain
   }
 
   @sketch_with_holes(sets, rule, tags, limit)
+}
+
+// Does the same for a part of the hull.
+pub fn Survey.sketch_part(
+  self,
+  prefixes: [Prefix],
+  sets: [ValueSet],
+  rule: Size,
+  tags: [Tag],
+  limit: Price,
+) -> Piece? {
+  proved require @is_valid(sets.size, tags) and prefixes.size == sets.size
+  proved require every field, prefix in prefixes { @hull.prefixes[field].contains(prefix) }
+  claim if result is some(piece) {
+    piece.is_sound(sets, rule, @hull, @later, tags) and piece.covers(sets, prefixes)
+  }
+
+  choices = List.filled_by(sets.size, field => sets[field].prefixes_in(prefixes[field]))
+  var part = Survey.of(sets, Region { prefixes, tags: @hull.tags }, Piece { choices })
+  if part.is_promising() { part.face(@later, tags) }
+  part.sketch(sets, rule, tags, limit)
 }
 
 fn Survey.sketch_with_holes(
@@ -93,6 +182,13 @@ fn Survey.sketch_with_holes(
   tags: [Tag],
   limit: Price,
 ) -> Piece? {
+  proved require @is_valid(sets.size, tags)
+  claim if result is some(piece) {
+    @is_promising()
+      and piece.is_sound(sets, rule, @hull, @later, tags)
+      and piece.covers(sets, @hull.prefixes)
+  }
+
   if not @is_promising() { return none }
 
   blocker = Blocker { hull: @hull, later: @later, rule, limit }

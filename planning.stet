@@ -1,14 +1,19 @@
 // Works out the plan for one rule, given the rows of the rules after it. It takes three steps, so
 // that trimming can pay for each from what the last one found.
 
+part proofs/planning
+
 import ./covers { Price }
-import ./divisions { Division, divisions_of }
+import ./divisions { Division, divisions_of, is_division_of }
 import ./drafts { Draft }
+import ./later { Later }
 import ./pieces { Piece, Survey }
-import ./plans { Goal, Plan, plain_plan }
+import ./plans { Goal, Plan, any_blocks, blocked_outcome, plain_plan }
 import ./prefixes { Prefix }
-import ./rows { Region, are_valid, combinations }
+import ./rows { Region, are_valid, combinations, is_covered, is_within }
+import ./runs { runs_are_valid_if_rows_are }
 import ./tags { Tag }
+import ./values { in_sets }
 
 // The goal with its tags, its best plan that blocks nothing, and the ways that it might do better.
 // `compared` counts the later runs that were looked at.
@@ -18,6 +23,39 @@ pub data Outline {
   survey: Survey? = none,
   divisions: List<Division> = [],
   compared: Size = 0,
+}
+
+pub spec fn Outline.is_valid(self, tags: [Tag]) -> Bool {
+  if @survey is some(survey) {
+    survey.is_of(@goal.sets, tags)
+      and identical(survey.hull.tags, @goal.tags)
+      and (every key: List<u64> {
+        if in_sets(@goal.sets, key) { is_within(survey.hull.prefixes, key) }
+      })
+      and every division in @divisions {
+        is_division_of(division, @goal.sets, survey.hull.prefixes)
+      }
+  }
+}
+
+// The plan's pieces are sound, and between them match every key in the goal's sets.
+spec fn is_sketch_for(plan: Plan, goal: Goal, survey: Survey, tags: [Tag]) -> Bool {
+  identical(plan.tags, goal.tags)
+    and plan.pieces.size > 0
+    and (every piece in plan.pieces {
+      piece.is_sound(goal.sets, goal.rule, survey.hull, survey.later, tags)
+    })
+    and every key: List<u64> {
+      if in_sets(goal.sets, key) {
+        any piece in plan.pieces { is_covered(piece.choices, key) }
+      }
+    }
+}
+
+pub spec fn Outline.has_sketch(self, sketch: Plan?, tags: [Tag]) -> Bool {
+  if sketch is some(plan) {
+    @survey is some(survey) and is_sketch_for(plan, @goal, survey, tags)
+  }
 }
 
 // Returns the shortest of these plans: the plain one, one that uses the tags, one that also blocks,
@@ -34,10 +72,38 @@ pub fn shortest_plan(goal: Goal, draft: Draft, tags: [Tag]) -> Plan {
   }
 
   outline = Outline.of(goal, draft, tags)
-  outline.finish(outline.sketch(tags), tags)
+  plan = outline.finish(outline.sketch(tags), tags)
+  prove every key: List<u64> {
+    plan.decide(goal, tags, key, draft.outcome(tags, key))
+      == goal.decide(tags, key, draft.outcome(tags, key))
+  } by {
+    if not identical(plan, outline.unblocked) and outline.survey is some(survey) {
+      sketch_is_right(plan, outline.goal, survey, tags, key)
+    }
+  }
+
+  plan
 }
 
 pub fn Outline.of(untagged: Goal, draft: Draft, tags: [Tag]) -> Outline {
+  proved require untagged.tags.is_empty() and are_valid(draft.listed(), untagged.sets.size, tags)
+  claim identical(result.goal, untagged.using(tags)) and result.is_valid(tags)
+  claim result.unblocked.suits(untagged, draft, tags)
+  claim result.unblocked.row_count() <= plain_plan(untagged).row_count()
+  claim if result.survey is some(survey) {
+    every key: List<u64> {
+      if survey.hull.holds(tags, key) {
+        survey.later.outcome(tags, key) == draft.outcome(tags, key)
+      }
+    }
+  }
+
+  claim if result.survey is some(survey) {
+    every outer: List<Prefix> {
+      if untagged.is_inside(outer) { survey.hull.is_inside(outer) }
+    }
+  }
+
   goal = untagged.using(tags)
   plain = plain_plan(goal)
   unblocked = if goal.tags.is_empty() { plain } else { plain_plan(untagged).or_shorter(plain) }
@@ -50,6 +116,7 @@ pub fn Outline.of(untagged: Goal, draft: Draft, tags: [Tag]) -> Outline {
   if not survey.is_promising() { return Outline { goal, unblocked } }
 
   near = draft.near(survey.hull)
+  proof runs_are_valid_if_rows_are(near.runs, goal.sets.size, tags)
   survey.face(near, tags)
   divisions = divisions_of(goal.sets, survey, tags)
   Outline { goal, unblocked, survey, divisions, compared: near.runs.size }
@@ -58,6 +125,9 @@ pub fn Outline.of(untagged: Goal, draft: Draft, tags: [Tag]) -> Outline {
 // Returns the plan that looks shortest, if that isn't the unblocked one. Its prices may be
 // estimates, so its rows can't be listed.
 pub fn Outline.sketch(self, tags: [Tag]) -> Plan? {
+  proved require @is_valid(tags)
+  claim @has_sketch(result, tags)
+
   survey = try @survey
   var best: Plan? = none, limit = limit_of(@unblocked)
   if survey.sketch(@goal.sets, @goal.rule, tags, limit) is some(piece) {
@@ -65,6 +135,8 @@ pub fn Outline.sketch(self, tags: [Tag]) -> Plan? {
   }
 
   for division in @divisions {
+    invariant @has_sketch(best, tags)
+
     if best is some(plan) { limit = limit_of(plan) }
     best = divided_plan(@goal, division, survey, tags, limit) else continue
   }
@@ -74,6 +146,11 @@ pub fn Outline.sketch(self, tags: [Tag]) -> Plan? {
 
 // Counts the sketch's rows exactly, and returns it if it's still the shorter.
 pub fn Outline.finish(self, take sketch: Plan?, tags: [Tag]) -> Plan {
+  proved require @is_valid(tags) and @has_sketch(sketch, tags)
+  claim result.row_count() <= @unblocked.row_count()
+  claim identical(result, @unblocked)
+    or (@has_sketch(result, tags) and result.can_list(@goal, tags))
+
   limit = limit_of(@unblocked)
   var plan = sketch else return @unblocked
   plan.pieces = plan.pieces.map(piece => piece.counted(tags, limit))
@@ -84,9 +161,27 @@ pub fn Outline.finish(self, take sketch: Plan?, tags: [Tag]) -> Plan {
 pub fn limit_of(plan: Plan) -> Price { plan.size() else Int.max_value() }
 
 fn divided_plan(goal: Goal, division: Division, whole: Survey, tags: [Tag], limit: Price) -> Plan? {
+  proved require whole.is_valid(goal.sets.size, tags)
+    and is_division_of(division, goal.sets, whole.hull.prefixes)
+  proved require every key: List<u64> {
+    if in_sets(goal.sets, key) { is_within(whole.hull.prefixes, key) }
+  }
+
+  claim if result is some(plan) { is_sketch_for(plan, goal, whole, tags) }
+
+  hulls = combinations(division)
+  prove every key: List<u64> {
+    if in_sets(goal.sets, key) { is_covered(division, key) }
+  }
+
   var pieces = List<Piece>(), left = limit
-  for prefixes in combinations(division) {
-    piece = try whole.part(goal.sets, prefixes, tags).sketch(goal.sets, goal.rule, tags, left)
+  for at, prefixes in hulls {
+    invariant pieces.size == at and every done, piece in pieces {
+      piece.is_sound(goal.sets, goal.rule, whole.hull, whole.later, tags)
+        and piece.covers(goal.sets, hulls[done])
+    }
+
+    piece = try whole.sketch_part(prefixes, goal.sets, goal.rule, tags, left)
     left = try Price.of(left - try piece.size())
     pieces.push(piece)
   }

@@ -4,7 +4,7 @@ import ./drafts { Draft }
 import ./pieces { Piece }
 import ./prefixes { Prefix }
 import ./rows {
-  Region, Row, are_valid, combination_count, combinations, decide, is_covered, is_within,
+  Region, Row, any_holds, are_valid, combinations, decide, is_covered, is_pick_from,
   product_follows_sizes, product_of_ones, product_of_sizes,
 }
 import ./rules { is_at_most }
@@ -48,32 +48,46 @@ pub spec fn Goal.decide(self, tags: [Tag], key: [u64], otherwise: Int?) -> Int? 
 
 // The same, under the plan's rows.
 pub spec fn Plan.decide(self, goal: Goal, tags: [Tag], key: [u64], otherwise: Int?) -> Int? {
-  decide_by_holes(@pieces, tags, key, if @matches(tags, key) { goal.outcome } else { otherwise })
+  if any_blocks(@pieces, tags, key) { return blocked_outcome(@pieces, tags, key) }
+  if @matches(tags, key) { goal.outcome } else { otherwise }
 }
 
-spec fn decide_by_holes(pieces: [Piece], tags: [Tag], key: [u64], otherwise: Int?) -> Int? {
-  last = pieces.last() else return otherwise
-  rest = if last.blocker.blocks(last.holes, tags, key) {
-    last.blocker.later.outcome(tags, key)
-  } else {
-    otherwise
-  }
+pub spec fn any_blocks(pieces: [Piece], tags: [Tag], key: [u64]) -> Bool {
+  opaque
+  any piece in pieces { piece.blocker.blocks(piece.holes, tags, key) }
+}
 
-  decide_by_holes(pieces[..pieces.size - 1], tags, key, rest)
+// The outcome that a key gets from the first piece that blocks it.
+pub spec fn blocked_outcome(pieces: [Piece], tags: [Tag], key: [u64]) -> Int? {
+  last = pieces.last() else return none
+  rest = pieces[..pieces.size - 1]
+  if any_blocks(rest, tags, key) {
+    blocked_outcome(rest, tags, key)
+  } else {
+    last.blocker.later.outcome(tags, key)
+  }
 }
 
 pub spec fn Plan.matches(self, tags: [Tag], key: [u64]) -> Bool {
-  has_tags(tags, @tags, key) and any piece in @pieces { is_covered(piece.choices, key) }
+  opaque
+  any_matches(@pieces, @tags, tags, key)
+}
+
+spec fn any_matches(pieces: [Piece], wanted: [Size], tags: [Tag], key: [u64]) -> Bool {
+  has_tags(tags, wanted, key) and any piece in pieces { is_covered(piece.choices, key) }
 }
 
 pub spec fn Plan.row_count(self) -> Int { @pieces.sum(piece => piece.row_count()) }
 
 pub spec fn Plan.is_inside(self, outer: [Prefix]) -> Bool {
+  opaque
   every piece in @pieces { piece.is_inside(outer) }
 }
 
 pub spec fn Plan.can_list(self, goal: Goal, tags: [Tag]) -> Bool {
+  opaque
   are_tags_for(goal.sets.size, @tags, tags)
+    and @pieces.size > 0
     and every piece in @pieces { piece.can_list(goal.sets.size, goal.rule, tags) }
 }
 
@@ -92,6 +106,12 @@ pub spec fn Plan.takes_all_of(self, goal: Goal, tags: [Tag]) -> Bool {
   }
 }
 
+pub spec fn Plan.suits(self, goal: Goal, draft: Draft, tags: [Tag]) -> Bool {
+  @is_right(goal, draft, tags) and @takes_all_of(goal, tags) and every outer: List<Prefix> {
+    if goal.is_inside(outer) { @is_inside(outer) }
+  }
+}
+
 // The goals are numbered in order, have the same fields, and need no tags yet.
 pub spec fn are_fresh(goals: [Goal]) -> Bool {
   every at, goal in goals {
@@ -104,6 +124,7 @@ pub spec fn are_fresh(goals: [Goal]) -> Bool {
 // of earlier rules' holes.
 pub fn Goal.using(self, tags: [Tag]) -> Goal {
   claim result.rule == @rule and result.outcome == @outcome and result.sets.size == @sets.size
+  claim if result.tags.is_empty() { identical(result, self) }
   claim if @tags.is_empty() { are_tags_for(@sets.size, result.tags, tags) }
   claim every key: List<u64> { result.accepts(tags, key) == @accepts(tags, key) }
   claim every outer: List<Prefix> {
@@ -126,7 +147,12 @@ pub fn Plan.size(self) -> Int? {
   claim if result is some(size) { size == @row_count() } else { @row_count() > Int.max_value() }
 
   var size = 0
-  for piece in @pieces { size = try size.checked_add(try piece.size()) }
+  for at, piece in @pieces {
+    invariant size == @pieces[..at].sum(each => each.row_count())
+
+    size = try size.checked_add(try piece.size())
+  }
+
   size
 }
 
@@ -134,15 +160,26 @@ pub fn Plan.blocking_size(self) -> Size {
   proved require @row_count() <= Size.largest()
   claim result == @pieces.sum(piece => piece.prices.sum())
 
-  @pieces.sum(piece => piece.prices.sum())
+  var size = 0
+  for at, piece in @pieces {
+    invariant size
+      == @pieces[..at].sum(each => each.prices.sum())
+      <= @pieces[..at].sum(each => each.row_count())
+
+    prove @pieces[..at + 1].sum(each => each.row_count()) <= @row_count()
+    size += piece.prices.sum()
+  }
+
+  size
 }
 
 pub fn Plan.rows(self, goal: Goal, tags: [Tag]) -> List<Row> {
   proved require @can_list(goal, tags)
   claim result.size == @row_count() and are_valid(result, goal.sets.size, tags)
   claim every row in result { row.rule == goal.rule }
-  claim every key: List<u64>, otherwise: Int? {
-    decide(result, tags, key, otherwise) == @decide(goal, tags, key, otherwise)
+  claim every key: List<u64> {
+    any_holds(result, tags, key) == (any_blocks(@pieces, tags, key) or @matches(tags, key))
+      and decide(result, tags, key, none) == @decide(goal, tags, key, none)
   }
 
   claim every outer: List<Prefix> {
@@ -152,17 +189,68 @@ pub fn Plan.rows(self, goal: Goal, tags: [Tag]) -> List<Row> {
   }
 
   var rows = List<Row>()
-  for piece in @pieces {
+  for at, piece in @pieces {
+    invariant rows.size == @pieces[..at].sum(each => each.prices.sum())
+    invariant @has_rows(rows, goal, tags)
+    invariant every key: List<u64> {
+      any_holds(rows, tags, key) == any_blocks(@pieces[..at], tags, key)
+        and if any_holds(rows, tags, key) {
+          decide(rows, tags, key, none) == blocked_outcome(@pieces[..at], tags, key)
+        }
+    }
+
     rows.append(piece.blocker.rows(piece.holes, piece.prices, tags))
   }
 
-  for piece in @pieces {
-    rows.append(combinations(piece.choices).map(prefixes => {
-      Row { region: Region { prefixes, tags: @tags }, outcome: goal.outcome, rule: goal.rule }
-    }))
+  for at, piece in @pieces {
+    invariant rows.size
+      == @pieces[..at].sum(each => each.row_count()) + @pieces[at..].sum(each => each.prices.sum())
+    invariant @has_rows(rows, goal, tags)
+    invariant every key: List<u64> {
+      any_holds(rows, tags, key)
+        == (any_blocks(@pieces, tags, key) or any_matches(@pieces[..at], @tags, tags, key))
+    }
+
+    invariant every key: List<u64> {
+      if any_blocks(@pieces, tags, key) {
+        decide(rows, tags, key, none) == blocked_outcome(@pieces, tags, key)
+      } else if any_holds(rows, tags, key) {
+        decide(rows, tags, key, none) == goal.outcome
+      }
+    }
+
+    rows.append(matching_rows(piece.choices, @tags, goal))
   }
 
   rows
+}
+
+spec fn Plan.has_rows(self, rows: [Row], goal: Goal, tags: [Tag]) -> Bool {
+  are_valid(rows, goal.sets.size, tags)
+    and (every row in rows { row.rule == goal.rule })
+    and every outer: List<Prefix> {
+      if @is_inside(outer) {
+        every row in rows { row.region.is_inside(outer) }
+      }
+    }
+}
+
+fn matching_rows(choices: [List<Prefix>], wanted: [Size], goal: Goal) -> List<Row> {
+  claim result.size == product_of_sizes(choices)
+  claim every row in result {
+    row.rule == goal.rule
+      and identical(row.region.tags, wanted)
+      and is_pick_from(row.region.prefixes, choices)
+  }
+
+  claim every tags: List<Tag>, key: List<u64> {
+    any_holds(result, tags, key) == (is_covered(choices, key) and has_tags(tags, wanted, key))
+      and if any_holds(result, tags, key) { decide(result, tags, key, none) == goal.outcome }
+  }
+
+  combinations(choices).map(prefixes => {
+    Row { region: Region { prefixes, tags: wanted }, outcome: goal.outcome, rule: goal.rule }
+  })
 }
 
 pub fn plain_plan(goal: Goal) -> Plan {

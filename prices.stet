@@ -8,7 +8,8 @@ import ./covers { Price, total_of }
 import ./holes { Blocker, Hole, split_point }
 import ./later { Later, block }
 import ./prefixes { Prefix }
-import ./runs { Run }
+import ./rows { Region }
+import ./runs { Run, are_valid_runs }
 import ./tags { Tag }
 
 // Up to this many holes are each compared with every later row. No single range has more.
@@ -58,7 +59,7 @@ fn prices_of_many(
   area = holes[0].prefix.joined(holes[holes.size - 1].prefix)
   region = blocker.hull.narrowed(field, area)
   later = blocker.later.within(region, tags)
-  if holes.size == 1 or later.runs.all(run => run.spans(field, area, tags)) {
+  if holes.size == 1 or later.runs.all(run => run.spans(region, field, tags)) {
     if later.runs.size <= few_rows
         and block(region, later, tags, blocker.rule, few_rows) is some(rows) {
       return List.filled(holes.size, rows.size)
@@ -67,7 +68,8 @@ fn prices_of_many(
     return List.filled(holes.size, total_of([later.row_count(), left_out, 1]))
   }
 
-  (runs, dropped) = thinned(opened(later.runs, holes.size, field, area, tags), field, area, tags)
+  (runs, dropped) =
+    thinned(opened(later.runs, holes.size, region, field, tags), region, field, tags)
   near = blocker.with_later(Later { runs, fallback: later.fallback })
   half = split_point(holes)
   all_left_out = left_out.saturating_add(dropped)
@@ -77,12 +79,15 @@ fn prices_of_many(
     + prices_of_many(near, field, holes[half..], tags, all_left_out)
 }
 
-// Replaces each short bundle with its parts, unless it spans the area. Some of those may span it,
+// Replaces each short bundle with its parts, unless it spans the field. Some of those may span it,
 // and the rest only reach a few of the holes.
-fn opened(runs: [Run], longest: Size, field: Size, area: Prefix, tags: [Tag]) -> List<Run> {
+fn opened(runs: [Run], longest: Size, region: Region, field: Size, tags: [Tag]) -> List<Run> {
+  proved require field < region.prefixes.size and are_valid_runs(runs, region.prefixes.size, tags)
+  claim are_valid_runs(result, region.prefixes.size, tags)
+
   var all = List<Run>()
   for run in runs {
-    if run is :bundle(bundle) and run.size() <= longest and not run.spans(field, area, tags) {
+    if run is :bundle(bundle) and run.size() <= longest and not run.spans(region, field, tags) {
       all.extend(bundle.parts)
     } else {
       all.push(run)
@@ -92,13 +97,19 @@ fn opened(runs: [Run], longest: Size, field: Size, area: Prefix, tags: [Tag]) ->
   all
 }
 
-// Of the runs that span the area, keeps just enough to show that a hole is dear, and counts the
+// Of the runs that span the field, keeps just enough to show that a hole is dear, and counts the
 // other rows. Rows aren't repeated if they and all after them agree with the fallback, so each
 // unbroken stretch also keeps its last two changes of outcome.
-fn thinned(runs: [Run], field: Size, area: Prefix, tags: [Tag]) -> (List<Run>, Price) {
+fn thinned(runs: [Run], region: Region, field: Size, tags: [Tag]) -> (List<Run>, Price) {
+  proved require field < region.prefixes.size and are_valid_runs(runs, region.prefixes.size, tags)
+  claim are_valid_runs(result.0, region.prefixes.size, tags)
+
   var kept = List<Run>(), dropped: Price = 0, spanning = 0, in_stretch = 0
   for run in runs {
-    if not run.spans(field, area, tags) {
+    invariant 0 <= in_stretch <= min(kept.size, 2)
+      and are_valid_runs(kept, region.prefixes.size, tags)
+
+    if not run.spans(region, field, tags) {
       in_stretch = 0
     } else if spanning <= few_rows {
       spanning += 1

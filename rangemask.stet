@@ -407,6 +407,10 @@ fn build(goals: [Goal], tags: [Tag], max_entries: Size) -> (Draft, List<Share>) 
     if size > max_entries - draft.size { fail TooManyEntries { max_entries } }
 
     rows = plan.rows(goal, tags)
+    prove every key: List<u64> {
+      decide(rows, tags, key, draft.outcome(tags, key))
+        == goal.decide(tags, key, draft.outcome(tags, key))
+    }
 
     // The new rows count for this rule alone, which has no others.
     prove every rule in at..goals.size {

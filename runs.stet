@@ -55,6 +55,18 @@ pub spec fn Run.rows(self) -> [Row] {
 
 pub spec fn rows_in(runs: [Run]) -> [Row] { runs.flat_map(run => run.rows()) }
 
+pub spec fn Run.is_valid(self, field_count: Int, tags: [Tag]) -> Bool {
+  are_valid(@rows(), field_count, tags)
+}
+
+pub spec fn are_valid_runs(runs: [Run], field_count: Int, tags: [Tag]) -> Bool {
+  every run in runs { run.is_valid(field_count, tags) }
+}
+
+pub proof fn runs_are_valid_if_rows_are(runs: [Run], field_count: Int, tags: [Tag]) {
+  claim are_valid_runs(runs, field_count, tags) == are_valid(rows_in(runs), field_count, tags)
+}
+
 // A rule's blocking rows are kept apart from the rest, which then have just one outcome.
 pub fn runs_of(rows: [Row]) -> List<Run> {
   proved require every row in rows { row.region.prefixes.size == rows[0].region.prefixes.size }
@@ -125,15 +137,17 @@ fn values_in(rows: [Row], field: Size) -> ValueSet {
   }))
 }
 
-// Adds copies of the run's rows to a list.
-pub fn Run.add_to(self, edit rows: List<Row>) {
-  claim identical(rows, old rows + @rows())
+// Adds copies of the runs' rows to a list.
+pub fn add_rows(edit rows: List<Row>, runs: [Run]) {
+  claim identical(rows, old rows + rows_in(runs))
 
-  match self {
-    :single(row) => rows.push(row)
+  for run in runs {
+    match run {
+      :single(row) => rows.push(row)
 
-    // allow(deep-input): bundles are at most 20 deep.
-    :bundle(bundle) => for part in bundle.parts { part.add_to(edit rows) }
+      // allow(deep-input): bundles are at most 20 deep.
+      :bundle(bundle) => add_rows(edit rows, bundle.parts)
+    }
   }
 }
 
@@ -146,6 +160,14 @@ pub fn Run.size(self) -> Size {
 
 // A region that holds all of the run's keys.
 pub fn Run.bounds(self) -> read Region {
+  claim every field_count: Int, tags: List<Tag> {
+    if @is_valid(field_count, tags) { result.is_valid(field_count, tags) }
+  }
+
+  claim every tags: List<Tag>, key: List<u64> {
+    if any_holds(@rows(), tags, key) { result.holds(tags, key) }
+  }
+
   match self {
     :single(row) => row.region
     :bundle(bundle) => bundle.bounds
@@ -168,7 +190,7 @@ pub fn Run.only_gives(self, outcome: Int?) -> Bool {
 }
 
 pub fn Run.may_hold_some_of(self, region: Region, tags: [Tag]) -> Bool {
-  proved require are_valid(@rows(), region.prefixes.size, tags)
+  proved require @is_valid(region.prefixes.size, tags)
   claim every key: List<u64> {
     if region.holds(tags, key) and any_holds(@rows(), tags, key) { result }
   }
@@ -180,17 +202,18 @@ pub fn Run.may_hold_some_of(self, region: Region, tags: [Tag]) -> Bool {
   )
 }
 
-// Whether every row takes in all of the prefix's values in this field.
-pub fn Run.spans(self, field: Size, prefix: Prefix, tags: [Tag]) -> Bool {
-  proved require @bounds().is_valid(@bounds().prefixes.size, tags)
-    and field < @bounds().prefixes.size
+// Whether every row takes in all of the region's values in this field.
+pub fn Run.spans(self, region: Region, field: Size, tags: [Tag]) -> Bool {
+  proved require @is_valid(region.prefixes.size, tags) and field < region.prefixes.size
 
-  @bounds().spans(field, prefix, tags)
+  @bounds().spans(field, region.prefixes[field], tags)
     and not (self is :bundle(bundle) and not bundle.is_uniform[field])
 }
 
 // Counts the prefixes, which are in order, that the run may reach in this field.
 pub fn Run.count_reached(self, field: Size, prefixes: [Prefix]) -> Size {
+  proved require field < @bounds().prefixes.size
+
   own = @bounds().prefixes[field]
   rest = prefixes[prefixes.partition_point(prefix => prefix.high < own.low)..]
   rest.partition_point(prefix => prefix.low <= own.high)

@@ -183,7 +183,7 @@ fn measure(
     invariant draft.size <= allowance + measured_rows_per_rule * costs.size
 
     var plan = paid_plan(goal, draft, tags, edit work)
-    costs.push(costs_in(plan, goal))
+    costs.push(costs_in(plan, goal, tags))
     size = plan.size() else Int.max_value()
     row_count = row_count.saturating_add(size)
     if size > largest_small_rule { large_rows = large_rows.saturating_add(size) }
@@ -196,8 +196,8 @@ fn measure(
   Measurement { costs: costs.reversed(), row_count, large_rows }
 }
 
-fn costs_in(plan: Plan, goal: Goal) -> List<FieldCost> {
-  proved require plan.pieces.size > 0
+fn costs_in(plan: Plan, goal: Goal, tags: [Tag]) -> List<FieldCost> {
+  proved require plan.can_list(goal, tags)
   claim result.size == goal.sets.size
 
   by_size = plan.pieces.sorted_by(piece => piece.size() else Int.max_value())
@@ -209,7 +209,9 @@ fn costs_in(plan: Plan, goal: Goal) -> List<FieldCost> {
     blocking_rows = total_of(prices[field].values())
     planned = CoverCost { prefixes: typical.choices[field].size, blocking_rows }
     parts = plan.parts.get(field) else 1
-    if blocking_rows == 0 { return FieldCost { planned, alone: planned, parts } }
+    if typical.holes.is_empty() or blocking_rows == 0 {
+      return FieldCost { planned, alone: planned, parts }
+    }
 
     // With nothing to multiply its prefixes, the field wouldn't block any other holes.
     hull = typical.blocker.hull.prefixes[field]

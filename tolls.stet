@@ -11,7 +11,7 @@ import ./planning { Outline, limit_of, shortest_plan }
 import ./plans { Goal, Plan }
 import ./prefixes { Prefix }
 import ./prices { few_holes, few_rows }
-import ./rows { are_valid, combination_count }
+import ./rows { Region, are_valid, combination_count }
 import ./runs { Run }
 import ./tags { Tag }
 import ./values { ValueSet }
@@ -70,7 +70,7 @@ pub fn paid_plan(goal: Goal, draft: Draft, tags: [Tag], edit work: Work) -> Plan
 
   sketch = outline.sketch(tags)
   if sketch is some(plan) {
-    for piece in plan.pieces { pay_for_counting(piece, limit, edit work) }
+    for piece in plan.pieces { pay_for_counting(piece, limit, tags, edit work) }
   }
 
   outline.finish(sketch, tags)
@@ -89,6 +89,9 @@ fn pay_for_fields(
   tags: [Tag],
   edit work: Work,
 ) {
+  proved require survey.is_valid(prefix_counts.size, tags)
+    and every division in divisions { division.size == prefix_counts.size }
+
   rounds = min(survey.plain.choices.count(prefixes => prefixes.size > 1), most_rounds)
   rows = min(survey.later.row_count(), few_rows)
   pieces: List<Price> = divisions.map(division => combination_count(division) else Int.max_value())
@@ -106,7 +109,10 @@ fn pay_for_fields(
     if holes.size > few_holes {
       work.spend(
         times,
-        Chore.repeat_for_hole.cost(most_prices(survey, field, tags) * rows, survey.holes.size),
+        Chore.repeat_for_hole.cost(
+          most_prices(survey, field, tags).saturating_mul(rows),
+          survey.holes.size,
+        ),
       )
     }
   }
@@ -120,10 +126,12 @@ fn pay_for_fields(
 // Returns how many of a field's many holes may be priced one at a time. The rest share a price,
 // since no later row tells them apart.
 fn most_prices(survey: Survey, field: Size, tags: [Tag]) -> Size {
+  proved require survey.is_valid(survey.holes.size, tags) and field < survey.holes.size
+
   count = survey.holes[field].size
   var places = Set<Prefix>()
   for run in survey.later.runs {
-    if run.spans(field, survey.hull.prefixes[field], tags) { continue }
+    if run.spans(survey.hull, field, tags) { continue }
     if may_straggle(run) { return count }
     places.add(run.bounds().prefixes[field])
   }
@@ -143,6 +151,9 @@ fn pay_for_runs(
   tags: [Tag],
   edit work: Work,
 ) {
+  proved require survey.is_valid(survey.holes.size, tags)
+    and every division in divisions { division.size == survey.holes.size }
+
   for run in survey.later.runs {
     var steps = Chore.copy_out.cost(1, survey.holes.size)
     for field, holes in survey.holes {
@@ -150,7 +161,7 @@ fn pay_for_runs(
         if holes.size <= few_holes {
           steps_for_few(run, field, holes, limit)
         } else {
-          steps_for_many(run, field, holes, survey.hull.prefixes[field], tags)
+          steps_for_many(run, field, holes, survey.hull, tags)
         }
       )
     }
@@ -163,10 +174,12 @@ fn pay_for_runs(
 
 // At each level, a run is searched and then thinned, in both halves. A bundle is opened if it has
 // no more rows than there are holes.
-fn steps_for_many(run: Run, field: Size, holes: [Prefix], hull: Prefix, tags: [Tag]) -> Amount {
+fn steps_for_many(run: Run, field: Size, holes: [Prefix], hull: Region, tags: [Tag]) -> Amount {
+  proved require run.is_valid(hull.prefixes.size, tags) and field < hull.prefixes.size
+
   rows = min(run.size(), holes.size)
   var passes: Amount = rows * 4 * depth_of_holes
-  if not run.spans(field, hull, tags) and may_straggle(run) {
+  if not run.spans(hull, field, tags) and may_straggle(run) {
     stragglers = if tags.is_empty() { 1 } else { rows }
     passes = passes.saturating_add(stragglers.saturating_mul(2 * run.count_reached(field, holes)))
   }
@@ -176,6 +189,8 @@ fn steps_for_many(run: Run, field: Size, holes: [Prefix], hull: Prefix, tags: [T
 
 // The steps that it takes to compare a run with each of a few holes, and repeat it for them.
 fn steps_for_few(run: Run, field: Size, holes: [Prefix], limit: Amount) -> Amount {
+  proved require field < run.bounds().prefixes.size
+
   field_count = run.bounds().prefixes.size
   repeats = run.count_reached(field, holes).saturating_mul(min(run.size(), most_looks(limit)))
   Chore.compare_with_hole.cost(holes.size, field_count)
@@ -183,7 +198,11 @@ fn steps_for_few(run: Run, field: Size, holes: [Prefix], limit: Amount) -> Amoun
 }
 
 // A piece's rows are found twice, once to count them and once to list them.
-fn pay_for_counting(piece: Piece, limit: Amount, edit work: Work) {
+fn pay_for_counting(piece: Piece, limit: Amount, tags: [Tag], edit work: Work) {
+  proved require piece.can_count(piece.choices.size, tags)
+
+  if piece.holes.is_empty() { return }
+
   field_count = piece.choices.size
   var holes = List.filled(field_count, List<Prefix>())
   for hole in piece.holes { holes[hole.field].push(hole.prefix) }
@@ -200,6 +219,8 @@ fn pay_for_counting(piece: Piece, limit: Amount, edit work: Work) {
 }
 
 fn pieces_reached(run: Run, division: Division) -> Amount {
+  proved require division.size == run.bounds().prefixes.size
+
   var count: Amount = 1
   for field, parts in division {
     count = count.saturating_mul(run.count_reached(field, parts))

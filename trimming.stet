@@ -359,8 +359,11 @@ fn live_rows(
     prove is_short_for(rows.size, goal)
     prove every key: List<u64> {
       if in_sets(goal.sets, key) { any_holds(rows, tags, key) }
-    } by {
-      prove decide(rows, tags, key, none) == decide(rows, tags, key, some(0))
+    }
+
+    prove every key: List<u64> {
+      decide(rows, tags, key, draft.outcome(tags, key))
+        == goal.decide(tags, key, draft.outcome(tags, key))
     }
 
     proof rows_go_in_front(rows, draft.listed(), at, tags, goals, report, widths)

@@ -1,0 +1,32 @@
+part of planning
+
+// Whichever piece blocks a key, it gets its later outcome.
+proof fn holes_give_later_outcome(pieces: [Piece], later: Later, tags: [Tag], key: [u64]) {
+  require every piece in pieces {
+    if piece.blocker.blocks(piece.holes, tags, key) {
+      piece.blocker.later.outcome(tags, key) == later.outcome(tags, key)
+    }
+  }
+
+  decreases pieces.size
+  claim if any_blocks(pieces, tags, key) {
+    blocked_outcome(pieces, tags, key) == later.outcome(tags, key)
+  }
+
+  if pieces.size > 0 {
+    holes_give_later_outcome(pieces[..pieces.size - 1], later, tags, key)
+  }
+}
+
+proof fn sketch_is_right(plan: Plan, goal: Goal, survey: Survey, tags: [Tag], key: List<u64>) {
+  require is_sketch_for(plan, goal, survey, tags) and identical(survey.hull.tags, goal.tags)
+  claim if any_blocks(plan.pieces, tags, key) {
+    survey.hull.holds(tags, key)
+      and not goal.accepts(tags, key)
+      and blocked_outcome(plan.pieces, tags, key) == survey.later.outcome(tags, key)
+  } else {
+    plan.matches(tags, key) == goal.accepts(tags, key)
+  }
+
+  holes_give_later_outcome(plan.pieces, survey.later, tags, key)
+}
