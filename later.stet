@@ -72,8 +72,9 @@ fn Later.ending_in(self, region: Region, tags: [Tag]) -> (Size, Int?) {
 
   var end = @runs.size, fallback = @fallback
   for at, run in @runs {
-    if run is :single(row) and row.region.contains(region, tags) {
+    if run.has_row_around(region, tags) {
       proof one_more_run(@runs, at)
+      :single(row) = run else return (at + 1, fallback)
       end = at
       fallback = row.outcome
       break
@@ -227,7 +228,11 @@ fn repeat(
 
     match run {
       :single(row) => {
-        if kept.size >= limit { return :abandoned }
+        // After a change of outcome, the rows that have been kept so far can't be removed.
+        if kept.size >= limit and kept.last() is some(last) and last.outcome != row.outcome {
+          return :abandoned
+        }
+
         kept.push(Row { region: part, outcome: row.outcome, rule, is_blocking: true })
       }
       :bundle(bundle) => {

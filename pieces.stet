@@ -6,8 +6,11 @@ import ./later { Later }
 import ./prefixes { Prefix }
 import ./prices { few_holes, price_holes }
 import ./rows { Region, combination_count, is_covered, is_within, product_of_sizes }
+import ./runs { loosened, runs_are_valid_if_rows_are }
 import ./tags { Tag, has_tags }
 import ./values { ValueSet, in_sets }
+
+const loose_rows_per_hole = 8
 
 // The piece's rows are those that block the holes, as many for each as its price, and one for each
 // combination of the fields' prefixes. None are listed yet, since there may be too many.
@@ -104,8 +107,14 @@ pub fn Piece.counted(take self, tags: [Tag], limit: Price) -> Piece {
 }
 
 // What there is to weigh in a piece: its plain prefixes, each field's promising holes, and the
-// later rows that matter in its hull.
-pub data Survey { hull: Region, plain: Piece, holes: List<List<Prefix>>, later: Later = Later {} }
+// later rows that matter in its hull. `sifted` counts the runs that were searched for hidden ones.
+pub data Survey {
+  hull: Region,
+  plain: Piece,
+  holes: List<List<Prefix>>,
+  later: Later = Later {},
+  sifted: Size = 0,
+}
 
 pub spec fn Survey.is_valid(self, field_count: Int, tags: [Tag]) -> Bool {
   @hull.prefixes.size == @holes.size == @plain.choices.size == field_count
@@ -129,13 +138,21 @@ pub fn Survey.is_promising(self) -> Bool { @holes.any(each => not each.is_empty(
 
 pub fn Survey.face(edit self, later: Later, tags: [Tag]) {
   proved require later.suits(@hull, tags)
-  claim identical(self, Survey { ..old self, later: @later })
+  claim identical(self, Survey { ..old self, later: @later, sifted: @sifted })
   claim @later.suits(@hull, tags) and @later.agrees_with(later, @hull, tags)
 
   @later = later.within(@hull, tags)
 
-  // The prices of many holes are estimated by counting rows, which mustn't include hidden ones.
-  if @holes.any(each => each.size > few_holes) { @later = @later.without_hidden(@hull, tags) }
+  hole_count = @holes.map(each => each.size).max() else 0
+  if hole_count <= few_holes { return }
+
+  // The prices of many holes are estimated by counting runs, so those should be single rows where
+  // there's time for that, and mustn't include hidden ones.
+  runs = loosened(@later.runs, hole_count * loose_rows_per_hole)
+  proof runs_are_valid_if_rows_are(@later.runs, @hull.prefixes.size, tags)
+  proof runs_are_valid_if_rows_are(runs, @hull.prefixes.size, tags)
+  @sifted = runs.size
+  @later = Later { runs, fallback: @later.fallback }.without_hidden(@hull, tags).within(@hull, tags)
 }
 
 // Returns the piece that looks shortest, if it's under the limit. Its prices may be estimates.

@@ -15,9 +15,9 @@ import ./tags { Tag }
 // Up to this many holes are each compared with every later row. No single range has more.
 pub const few_holes = 128
 
-// Past that, a hole's price is estimated if more than this many later rows matter in it. Each row
-// that's repeated for a hole counts against it, and leaving it unblocked takes at most 64 more
-// prefixes, so such a hole seldom pays.
+// Past that, a hole's price is estimated if more than this many later rows run right through it.
+// Each row that's repeated for a hole counts against it, and leaving it unblocked takes at most 64
+// more prefixes, so such a hole seldom pays.
 pub const few_rows = 64
 
 // The holes are in order.
@@ -60,16 +60,11 @@ fn prices_of_many(
   region = blocker.hull.narrowed(field, area)
   later = blocker.later.within(region, tags)
   if holes.size == 1 or later.runs.all(run => run.spans(region, field, tags)) {
-    if later.runs.size <= few_rows
-        and block(region, later, tags, blocker.rule, few_rows) is some(rows) {
-      return List.filled(holes.size, rows.size)
-    }
-
-    return List.filled(holes.size, total_of([later.row_count(), left_out, 1]))
+    price = exact_price(region, later, field, tags) else total_of([later.row_count(), left_out, 1])
+    return List.filled(holes.size, price)
   }
 
-  (runs, dropped) =
-    thinned(opened(later.runs, holes.size, region, field, tags), region, field, tags)
+  (runs, dropped) = thinned(later.runs, region, field, tags)
   near = blocker.with_later(Later { runs, fallback: later.fallback })
   half = split_point(holes)
   all_left_out = left_out.saturating_add(dropped)
@@ -79,22 +74,17 @@ fn prices_of_many(
     + prices_of_many(near, field, holes[half..], tags, all_left_out)
 }
 
-// Replaces each short bundle with its parts, unless it spans the field. Some of those may span it,
-// and the rest only reach a few of the holes.
-fn opened(runs: [Run], longest: Size, region: Region, field: Size, tags: [Tag]) -> List<Run> {
-  proved require field < region.prefixes.size and are_valid_runs(runs, region.prefixes.size, tags)
-  claim are_valid_runs(result, region.prefixes.size, tags)
+// Returns none if too many rows run right through the region in this field. Those that lie inside
+// it reach no other hole, so there's time for them all.
+fn exact_price(region: Region, later: Later, field: Size, tags: [Tag]) -> Price? {
+  proved require later.suits(region, tags) and field < region.prefixes.size
 
-  var all = List<Run>()
-  for run in runs {
-    if run is :bundle(bundle) and run.size() <= longest and not run.spans(region, field, tags) {
-      all.extend(bundle.parts)
-    } else {
-      all.push(run)
-    }
-  }
+  inside =
+    later.runs.filter(run => not run.bounds().prefixes[field].contains(region.prefixes[field]))
+  if later.runs.size - inside.size > few_rows { return none }
 
-  all
+  limit = total_of(inside.map(run => run.size())).saturating_add(few_rows)
+  block(region, later, tags, 0, limit)?.size
 }
 
 // Of the runs that span the field, keeps just enough to show that a hole is dear, and counts the

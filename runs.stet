@@ -151,6 +151,23 @@ pub fn add_rows(edit rows: List<Row>, runs: [Run]) {
   }
 }
 
+// Returns the same rows, with those of each bundle of up to `longest` left loose.
+pub fn loosened(runs: [Run], longest: Int) -> List<Run> {
+  claim identical(rows_in(result), rows_in(runs))
+
+  var loose = List<Run>()
+  for run in runs {
+    if run is :bundle(bundle) and bundle.size <= longest {
+      // allow(deep-input): bundles are at most 20 deep.
+      loose.append(loosened(bundle.parts, longest))
+    } else {
+      loose.push(run)
+    }
+  }
+
+  loose
+}
+
 pub fn Run.size(self) -> Size {
   match self {
     :single(_) => 1
@@ -200,6 +217,21 @@ pub fn Run.may_hold_some_of(self, region: Region, tags: [Tag]) -> Bool {
   bundle.sets.size.all_below(
     field => bundle.sets[field].overlap(region.prefixes[field]) != :nothing
   )
+}
+
+// Whether some row holds all of the region. It only follows one path, so it may miss one.
+pub fn Run.has_row_around(self, region: Region, tags: [Tag]) -> Bool {
+  proved require @is_valid(region.prefixes.size, tags)
+  claim every key: List<u64> {
+    if result and region.holds(tags, key) { any_holds(@rows(), tags, key) }
+  }
+
+  if not @bounds().contains(region, tags) { return false }
+  :bundle(bundle) = self else return true
+  part = bundle.parts.first_where(each => each.may_hold_some_of(region, tags)) else return false
+
+  // allow(deep-input): bundles are at most 20 deep.
+  part.has_row_around(region, tags)
 }
 
 // Whether every row takes in all of the region's values in this field.

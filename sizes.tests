@@ -207,3 +207,13 @@ test "a rule is no longer than if it were written once for each of its values" (
   expect compile(widths, [whole] + later).entries.size
     <= compile(widths, by_hand + later).entries.size
 }
+
+test "a gap is cheap if one entry of a longer list settles it, whatever comes after that" {
+  rules = [
+    rule([except_points(130, 40_000, 1001), anything()], 1),
+    rule([points(1300, 4000, 1001), anything()], 2),
+  ]
+
+  services = List.filled_by(70, port => rule([anything(), exactly(u64(port))], 3))
+  expect compile([32, 16], rules + services).shares[0].entries == 131
+}

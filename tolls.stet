@@ -39,6 +39,9 @@ table Chore         | steps: Amount | steps_per_field: Amount {
 // About how many times a long list of holes is divided on the way to one of them.
 const depth_of_holes = 25
 
+// A search of a bundle takes about as long as passing down this many runs.
+const passes_per_search = 16
+
 fn Chore.cost(self, count: Amount, field_count: Size) -> Amount {
   count.saturating_mul(@steps + @steps_per_field * field_count)
 }
@@ -64,6 +67,7 @@ pub fn paid_plan(goal: Goal, draft: Draft, tags: [Tag], edit work: Work) -> Plan
   limit = limit_of(outline.unblocked)
   if outline.survey is some(survey) {
     work.spend(Chore.compare_with_rule.cost(draft.section_count() + outline.compared, field_count))
+    work.spend(Chore.repeat_for_hole.cost(survey.sifted, field_count))
     pay_for_fields(survey, outline.divisions, prefix_counts, tags, edit work)
     pay_for_runs(survey, outline.divisions, limit, tags, edit work)
   }
@@ -172,16 +176,13 @@ fn pay_for_runs(
   }
 }
 
-// At each level, a run is searched and then thinned, in both halves. A bundle is opened if it has
-// no more rows than there are holes.
+// At each level, a run is searched and then thinned, in both halves.
 fn steps_for_many(run: Run, field: Size, holes: [Prefix], hull: Region, tags: [Tag]) -> Amount {
   proved require run.is_valid(hull.prefixes.size, tags) and field < hull.prefixes.size
 
-  rows = min(run.size(), holes.size)
-  var passes: Amount = rows * 4 * depth_of_holes
-  if not run.spans(hull, field, tags) and may_straggle(run) {
-    stragglers = if tags.is_empty() { 1 } else { rows }
-    passes = passes.saturating_add(stragglers.saturating_mul(2 * run.count_reached(field, holes)))
+  var passes: Amount = 4 * depth_of_holes
+  if may_straggle(run) and not run.spans(hull, field, tags) {
+    passes += 2 * passes_to_each(run, field, holes)
   }
 
   Chore.pass_down.cost(passes, run.bounds().prefixes.size)
@@ -211,11 +212,18 @@ fn pay_for_counting(piece: Piece, limit: Amount, tags: [Tag], edit work: Work) {
   for field, prefixes in holes {
     if prefixes.is_empty() { continue }
     for run in piece.blocker.later.runs {
-      passes = run.count_reached(field, prefixes) + min(prefixes.size, depth_of_holes)
+      passes = passes_to_each(run, field, prefixes) + min(prefixes.size, depth_of_holes)
       work.spend(2, Chore.pass_down.cost(passes, field_count))
       if prefixes.size <= few_holes { work.spend(2, steps_for_few(run, field, prefixes, limit)) }
     }
   }
+}
+
+// Counts the passes that take a run to each hole that it reaches. A bundle is searched at each.
+fn passes_to_each(run: Run, field: Size, holes: [Prefix]) -> Amount {
+  proved require field < run.bounds().prefixes.size
+
+  run.count_reached(field, holes) * if run.size() > 1 { passes_per_search } else { 1 }
 }
 
 fn pieces_reached(run: Run, division: Division) -> Amount {
