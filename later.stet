@@ -74,7 +74,7 @@ fn Later.ending_in(self, region: Region, tags: [Tag]) -> (Size, Int?) {
   for at, run in @runs {
     if run.has_row_around(region, tags) {
       proof one_more_run(@runs, at)
-      :single(row) = run else return (at + 1, fallback)
+      :single(row) = run else return (at + 1, run.first_outcome())
       end = at
       fallback = row.outcome
       break
@@ -169,7 +169,16 @@ pub fn block(region: Region, later: Later, tags: [Tag], rule: Size, limit: Price
 
   (end, otherwise) = later.ending_in(region, tags)
   var kept = List<Row>(), looks: Price = most_looks(limit).saturating_add(end)
-  fallback = match repeat(later.runs[..end], region, tags, rule, limit, edit kept, edit looks) {
+  fallback = match repeat(
+    later.runs[..end],
+    otherwise,
+    region,
+    tags,
+    rule,
+    limit,
+    edit kept,
+    edit looks,
+  ) {
     :open => otherwise
     :closed(outcome) => outcome
     :abandoned => return none
@@ -196,8 +205,10 @@ pub fn block(region: Region, later: Later, tags: [Tag], rule: Size, limit: Price
 type Progress = open | closed(outcome: Int?) | abandoned
 
 // Adds to `kept` the part of each row that's in the region, unless an earlier one hides it.
+// `fallback` is what the region's other keys are expected to get.
 fn repeat(
   runs: [Run],
+  fallback: Int?,
   region: Region,
   tags: [Tag],
   rule: Size,
@@ -228,16 +239,13 @@ fn repeat(
 
     match run {
       :single(row) => {
-        // After a change of outcome, the rows that have been kept so far can't be removed.
-        if kept.size >= limit and kept.last() is some(last) and last.outcome != row.outcome {
-          return :abandoned
-        }
-
+        // Only rows that agree with the fallback might yet be removed.
+        if kept.size >= limit and row.outcome != fallback { return :abandoned }
         kept.push(Row { region: part, outcome: row.outcome, rule, is_blocking: true })
       }
       :bundle(bundle) => {
         // allow(deep-input): bundles are at most 20 deep.
-        progress = repeat(bundle.parts, region, tags, rule, limit, edit kept, edit looks)
+        progress = repeat(bundle.parts, fallback, region, tags, rule, limit, edit kept, edit looks)
         if progress != :open { return progress }
       }
     }
