@@ -120,11 +120,13 @@ fn parts_for(
     }
   }
 
-  if survey.plain.size() is some(size) and rows_in_every_hole >= size { return none }
-
   uneven_rows = total_of(uneven.map(run => run.size()))
   most = (uneven_rows / max(spanning_rows, 1)).clamp(few_parts, most_pieces)
-  parts_of(set, survey.hull.prefixes[field], survey.hull, field, uneven, tags, most)
+  parts = try parts_of(set, survey.hull.prefixes[field], survey.hull, field, uneven, tags, most)
+
+  // Blocking can't pay if each part would repeat more rows than its plain expansion takes.
+  repeats = rows_in_every_hole.saturating_mul(parts.size)
+  if survey.plain.size() is some(size) and repeats >= size { none } else { parts }
 }
 
 // Halves a prefix in one field until the runs treat each part's values alike, or the set has them
