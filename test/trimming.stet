@@ -62,6 +62,25 @@ fn slow_to_plan() -> Case {
   }
 }
 
+// Each of the first rules is planned in 60 pieces, and the later rules run through all of its
+// holes.
+fn slow_to_divide() -> Case {
+  values = single_values(60, 1000)
+  wide = between(12_345_678_901, u64.max_value() - 987_654_321_986)
+  divided = List.filled_by(1000, n => {
+    Rule { conditions: [any_of(values), wide, exactly(u64(n)), anything()], outcome: 1 }
+  })
+
+  later = List.filled_by(3000, n => {
+    Rule {
+      conditions: [any_of([values[n % 60]]), anything(), anything(), exactly(u64(n))],
+      outcome: n,
+    }
+  })
+
+  Case { name: "rules that are slow to divide", widths: [16, 64, 16, 16], rules: divided + later }
+}
+
 fn single_values(count: Size, step: u64) -> List<Range> {
   List.filled_by(count, n => Range { low: 1001 + u64(n) * step, high: 1001 + u64(n) * step })
 }
@@ -149,6 +168,7 @@ fn main() -> u8 {
     is_as_expected(nested(), 0, "refused"),
     is_as_expected(nested(), 1, "refused"),
     is_as_expected(slow_to_plan(), 0, "refused"),
+    is_as_expected(slow_to_divide(), 0, "refused"),
   ]
 
   if results.all(is_right => is_right) { 0 } else { 1 }
