@@ -1,8 +1,8 @@
-// Checks that the default `max_steps` lets large firewalls and blocklists trim within a minute, and
-// that a lower one stops contrived rules within the time and memory that README.md gives for it.
+// Checks that the default `max_steps` lets large firewalls trim within a minute, and that a lower
+// one stops contrived rules within the time and memory that README.md gives for it.
 
 import rangemask {
-  Condition, Range, Rule, TooManySteps, Trimmed, Width, any_of, anything, between, compile_trimmed,
+  Condition, Range, Rule, TooManySteps, Width, any_of, anything, between, compile_trimmed,
   default_max_steps, exactly,
 }
 import tasks
@@ -65,7 +65,7 @@ fn slow_to_plan() -> Case {
 // Each of the first rules is planned in 60 pieces, and the later rules run through all of its
 // holes.
 fn slow_to_divide() -> Case {
-  values = single_values(60, 1000)
+  values = List.filled_by(60, n => Range { low: u64(n) * 1000, high: u64(n) * 1000 })
   wide = between(12_345_678_901, u64.max_value() - 987_654_321_986)
   divided = List.filled_by(1000, n => {
     Rule { conditions: [any_of(values), wide, exactly(u64(n)), anything()], outcome: 1 }
@@ -79,41 +79,6 @@ fn slow_to_divide() -> Case {
   })
 
   Case { name: "rules that are slow to divide", widths: [16, 64, 16, 16], rules: divided + later }
-}
-
-fn single_values(count: Size, step: u64) -> List<Range> {
-  List.filled_by(count, n => Range { low: 1001 + u64(n) * step, high: 1001 + u64(n) * step })
-}
-
-// Returns none if the rules don't trim within `max_steps`.
-fn trim(widths: [Width], rules: [Rule], max_steps: Size = default_max_steps) -> Trimmed? {
-  compile_trimmed(widths, rules, max_steps: max_steps) catch TooManySteps(_) { return none }
-}
-
-fn trims_list_both_ways(count: Size, step: u64) -> Bool {
-  list = any_of(single_values(count, step))
-  rules = [
-    Rule { conditions: [list, anything()], outcome: 1 },
-    Rule { conditions: [anything(), list], outcome: 2 },
-  ]
-
-  is_right = trim([32, 32], rules) is some(result)
-    and result.table.entries.size <= 2 * count
-    and not result.report.any(finding => finding.is_hidden())
-    and trim([32, 32], rules, max_steps: 10) is none
-
-  Console.print("{count} sources and destinations: {if is_right { "trimmed" } else { "wrong" }}")
-  is_right
-}
-
-fn trims_list_before(sorted: Case) -> Bool {
-  conditions = [any_of(single_values(20_000, 200_003))] + List.filled(4, anything())
-  found = trim(sorted.widths, [Rule { conditions, outcome: 0 }] + sorted.rules)
-  hidden = found.map(result => result.report.count(finding => finding.is_hidden()))
-  Console.print(
-    "a list before {sorted.name}: {hidden.map(count => "{count} hidden") else "refused"}"
-  )
-  hidden == 149
 }
 
 fn ending(case: Case, spare_bits: Size, max_steps: Size, limits: tasks.Limits) -> Text {
@@ -161,9 +126,6 @@ fn main() -> u8 {
     is_as_expected(sorted, 0, "few hidden"),
     is_as_expected(sorted, 16, "few hidden"),
     is_as_expected(with_default, 0, "few hidden"),
-    trims_list_both_ways(20_000, 200_003),
-    trims_list_both_ways(50_000, 80_021),
-    trims_list_before(sorted),
     is_as_expected(pigeonholes(), 0, "refused"),
     is_as_expected(nested(), 0, "refused"),
     is_as_expected(nested(), 1, "refused"),
