@@ -10,7 +10,10 @@ import ./runs { loosened, runs_are_valid_if_rows_are }
 import ./tags { Tag, has_tags }
 import ./values { ValueSet, in_sets }
 
-const loose_rows_per_hole = 8
+// A rule with many holes may untie this many later rows for each, so the time for that follows its
+// own size. They're shared out among the bundles, as if there were at least a few.
+const loose_rows_per_hole = 32
+const few_bundles = 4
 
 // The piece's rows are those that block the holes, as many for each as its price, and one for each
 // combination of the fields' prefixes. None are listed yet, since there may be too many.
@@ -148,7 +151,8 @@ pub fn Survey.face(edit self, later: Later, tags: [Tag]) {
 
   // The prices of many holes are estimated by counting runs, so those should be single rows where
   // there's time for that, and mustn't include hidden ones.
-  runs = loosened(@later.runs, hole_count * loose_rows_per_hole)
+  bundle_count = @later.runs.count(run => run.size() > 1)
+  runs = loosened(@later.runs, hole_count * loose_rows_per_hole / max(bundle_count, few_bundles))
   proof runs_are_valid_if_rows_are(@later.runs, @hull.prefixes.size, tags)
   proof runs_are_valid_if_rows_are(runs, @hull.prefixes.size, tags)
   @sifted = runs.size
