@@ -139,6 +139,7 @@ pub fn Survey.of(sets: [ValueSet], take hull: Region, take plain: Piece) -> Surv
 
 pub fn Survey.is_promising(self) -> Bool { @holes.any(each => not each.is_empty()) }
 
+// Keeps the later rows that matter in the hull.
 pub fn Survey.face(edit self, later: Later, tags: [Tag]) {
   proved require later.suits(@hull, tags)
   claim identical(self, Survey { ..old self, later: @later, sifted: @sifted })

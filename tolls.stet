@@ -33,7 +33,7 @@ table Chore         | steps: Amount | steps_per_field: Amount {
   copy_out          | 100           | 5
   compare_with_hole | 5             | 1
   pass_down         | 50            | 3
-  repeat_for_hole   | 200           | 6
+  repeat_for_hole   | 200           | 12
 }
 
 // About how many times a long list of holes is divided on the way to one of them.
