@@ -1,7 +1,8 @@
 # Notes
 
 ## Open questions
-None.
+- Must rule 17 hold with trimming too? It's taken to be about `compile`. Trimming usually keeps it,
+  but not for a list whose entries are all needless, behind many rules. README.md has the figures.
 
 ## Rules that must always hold
 1. Every encoded key gets the outcome of the first rule that it matches. If it matches none, it gets
@@ -30,6 +31,8 @@ None.
     the clock, and nothing comes back half trimmed.
 15. The table says what its default is, or that it has none. With a default, no entry carries a miss.
 16. The default isn't a rule. It takes no entry, and has no share and no place in the report.
+17. With no spare bits, one long list of addresses adds to the other rules' time and doesn't multiply
+    it, wherever it stands among them.
 
 ## Other rules that a user would notice
 - An exclusion belongs to one field, and an excluded key goes on to the later rules.
@@ -37,8 +40,9 @@ None.
 - Plain prefix expansion is the fewest prefixes that hold exactly the values that each field accepts,
   in every combination.
 - One more spare bit may make the table longer.
-- The costliest range is the one whose own rules are estimated to shrink most. With trimming, only
-  the rules that aren't hidden count, unless that would break rule 9.
+- The costliest range is the one whose own rules are estimated to shrink most, once their other
+  fields no longer have to block to keep from multiplying it. With trimming, only the rules that
+  aren't hidden count, unless that would break rule 9.
 - A range whose low end is above its high end is refused, since it could mean either no values or a
   range that wraps around. So is an exclusion that reaches past its field.
 - A rule that accepts no key is allowed, and takes no entries. Without trimming, one that earlier
@@ -46,8 +50,13 @@ None.
 - A rule's entries are together, in the rules' order, with its blocking entries first. Later rules'
   entries that are repeated to block something count against the rule that blocks.
 - A rule only gets blocking entries if they make it strictly shorter.
-- In a long list (over 128 gaps, counted as prefixes), a gap that over 64 later entries run through
-  may be expanded around, even where blocking it would have been a little shorter.
+- I needn't split a rule by hand. If later rules lie between its values in a field, or only match some
+  of them, it's planned for each part of that field by itself, when that's shorter. There are up to 8
+  parts, or up to 64 if such later entries far outnumber those that span the field.
+- In a long list (over 128 gaps that could be worth blocking, counted as prefixes), a gap that over 64
+  later entries run through may be expanded around, even where blocking it would have been shorter.
+  So may one that has over 64 entries of a far longer list in it. An entry whose tag rules out the gap
+  doesn't count.
 - A default can change the entries' patterns, as a last rule that matches anything would: later rules
   whose outcome is the default often needn't be repeated to block something. That tends to shorten
   the table, but may make it longer than with no default.

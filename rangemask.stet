@@ -134,7 +134,7 @@ pub fn compile(
   max_entries: Size = no_limit,
   default_outcome: Int? = none,
 ) -> Table fails RuleError | TooManyEntries {
-  // The recursions halve a prefix or a list at each level, so they're at most 65 deep.
+  // The recursions halve a prefix or a list at each level, so they're at most about 150 deep.
   claim never panics except ["deep recursion"]
   claim terminates
   claim (fails RuleError) == not every rule in rules { rule.fits(widths) }
