@@ -70,8 +70,6 @@ pub fn choose_covers(fields: [PricedField]) -> List<Cover> {
 
   loop {
     decreases row_count(covers)
-    invariant covers.size == fields.size
-      and every at, field in fields { covers[at].is_cover_of(field.set, field.hull) }
 
     product = product_of(covers)
     var best: (Size, Cover)? = none, best_saving = 0

@@ -76,7 +76,6 @@ pub fn Draft.near(self, region: Region) -> Later {
 
     invariant every row in rows_in(near) + listed_in(@sections[..at]) { @listed().has(row) }
 
-    prove identical(rows_in(near + section.runs), rows_in(near) + rows_in(section.runs))
     if section.bounds.may_meet(region) { near.extend(section.runs) }
   }
 

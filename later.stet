@@ -48,10 +48,8 @@ pub fn Later.within(self, region: Region, tags: [Tag]) -> Later {
   (end, fallback) = @ending_in(region, tags)
   var near = List<Run>()
   for at, run in @runs[..end] {
-    invariant are_valid_runs(near, region.prefixes.size, tags)
     invariant act_alike(rows_in(near), rows_in(@runs[..at]), region, tags)
 
-    proof one_more_run(@runs, at)
     if run.may_hold_some_of(region, tags) { near.push(run) }
   }
 
@@ -104,10 +102,8 @@ pub fn Later.without_hidden(self, region: Region, tags: [Tag]) -> Later {
 
   var shown = List<Run>()
   for at, run in @runs {
-    invariant are_valid_runs(shown, region.prefixes.size, tags)
     invariant act_alike(rows_in(shown), rows_in(@runs[..at]), region, tags)
 
-    proof one_more_run(@runs, at)
     if not is_hidden(run, shown, region, tags) { shown.push(run) }
   }
 

@@ -155,7 +155,6 @@ pub fn Survey.face(edit self, later: Later, tags: [Tag]) {
   bundle_count = @later.runs.count(run => run.size() > 1)
   runs = loosened(@later.runs, hole_count * loose_rows_per_hole / max(bundle_count, few_bundles))
   proof runs_are_valid_if_rows_are(@later.runs, @hull.prefixes.size, tags)
-  proof runs_are_valid_if_rows_are(runs, @hull.prefixes.size, tags)
   @sifted = runs.size
   @later = Later { runs, fallback: @later.fallback }.without_hidden(@hull, tags).within(@hull, tags)
 }

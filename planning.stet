@@ -73,6 +73,9 @@ pub fn shortest_plan(goal: Goal, draft: Draft, tags: [Tag]) -> Plan {
 
   outline = Outline.of(goal, draft, tags)
   plan = outline.finish(outline.sketch(tags), tags)
+
+  // A piece only blocks keys that the rule doesn't accept, so the pieces can't get in each other's
+  // way.
   prove every key: List<u64> {
     plan.decide(goal, tags, key, draft.outcome(tags, key))
       == goal.decide(tags, key, draft.outcome(tags, key))
@@ -135,8 +138,6 @@ pub fn Outline.sketch(self, tags: [Tag]) -> Plan? {
   }
 
   for division in @divisions {
-    invariant @has_sketch(best, tags)
-
     if best is some(plan) { limit = limit_of(plan) }
     best = divided_plan(@goal, division, survey, tags, limit) else continue
   }

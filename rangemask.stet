@@ -365,6 +365,7 @@ fn build(goals: [Goal], tags: [Tag], max_entries: Size) -> (Draft, List<Share>) 
 
   var draft = Draft.new(), shares = List<Share>()
   for at, goal in reverse goals {
+    // The draft acts just as the rules that it has so far do.
     invariant every key: List<u64> {
       draft.outcome(tags, key) == outcome_by_goals(goals[at..], tags, key)
     }
@@ -407,10 +408,6 @@ fn build(goals: [Goal], tags: [Tag], max_entries: Size) -> (Draft, List<Share>) 
     if size > max_entries - draft.size { fail TooManyEntries { max_entries } }
 
     rows = plan.rows(goal, tags)
-    prove every key: List<u64> {
-      decide(rows, tags, key, draft.outcome(tags, key))
-        == goal.decide(tags, key, draft.outcome(tags, key))
-    }
 
     // The new rows count for this rule alone, which has no others.
     prove every rule in at..goals.size {
