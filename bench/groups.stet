@@ -1,6 +1,7 @@
 // Makes up rules from one group of addresses to another, on a few ports.
 
-import rangemask { Condition, Range, Rule, Width, any_of }
+import random
+import rangemask { Condition, Range, Rule, Width, any_of, anything, between }
 
 // The fields are a source, a destination and a port.
 pub const widths: List<Width> = [32, 32, 16]
@@ -27,4 +28,37 @@ pub fn services() -> List<Condition> {
     one_of([53, 123, 8080]),
     any_of([Range { low: 137, high: 139 }, Range { low: 49_152, high: 65_535 }]),
   ]
+}
+
+// Returns lists of rules between groups of many sizes. Each has tens of thousands of entries.
+pub fn assorted() -> List<List<Rule>> {
+  var rng = random.new(1), lists = List<List<Rule>>()
+  for _ in 0..2 {
+    for (count, size) in [(250, 5), (250, 8), (110, 12), (40, 20), (8, 50)] {
+      lists.push(drawn(edit rng, count, size))
+    }
+  }
+
+  lists
+}
+
+// The groups may be evenly spaced or scattered. The rules may share them, or their ports or outcome,
+// and may end with one for anything.
+fn drawn(edit rng: random.Rng, count: Size, size: Size) -> List<Rule> {
+  is_even = rng.below(2) == 0
+  space = 1 << (20 + rng.below(13))
+  groups = List.filled_by(2 * count, number => {
+    if is_even { group(number, size) } else { one_of(List.filled_by(size, _ => rng.below(space))) }
+  })
+
+  is_shared = rng.below(3) == 0
+  ports = (services() + [between(1024, 65_535)])[..1 + rng.below(4)]
+  outcome_count = 1 + rng.below(3)
+  var rules = List.filled_by(count, n => {
+    ends = List.filled_by(2, side => groups[if is_shared { rng.below(count) } else { 2 * n + side }])
+    Rule { conditions: ends + [ports[rng.below(ports.size)]], outcome: rng.below(outcome_count) }
+  })
+
+  if rng.below(3) == 0 { rules.push(Rule { conditions: List.filled(3, anything()), outcome: -1 }) }
+  rules
 }
