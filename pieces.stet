@@ -190,10 +190,19 @@ pub fn Survey.sketch_part(
     piece.is_sound(sets, rule, @hull, @later, tags) and piece.covers(sets, prefixes)
   }
 
+  @part(prefixes, sets, tags).sketch(sets, rule, tags, limit)
+}
+
+// Returns the survey of a part of the hull. It only has later rows if it has promising holes.
+pub fn Survey.part(self, prefixes: [Prefix], sets: [ValueSet], tags: [Tag]) -> Survey {
+  proved require @is_valid(sets.size, tags) and prefixes.size == sets.size
+  claim result.is_of(sets, tags) and identical(result.hull, Region { prefixes, tags: @hull.tags })
+  claim if result.is_promising() { result.later.agrees_with(@later, result.hull, tags) }
+
   choices = List.filled_by(sets.size, field => sets[field].prefixes_in(prefixes[field]))
   var part = Survey.of(sets, Region { prefixes, tags: @hull.tags }, Piece { choices })
   if part.is_promising() { part.face(@later, tags) }
-  part.sketch(sets, rule, tags, limit)
+  part
 }
 
 fn Survey.sketch_with_holes(

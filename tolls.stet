@@ -5,13 +5,13 @@
 import ./covers { Price, total_of }
 import ./divisions { Division }
 import ./drafts { Draft }
-import ./later { most_looks }
+import ./later { Later, most_looks }
 import ./pieces { Piece, Survey }
 import ./planning { Outline, limit_of, shortest_plan }
 import ./plans { Goal, Plan }
 import ./prefixes { Prefix }
 import ./prices { few_holes, few_rows }
-import ./rows { Region, are_valid, combination_count }
+import ./rows { Region, are_valid, combinations }
 import ./runs { Run }
 import ./tags { Tag }
 import ./values { ValueSet }
@@ -67,9 +67,11 @@ pub fn paid_plan(goal: Goal, draft: Draft, tags: [Tag], edit work: Work) -> Plan
   limit = limit_of(outline.unblocked)
   if outline.survey is some(survey) {
     work.spend(Chore.compare_with_rule.cost(draft.section_count() + outline.compared, field_count))
-    work.spend(Chore.repeat_for_hole.cost(survey.sifted, field_count))
-    pay_for_fields(survey, outline.divisions, prefix_counts, tags, edit work)
-    pay_for_runs(survey, outline.divisions, limit, tags, edit work)
+    pay_for_covers(survey, prefix_counts, edit work)
+    pay_for_piece(survey, limit, tags, edit work)
+    for division in outline.divisions {
+      pay_for_division(division, survey, outline.goal.sets, prefix_counts, limit, tags, edit work)
+    }
   }
 
   sketch = outline.sketch(tags)
@@ -85,57 +87,84 @@ fn prefixes_and_holes(set: ValueSet) -> Amount {
   set.prefixes().size + set.holes_in(hull).size
 }
 
-// Pays for weighing each field's prefixes and holes, in the whole hull and in the pieces.
-fn pay_for_fields(
-  survey: Survey,
-  divisions: [Division],
+// Pays for weighing so many prefixes and holes in each field.
+fn pay_for_covers(survey: Survey, prefix_counts: [Price], edit work: Work) {
+  rounds = min(survey.plain.choices.count(prefixes => prefixes.size > 1), most_rounds)
+  work.spend(total_of(prefix_counts), steps_per_prefix + steps_per_prefix_per_round * rounds)
+}
+
+// Most pieces have far fewer promising holes than the whole, or none. So each is surveyed, just as
+// it will be when it's planned, and is charged for what it has.
+fn pay_for_division(
+  division: Division,
+  whole: Survey,
+  sets: [ValueSet],
   prefix_counts: [Price],
+  limit: Price,
   tags: [Tag],
   edit work: Work,
 ) {
-  proved require survey.is_valid(prefix_counts.size, tags)
-    and every division in divisions { division.size == prefix_counts.size }
+  proved require whole.is_valid(sets.size, tags)
+    and division.size == prefix_counts.size == sets.size
 
-  rounds = min(survey.plain.choices.count(prefixes => prefixes.size > 1), most_rounds)
-  rows = min(survey.later.row_count(), few_rows)
-  pieces: List<Price> = divisions.map(division => combination_count(division) else Int.max_value())
+  // A divided field's values are shared out among its parts.
+  hulls = combinations(division)
+  weighed: List<Price> = List.filled_by(sets.size, field => {
+    prefix_counts[field].saturating_mul(hulls.size / max(division[field].size, 1))
+  })
+
+  pay_for_covers(whole, weighed, edit work)
+  for prefixes in hulls {
+    part = whole.part(prefixes, sets, tags)
+    if not part.is_promising() { continue }
+
+    limit_of_part = min(limit, part.plain.size() else limit)
+    work.spend(2, Chore.compare_with_rule.cost(whole.later.runs.size, sets.size))
+    pay_for_piece(part, limit_of_part, tags, edit work)
+  }
+}
+
+// Pays for finding a survey's later rows, and for pricing its holes.
+fn pay_for_piece(survey: Survey, limit: Price, tags: [Tag], edit work: Work) {
+  proved require survey.is_valid(survey.holes.size, tags)
+
+  work.spend(Chore.copy_out.cost(survey.later.runs.size, survey.holes.size))
+  work.spend(Chore.repeat_for_hole.cost(survey.sifted, survey.holes.size))
   for field, holes in survey.holes {
-    // A divided field's values are shared out among its parts.
-    var times: Amount = 1
-    for at, division in divisions {
-      times = times.saturating_add(pieces[at] / max(division[field].size, 1))
-    }
-
-    work.spend(
-      times.saturating_mul(prefix_counts[field]),
-      steps_per_prefix + steps_per_prefix_per_round * rounds,
-    )
-    if holes.size > few_holes {
-      work.spend(
-        times,
-        Chore.repeat_for_hole.cost(
-          most_prices(survey, field, tags).saturating_mul(rows),
-          survey.holes.size,
-        ),
-      )
+    if holes.size <= few_holes {
+      for run in survey.later.runs { work.spend(steps_for_few(run, field, holes, limit)) }
+    } else {
+      pay_for_many(survey.later, survey.hull, field, holes, tags, edit work)
     }
   }
+}
 
+// Pays for pricing the holes of a long list.
+fn pay_for_many(
+  later: Later,
+  hull: Region,
+  field: Size,
+  holes: [Prefix],
+  tags: [Tag],
+  edit work: Work,
+) {
+  proved require later.suits(hull, tags) and field < hull.prefixes.size
+
+  for run in later.runs { work.spend(steps_for_many(run, field, holes, hull, tags)) }
   work.spend(
-    total_of(pieces),
-    Chore.compare_with_rule.cost(survey.later.runs.size, survey.holes.size),
+    most_prices(later, hull, field, holes.size, tags),
+    Chore.repeat_for_hole.cost(min(later.row_count(), few_rows), hull.prefixes.size),
   )
 }
 
 // Returns how many of a field's many holes may be priced one at a time. The rest share a price,
 // since no later row tells them apart.
-fn most_prices(survey: Survey, field: Size, tags: [Tag]) -> Size {
-  proved require survey.is_valid(survey.holes.size, tags) and field < survey.holes.size
+fn most_prices(later: Later, hull: Region, field: Size, count: Size, tags: [Tag]) -> Size {
+  proved require later.suits(hull, tags) and field < hull.prefixes.size
 
-  count = survey.holes[field].size
   var places = Set<Prefix>()
-  for run in survey.later.runs {
-    if run.spans(survey.hull, field, tags) { continue }
+  for run in later.runs {
+    if run.spans(hull, field, tags) { continue }
     if may_straggle(run) { return count }
     places.add(run.bounds().prefixes[field])
   }
@@ -146,35 +175,6 @@ fn most_prices(survey: Survey, field: Size, tags: [Tag]) -> Size {
 // Whether the run may be passed down to all of the holes that it reaches. A single row with no tag
 // treats those alike, so it only follows one path.
 fn may_straggle(run: Run) -> Bool { run.size() > 1 or not run.bounds().tags.is_empty() }
-
-// Pays for weighing each later run against the holes, in the whole hull and each piece it reaches.
-fn pay_for_runs(
-  survey: Survey,
-  divisions: [Division],
-  limit: Amount,
-  tags: [Tag],
-  edit work: Work,
-) {
-  proved require survey.is_valid(survey.holes.size, tags)
-    and every division in divisions { division.size == survey.holes.size }
-
-  for run in survey.later.runs {
-    var steps = Chore.copy_out.cost(1, survey.holes.size)
-    for field, holes in survey.holes {
-      steps = steps.saturating_add(
-        if holes.size <= few_holes {
-          steps_for_few(run, field, holes, limit)
-        } else {
-          steps_for_many(run, field, holes, survey.hull, tags)
-        }
-      )
-    }
-
-    var times: Amount = 1
-    for division in divisions { times = times.saturating_add(pieces_reached(run, division)) }
-    work.spend(times, steps)
-  }
-}
 
 // At each level, a run is searched and then thinned, in both halves.
 fn steps_for_many(run: Run, field: Size, holes: [Prefix], hull: Region, tags: [Tag]) -> Amount {
@@ -224,15 +224,4 @@ fn passes_to_each(run: Run, field: Size, holes: [Prefix]) -> Amount {
   proved require field < run.bounds().prefixes.size
 
   run.count_reached(field, holes) * if run.size() > 1 { passes_per_search } else { 1 }
-}
-
-fn pieces_reached(run: Run, division: Division) -> Amount {
-  proved require division.size == run.bounds().prefixes.size
-
-  var count: Amount = 1
-  for field, parts in division {
-    count = count.saturating_mul(run.count_reached(field, parts))
-  }
-
-  count
 }

@@ -42,8 +42,8 @@ pub fn assorted() -> List<List<Rule>> {
   lists
 }
 
-// The groups may be evenly spaced or scattered. The rules may share them, or their ports or outcome,
-// and may end with one for anything.
+// The groups may be evenly spaced or scattered. The rules may share them, or their ports or
+// outcome, and may end with one for anything.
 fn drawn(edit rng: random.Rng, count: Size, size: Size) -> List<Rule> {
   is_even = rng.below(2) == 0
   space = 1 << (20 + rng.below(13))
@@ -55,10 +55,14 @@ fn drawn(edit rng: random.Rng, count: Size, size: Size) -> List<Rule> {
   ports = (services() + [between(1024, 65_535)])[..1 + rng.below(4)]
   outcome_count = 1 + rng.below(3)
   var rules = List.filled_by(count, n => {
-    ends = List.filled_by(2, side => groups[if is_shared { rng.below(count) } else { 2 * n + side }])
+    ends =
+      List.filled_by(2, side => groups[if is_shared { rng.below(count) } else { 2 * n + side }])
     Rule { conditions: ends + [ports[rng.below(ports.size)]], outcome: rng.below(outcome_count) }
   })
 
-  if rng.below(3) == 0 { rules.push(Rule { conditions: List.filled(3, anything()), outcome: -1 }) }
+  if rng.below(3) == 0 {
+    rules.push(Rule { conditions: List.filled(3, anything()), outcome: -1 })
+  }
+
   rules
 }
