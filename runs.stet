@@ -175,6 +175,9 @@ pub fn Run.size(self) -> Size {
   }
 }
 
+// Whether it's a single row with no tag, and so treats all of the keys in its bounds alike.
+pub fn Run.is_bare_row(self) -> Bool { self is :single(row) and row.region.tags.is_empty() }
+
 // A region that holds all of the run's keys.
 pub fn Run.bounds(self) -> read Region {
   claim every field_count: Int, tags: List<Tag> {
@@ -232,6 +235,18 @@ pub fn Run.has_row_around(self, region: Region, tags: [Tag]) -> Bool {
 
   // allow(deep-input): bundles are at most 20 deep.
   part.has_row_around(region, tags)
+}
+
+// Whether some row may take in all of the region's values in every field but this one.
+pub fn Run.may_span_all_but(self, field: Size, region: Region) -> Bool {
+  proved require @bounds().prefixes.size == region.prefixes.size
+
+  region.prefixes.size.all_below(other => {
+    other == field or match self {
+      :single(row) => row.region.prefixes[other].contains(region.prefixes[other])
+      :bundle(bundle) => bundle.sets[other].overlap(region.prefixes[other]) == :all_of_it
+    }
+  })
 }
 
 // Whether every row takes in all of the region's values in this field.

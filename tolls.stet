@@ -132,7 +132,7 @@ fn pay_for_piece(survey: Survey, limit: Price, tags: [Tag], edit work: Work) {
   work.spend(Chore.repeat_for_hole.cost(survey.sifted, survey.holes.size))
   for field, holes in survey.holes {
     if holes.size <= few_holes {
-      for run in survey.later.runs { work.spend(steps_for_few(run, field, holes, limit)) }
+      pay_for_few(survey.later, survey.hull, field, holes, limit, tags, edit work)
     } else {
       pay_for_many(survey.later, survey.hull, field, holes, tags, edit work)
     }
@@ -172,9 +172,9 @@ fn most_prices(later: Later, hull: Region, field: Size, count: Size, tags: [Tag]
   min(count, 1 + places.size * depth_of_holes)
 }
 
-// Whether the run may be passed down to all of the holes that it reaches. A single row with no tag
-// treats those alike, so it only follows one path.
-fn may_straggle(run: Run) -> Bool { run.size() > 1 or not run.bounds().tags.is_empty() }
+// Whether the run may be passed down to all of the holes that it reaches. A bare row treats those
+// alike, so it only follows one path.
+fn may_straggle(run: Run) -> Bool { not run.is_bare_row() }
 
 // At each level, a run is searched and then thinned, in both halves.
 fn steps_for_many(run: Run, field: Size, holes: [Prefix], hull: Region, tags: [Tag]) -> Amount {
@@ -188,14 +188,35 @@ fn steps_for_many(run: Run, field: Size, holes: [Prefix], hull: Region, tags: [T
   Chore.pass_down.cost(passes, run.bounds().prefixes.size)
 }
 
-// The steps that it takes to compare a run with each of a few holes, and repeat it for them.
-fn steps_for_few(run: Run, field: Size, holes: [Prefix], limit: Amount) -> Amount {
-  proved require field < run.bounds().prefixes.size
+// Pays for comparing each of a few holes with the later runs, and repeating those that reach it.
+// That stops at the first row that holds all of the hole.
+fn pay_for_few(
+  later: Later,
+  hull: Region,
+  field: Size,
+  holes: [Prefix],
+  limit: Price,
+  tags: [Tag],
+  edit work: Work,
+) {
+  proved require later.suits(hull, tags) and field < hull.prefixes.size
 
-  field_count = run.bounds().prefixes.size
-  repeats = run.count_reached(field, holes).saturating_mul(min(run.size(), most_looks(limit)))
-  Chore.compare_with_hole.cost(holes.size, field_count)
-    .saturating_add(Chore.repeat_for_hole.cost(repeats, field_count))
+  field_count = hull.prefixes.size
+  var open = copy holes, looks: Amount = most_looks(limit).saturating_mul(holes.size)
+  for run in later.runs {
+    if open.is_empty() { return }
+
+    // All of the bundles share one allowance of looks inside them.
+    reached = run.count_reached(field, open)
+    inside = min(reached.saturating_mul(min(run.size() - 1, most_looks(limit))), looks)
+    looks -= inside
+    repeats = inside.saturating_add(reached)
+    work.spend(Chore.compare_with_hole.cost(open.size, field_count))
+    work.spend(Chore.repeat_for_hole.cost(repeats, field_count))
+    if run.is_bare_row() and run.may_span_all_but(field, hull) {
+      open.retain(hole => not run.bounds().prefixes[field].contains(hole))
+    }
+  }
 }
 
 // A piece's rows are found twice, once to count them and once to list them.
@@ -211,10 +232,16 @@ fn pay_for_counting(piece: Piece, limit: Amount, tags: [Tag], edit work: Work) {
   work.spend(2, Chore.repeat_for_hole.cost(total_of(piece.prices), field_count))
   for field, prefixes in holes {
     if prefixes.is_empty() { continue }
-    for run in piece.blocker.later.runs {
-      passes = passes_to_each(run, field, prefixes) + min(prefixes.size, depth_of_holes)
-      work.spend(2, Chore.pass_down.cost(passes, field_count))
-      if prefixes.size <= few_holes { work.spend(2, steps_for_few(run, field, prefixes, limit)) }
+    blocker = piece.blocker
+    for _ in 0..2 {
+      if prefixes.size <= few_holes {
+        pay_for_few(blocker.later, blocker.hull, field, prefixes, limit, tags, edit work)
+      }
+
+      for run in blocker.later.runs {
+        passes = passes_to_each(run, field, prefixes) + min(prefixes.size, depth_of_holes)
+        work.spend(Chore.pass_down.cost(passes, field_count))
+      }
     }
   }
 }

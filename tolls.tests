@@ -5,11 +5,19 @@ import ./work { TooManySteps }
 fn set_of(low: u64, high: u64) -> ValueSet { ValueSet.of([Range { low, high }]) }
 
 // Pays for a rule with a hundred holes, in front of later rules that each run through all of them.
-fn pay(later_count: Size, take work: Work) {
+// If it's `closed`, two rules in front of those hold all of its holes between them.
+fn pay(later_count: Size, take work: Work, closed: Bool = false) {
   var draft = Draft.new()
   for n in 0..later_count {
     later = Goal { rule: 1, sets: [set_of(0, 65_535), set_of(u64(n), u64(n))], outcome: 0 }
     draft.put_in_front(plain_plan(later).rows(later, []))
+  }
+
+  if closed {
+    for half in [set_of(0, 32_767), set_of(32_768, 65_535)] {
+      closing = Goal { rule: 1, sets: [half, set_of(0, 65_535)], outcome: 2 }
+      draft.put_in_front(plain_plan(closing).rows(closing, []))
+    }
   }
 
   holes = List.filled_by(100, n => Range { low: u64(n) * 600, high: u64(n) * 600 })
@@ -21,4 +29,9 @@ test "a rule's toll grows with the later rows that its holes are compared with" 
   expect pay(10, Work.new(60_000_000)) succeeds
   expect pay(10_000, Work.new(60_000_000)) fails TooManySteps { .. }
   expect pay(10_000, Work.unlimited()) succeeds
+}
+
+test "a hole isn't charged for repeating the rows behind one that holds all of it" {
+  expect pay(10_000, Work.new(180_000_000)) fails TooManySteps { .. }
+  expect pay(10_000, Work.new(180_000_000), closed: true) succeeds
 }
