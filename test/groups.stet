@@ -1,8 +1,11 @@
-// Checks that rules between groups of addresses trim under the default `max_steps`.
+// Checks that rules between groups of addresses trim under the default `max_steps`, and compile in
+// good time.
 
 import rangemask {
-  Condition, Rule, Table, TooManySteps, anything, between, compile_trimmed, default_max_steps,
+  Condition, Rule, Table, TooManySteps, anything, between, compile, compile_trimmed,
+  default_max_steps,
 }
+import tasks
 import ../bench/groups { one_of, pairs, services, widths }
 
 // The table may be shorter than `entries`, or up to 1% longer.
@@ -46,6 +49,15 @@ fn Case.ending(self, max_steps: Size = default_max_steps) -> Text {
   if is_right { "trimmed" } else { "wrong, with {trimmed.table.entries.size} entries" }
 }
 
+fn Case.ending_untrimmed(self, limit: Duration) -> Text {
+  tasks.isolated(limits: tasks.Limits { cpu: :total(limit) }, () => {
+    compiled = compile(widths, @rules)
+    if @is_met_by(compiled) { "compiled" } else { "wrong, with {compiled.entries.size} entries" }
+  }) catch e {
+    "{e}"
+  }
+}
+
 fn reports(name: Str, found: Str, expected: Str) -> Bool {
   Console.print("{name}: {found}")
   found == expected
@@ -84,5 +96,8 @@ fn main() -> u8 {
 
   var results = cases.map(case => reports(case.name, case.ending(), "trimmed"))
   results.push(reports("10 steps", first.ending(max_steps: 10), "refused"))
+
+  longer = Case { ..first, name: "500 pairs of 8", rules: pairs(500, 8), entries: 42_500 }
+  results.push(reports(longer.name, longer.ending_untrimmed(10s), "compiled"))
   if results.all(is_right => is_right) { 0 } else { 1 }
 }
