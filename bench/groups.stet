@@ -30,12 +30,14 @@ pub fn services() -> List<Condition> {
   ]
 }
 
+pub fn all_ports() -> List<Condition> { services() + [between(1024, 65_535)] }
+
 // Returns lists of rules between groups of many sizes. Each has tens of thousands of entries.
 pub fn assorted() -> List<List<Rule>> {
   var rng = random.new(1), lists = List<List<Rule>>()
   for _ in 0..2 {
     for (count, size) in [(250, 5), (250, 8), (110, 12), (40, 20), (8, 50)] {
-      lists.push(drawn(edit rng, count, size))
+      lists.push(drawn(edit rng, count, size, all_ports()))
     }
   }
 
@@ -44,7 +46,7 @@ pub fn assorted() -> List<List<Rule>> {
 
 // The groups may be evenly spaced or scattered. The rules may share them, or their ports or
 // outcome, and may end with one for anything.
-fn drawn(edit rng: random.Rng, count: Size, size: Size) -> List<Rule> {
+pub fn drawn(edit rng: random.Rng, count: Size, size: Size, port_choices: [Condition]) -> List<Rule> {
   is_even = rng.below(2) == 0
   space = 1 << (20 + rng.below(13))
   groups = List.filled_by(2 * count, number => {
@@ -52,7 +54,7 @@ fn drawn(edit rng: random.Rng, count: Size, size: Size) -> List<Rule> {
   })
 
   is_shared = rng.below(3) == 0
-  ports = (services() + [between(1024, 65_535)])[..1 + rng.below(4)]
+  ports = port_choices[..1 + rng.below(port_choices.size)]
   outcome_count = 1 + rng.below(3)
   var rules = List.filled_by(count, n => {
     ends =
