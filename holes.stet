@@ -8,6 +8,10 @@ import ./rows { Region, Row, are_valid }
 import ./tags { Tag }
 import ./values { ValueSet, in_prefixes }
 
+// A list of up to this many holes isn't divided. Narrowing the later rows for each of its parts
+// would take longer than comparing each hole with them, which often stops at one of the first.
+pub const holes_per_batch = 32
+
 // The keys in the hull that have this field in this prefix.
 pub data Hole { field: Size, prefix: Prefix }
 
@@ -41,8 +45,9 @@ pub spec fn Blocker.has_priced(self, holes: [Hole], prices: [Price], tags: [Tag]
   decreases holes.size
 
   if not @can_block(holes, tags) or prices.size != holes.size { return false }
-  if holes.size == 0 { return true }
-  if holes.size == 1 { return prices[0] == @price_of(holes[0], tags) }
+  if holes.size <= holes_per_batch {
+    return every at, hole in holes { prices[at] == @price_of(hole, tags) }
+  }
 
   half = split_point(holes)
   near = @near(holes, tags)
@@ -115,7 +120,7 @@ pub fn Blocker.prices_of(self, holes: [Hole], tags: [Tag]) -> List<Price> {
   decreases holes.size
   claim result.size == holes.size and @has_priced(holes, result, tags)
 
-  if holes.size <= 1 { return holes.map(hole => @price_of(hole, tags)) }
+  if holes.size <= holes_per_batch { return holes.map(hole => @price_of(hole, tags)) }
 
   half = split_point(holes)
   near = @near(holes, tags)
@@ -141,9 +146,8 @@ pub fn Blocker.rows(self, holes: [Hole], prices: [Price], tags: [Tag]) -> List<R
     stand_in_for(result, @later, tags, key, @blocks(holes, tags, key))
   }
 
-  if holes.is_empty() { return [] }
-  if holes.size == 1 {
-    return @rows_for(holes[0], tags) else panic("it's under the limit")
+  if holes.size <= holes_per_batch {
+    return holes.flat_map(hole => @rows_for(hole, tags) else panic("it's under the limit"))
   }
 
   half = split_point(holes)

@@ -5,6 +5,7 @@
 import ./covers { Price, total_of }
 import ./divisions { Division }
 import ./drafts { Draft }
+import ./holes { holes_per_batch }
 import ./later { Later, most_looks }
 import ./pieces { Piece, Survey }
 import ./planning { Outline, limit_of, shortest_plan }
@@ -238,6 +239,7 @@ fn pay_for_counting(piece: Piece, limit: Amount, tags: [Tag], edit work: Work) {
         pay_for_few(blocker.later, blocker.hull, field, prefixes, limit, tags, edit work)
       }
 
+      if piece.holes.size <= holes_per_batch { continue }
       for run in blocker.later.runs {
         passes = passes_to_each(run, field, prefixes) + min(prefixes.size, depth_of_holes)
         work.spend(Chore.pass_down.cost(passes, field_count))

@@ -46,7 +46,12 @@ pub fn assorted() -> List<List<Rule>> {
 
 // The groups may be evenly spaced or scattered. The rules may share them, or their ports or
 // outcome, and may end with one for anything.
-pub fn drawn(edit rng: random.Rng, count: Size, size: Size, port_choices: [Condition]) -> List<Rule> {
+pub fn drawn(
+  edit rng: random.Rng,
+  count: Size,
+  size: Size,
+  port_choices: [Condition],
+) -> List<Rule> {
   is_even = rng.below(2) == 0
   space = 1 << (20 + rng.below(13))
   groups = List.filled_by(2 * count, number => {
