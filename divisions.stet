@@ -4,7 +4,7 @@
 // between the rule's values in another field. A rule for TCP or UDP would repeat every rule for
 // ICMP. A piece only repeats the rows that reach it.
 
-import ./covers { Price, total_of }
+import ./covers { Price }
 import ./pieces { Survey }
 import ./prefixes { Prefix }
 import ./rows { Region, is_covered }
@@ -73,9 +73,17 @@ pub fn divisions_of(sets: [ValueSet], survey: Survey, tags: [Tag]) -> List<Divis
   divisions
 }
 
-// The fields in which a run may reach some promising hole, and those in which it misses some. Each
-// list stops at two, which is enough to tell whether there's any but a given one.
-data Reach { hits: List<Size> = [], misses: List<Size> = [] }
+// Says enough of some fields to tell whether there's any but a given one.
+type Fields = no_field | only(Size) | several
+
+fn Fields.plus(self, field: Size) -> Fields {
+  if self == :no_field { :only(field) } else { :several }
+}
+
+fn Fields.has_any_but(self, field: Size) -> Bool { self != :no_field and self != :only(field) }
+
+// The fields in which a run may reach some promising hole, and those in which it misses some.
+data Reach { hits: Fields = :no_field, misses: Fields = :no_field }
 
 fn reach_of(run: Run, holes: [List<Prefix>]) -> Reach {
   proved require run.bounds().prefixes.size == holes.size
@@ -83,8 +91,8 @@ fn reach_of(run: Run, holes: [List<Prefix>]) -> Reach {
   var reach = Reach {}
   for field, prefixes in holes {
     count = run.count_reached(field, prefixes)
-    if count > 0 and reach.hits.size < 2 { reach.hits.push(field) }
-    if count < prefixes.size and reach.misses.size < 2 { reach.misses.push(field) }
+    if count > 0 { reach.hits = reach.hits.plus(field) }
+    if count < prefixes.size { reach.misses = reach.misses.plus(field) }
   }
 
   reach
@@ -106,21 +114,23 @@ fn parts_for(
   if survey.plain.choices[field].size < 2 { return none }
 
   // Dividing is only of use against the rows that make another field's holes dear.
-  var uneven = List<Run>(), spanning_rows: Price = 0, rows_in_every_hole: Price = 0
+  var uneven = List<Run>(), places = Set<Prefix>()
+  var uneven_rows: Price = 0, spanning_rows: Price = 0, rows_in_every_hole: Price = 0
   for at, run in survey.later.runs {
-    if reaches[at].hits.all(other => other == field) { continue }
+    if not reaches[at].hits.has_any_but(field) { continue }
     if not run.spans(survey.hull, field, tags) {
-      uneven.push(run)
+      // Bare rows with the same prefix in this field call for the same parts, so one will do.
+      if not run.is_bare_row() or places.add(run.bounds().prefixes[field]) { uneven.push(run) }
+      uneven_rows = uneven_rows.saturating_add(run.size())
       continue
     }
 
     spanning_rows = spanning_rows.saturating_add(run.size())
-    if reaches[at].misses.all(other => other == field) {
+    if not reaches[at].misses.has_any_but(field) {
       rows_in_every_hole = rows_in_every_hole.saturating_add(run.size())
     }
   }
 
-  uneven_rows = total_of(uneven.map(run => run.size()))
   most = (uneven_rows / max(spanning_rows, 1)).clamp(few_parts, most_pieces)
   parts = try parts_of(set, survey.hull.prefixes[field], survey.hull, field, uneven, tags, most)
 
