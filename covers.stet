@@ -50,9 +50,13 @@ pub fn promising_holes(
 
   List.filled_by(sets.size, field => {
     at_best = PricedField { set: sets[field], hull: hull[field], prices: Map(), otherwise: 1 }
-    cover = at_best.cheapest_cover(product / max(plain[field].size, 1))
-    cover.prefixes.flat_map(prefix => sets[field].holes_in(prefix))
+    at_best.holes_worth_blocking(product / max(plain[field].size, 1))
   })
+}
+
+// Returns the holes in the cheapest cover. A lower weight or higher prices would add no others.
+pub fn PricedField.holes_worth_blocking(self, weight: Price) -> List<Prefix> {
+  @cheapest_cover(weight).prefixes.flat_map(prefix => @set.holes_in(prefix))
 }
 
 // Starts with one prefix for each field, and keeps making whichever change to one field saves the

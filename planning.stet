@@ -1,4 +1,4 @@
-// Works out the plan for one rule, given the rows of the rules after it. It takes three steps, so
+// Works out the plan for one rule, given the rows of the rules after it. It takes several steps, so
 // that trimming can pay for each from what the last one found.
 
 part proofs/planning
@@ -71,7 +71,7 @@ pub fn shortest_plan(goal: Goal, draft: Draft, tags: [Tag]) -> Plan {
     if goal.is_inside(outer) { result.is_inside(outer) }
   }
 
-  outline = Outline.of(goal, draft, tags)
+  outline = Outline.of(goal, draft, tags).narrowed(tags)
   plan = outline.finish(outline.sketch(tags), tags)
 
   // A piece only blocks keys that the rule doesn't accept, so the pieces can't get in each other's
@@ -121,8 +121,25 @@ pub fn Outline.of(untagged: Goal, draft: Draft, tags: [Tag]) -> Outline {
   near = draft.near(survey.hull)
   proof runs_are_valid_if_rows_are(near.runs, goal.sets.size, tags)
   survey.face(near, tags)
-  divisions = divisions_of(goal.sets, survey, tags)
-  Outline { goal, unblocked, survey, divisions, compared: near.runs.size }
+  Outline { goal, unblocked, survey, compared: near.runs.size }
+}
+
+// Rules out the holes that are plainly too dear, and finds the divisions to try.
+pub fn Outline.narrowed(take self, tags: [Tag]) -> Outline {
+  proved require @is_valid(tags)
+  claim result.is_valid(tags)
+  claim identical(result.goal, old @goal) and identical(result.unblocked, old @unblocked)
+  claim if result.survey is some(survey) {
+    old @survey is some(whole)
+      and identical(survey.hull, whole.hull)
+      and survey.later.agrees_with(whole.later, whole.hull, tags)
+  }
+
+  whole = @survey.take() else return self
+  survey = whole.narrowed(@goal.sets, tags)
+  @divisions = divisions_of(@goal.sets, survey, tags)
+  @survey = survey
+  self
 }
 
 // Returns the plan that looks shortest, if that isn't the unblocked one. Its prices may be

@@ -20,11 +20,12 @@ pub const few_holes = 128
 // more prefixes, so such a hole seldom pays.
 pub const few_rows = 64
 
-// The holes are in order.
+// The holes are in order. If they're a long list's, or some of those, they may only be estimated.
 pub fn price_holes(
   blocker: Blocker,
   field: Size,
   prefixes: [Prefix],
+  is_long: Bool,
   tags: [Tag],
 ) -> Map<Prefix, Price> {
   proved require blocker.is_valid(tags) and field < blocker.hull.prefixes.size
@@ -32,10 +33,10 @@ pub fn price_holes(
   claim terminates
 
   holes = prefixes.map(prefix => Hole { field, prefix })
-  prices = if holes.size <= few_holes {
-    holes.map(hole => blocker.price_of(hole, tags))
-  } else {
+  prices = if is_long and not holes.is_empty() {
     prices_of_many(blocker, field, holes, tags, 0)
+  } else {
+    holes.map(hole => blocker.price_of(hole, tags))
   }
 
   var by_hole = Map<Prefix, Price>()

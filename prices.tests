@@ -35,7 +35,7 @@ fn prices_and_sizes(edit rng: random.Rng, rows: [Row]) -> List<(Price, Price)> {
     Range { low: value, high: value }
   }))
 
-  prices = price_holes(blocker, 0, set.holes_in(whole), two_tags())
+  prices = price_holes(blocker, 0, set.holes_in(whole), true, two_tags())
   expect prices.size > few_holes
   prices.map((prefix, price) => (price, blocker.price_of(Hole { field: 0, prefix }, two_tags())))
 }

@@ -64,10 +64,15 @@ pub fn paid_plan(goal: Goal, draft: Draft, tags: [Tag], edit work: Work) -> Plan
 
   // This step only goes through the later rows a few times, and their memory has cost far more. So
   // it can be paid for afterward.
-  outline = Outline.of(goal, draft, tags)
+  first = Outline.of(goal, draft, tags)
+  if first.survey is some(survey) {
+    work.spend(Chore.compare_with_rule.cost(draft.section_count() + first.compared, field_count))
+    pay_for_samples(survey, tags, edit work)
+  }
+
+  outline = first.narrowed(tags)
   limit = limit_of(outline.unblocked)
   if outline.survey is some(survey) {
-    work.spend(Chore.compare_with_rule.cost(draft.section_count() + outline.compared, field_count))
     pay_for_covers(survey, prefix_counts, edit work)
     pay_for_piece(survey, limit, tags, edit work)
     for division in outline.divisions {
@@ -121,22 +126,52 @@ fn pay_for_division(
 
     limit_of_part = min(limit, part.plain.size() else limit)
     work.spend(2, Chore.compare_with_rule.cost(whole.later.runs.size, sets.size))
-    pay_for_piece(part, limit_of_part, tags, edit work)
+    pay_for_samples(part, tags, edit work)
+    pay_for_piece(part.narrowed(sets, tags), limit_of_part, tags, edit work)
   }
 }
 
-// Pays for finding a survey's later rows, and for pricing its holes.
+// Pays for pricing each field's holes in front of its sample.
+fn pay_for_samples(survey: Survey, tags: [Tag], edit work: Work) {
+  proved require survey.is_valid(survey.holes.size, tags)
+
+  limit: Price = survey.plain.size() else Int.max_value()
+  for field, holes in survey.holes {
+    sample = survey.sample(field, tags) else continue
+    work.spend(Chore.compare_with_rule.cost(survey.later.runs.size, survey.holes.size))
+    work.spend(Chore.repeat_for_hole.cost(sample.runs.size, survey.holes.size))
+    pay_for_prices(survey, sample, field, holes, limit, tags, edit work)
+  }
+}
+
+// Pays for finding a survey's later rows, and for pricing its hopeful holes.
 fn pay_for_piece(survey: Survey, limit: Price, tags: [Tag], edit work: Work) {
   proved require survey.is_valid(survey.holes.size, tags)
 
   work.spend(Chore.copy_out.cost(survey.later.runs.size, survey.holes.size))
   work.spend(Chore.repeat_for_hole.cost(survey.sifted, survey.holes.size))
-  for field, holes in survey.holes {
-    if holes.size <= few_holes {
-      pay_for_few(survey.later, survey.hull, field, holes, limit, tags, edit work)
-    } else {
-      pay_for_many(survey.later, survey.hull, field, holes, tags, edit work)
-    }
+  for field, holes in survey.hopeful {
+    pay_for_prices(survey, survey.later, field, holes, limit, tags, edit work)
+  }
+}
+
+fn pay_for_prices(
+  survey: Survey,
+  later: Later,
+  field: Size,
+  holes: [Prefix],
+  limit: Price,
+  tags: [Tag],
+  edit work: Work,
+) {
+  proved require later.suits(survey.hull, tags)
+    and field < survey.holes.size == survey.hull.prefixes.size
+
+  if holes.is_empty() { return }
+  if survey.is_long(field) {
+    pay_for_many(later, survey.hull, field, holes, tags, edit work)
+  } else {
+    pay_for_few(later, survey.hull, field, holes, limit, tags, edit work)
   }
 }
 
@@ -149,9 +184,20 @@ fn pay_for_many(
   tags: [Tag],
   edit work: Work,
 ) {
-  proved require later.suits(hull, tags) and field < hull.prefixes.size
+  proved require later.suits(hull, tags) and field < hull.prefixes.size and holes.size > 0
 
-  for run in later.runs { work.spend(steps_for_many(run, field, holes, hull, tags)) }
+  // A run that's beside all of the holes is dropped at once.
+  area = holes[0].joined(holes[holes.size - 1])
+  for run in later.runs {
+    work.spend(
+      if run.bounds().prefixes[field].meets(area) {
+        steps_for_many(run, field, holes, hull, tags)
+      } else {
+        Chore.pass_down.cost(1, hull.prefixes.size)
+      }
+    )
+  }
+
   work.spend(
     most_prices(later, hull, field, holes.size, tags),
     Chore.repeat_for_hole.cost(min(later.row_count(), few_rows), hull.prefixes.size),

@@ -1,0 +1,42 @@
+import ./plans { Goal, plain_plan }
+import ./rows { Row }
+import ./runs { runs_of }
+import ./values { Range }
+
+fn set_of(values: [u64]) -> ValueSet {
+  ValueSet.of(values.map(value => Range { low: value, high: value }))
+}
+
+fn group(first: u64) -> ValueSet { set_of(List.filled_by(8, n => first + 1_000_003 * u64(n))) }
+
+fn sets_for(first: u64) -> List<ValueSet> {
+  [group(first), group(first + 7), set_of([22, 80, 443])]
+}
+
+fn rows_for(take sets: List<ValueSet>) -> List<Row> {
+  goal = Goal { rule: 1, sets, outcome: 1 }
+  plain_plan(goal).rows(goal, [])
+}
+
+// Counts each field's hopeful holes, in front of 20 rules between other groups and then `last`.
+fn hopeful_counts(last: [Row]) -> List<Int> {
+  sets = sets_for(1)
+  hull = Region { prefixes: sets.map(set => set.hull() else panic("no set is empty")) }
+  var survey = Survey.of(sets, hull, Piece { choices: sets.map(set => set.prefixes()) })
+  expect survey.holes.map(each => each.size) == [159, 159, 21]
+
+  rules = List.filled_by(20, n => rows_for(sets_for(4099 * u64(n + 1))))
+  survey.face(Later { runs: rules.flat_map(rows => runs_of(rows)) + runs_of(last) }, [])
+  survey.narrowed(sets, []).hopeful.map(each => each.size)
+}
+
+test "a sample rules out the gaps that later groups fill, and keeps those that they don't" {
+  expect hopeful_counts([]) == [0, 0, 21]
+}
+
+test "a sample keeps the gaps that a far later rule makes cheap" {
+  all = ValueSet.of([Range { low: 0, high: (1 << 23) - 1 }])
+  ports = ValueSet.of([Range { low: 0, high: 511 }])
+  others = all.without(group(1).ranges)
+  expect hopeful_counts(rows_for([others, all, ports]))[0] > few_holes
+}
