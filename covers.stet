@@ -59,6 +59,15 @@ pub fn PricedField.holes_worth_blocking(self, weight: Price) -> List<Prefix> {
   @cheapest_cover(weight).prefixes.flat_map(prefix => @set.holes_in(prefix))
 }
 
+// Returns the rows that a rule would take if each of its holes took just one.
+pub fn fewest_rows(sets: [ValueSet], hull: [Prefix]) -> Price {
+  proved require sets.size == hull.size
+
+  row_count(choose_covers(List.filled_by(sets.size, field => {
+    PricedField { set: sets[field], hull: hull[field], prices: Map(), otherwise: 1 }
+  })))
+}
+
 // Starts with one prefix for each field, and keeps making whichever change to one field saves the
 // most rows. Starting there, and not from the plain expansion, keeps the products small.
 pub fn choose_covers(fields: [PricedField]) -> List<Cover> {

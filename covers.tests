@@ -29,6 +29,11 @@ test "a hole is only promising if blocking it could save a row" {
   expect promising([(3, 4), (1, 254)]) == [[0, 2, 5, 6], [0, 255]]
 }
 
+test "the fewest rows are those with every hole at one row" {
+  sets = List.filled(2, ValueSet.of([Range { low: 1, high: 254 }]))
+  expect fewest_rows(sets, List.filled(2, Prefix { low: 0, high: 255 })) == 5
+}
+
 test "holes are blocked only while that's cheaper than expanding around them" {
   expect chosen([priced(1, 254, 1)]) == [(1, 2)]
   expect chosen([priced(1, 254, 7)]) == [(14, 0)]

@@ -4,8 +4,8 @@
 // between the rule's values in another field. A rule for TCP or UDP would repeat every rule for
 // ICMP. A piece only repeats the rows that reach it.
 
-import ./covers { Price }
-import ./pieces { Survey }
+import ./covers { Price, fewest_rows }
+import ./pieces { Piece, Survey }
 import ./prefixes { Prefix }
 import ./rows { Region, is_covered }
 import ./runs { Run, are_valid_runs }
@@ -35,11 +35,25 @@ spec fn are_parts_of(parts: [Prefix], set: ValueSet, outer: Prefix) -> Bool {
 }
 
 // Returns the divisions that are worth trying: each field by itself, and several together.
-pub fn divisions_of(sets: [ValueSet], survey: Survey, tags: [Tag]) -> List<Division> {
+// `undivided` is the piece that's been sketched for the whole hull, if any was short enough.
+pub fn divisions_of(
+  sets: [ValueSet],
+  survey: Survey,
+  undivided: Piece?,
+  tags: [Tag],
+) -> List<Division> {
   proved require survey.is_valid(sets.size, tags)
   claim every division in result { is_division_of(division, sets, survey.hull.prefixes) }
 
+  // Dividing only helps by making holes cheaper, and none can take less than a row.
   hull = survey.hull
+  if undivided is some(piece)
+      and piece.prices.all(price => price == 1)
+      and piece.size() is some(size)
+      and size <= fewest_rows(sets, hull.prefixes) {
+    return []
+  }
+
   reaches = survey.later.runs.map(run => reach_of(run, survey.holes))
   var divided = List<(Size, List<Prefix>)>()
   for field, set in sets {

@@ -16,11 +16,13 @@ import ./tags { Tag }
 import ./values { in_sets }
 
 // The goal with its tags, its best plan that blocks nothing, and the ways that it might do better.
-// `compared` counts the later runs that were looked at.
+// `undivided` is the whole hull as one piece, if that looks shorter. `compared` counts the later
+// runs that were looked at.
 pub data Outline {
   goal: Goal,
   unblocked: Plan,
   survey: Survey? = none,
+  undivided: Piece? = none,
   divisions: List<Division> = [],
   compared: Size = 0,
 }
@@ -31,6 +33,10 @@ pub spec fn Outline.is_valid(self, tags: [Tag]) -> Bool {
       and identical(survey.hull.tags, @goal.tags)
       and (every key: List<u64> {
         if in_sets(@goal.sets, key) { is_within(survey.hull.prefixes, key) }
+      })
+      and (if @undivided is some(piece) {
+        piece.is_sound(@goal.sets, @goal.rule, survey.hull, survey.later, tags)
+          and piece.covers(@goal.sets, survey.hull.prefixes)
       })
       and every division in @divisions {
         is_division_of(division, @goal.sets, survey.hull.prefixes)
@@ -71,7 +77,7 @@ pub fn shortest_plan(goal: Goal, draft: Draft, tags: [Tag]) -> Plan {
     if goal.is_inside(outer) { result.is_inside(outer) }
   }
 
-  outline = Outline.of(goal, draft, tags).narrowed(tags)
+  outline = Outline.of(goal, draft, tags).narrowed(tags).weighed(tags)
   plan = outline.finish(outline.sketch(tags), tags)
 
   // A piece only blocks keys that the rule doesn't accept, so the pieces can't get in each other's
@@ -124,7 +130,7 @@ pub fn Outline.of(untagged: Goal, draft: Draft, tags: [Tag]) -> Outline {
   Outline { goal, unblocked, survey, compared: near.runs.size }
 }
 
-// Rules out the holes that are plainly too dear, and finds the divisions to try.
+// Rules out the holes that are plainly too dear.
 pub fn Outline.narrowed(take self, tags: [Tag]) -> Outline {
   proved require @is_valid(tags)
   claim result.is_valid(tags)
@@ -136,9 +142,24 @@ pub fn Outline.narrowed(take self, tags: [Tag]) -> Outline {
   }
 
   whole = @survey.take() else return self
-  survey = whole.narrowed(@goal.sets, tags)
-  @divisions = divisions_of(@goal.sets, survey, tags)
-  @survey = survey
+  Outline { goal: @goal, unblocked: @unblocked, survey: whole.narrowed(@goal.sets, tags) }
+}
+
+// Sketches the whole hull as one piece, and finds the divisions that might do better.
+pub fn Outline.weighed(take self, tags: [Tag]) -> Outline {
+  proved require @is_valid(tags)
+  claim result.is_valid(tags)
+  claim identical(result, Outline {
+    ..old self,
+    undivided: result.undivided,
+    divisions: result.divisions,
+  })
+
+  if @survey is some(survey) {
+    @undivided = survey.sketch(@goal.sets, @goal.rule, tags, limit_of(@unblocked))
+    @divisions = divisions_of(@goal.sets, survey, @undivided, tags)
+  }
+
   self
 }
 
@@ -150,9 +171,7 @@ pub fn Outline.sketch(self, tags: [Tag]) -> Plan? {
 
   survey = try @survey
   var best: Plan? = none, limit = limit_of(@unblocked)
-  if survey.sketch(@goal.sets, @goal.rule, tags, limit) is some(piece) {
-    best = Plan { pieces: [piece], tags: @goal.tags }
-  }
+  if @undivided is some(piece) { best = Plan { pieces: [piece], tags: @goal.tags } }
 
   for division in @divisions {
     if best is some(plan) { limit = limit_of(plan) }

@@ -70,11 +70,15 @@ pub fn paid_plan(goal: Goal, draft: Draft, tags: [Tag], edit work: Work) -> Plan
     pay_for_samples(survey, tags, edit work)
   }
 
-  outline = first.narrowed(tags)
-  limit = limit_of(outline.unblocked)
-  if outline.survey is some(survey) {
+  narrow = first.narrowed(tags)
+  limit = limit_of(narrow.unblocked)
+  if narrow.survey is some(survey) {
     pay_for_covers(survey, prefix_counts, edit work)
     pay_for_piece(survey, limit, tags, edit work)
+  }
+
+  outline = narrow.weighed(tags)
+  if outline.survey is some(survey) {
     for division in outline.divisions {
       pay_for_division(division, survey, outline.goal.sets, prefix_counts, limit, tags, edit work)
     }
