@@ -45,9 +45,11 @@ pub fn divisions_of(
   proved require survey.is_valid(sets.size, tags)
   claim every division in result { is_division_of(division, sets, survey.hull.prefixes) }
 
-  // Dividing only helps by making holes cheaper, and none can take less than a row.
+  // Dividing only helps by making holes cheaper, and none can take less than a row. With few
+  // later rows, it's quicker to look for divisions than to rule them out.
   hull = survey.hull
   if undivided is some(piece)
+      and survey.later.runs.size > piece.holes.size
       and piece.prices.all(price => price == 1)
       and piece.size() is some(size)
       and size <= fewest_rows(sets, hull.prefixes) {

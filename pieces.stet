@@ -196,6 +196,8 @@ pub fn Survey.sample(self, field: Size, tags: [Tag]) -> Later? {
     total / rows_per_sampled_row,
   )
 
+  if wanted > total / 2 { return none }
+
   var runs = List<Run>(), row_count: Price = 0
   for run in @later.runs {
     if row_count >= wanted and not run.may_span_all_but(field, @hull) { continue }
@@ -205,7 +207,7 @@ pub fn Survey.sample(self, field: Size, tags: [Tag]) -> Later? {
     if row_count > total / 2 { return none }
   }
 
-  if runs.is_empty() { none } else { Later { runs, fallback: @later.fallback } }
+  Later { runs, fallback: @later.fallback }
 }
 
 // Rules out the holes that a sample shows to be too dear. The gaps in a group of addresses are
