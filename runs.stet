@@ -240,6 +240,7 @@ pub fn Run.has_row_around(self, region: Region, tags: [Tag]) -> Bool {
 // Whether some row may take in all of the region's values in every field but this one.
 pub fn Run.may_span_all_but(self, field: Size, region: Region) -> Bool {
   proved require @bounds().prefixes.size == region.prefixes.size
+  claim never panics
 
   region.prefixes.size.all_below(other => {
     other == field or match self {

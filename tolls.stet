@@ -116,6 +116,7 @@ fn pay_for_division(
 ) {
   proved require whole.is_valid(sets.size, tags)
     and division.size == prefix_counts.size == sets.size
+  claim never panics except ["deep recursion"]
 
   // A divided field's values are shared out among its parts.
   hulls = combinations(division)
@@ -251,6 +252,7 @@ fn pay_for_few(
   edit work: Work,
 ) {
   proved require later.suits(hull, tags) and field < hull.prefixes.size
+  claim never panics
 
   field_count = hull.prefixes.size
   var open = copy holes, looks: Amount = most_looks(limit).saturating_mul(holes.size)
@@ -259,7 +261,8 @@ fn pay_for_few(
 
     // All of the bundles share one allowance of looks inside them.
     reached = run.count_reached(field, open)
-    inside = min(reached.saturating_mul(min(run.size() - 1, most_looks(limit))), looks)
+    rows: Amount = if run is :bundle(_) { min(run.size(), most_looks(limit)) } else { 0 }
+    inside: Amount = min(reached.saturating_mul(rows), looks)
     looks -= inside
     repeats = inside.saturating_add(reached)
     work.spend(Chore.compare_with_hole.cost(open.size, field_count))
