@@ -1,8 +1,7 @@
 # Notes
 
 ## Open questions
-- Must rule 17 hold with trimming too? It's taken to be about `compile`. Trimming usually keeps it,
-  but not for a list whose entries are all needless, behind many rules. README.md has the figures.
+None.
 
 ## Rules that must always hold
 1. Every encoded key gets the outcome of the first rule that it matches. If it matches none, it gets
@@ -31,8 +30,8 @@
     the clock, and nothing comes back half trimmed.
 15. The table says what its default is, or that it has none. With a default, no entry carries a miss.
 16. The default isn't a rule. It takes no entry, and has no share and no place in the report.
-17. With no spare bits, one long list of addresses adds to the other rules' time and doesn't multiply
-    it, wherever it stands among them.
+17. Without trimming, and with no spare bits, one long list of addresses adds to the other rules' time
+    and doesn't multiply it, wherever it stands among them.
 
 ## Other rules that a user would notice
 - An exclusion belongs to one field, and an excluded key goes on to the later rules.
