@@ -224,7 +224,7 @@ pub fn Survey.narrowed(take self, sets: [ValueSet], tags: [Tag]) -> Survey {
   }
 
   // An estimate mustn't count hidden rows.
-  if not sets.size.all_below(field => not @is_long(field) or @hopeful[field].is_empty()) {
+  if sets.size.any_below(field => @is_long(field) and not @hopeful[field].is_empty()) {
     @sifted = @later.runs.size
     @later = @later.without_hidden(@hull, tags).within(@hull, tags)
   }
