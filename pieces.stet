@@ -210,7 +210,7 @@ pub fn Survey.sample(self, field: Size, tags: [Tag]) -> Later? {
   Later { runs, fallback: @later.fallback }
 }
 
-// Rules out the holes that a sample shows to be too dear. The gaps in a group of addresses are
+// Rules out the holes that a sample shows to be too dear. The holes in a group of addresses are
 // usually full of later rules' addresses, and the first few rules are enough to tell.
 pub fn Survey.narrowed(take self, sets: [ValueSet], tags: [Tag]) -> Survey {
   proved require @is_valid(sets.size, tags)

@@ -30,11 +30,11 @@ fn hopeful_counts(last: [Row]) -> List<Int> {
   survey.narrowed(sets, []).hopeful.map(each => each.size)
 }
 
-test "a sample rules out the gaps that later groups fill, and keeps those that they don't" {
+test "a sample rules out the holes that later groups fill, and keeps those that they don't" {
   expect hopeful_counts([]) == [0, 0, 21]
 }
 
-test "a sample keeps the gaps that a far later rule makes cheap" {
+test "a sample keeps the holes that a far later rule makes cheap" {
   all = ValueSet.of([Range { low: 0, high: (1 << 23) - 1 }])
   ports = ValueSet.of([Range { low: 0, high: 511 }])
   others = all.without(group(1).ranges)

@@ -442,7 +442,7 @@ test "lists in front of lists agree with the model" (seed: u64) {
   check_keys([10, 1], rules, rng.below(2), keys)
 }
 
-test "a list's gaps are blocked cheaply in front of many rules that agree with the default" {
+test "a list's holes are blocked cheaply in front of many rules that agree with the default" {
   list = Condition { excluded: scattered(200, 0).allowed else [] }
   later = List.filled_by(200, n => rule([exactly(u64(n) * 1000), exactly(u64(n))], 0))
     + List.filled_by(100, n => rule([anything(), exactly(u64(n))], 0))

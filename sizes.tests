@@ -89,14 +89,14 @@ test "the bit goes to the group that every rule tests" {
   expect compile([32, 32, 16], longer, 1).entries.size <= 918
 }
 
-// Makes a set whose gaps are cheap to block, dear to block, or some of each.
+// Makes a set whose holes are cheap to block, dear to block, or some of each.
 fn random_set(edit rng: random.Rng) -> Condition {
   scattered = single_values(2 + rng.below(12), 128, u64(rng.below(128)))
   upper = Range { low: 2048, high: 4095 }
-  upper_gaps = single_values(1 + rng.below(12), 128, 2048 + u64(rng.below(128)))
+  upper_holes = single_values(1 + rng.below(12), 128, 2048 + u64(rng.below(128)))
   match rng.below(4) {
     0 => Condition { excluded: scattered }
-    1 => Condition { allowed: scattered + [upper], excluded: upper_gaps }
+    1 => Condition { allowed: scattered + [upper], excluded: upper_holes }
     else => any_of(scattered)
   }
 }
@@ -129,7 +129,7 @@ fn host_share(later: [Rule], default_outcome: Int? = none) -> Size {
   compile([32, 32, 16], [host] + later, default_outcome: default_outcome).shares[0].entries
 }
 
-test "a long list only makes a gap dear if its entries would have to be repeated" {
+test "a long list only makes a hole dear if its entries would have to be repeated" {
   addresses = points(1000, 40_009, 1001)
   list = rule([addresses, anything(), anything()], 2)
   expect host_share([list]) == 16
@@ -140,7 +140,7 @@ test "a long list only makes a gap dear if its entries would have to be repeated
   expect host_share([rule([between(0, (1 << 30) - 1), anything(), exactly(22)], 3), list]) == 3
 }
 
-test "hidden rules don't make a long list's gaps dear" {
+test "hidden rules don't make a long list's holes dear" {
   later = [rule([anything(), between(0, 127)], 2)]
     + List.filled_by(100, port => rule([anything(), exactly(u64(port))], 3))
 
@@ -208,7 +208,7 @@ test "a rule is no longer than if it were written once for each of its values" (
     <= compile(widths, by_hand + later).entries.size
 }
 
-test "a gap is cheap if one entry of a longer list settles it, whatever comes after that" {
+test "a hole is cheap if one entry of a longer list settles it, whatever comes after that" {
   rules = [
     rule([except_points(130, 40_000, 1001), anything()], 1),
     rule([points(1300, 4000, 1001), anything()], 2),

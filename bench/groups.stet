@@ -10,7 +10,7 @@ pub fn one_of(values: [Int]) -> Condition {
   any_of(values.map(value => Range { low: u64(value), high: u64(value) }))
 }
 
-// Every group's addresses lie in the gaps of every other's.
+// Every group's addresses lie in the holes of every other's.
 fn group(number: Int, size: Size) -> Condition {
   one_of(List.filled_by(size, n => 1 + 4099 * number + 1_000_003 * n))
 }

@@ -11,7 +11,7 @@ import tasks
 const widths: List<Width> = [32, 32, 16]
 
 // Together, the rules may take this many times what they take apart. Comparing each of the list's
-// gaps or entries with every other rule takes several times more.
+// holes or entries with every other rule takes several times more.
 const slowdown_limit = 10
 
 const list_size = 5000
