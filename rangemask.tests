@@ -1,7 +1,7 @@
 import random
 import ./model
-
-fn rule(take conditions: List<Condition>, outcome: Int) -> Rule { Rule { conditions, outcome } }
+import ./samples/conditions { evenly_spaced, except_points, points, rule }
+import ./samples/nested
 
 // Writes each entry as its bits and its outcome, as in "01** 1 -> 7".
 fn listing(compiled: Table) -> List<Text> {
@@ -202,14 +202,6 @@ test "blocking adds up the fields' costs, where plain expansion would overflow a
   expect compiled.lookup(List.filled(19, top - 1) + [top]) is none
 }
 
-// Accepts `count` single values, a thousand apart.
-fn scattered(count: Size, start: u64) -> Condition {
-  any_of(List.filled_by(count, n => Range {
-    low: start + u64(n) * 1000,
-    high: start + u64(n) * 1000,
-  }))
-}
-
 fn tagged_ranges(compiled: Table) -> List<(Size, u64, u64)> {
   compiled.encoder.tag_bits()
     .flat_map(bit => bit.ranges.map(each => (bit.field, each.low, each.high)))
@@ -243,10 +235,10 @@ test "rules that test the same values share a bit, however they're written" {
 test "a bit goes to the costliest range even when there are too many rows to measure" {
   // The first rule takes 200 entries, and each of the others takes fewer.
   later = List.filled_by(150, n => {
-    rule([exactly(u64(n)), scattered(16, u64(n)), scattered(16, u64(n))], n)
+    rule([exactly(u64(n)), points(16, 1000, u64(n)), points(16, 1000, u64(n))], n)
   })
 
-  rules = [rule([exactly(150), anything(), scattered(200, 0)], 150)] + later
+  rules = [rule([exactly(150), anything(), points(200, 1000, 0)], 150)] + later
   shares = compile([8, 32, 32], rules).shares
   expect shares[0].entries == 200 and shares[1..].all(share => 140 < share.entries < 200)
 
@@ -257,23 +249,18 @@ test "a bit goes to the costliest range even when there are too many rows to mea
 test "a bit goes to the range that long lists after it make costly" {
   // Without tags, the shared range takes 3,000 entries, and each list takes 500.
   rules = List.filled_by(100, n => rule([exactly(u64(n)), between(1, 65_534), anything()], 1))
-    + List.filled_by(2, n => rule([anything(), anything(), scattered(500, u64(n))], 2 + n))
+    + List.filled_by(2, n => rule([anything(), anything(), points(500, 1000, u64(n))], 2 + n))
 
   compiled = compile([8, 16, 32], rules, spare_bits: 1)
   expect compiled.entries.size == 1100
   expect tagged_ranges(compiled) == [(1, 1, 65_534)]
 }
 
-// Accepts `count` single values, as close together as two such sets can be.
-fn dotted(count: Size, start: u64) -> Condition {
-  any_of(List.filled_by(count, n => Range { low: start + u64(n) * 2, high: start + u64(n) * 2 }))
-}
-
 // Each rule tests one of a few sets, small or large, so its entries are all that set's cost.
 test "a bit saves at least what tagging the costliest set would" (seed: u64) {
   var rng = random.new(seed)
   sets = [(1, between(1 + u64(rng.below(999)), 65_534 - u64(rng.below(999))))]
-    + List.filled_by(2, n => (2, dotted(2 + rng.below(400), u64(n))))
+    + List.filled_by(2, n => (2, points(2 + rng.below(400), 2, u64(n))))
 
   picks = List.filled(rng.below(30), 0) + [1, 2]
   rules = List.filled_by(picks.size, at => {
@@ -296,8 +283,8 @@ test "a bit saves at least what tagging the costliest set would" (seed: u64) {
 test "a bit goes to a long list if that also shortens the rule that repeats it" {
   // Blocking the exclusion takes more entries than the list does, but only because of the list.
   rules = [
-    rule([scattered(290, 500), anything().except(22, 22)], 1),
-    rule([scattered(300, 0), anything()], 2),
+    rule([points(290, 1000, 500), anything().except(22, 22)], 1),
+    rule([points(300, 1000, 0), anything()], 2),
   ]
 
   expect compile([32, 16], rules).shares.map(share => share.blocking_entries) == [301, 0]
@@ -333,19 +320,12 @@ test "max_entries refuses random rules only if their table is longer, and never 
   }
 }
 
-// Each rule's holes cut through all of the later rules, so the table grows exponentially.
-fn nested_rules() -> List<Rule> {
-  List.filled_by(8, n => {
-    rule(List.filled(8, between(u64(8 - n) * 1001, u64.max_value() - u64(8 - n) * 1001)), n)
-  })
-}
-
 test "rules that would fill memory are stopped by max_entries" {
-  expect compile(List.filled(8, 64), nested_rules(), max_entries: 1000) fails TooManyEntries { .. }
+  expect compile(nested.widths, nested.rules(), max_entries: 1000) fails TooManyEntries { .. }
 }
 
 test "tags rescue a table that's too large to build without them" {
-  compiled = compile(List.filled(8, 64), nested_rules(), spare_bits: 63, max_entries: 1000)
+  compiled = compile(nested.widths, nested.rules(), spare_bits: 63, max_entries: 1000)
   expect compiled.lookup(List.filled(8, 3003)) == 5
 }
 
@@ -420,7 +400,7 @@ test "every pair of ranges on a 4-bit field agrees with the model" {
 }
 
 test "a condition may have thousands of ranges" {
-  ranges = List.filled_by(5000, n => Range { low: u64(n) * 1000 + 1, high: u64(n) * 1000 + 999 })
+  ranges = evenly_spaced(5000, 1000, 1, size: 999)
   compiled = compile([32], [rule([any_of(ranges)], 1)])
   expect compiled.entries.size < 5020
   expect compiled.lookup([4_321_001]) == 1 and compiled.lookup([4_321_000]) is none
@@ -443,7 +423,7 @@ test "lists in front of lists agree with the model" (seed: u64) {
 }
 
 test "a list's holes are blocked cheaply in front of many rules that agree with the default" {
-  list = Condition { excluded: scattered(200, 0).allowed else [] }
+  list = except_points(200, 1000, 0)
   later = List.filled_by(200, n => rule([exactly(u64(n) * 1000), exactly(u64(n))], 0))
     + List.filled_by(100, n => rule([anything(), exactly(u64(n))], 0))
     + [rule([anything(), anything()], 0)]

@@ -5,20 +5,7 @@ import ./rangemask {
   Condition, Range, Rule, Table, Width, any_of, anything, between, compile, compile_trimmed,
   exactly,
 }
-
-fn rule(take conditions: List<Condition>, outcome: Int) -> Rule { Rule { conditions, outcome } }
-
-fn single_values(count: Size, step: u64, first: u64) -> List<Range> {
-  List.filled_by(count, n => Range { low: first + u64(n) * step, high: first + u64(n) * step })
-}
-
-fn points(count: Size, step: u64, first: u64) -> Condition {
-  any_of(single_values(count, step, first))
-}
-
-fn except_points(count: Size, step: u64, first: u64) -> Condition {
-  Condition { excluded: single_values(count, step, first) }
-}
+import ./samples/conditions { evenly_spaced, except_points, one_of, points, rule }
 
 fn untrimmed_and_trimmed(widths: [Width], rules: [Rule], spare_bits: Size = 0) -> List<Table> {
   [compile(widths, rules, spare_bits), compile_trimmed(widths, rules, spare_bits).table]
@@ -91,13 +78,13 @@ test "the bit goes to the group that every rule tests" {
 
 // Makes a set whose holes are cheap to block, dear to block, or some of each.
 fn random_set(edit rng: random.Rng) -> Condition {
-  scattered = single_values(2 + rng.below(12), 128, u64(rng.below(128)))
+  dots = evenly_spaced(2 + rng.below(12), 128, u64(rng.below(128)))
   upper = Range { low: 2048, high: 4095 }
-  upper_holes = single_values(1 + rng.below(12), 128, 2048 + u64(rng.below(128)))
+  upper_holes = evenly_spaced(1 + rng.below(12), 128, 2048 + u64(rng.below(128)))
   match rng.below(4) {
-    0 => Condition { excluded: scattered }
-    1 => Condition { allowed: scattered + [upper], excluded: upper_holes }
-    else => any_of(scattered)
+    0 => Condition { excluded: dots }
+    1 => Condition { allowed: dots + [upper], excluded: upper_holes }
+    else => any_of(dots)
   }
 }
 
@@ -148,14 +135,10 @@ test "hidden rules don't make a long list's holes dear" {
   expect compile([32, 16], rules).shares[0].entries == 401
 }
 
-fn one_of(values: [u64]) -> Condition {
-  any_of(values.map(value => Range { low: value, high: value }))
-}
-
 // The fields are a protocol, an address and two ports.
 fn protocols_before_icmp(protocols: [u64]) -> List<Rule> {
   [rule([one_of(protocols), anything(), between(1, 65_534), between(1, 65_534)], 1)]
-    + single_values(1000, 3, 1000).map(address => {
+    + evenly_spaced(1000, 3, 1000).map(address => {
       rule([exactly(1), any_of([address]), anything(), anything()], 2)
     })
 }

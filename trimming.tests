@@ -1,5 +1,7 @@
 import random
 import ./model
+import ./samples/conditions { points, rule }
+import ./samples/nested
 
 fn shares_in(trimmed: Trimmed) -> List<Size> { trimmed.table.shares.map(share => share.entries) }
 
@@ -255,8 +257,8 @@ test "the limits can refuse random rules, but never change their table or report
 }
 
 test "hidden rules don't have to fit in memory" {
-  rules = [rule(List.filled(8, anything()), 9)] + nested_rules()
-  expect compile_trimmed(List.filled(8, 64), rules, max_steps: 10_000_000).table.entries.size == 1
+  rules = [rule(List.filled(8, anything()), 9)] + nested.rules()
+  expect compile_trimmed(nested.widths, rules, max_steps: 10_000_000).table.entries.size == 1
 }
 
 test "the table is no longer for losing a hidden rule that made blocking cheap" {
@@ -276,7 +278,7 @@ test "the table is no longer for losing a hidden rule that made blocking cheap" 
 
 test "the table is no longer for losing a hidden rule that drew the bit to a better range" {
   // The last range is repeated to block each 0, which its own cost doesn't show.
-  shared = rule([anything(), anything(), dotted(4, 1)], 9)
+  shared = rule([anything(), anything(), points(4, 2, 1)], 9)
   rules = List.filled_by(
     3,
     n => rule([exactly(u64(n)), between(1 + 64 * u64(n), 64 * u64(n) + 63), anything()], n),
@@ -291,8 +293,8 @@ test "the table is no longer for losing a hidden rule that drew the bit to a bet
 
 test "max_steps stops rules whose entries would fill memory, before max_entries can judge" {
   expect compile_trimmed(
-    List.filled(8, 64),
-    nested_rules(),
+    nested.widths,
+    nested.rules(),
     each(0, 1),
     1000,
     50_000_000,

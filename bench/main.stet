@@ -4,7 +4,7 @@
 // default.
 
 import rangemask { compile, compile_trimmed }
-import ./firewall
+import ../samples/firewall
 
 fn main() -> u8 {
   args = Env.args().map(arg => "{arg}")

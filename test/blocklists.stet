@@ -1,13 +1,10 @@
 // Checks that ordinary blocklists trim under the default `max_steps`.
 
 import rangemask {
-  Range, Rule, TooManySteps, Trimmed, Width, any_of, anything, compile_trimmed, default_max_steps,
+  Rule, TooManySteps, Trimmed, Width, anything, compile_trimmed, default_max_steps,
 }
-import ../bench/firewall
-
-fn single_values(count: Size, step: u64) -> List<Range> {
-  List.filled_by(count, n => Range { low: 1001 + u64(n) * step, high: 1001 + u64(n) * step })
-}
+import ../samples/conditions { points }
+import ../samples/firewall
 
 // Returns none if the rules don't trim within `max_steps`.
 fn trim(widths: [Width], rules: [Rule], max_steps: Size = default_max_steps) -> Trimmed? {
@@ -15,7 +12,7 @@ fn trim(widths: [Width], rules: [Rule], max_steps: Size = default_max_steps) -> 
 }
 
 fn trims_list_both_ways(count: Size, step: u64) -> Bool {
-  list = any_of(single_values(count, step))
+  list = points(count, step, 1001)
   rules = [
     Rule { conditions: [list, anything()], outcome: 1 },
     Rule { conditions: [anything(), list], outcome: 2 },
@@ -32,7 +29,7 @@ fn trims_list_both_ways(count: Size, step: u64) -> Bool {
 
 fn trims_list_before_firewall() -> Bool {
   sorted = firewall.narrowest_first(firewall.rules(10_000))
-  conditions = [any_of(single_values(20_000, 200_003))] + List.filled(4, anything())
+  conditions = [points(20_000, 200_003, 1001)] + List.filled(4, anything())
   found = trim(firewall.widths, [Rule { conditions, outcome: 0 }] + sorted)
   hidden = found.map(result => result.report.count(finding => finding.is_hidden()))
   Console.print(

@@ -2,7 +2,7 @@
 // need: some for each entry, and a few each time that a rule is compared with one.
 
 import rangemask { TooManySteps, compile, compile_trimmed }
-import ../bench/groups
+import ../samples/groups
 
 const steps_per_entry = 750_000
 const steps_per_entry_per_rule = 3000

@@ -3,7 +3,7 @@
 
 import random
 import rangemask { Rule, compile }
-import ../bench/groups
+import ../samples/groups
 
 // The rules may take this many times what it takes to compile each by itself, and to look up a key
 // in their table for each.

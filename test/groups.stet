@@ -6,7 +6,8 @@ import rangemask {
   default_max_steps,
 }
 import tasks
-import ../bench/groups { one_of, pairs, services, widths }
+import ../samples/conditions { one_of }
+import ../samples/groups { pairs, services, widths }
 
 // The table may be shorter than `entries`, or up to 1% longer.
 data Case {
@@ -19,7 +20,9 @@ data Case {
 }
 
 fn uneven_group(number: Int) -> Condition {
-  one_of(List.filled_by(2 + number % 11, n => (16 * number + n + 1) * 2_654_435_761 % (1 << 24)))
+  one_of(List.filled_by(2 + number % 11, n => {
+    u64((16 * number + n + 1) * 2_654_435_761 % (1 << 24))
+  }))
 }
 
 fn uneven_rules() -> List<Rule> {

@@ -1,26 +1,18 @@
 // Checks that `max_entries` guards memory: rules that need a huge table have to be refused before
 // much of it is built.
 
-import rangemask {
-  Condition, Range, Rule, TooManyEntries, Width, any_of, anything, compile, exactly,
-}
+import rangemask { Rule, TooManyEntries, Width, anything, compile, exactly }
 import tasks
+import ../samples/conditions { except_points, points }
 
 // Listing rows before they're counted, or keeping every measured row, takes well over this.
 const memory_limit = 32 << 20
 
 data Case { name: Text, widths: List<Width>, rules: List<Rule>, spare_bits: Size }
 
-// Accepts anything but the values 1, 1001, 2001 and so on.
-fn with_holes(count: Size) -> Condition {
-  Condition {
-    excluded: List.filled_by(count, n => Range { low: u64(n) * 1000 + 1, high: u64(n) * 1000 + 1 }),
-  }
-}
-
 // Blocking any one of the first rule's holes repeats all of the later rules.
 fn costly_holes(hole_count: Size, later_count: Size, spare_bits: Size) -> Case {
-  holes = with_holes(hole_count)
+  holes = except_points(hole_count, 1000, 1)
   first = Rule { conditions: [holes, holes, anything()], outcome: -1 }
   later = List.filled_by(later_count, n => {
     Rule { conditions: [anything(), anything(), exactly(u64(n))], outcome: n }
@@ -31,15 +23,15 @@ fn costly_holes(hole_count: Size, later_count: Size, spare_bits: Size) -> Case {
 
 // Each hole takes one entry, but that entry has a thousand columns.
 fn many_fields(hole_count: Size, spare_bits: Size) -> Case {
-  rule = Rule { conditions: List.filled(1000, with_holes(hole_count)), outcome: 0 }
+  rule = Rule { conditions: List.filled(1000, except_points(hole_count, 1000, 1)), outcome: 0 }
   Case { name: "many fields", widths: List.filled(1000, 32), rules: [rule], spare_bits }
 }
 
 // No two rules overlap, and each takes about 150 entries.
 fn many_costly_rules(spare_bits: Size) -> Case {
-  scattered = any_of(List.filled_by(16, n => Range { low: u64(n) * 1000, high: u64(n) * 1000 }))
+  group = points(16, 1000, 0)
   rules = List.filled_by(2000, n => {
-    Rule { conditions: [exactly(u64(n)), scattered, scattered], outcome: n }
+    Rule { conditions: [exactly(u64(n)), group, group], outcome: n }
   })
 
   Case { name: "many costly rules", widths: [32, 32, 32], rules, spare_bits }

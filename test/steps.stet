@@ -2,8 +2,9 @@
 // multiply them, so that `max_steps` doesn't refuse rules that are quick to trim.
 
 import rangemask {
-  Condition, Range, Rule, TooManySteps, Width, any_of, anything, between, compile_trimmed, exactly,
+  Condition, Rule, TooManySteps, Width, any_of, anything, between, compile_trimmed, exactly,
 }
+import ../samples/conditions { evenly_spaced }
 
 // The fields are a source, a destination and a port.
 const widths: List<Width> = [32, 32, 16]
@@ -27,13 +28,6 @@ fn part(name: Str, take rules: List<Rule>) -> Part {
   Part { name, rules, steps }
 }
 
-fn ranges(size: u64) -> List<Range> {
-  List.filled_by(count, n => {
-    low = 1001 + u64(n) * 1_000_003
-    Range { low, high: low + size - 1 }
-  })
-}
-
 fn list(name: Str, source: Condition, port: Condition) -> Part {
   part(name, [Rule { conditions: [source, anything(), port], outcome: -1 }])
 }
@@ -55,16 +49,17 @@ fn trim_together(first: Part, second: Part) -> Bool {
 }
 
 fn main() -> u8 {
+  addresses = evenly_spaced(count, 1_000_003, 1001)
   lists = [
-    list("addresses", any_of(ranges(1)), anything()),
-    list("addresses on high ports", any_of(ranges(1)), between(1024, 65_535)),
-    list("ranges", any_of(ranges(100)), anything()),
-    list("exclusions", Condition { excluded: ranges(1) }, exactly(80)),
+    list("addresses", any_of(addresses), anything()),
+    list("addresses on high ports", any_of(addresses), between(1024, 65_535)),
+    list("ranges", any_of(evenly_spaced(count, 1_000_003, 1001, size: 100)), anything()),
+    list("exclusions", Condition { excluded: addresses }, exactly(80)),
   ]
 
   all_others = [
     part("destinations", [
-      Rule { conditions: [anything(), any_of(ranges(1)), anything()], outcome: 1 },
+      Rule { conditions: [anything(), any_of(addresses), anything()], outcome: 1 },
     ]),
     hosts("services", exactly(443)),
     hosts("hosts with a closed port", anything().except(22, 22)),

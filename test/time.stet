@@ -6,6 +6,7 @@ import rangemask {
   Condition, Range, Rule, Table, Width, any_of, anything, between, compile, exactly,
 }
 import tasks
+import ../samples/conditions { points }
 
 // The fields are a source, a destination and a port.
 const widths: List<Width> = [32, 32, 16]
@@ -123,8 +124,7 @@ fn hosts_before_list() -> List<Rule> {
     Rule { conditions: [anything(), exactly(u64(host)), anything().except(22, 22)], outcome: 1 }
   })
 
-  addresses = List.filled_by(100_000, n => 1001 + u64(n) * 40_009)
-  hosts + [from_source(any_of(addresses.map(value => Range { low: value, high: value })), 2)]
+  hosts + [from_source(points(100_000, 40_009, 1001), 2)]
 }
 
 fn is_right_for_hosts_before_list(compiled: Table) -> Bool {

@@ -2,11 +2,12 @@
 // one stops contrived rules within the time and memory that README.md gives for it.
 
 import rangemask {
-  Condition, Range, Rule, TooManySteps, Width, any_of, anything, between, compile_trimmed,
-  default_max_steps, exactly,
+  Rule, TooManySteps, Width, any_of, anything, between, compile_trimmed, default_max_steps, exactly,
 }
 import tasks
-import ../bench/firewall
+import ../samples/conditions { evenly_spaced, except_points }
+import ../samples/firewall
+import ../samples/nested
 
 data Case { name: Text, widths: List<Width>, rules: List<Rule>, default_outcome: Int? = none }
 
@@ -33,21 +34,11 @@ fn pigeonholes() -> Case {
   Case { name: "pigeonholes", widths: List.filled(14, 4), rules }
 }
 
-// Each rule's holes cut through all of the later rules, so the table grows exponentially.
-fn nested() -> Case {
-  rules = List.filled_by(8, n => {
-    margin = u64(8 - n) * 1001
-    Rule { conditions: List.filled(8, between(margin, u64.max_value() - margin)), outcome: n }
-  })
-
-  Case { name: "nested rules", widths: List.filled(8, 64), rules }
-}
-
 // There are few entries, but each hole is compared with every later rule while they're planned.
 fn slow_to_plan() -> Case {
-  holes = List.filled_by(1000, n => Range { low: u64(n) * 1000 + 1, high: u64(n) * 1000 + 1 })
+  list = except_points(1000, 1000, 1)
   lists = List.filled_by(100, n => {
-    Rule { conditions: [Condition { excluded: holes }, exactly(u64(n)), anything()], outcome: 1 }
+    Rule { conditions: [list, exactly(u64(n)), anything()], outcome: 1 }
   })
 
   later = List.filled_by(3000, n => {
@@ -65,7 +56,7 @@ fn slow_to_plan() -> Case {
 // Each of the first rules is planned in 60 pieces, and the later rules run through all of its
 // holes.
 fn slow_to_divide() -> Case {
-  values = List.filled_by(60, n => Range { low: u64(n) * 1000, high: u64(n) * 1000 })
+  values = evenly_spaced(60, 1000, 0)
   wide = between(12_345_678_901, u64.max_value() - 987_654_321_986)
   divided = List.filled_by(1000, n => {
     Rule { conditions: [any_of(values), wide, exactly(u64(n)), anything()], outcome: 1 }
@@ -121,14 +112,15 @@ fn main() -> u8 {
   made = Case { name: "a firewall", widths: firewall.widths, rules: firewall.rules(10_000) }
   sorted = Case { ..made, name: "a sorted firewall", rules: firewall.narrowest_first(made.rules) }
   with_default = Case { ..sorted, name: "a sorted firewall and a default", default_outcome: 0 }
+  nested_rules = Case { name: "nested rules", widths: nested.widths, rules: nested.rules() }
   results = [
     is_as_expected(made, 16, "most hidden"),
     is_as_expected(sorted, 0, "few hidden"),
     is_as_expected(sorted, 16, "few hidden"),
     is_as_expected(with_default, 0, "few hidden"),
     is_as_expected(pigeonholes(), 0, "refused"),
-    is_as_expected(nested(), 0, "refused"),
-    is_as_expected(nested(), 1, "refused"),
+    is_as_expected(nested_rules, 0, "refused"),
+    is_as_expected(nested_rules, 1, "refused"),
     is_as_expected(slow_to_plan(), 0, "refused"),
     is_as_expected(slow_to_divide(), 0, "refused"),
   ]

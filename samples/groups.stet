@@ -2,23 +2,27 @@
 
 import random
 import rangemask { Condition, Range, Rule, Width, any_of, anything, between }
+import ./conditions { one_of, points }
 
 // The fields are a source, a destination and a port.
 pub const widths: List<Width> = [32, 32, 16]
 
-pub fn one_of(values: [Int]) -> Condition {
-  any_of(values.map(value => Range { low: u64(value), high: u64(value) }))
+// Every group's addresses lie in the holes of every other's.
+fn even_group(number: Int, size: Size) -> Condition {
+  points(size, 1_000_003, u64(1 + 4099 * number))
 }
 
-// Every group's addresses lie in the holes of every other's.
-fn group(number: Int, size: Size) -> Condition {
-  one_of(List.filled_by(size, n => 1 + 4099 * number + 1_000_003 * n))
+fn scattered_group(edit rng: random.Rng, size: Size, space: Int) -> Condition {
+  one_of(List.filled_by(size, _ => u64(rng.below(space))))
 }
 
 // No two of these rules match the same key.
 pub fn pairs(count: Size, size: Size, ports: Condition = one_of([22, 80, 443])) -> List<Rule> {
   List.filled_by(count, n => {
-    Rule { conditions: [group(2 * n, size), group(2 * n + 1, size), ports], outcome: n % 2 }
+    Rule {
+      conditions: [even_group(2 * n, size), even_group(2 * n + 1, size), ports],
+      outcome: n % 2,
+    }
   })
 }
 
@@ -55,7 +59,7 @@ pub fn drawn(
   is_even = rng.below(2) == 0
   space = 1 << (20 + rng.below(13))
   groups = List.filled_by(2 * count, number => {
-    if is_even { group(number, size) } else { one_of(List.filled_by(size, _ => rng.below(space))) }
+    if is_even { even_group(number, size) } else { scattered_group(edit rng, size, space) }
   })
 
   is_shared = rng.below(3) == 0
