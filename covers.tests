@@ -1,8 +1,8 @@
-import ./values { Range }
+import ./fixtures { set_between }
 
 // A field whose holes all have the same price.
 fn priced(low: u64, high: u64, price: Price) -> PricedField {
-  set = ValueSet.of([Range { low, high }])
+  set = set_between(low, high)
   hull = set.hull() else panic("the set isn't empty")
   PricedField {
     set,
@@ -17,7 +17,7 @@ fn chosen(fields: [PricedField]) -> List<(Int, Int)> {
 }
 
 fn promising(ranges: [(u64, u64)]) -> List<List<u64>> {
-  sets = ranges.map(((low, high)) => ValueSet.of([Range { low, high }]))
+  sets = ranges.map(((low, high)) => set_between(low, high))
   hull = sets.map(set => set.hull() else panic("no set is empty"))
   promising_holes(sets, hull, sets.map(set => set.prefixes()))
     .map(holes => holes.map(hole => hole.low))
@@ -30,7 +30,7 @@ test "a hole is only promising if blocking it could save a row" {
 }
 
 test "the fewest rows are those with every hole at one row" {
-  sets = List.filled(2, ValueSet.of([Range { low: 1, high: 254 }]))
+  sets = List.filled(2, set_between(1, 254))
   expect fewest_rows(sets, List.filled(2, Prefix { low: 0, high: 255 })) == 5
 }
 

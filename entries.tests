@@ -1,11 +1,9 @@
+import ./fixtures { set_between }
 import ./rows { Region }
-import ./values { ValueSet }
 
 // Tag n is set for the values from n up.
 fn encoder_with(tag_count: Size) -> Encoder {
-  tags = List.filled_by(tag_count, n => {
-    Tag { field: 0, set: ValueSet.of([Range { low: u64(n), high: 255 }]) }
-  })
+  tags = List.filled_by(tag_count, n => { Tag { field: 0, set: set_between(u64(n), 255) } })
 
   encoder_for([8], tags, none)
 }

@@ -1,9 +1,9 @@
-import ./values { Range, ValueSet }
+import ./fixtures { set_between }
 
 // Each rule has one range in each field.
 fn report_on(rules: [List<(u64, u64)>]) -> List<Finding> {
   goals = List.filled_by(rules.size, at => {
-    sets = rules[at].map(((low, high)) => ValueSet.of([Range { low, high }]))
+    sets = rules[at].map(((low, high)) => set_between(low, high))
     Goal { rule: at, sets, outcome: 0 }
   })
 

@@ -1,10 +1,10 @@
 import random
-import ./values { ValueSet }
+import ./fixtures { set_between }
 
 fn random_zone(edit rng: random.Rng) -> Zone {
   Zone.of(List.filled_by(3, _ => {
     low = u64(rng.below(64))
-    ValueSet.of([Range { low, high: low + (u64(1) << rng.below(7)) - 1 }])
+    set_between(low, low + (u64(1) << rng.below(7)) - 1)
   }))
 }
 
@@ -22,9 +22,7 @@ test "the index finds just what comparing every zone would" (seed: u64) {
 }
 
 test "a search looks at few of the zones that are far away" {
-  zones = List.filled_by(10_000, n => {
-    Zone.of([ValueSet.of([Range { low: u64(n), high: u64(n) }])])
-  })
+  zones = List.filled_by(10_000, n => { Zone.of([set_between(u64(n), u64(n))]) })
 
   var plenty = Work.new(1 << 40), little = Work.new(1000)
   expect Index.of(zones, 1, edit plenty).holders([1234], zones, edit little, _ => true) == [1234]

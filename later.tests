@@ -1,22 +1,13 @@
 import random
+import ./fixtures { Line, line_of, region, row_of, rows_of, tag_for }
 import ./prefixes { Prefix }
 import ./runs { runs_of }
-import ./values { Range, ValueSet }
-
-// These regions have one field.
-fn region(low: u64, high: u64) -> Region { Region { prefixes: [Prefix { low, high }] } }
-
-type Line = (u64, u64, Int?)
-
-fn rows_of(lines: [Line]) -> List<Row> {
-  lines.map(((low, high, outcome)) => Row { region: region(low, high), outcome, rule: 1 })
-}
 
 // Blocks the values from 4 to 7.
 fn blocked(later: [Line], limit: Price = 99) -> List<Line>? {
   blocking = try block(region(4, 7), Later { runs: runs_of(rows_of(later)) }, [], 0, limit)
   expect blocking.all(row => row.rule == 0)
-  blocking.map(row => (row.region.prefixes[0].low, row.region.prefixes[0].high, row.outcome))
+  blocking.map(row => line_of(row))
 }
 
 test "a region that no later row reaches is a miss" {
@@ -47,8 +38,8 @@ test "the search is only abandoned if the limit is sure to be passed" {
 
 // Blocks the values from 4 to 7, ahead of a row that only tests a tag for the given range.
 fn blocked_before_tag(low: u64, high: u64) -> List<(List<Size>, Int?)> {
-  tags = [Tag { field: 0, set: ValueSet.of([Range { low, high }]) }]
-  later = [Row { region: Region { ..region(0, 15), tags: [0] }, outcome: 1, rule: 1 }]
+  tags = [tag_for(low, high)]
+  later = [row_of((0, 15, 1), [0])]
   blocking = block(region(4, 7), Later { runs: runs_of(later) }, tags, 0, 99)
     else panic("the limit is generous")
   blocking.map(row => (row.region.tags, row.outcome))

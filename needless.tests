@@ -1,23 +1,11 @@
-import ./prefixes { Prefix }
-
-// These rows have one field.
-type Line = (u64, u64, Int?)
-
-fn row_of(line: Line, take tags: List<Size> = []) -> Row {
-  (low, high, outcome) = line
-  Row { region: Region { prefixes: [Prefix { low, high }], tags }, outcome, rule: 0 }
-}
-
-fn tag_for(low: u64, high: u64) -> Tag { Tag { field: 0, set: ValueSet.of([Range { low, high }]) } }
+import ./fixtures { Line, line_of, row_of, rows_of, tag_for }
 
 fn sifted(rows: [Row], tags: [Tag] = []) -> List<Line> {
   var work = Work.new(1 << 40)
-  needed_rows(rows, tags, 1, edit work).map(row => {
-    (row.region.prefixes[0].low, row.region.prefixes[0].high, row.outcome)
-  })
+  needed_rows(rows, tags, 1, edit work).map(row => line_of(row))
 }
 
-fn needed(lines: [Line]) -> List<Line> { sifted(lines.map(line => row_of(line))) }
+fn needed(lines: [Line]) -> List<Line> { sifted(rows_of(lines)) }
 
 test "a row that no key reaches is deleted" {
   expect needed([(0, 3, 1), (4, 7, 2), (0, 7, 3)]) == [(0, 3, 1), (4, 7, 2)]

@@ -1,16 +1,14 @@
+import ./fixtures { set_between }
 import ./plans { Goal, plain_plan }
 import ./rows { Row }
 import ./runs { runs_of }
-import ./values { Range }
-
-fn set_of(values: [u64]) -> ValueSet {
-  ValueSet.of(values.map(value => Range { low: value, high: value }))
-}
-
-fn group(first: u64) -> ValueSet { set_of(List.filled_by(8, n => first + 1_000_003 * u64(n))) }
+import ./samples/conditions { single_values }
+import ./samples/groups { even_addresses }
 
 fn sets_for(first: u64) -> List<ValueSet> {
-  [group(first), group(first + 7), set_of([22, 80, 443])]
+  [even_addresses(8, first), even_addresses(8, first + 7), single_values([22, 80, 443])].map(
+    ranges => ValueSet.of(ranges)
+  )
 }
 
 fn rows_for(take sets: List<ValueSet>) -> List<Row> {
@@ -35,8 +33,8 @@ test "a sample rules out the holes that later groups fill, and keeps those that 
 }
 
 test "a sample keeps the holes that a far later rule makes cheap" {
-  all = ValueSet.of([Range { low: 0, high: (1 << 23) - 1 }])
-  ports = ValueSet.of([Range { low: 0, high: 511 }])
-  others = all.without(group(1).ranges)
+  all = set_between(0, (1 << 23) - 1)
+  ports = set_between(0, 511)
+  others = all.without(even_addresses(8, 1))
   expect hopeful_counts(rows_for([others, all, ports]))[0] > few_holes
 }

@@ -1,4 +1,5 @@
 import random
+import ./fixtures { set_between }
 import ./rows { Region, Row }
 import ./runs { runs_of }
 import ./values { Range, ValueSet }
@@ -12,7 +13,7 @@ const whole = Prefix { low: 0, high: (1 << 12) - 1 }
 
 // There's a tag for each of the two fields.
 fn two_tags() -> List<Tag> {
-  List.filled_by(2, field => Tag { field, set: ValueSet.of([Range { low: 99, high: 999 }]) })
+  List.filled_by(2, field => Tag { field, set: set_between(99, 999) })
 }
 
 // Many of the rows span a field, and some hold the whole hull.

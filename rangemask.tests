@@ -1,121 +1,11 @@
 import random
+import ./checks { check_keys, check_table, listing, outcomes_in, tagged_ranges }
+import ./generators {
+  awkward_condition, awkward_value, random_condition, random_rules, small_layouts,
+}
 import ./model
 import ./samples/conditions { evenly_spaced, except_points, points, rule }
 import ./samples/nested
-
-// Writes each entry as its bits and its outcome, as in "01** 1 -> 7".
-fn listing(compiled: Table) -> List<Text> {
-  widths = compiled.encoder.column_widths()
-  compiled.entries.map(entry => {
-    columns = List.filled_by(widths.size, at => entry.patterns[at].to_bits(widths[at]))
-    "{columns.join(" ")} -> {entry.outcome.map(outcome => "{outcome}") else "miss"}"
-  })
-}
-
-fn check_table(widths: [Width], rules: [Rule], spare_bits: Size, default_outcome: Int? = none) {
-  check_keys(widths, rules, spare_bits, model.every_key(widths), default_outcome)
-}
-
-// Checks the rules in NOTES.md on one untrimmed table, for the given keys.
-fn check_keys(
-  widths: [Width],
-  rules: [Rule],
-  spare_bits: Size,
-  keys: [List<u64>],
-  default_outcome: Int? = none,
-) {
-  compiled = compile(widths, rules, spare_bits, default_outcome: default_outcome)
-  check_compiled(compiled, widths, rules, spare_bits, keys, default_outcome)
-  for key in keys {
-    check_blocking(compiled, rules, key, model.encode(compiled, key))
-  }
-}
-
-// Checks what holds of any table, trimmed or not.
-fn check_compiled(
-  compiled: Table,
-  widths: [Width],
-  rules: [Rule],
-  spare_bits: Size,
-  keys: [List<u64>],
-  default_outcome: Int?,
-) {
-  expect compiled.default_outcome() == default_outcome
-  expect default_outcome is none or compiled.entries.all(entry => entry.outcome is not none)
-
-  columns = compiled.encoder.column_widths()
-  for key in keys {
-    encoded = model.encode(compiled, key)
-    expect compiled.encoder.encode(key) == encoded
-    for at, word in encoded { expect word.bit_width() <= columns[at] }
-
-    expected = model.outcome_by_rules(rules, key, default_outcome)
-    expect model.outcome_by_entries(compiled, encoded) == expected
-    expect compiled.lookup(key) == expected
-  }
-
-  expect compiled.shares.size == rules.size
-  expect compiled.shares.sum(share => share.entries) == compiled.entries.size
-  for index, share in compiled.shares {
-    plain_size = model.plain_size(rules[index], widths)
-    expect share.entries == compiled.entries.count(entry => entry.rule == index)
-    expect share.entries <= plain_size and share.plain_entries == plain_size
-
-    matching = compiled.entries.filter(entry => entry.rule == index)[share.blocking_entries..]
-    expect matching.all(entry => entry.outcome == rules[index].outcome)
-  }
-
-  expect columns[..widths.size] == widths and columns[widths.size..].sum() <= spare_bits
-  for bit in compiled.encoder.tag_bits() {
-    expect bit.ranges.all(range => range.high.bit_width() <= widths[bit.field])
-  }
-
-  for entry in compiled.entries {
-    expect entry.patterns.size == columns.size
-    for at, pattern in entry.patterns {
-      expect pattern.mask.bit_width() <= columns[at] and (pattern.value & ~pattern.mask) == 0
-    }
-  }
-}
-
-// A rule accepts a key exactly when the first of its entries that matches isn't a blocking one.
-fn check_blocking(compiled: Table, rules: [Rule], key: [u64], encoded: [u64]) {
-  var start = 0
-  for index, share in compiled.shares {
-    own = compiled.entries[start..start + share.entries]
-    first = own.find_where(entry => model.matches(entry, encoded))
-    is_accepted = model.rule_accepts(rules[index], key)
-    expect (first is some(at) and at >= share.blocking_entries) == is_accepted
-    start += share.entries
-  }
-}
-
-fn random_range(edit rng: random.Rng, width: Width) -> Range {
-  a = u64(rng.below(1 << width))
-  b = u64(rng.below(1 << width))
-  Range { low: min(a, b), high: max(a, b) }
-}
-
-fn random_condition(edit rng: random.Rng, width: Width) -> Condition {
-  range = random_range(edit rng, width)
-  match rng.below(7) {
-    0 => anything()
-    1 => exactly(range.low)
-    2 => anything().except(range.high, range.high)
-    3 => any_of([range, random_range(edit rng, width)])
-    4 => Condition { allowed: [range], excluded: [random_range(edit rng, width)] }
-    else => any_of([range])
-  }
-}
-
-// Few outcomes and small fields make rules overlap, agree and share their conditions.
-fn random_rules(edit rng: random.Rng, widths: [Width]) -> List<Rule> {
-  List.filled_by(rng.below(7), _ => {
-    rule(widths.map(width => random_condition(edit rng, width)), rng.below(3))
-  })
-}
-
-const small_layouts: List<List<Width>> = [[7], [4, 4], [1, 5, 2], [3, 3, 3]]
 
 test "random rules compile to a table that agrees with the model" (seed: u64) {
   var rng = random.new(seed)
@@ -200,11 +90,6 @@ test "blocking adds up the fields' costs, where plain expansion would overflow a
   expect compiled.shares == [Share { entries: 41, blocking_entries: 40, plain_entries: none }]
   expect compiled.lookup(List.filled(20, top - 1)) == 1
   expect compiled.lookup(List.filled(19, top - 1) + [top]) is none
-}
-
-fn tagged_ranges(compiled: Table) -> List<(Size, u64, u64)> {
-  compiled.encoder.tag_bits()
-    .flat_map(bit => bit.ranges.map(each => (bit.field, each.low, each.high)))
 }
 
 test "a tagged range takes one entry, and bits that can't help aren't used" {
@@ -329,12 +214,6 @@ test "tags rescue a table that's too large to build without them" {
   expect compiled.lookup(List.filled(8, 3003)) == 5
 }
 
-// Values that are near the ends of a field, or near a power of two.
-fn awkward_value(edit rng: random.Rng, width: Width) -> u64 {
-  value = (u64(rng.below(8)) <<% rng.below(64)) +% u64(rng.below(3)) -% 1
-  (if rng.below(2) == 0 { value } else { ~value }) & (u64.max_value() >> (64 - width))
-}
-
 test "wide fields agree with the model at and beside the ends of every range" (seed: u64) {
   var rng = random.new(seed)
   widths: List<Width> = [64, 33]
@@ -349,22 +228,6 @@ test "wide fields agree with the model at and beside the ends of every range" (s
   })
 
   check_keys(widths, rules, rng.below(4), model.edge_keys(widths, rules))
-}
-
-fn awkward_range(edit rng: random.Rng, width: Width) -> Range {
-  ends = List.filled_by(2, _ => {
-    if rng.below(3) == 0 { rng.next() >> (64 - width) } else { awkward_value(edit rng, width) }
-  })
-
-  Range { low: min(ends[0], ends[1]), high: max(ends[0], ends[1]) }
-}
-
-fn awkward_condition(edit rng: random.Rng, width: Width) -> Condition {
-  allowed = List.filled_by(rng.below(3), _ => awkward_range(edit rng, width))
-  Condition {
-    allowed: if allowed.is_empty() { none } else { allowed },
-    excluded: List.filled_by(rng.below(3), _ => awkward_range(edit rng, width)),
-  }
 }
 
 test "a field of any width agrees with the model" (seed: u64) {
@@ -430,8 +293,6 @@ test "a list's holes are blocked cheaply in front of many rules that agree with 
 
   expect compile([32, 8], [rule([list, anything()], 1)] + later).shares[0].entries == 201
 }
-
-fn outcomes_in(compiled: Table) -> List<Int?> { compiled.entries.map(entry => entry.outcome) }
 
 test "blocking entries carry the default in place of a miss" {
   rules = [rule([between(1, 254)], 3)]

@@ -1,11 +1,11 @@
 import random
-import ./values { Range, ValueSet }
+import ./fixtures { set_between }
+import ./samples/conditions { evenly_spaced }
+import ./values { ValueSet }
 import ./work { TooManySteps }
 
 // Makes a zone with one range in each field.
-fn block(ends: [(u64, u64)]) -> Zone {
-  Zone.of(ends.map(((low, high)) => ValueSet.of([Range { low, high }])))
-}
+fn block(ends: [(u64, u64)]) -> Zone { Zone.of(ends.map(((low, high)) => set_between(low, high))) }
 
 fn search_all(zone: Zone, zones: [Zone], max_steps: Size = 1 << 40) -> Answer {
   var plenty = Work.unlimited(), work = Work.new(max_steps)
@@ -35,7 +35,7 @@ test "a search stops when its steps run out" {
 
 fn random_zone(edit rng: random.Rng) -> Zone {
   Zone.of(List.filled_by(3, _ => {
-    values = List.filled_by(4, value => Range { low: u64(value), high: u64(value) })
+    values = evenly_spaced(4, 1, 0)
     ValueSet.of(values.filter(_ => rng.below(4) > 0))
   }))
 }

@@ -1,27 +1,36 @@
+import ./fixtures { set_between }
 import ./plans { plain_plan }
-import ./values { Range, ValueSet }
+import ./samples/conditions { evenly_spaced }
 import ./work { TooManySteps }
-
-fn set_of(low: u64, high: u64) -> ValueSet { ValueSet.of([Range { low, high }]) }
 
 // Pays for a rule with a hundred holes, in front of later rules that each run through all of them.
 // If it's `closed`, two rules in front of those hold all of its holes between them.
 fn pay(later_count: Size, take work: Work, closed: Bool = false) {
   var draft = Draft.new()
   for n in 0..later_count {
-    later = Goal { rule: 1, sets: [set_of(0, 65_535), set_of(u64(n), u64(n))], outcome: 0 }
+    later = Goal {
+      rule: 1,
+      sets: [set_between(0, 65_535), set_between(u64(n), u64(n))],
+      outcome: 0,
+    }
+
     draft.put_in_front(plain_plan(later).rows(later, []))
   }
 
   if closed {
-    for half in [set_of(0, 32_767), set_of(32_768, 65_535)] {
-      closing = Goal { rule: 1, sets: [half, set_of(0, 65_535)], outcome: 2 }
+    for half in [set_between(0, 32_767), set_between(32_768, 65_535)] {
+      closing = Goal { rule: 1, sets: [half, set_between(0, 65_535)], outcome: 2 }
       draft.put_in_front(plain_plan(closing).rows(closing, []))
     }
   }
 
-  holes = List.filled_by(100, n => Range { low: u64(n) * 600, high: u64(n) * 600 })
-  goal = Goal { rule: 0, sets: [set_of(0, 65_535).without(holes), set_of(0, 65_535)], outcome: 1 }
+  holes = evenly_spaced(100, 600, 0)
+  goal = Goal {
+    rule: 0,
+    sets: [set_between(0, 65_535).without(holes), set_between(0, 65_535)],
+    outcome: 1,
+  }
+
   _ = paid_plan(goal, draft, [], edit work)
 }
 

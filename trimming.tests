@@ -1,4 +1,6 @@
 import random
+import ./checks { check_trimmed, listing, tagged_ranges }
+import ./generators { awkward_condition, random_rules, small_layouts }
 import ./model
 import ./samples/conditions { points, rule }
 import ./samples/nested
@@ -118,68 +120,6 @@ test "a thousand rules can hide one, and max_steps has an error of its own" {
 }
 
 expect "{TooManySteps { max_steps: 3 }}".ends_with("max_steps, which is 3")
-
-// Checks the rules in NOTES.md on one trimmed table. The keys have to include one of each kind that
-// the rules and the entries can tell apart.
-fn check_trimmed(
-  widths: [Width],
-  rules: [Rule],
-  spare_bits: Size,
-  keys: [List<u64>],
-  default_outcome: Int? = none,
-) {
-  trimmed = compile_trimmed(widths, rules, spare_bits, default_outcome: default_outcome)
-  compiled = trimmed.table
-  check_compiled(compiled, widths, rules, spare_bits, keys, default_outcome)
-  check_report(trimmed, rules, keys)
-  untrimmed = compile(widths, rules, spare_bits, default_outcome: default_outcome)
-  expect compiled.entries.size <= untrimmed.entries.size
-
-  encoded = keys.map(key => model.encode(compiled, key))
-  needed = Set.of(encoded.filter_map(words => model.entry_needed_by(compiled, words)))
-  expect needed.size == compiled.entries.size
-
-  // An entry is a blocking one exactly if it matches no key that its own rule accepts.
-  for at, entry in compiled.entries {
-    place = at - shares_in(trimmed)[..entry.rule].sum()
-    expect (place < compiled.shares[entry.rule].blocking_entries) == keys.size.all_below(n => {
-      not (model.matches(entry, encoded[n]) and model.rule_accepts(rules[entry.rule], keys[n]))
-    })
-  }
-
-  expect compiled.shares.all(share => share.blocking_entries <= share.entries)
-  for n, _ in compiled.encoder.tag_bits() {
-    expect compiled.entries.any(entry => {
-      (entry.patterns[widths.size + n / 64].mask >> (n % 64)) & 1 == 1
-    })
-  }
-}
-
-fn check_report(trimmed: Trimmed, rules: [Rule], keys: [List<u64>]) {
-  reached = Set.of(keys.filter_map(key => model.first_match(rules, key)))
-  expect trimmed.report.size == rules.size
-  for at, finding in trimmed.report {
-    expect finding.is_hidden() == not reached.has(at)
-    match finding {
-      :reached_by(key) => {
-        expect trimmed.table.encoder.encode(key) succeeds
-        expect model.first_match(rules, key) == at
-      }
-      :hidden_by(cover) => {
-        expect trimmed.table.shares[at].entries == 0
-        expect cover.is_sorted() and cover.all(n => n < at and reached.has(n))
-
-        // Each key has a taker in the list, and each member of the list is some key's only one.
-        takers = keys
-          .filter(key => model.rule_accepts(rules[at], key))
-          .map(key => cover.filter(n => model.rule_accepts(rules[n], key)))
-
-        expect takers.all(each => not each.is_empty())
-        expect cover.all(n => takers.has([n]))
-      }
-    }
-  }
-}
 
 test "random rules are trimmed as the model says" (seed: u64) {
   var rng = random.new(seed)

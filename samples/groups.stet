@@ -2,14 +2,18 @@
 
 import random
 import rangemask { Condition, Range, Rule, Width, any_of, anything, between }
-import ./conditions { one_of, points }
+import ./conditions { evenly_spaced, one_of }
 
 // The fields are a source, a destination and a port.
 pub const widths: List<Width> = [32, 32, 16]
 
+pub fn even_addresses(size: Size, first: u64) -> List<Range> {
+  evenly_spaced(size, 1_000_003, first)
+}
+
 // Every group's addresses lie in the holes of every other's.
 fn even_group(number: Int, size: Size) -> Condition {
-  points(size, 1_000_003, u64(1 + 4099 * number))
+  any_of(even_addresses(size, u64(1 + 4099 * number)))
 }
 
 fn scattered_group(edit rng: random.Rng, size: Size, space: Int) -> Condition {
