@@ -3,6 +3,18 @@
 import ./model
 import ./rangemask { Rule, Table, Trimmed, Width, compile, compile_trimmed }
 
+pub fn untrimmed_and_trimmed(
+  widths: [Width],
+  rules: [Rule],
+  spare_bits: Size = 0,
+  default_outcome: Int? = none,
+) -> List<Table> {
+  [
+    compile(widths, rules, spare_bits, default_outcome: default_outcome),
+    compile_trimmed(widths, rules, spare_bits, default_outcome: default_outcome).table,
+  ]
+}
+
 // Writes each entry as its bits and its outcome, as in "01** 1 -> 7".
 pub fn listing(compiled: Table) -> List<Text> {
   widths = compiled.encoder.column_widths()

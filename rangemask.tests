@@ -1,5 +1,7 @@
 import random
-import ./checks { check_keys, check_table, listing, outcomes_in, tagged_ranges }
+import ./checks {
+  check_keys, check_table, listing, outcomes_in, tagged_ranges, untrimmed_and_trimmed,
+}
 import ./generators {
   awkward_condition, awkward_value, random_condition, random_rules, small_layouts,
 }
@@ -35,6 +37,23 @@ test "no rules, no fields and a rule that can't match are all allowed" {
 test "an error names the first rule that doesn't fit" {
   rules = [rule([exactly(1)], 0), rule([exactly(256)], 0), rule([], 0)]
   expect compile([8], rules) fails RuleError.range_too_wide(1, 0, _, 8)
+}
+
+test "a rule that doesn't fit is reported before either limit" {
+  rules = [rule([anything(), anything()], 1), rule([anything().except(300, 2), exactly(256)], 2)]
+  refusal = RuleError.reversed_range(1, 0, Range { low: 300, high: 2 })
+  expect "{refusal}" == "rule 1, field 0: the range 300 to 2 runs backward"
+  expect compile([8, 8], rules, max_entries: 0) fails RuleError.reversed_range(1, 0, Range {
+    low: 300,
+    high: 2,
+  })
+
+  expect compile_trimmed(
+    [8, 8],
+    rules,
+    max_entries: 0,
+    max_steps: 0,
+  ) fails RuleError.reversed_range(1, 0, Range { low: 300, high: 2 })
 }
 
 test "a key that doesn't fit is refused" {
@@ -97,6 +116,35 @@ test "a tagged range takes one entry, and bits that can't help aren't used" {
   expect listing(compiled) == ["1*** 1 -> 1", "00** * -> 2"]
   expect tagged_ranges(compiled) == [(0, 9, 14)]
   expect compiled.encoder.encode([9]) == [9, 1] and compiled.encoder.encode([15]) == [15, 0]
+}
+
+test "ranges that overlap to make one prefix take one entry and no tag" {
+  rules = [rule([any_of([Range { low: 64, high: 127 }, Range { low: 0, high: 70 }])], 1)]
+  for compiled in untrimmed_and_trimmed([8], rules, 4) {
+    expect listing(compiled) == ["0******* -> 1"]
+    expect compiled.encoder.tag_bits().is_empty() and compiled.encoder.column_widths() == [8]
+    expect compiled.shares[0].plain_entries == 1
+  }
+}
+
+test "the same range in two fields takes a tag for each" {
+  rules = [rule([between(3, 200), between(3, 200)], 1)]
+  for compiled in untrimmed_and_trimmed([8, 8], rules, 8) {
+    expect compiled.entries.size == 1 and compiled.encoder.tag_bits().size == 2
+    expect tagged_ranges(compiled) == [(0, 3, 200), (1, 3, 200)]
+    expect compiled.lookup([200, 3]) == 1 and compiled.lookup([3, 201]) is none
+  }
+}
+
+test "a set and its opposite take a tag each" {
+  rules = [rule([exactly(0), between(3, 200)], 1), rule([exactly(1), anything().except(3, 200)], 2)]
+  for compiled in untrimmed_and_trimmed([1, 8], rules, 8) {
+    expect compiled.entries.size == 2
+    expect compiled.encoder.tag_bits() == [
+      TagBit { field: 1, ranges: [Range { low: 3, high: 200 }] },
+      TagBit { field: 1, ranges: [Range { low: 0, high: 2 }, Range { low: 201, high: 255 }] },
+    ]
+  }
 }
 
 test "a bit goes to the range that costs most after blocking" {
@@ -345,6 +393,18 @@ test "a later rule that gives the default isn't repeated to block something" {
   rules = [rule([anything().except(22, 22), anything()], 1), rule([anything(), exactly(3)], 0)]
   expect outcomes_in(compile([8, 2], rules, default_outcome: 9)) == [0, 9, 1, 0]
   expect outcomes_in(compile([8, 2], rules, default_outcome: 0)) == [0, 1, 0]
+}
+
+test "the smallest and largest Ints are outcomes like any other, in a field of 64 bits" {
+  top = u64.max_value()
+  rules = [rule([between(1, top - 1)], Int.min_value()), rule([exactly(top)], Int.max_value())]
+  tables = untrimmed_and_trimmed([64], rules, default_outcome: 0)
+  expect tables.map(compiled => compiled.entries.size) == [4, 3]
+  for compiled in tables {
+    expect compiled.lookup([0]) == 0
+    expect compiled.lookup([1]) == Int.min_value() and compiled.lookup([top]) == Int.max_value()
+    expect compiled.shares[0] == Share { entries: 3, blocking_entries: 2, plain_entries: 126 }
+  }
 }
 
 // The rules' outcomes are 0 to 2, so the default is often one of them.

@@ -1,15 +1,11 @@
 // Rules whose short table is known.
 
 import random
+import ./checks { outcomes_in, untrimmed_and_trimmed }
 import ./rangemask {
-  Condition, Range, Rule, Table, Width, any_of, anything, between, compile, compile_trimmed,
-  exactly,
+  Condition, Range, Rule, Share, Width, any_of, anything, between, compile, exactly,
 }
 import ./samples/conditions { evenly_spaced, except_points, one_of, points, rule }
-
-fn untrimmed_and_trimmed(widths: [Width], rules: [Rule], spare_bits: Size = 0) -> List<Table> {
-  [compile(widths, rules, spare_bits), compile_trimmed(widths, rules, spare_bits).table]
-}
 
 // The fields are an address, a port and a protocol. No excluded address is in the group.
 fn exclusions_before_group(excluding: Condition, port_count: Size) -> List<Rule> {
@@ -154,6 +150,17 @@ test "rules for ICMP don't inflate a rule for TCP or UDP" {
 
   expect compile(widths, rules, max_entries: 2048) succeeds
   expect compile(widths, protocols_before_icmp([6, 17, 132])).entries.size <= 1015
+}
+
+test "a rule for TCP or UDP blocks its ports for each, with entries that carry the default" {
+  for compiled in untrimmed_and_trimmed([8, 32, 16, 16], protocols_before_icmp([6, 17]), 0, 9) {
+    expect compiled.shares[0] == Share { entries: 10, blocking_entries: 8, plain_entries: 1800 }
+    expect outcomes_in(compiled)
+      == List<Int?>.filled(8, 9) + List<Int?>.filled(2, 1) + List<Int?>.filled(1000, 2)
+    expect compiled.lookup([17, 1000, 0, 80]) == 9
+    expect compiled.lookup([1, 1000, 0, 80]) == 2
+    expect compiled.lookup([6, 1000, 1, 80]) == 1
+  }
 }
 
 test "rules for the ports between a rule's two don't inflate it" {

@@ -265,6 +265,20 @@ test "an entry that gives the default is only kept if it keeps keys from a later
   expect shares_in(trimmed) == [1, 1, 0] and 17 <= key_for(trimmed, 2)[0] <= 200
 }
 
+test "a rule can be left with only a blocking entry, which does a later rule's work" {
+  rules = [rule([between(1, 254)], 3), rule([exactly(0)], 5)]
+  trimmed = compile_trimmed([8], rules, default_outcome: 3)
+  compiled = trimmed.table
+  expect listing(compiled) == ["00000000 -> 5"] and compiled.entries[0].rule == 0
+  expect compiled.shares == [
+    Share { entries: 1, blocking_entries: 1, plain_entries: 14 },
+    Share { entries: 0, blocking_entries: 0, plain_entries: 1 },
+  ]
+
+  expect not trimmed.report.any(finding => finding.is_hidden())
+  expect compiled.lookup([0]) == 5 and compiled.lookup([1]) == 3 and compiled.lookup([255]) == 3
+}
+
 // The rules' outcomes are 0 to 2, so the default is often one of them.
 test "random rules with a default are trimmed as the model says" (seed: u64) {
   var rng = random.new(seed)
