@@ -30,6 +30,15 @@ pub fn pairs(count: Size, size: Size, ports: Condition = one_of([22, 80, 443])) 
   })
 }
 
+// Each rule has two groups of random addresses, and one of the services.
+pub fn scattered_pairs(count: Size, size: Size) -> List<Rule> {
+  var rng = random.new(1)
+  List.filled_by(count, n => {
+    ends = List.filled_by(2, _ => scattered_group(edit rng, size, 1 << 32))
+    Rule { conditions: ends + [services()[n % 3]], outcome: n % 2 }
+  })
+}
+
 pub fn services() -> List<Condition> {
   [
     one_of([22, 80, 443]),
