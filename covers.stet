@@ -1,25 +1,27 @@
 // Chooses the prefixes that a rule matches in each field.
 //
 // A prefix may take in values that the rule doesn't accept, if those holes are blocked first. A
-// rule's rows are then the sum of its fields' blocking rows, plus the product of their prefixes.
+// rule's rows are then the sum of its fields' blocking rows, plus the product of their prefixes. A
+// hole's *price* is the number of rows that it takes to block it.
 
+import ./counts { Count, capped_sum }
 import ./prefixes { Prefix }
 import ./values { ValueSet, in_prefixes }
-
-// A number of rows.
-pub type Price = Int where it >= 0
 
 // One field of a rule, with the number of rows that it takes to block the holes in its hull. A hole
 // that isn't listed has the price `otherwise`, and by default is too dear to block.
 pub data PricedField {
   set: ValueSet,
   hull: Prefix,
-  prices: Map<Prefix, Price>,
-  otherwise: Price = Int.max_value(),
+  prices: Map<Prefix, Count>,
+  otherwise: Count = Int.max_value(),
 }
 
 // Prefixes that hold all of a field's values, and the price of blocking the holes in them.
-pub data Cover { prefixes: List<Prefix>, price: Price }
+pub data Cover { prefixes: List<Prefix>, price: Count }
+
+// What a cover adds to a rule: its prefixes multiply the rows, and its blocking rows add to them.
+pub data CoverCost { prefixes: Size, blocking_rows: Count }
 
 // The cover has all of the set's values in `outer`, and doesn't reach outside it.
 pub spec fn Cover.is_cover_of(self, set: ValueSet, outer: Prefix) -> Bool {
@@ -32,7 +34,7 @@ pub spec fn Cover.is_cover_of(self, set: ValueSet, outer: Prefix) -> Bool {
   }
 }
 
-pub fn PricedField.price_of(self, hole: Prefix) -> Price { @prices.get(hole) else @otherwise }
+pub fn PricedField.price_of(self, hole: Prefix) -> Count { @prices.get(hole) else @otherwise }
 
 // Returns each field's holes that could be worth blocking, in order. The others wouldn't be, even
 // if each took just one row and the other fields all had their `plain` prefixes. That rules out
@@ -45,7 +47,7 @@ pub fn promising_holes(
   proved require sets.size == hull.size == plain.size
   claim result.size == sets.size
 
-  var product: Price = 1
+  var product: Count = 1
   for prefixes in plain { product = product.saturating_mul(prefixes.size) }
 
   List.filled_by(sets.size, field => {
@@ -55,15 +57,15 @@ pub fn promising_holes(
 }
 
 // Returns the holes in the cheapest cover. A lower weight or higher prices would add no others.
-pub fn PricedField.holes_worth_blocking(self, weight: Price) -> List<Prefix> {
+pub fn PricedField.holes_worth_blocking(self, weight: Count) -> List<Prefix> {
   @cheapest_cover(weight).prefixes.flat_map(prefix => @set.holes_in(prefix))
 }
 
 // Returns the rows that a rule would take if each of its holes took just one.
-pub fn fewest_rows(sets: [ValueSet], hull: [Prefix]) -> Price {
+pub fn fewest_rows(sets: [ValueSet], hull: [Prefix]) -> Count {
   proved require sets.size == hull.size
 
-  row_count(choose_covers(List.filled_by(sets.size, field => {
+  capped_size_of(choose_covers(List.filled_by(sets.size, field => {
     PricedField { set: sets[field], hull: hull[field], prices: Map(), otherwise: 1 }
   })))
 }
@@ -78,11 +80,11 @@ pub fn choose_covers(fields: [PricedField]) -> List<Cover> {
 
   var covers = fields.map(field => {
     prices = field.set.holes_in(field.hull).map(hole => field.price_of(hole))
-    Cover { prefixes: [field.hull], price: total_of(prices) }
+    Cover { prefixes: [field.hull], price: capped_sum(prices) }
   })
 
   loop {
-    decreases row_count(covers)
+    decreases capped_size_of(covers)
 
     product = product_of(covers)
     var best: (Size, Cover)? = none, best_saving = 0
@@ -93,7 +95,7 @@ pub fn choose_covers(fields: [PricedField]) -> List<Cover> {
 
       weight = product / max(covers[at].prefixes.size, 1)
       cover = field.cheapest_cover(weight)
-      saving = covers[at].cost(weight) - cover.cost(weight)
+      saving = covers[at].cost().capped_rows(weight) - cover.cost().capped_rows(weight)
       if saving > best_saving {
         best = (at, cover)
         best_saving = saving
@@ -101,43 +103,41 @@ pub fn choose_covers(fields: [PricedField]) -> List<Cover> {
     }
 
     (at, cover) = best else return covers
-    before = row_count(covers)
+    before = capped_size_of(covers)
     covers[at] = cover
 
     // A saving is always real, unless the counts have saturated.
-    if row_count(covers) >= before { return covers }
+    if capped_size_of(covers) >= before { return covers }
   }
 }
 
 // The counts in this search saturate. They only guide it, since any cover gives a correct table,
 // and a plan's rows are counted again exactly.
-pub fn row_count(covers: [Cover]) -> Price {
-  product_of(covers).saturating_add(total_of(covers.map(cover => cover.price)))
+pub fn capped_size_of(covers: [Cover]) -> Count {
+  product_of(covers).saturating_add(capped_sum(covers.map(cover => cover.price)))
 }
 
-fn product_of(covers: [Cover]) -> Price {
-  var product: Price = 1
+fn product_of(covers: [Cover]) -> Count {
+  var product: Count = 1
   for cover in covers { product = product.saturating_mul(cover.prefixes.size) }
   product
 }
 
-pub fn total_of(prices: [Price]) -> Price {
-  var total: Price = 0
-  for price in prices { total = total.saturating_add(price) }
-  total
+pub fn Cover.cost(self) -> CoverCost {
+  CoverCost { prefixes: @prefixes.size, blocking_rows: @price }
 }
 
 // `weight` is the number of rows that each prefix takes, once it's combined with the other fields.
-fn Cover.cost(self, weight: Price) -> Price {
-  weight.saturating_mul(@prefixes.size).saturating_add(@price)
+pub fn CoverCost.capped_rows(self, weight: Count) -> Count {
+  weight.saturating_mul(@prefixes).saturating_add(@blocking_rows)
 }
 
-pub fn PricedField.cheapest_cover(self, weight: Price) -> Cover {
+pub fn PricedField.cheapest_cover(self, weight: Count) -> Cover {
   cheapest_cover_in(self, @hull, weight).0
 }
 
 // Returns the cheapest cover of the field's values in `outer`, and the price of all its holes.
-fn cheapest_cover_in(field: PricedField, outer: Prefix, weight: Price) -> (Cover, Price) {
+fn cheapest_cover_in(field: PricedField, outer: Prefix, weight: Count) -> (Cover, Count) {
   decreases outer.high - outer.low
   claim result.0.is_cover_of(field.set, outer)
 
@@ -157,7 +157,8 @@ fn cheapest_cover_in(field: PricedField, outer: Prefix, weight: Price) -> (Cover
         price: lower.price.saturating_add(upper.price),
       }
 
-      (if whole.cost(weight) < split.cost(weight) { whole } else { split }, all_holes)
+      is_whole_cheaper = whole.cost().capped_rows(weight) < split.cost().capped_rows(weight)
+      (if is_whole_cheaper { whole } else { split }, all_holes)
     }
   }
 }

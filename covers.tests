@@ -1,7 +1,7 @@
 import ./fixtures { set_between }
 
 // A field whose holes all have the same price.
-fn priced(low: u64, high: u64, price: Price) -> PricedField {
+fn priced(low: u64, high: u64, price: Count) -> PricedField {
   set = set_between(low, high)
   hull = set.hull() else panic("the set isn't empty")
   PricedField {

@@ -4,13 +4,14 @@
 // between the rule's values in another field. A rule for TCP or UDP would repeat every rule for
 // ICMP. A piece only repeats the rows that reach it.
 
-import ./covers { Price, fewest_rows }
+import ./counts { Count }
+import ./covers { fewest_rows }
 import ./pieces { Piece, Survey }
 import ./prefixes { Prefix }
-import ./rows { Region, is_covered }
+import ./rows { Region }
 import ./runs { Run, are_valid_runs }
 import ./tags { Tag }
-import ./values { ValueSet, in_prefixes, in_sets }
+import ./values { ValueSet, in_prefixes }
 
 // Each piece is compared with the later rows, so this limits how much slower a rule can be to plan.
 pub const most_pieces = 64
@@ -131,7 +132,7 @@ fn parts_for(
 
   // Dividing is only of use against the rows that make another field's holes dear.
   var uneven = List<Run>(), places = Set<Prefix>()
-  var uneven_rows: Price = 0, spanning_rows: Price = 0, rows_in_every_hole: Price = 0
+  var uneven_rows: Count = 0, spanning_rows: Count = 0, rows_in_every_hole: Count = 0
   for at, run in survey.later.runs {
     if not reaches[at].hits.has_any_but(field) { continue }
     if not run.spans(survey.hull, field, tags) {

@@ -7,7 +7,7 @@ import ./plans { Goal }
 import ./search { search }
 import ./values { in_sets }
 import ./work { Work }
-import ./zones { Zone, have_fields, in_bounds }
+import ./zones { Zone, have_fields }
 
 pub type Finding =
   // The rule is the first to match this key.

@@ -1,7 +1,7 @@
 // The pieces of a rule's hull that are blocked. Their rows are counted before they're listed, since
 // each hole may repeat all of the later rows, and together they may not fit in memory.
 
-import ./covers { Price }
+import ./counts { Count }
 import ./later { Later, block, stand_in_for }
 import ./prefixes { Prefix }
 import ./rows { Region, Row, are_valid }
@@ -21,7 +21,7 @@ pub data Blocker {
   hull: Region = Region { prefixes: [] },
   later: Later = Later {},
   rule: Size = 0,
-  limit: Price = 0,
+  limit: Count = 0,
 }
 
 pub spec fn Blocker.is_valid(self, tags: [Tag]) -> Bool { @later.suits(@hull, tags) }
@@ -41,7 +41,7 @@ pub spec fn Blocker.can_block(self, holes: [Hole], tags: [Tag]) -> Bool {
 }
 
 // Unless it's the limit, a hole's price is exactly the number of rows that `rows` lists for it.
-pub spec fn Blocker.has_priced(self, holes: [Hole], prices: [Price], tags: [Tag]) -> Bool {
+pub spec fn Blocker.has_priced(self, holes: [Hole], prices: [Count], tags: [Tag]) -> Bool {
   decreases holes.size
 
   if not @can_block(holes, tags) or prices.size != holes.size { return false }
@@ -115,7 +115,7 @@ pub fn split_point(holes: [Hole]) -> Size {
 }
 
 // The list is divided again and again, so that each hole is only compared with the rows near it.
-pub fn Blocker.prices_of(self, holes: [Hole], tags: [Tag]) -> List<Price> {
+pub fn Blocker.prices_of(self, holes: [Hole], tags: [Tag]) -> List<Count> {
   proved require @can_block(holes, tags)
   decreases holes.size
   claim result.size == holes.size and @has_priced(holes, result, tags)
@@ -129,7 +129,7 @@ pub fn Blocker.prices_of(self, holes: [Hole], tags: [Tag]) -> List<Price> {
   near.prices_of(holes[..half], tags) + near.prices_of(holes[half..], tags)
 }
 
-pub spec fn Blocker.can_list(self, holes: [Hole], prices: [Price], tags: [Tag]) -> Bool {
+pub spec fn Blocker.can_list(self, holes: [Hole], prices: [Count], tags: [Tag]) -> Bool {
   @can_block(holes, tags)
     and prices.size == holes.size
     and @has_priced(holes, prices, tags)
@@ -137,7 +137,7 @@ pub spec fn Blocker.can_list(self, holes: [Hole], prices: [Price], tags: [Tag]) 
 }
 
 // It takes the same steps as `prices_of`, so that it finds just the rows that were counted.
-pub fn Blocker.rows(self, holes: [Hole], prices: [Price], tags: [Tag]) -> List<Row> {
+pub fn Blocker.rows(self, holes: [Hole], prices: [Count], tags: [Tag]) -> List<Row> {
   proved require @can_list(holes, prices, tags)
   decreases holes.size
   claim result.size == prices.sum() and are_valid(result, @hull.prefixes.size, tags)
@@ -185,7 +185,7 @@ pub fn Blocker.with_later(self, take later: Later) -> Blocker {
 }
 
 // Returns how many rows block one hole, or the limit if the search for them is abandoned.
-pub fn Blocker.price_of(self, hole: Hole, tags: [Tag]) -> Price {
+pub fn Blocker.price_of(self, hole: Hole, tags: [Tag]) -> Count {
   proved require @is_valid(tags) and hole.field < @hull.prefixes.size
 
   @rows_for(hole, tags)?.size else @limit

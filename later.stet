@@ -2,7 +2,7 @@
 
 part proofs/later
 
-import ./covers { Price, total_of }
+import ./counts { Count, capped_sum }
 import ./rows { Region, Row, any_holds, are_valid, decide }
 import ./runs { Run, are_valid_runs, rows_in }
 import ./tags { Tag }
@@ -38,7 +38,7 @@ pub spec fn Later.agrees_with(self, other: Later, region: Region, tags: [Tag]) -
   }
 }
 
-pub fn Later.row_count(self) -> Price { total_of(@runs.map(run => run.size())) }
+pub fn Later.capped_size(self) -> Count { capped_sum(@runs.map(run => run.size())) }
 
 // Returns just the runs that matter in the region.
 pub fn Later.within(self, region: Region, tags: [Tag]) -> Later {
@@ -138,7 +138,7 @@ pub spec fn stand_in_for(
 }
 
 // The most runs inside bundles that `block` looks at.
-pub fn most_looks(limit: Price) -> Price {
+pub fn most_looks(limit: Count) -> Count {
   limit.saturating_add(spare_rows).saturating_mul(looks_per_row)
 }
 
@@ -148,7 +148,7 @@ pub fn most_looks(limit: Price) -> Price {
 // the later rows' answers themselves: each one that reaches into the region is repeated, cut down
 // to fit, and a last row catches the rest. The result is none if the search is abandoned, because
 // more than `limit` rows seem to be needed.
-pub fn block(region: Region, later: Later, tags: [Tag], rule: Size, limit: Price) -> List<Row>? {
+pub fn block(region: Region, later: Later, tags: [Tag], rule: Size, limit: Count) -> List<Row>? {
   proved require later.suits(region, tags)
   claim never panics except ["deep recursion"]
   claim terminates
@@ -164,7 +164,7 @@ pub fn block(region: Region, later: Later, tags: [Tag], rule: Size, limit: Price
   }
 
   (end, otherwise) = later.ending_in(region, tags)
-  var kept = List<Row>(), looks: Price = most_looks(limit).saturating_add(end)
+  var kept = List<Row>(), looks: Count = most_looks(limit).saturating_add(end)
   fallback = match repeat(
     later.runs[..end],
     otherwise,
@@ -208,9 +208,9 @@ fn repeat(
   region: Region,
   tags: [Tag],
   rule: Size,
-  limit: Price,
+  limit: Count,
   edit kept: List<Row>,
-  edit looks: Price,
+  edit looks: Count,
 ) -> Progress {
   proved require region.is_valid(region.prefixes.size, tags)
     and are_valid_runs(runs, region.prefixes.size, tags)

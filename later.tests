@@ -4,7 +4,7 @@ import ./prefixes { Prefix }
 import ./runs { runs_of }
 
 // Blocks the values from 4 to 7.
-fn blocked(later: [Line], limit: Price = 99) -> List<Line>? {
+fn blocked(later: [Line], limit: Count = 99) -> List<Line>? {
   blocking = try block(region(4, 7), Later { runs: runs_of(rows_of(later)) }, [], 0, limit)
   expect blocking.all(row => row.rule == 0)
   blocking.map(row => line_of(row))

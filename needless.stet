@@ -3,12 +3,12 @@
 part proofs/needless
 
 import ./index { Index }
-import ./rows { Region, Row, any_holds, are_in_order, are_valid, decide, is_within, rows_of_rule }
+import ./rows { Region, Row, are_in_order, are_valid, decide, is_within, rows_of_rule }
 import ./search { search }
 import ./tags { Tag, has_tags }
 import ./values { Range, ValueSet, in_sets }
 import ./work { Work }
-import ./zones { Zone, have_fields, in_bounds }
+import ./zones { Zone, have_fields }
 
 // The rows that are being sifted, and the keys that each holds. `is_kept` is true for a row until
 // it's found to be needless.

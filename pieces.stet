@@ -1,6 +1,7 @@
 // Works out the rows for one piece of a rule's hull. Most rules are planned as a single piece.
 
-import ./covers { Price, PricedField, choose_covers, promising_holes, row_count }
+import ./counts { Count, capped }
+import ./covers { PricedField, capped_size_of, choose_covers, promising_holes }
 import ./holes { Blocker, Hole, holes_in }
 import ./later { Later }
 import ./prefixes { Prefix }
@@ -26,7 +27,7 @@ const rows_per_sampled_row = 16
 pub data Piece {
   blocker: Blocker = Blocker {},
   holes: List<Hole> = [],
-  prices: List<Price> = [],
+  prices: List<Count> = [],
   choices: List<List<Prefix>>,
 }
 
@@ -90,16 +91,16 @@ pub spec fn Piece.is_plain(self, sets: [ValueSet], prefixes: [Prefix]) -> Bool {
 }
 
 // Returns the number of rows, or none if that's too many for an Int.
-pub fn Piece.size(self) -> Int? {
+pub fn Piece.size(self) -> Count? {
   claim if result is some(size) { size == @row_count() } else { @row_count() > Int.max_value() }
 
-  var size = try combination_count(@choices)
+  var size: Count = try combination_count(@choices)
   for price in @prices { size = try size.checked_add(price) }
   size
 }
 
 // Counts again the rows of a piece whose prices were estimated. None are counted past the limit.
-pub fn Piece.counted(take self, tags: [Tag], limit: Price) -> Piece {
+pub fn Piece.counted(take self, tags: [Tag], limit: Count) -> Piece {
   proved require @blocker.can_block(@holes, tags)
   claim identical(result, Piece {
     ..old self,
@@ -190,7 +191,7 @@ pub fn Survey.sample(self, field: Size, tags: [Tag]) -> Later? {
 
   if @holes[field].is_empty() or @holes.all(each => each.size <= few_holes) { return none }
 
-  total = @later.row_count()
+  total = @later.capped_size()
   wanted = max(
     (try @plain.size()).saturating_mul(sampled_rows_per_plain_row),
     total / rows_per_sampled_row,
@@ -198,13 +199,13 @@ pub fn Survey.sample(self, field: Size, tags: [Tag]) -> Later? {
 
   if wanted > total / 2 { return none }
 
-  var runs = List<Run>(), row_count: Price = 0
+  var runs = List<Run>(), sampled: Count = 0
   for run in @later.runs {
-    if row_count >= wanted and not run.may_span_all_but(field, @hull) { continue }
+    if sampled >= wanted and not run.may_span_all_but(field, @hull) { continue }
 
     runs.push(run)
-    row_count = row_count.saturating_add(run.size())
-    if row_count > total / 2 { return none }
+    sampled = sampled.saturating_add(run.size())
+    if sampled > total / 2 { return none }
   }
 
   Later { runs, fallback: @later.fallback }
@@ -242,7 +243,7 @@ fn Survey.hopeful_before(
 ) -> List<Prefix> {
   proved require @is_valid(@holes.size, tags) and field < @holes.size and sample.suits(@hull, tags)
 
-  limit = @plain.size() else Int.max_value()
+  limit = capped(@plain.size())
   blocker = Blocker { hull: @hull, later: sample.without_hidden(@hull, tags), limit }
   prices = price_holes(blocker, field, @holes[field], @is_long(field), tags)
   PricedField { set, hull: @hull.prefixes[field], prices, otherwise: limit }.holes_worth_blocking(
@@ -251,7 +252,7 @@ fn Survey.hopeful_before(
 }
 
 // Returns the piece that looks shortest, if it's under the limit. Its prices may be estimates.
-pub fn Survey.sketch(self, sets: [ValueSet], rule: Size, tags: [Tag], limit: Price) -> Piece? {
+pub fn Survey.sketch(self, sets: [ValueSet], rule: Size, tags: [Tag], limit: Count) -> Piece? {
   proved require @is_of(sets, tags)
   claim if result is some(piece) {
     piece.is_sound(sets, rule, @hull, @later, tags) and piece.covers(sets, @hull.prefixes)
@@ -273,7 +274,7 @@ pub fn Survey.sketch_part(
   sets: [ValueSet],
   rule: Size,
   tags: [Tag],
-  limit: Price,
+  limit: Count,
 ) -> Piece? {
   proved require @is_valid(sets.size, tags) and prefixes.size == sets.size
   proved require every field, prefix in prefixes { @hull.prefixes[field].contains(prefix) }
@@ -301,7 +302,7 @@ fn Survey.sketch_with_holes(
   sets: [ValueSet],
   rule: Size,
   tags: [Tag],
-  limit: Price,
+  limit: Count,
 ) -> Piece? {
   proved require @is_valid(sets.size, tags)
   claim if result is some(piece) {
@@ -319,7 +320,7 @@ fn Survey.sketch_with_holes(
   })
 
   covers = choose_covers(fields)
-  if row_count(covers) >= limit { return none }
+  if capped_size_of(covers) >= limit { return none }
 
   choices = covers.map(cover => cover.prefixes)
   holes = holes_in(choices, sets)

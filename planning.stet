@@ -3,7 +3,7 @@
 
 part proofs/planning
 
-import ./covers { Price }
+import ./counts { Count, capped }
 import ./divisions { Division, divisions_of, is_division_of }
 import ./drafts { Draft }
 import ./later { Later }
@@ -156,7 +156,7 @@ pub fn Outline.weighed(take self, tags: [Tag]) -> Outline {
   })
 
   if @survey is some(survey) {
-    @undivided = survey.sketch(@goal.sets, @goal.rule, tags, limit_of(@unblocked))
+    @undivided = survey.sketch(@goal.sets, @goal.rule, tags, capped(@unblocked.size()))
     @divisions = divisions_of(@goal.sets, survey, @undivided, tags)
   }
 
@@ -170,11 +170,11 @@ pub fn Outline.sketch(self, tags: [Tag]) -> Plan? {
   claim @has_sketch(result, tags)
 
   survey = try @survey
-  var best: Plan? = none, limit = limit_of(@unblocked)
+  var best: Plan? = none, limit = capped(@unblocked.size())
   if @undivided is some(piece) { best = Plan { pieces: [piece], tags: @goal.tags } }
 
   for division in @divisions {
-    if best is some(plan) { limit = limit_of(plan) }
+    if best is some(plan) { limit = capped(plan.size()) }
     best = divided_plan(@goal, division, survey, tags, limit) else continue
   }
 
@@ -188,16 +188,13 @@ pub fn Outline.finish(self, take sketch: Plan?, tags: [Tag]) -> Plan {
   claim identical(result, @unblocked)
     or (@has_sketch(result, tags) and result.can_list(@goal, tags))
 
-  limit = limit_of(@unblocked)
+  limit = capped(@unblocked.size())
   var plan = sketch else return @unblocked
   plan.pieces = plan.pieces.map(piece => piece.counted(tags, limit))
   if plan.size() is some(size) and size < limit { plan } else { @unblocked }
 }
 
-// Another plan is only of use if it takes fewer rows than this.
-pub fn limit_of(plan: Plan) -> Price { plan.size() else Int.max_value() }
-
-fn divided_plan(goal: Goal, division: Division, whole: Survey, tags: [Tag], limit: Price) -> Plan? {
+fn divided_plan(goal: Goal, division: Division, whole: Survey, tags: [Tag], limit: Count) -> Plan? {
   proved require whole.is_valid(goal.sets.size, tags)
     and is_division_of(division, goal.sets, whole.hull.prefixes)
   proved require every key: List<u64> {
@@ -219,7 +216,7 @@ fn divided_plan(goal: Goal, division: Division, whole: Survey, tags: [Tag], limi
     }
 
     piece = try whole.sketch_part(prefixes, goal.sets, goal.rule, tags, left)
-    left = try Price.of(left - try piece.size())
+    left = try Count.of(left - try piece.size())
     pieces.push(piece)
   }
 

@@ -1,5 +1,6 @@
 // A plan says which rows one rule takes, before they're listed.
 
+import ./counts { Count }
 import ./drafts { Draft }
 import ./pieces { Piece }
 import ./prefixes { Prefix }
@@ -9,7 +10,7 @@ import ./rows {
 }
 import ./rules { is_at_most }
 import ./tags { Tag, are_tags_for, has_tags }
-import ./values { ValueSet, in_prefixes, in_sets }
+import ./values { ValueSet, in_sets }
 
 // A rule that has been checked, with the values that it accepts in each field and the tags that
 // it needs. Its outcome is that of its rows, so it's none if the rule's is the table's default.
@@ -143,10 +144,10 @@ pub fn Goal.using(self, tags: [Tag]) -> Goal {
 }
 
 // Returns the number of rows, or none if that's too many for an Int.
-pub fn Plan.size(self) -> Int? {
+pub fn Plan.size(self) -> Count? {
   claim if result is some(size) { size == @row_count() } else { @row_count() > Int.max_value() }
 
-  var size = 0
+  var size: Count = 0
   for at, piece in @pieces {
     invariant size == @pieces[..at].sum(each => each.row_count())
 

@@ -4,7 +4,7 @@
 // A long list has too many holes to compare each with every later row. So their prices share the
 // work, and the dear ones are only estimated.
 
-import ./covers { Price, total_of }
+import ./counts { Count, capped_sum }
 import ./holes { Blocker, Hole, split_point }
 import ./later { Later, block }
 import ./prefixes { Prefix }
@@ -27,7 +27,7 @@ pub fn price_holes(
   prefixes: [Prefix],
   is_long: Bool,
   tags: [Tag],
-) -> Map<Prefix, Price> {
+) -> Map<Prefix, Count> {
   proved require blocker.is_valid(tags) and field < blocker.hull.prefixes.size
   claim never panics except ["deep recursion"]
   claim terminates
@@ -39,7 +39,7 @@ pub fn price_holes(
     holes.map(hole => blocker.price_of(hole, tags))
   }
 
-  var by_hole = Map<Prefix, Price>()
+  var by_hole = Map<Prefix, Count>()
   for at, hole in holes { by_hole[hole.prefix] = prices[at] }
   by_hole
 }
@@ -51,8 +51,8 @@ fn prices_of_many(
   field: Size,
   holes: [Hole],
   tags: [Tag],
-  left_out: Price,
-) -> List<Price> {
+  left_out: Count,
+) -> List<Count> {
   proved require blocker.is_valid(tags) and field < blocker.hull.prefixes.size and holes.size > 0
   decreases holes.size
   claim result.size == holes.size
@@ -61,7 +61,8 @@ fn prices_of_many(
   region = blocker.hull.narrowed(field, area)
   later = blocker.later.within(region, tags)
   if holes.size == 1 or later.runs.all(run => run.spans(region, field, tags)) {
-    price = exact_price(region, later, field, tags) else total_of([later.row_count(), left_out, 1])
+    price =
+      exact_price(region, later, field, tags) else capped_sum([later.capped_size(), left_out, 1])
     return List.filled(holes.size, price)
   }
 
@@ -77,25 +78,25 @@ fn prices_of_many(
 
 // Returns none if too many rows run right through the region in this field. Those that lie inside
 // it reach no other hole, so there's time for them all.
-fn exact_price(region: Region, later: Later, field: Size, tags: [Tag]) -> Price? {
+fn exact_price(region: Region, later: Later, field: Size, tags: [Tag]) -> Count? {
   proved require later.suits(region, tags) and field < region.prefixes.size
 
   inside =
     later.runs.filter(run => not run.bounds().prefixes[field].contains(region.prefixes[field]))
   if later.runs.size - inside.size > few_rows { return none }
 
-  limit = total_of(inside.map(run => run.size())).saturating_add(few_rows)
+  limit = capped_sum(inside.map(run => run.size())).saturating_add(few_rows)
   block(region, later, tags, 0, limit)?.size
 }
 
 // Of the runs that span the field, keeps just enough to show that a hole is dear, and counts the
 // other rows. Rows aren't repeated if they and all after them agree with the fallback, so each
 // unbroken stretch also keeps its last two changes of outcome.
-fn thinned(runs: [Run], region: Region, field: Size, tags: [Tag]) -> (List<Run>, Price) {
+fn thinned(runs: [Run], region: Region, field: Size, tags: [Tag]) -> (List<Run>, Count) {
   proved require field < region.prefixes.size and are_valid_runs(runs, region.prefixes.size, tags)
   claim are_valid_runs(result.0, region.prefixes.size, tags)
 
-  var kept = List<Run>(), dropped: Price = 0, spanning = 0, in_stretch = 0
+  var kept = List<Run>(), dropped: Count = 0, spanning = 0, in_stretch = 0
   for run in runs {
     invariant 0 <= in_stretch <= min(kept.size, 2)
       and are_valid_runs(kept, region.prefixes.size, tags)

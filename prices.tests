@@ -28,7 +28,7 @@ fn random_rows(edit rng: random.Rng, row_count: Size) -> List<Row> {
 }
 
 // Returns each hole's price, with the number of rows that it really takes.
-fn prices_and_sizes(edit rng: random.Rng, rows: [Row]) -> List<(Price, Price)> {
+fn prices_and_sizes(edit rng: random.Rng, rows: [Row]) -> List<(Count, Count)> {
   later = Later { runs: runs_of(rows) }
   blocker = Blocker { hull: Region { prefixes: [whole, whole] }, later, limit: Int.max_value() }
   set = ValueSet.of(List.filled_by(64, n => {

@@ -5,6 +5,7 @@ pub module
 
 part trimming, proofs/rangemask, proofs/trimming
 
+import ./counts { capped }
 import ./drafts { Draft }
 import ./entries { are_columns_for, default_in, outcome_by_entries, patterns_fit }
 import ./hidden { find_hidden, is_report_on }
@@ -19,7 +20,7 @@ import ./rules as input {
   whole_fields,
 }
 import ./rows { Row, any_holds, are_in_order, are_valid, decide, product_of_sizes, rows_of_rule }
-import ./spending { choose_tags, choose_tags_within, is_tested_in }
+import ./spending { choose_tags, choose_tags_within }
 import ./tags { Tag }
 import ./tolls { paid_plan }
 import ./values { ValueSet, in_ranges, in_sets }

@@ -3,6 +3,7 @@
 
 part proofs/rows
 
+import ./counts { Count }
 import ./prefixes { Prefix }
 import ./tags { Tag, are_tags_for, has_tags }
 import ./values { in_prefixes }
@@ -225,7 +226,7 @@ fn extended(picks: [List<Prefix>], field: Size, prefixes: [Prefix]) -> List<List
 }
 
 // Returns how many combinations there are, or none if that's too many for an Int.
-pub fn combination_count(choices: [List<Prefix>]) -> Int? {
+pub fn combination_count(choices: [List<Prefix>]) -> Count? {
   claim if result is some(count) {
     count == product_of_sizes(choices)
   } else {
@@ -234,7 +235,7 @@ pub fn combination_count(choices: [List<Prefix>]) -> Int? {
 
   if choices.any(prefixes => prefixes.is_empty()) { return 0 }
 
-  var count = 1
+  var count: Count = 1
   for at, prefixes in choices {
     invariant count == product_of_sizes(choices[..at])
 

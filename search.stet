@@ -1,8 +1,9 @@
 // Searches a zone for a key that's in none of some other zones. Every question that trimming asks
 // comes down to this one. The answer is exact, and on contrived zones takes exponential time.
 
+import ./counts { Count }
 import ./index { Index }
-import ./work { Amount, Work }
+import ./work { Work }
 import ./zones { Zone, have_fields }
 
 // Zones are referred to by their indexes. A cover may have some that it could spare.
@@ -11,11 +12,13 @@ pub type Answer = uncovered(key: List<u64>) | covered_by(Set<Size>)
 // What it takes to compare a piece with a zone, for each of its ranges.
 const steps_per_range_compared = 20
 
+// A probe can save thousands of cuts, but it's an extra search of the index, and is wasted if the
+// zone is covered. Spacing them out spares the searches that end after a cut or two.
 const cuts_per_probe = 4
 
 // A part of the zone that's still to be searched. `bytes` is its memory, with that of the pieces
 // that wait behind it.
-data Piece { zone: Zone, bytes: Amount }
+data Piece { zone: Zone, bytes: Count }
 
 spec fn is_waiting(waiting: [Piece], key: [u64]) -> Bool {
   any piece in waiting { piece.zone.holds(key) }

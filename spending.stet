@@ -1,7 +1,8 @@
 // Chooses the sets of values that get the spare bits. Any choice gives a correct table, so the
 // estimates here only affect its length.
 
-import ./covers { Price, PricedField, total_of }
+import ./counts { Count, capped, capped_sum }
+import ./covers { CoverCost, PricedField }
 import ./drafts { Draft }
 import ./plans { Goal, Plan, are_fresh, hull_plan }
 import ./prefixes { Prefix }
@@ -28,9 +29,6 @@ const largest_small_rule = 256
 // Large rules aren't worth more trials if they're at most one part in this many of the table.
 const negligible_part = 64
 
-// What one field adds to a rule: its prefixes multiply the rows, and its blocking rows add to them.
-data CoverCost { prefixes: Size, blocking_rows: Price }
-
 // A field's holes may only be blocked because another field multiplies its prefixes. Once that one
 // has a tag, this one can change to the cover that it would have `alone`.
 //
@@ -39,8 +37,8 @@ data FieldCost { planned: CoverCost, alone: CoverCost, parts: Size }
 
 const tagged_cost = CoverCost { prefixes: 1, blocking_rows: 0 }
 
-// Each rule's costs, and the rows of the whole table and of its large rules. Those two saturate.
-data Measurement { costs: List<List<FieldCost>>, row_count: Int, large_rows: Int }
+// Each rule's costs, and the rows of the whole table and of its large rules.
+data Measurement { costs: List<List<FieldCost>>, capped_size: Count, capped_large_size: Count }
 
 // A set that could be tagged, and the rules that test it.
 data Candidate { tag: Tag, rules: List<Size>, saving: Int = Int.max_value() }
@@ -90,14 +88,14 @@ pub fn choose_tags_within(goals: [Goal], spare_bits: Size, edit work: Work) -> L
 
   shrunk = measure(goals, [], edit work, longest_kept: largest_small_rule)
   first = costliest(goals, candidates, shrunk.costs, spare_bits, edit work)
-  if shrunk.large_rows <= shrunk.row_count / negligible_part { return first }
+  if shrunk.capped_large_size <= shrunk.capped_size / negligible_part { return first }
 
   whole = measure(goals, [], edit work)
   second = costliest(goals, candidates, whole.costs, spare_bits, edit work)
   if second.all(tag => first.has(tag)) { return first }
 
-  second_size = measure(goals, second, edit work).row_count
-  if second_size < measure(goals, first, edit work).row_count { second } else { first }
+  second_size = measure(goals, second, edit work).capped_size
+  if second_size < measure(goals, first, edit work).capped_size { second } else { first }
 }
 
 // Spends each bit on the set whose tag would save the most rows, over all the rules that test it.
@@ -173,7 +171,8 @@ fn measure(
   field_count = goals.first()?.sets.size else 0
   allowance = measured_rows_allowance / max(field_count.ceil_div(measured_row_width), 1)
 
-  var draft = Draft.new(), costs = List<List<FieldCost>>(), row_count = 0, large_rows = 0
+  var draft = Draft.new(), costs = List<List<FieldCost>>()
+  var capped_size: Count = 0, capped_large_size: Count = 0
   for at, goal in reverse goals {
     invariant costs.size == goals.size - at
     invariant goals.size > 0 and are_valid(draft.listed(), goals[0].sets.size, tags)
@@ -184,29 +183,29 @@ fn measure(
 
     var plan = paid_plan(goal, draft, tags, edit work)
     costs.push(costs_in(plan, goal, tags))
-    size = plan.size() else Int.max_value()
-    row_count = row_count.saturating_add(size)
-    if size > largest_small_rule { large_rows = large_rows.saturating_add(size) }
+    size = capped(plan.size())
+    capped_size = capped_size.saturating_add(size)
+    if size > largest_small_rule { capped_large_size = capped_large_size.saturating_add(size) }
 
     room = allowance + measured_rows_per_rule * costs.size - draft.size
     if size > min(room, longest_kept) { plan = hull_plan(goal) }
     draft.put_in_front(plan.rows(goal, tags))
   }
 
-  Measurement { costs: costs.reversed(), row_count, large_rows }
+  Measurement { costs: costs.reversed(), capped_size, capped_large_size }
 }
 
 fn costs_in(plan: Plan, goal: Goal, tags: [Tag]) -> List<FieldCost> {
   proved require plan.can_list(goal, tags)
   claim result.size == goal.sets.size
 
-  by_size = plan.pieces.sorted_by(piece => piece.size() else Int.max_value())
+  by_size = plan.pieces.sorted_by(piece => capped(piece.size()))
   typical = by_size[by_size.size / 2]
-  var prices = List.filled(goal.sets.size, Map<Prefix, Price>())
+  var prices = List.filled(goal.sets.size, Map<Prefix, Count>())
   for at, hole in typical.holes { prices[hole.field][hole.prefix] = typical.prices[at] }
 
   List.filled_by(goal.sets.size, field => {
-    blocking_rows = total_of(prices[field].values())
+    blocking_rows = capped_sum(prices[field].values())
     planned = CoverCost { prefixes: typical.choices[field].size, blocking_rows }
     parts = plan.parts.get(field) else 1
     if typical.holes.is_empty() or blocking_rows == 0 {
@@ -216,11 +215,7 @@ fn costs_in(plan: Plan, goal: Goal, tags: [Tag]) -> List<FieldCost> {
     // With nothing to multiply its prefixes, the field wouldn't block any other holes.
     hull = typical.blocker.hull.prefixes[field]
     cover = PricedField { set: goal.sets[field], hull, prices: prices[field] }.cheapest_cover(1)
-    FieldCost {
-      planned,
-      alone: CoverCost { prefixes: cover.prefixes.size, blocking_rows: cover.price },
-      parts,
-    }
+    FieldCost { planned, alone: cover.cost(), parts }
   })
 }
 
@@ -247,19 +242,20 @@ fn apply_tag(edit costs: List<FieldCost>, field: Size) -> Int {
   untagged = costs[field]
   costs[field] = FieldCost { planned: tagged_cost, alone: tagged_cost, parts: 1 }
 
-  var product: Price = 1, pieces: Price = 1
+  var product: Count = 1, pieces: Count = 1
   for cost in costs {
     product = product.saturating_mul(cost.planned.prefixes)
     pieces = pieces.saturating_mul(cost.parts)
   }
 
   // The field's parts come to one, which has a single prefix and no holes.
-  others = total_of(costs.map(cost => cost.planned.blocking_rows))
-  before = untagged.planned.rows(product).saturating_add(others).saturating_mul(untagged.parts)
+  others = capped_sum(costs.map(cost => cost.planned.blocking_rows))
+  before =
+    untagged.planned.capped_rows(product).saturating_add(others).saturating_mul(untagged.parts)
   var saving = before - product.saturating_add(others)
   for edit cost in costs {
     weight = product / max(cost.planned.prefixes, 1)
-    gain = cost.planned.rows(weight) - cost.alone.rows(weight)
+    gain = cost.planned.capped_rows(weight) - cost.alone.capped_rows(weight)
     if gain > 0 {
       cost.planned = cost.alone
       product = weight.saturating_mul(cost.alone.prefixes)
@@ -268,9 +264,4 @@ fn apply_tag(edit costs: List<FieldCost>, field: Size) -> Int {
   }
 
   saving.saturating_mul(pieces)
-}
-
-// `weight` is the product of the other fields' prefixes.
-fn CoverCost.rows(self, weight: Price) -> Price {
-  weight.saturating_mul(@prefixes).saturating_add(@blocking_rows)
 }

@@ -2,13 +2,13 @@
 // count its own steps, so that `compile` doesn't pay for counting. These are estimates of the most
 // that each could take, given what the one before it found.
 
-import ./covers { Price, total_of }
+import ./counts { Count, capped, capped_sum }
 import ./divisions { Division }
 import ./drafts { Draft }
 import ./holes { holes_per_batch }
 import ./later { Later, most_looks }
 import ./pieces { Piece, Survey }
-import ./planning { Outline, limit_of, shortest_plan }
+import ./planning { Outline, shortest_plan }
 import ./plans { Goal, Plan }
 import ./prefixes { Prefix }
 import ./prices { few_holes, few_rows }
@@ -16,7 +16,7 @@ import ./rows { Region, are_valid, combinations }
 import ./runs { Run }
 import ./tags { Tag }
 import ./values { ValueSet }
-import ./work { Amount, Work }
+import ./work { Work }
 
 // What the planner holds for each range of the rule, at most.
 const bytes_per_range = 6000
@@ -29,12 +29,12 @@ const most_rounds = 64
 
 // What the planner does to a later run takes so many steps, and so many more for each field. A run
 // is passed down, in the division of a list of holes, to each part of it that it reaches.
-table Chore         | steps: Amount | steps_per_field: Amount {
-  compare_with_rule | 20            | 1
-  copy_out          | 100           | 5
-  compare_with_hole | 5             | 1
-  pass_down         | 50            | 3
-  repeat_for_hole   | 200           | 12
+table Chore         | steps: Count | steps_per_field: Count {
+  compare_with_rule | 20           | 1
+  copy_out          | 100          | 5
+  compare_with_hole | 5            | 1
+  pass_down         | 50           | 3
+  repeat_for_hole   | 200          | 12
 }
 
 // About how many times a long list of holes is divided on the way to one of them.
@@ -43,7 +43,7 @@ const depth_of_holes = 25
 // A search of a bundle takes about as long as passing down this many runs.
 const passes_per_search = 16
 
-fn Chore.cost(self, count: Amount, field_count: Size) -> Amount {
+fn Chore.cost(self, count: Count, field_count: Size) -> Count {
   count.saturating_mul(@steps + @steps_per_field * field_count)
 }
 
@@ -58,9 +58,9 @@ pub fn paid_plan(goal: Goal, draft: Draft, tags: [Tag], edit work: Work) -> Plan
 
   field_count = goal.sets.size
   work.spend(tags.size + steps_per_prefix, field_count + 1)
-  work.borrow(total_of(goal.sets.map(set => set.ranges.size)), bytes_per_range)
-  prefix_counts: List<Price> = goal.sets.map(set => prefixes_and_holes(set))
-  work.spend(total_of(prefix_counts), steps_per_prefix)
+  work.borrow(capped_sum(goal.sets.map(set => set.ranges.size)), bytes_per_range)
+  prefix_counts: List<Count> = goal.sets.map(set => prefixes_and_holes(set))
+  work.spend(capped_sum(prefix_counts), steps_per_prefix)
 
   // This step only goes through the later rows a few times, and their memory has cost far more. So
   // it can be paid for afterward.
@@ -71,7 +71,7 @@ pub fn paid_plan(goal: Goal, draft: Draft, tags: [Tag], edit work: Work) -> Plan
   }
 
   narrow = first.narrowed(tags)
-  limit = limit_of(narrow.unblocked)
+  limit = capped(narrow.unblocked.size())
   if narrow.survey is some(survey) {
     pay_for_covers(survey, prefix_counts, edit work)
     pay_for_piece(survey, limit, tags, edit work)
@@ -92,15 +92,15 @@ pub fn paid_plan(goal: Goal, draft: Draft, tags: [Tag], edit work: Work) -> Plan
   outline.finish(sketch, tags)
 }
 
-fn prefixes_and_holes(set: ValueSet) -> Amount {
+fn prefixes_and_holes(set: ValueSet) -> Count {
   hull = set.hull() else return 0
   set.prefixes().size + set.holes_in(hull).size
 }
 
 // Pays for weighing so many prefixes and holes in each field.
-fn pay_for_covers(survey: Survey, prefix_counts: [Price], edit work: Work) {
+fn pay_for_covers(survey: Survey, prefix_counts: [Count], edit work: Work) {
   rounds = min(survey.plain.choices.count(prefixes => prefixes.size > 1), most_rounds)
-  work.spend(total_of(prefix_counts), steps_per_prefix + steps_per_prefix_per_round * rounds)
+  work.spend(capped_sum(prefix_counts), steps_per_prefix + steps_per_prefix_per_round * rounds)
 }
 
 // Most pieces have far fewer promising holes than the whole, or none. So each is surveyed, just as
@@ -109,8 +109,8 @@ fn pay_for_division(
   division: Division,
   whole: Survey,
   sets: [ValueSet],
-  prefix_counts: [Price],
-  limit: Price,
+  prefix_counts: [Count],
+  limit: Count,
   tags: [Tag],
   edit work: Work,
 ) {
@@ -120,7 +120,7 @@ fn pay_for_division(
 
   // A divided field's values are shared out among its parts.
   hulls = combinations(division)
-  weighed: List<Price> = List.filled_by(sets.size, field => {
+  weighed: List<Count> = List.filled_by(sets.size, field => {
     prefix_counts[field].saturating_mul(hulls.size / max(division[field].size, 1))
   })
 
@@ -129,7 +129,7 @@ fn pay_for_division(
     part = whole.part(prefixes, sets, tags)
     if not part.is_promising() { continue }
 
-    limit_of_part = min(limit, part.plain.size() else limit)
+    limit_of_part = min(limit, capped(part.plain.size()))
     work.spend(2, Chore.compare_with_rule.cost(whole.later.runs.size, sets.size))
     pay_for_samples(part, tags, edit work)
     pay_for_piece(part.narrowed(sets, tags), limit_of_part, tags, edit work)
@@ -140,7 +140,7 @@ fn pay_for_division(
 fn pay_for_samples(survey: Survey, tags: [Tag], edit work: Work) {
   proved require survey.is_valid(survey.holes.size, tags)
 
-  limit: Price = survey.plain.size() else Int.max_value()
+  limit = capped(survey.plain.size())
   for field, holes in survey.holes {
     sample = survey.sample(field, tags) else continue
     work.spend(Chore.compare_with_rule.cost(survey.later.runs.size, survey.holes.size))
@@ -150,7 +150,7 @@ fn pay_for_samples(survey: Survey, tags: [Tag], edit work: Work) {
 }
 
 // Pays for finding a survey's later rows, and for pricing its hopeful holes.
-fn pay_for_piece(survey: Survey, limit: Price, tags: [Tag], edit work: Work) {
+fn pay_for_piece(survey: Survey, limit: Count, tags: [Tag], edit work: Work) {
   proved require survey.is_valid(survey.holes.size, tags)
 
   work.spend(Chore.copy_out.cost(survey.later.runs.size, survey.holes.size))
@@ -165,7 +165,7 @@ fn pay_for_prices(
   later: Later,
   field: Size,
   holes: [Prefix],
-  limit: Price,
+  limit: Count,
   tags: [Tag],
   edit work: Work,
 ) {
@@ -205,7 +205,7 @@ fn pay_for_many(
 
   work.spend(
     most_prices(later, hull, field, holes.size, tags),
-    Chore.repeat_for_hole.cost(min(later.row_count(), few_rows), hull.prefixes.size),
+    Chore.repeat_for_hole.cost(min(later.capped_size(), few_rows), hull.prefixes.size),
   )
 }
 
@@ -229,10 +229,10 @@ fn most_prices(later: Later, hull: Region, field: Size, count: Size, tags: [Tag]
 fn may_straggle(run: Run) -> Bool { not run.is_bare_row() }
 
 // At each level, a run is searched and then thinned, in both halves.
-fn steps_for_many(run: Run, field: Size, holes: [Prefix], hull: Region, tags: [Tag]) -> Amount {
+fn steps_for_many(run: Run, field: Size, holes: [Prefix], hull: Region, tags: [Tag]) -> Count {
   proved require run.is_valid(hull.prefixes.size, tags) and field < hull.prefixes.size
 
-  var passes: Amount = 4 * depth_of_holes
+  var passes: Count = 4 * depth_of_holes
   if may_straggle(run) and not run.spans(hull, field, tags) {
     passes += 2 * passes_to_each(run, field, holes)
   }
@@ -247,7 +247,7 @@ fn pay_for_few(
   hull: Region,
   field: Size,
   holes: [Prefix],
-  limit: Price,
+  limit: Count,
   tags: [Tag],
   edit work: Work,
 ) {
@@ -255,14 +255,14 @@ fn pay_for_few(
   claim never panics
 
   field_count = hull.prefixes.size
-  var open = copy holes, looks: Amount = most_looks(limit).saturating_mul(holes.size)
+  var open = copy holes, looks: Count = most_looks(limit).saturating_mul(holes.size)
   for run in later.runs {
     if open.is_empty() { return }
 
     // All of the bundles share one allowance of looks inside them.
     reached = run.count_reached(field, open)
-    rows: Amount = if run is :bundle(_) { min(run.size(), most_looks(limit)) } else { 0 }
-    inside: Amount = min(reached.saturating_mul(rows), looks)
+    rows: Count = if run is :bundle(_) { min(run.size(), most_looks(limit)) } else { 0 }
+    inside: Count = min(reached.saturating_mul(rows), looks)
     looks -= inside
     repeats = inside.saturating_add(reached)
     work.spend(Chore.compare_with_hole.cost(open.size, field_count))
@@ -274,7 +274,7 @@ fn pay_for_few(
 }
 
 // A piece's rows are found twice, once to count them and once to list them.
-fn pay_for_counting(piece: Piece, limit: Amount, tags: [Tag], edit work: Work) {
+fn pay_for_counting(piece: Piece, limit: Count, tags: [Tag], edit work: Work) {
   proved require piece.can_count(piece.choices.size, tags)
 
   if piece.holes.is_empty() { return }
@@ -283,7 +283,7 @@ fn pay_for_counting(piece: Piece, limit: Amount, tags: [Tag], edit work: Work) {
   var holes = List.filled(field_count, List<Prefix>())
   for hole in piece.holes { holes[hole.field].push(hole.prefix) }
 
-  work.spend(2, Chore.repeat_for_hole.cost(total_of(piece.prices), field_count))
+  work.spend(2, Chore.repeat_for_hole.cost(capped_sum(piece.prices), field_count))
   for field, prefixes in holes {
     if prefixes.is_empty() { continue }
     blocker = piece.blocker
@@ -302,7 +302,7 @@ fn pay_for_counting(piece: Piece, limit: Amount, tags: [Tag], edit work: Work) {
 }
 
 // Counts the passes that take a run to each hole that it reaches. A bundle is searched at each.
-fn passes_to_each(run: Run, field: Size, holes: [Prefix]) -> Amount {
+fn passes_to_each(run: Run, field: Size, holes: [Prefix]) -> Count {
   proved require field < run.bounds().prefixes.size
 
   run.count_reached(field, holes) * if run.size() > 1 { passes_per_search } else { 1 }

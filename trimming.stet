@@ -351,7 +351,7 @@ fn live_rows(
 
     proof drafts_only_grow(goals, tags, at)
     plan = paid_plan(goal, draft, tags, edit budget)
-    size = plan.size() else Int.max_value()
+    size = capped(plan.size())
     if size > limit - draft.size { return none }
     budget.keep(size, bytes_per_row + bytes_per_row_field * goal.sets.size)
     rows = plan.rows(goal, tags)

@@ -4,9 +4,9 @@
 // Code can spend steps, but can't ask how many are left. So the limit can stop it, but can't change
 // its answer.
 
-// A number of steps, or of bytes. Counts saturate, since one that large is past any limit.
-pub type Amount = Int where it >= 0
+import ./counts { Count }
 
+// At this rate, the default limit of 150 billion steps allows 2 GB.
 const steps_per_byte = 75
 
 pub data TooManySteps { max_steps: Size }
@@ -17,7 +17,7 @@ TooManySteps is Shown {
   }
 }
 
-pub type Work { pub readonly is_limited: Bool, max_steps: Size, left: Amount }
+pub type Work { pub readonly is_limited: Bool, max_steps: Size, left: Count }
 
 pub spec fn Work.steps_left(self) -> Int { @left }
 
@@ -29,7 +29,7 @@ pub fn Work.unlimited() -> Work { Work { is_limited: false, max_steps: 0, left: 
 pub fn Work.give_up(self) -> never { fail TooManySteps { max_steps: @max_steps } }
 
 // Pays for doing something `count` times.
-pub fn Work.spend(edit self, count: Amount, steps_each: Amount = 1) {
+pub fn Work.spend(edit self, count: Count, steps_each: Count = 1) {
   if not @is_limited { return }
 
   steps = count.saturating_mul(steps_each)
@@ -38,12 +38,12 @@ pub fn Work.spend(edit self, count: Amount, steps_each: Amount = 1) {
 }
 
 // Pays for the memory of `count` things.
-pub fn Work.keep(edit self, count: Amount, bytes_each: Amount) {
+pub fn Work.keep(edit self, count: Count, bytes_each: Count) {
   @spend(count.saturating_mul(bytes_each), steps_per_byte)
 }
 
 // Checks that there's room for memory that will soon be freed, and so needn't be paid for.
-pub fn Work.borrow(self, count: Amount, bytes_each: Amount) {
+pub fn Work.borrow(self, count: Count, bytes_each: Count) {
   var trial = copy self
   trial.keep(count, bytes_each)
 }

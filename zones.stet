@@ -1,7 +1,8 @@
 // A zone is the keys that a rule or a row holds, in a form that can be cut up exactly.
 
+import ./counts { Count }
 import ./values { Range, ValueSet, in_sets }
-import ./work { Amount, Work }
+import ./work { Work }
 
 // The keys whose every field is in that field's set. `bounds` has each set's lowest and highest
 // value, which run backward if it's empty.
@@ -49,15 +50,15 @@ fn bounds_of(set: ValueSet) -> Range {
 }
 
 // Counts the ranges, which time follows. An empty set and the zone itself count too.
-pub fn Zone.size(self) -> Amount {
+pub fn Zone.size(self) -> Count {
   claim result >= 1
 
-  var size: Amount = 1
+  var size: Count = 1
   for set in @sets { size = size.saturating_add(max(set.ranges.size, 1)) }
   size
 }
 
-pub fn Zone.bytes(self) -> Amount {
+pub fn Zone.bytes(self) -> Count {
   @size().saturating_mul(bytes_per_range).saturating_add((@sets.size + 1) * bytes_per_field)
 }
 
