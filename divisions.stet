@@ -6,7 +6,7 @@
 
 import ./counts { Count }
 import ./covers { fewest_rows }
-import ./pieces { Piece, Survey }
+import ./pieces { Sketch, Survey }
 import ./prefixes { Prefix }
 import ./rows { Region }
 import ./runs { Run, are_valid_runs }
@@ -40,7 +40,7 @@ spec fn are_parts_of(parts: [Prefix], set: ValueSet, outer: Prefix) -> Bool {
 pub fn divisions_of(
   sets: [ValueSet],
   survey: Survey,
-  undivided: Piece?,
+  undivided: Sketch?,
   tags: [Tag],
 ) -> List<Division> {
   proved require survey.is_valid(sets.size, tags)
@@ -49,10 +49,10 @@ pub fn divisions_of(
   // Dividing only helps by making holes cheaper, and none can take less than a row. With few
   // later rows, it's quicker to look for divisions than to rule them out.
   hull = survey.hull
-  if undivided is some(piece)
-      and survey.later.runs.size > piece.holes.size
-      and piece.prices.all(price => price == 1)
-      and piece.size() is some(size)
+  if undivided is some(sketch)
+      and survey.later.runs.size > sketch.layout.holes.size
+      and sketch.estimates.all(price => price == 1)
+      and sketch.size() is some(size)
       and size <= fewest_rows(sets, hull.prefixes) {
     return []
   }
@@ -153,7 +153,7 @@ fn parts_for(
 
   // Blocking can't pay if each part would repeat more rows than its plain expansion takes.
   repeats = rows_in_every_hole.saturating_mul(parts.size)
-  if survey.plain.size() is some(size) and repeats >= size { none } else { parts }
+  if survey.plain.size_with([]) is some(size) and repeats >= size { none } else { parts }
 }
 
 // Halves a prefix in one field until the runs treat each part's values alike, or the set has them

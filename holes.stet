@@ -15,14 +15,9 @@ pub const holes_per_batch = 32
 // The keys in the hull that have this field in this prefix.
 pub data Hole { field: Size, prefix: Prefix }
 
-// What it takes to block a rule's holes. `later` has the later rules' rows that matter in its hull.
-// A hole that takes more than `limit` rows may be priced at that, and then can't be listed.
-pub data Blocker {
-  hull: Region = Region { prefixes: [] },
-  later: Later = Later {},
-  rule: Size = 0,
-  limit: Count = 0,
-}
+// What it takes to block a piece's holes. `later` has the later rules' rows that matter in its
+// hull. A hole that takes more than `limit` rows may be priced at that, and then can't be listed.
+pub data Blocker { hull: Region, later: Later, rule: Size = 0, limit: Count }
 
 pub spec fn Blocker.is_valid(self, tags: [Tag]) -> Bool { @later.suits(@hull, tags) }
 

@@ -22,41 +22,47 @@ const few_bundles = 4
 const sampled_rows_per_plain_row = 2
 const rows_per_sampled_row = 16
 
-// The piece's rows are those that block the holes, as many for each as its price, and one for each
-// combination of the fields' prefixes. None are listed yet, since there may be too many.
-pub data Piece {
-  blocker: Blocker = Blocker {},
-  holes: List<Hole> = [],
-  prices: List<Count> = [],
-  choices: List<List<Prefix>>,
+// The shape of a piece's rows. First come those that block the holes, and then there's one for each
+// combination of the fields' prefixes. None are listed yet, since there may be too many. A plain
+// layout has no holes, and so needs no blocker.
+pub data Layout { choices: List<List<Prefix>>, holes: List<Hole> = [], blocker: Blocker? = none }
+
+// A layout with an estimate of each hole's price, which is never too low. Sketches are compared,
+// and only the winners are counted.
+pub data Sketch { layout: Layout, estimates: List<Count> = [] }
+
+// A layout with each hole's exact price, so that its rows can be listed.
+pub data Piece { layout: Layout, prices: List<Count> = [] }
+
+pub spec fn Layout.blocks(self, tags: [Tag], key: [u64]) -> Bool {
+  @blocker is some(blocker) and blocker.blocks(@holes, tags, key)
 }
 
-pub spec fn Piece.row_count(self) -> Int { @prices.sum() + product_of_sizes(@choices) }
+// The outcome that the blocking rows give a key that they block.
+pub spec fn Layout.later_outcome(self, tags: [Tag], key: [u64]) -> Int? {
+  if @blocker is some(blocker) { blocker.later.outcome(tags, key) } else { none }
+}
 
-pub spec fn Piece.is_inside(self, outer: [Prefix]) -> Bool {
-  (@holes.is_empty() or @blocker.hull.is_inside(outer))
+pub spec fn Layout.is_inside(self, outer: [Prefix]) -> Bool {
+  (if @blocker is some(blocker) { blocker.hull.is_inside(outer) })
     and @choices.size == outer.size
     and every field in 0..outer.size {
       every prefix in @choices[field] { outer[field].contains(prefix) }
     }
 }
 
-pub spec fn Piece.can_list(self, field_count: Int, rule: Int, tags: [Tag]) -> Bool {
+pub spec fn Layout.can_count(self, field_count: Int, tags: [Tag]) -> Bool {
   @choices.size == field_count
-    and @blocker.can_list(@holes, @prices, tags)
-    and (@holes.is_empty()
-      or (@blocker.rule == rule and @blocker.hull.prefixes.size == field_count))
+    and if @blocker is some(blocker) {
+      blocker.can_block(@holes, tags) and blocker.hull.prefixes.size == field_count
+    } else {
+      @holes.is_empty()
+    }
 }
 
-pub spec fn Piece.can_count(self, field_count: Int, tags: [Tag]) -> Bool {
-  @choices.size == field_count
-    and @blocker.can_block(@holes, tags)
-    and (@holes.is_empty() or @blocker.hull.prefixes.size == field_count)
-}
-
-// The piece stays inside the hull. It only blocks keys that aren't in the sets, and gives them
+// The layout stays inside the hull. It only blocks keys that aren't in the sets, and gives them
 // their later outcomes, and any other key that it matches is in the sets.
-pub spec fn Piece.is_sound(
+pub spec fn Layout.is_sound(
   self,
   sets: [ValueSet],
   rule: Int,
@@ -66,54 +72,78 @@ pub spec fn Piece.is_sound(
 ) -> Bool {
   @can_count(sets.size, tags)
     and @is_inside(hull.prefixes)
-    and (@holes.is_empty() or @blocker.rule == rule)
+    and (if @blocker is some(blocker) { blocker.rule == rule })
     and every key: List<u64> {
-      if @blocker.blocks(@holes, tags, key) {
+      if @blocks(tags, key) {
         hull.holds(tags, key)
           and not in_sets(sets, key)
-          and @blocker.later.outcome(tags, key) == later.outcome(tags, key)
+          and @later_outcome(tags, key) == later.outcome(tags, key)
       } else if is_covered(@choices, key) and has_tags(tags, hull.tags, key) {
         in_sets(sets, key)
       }
     }
 }
 
-pub spec fn Piece.covers(self, sets: [ValueSet], prefixes: [Prefix]) -> Bool {
+pub spec fn Layout.covers(self, sets: [ValueSet], prefixes: [Prefix]) -> Bool {
   every key: List<u64> {
     if is_within(prefixes, key) and in_sets(sets, key) { is_covered(@choices, key) }
   }
 }
 
-pub spec fn Piece.is_plain(self, sets: [ValueSet], prefixes: [Prefix]) -> Bool {
-  identical(self, Piece { choices: @choices }) and @is_inside(prefixes) and every key: List<u64> {
+pub spec fn Layout.is_plain(self, sets: [ValueSet], prefixes: [Prefix]) -> Bool {
+  identical(self, Layout { choices: @choices }) and @is_inside(prefixes) and every key: List<u64> {
     is_covered(@choices, key) == (is_within(prefixes, key) and in_sets(sets, key))
   }
 }
 
-// Returns the number of rows, or none if that's too many for an Int.
-pub fn Piece.size(self) -> Count? {
-  claim if result is some(size) { size == @row_count() } else { @row_count() > Int.max_value() }
+pub spec fn Piece.row_count(self) -> Int { @prices.sum() + product_of_sizes(@layout.choices) }
+
+pub spec fn Piece.can_list(self, field_count: Int, rule: Int, tags: [Tag]) -> Bool {
+  @layout.can_count(field_count, tags)
+    and if @layout.blocker is some(blocker) {
+      blocker.can_list(@layout.holes, @prices, tags) and blocker.rule == rule
+    } else {
+      @prices.is_empty()
+    }
+}
+
+// Returns the number of rows if the holes have these prices, or none if that's too many for an Int.
+pub fn Layout.size_with(self, prices: [Count]) -> Count? {
+  spec row_count = prices.sum() + product_of_sizes(@choices)
+
+  claim if result is some(size) { size == row_count } else { row_count > Int.max_value() }
 
   var size: Count = try combination_count(@choices)
-  for price in @prices { size = try size.checked_add(price) }
+  for price in prices { size = try size.checked_add(price) }
   size
 }
 
-// Counts again the rows of a piece whose prices were estimated. None are counted past the limit.
-pub fn Piece.counted(take self, tags: [Tag], limit: Count) -> Piece {
-  proved require @blocker.can_block(@holes, tags)
-  claim identical(result, Piece {
-    ..old self,
-    blocker: Blocker { ..old @blocker, limit },
-    prices: result.prices,
-  })
+pub fn Sketch.size(self) -> Count? { @layout.size_with(@estimates) }
 
-  claim result.prices.size == result.holes.size
-    and result.blocker.has_priced(result.holes, result.prices, tags)
+pub fn Piece.size(self) -> Count? {
+  claim if result is some(size) { size == @row_count() } else { @row_count() > Int.max_value() }
 
-  @blocker.limit = limit
-  @prices = @blocker.prices_of(@holes, tags)
-  self
+  @layout.size_with(@prices)
+}
+
+// Finds each hole's exact price. No hole's rows are counted past the limit.
+pub fn Sketch.counted(self, tags: [Tag], limit: Count) -> Piece {
+  proved require @layout.can_count(@layout.choices.size, tags)
+  claim if @layout.blocker is some(blocker) {
+    identical(result.layout, Layout { ..@layout, blocker: Blocker { ..blocker, limit } })
+      and result.prices.size == @layout.holes.size
+      and Blocker { ..blocker, limit }.has_priced(@layout.holes, result.prices, tags)
+  } else {
+    identical(result, Piece { layout: @layout })
+  }
+
+  var piece = Piece { layout: @layout }
+  if edit piece.layout.blocker is some(blocker) {
+    blocker.limit = limit
+    piece.prices = blocker.prices_of(@layout.holes, tags)
+  }
+
+  piece
 }
 
 // What there is to weigh in a piece: its plain prefixes, each field's promising holes, and the
@@ -121,7 +151,7 @@ pub fn Piece.counted(take self, tags: [Tag], limit: Count) -> Piece {
 // rows has ruled out the others. `sifted` counts the runs that were searched for hidden ones.
 pub data Survey {
   hull: Region,
-  plain: Piece,
+  plain: Layout,
   holes: List<List<Prefix>>,
   hopeful: List<List<Prefix>>,
   later: Later = Later {},
@@ -138,7 +168,7 @@ pub spec fn Survey.is_of(self, sets: [ValueSet], tags: [Tag]) -> Bool {
 }
 
 // The survey has no later rows until it's given them by `face`.
-pub fn Survey.of(sets: [ValueSet], take hull: Region, take plain: Piece) -> Survey {
+pub fn Survey.of(sets: [ValueSet], take hull: Region, take plain: Layout) -> Survey {
   proved require sets.size == hull.prefixes.size == plain.choices.size
   claim identical(result, Survey {
     hull: old hull,
@@ -193,7 +223,7 @@ pub fn Survey.sample(self, field: Size, tags: [Tag]) -> Later? {
 
   total = @later.capped_size()
   wanted = max(
-    (try @plain.size()).saturating_mul(sampled_rows_per_plain_row),
+    (try @plain.size_with([])).saturating_mul(sampled_rows_per_plain_row),
     total / rows_per_sampled_row,
   )
 
@@ -243,7 +273,7 @@ fn Survey.hopeful_before(
 ) -> List<Prefix> {
   proved require @is_valid(@holes.size, tags) and field < @holes.size and sample.suits(@hull, tags)
 
-  limit = capped(@plain.size())
+  limit = capped(@plain.size_with([]))
   blocker = Blocker { hull: @hull, later: sample.without_hidden(@hull, tags), limit }
   prices = price_holes(blocker, field, @holes[field], @is_long(field), tags)
   PricedField { set, hull: @hull.prefixes[field], prices, otherwise: limit }.holes_worth_blocking(
@@ -251,17 +281,18 @@ fn Survey.hopeful_before(
   )
 }
 
-// Returns the piece that looks shortest, if it's under the limit. Its prices may be estimates.
-pub fn Survey.sketch(self, sets: [ValueSet], rule: Size, tags: [Tag], limit: Count) -> Piece? {
+// Returns the sketch that looks shortest, if it's under the limit.
+pub fn Survey.sketch(self, sets: [ValueSet], rule: Size, tags: [Tag], limit: Count) -> Sketch? {
   proved require @is_of(sets, tags)
-  claim if result is some(piece) {
-    piece.is_sound(sets, rule, @hull, @later, tags) and piece.covers(sets, @hull.prefixes)
+  claim if result is some(sketch) {
+    sketch.layout.is_sound(sets, rule, @hull, @later, tags)
+      and sketch.layout.covers(sets, @hull.prefixes)
   }
 
-  claim if result is some(piece) { @is_promising() or piece.holes.is_empty() }
+  claim if result is some(sketch) { @is_promising() or sketch.layout.blocker is none }
 
-  if @plain.size() is some(size) and size < limit {
-    return @sketch_with_holes(sets, rule, tags, size) else @plain
+  if @plain.size_with([]) is some(size) and size < limit {
+    return @sketch_with_holes(sets, rule, tags, size) else Sketch { layout: @plain }
   }
 
   @sketch_with_holes(sets, rule, tags, limit)
@@ -275,11 +306,11 @@ pub fn Survey.sketch_part(
   rule: Size,
   tags: [Tag],
   limit: Count,
-) -> Piece? {
+) -> Sketch? {
   proved require @is_valid(sets.size, tags) and prefixes.size == sets.size
   proved require every field, prefix in prefixes { @hull.prefixes[field].contains(prefix) }
-  claim if result is some(piece) {
-    piece.is_sound(sets, rule, @hull, @later, tags) and piece.covers(sets, prefixes)
+  claim if result is some(sketch) {
+    sketch.layout.is_sound(sets, rule, @hull, @later, tags) and sketch.layout.covers(sets, prefixes)
   }
 
   @part(prefixes, sets, tags).narrowed(sets, tags).sketch(sets, rule, tags, limit)
@@ -292,7 +323,7 @@ pub fn Survey.part(self, prefixes: [Prefix], sets: [ValueSet], tags: [Tag]) -> S
   claim if result.is_promising() { result.later.agrees_with(@later, result.hull, tags) }
 
   choices = List.filled_by(sets.size, field => sets[field].prefixes_in(prefixes[field]))
-  var part = Survey.of(sets, Region { prefixes, tags: @hull.tags }, Piece { choices })
+  var part = Survey.of(sets, Region { prefixes, tags: @hull.tags }, Layout { choices })
   if part.is_promising() { part.face(@later, tags) }
   part
 }
@@ -303,12 +334,12 @@ fn Survey.sketch_with_holes(
   rule: Size,
   tags: [Tag],
   limit: Count,
-) -> Piece? {
+) -> Sketch? {
   proved require @is_valid(sets.size, tags)
-  claim if result is some(piece) {
+  claim if result is some(sketch) {
     @is_promising()
-      and piece.is_sound(sets, rule, @hull, @later, tags)
-      and piece.covers(sets, @hull.prefixes)
+      and sketch.layout.is_sound(sets, rule, @hull, @later, tags)
+      and sketch.layout.covers(sets, @hull.prefixes)
   }
 
   if not @is_promising() { return none }
@@ -324,10 +355,6 @@ fn Survey.sketch_with_holes(
 
   choices = covers.map(cover => cover.prefixes)
   holes = holes_in(choices, sets)
-  Piece {
-    prices: holes.map(hole => fields[hole.field].price_of(hole.prefix)),
-    blocker,
-    holes,
-    choices,
-  }
+  estimates = holes.map(hole => fields[hole.field].price_of(hole.prefix))
+  Sketch { layout: Layout { choices, holes, blocker }, estimates }
 }

@@ -20,7 +20,7 @@ fn rows_for(take sets: List<ValueSet>) -> List<Row> {
 fn hopeful_counts(last: [Row]) -> List<Int> {
   sets = sets_for(1)
   hull = Region { prefixes: sets.map(set => set.hull() else panic("no set is empty")) }
-  var survey = Survey.of(sets, hull, Piece { choices: sets.map(set => set.prefixes()) })
+  var survey = Survey.of(sets, hull, Layout { choices: sets.map(set => set.prefixes()) })
   expect survey.holes.map(each => each.size) == [159, 159, 21]
 
   rules = List.filled_by(20, n => rows_for(sets_for(4099 * u64(n + 1))))

@@ -3,11 +3,11 @@
 
 part proofs/planning
 
-import ./counts { Count, capped }
+import ./counts { Count, capped, capped_sum }
 import ./divisions { Division, divisions_of, is_division_of }
 import ./drafts { Draft }
 import ./later { Later }
-import ./pieces { Piece, Survey }
+import ./pieces { Layout, Piece, Sketch, Survey }
 import ./plans { Goal, Plan, any_blocks, blocked_outcome, plain_plan }
 import ./prefixes { Prefix }
 import ./rows { Region, are_valid, combinations, is_covered, is_within }
@@ -22,9 +22,17 @@ pub data Outline {
   goal: Goal,
   unblocked: Plan,
   survey: Survey? = none,
-  undivided: Piece? = none,
+  undivided: Sketch? = none,
   divisions: List<Division> = [],
   compared: Size = 0,
+}
+
+// A plan whose pieces are only sketched. If the hull is divided, `parts` says into how many for
+// each field.
+pub data Proposal { sketches: List<Sketch>, parts: List<Size> = [] }
+
+pub fn Proposal.capped_size(self) -> Count {
+  capped_sum(@sketches.map(sketch => capped(sketch.size())))
 }
 
 pub spec fn Outline.is_valid(self, tags: [Tag]) -> Bool {
@@ -34,9 +42,9 @@ pub spec fn Outline.is_valid(self, tags: [Tag]) -> Bool {
       and (every key: List<u64> {
         if in_sets(@goal.sets, key) { is_within(survey.hull.prefixes, key) }
       })
-      and (if @undivided is some(piece) {
-        piece.is_sound(@goal.sets, @goal.rule, survey.hull, survey.later, tags)
-          and piece.covers(@goal.sets, survey.hull.prefixes)
+      and (if @undivided is some(sketch) {
+        sketch.layout.is_sound(@goal.sets, @goal.rule, survey.hull, survey.later, tags)
+          and sketch.layout.covers(@goal.sets, survey.hull.prefixes)
       })
       and every division in @divisions {
         is_division_of(division, @goal.sets, survey.hull.prefixes)
@@ -44,24 +52,21 @@ pub spec fn Outline.is_valid(self, tags: [Tag]) -> Bool {
   }
 }
 
-// The plan's pieces are sound, and between them match every key in the goal's sets.
-spec fn is_sketch_for(plan: Plan, goal: Goal, survey: Survey, tags: [Tag]) -> Bool {
-  identical(plan.tags, goal.tags)
-    and plan.pieces.size > 0
-    and (every piece in plan.pieces {
-      piece.is_sound(goal.sets, goal.rule, survey.hull, survey.later, tags)
+// The layouts are sound, and between them match every key in the goal's sets.
+spec fn are_layouts_for(layouts: [Layout], goal: Goal, survey: Survey, tags: [Tag]) -> Bool {
+  layouts.size > 0
+    and (every layout in layouts {
+      layout.is_sound(goal.sets, goal.rule, survey.hull, survey.later, tags)
     })
     and every key: List<u64> {
       if in_sets(goal.sets, key) {
-        any piece in plan.pieces { is_covered(piece.choices, key) }
+        any layout in layouts { is_covered(layout.choices, key) }
       }
     }
 }
 
-pub spec fn Outline.has_sketch(self, sketch: Plan?, tags: [Tag]) -> Bool {
-  if sketch is some(plan) {
-    @survey is some(survey) and is_sketch_for(plan, @goal, survey, tags)
-  }
+pub spec fn Outline.has_layouts(self, layouts: [Layout], tags: [Tag]) -> Bool {
+  @survey is some(survey) and are_layouts_for(layouts, @goal, survey, tags)
 }
 
 // Returns the shortest of these plans: the plain one, one that uses the tags, one that also blocks,
@@ -78,7 +83,7 @@ pub fn shortest_plan(goal: Goal, draft: Draft, tags: [Tag]) -> Plan {
   }
 
   outline = Outline.of(goal, draft, tags).narrowed(tags).weighed(tags)
-  plan = outline.finish(outline.sketch(tags), tags)
+  plan = outline.finish(outline.proposal(tags), tags)
 
   // A piece only blocks keys that the rule doesn't accept, so the pieces can't get in each other's
   // way.
@@ -121,7 +126,7 @@ pub fn Outline.of(untagged: Goal, draft: Draft, tags: [Tag]) -> Outline {
   if unblocked.size() is some(size) and size <= 2 { return Outline { goal, unblocked } }
 
   prefixes = goal.sets.map(set => set.hull() else panic("no set is empty"))
-  var survey = Survey.of(goal.sets, Region { prefixes, tags: goal.tags }, plain.pieces[0])
+  var survey = Survey.of(goal.sets, Region { prefixes, tags: goal.tags }, plain.pieces[0].layout)
   if not survey.is_promising() { return Outline { goal, unblocked } }
 
   near = draft.near(survey.hull)
@@ -163,62 +168,70 @@ pub fn Outline.weighed(take self, tags: [Tag]) -> Outline {
   self
 }
 
-// Returns the plan that looks shortest, if that isn't the unblocked one. Its prices may be
-// estimates, so its rows can't be listed.
-pub fn Outline.sketch(self, tags: [Tag]) -> Plan? {
+// Returns the proposal that looks shortest, if it looks shorter than the unblocked plan.
+pub fn Outline.proposal(self, tags: [Tag]) -> Proposal? {
   proved require @is_valid(tags)
-  claim @has_sketch(result, tags)
+  claim if result is some(best) { @has_layouts(best.sketches.map(each => each.layout), tags) }
 
   survey = try @survey
-  var best: Plan? = none, limit = capped(@unblocked.size())
-  if @undivided is some(piece) { best = Plan { pieces: [piece], tags: @goal.tags } }
+  var best: Proposal? = none, limit = capped(@unblocked.size())
+  if @undivided is some(sketch) { best = Proposal { sketches: [sketch] } }
 
   for division in @divisions {
-    if best is some(plan) { limit = capped(plan.size()) }
-    best = divided_plan(@goal, division, survey, tags, limit) else continue
+    if best is some(proposal) { limit = proposal.capped_size() }
+    best = divided(@goal, division, survey, tags, limit) else continue
   }
 
   best
 }
 
-// Counts the sketch's rows exactly, and returns it if it's still the shorter.
-pub fn Outline.finish(self, take sketch: Plan?, tags: [Tag]) -> Plan {
-  proved require @is_valid(tags) and @has_sketch(sketch, tags)
+// Counts the proposal's rows exactly, and returns it as a plan if it's still the shorter.
+pub fn Outline.finish(self, best: Proposal?, tags: [Tag]) -> Plan {
+  proved require @is_valid(tags)
+  proved require if best is some(proposal) {
+    @has_layouts(proposal.sketches.map(each => each.layout), tags)
+  }
+
   claim result.row_count() <= @unblocked.row_count()
   claim identical(result, @unblocked)
-    or (@has_sketch(result, tags) and result.can_list(@goal, tags))
+    or (@has_layouts(result.pieces.map(each => each.layout), tags)
+      and identical(result.tags, @goal.tags)
+      and result.can_list(@goal, tags))
 
   limit = capped(@unblocked.size())
-  var plan = sketch else return @unblocked
-  plan.pieces = plan.pieces.map(piece => piece.counted(tags, limit))
+  proposal = best else return @unblocked
+  pieces = proposal.sketches.map(sketch => sketch.counted(tags, limit))
+  plan = Plan { pieces, tags: @goal.tags, parts: proposal.parts }
   if plan.size() is some(size) and size < limit { plan } else { @unblocked }
 }
 
-fn divided_plan(goal: Goal, division: Division, whole: Survey, tags: [Tag], limit: Count) -> Plan? {
+fn divided(goal: Goal, division: Division, whole: Survey, tags: [Tag], limit: Count) -> Proposal? {
   proved require whole.is_valid(goal.sets.size, tags)
     and is_division_of(division, goal.sets, whole.hull.prefixes)
   proved require every key: List<u64> {
     if in_sets(goal.sets, key) { is_within(whole.hull.prefixes, key) }
   }
 
-  claim if result is some(plan) { is_sketch_for(plan, goal, whole, tags) }
+  claim if result is some(proposal) {
+    are_layouts_for(proposal.sketches.map(each => each.layout), goal, whole, tags)
+  }
 
   hulls = combinations(division)
   prove every key: List<u64> {
     if in_sets(goal.sets, key) { is_covered(division, key) }
   }
 
-  var pieces = List<Piece>(), left = limit
+  var sketches = List<Sketch>(), left = limit
   for at, prefixes in hulls {
-    invariant pieces.size == at and every done, piece in pieces {
-      piece.is_sound(goal.sets, goal.rule, whole.hull, whole.later, tags)
-        and piece.covers(goal.sets, hulls[done])
+    invariant sketches.size == at and every done, sketch in sketches {
+      sketch.layout.is_sound(goal.sets, goal.rule, whole.hull, whole.later, tags)
+        and sketch.layout.covers(goal.sets, hulls[done])
     }
 
-    piece = try whole.sketch_part(prefixes, goal.sets, goal.rule, tags, left)
-    left = try Count.of(left - try piece.size())
-    pieces.push(piece)
+    sketch = try whole.sketch_part(prefixes, goal.sets, goal.rule, tags, left)
+    left = try Count.of(left - try sketch.size())
+    sketches.push(sketch)
   }
 
-  Plan { pieces, tags: goal.tags, parts: division.map(prefixes => prefixes.size) }
+  Proposal { sketches, parts: division.map(prefixes => prefixes.size) }
 }

@@ -2,7 +2,7 @@
 
 import ./counts { Count }
 import ./drafts { Draft }
-import ./pieces { Piece }
+import ./pieces { Layout, Piece }
 import ./prefixes { Prefix }
 import ./rows {
   Region, Row, any_holds, are_valid, combinations, decide, is_covered, is_pick_from,
@@ -55,7 +55,7 @@ pub spec fn Plan.decide(self, goal: Goal, tags: [Tag], key: [u64], otherwise: In
 
 pub spec fn any_blocks(pieces: [Piece], tags: [Tag], key: [u64]) -> Bool {
   opaque
-  any piece in pieces { piece.blocker.blocks(piece.holes, tags, key) }
+  any piece in pieces { piece.layout.blocks(tags, key) }
 }
 
 // The outcome that a key gets from the first piece that blocks it.
@@ -65,7 +65,7 @@ pub spec fn blocked_outcome(pieces: [Piece], tags: [Tag], key: [u64]) -> Int? {
   if any_blocks(rest, tags, key) {
     blocked_outcome(rest, tags, key)
   } else {
-    last.blocker.later.outcome(tags, key)
+    last.layout.later_outcome(tags, key)
   }
 }
 
@@ -75,14 +75,14 @@ pub spec fn Plan.matches(self, tags: [Tag], key: [u64]) -> Bool {
 }
 
 spec fn any_matches(pieces: [Piece], wanted: [Size], tags: [Tag], key: [u64]) -> Bool {
-  has_tags(tags, wanted, key) and any piece in pieces { is_covered(piece.choices, key) }
+  has_tags(tags, wanted, key) and any piece in pieces { is_covered(piece.layout.choices, key) }
 }
 
 pub spec fn Plan.row_count(self) -> Int { @pieces.sum(piece => piece.row_count()) }
 
 pub spec fn Plan.is_inside(self, outer: [Prefix]) -> Bool {
   opaque
-  every piece in @pieces { piece.is_inside(outer) }
+  every piece in @pieces { piece.layout.is_inside(outer) }
 }
 
 pub spec fn Plan.can_list(self, goal: Goal, tags: [Tag]) -> Bool {
@@ -200,7 +200,9 @@ pub fn Plan.rows(self, goal: Goal, tags: [Tag]) -> List<Row> {
         }
     }
 
-    rows.append(piece.blocker.rows(piece.holes, piece.prices, tags))
+    if piece.layout.blocker is some(blocker) {
+      rows.append(blocker.rows(piece.layout.holes, piece.prices, tags))
+    }
   }
 
   for at, piece in @pieces {
@@ -220,7 +222,7 @@ pub fn Plan.rows(self, goal: Goal, tags: [Tag]) -> List<Row> {
       }
     }
 
-    rows.append(matching_rows(piece.choices, @tags, goal))
+    rows.append(matching_rows(piece.layout.choices, @tags, goal))
   }
 
   rows
@@ -256,12 +258,15 @@ fn matching_rows(choices: [List<Prefix>], wanted: [Size], goal: Goal) -> List<Ro
 
 pub fn plain_plan(goal: Goal) -> Plan {
   claim result.tags == goal.tags and result.pieces.size == 1
-  claim identical(result.pieces[0], Piece { choices: result.pieces[0].choices })
+  claim identical(result.pieces[0], Piece {
+    layout: Layout { choices: result.pieces[0].layout.choices },
+  })
+
   claim every key: List<u64> {
-    is_covered(result.pieces[0].choices, key) == in_sets(goal.sets, key)
+    is_covered(result.pieces[0].layout.choices, key) == in_sets(goal.sets, key)
   }
 
-  claim goal.expands_to(result.pieces[0].choices)
+  claim goal.expands_to(result.pieces[0].layout.choices)
   claim every outer: List<Prefix> {
     if goal.is_inside(outer) { result.is_inside(outer) }
   }
@@ -277,7 +282,7 @@ pub fn plain_plan(goal: Goal) -> Plan {
     product_follows_sizes(choices, others)
   }
 
-  Plan { pieces: [Piece { choices }], tags: goal.tags }
+  Plan { pieces: [Piece { layout: Layout { choices } }], tags: goal.tags }
 }
 
 // Returns a plan that takes at most one row, and matches the whole of the goal's hull.
@@ -289,7 +294,7 @@ pub fn hull_plan(goal: Goal) -> Plan {
 
   choices = goal.sets.map(set => if set.hull() is some(hull) { [hull] } else { List<Prefix>() })
   proof product_of_ones(choices)
-  Plan { pieces: [Piece { choices }], tags: goal.tags }
+  Plan { pieces: [Piece { layout: Layout { choices } }], tags: goal.tags }
 }
 
 // Returns how many rows plain prefix expansion takes, or none if that's too many for an Int.

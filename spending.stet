@@ -202,20 +202,21 @@ fn costs_in(plan: Plan, goal: Goal, tags: [Tag]) -> List<FieldCost> {
   by_size = plan.pieces.sorted_by(piece => capped(piece.size()))
   typical = by_size[by_size.size / 2]
   var prices = List.filled(goal.sets.size, Map<Prefix, Count>())
-  for at, hole in typical.holes { prices[hole.field][hole.prefix] = typical.prices[at] }
+  for at, hole in typical.layout.holes { prices[hole.field][hole.prefix] = typical.prices[at] }
 
   List.filled_by(goal.sets.size, field => {
     blocking_rows = capped_sum(prices[field].values())
-    planned = CoverCost { prefixes: typical.choices[field].size, blocking_rows }
-    parts = plan.parts.get(field) else 1
-    if typical.holes.is_empty() or blocking_rows == 0 {
-      return FieldCost { planned, alone: planned, parts }
-    }
+    planned = CoverCost { prefixes: typical.layout.choices[field].size, blocking_rows }
 
     // With nothing to multiply its prefixes, the field wouldn't block any other holes.
-    hull = typical.blocker.hull.prefixes[field]
-    cover = PricedField { set: goal.sets[field], hull, prices: prices[field] }.cheapest_cover(1)
-    FieldCost { planned, alone: cover.cost(), parts }
+    alone = if blocking_rows > 0 and typical.layout.blocker is some(blocker) {
+      hull = blocker.hull.prefixes[field]
+      PricedField { set: goal.sets[field], hull, prices: prices[field] }.cheapest_cover(1).cost()
+    } else {
+      planned
+    }
+
+    FieldCost { planned, alone, parts: plan.parts.get(field) else 1 }
   })
 }
 

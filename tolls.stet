@@ -7,7 +7,7 @@ import ./divisions { Division }
 import ./drafts { Draft }
 import ./holes { holes_per_batch }
 import ./later { Later, most_looks }
-import ./pieces { Piece, Survey }
+import ./pieces { Sketch, Survey }
 import ./planning { Outline, shortest_plan }
 import ./plans { Goal, Plan }
 import ./prefixes { Prefix }
@@ -84,12 +84,12 @@ pub fn paid_plan(goal: Goal, draft: Draft, tags: [Tag], edit work: Work) -> Plan
     }
   }
 
-  sketch = outline.sketch(tags)
-  if sketch is some(plan) {
-    for piece in plan.pieces { pay_for_counting(piece, limit, tags, edit work) }
+  best = outline.proposal(tags)
+  if best is some(proposal) {
+    for sketch in proposal.sketches { pay_for_counting(sketch, limit, tags, edit work) }
   }
 
-  outline.finish(sketch, tags)
+  outline.finish(best, tags)
 }
 
 fn prefixes_and_holes(set: ValueSet) -> Count {
@@ -129,7 +129,7 @@ fn pay_for_division(
     part = whole.part(prefixes, sets, tags)
     if not part.is_promising() { continue }
 
-    limit_of_part = min(limit, capped(part.plain.size()))
+    limit_of_part = min(limit, capped(part.plain.size_with([])))
     work.spend(2, Chore.compare_with_rule.cost(whole.later.runs.size, sets.size))
     pay_for_samples(part, tags, edit work)
     pay_for_piece(part.narrowed(sets, tags), limit_of_part, tags, edit work)
@@ -140,7 +140,7 @@ fn pay_for_division(
 fn pay_for_samples(survey: Survey, tags: [Tag], edit work: Work) {
   proved require survey.is_valid(survey.holes.size, tags)
 
-  limit = capped(survey.plain.size())
+  limit = capped(survey.plain.size_with([]))
   for field, holes in survey.holes {
     sample = survey.sample(field, tags) else continue
     work.spend(Chore.compare_with_rule.cost(survey.later.runs.size, survey.holes.size))
@@ -274,25 +274,23 @@ fn pay_for_few(
 }
 
 // A piece's rows are found twice, once to count them and once to list them.
-fn pay_for_counting(piece: Piece, limit: Count, tags: [Tag], edit work: Work) {
-  proved require piece.can_count(piece.choices.size, tags)
+fn pay_for_counting(sketch: Sketch, limit: Count, tags: [Tag], edit work: Work) {
+  proved require sketch.layout.can_count(sketch.layout.choices.size, tags)
 
-  if piece.holes.is_empty() { return }
-
-  field_count = piece.choices.size
+  blocker = sketch.layout.blocker else return
+  field_count = sketch.layout.choices.size
   var holes = List.filled(field_count, List<Prefix>())
-  for hole in piece.holes { holes[hole.field].push(hole.prefix) }
+  for hole in sketch.layout.holes { holes[hole.field].push(hole.prefix) }
 
-  work.spend(2, Chore.repeat_for_hole.cost(capped_sum(piece.prices), field_count))
+  work.spend(2, Chore.repeat_for_hole.cost(capped_sum(sketch.estimates), field_count))
   for field, prefixes in holes {
     if prefixes.is_empty() { continue }
-    blocker = piece.blocker
     for _ in 0..2 {
       if prefixes.size <= few_holes {
         pay_for_few(blocker.later, blocker.hull, field, prefixes, limit, tags, edit work)
       }
 
-      if piece.holes.size <= holes_per_batch { continue }
+      if sketch.layout.holes.size <= holes_per_batch { continue }
       for run in blocker.later.runs {
         passes = passes_to_each(run, field, prefixes) + min(prefixes.size, depth_of_holes)
         work.spend(Chore.pass_down.cost(passes, field_count))

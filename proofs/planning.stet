@@ -3,8 +3,8 @@ part of planning
 // Whichever piece blocks a key, it gets its later outcome.
 proof fn holes_give_later_outcome(pieces: [Piece], later: Later, tags: [Tag], key: [u64]) {
   require every piece in pieces {
-    if piece.blocker.blocks(piece.holes, tags, key) {
-      piece.blocker.later.outcome(tags, key) == later.outcome(tags, key)
+    if piece.layout.blocks(tags, key) {
+      piece.layout.later_outcome(tags, key) == later.outcome(tags, key)
     }
   }
 
@@ -19,7 +19,8 @@ proof fn holes_give_later_outcome(pieces: [Piece], later: Later, tags: [Tag], ke
 }
 
 proof fn sketch_is_right(plan: Plan, goal: Goal, survey: Survey, tags: [Tag], key: List<u64>) {
-  require is_sketch_for(plan, goal, survey, tags) and identical(survey.hull.tags, goal.tags)
+  require are_layouts_for(plan.pieces.map(each => each.layout), goal, survey, tags)
+  require identical(plan.tags, goal.tags) and identical(survey.hull.tags, goal.tags)
   claim if any_blocks(plan.pieces, tags, key) {
     survey.hull.holds(tags, key)
       and not goal.accepts(tags, key)
