@@ -1,17 +1,20 @@
-// Finds ways to divide a rule's hull into pieces that are planned apart.
+// Finds ways to divide a rule's hull into pieces that are planned apart, and tries them.
 //
 // A hole is blocked across the whole hull, so it repeats the later rows there, even those that lie
 // between the rule's values in another field. A rule for TCP or UDP would repeat every rule for
 // ICMP. A piece only repeats the rows that reach it.
 
-import ./counts { Count }
+import ./counts { Count, capped, capped_sum }
 import ./covers { fewest_rows }
-import ./pieces { Sketch, Survey }
+import ./pieces { Layout, Sketch }
+import ./plans { Goal }
 import ./prefixes { Prefix }
-import ./rows { Region }
+import ./rows { Region, combinations, is_covered, is_within }
 import ./runs { Run, are_valid_runs }
+import ./surveys { Shortlist }
 import ./tags { Tag }
-import ./values { ValueSet, in_prefixes }
+import ./values { ValueSet, in_prefixes, in_sets }
+import ./work { Work }
 
 // Each piece is compared with the later rows, so this limits how much slower a rule can be to plan.
 pub const most_pieces = 64
@@ -22,6 +25,31 @@ const few_parts = 8
 
 // Prefixes for each field. There's a piece for each way to pick one from every field.
 pub type Division = List<List<Prefix>>
+
+// A plan whose pieces are only sketched. If the hull is divided, `parts` says into how many for
+// each field.
+pub data Proposal { sketches: List<Sketch>, parts: List<Size> = [] }
+
+pub spec fn Proposal.layouts(self) -> [Layout] { @sketches.map(sketch => sketch.layout) }
+
+// The layouts are sound, and between them match every key in the goal's sets.
+pub spec fn are_layouts_for(layouts: [Layout], goal: Goal, whole: Shortlist, tags: [Tag]) -> Bool {
+  layouts.size > 0
+    and (every layout in layouts {
+      layout.is_sound(goal.sets, goal.rule, whole.outline.hull, whole.later, tags)
+    })
+    and every key: List<u64> {
+      if in_sets(goal.sets, key) {
+        any layout in layouts { is_covered(layout.choices, key) }
+      }
+    }
+}
+
+spec fn is_shortlist_for(whole: Shortlist, goal: Goal, tags: [Tag]) -> Bool {
+  whole.is_of(goal.sets, tags) and every key: List<u64> {
+    if in_sets(goal.sets, key) { is_within(whole.outline.hull.prefixes, key) }
+  }
+}
 
 pub spec fn is_division_of(division: [List<Prefix>], sets: [ValueSet], hull: [Prefix]) -> Bool {
   division.size == sets.size == hull.size and every field in 0..sets.size {
@@ -36,28 +64,20 @@ spec fn are_parts_of(parts: [Prefix], set: ValueSet, outer: Prefix) -> Bool {
 }
 
 // Returns the divisions that are worth trying: each field by itself, and several together.
-// `undivided` is the piece that's been sketched for the whole hull, if any was short enough.
+// `undivided` is the sketch for the whole hull, if any was short enough.
 pub fn divisions_of(
   sets: [ValueSet],
-  survey: Survey,
+  whole: Shortlist,
   undivided: Sketch?,
   tags: [Tag],
 ) -> List<Division> {
-  proved require survey.is_valid(sets.size, tags)
-  claim every division in result { is_division_of(division, sets, survey.hull.prefixes) }
+  proved require whole.is_of(sets, tags)
+  claim every division in result { is_division_of(division, sets, whole.outline.hull.prefixes) }
 
-  // Dividing only helps by making holes cheaper, and none can take less than a row. With few
-  // later rows, it's quicker to look for divisions than to rule them out.
-  hull = survey.hull
-  if undivided is some(sketch)
-      and survey.later.runs.size > sketch.layout.holes.size
-      and sketch.estimates.all(price => price == 1)
-      and sketch.size() is some(size)
-      and size <= fewest_rows(sets, hull.prefixes) {
-    return []
-  }
+  if undivided is some(sketch) and rules_out_dividing(sketch, sets, whole) { return [] }
 
-  reaches = survey.later.runs.map(run => reach_of(run, survey.holes))
+  hull = whole.outline.hull
+  reaches = whole.later.runs.map(run => reach_of(run, whole.outline.promising))
   var divided = List<(Size, List<Prefix>)>()
   for field, set in sets {
     invariant every each in divided {
@@ -66,18 +86,18 @@ pub fn divisions_of(
         and are_parts_of(each.1, sets[each.0], hull.prefixes[each.0])
     }
 
-    if parts_for(field, set, survey, reaches, tags) is some(parts) and parts.size > 1 {
+    if parts_for(field, set, whole, reaches, tags) is some(parts) and parts.size > 1 {
       divided.push((field, parts))
     }
   }
 
-  whole = hull.prefixes.map(prefix => List.filled(1, prefix))
-  var divisions = List<Division>(), together = copy whole, count = 1
+  unsplit = hull.prefixes.map(prefix => List.filled(1, prefix))
+  var divisions = List<Division>(), together = copy unsplit, count = 1
   for (field, parts) in divided.sorted_by(each => each.1.size) {
     invariant 1 <= count <= most_pieces and is_division_of(together, sets, hull.prefixes)
     invariant every division in divisions { is_division_of(division, sets, hull.prefixes) }
 
-    var alone = copy whole
+    var alone = copy unsplit
     alone[field] = parts
     divisions.push(alone)
     if count * parts.size > most_pieces { continue }
@@ -88,6 +108,17 @@ pub fn divisions_of(
   }
 
   divisions
+}
+
+// Dividing only helps by making holes cheaper, and none can take less than a row.
+fn rules_out_dividing(undivided: Sketch, sets: [ValueSet], whole: Shortlist) -> Bool {
+  proved require sets.size == whole.outline.field_count()
+
+  // With few later rows, it's quicker to look for divisions than to rule them out.
+  if whole.later.runs.size <= undivided.layout.holes.size { return false }
+  if undivided.estimates.any(price => price != 1) { return false }
+
+  undivided.size() is some(size) and size <= fewest_rows(sets, whole.outline.hull.prefixes)
 }
 
 // Says enough of some fields to tell whether there's any but a given one.
@@ -119,23 +150,24 @@ fn reach_of(run: Run, holes: [List<Prefix>]) -> Reach {
 fn parts_for(
   field: Size,
   set: ValueSet,
-  survey: Survey,
+  whole: Shortlist,
   reaches: [Reach],
   tags: [Tag],
 ) -> List<Prefix>? {
-  proved require survey.is_valid(survey.holes.size, tags)
-    and field < survey.holes.size
-    and reaches.size == survey.later.runs.size
-  claim if result is some(parts) { are_parts_of(parts, set, survey.hull.prefixes[field]) }
+  proved require whole.is_valid(tags)
+    and field < whole.outline.field_count()
+    and reaches.size == whole.later.runs.size
+  claim if result is some(parts) { are_parts_of(parts, set, whole.outline.hull.prefixes[field]) }
 
-  if survey.plain.choices[field].size < 2 { return none }
+  hull = whole.outline.hull
+  if whole.outline.plain.choices[field].size < 2 { return none }
 
   // Dividing is only of use against the rows that make another field's holes dear.
   var uneven = List<Run>(), places = Set<Prefix>()
   var uneven_rows: Count = 0, spanning_rows: Count = 0, rows_in_every_hole: Count = 0
-  for at, run in survey.later.runs {
+  for at, run in whole.later.runs {
     if not reaches[at].hits.has_any_but(field) { continue }
-    if not run.spans(survey.hull, field, tags) {
+    if not run.spans(hull, field, tags) {
       // Bare rows with the same prefix in this field call for the same parts, so one will do.
       if not run.is_bare_row() or places.add(run.bounds().prefixes[field]) { uneven.push(run) }
       uneven_rows = uneven_rows.saturating_add(run.size())
@@ -149,11 +181,11 @@ fn parts_for(
   }
 
   most = (uneven_rows / max(spanning_rows, 1)).clamp(few_parts, most_pieces)
-  parts = try parts_of(set, survey.hull.prefixes[field], survey.hull, field, uneven, tags, most)
+  parts = try parts_of(set, hull.prefixes[field], hull, field, uneven, tags, most)
 
   // Blocking can't pay if each part would repeat more rows than its plain expansion takes.
   repeats = rows_in_every_hole.saturating_mul(parts.size)
-  if survey.plain.size_with([]) is some(size) and repeats >= size { none } else { parts }
+  if whole.outline.plain_size() is some(size) and repeats >= size { none } else { parts }
 }
 
 // Halves a prefix in one field until the runs treat each part's values alike, or the set has them
@@ -186,4 +218,99 @@ fn parts_of(
   // allow(deep-input): each level halves the prefix, so there are at most 65.
   lower = try parts_of(set, lower_half, hull, field, uneven, tags, most)
   lower + try parts_of(set, upper_half, hull, field, uneven, tags, most - lower.size)
+}
+
+// Returns the proposal that looks shortest, or none if none looks to be within the limit.
+pub fn best_proposal(
+  goal: Goal,
+  whole: Shortlist,
+  take undivided: Sketch?,
+  divisions: [Division],
+  tags: [Tag],
+  limit: Count,
+) -> Proposal? {
+  proved require is_shortlist_for(whole, goal, tags)
+  proved require if undivided is some(sketch) {
+    are_layouts_for([sketch.layout], goal, whole, tags)
+  }
+
+  proved require every division in divisions {
+    is_division_of(division, goal.sets, whole.outline.hull.prefixes)
+  }
+
+  claim if result is some(best) { are_layouts_for(best.layouts(), goal, whole, tags) }
+
+  var best: Proposal? = none
+  if take undivided is some(sketch) { best = Proposal { sketches: [sketch] } }
+
+  for division in divisions {
+    to_beat = if best is some(proposal) { proposal.capped_size() } else { limit }
+    best = sketch_division(division, goal, whole, tags, to_beat) else continue
+  }
+
+  best
+}
+
+fn Proposal.capped_size(self) -> Count {
+  capped_sum(@sketches.map(sketch => capped(sketch.size())))
+}
+
+// Gives up as soon as the pieces reach the limit between them.
+fn sketch_division(
+  division: Division,
+  goal: Goal,
+  whole: Shortlist,
+  tags: [Tag],
+  limit: Count,
+) -> Proposal? {
+  proved require is_shortlist_for(whole, goal, tags)
+    and is_division_of(division, goal.sets, whole.outline.hull.prefixes)
+  claim if result is some(proposal) { are_layouts_for(proposal.layouts(), goal, whole, tags) }
+
+  hulls = combinations(division)
+  prove every key: List<u64> {
+    if in_sets(goal.sets, key) { is_covered(division, key) }
+  }
+
+  var sketches = List<Sketch>(), left = limit
+  for at, prefixes in hulls {
+    invariant sketches.size == at and every done, sketch in sketches {
+      sketch.layout.is_sound(goal.sets, goal.rule, whole.outline.hull, whole.later, tags)
+        and sketch.layout.covers(goal.sets, hulls[done])
+    }
+
+    sketch = try sketch_piece(prefixes, goal, whole, tags, left)
+    left = try Count.of(left - try sketch.size())
+    sketches.push(sketch)
+  }
+
+  Proposal { sketches, parts: division.map(prefixes => prefixes.size) }
+}
+
+fn sketch_piece(
+  prefixes: [Prefix],
+  goal: Goal,
+  whole: Shortlist,
+  tags: [Tag],
+  limit: Count,
+) -> Sketch? {
+  proved require whole.is_of(goal.sets, tags) and prefixes.size == goal.sets.size
+  proved require every field, prefix in prefixes {
+    whole.outline.hull.prefixes[field].contains(prefix)
+  }
+
+  claim if result is some(sketch) {
+    sketch.layout.is_sound(goal.sets, goal.rule, whole.outline.hull, whole.later, tags)
+      and sketch.layout.covers(goal.sets, prefixes)
+  }
+
+  outline = whole.outline.part(prefixes, goal.sets)
+  if not outline.is_promising() { return outline.plain_sketch(limit) }
+
+  var prepaid = Work.unlimited()
+  shortlist = Shortlist.of(outline, whole.later, goal.sets, tags, edit prepaid) catch _ {
+    panic("the work has no limit")
+  }
+
+  shortlist.sketch(goal.sets, goal.rule, tags, limit)
 }

@@ -18,7 +18,7 @@ const looks_per_row = 8
 const spare_rows = 8
 
 // A key that none of the rows holds gets the fallback.
-pub data Later { runs: List<Run> = [], fallback: Int? = none }
+pub data Later { runs: List<Run>, fallback: Int? = none }
 
 pub spec fn Later.outcome(self, tags: [Tag], key: [u64]) -> Int? {
   decide(rows_in(@runs), tags, key, @fallback)

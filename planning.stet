@@ -1,76 +1,55 @@
-// Works out the plan for one rule, given the rows of the rules after it. It takes several steps, so
-// that trimming can pay for each from what the last one found.
+// Works out the plan for one rule, given the rows of the rules after it.
+//
+// A rule's *hull* is the smallest prefix in each field that holds all of its values, and a *hole*
+// is a prefix in the hull that has none of them. The rule can expand around a hole, or *block* it
+// by repeating the later rules' rows there. The hull is planned as one *piece*, and perhaps also
+// divided into several. Each stage of a piece has its own type, and is made from the one before:
+//
+//   Outline    The piece's hull, and the holes that could be worth blocking.     surveys.stet
+//   Survey     That, with the later rows that matter there (a `Later`).          surveys.stet
+//   Shortlist  Just the holes that a sample of those rows hasn't ruled out.      surveys.stet
+//   Sketch     The chosen prefixes and holes (a `Layout`), at estimated prices.  pieces.stet
+//   Piece      The same layout, with each hole's rows counted exactly.           pieces.stet
+//
+// A `Proposal` has a sketch for each piece (divisions.stet), and only the shortest is counted, to
+// make a `Plan` (plans.stet). No row is listed until then. A layout's `Blocker` finds the rows for
+// its holes (holes.stet), first to count them and later to list them.
+//
+// Trimming pays for each stage on the way, as tolls.stet explains.
 
 part proofs/planning
 
-import ./counts { Count, capped, capped_sum }
-import ./divisions { Division, divisions_of, is_division_of }
+import ./counts { Count, capped }
+import ./divisions { Proposal, are_layouts_for, best_proposal, divisions_of }
 import ./drafts { Draft }
 import ./later { Later }
-import ./pieces { Layout, Piece, Sketch, Survey }
+import ./pieces { Piece }
 import ./plans { Goal, Plan, any_blocks, blocked_outcome, plain_plan }
 import ./prefixes { Prefix }
-import ./rows { Region, are_valid, combinations, is_covered, is_within }
+import ./rows { Region, are_valid }
 import ./runs { runs_are_valid_if_rows_are }
+import ./surveys { Outline, Shortlist }
 import ./tags { Tag }
-import ./values { in_sets }
-
-// The goal with its tags, its best plan that blocks nothing, and the ways that it might do better.
-// `undivided` is the whole hull as one piece, if that looks shorter. `compared` counts the later
-// runs that were looked at.
-pub data Outline {
-  goal: Goal,
-  unblocked: Plan,
-  survey: Survey? = none,
-  undivided: Sketch? = none,
-  divisions: List<Division> = [],
-  compared: Size = 0,
+import ./tolls {
+  Chore, pay_for_counting, pay_for_covers, pay_for_divisions, pay_for_outline, pay_for_piece,
 }
-
-// A plan whose pieces are only sketched. If the hull is divided, `parts` says into how many for
-// each field.
-pub data Proposal { sketches: List<Sketch>, parts: List<Size> = [] }
-
-pub fn Proposal.capped_size(self) -> Count {
-  capped_sum(@sketches.map(sketch => capped(sketch.size())))
-}
-
-pub spec fn Outline.is_valid(self, tags: [Tag]) -> Bool {
-  if @survey is some(survey) {
-    survey.is_of(@goal.sets, tags)
-      and identical(survey.hull.tags, @goal.tags)
-      and (every key: List<u64> {
-        if in_sets(@goal.sets, key) { is_within(survey.hull.prefixes, key) }
-      })
-      and (if @undivided is some(sketch) {
-        sketch.layout.is_sound(@goal.sets, @goal.rule, survey.hull, survey.later, tags)
-          and sketch.layout.covers(@goal.sets, survey.hull.prefixes)
-      })
-      and every division in @divisions {
-        is_division_of(division, @goal.sets, survey.hull.prefixes)
-      }
-  }
-}
-
-// The layouts are sound, and between them match every key in the goal's sets.
-spec fn are_layouts_for(layouts: [Layout], goal: Goal, survey: Survey, tags: [Tag]) -> Bool {
-  layouts.size > 0
-    and (every layout in layouts {
-      layout.is_sound(goal.sets, goal.rule, survey.hull, survey.later, tags)
-    })
-    and every key: List<u64> {
-      if in_sets(goal.sets, key) {
-        any layout in layouts { is_covered(layout.choices, key) }
-      }
-    }
-}
-
-pub spec fn Outline.has_layouts(self, layouts: [Layout], tags: [Tag]) -> Bool {
-  @survey is some(survey) and are_layouts_for(layouts, @goal, survey, tags)
-}
+import ./work { Work }
 
 // Returns the shortest of these plans: the plain one, one that uses the tags, one that also blocks,
 // and some that divide the hull first. `draft` has the later rules' rows.
+pub fn paid_plan(goal: Goal, draft: Draft, tags: [Tag], edit work: Work) -> Plan {
+  proved require goal.tags.is_empty() and are_valid(draft.listed(), goal.sets.size, tags)
+  claim never panics except ["deep recursion"]
+  claim terminates
+  claim if not work.is_limited { succeeds }
+
+  // A limit can stop the planner, but can't change the plan.
+  claim if succeeds { identical(result, shortest_plan(goal, draft, tags)) }
+
+  plan_in_stages(goal, draft, tags, edit work)
+}
+
+// The same plan, with no limit. Only proofs call this.
 pub fn shortest_plan(goal: Goal, draft: Draft, tags: [Tag]) -> Plan {
   proved require goal.tags.is_empty() and are_valid(draft.listed(), goal.sets.size, tags)
   claim never panics except ["deep recursion"]
@@ -82,156 +61,54 @@ pub fn shortest_plan(goal: Goal, draft: Draft, tags: [Tag]) -> Plan {
     if goal.is_inside(outer) { result.is_inside(outer) }
   }
 
-  outline = Outline.of(goal, draft, tags).narrowed(tags).weighed(tags)
-  plan = outline.finish(outline.proposal(tags), tags)
-
-  // A piece only blocks keys that the rule doesn't accept, so the pieces can't get in each other's
-  // way.
-  prove every key: List<u64> {
-    plan.decide(goal, tags, key, draft.outcome(tags, key))
-      == goal.decide(tags, key, draft.outcome(tags, key))
-  } by {
-    if not identical(plan, outline.unblocked) and outline.survey is some(survey) {
-      sketch_is_right(plan, outline.goal, survey, tags, key)
-    }
-  }
-
-  plan
+  var work = Work.unlimited()
+  plan_in_stages(goal, draft, tags, edit work) catch _ { panic("the work has no limit") }
 }
 
-pub fn Outline.of(untagged: Goal, draft: Draft, tags: [Tag]) -> Outline {
+fn plan_in_stages(untagged: Goal, draft: Draft, tags: [Tag], edit work: Work) -> Plan {
   proved require untagged.tags.is_empty() and are_valid(draft.listed(), untagged.sets.size, tags)
-  claim identical(result.goal, untagged.using(tags)) and result.is_valid(tags)
-  claim result.unblocked.suits(untagged, draft, tags)
-  claim result.unblocked.row_count() <= plain_plan(untagged).row_count()
-  claim if result.survey is some(survey) {
-    every key: List<u64> {
-      if survey.hull.holds(tags, key) {
-        survey.later.outcome(tags, key) == draft.outcome(tags, key)
-      }
-    }
-  }
 
-  claim if result.survey is some(survey) {
-    every outer: List<Prefix> {
-      if untagged.is_inside(outer) { survey.hull.is_inside(outer) }
-    }
-  }
-
+  prefix_counts = pay_for_outline(untagged.sets, tags, edit work)
   goal = untagged.using(tags)
   plain = plain_plan(goal)
   unblocked = if goal.tags.is_empty() { plain } else { plain_plan(untagged).or_shorter(plain) }
+  limit = capped(unblocked.size())
 
   // A plan that blocks anything has at least two rows.
-  if unblocked.size() is some(size) and size <= 2 { return Outline { goal, unblocked } }
+  if limit <= 2 { return unblocked }
 
-  prefixes = goal.sets.map(set => set.hull() else panic("no set is empty"))
-  var survey = Survey.of(goal.sets, Region { prefixes, tags: goal.tags }, plain.pieces[0].layout)
-  if not survey.is_promising() { return Outline { goal, unblocked } }
+  outline = Outline.of(goal.sets, hull_of(goal), plain.pieces[0].layout)
+  if not outline.is_promising() { return unblocked }
 
-  near = draft.near(survey.hull)
+  // Finding the later rows only goes through them a few times, and their memory has cost far more.
+  // So it can be paid for afterward.
+  near = draft.near(outline.hull)
   proof runs_are_valid_if_rows_are(near.runs, goal.sets.size, tags)
-  survey.face(near, tags)
-  Outline { goal, unblocked, survey, compared: near.runs.size }
+  work.spend(Chore.compare_with_rule.cost(draft.section_count() + near.runs.size, goal.sets.size))
+  whole = Shortlist.of(outline, near, goal.sets, tags, edit work)
+
+  pay_for_covers(whole.outline, prefix_counts, edit work)
+  pay_for_piece(whole, limit, tags, edit work)
+  undivided = whole.sketch(goal.sets, goal.rule, tags, limit)
+  divisions = divisions_of(goal.sets, whole, undivided, tags)
+
+  pay_for_divisions(divisions, whole, goal.sets, prefix_counts, limit, tags, edit work)
+  proposal = best_proposal(goal, whole, undivided, divisions, tags, limit) else return unblocked
+
+  pay_for_counting(proposal.sketches, limit, tags, edit work)
+  counted(proposal, goal, tags, limit) else unblocked
 }
 
-// Rules out the holes that are plainly too dear.
-pub fn Outline.narrowed(take self, tags: [Tag]) -> Outline {
-  proved require @is_valid(tags)
-  claim result.is_valid(tags)
-  claim identical(result.goal, old @goal) and identical(result.unblocked, old @unblocked)
-  claim if result.survey is some(survey) {
-    old @survey is some(whole)
-      and identical(survey.hull, whole.hull)
-      and survey.later.agrees_with(whole.later, whole.hull, tags)
-  }
-
-  whole = @survey.take() else return self
-  Outline { goal: @goal, unblocked: @unblocked, survey: whole.narrowed(@goal.sets, tags) }
+fn hull_of(goal: Goal) -> Region {
+  prefixes = goal.sets.map(set => set.hull() else panic("no set is empty"))
+  Region { prefixes, tags: goal.tags }
 }
 
-// Sketches the whole hull as one piece, and finds the divisions that might do better.
-pub fn Outline.weighed(take self, tags: [Tag]) -> Outline {
-  proved require @is_valid(tags)
-  claim result.is_valid(tags)
-  claim identical(result, Outline {
-    ..old self,
-    undivided: result.undivided,
-    divisions: result.divisions,
-  })
+// Counts the proposal's rows exactly, and returns it as a plan if it's still under the limit.
+fn counted(proposal: Proposal, goal: Goal, tags: [Tag], limit: Count) -> Plan? {
+  proved require every sketch in proposal.sketches { sketch.layout.can_count(goal.sets.size, tags) }
 
-  if @survey is some(survey) {
-    @undivided = survey.sketch(@goal.sets, @goal.rule, tags, capped(@unblocked.size()))
-    @divisions = divisions_of(@goal.sets, survey, @undivided, tags)
-  }
-
-  self
-}
-
-// Returns the proposal that looks shortest, if it looks shorter than the unblocked plan.
-pub fn Outline.proposal(self, tags: [Tag]) -> Proposal? {
-  proved require @is_valid(tags)
-  claim if result is some(best) { @has_layouts(best.sketches.map(each => each.layout), tags) }
-
-  survey = try @survey
-  var best: Proposal? = none, limit = capped(@unblocked.size())
-  if @undivided is some(sketch) { best = Proposal { sketches: [sketch] } }
-
-  for division in @divisions {
-    if best is some(proposal) { limit = proposal.capped_size() }
-    best = divided(@goal, division, survey, tags, limit) else continue
-  }
-
-  best
-}
-
-// Counts the proposal's rows exactly, and returns it as a plan if it's still the shorter.
-pub fn Outline.finish(self, best: Proposal?, tags: [Tag]) -> Plan {
-  proved require @is_valid(tags)
-  proved require if best is some(proposal) {
-    @has_layouts(proposal.sketches.map(each => each.layout), tags)
-  }
-
-  claim result.row_count() <= @unblocked.row_count()
-  claim identical(result, @unblocked)
-    or (@has_layouts(result.pieces.map(each => each.layout), tags)
-      and identical(result.tags, @goal.tags)
-      and result.can_list(@goal, tags))
-
-  limit = capped(@unblocked.size())
-  proposal = best else return @unblocked
   pieces = proposal.sketches.map(sketch => sketch.counted(tags, limit))
-  plan = Plan { pieces, tags: @goal.tags, parts: proposal.parts }
-  if plan.size() is some(size) and size < limit { plan } else { @unblocked }
-}
-
-fn divided(goal: Goal, division: Division, whole: Survey, tags: [Tag], limit: Count) -> Proposal? {
-  proved require whole.is_valid(goal.sets.size, tags)
-    and is_division_of(division, goal.sets, whole.hull.prefixes)
-  proved require every key: List<u64> {
-    if in_sets(goal.sets, key) { is_within(whole.hull.prefixes, key) }
-  }
-
-  claim if result is some(proposal) {
-    are_layouts_for(proposal.sketches.map(each => each.layout), goal, whole, tags)
-  }
-
-  hulls = combinations(division)
-  prove every key: List<u64> {
-    if in_sets(goal.sets, key) { is_covered(division, key) }
-  }
-
-  var sketches = List<Sketch>(), left = limit
-  for at, prefixes in hulls {
-    invariant sketches.size == at and every done, sketch in sketches {
-      sketch.layout.is_sound(goal.sets, goal.rule, whole.hull, whole.later, tags)
-        and sketch.layout.covers(goal.sets, hulls[done])
-    }
-
-    sketch = try whole.sketch_part(prefixes, goal.sets, goal.rule, tags, left)
-    left = try Count.of(left - try sketch.size())
-    sketches.push(sketch)
-  }
-
-  Proposal { sketches, parts: division.map(prefixes => prefixes.size) }
+  plan = Plan { pieces, tags: goal.tags, parts: proposal.parts }
+  if capped(plan.size()) < limit { plan } else { none }
 }

@@ -12,7 +12,7 @@ import ./hidden { find_hidden, is_report_on }
 import ./needless {
   are_all_needed, are_all_tested, depends_on, is_renumbered, needed_rows, without_unused_tags,
 }
-import ./planning { shortest_plan }
+import ./planning { paid_plan, shortest_plan }
 import ./plans { Goal, Plan, are_fresh, plain_size }
 import ./prefixes { Prefix }
 import ./rules as input {
@@ -22,7 +22,6 @@ import ./rules as input {
 import ./rows { Row, any_holds, are_in_order, are_valid, decide, product_of_sizes, rows_of_rule }
 import ./spending { choose_tags, choose_tags_within }
 import ./tags { Tag }
-import ./tolls { paid_plan }
 import ./values { ValueSet, in_ranges, in_sets }
 import ./work { Work }
 

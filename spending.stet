@@ -4,11 +4,11 @@
 import ./counts { Count, capped, capped_sum }
 import ./covers { CoverCost, PricedField }
 import ./drafts { Draft }
+import ./planning { paid_plan }
 import ./plans { Goal, Plan, are_fresh, hull_plan }
 import ./prefixes { Prefix }
 import ./rows { are_valid }
 import ./tags { Tag }
-import ./tolls { paid_plan }
 import ./work { Work }
 
 // The table without tags may be far too large to build, even when the one with tags is small. So

@@ -4,16 +4,14 @@
 
 import ./counts { Count, capped, capped_sum }
 import ./divisions { Division }
-import ./drafts { Draft }
 import ./holes { holes_per_batch }
 import ./later { Later, most_looks }
-import ./pieces { Sketch, Survey }
-import ./planning { Outline, shortest_plan }
-import ./plans { Goal, Plan }
+import ./pieces { Sketch }
 import ./prefixes { Prefix }
 import ./prices { few_holes, few_rows }
-import ./rows { Region, are_valid, combinations }
+import ./rows { Region, combinations }
 import ./runs { Run }
+import ./surveys { Outline, Shortlist, Survey }
 import ./tags { Tag }
 import ./values { ValueSet }
 import ./work { Work }
@@ -29,7 +27,7 @@ const most_rounds = 64
 
 // What the planner does to a later run takes so many steps, and so many more for each field. A run
 // is passed down, in the division of a list of holes, to each part of it that it reaches.
-table Chore         | steps: Count | steps_per_field: Count {
+pub table Chore     | steps: Count | steps_per_field: Count {
   compare_with_rule | 20           | 1
   copy_out          | 100          | 5
   compare_with_hole | 5            | 1
@@ -43,53 +41,19 @@ const depth_of_holes = 25
 // A search of a bundle takes about as long as passing down this many runs.
 const passes_per_search = 16
 
-fn Chore.cost(self, count: Count, field_count: Size) -> Count {
+pub fn Chore.cost(self, count: Count, field_count: Size) -> Count {
   count.saturating_mul(@steps + @steps_per_field * field_count)
 }
 
-pub fn paid_plan(goal: Goal, draft: Draft, tags: [Tag], edit work: Work) -> Plan {
-  proved require goal.tags.is_empty() and are_valid(draft.listed(), goal.sets.size, tags)
-  claim never panics except ["deep recursion"]
-  claim terminates
-  claim if not work.is_limited { succeeds }
-  claim if succeeds { identical(result, shortest_plan(goal, draft, tags)) }
+// Returns how many prefixes and holes each field has, for the later tolls, if there's a limit.
+pub fn pay_for_outline(sets: [ValueSet], tags: [Tag], edit work: Work) -> List<Count> {
+  if not work.is_limited { return [] }
 
-  if not work.is_limited { return shortest_plan(goal, draft, tags) }
-
-  field_count = goal.sets.size
-  work.spend(tags.size + steps_per_prefix, field_count + 1)
-  work.borrow(capped_sum(goal.sets.map(set => set.ranges.size)), bytes_per_range)
-  prefix_counts: List<Count> = goal.sets.map(set => prefixes_and_holes(set))
+  work.spend(tags.size + steps_per_prefix, sets.size + 1)
+  work.borrow(capped_sum(sets.map(set => set.ranges.size)), bytes_per_range)
+  prefix_counts: List<Count> = sets.map(set => prefixes_and_holes(set))
   work.spend(capped_sum(prefix_counts), steps_per_prefix)
-
-  // This step only goes through the later rows a few times, and their memory has cost far more. So
-  // it can be paid for afterward.
-  first = Outline.of(goal, draft, tags)
-  if first.survey is some(survey) {
-    work.spend(Chore.compare_with_rule.cost(draft.section_count() + first.compared, field_count))
-    pay_for_samples(survey, tags, edit work)
-  }
-
-  narrow = first.narrowed(tags)
-  limit = capped(narrow.unblocked.size())
-  if narrow.survey is some(survey) {
-    pay_for_covers(survey, prefix_counts, edit work)
-    pay_for_piece(survey, limit, tags, edit work)
-  }
-
-  outline = narrow.weighed(tags)
-  if outline.survey is some(survey) {
-    for division in outline.divisions {
-      pay_for_division(division, survey, outline.goal.sets, prefix_counts, limit, tags, edit work)
-    }
-  }
-
-  best = outline.proposal(tags)
-  if best is some(proposal) {
-    for sketch in proposal.sketches { pay_for_counting(sketch, limit, tags, edit work) }
-  }
-
-  outline.finish(best, tags)
+  prefix_counts
 }
 
 fn prefixes_and_holes(set: ValueSet) -> Count {
@@ -98,70 +62,81 @@ fn prefixes_and_holes(set: ValueSet) -> Count {
 }
 
 // Pays for weighing so many prefixes and holes in each field.
-fn pay_for_covers(survey: Survey, prefix_counts: [Count], edit work: Work) {
-  rounds = min(survey.plain.choices.count(prefixes => prefixes.size > 1), most_rounds)
+pub fn pay_for_covers(outline: Outline, prefix_counts: [Count], edit work: Work) {
+  rounds = min(outline.plain.choices.count(prefixes => prefixes.size > 1), most_rounds)
   work.spend(capped_sum(prefix_counts), steps_per_prefix + steps_per_prefix_per_round * rounds)
 }
 
 // Most pieces have far fewer promising holes than the whole, or none. So each is surveyed, just as
 // it will be when it's planned, and is charged for what it has.
-fn pay_for_division(
-  division: Division,
-  whole: Survey,
+pub fn pay_for_divisions(
+  divisions: [Division],
+  whole: Shortlist,
   sets: [ValueSet],
   prefix_counts: [Count],
   limit: Count,
   tags: [Tag],
   edit work: Work,
 ) {
-  proved require whole.is_valid(sets.size, tags)
-    and division.size == prefix_counts.size == sets.size
+  proved require whole.is_of(sets, tags)
+    and every division in divisions { division.size == sets.size }
+  proved require if work.is_limited { prefix_counts.size == sets.size }
   claim never panics except ["deep recursion"]
 
-  // A divided field's values are shared out among its parts.
-  hulls = combinations(division)
-  weighed: List<Count> = List.filled_by(sets.size, field => {
-    prefix_counts[field].saturating_mul(hulls.size / max(division[field].size, 1))
-  })
+  if not work.is_limited { return }
 
-  pay_for_covers(whole, weighed, edit work)
-  for prefixes in hulls {
-    part = whole.part(prefixes, sets, tags)
-    if not part.is_promising() { continue }
+  for division in divisions {
+    // A divided field's values are shared out among its parts.
+    hulls = combinations(division)
+    weighed: List<Count> = List.filled_by(sets.size, field => {
+      prefix_counts[field].saturating_mul(hulls.size / max(division[field].size, 1))
+    })
 
-    limit_of_part = min(limit, capped(part.plain.size_with([])))
-    work.spend(2, Chore.compare_with_rule.cost(whole.later.runs.size, sets.size))
-    pay_for_samples(part, tags, edit work)
-    pay_for_piece(part.narrowed(sets, tags), limit_of_part, tags, edit work)
+    pay_for_covers(whole.outline, weighed, edit work)
+    for prefixes in hulls {
+      outline = whole.outline.part(prefixes, sets)
+      if not outline.is_promising() { continue }
+
+      work.spend(2, Chore.compare_with_rule.cost(whole.later.runs.size, sets.size))
+      pay_for_piece(
+        Shortlist.of(outline, whole.later, sets, tags, edit work),
+        limit,
+        tags,
+        edit work,
+      )
+    }
   }
 }
 
 // Pays for pricing each field's holes in front of its sample.
-fn pay_for_samples(survey: Survey, tags: [Tag], edit work: Work) {
-  proved require survey.is_valid(survey.holes.size, tags)
+pub fn pay_for_samples(survey: Survey, tags: [Tag], edit work: Work) {
+  proved require survey.is_valid(tags)
 
-  limit = capped(survey.plain.size_with([]))
-  for field, holes in survey.holes {
+  if not work.is_limited { return }
+
+  outline = survey.outline
+  for field, holes in outline.promising {
     sample = survey.sample(field, tags) else continue
-    work.spend(Chore.compare_with_rule.cost(survey.later.runs.size, survey.holes.size))
-    work.spend(Chore.repeat_for_hole.cost(sample.runs.size, survey.holes.size))
-    pay_for_prices(survey, sample, field, holes, limit, tags, edit work)
+    work.spend(Chore.compare_with_rule.cost(survey.later.runs.size, outline.field_count()))
+    work.spend(Chore.repeat_for_hole.cost(sample.runs.size, outline.field_count()))
+    pay_for_prices(outline, sample, field, holes, capped(outline.plain_size()), tags, edit work)
   }
 }
 
-// Pays for finding a survey's later rows, and for pricing its hopeful holes.
-fn pay_for_piece(survey: Survey, limit: Count, tags: [Tag], edit work: Work) {
-  proved require survey.is_valid(survey.holes.size, tags)
+// Pays for pricing the hopeful holes.
+pub fn pay_for_piece(shortlist: Shortlist, limit: Count, tags: [Tag], edit work: Work) {
+  proved require shortlist.is_valid(tags)
 
-  work.spend(Chore.copy_out.cost(survey.later.runs.size, survey.holes.size))
-  work.spend(Chore.repeat_for_hole.cost(survey.sifted, survey.holes.size))
-  for field, holes in survey.hopeful {
-    pay_for_prices(survey, survey.later, field, holes, limit, tags, edit work)
+  if not work.is_limited { return }
+
+  to_beat = shortlist.outline.size_to_beat(limit)
+  for field, holes in shortlist.hopeful {
+    pay_for_prices(shortlist.outline, shortlist.later, field, holes, to_beat, tags, edit work)
   }
 }
 
 fn pay_for_prices(
-  survey: Survey,
+  outline: Outline,
   later: Later,
   field: Size,
   holes: [Prefix],
@@ -169,14 +144,15 @@ fn pay_for_prices(
   tags: [Tag],
   edit work: Work,
 ) {
-  proved require later.suits(survey.hull, tags)
-    and field < survey.holes.size == survey.hull.prefixes.size
+  proved require outline.is_valid()
+    and later.suits(outline.hull, tags)
+    and field < outline.field_count()
 
   if holes.is_empty() { return }
-  if survey.is_long(field) {
-    pay_for_many(later, survey.hull, field, holes, tags, edit work)
+  if outline.is_long(field) {
+    pay_for_many(later, outline.hull, field, holes, tags, edit work)
   } else {
-    pay_for_few(later, survey.hull, field, holes, limit, tags, edit work)
+    pay_for_few(later, outline.hull, field, holes, limit, tags, edit work)
   }
 }
 
@@ -273,8 +249,18 @@ fn pay_for_few(
   }
 }
 
+pub fn pay_for_counting(sketches: [Sketch], limit: Count, tags: [Tag], edit work: Work) {
+  proved require every sketch in sketches {
+    sketch.layout.can_count(sketch.layout.choices.size, tags)
+  }
+
+  if not work.is_limited { return }
+
+  for sketch in sketches { pay_for_counting_one(sketch, limit, tags, edit work) }
+}
+
 // A piece's rows are found twice, once to count them and once to list them.
-fn pay_for_counting(sketch: Sketch, limit: Count, tags: [Tag], edit work: Work) {
+fn pay_for_counting_one(sketch: Sketch, limit: Count, tags: [Tag], edit work: Work) {
   proved require sketch.layout.can_count(sketch.layout.choices.size, tags)
 
   blocker = sketch.layout.blocker else return

@@ -1,5 +1,7 @@
+import ./drafts { Draft }
 import ./fixtures { set_between }
-import ./plans { plain_plan }
+import ./planning { paid_plan }
+import ./plans { Goal, plain_plan }
 import ./samples/conditions { evenly_spaced }
 import ./work { TooManySteps }
 

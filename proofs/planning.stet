@@ -18,16 +18,16 @@ proof fn holes_give_later_outcome(pieces: [Piece], later: Later, tags: [Tag], ke
   }
 }
 
-proof fn sketch_is_right(plan: Plan, goal: Goal, survey: Survey, tags: [Tag], key: List<u64>) {
-  require are_layouts_for(plan.pieces.map(each => each.layout), goal, survey, tags)
-  require identical(plan.tags, goal.tags) and identical(survey.hull.tags, goal.tags)
+proof fn sketch_is_right(plan: Plan, goal: Goal, whole: Shortlist, tags: [Tag], key: List<u64>) {
+  require are_layouts_for(plan.pieces.map(each => each.layout), goal, whole, tags)
+  require identical(plan.tags, goal.tags) and identical(whole.outline.hull.tags, goal.tags)
   claim if any_blocks(plan.pieces, tags, key) {
-    survey.hull.holds(tags, key)
+    whole.outline.hull.holds(tags, key)
       and not goal.accepts(tags, key)
-      and blocked_outcome(plan.pieces, tags, key) == survey.later.outcome(tags, key)
+      and blocked_outcome(plan.pieces, tags, key) == whole.later.outcome(tags, key)
   } else {
     plan.matches(tags, key) == goal.accepts(tags, key)
   }
 
-  holes_give_later_outcome(plan.pieces, survey.later, tags, key)
+  holes_give_later_outcome(plan.pieces, whole.later, tags, key)
 }

@@ -20,12 +20,13 @@ fn rows_for(take sets: List<ValueSet>) -> List<Row> {
 fn hopeful_counts(last: [Row]) -> List<Int> {
   sets = sets_for(1)
   hull = Region { prefixes: sets.map(set => set.hull() else panic("no set is empty")) }
-  var survey = Survey.of(sets, hull, Layout { choices: sets.map(set => set.prefixes()) })
-  expect survey.holes.map(each => each.size) == [159, 159, 21]
+  outline = Outline.of(sets, hull, Layout { choices: sets.map(set => set.prefixes()) })
+  expect outline.promising.map(each => each.size) == [159, 159, 21]
 
   rules = List.filled_by(20, n => rows_for(sets_for(4099 * u64(n + 1))))
-  survey.face(Later { runs: rules.flat_map(rows => runs_of(rows)) + runs_of(last) }, [])
-  survey.narrowed(sets, []).hopeful.map(each => each.size)
+  later = Later { runs: rules.flat_map(rows => runs_of(rows)) + runs_of(last) }
+  var work = Work.unlimited()
+  Shortlist.of(outline, later, sets, [], edit work).hopeful.map(each => each.size)
 }
 
 test "a sample rules out the holes that later groups fill, and keeps those that they don't" {
