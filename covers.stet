@@ -6,7 +6,9 @@
 
 import ./counts { Count, capped_sum }
 import ./prefixes { Prefix }
+import ./tolls { most_rounds, steps_per_prefix, steps_per_prefix_per_round }
 import ./values { ValueSet, in_prefixes }
+import ./work { Work }
 
 // One field of a rule, with the number of rows that it takes to block the holes in its hull. A hole
 // that isn't listed has the price `otherwise`, and by default is too dear to block.
@@ -109,6 +111,15 @@ pub fn choose_covers(fields: [PricedField]) -> List<Cover> {
     // A saving is always real, unless the counts have saturated.
     if capped_size_of(covers) >= before { return covers }
   }
+}
+
+// `prefix_counts` has how many prefixes and holes are weighed in each field, and `plain` has the
+// fields' plain prefixes.
+pub fn pay_to_choose_covers(prefix_counts: [Count], plain: [List<Prefix>], edit work: Work) {
+  if not work.is_limited { return }
+
+  rounds = min(plain.count(prefixes => prefixes.size > 1), most_rounds)
+  work.spend(capped_sum(prefix_counts), steps_per_prefix + steps_per_prefix_per_round * rounds)
 }
 
 // The counts in this search saturate. They only guide it, since any cover gives a correct table,

@@ -5,14 +5,15 @@
 // ICMP. A piece only repeats the rows that reach it.
 
 import ./counts { Count, capped, capped_sum }
-import ./covers { fewest_rows }
+import ./covers { fewest_rows, pay_to_choose_covers }
 import ./pieces { Layout, Sketch }
-import ./plans { Goal }
+import ./plans { Goal, Plan }
 import ./prefixes { Prefix }
 import ./rows { Region, combinations, is_covered, is_within }
 import ./runs { Run, are_valid_runs }
 import ./surveys { Shortlist }
 import ./tags { Tag }
+import ./tolls { Chore }
 import ./values { ValueSet, in_prefixes, in_sets }
 import ./work { Work }
 
@@ -22,6 +23,9 @@ pub const most_pieces = 64
 // Every part of a field repeats the rows that span it. So it only has more parts than this if its
 // other rows outnumber those as many times over.
 const few_parts = 8
+
+// A piece is surveyed once to find its toll, and again to sketch it.
+const surveys_per_piece = 2
 
 // Prefixes for each field. There's a piece for each way to pick one from every field.
 pub type Division = List<List<Prefix>>
@@ -220,7 +224,7 @@ fn parts_of(
   lower + try parts_of(set, upper_half, hull, field, uneven, tags, most - lower.size)
 }
 
-// Returns the proposal that looks shortest, or none if none looks to be within the limit.
+// Returns the proposal that looks shortest, or none if they all look too long.
 pub fn best_proposal(
   goal: Goal,
   whole: Shortlist,
@@ -251,8 +255,57 @@ pub fn best_proposal(
   best
 }
 
+pub fn pay_to_propose(
+  goal: Goal,
+  whole: Shortlist,
+  divisions: [Division],
+  prefix_counts: [Count],
+  tags: [Tag],
+  limit: Count,
+  edit work: Work,
+) {
+  proved require whole.is_of(goal.sets, tags)
+  proved require every division in divisions { division.size == goal.sets.size }
+  proved require if work.is_limited { prefix_counts.size == goal.sets.size }
+  claim never panics except ["deep recursion"]
+
+  if not work.is_limited { return }
+
+  for division in divisions {
+    // A divided field's values are shared out among its parts.
+    hulls = combinations(division)
+    weighed: List<Count> = List.filled_by(goal.sets.size, field => {
+      prefix_counts[field].saturating_mul(hulls.size / max(division[field].size, 1))
+    })
+
+    pay_to_choose_covers(weighed, whole.outline.plain.choices, edit work)
+    for prefixes in hulls {
+      pay_to_sketch_piece(prefixes, goal, whole, tags, limit, edit work)
+    }
+  }
+}
+
 fn Proposal.capped_size(self) -> Count {
   capped_sum(@sketches.map(sketch => capped(sketch.size())))
+}
+
+// Counts the rows exactly, and returns the plan if it's still under the limit.
+pub fn Proposal.counted(self, goal: Goal, tags: [Tag], limit: Count) -> Plan? {
+  proved require every sketch in @sketches { sketch.layout.can_count(goal.sets.size, tags) }
+
+  pieces = @sketches.map(sketch => sketch.counted(tags, limit))
+  plan = Plan { pieces, tags: goal.tags, parts: @parts }
+  if capped(plan.size()) < limit { plan } else { none }
+}
+
+pub fn Proposal.pay_to_count(self, tags: [Tag], limit: Count, edit work: Work) {
+  proved require every sketch in @sketches {
+    sketch.layout.can_count(sketch.layout.choices.size, tags)
+  }
+
+  if not work.is_limited { return }
+
+  for sketch in @sketches { sketch.pay_to_count(tags, limit, edit work) }
 }
 
 // Gives up as soon as the pieces reach the limit between them.
@@ -313,4 +366,25 @@ fn sketch_piece(
   }
 
   shortlist.sketch(goal.sets, goal.rule, tags, limit)
+}
+
+// Most pieces have far fewer promising holes than the whole, or none, so each is charged for its
+// own shortlist. Those aren't kept, since together they could take many times the later rows'
+// memory.
+fn pay_to_sketch_piece(
+  prefixes: [Prefix],
+  goal: Goal,
+  whole: Shortlist,
+  tags: [Tag],
+  limit: Count,
+  edit work: Work,
+) {
+  proved require whole.is_of(goal.sets, tags) and prefixes.size == goal.sets.size
+
+  outline = whole.outline.part(prefixes, goal.sets)
+  if not outline.is_promising() { return }
+
+  Chore.compare_with_rule.pay(surveys_per_piece * whole.later.runs.size, goal.sets.size, edit work)
+  shortlist = Shortlist.of(outline, whole.later, goal.sets, tags, edit work)
+  shortlist.pay_to_sketch(tags, limit, edit work)
 }

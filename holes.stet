@@ -2,11 +2,13 @@
 // each hole may repeat all of the later rows, and together they may not fit in memory.
 
 import ./counts { Count }
-import ./later { Later, block, stand_in_for }
+import ./later { Later, block, most_looks, stand_in_for }
 import ./prefixes { Prefix }
 import ./rows { Region, Row, are_valid }
 import ./tags { Tag }
+import ./tolls { Chore, depth_of_holes, passes_to_each }
 import ./values { ValueSet, in_prefixes }
+import ./work { Work }
 
 // A list of up to this many holes isn't divided. Narrowing the later rows for each of its parts
 // would take longer than comparing each hole with them, which often stops at one of the first.
@@ -175,6 +177,23 @@ fn Blocker.near(self, holes: [Hole], tags: [Tag]) -> Blocker {
   @with_later(@later.within(@hull.narrowed(field, area), tags))
 }
 
+// Pays for all the calls of `near` on the way to one field's holes.
+pub fn pay_to_find_near(
+  later: Later,
+  hull: Region,
+  field: Size,
+  holes: [Prefix],
+  tags: [Tag],
+  edit work: Work,
+) {
+  proved require later.suits(hull, tags) and field < hull.prefixes.size
+
+  for run in later.runs {
+    passes = passes_to_each(run, field, holes) + min(holes.size, depth_of_holes)
+    Chore.pass_down.pay(passes, hull.prefixes.size, edit work)
+  }
+}
+
 pub fn Blocker.with_later(self, take later: Later) -> Blocker {
   Blocker { hull: @hull, later, rule: @rule, limit: @limit }
 }
@@ -190,4 +209,36 @@ fn Blocker.rows_for(self, hole: Hole, tags: [Tag]) -> List<Row>? {
   proved require @is_valid(tags) and hole.field < @hull.prefixes.size
 
   block(@hull.narrowed(hole.field, hole.prefix), @later, tags, @rule, @limit)
+}
+
+// Pays for calling `rows_for` on each of a few holes. That compares the hole with the later runs,
+// and repeats those that reach it, until it comes to a row that holds all of the hole.
+pub fn pay_to_block_each(
+  later: Later,
+  hull: Region,
+  field: Size,
+  holes: [Prefix],
+  limit: Count,
+  tags: [Tag],
+  edit work: Work,
+) {
+  proved require later.suits(hull, tags) and field < hull.prefixes.size
+  claim never panics
+
+  field_count = hull.prefixes.size
+  var open = copy holes, looks: Count = most_looks(limit).saturating_mul(holes.size)
+  for run in later.runs {
+    if open.is_empty() { return }
+
+    // All of the bundles share one allowance of looks inside them.
+    reached = run.count_reached(field, open)
+    rows: Count = if run is :bundle(_) { min(run.size(), most_looks(limit)) } else { 0 }
+    inside: Count = min(reached.saturating_mul(rows), looks)
+    looks -= inside
+    Chore.compare_with_hole.pay(open.size, field_count, edit work)
+    Chore.repeat_for_hole.pay(inside.saturating_add(reached), field_count, edit work)
+    if run.is_bare_row() and run.may_span_all_but(field, hull) {
+      open.retain(hole => not run.bounds().prefixes[field].contains(hole))
+    }
+  }
 }

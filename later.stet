@@ -148,6 +148,8 @@ pub fn most_looks(limit: Count) -> Count {
 // the later rows' answers themselves: each one that reaches into the region is repeated, cut down
 // to fit, and a last row catches the rest. The result is none if the search is abandoned, because
 // more than `limit` rows seem to be needed.
+//
+// Its toll is `pay_to_block_each`, in holes.stet.
 pub fn block(region: Region, later: Later, tags: [Tag], rule: Size, limit: Count) -> List<Row>? {
   proved require later.suits(region, tags)
   claim never panics except ["deep recursion"]

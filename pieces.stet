@@ -1,13 +1,19 @@
 // The rows for one piece of a rule's hull, before they're listed. Most rules are planned as a
 // single piece.
 
-import ./counts { Count }
-import ./holes { Blocker, Hole }
+import ./counts { Count, capped_sum }
+import ./holes { Blocker, Hole, holes_per_batch, pay_to_block_each, pay_to_find_near }
 import ./later { Later }
 import ./prefixes { Prefix }
+import ./prices { few_holes }
 import ./rows { Region, combination_count, is_covered, is_within, product_of_sizes }
 import ./tags { Tag, has_tags }
+import ./tolls { Chore }
 import ./values { ValueSet, in_sets }
+import ./work { Work }
+
+// A hole's rows are found once to count them, and again to list them.
+const searches_per_hole = 2
 
 // The shape of a piece's rows. First come those that block the holes, and then there's one for each
 // combination of the fields' prefixes. None are listed yet, since there may be too many. A plain
@@ -131,4 +137,28 @@ pub fn Sketch.counted(self, tags: [Tag], limit: Count) -> Piece {
   }
 
   piece
+}
+
+// This also pays for `Plan.rows` to list them.
+pub fn Sketch.pay_to_count(self, tags: [Tag], limit: Count, edit work: Work) {
+  proved require @layout.can_count(@layout.choices.size, tags)
+
+  blocker = @layout.blocker else return
+  field_count = @layout.choices.size
+  var by_field = List.filled(field_count, List<Prefix>())
+  for hole in @layout.holes { by_field[hole.field].push(hole.prefix) }
+
+  for _ in 0..searches_per_hole {
+    Chore.repeat_for_hole.pay(capped_sum(@estimates), field_count, edit work)
+    for field, holes in by_field {
+      if holes.is_empty() { continue }
+      if holes.size <= few_holes {
+        pay_to_block_each(blocker.later, blocker.hull, field, holes, limit, tags, edit work)
+      }
+
+      if @layout.holes.size > holes_per_batch {
+        pay_to_find_near(blocker.later, blocker.hull, field, holes, tags, edit work)
+      }
+    }
+  }
 }

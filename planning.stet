@@ -19,8 +19,9 @@
 
 part proofs/planning
 
-import ./counts { Count, capped }
-import ./divisions { Proposal, are_layouts_for, best_proposal, divisions_of }
+import ./counts { capped }
+import ./covers { pay_to_choose_covers }
+import ./divisions { are_layouts_for, best_proposal, divisions_of, pay_to_propose }
 import ./drafts { Draft }
 import ./later { Later }
 import ./pieces { Piece }
@@ -28,11 +29,9 @@ import ./plans { Goal, Plan, any_blocks, blocked_outcome, plain_plan }
 import ./prefixes { Prefix }
 import ./rows { Region, are_valid }
 import ./runs { runs_are_valid_if_rows_are }
-import ./surveys { Outline, Shortlist }
+import ./surveys { Outline, Shortlist, pay_to_outline }
 import ./tags { Tag }
-import ./tolls {
-  Chore, pay_for_counting, pay_for_covers, pay_for_divisions, pay_for_outline, pay_for_piece,
-}
+import ./tolls { Chore }
 import ./work { Work }
 
 // Returns the shortest of these plans: the plain one, one that uses the tags, one that also blocks,
@@ -68,7 +67,7 @@ pub fn shortest_plan(goal: Goal, draft: Draft, tags: [Tag]) -> Plan {
 fn plan_in_stages(untagged: Goal, draft: Draft, tags: [Tag], edit work: Work) -> Plan {
   proved require untagged.tags.is_empty() and are_valid(draft.listed(), untagged.sets.size, tags)
 
-  prefix_counts = pay_for_outline(untagged.sets, tags, edit work)
+  prefix_counts = pay_to_outline(untagged.sets, tags, edit work)
   goal = untagged.using(tags)
   plain = plain_plan(goal)
   unblocked = if goal.tags.is_empty() { plain } else { plain_plan(untagged).or_shorter(plain) }
@@ -84,31 +83,22 @@ fn plan_in_stages(untagged: Goal, draft: Draft, tags: [Tag], edit work: Work) ->
   // So it can be paid for afterward.
   near = draft.near(outline.hull)
   proof runs_are_valid_if_rows_are(near.runs, goal.sets.size, tags)
-  work.spend(Chore.compare_with_rule.cost(draft.section_count() + near.runs.size, goal.sets.size))
+  Chore.compare_with_rule.pay(draft.section_count() + near.runs.size, goal.sets.size, edit work)
   whole = Shortlist.of(outline, near, goal.sets, tags, edit work)
 
-  pay_for_covers(whole.outline, prefix_counts, edit work)
-  pay_for_piece(whole, limit, tags, edit work)
+  pay_to_choose_covers(prefix_counts, whole.outline.plain.choices, edit work)
+  whole.pay_to_sketch(tags, limit, edit work)
   undivided = whole.sketch(goal.sets, goal.rule, tags, limit)
   divisions = divisions_of(goal.sets, whole, undivided, tags)
 
-  pay_for_divisions(divisions, whole, goal.sets, prefix_counts, limit, tags, edit work)
+  pay_to_propose(goal, whole, divisions, prefix_counts, tags, limit, edit work)
   proposal = best_proposal(goal, whole, undivided, divisions, tags, limit) else return unblocked
 
-  pay_for_counting(proposal.sketches, limit, tags, edit work)
-  counted(proposal, goal, tags, limit) else unblocked
+  proposal.pay_to_count(tags, limit, edit work)
+  proposal.counted(goal, tags, limit) else unblocked
 }
 
 fn hull_of(goal: Goal) -> Region {
   prefixes = goal.sets.map(set => set.hull() else panic("no set is empty"))
   Region { prefixes, tags: goal.tags }
-}
-
-// Counts the proposal's rows exactly, and returns it as a plan if it's still under the limit.
-fn counted(proposal: Proposal, goal: Goal, tags: [Tag], limit: Count) -> Plan? {
-  proved require every sketch in proposal.sketches { sketch.layout.can_count(goal.sets.size, tags) }
-
-  pieces = proposal.sketches.map(sketch => sketch.counted(tags, limit))
-  plan = Plan { pieces, tags: goal.tags, parts: proposal.parts }
-  if capped(plan.size()) < limit { plan } else { none }
 }

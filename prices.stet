@@ -5,12 +5,14 @@
 // work, and the dear ones are only estimated.
 
 import ./counts { Count, capped_sum }
-import ./holes { Blocker, Hole, split_point }
+import ./holes { Blocker, Hole, pay_to_block_each, split_point }
 import ./later { Later, block }
 import ./prefixes { Prefix }
 import ./rows { Region }
 import ./runs { Run, are_valid_runs }
 import ./tags { Tag }
+import ./tolls { Chore, depth_of_holes, passes_to_each }
+import ./work { Work }
 
 // Up to this many holes are each compared with every later row. No single range has more.
 pub const few_holes = 128
@@ -19,6 +21,11 @@ pub const few_holes = 128
 // Each row that's repeated for a hole counts against it, and leaving it unblocked takes at most 64
 // more prefixes, so such a hole seldom pays.
 pub const few_rows = 64
+
+// When a long list is divided, a run is searched and then thinned, in each half that it's passed
+// to.
+const passes_per_half = 2
+const passes_per_level = 2 * passes_per_half
 
 // The holes are in order. If they're a long list's, or some of those, they may only be estimated.
 pub fn price_holes(
@@ -42,6 +49,26 @@ pub fn price_holes(
   var by_hole = Map<Prefix, Count>()
   for at, hole in holes { by_hole[hole.prefix] = prices[at] }
   by_hole
+}
+
+pub fn pay_to_price_holes(
+  later: Later,
+  hull: Region,
+  field: Size,
+  holes: [Prefix],
+  is_long: Bool,
+  limit: Count,
+  tags: [Tag],
+  edit work: Work,
+) {
+  proved require later.suits(hull, tags) and field < hull.prefixes.size
+
+  if holes.is_empty() { return }
+  if is_long {
+    pay_to_price_many(later, hull, field, holes, tags, edit work)
+  } else {
+    pay_to_block_each(later, hull, field, holes, limit, tags, edit work)
+  }
 }
 
 // Divides the holes until the later rows treat them all alike. `left_out` counts the rows that
@@ -74,6 +101,55 @@ fn prices_of_many(
   // allow(deep-input): each level halves the area, so there are at most 65.
   prices_of_many(near, field, holes[..half], tags, all_left_out)
     + prices_of_many(near, field, holes[half..], tags, all_left_out)
+}
+
+fn pay_to_price_many(
+  later: Later,
+  hull: Region,
+  field: Size,
+  holes: [Prefix],
+  tags: [Tag],
+  edit work: Work,
+) {
+  proved require later.suits(hull, tags) and field < hull.prefixes.size and holes.size > 0
+
+  field_count = hull.prefixes.size
+  area = holes[0].joined(holes[holes.size - 1])
+  for run in later.runs {
+    // A run that's beside all of the holes is dropped at once.
+    is_near = run.bounds().prefixes[field].meets(area)
+    passes = if is_near { most_passes(run, field, holes, hull, tags) } else { 1 }
+    Chore.pass_down.pay(passes, field_count, edit work)
+  }
+
+  price_count = most_prices(later, hull, field, holes.size, tags)
+  repeats = price_count.saturating_mul(min(later.capped_size(), few_rows))
+  Chore.repeat_for_hole.pay(repeats, field_count, edit work)
+}
+
+// A run that treats the holes that it reaches alike only follows one path down the list. Any other
+// may be passed down to each of them.
+fn most_passes(run: Run, field: Size, holes: [Prefix], hull: Region, tags: [Tag]) -> Count {
+  proved require run.is_valid(hull.prefixes.size, tags) and field < hull.prefixes.size
+
+  one_path = passes_per_level * depth_of_holes
+  if run.is_bare_row() or run.spans(hull, field, tags) { return one_path }
+  one_path + passes_per_half * passes_to_each(run, field, holes)
+}
+
+// Returns how many of a field's many holes may be priced one at a time. The rest share a price,
+// since no later row tells them apart.
+fn most_prices(later: Later, hull: Region, field: Size, count: Size, tags: [Tag]) -> Size {
+  proved require later.suits(hull, tags) and field < hull.prefixes.size
+
+  var places = Set<Prefix>()
+  for run in later.runs {
+    if run.spans(hull, field, tags) { continue }
+    if not run.is_bare_row() { return count }
+    places.add(run.bounds().prefixes[field])
+  }
+
+  min(count, 1 + places.size * depth_of_holes)
 }
 
 // Returns none if too many rows run right through the region in this field. Those that lie inside

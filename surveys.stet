@@ -1,17 +1,17 @@
 // Works out the sketch for one piece of a rule's hull, by way of an outline, a survey and a
 // shortlist. planning.stet says how these fit together.
 
-import ./counts { Count, capped }
+import ./counts { Count, capped, capped_sum }
 import ./covers { PricedField, capped_size_of, choose_covers, promising_holes }
 import ./holes { Blocker, holes_in }
 import ./later { Later }
 import ./pieces { Layout, Sketch }
 import ./prefixes { Prefix }
-import ./prices { few_holes, price_holes }
+import ./prices { few_holes, pay_to_price_holes, price_holes }
 import ./rows { Region }
 import ./runs { Run, loosened, runs_are_valid_if_rows_are }
 import ./tags { Tag }
-import ./tolls { Chore, pay_for_samples }
+import ./tolls { Chore, bytes_per_range, steps_per_prefix }
 import ./values { ValueSet }
 import ./work { Work }
 
@@ -31,7 +31,7 @@ const rows_per_sampled_row = 16
 pub data Outline { hull: Region, plain: Layout, promising: List<List<Prefix>> }
 
 // An outline, with the later rows that matter in its hull.
-pub data Survey { outline: Outline, later: Later }
+data Survey { outline: Outline, later: Later }
 
 // An outline, with the promising holes that are still *hopeful* after a look at a sample of the
 // later rows, and the rows to price them against.
@@ -45,7 +45,7 @@ pub spec fn Outline.is_of(self, sets: [ValueSet]) -> Bool {
   @is_valid() and @field_count() == sets.size and @plain.is_plain(sets, @hull.prefixes)
 }
 
-pub spec fn Survey.is_valid(self, tags: [Tag]) -> Bool {
+spec fn Survey.is_valid(self, tags: [Tag]) -> Bool {
   @outline.is_valid() and @later.suits(@outline.hull, tags)
 }
 
@@ -68,6 +68,23 @@ pub fn Outline.of(sets: [ValueSet], take hull: Region, take plain: Layout) -> Ou
   Outline { hull, plain, promising }
 }
 
+// Pays for a rule's tags, its plain plans and its outline, and checks that there's memory to plan
+// it. If there's a limit, it returns how many prefixes and holes each field has, for later tolls.
+pub fn pay_to_outline(sets: [ValueSet], tags: [Tag], edit work: Work) -> List<Count> {
+  if not work.is_limited { return [] }
+
+  work.spend(tags.size + steps_per_prefix, sets.size + 1)
+  work.borrow(capped_sum(sets.map(set => set.ranges.size)), bytes_per_range)
+  prefix_counts: List<Count> = sets.map(set => prefixes_and_holes(set))
+  work.spend(capped_sum(prefix_counts), steps_per_prefix)
+  prefix_counts
+}
+
+fn prefixes_and_holes(set: ValueSet) -> Count {
+  hull = set.hull() else return 0
+  set.prefixes().size + set.holes_in(hull).size
+}
+
 // Returns the outline of a part of the hull.
 pub fn Outline.part(self, prefixes: [Prefix], sets: [ValueSet]) -> Outline {
   proved require prefixes.size == sets.size
@@ -83,7 +100,7 @@ pub fn Outline.plain_size(self) -> Count? { @plain.size_with([]) }
 
 pub fn Outline.is_promising(self) -> Bool { @promising.any(holes => not holes.is_empty()) }
 
-pub fn Outline.is_long(self, field: Size) -> Bool {
+fn Outline.is_long(self, field: Size) -> Bool {
   proved require field < @promising.size
 
   @promising[field].size > few_holes
@@ -113,16 +130,16 @@ pub fn Shortlist.of(
   claim if succeeds { result.later.agrees_with(later, result.outline.hull, tags) }
 
   var survey = Survey.of(outline, later, tags)
-  pay_for_samples(survey, tags, edit work)
+  survey.pay_to_find_hopeful_holes(tags, edit work)
   hopeful = survey.hopeful_holes(sets, tags)
 
   // A long list's prices are estimated by counting rows, which mustn't include hidden ones.
   if survey.outline.has_long_list_in(hopeful) {
-    work.spend(Chore.repeat_for_hole.cost(survey.later.runs.size, sets.size))
+    Chore.sift.pay(survey.later.runs.size, sets.size, edit work)
     survey.drop_hidden_rows(tags)
   }
 
-  work.spend(Chore.copy_out.cost(survey.later.runs.size, sets.size))
+  Chore.copy_out.pay(survey.later.runs.size, sets.size, edit work)
   Shortlist { outline: take survey.outline, hopeful, later: take survey.later }
 }
 
@@ -171,10 +188,25 @@ fn Survey.hopeful_holes(self, sets: [ValueSet], tags: [Tag]) -> List<List<Prefix
   })
 }
 
+fn Survey.pay_to_find_hopeful_holes(self, tags: [Tag], edit work: Work) {
+  proved require @is_valid(tags)
+
+  if not work.is_limited { return }
+
+  limit = capped(@outline.plain_size())
+  for field, holes in @outline.promising {
+    sample = @sample(field, tags) else continue
+    Chore.compare_with_rule.pay(@later.runs.size, @outline.field_count(), edit work)
+    Chore.sift.pay(sample.runs.size, @outline.field_count(), edit work)
+    is_long = @outline.is_long(field)
+    pay_to_price_holes(sample, @outline.hull, field, holes, is_long, limit, tags, edit work)
+  }
+}
+
 // Returns the first of the later rows, and any others that might hold all of a hole in this field.
 // The rest could only make its holes dearer. It's none unless the piece has a long list, and many
 // more rows than these.
-pub fn Survey.sample(self, field: Size, tags: [Tag]) -> Later? {
+fn Survey.sample(self, field: Size, tags: [Tag]) -> Later? {
   proved require @is_valid(tags) and field < @outline.field_count()
   claim if result is some(later) { later.suits(@outline.hull, tags) }
 
@@ -230,8 +262,22 @@ pub fn Shortlist.sketch(self, sets: [ValueSet], rule: Size, tags: [Tag], limit: 
     else @outline.plain_sketch(limit)
 }
 
+// This pays for the holes' prices. The search for covers has its own toll, since the pieces of a
+// division share that.
+pub fn Shortlist.pay_to_sketch(self, tags: [Tag], limit: Count, edit work: Work) {
+  proved require @is_valid(tags)
+
+  if not work.is_limited { return }
+
+  to_beat = @outline.size_to_beat(limit)
+  for field, holes in @hopeful {
+    is_long = @outline.is_long(field)
+    pay_to_price_holes(@later, @outline.hull, field, holes, is_long, to_beat, tags, edit work)
+  }
+}
+
 // Blocking has to take fewer rows than both the limit and the plain expansion.
-pub fn Outline.size_to_beat(self, limit: Count) -> Count { min(limit, capped(@plain_size())) }
+fn Outline.size_to_beat(self, limit: Count) -> Count { min(limit, capped(@plain_size())) }
 
 fn Shortlist.sketch_with_holes(
   self,
