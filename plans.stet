@@ -157,23 +157,6 @@ pub fn Plan.size(self) -> Count? {
   size
 }
 
-pub fn Plan.blocking_size(self) -> Size {
-  proved require @row_count() <= Size.largest()
-  claim result == @pieces.sum(piece => piece.prices.sum())
-
-  var size = 0
-  for at, piece in @pieces {
-    invariant size
-      == @pieces[..at].sum(each => each.prices.sum())
-      <= @pieces[..at].sum(each => each.row_count())
-
-    prove @pieces[..at + 1].sum(each => each.row_count()) <= @row_count()
-    size += piece.prices.sum()
-  }
-
-  size
-}
-
 pub fn Plan.rows(self, goal: Goal, tags: [Tag]) -> List<Row> {
   proved require @can_list(goal, tags)
   claim result.size == @row_count() and are_valid(result, goal.sets.size, tags)

@@ -3,9 +3,8 @@
 
 pub module
 
-part trimming, proofs/rangemask, proofs/trimming
+part building, trimming, proofs/rangemask, proofs/trimming
 
-import ./counts { capped }
 import ./drafts { Draft }
 import ./entries { are_columns_for, default_in, outcome_by_entries, patterns_fit }
 import ./hidden { find_hidden, is_report_on }
@@ -55,6 +54,31 @@ spec fn Table.has_default(self, default_outcome: Int?) -> Bool {
     and (default_outcome is none or every entry in @entries { entry.outcome is not none })
 }
 
+// The columns are the fields and then the tags, and the entries and the tags fit them.
+spec fn Table.has_columns_for(self, widths: [Width]) -> Bool {
+  are_columns_for(@encoder.column_widths(), widths, @encoder.tag_bits().size)
+    and (every entry in @entries { patterns_fit(entry.patterns, @encoder.column_widths()) })
+    and every bit in @encoder.tag_bits() {
+      bit.field < widths.size and ranges_fit(bit.ranges, widths[bit.field])
+    }
+}
+
+// Each rule's entries are together, in the rules' order. Its share counts them, and no prefix
+// expansion of it would be shorter.
+spec fn Table.has_shares_for(self, rules: [Rule], widths: [Width]) -> Bool {
+  @shares.size == rules.size
+    and @shares.sum(share => share.entries) == @entries.size
+    and (every at in 1..@entries.size { @entries[at - 1].rule <= @entries[at].rule })
+    and every at, share in @shares {
+      share.entries == @entries.count(entry => entry.rule == at)
+        and is_plain_size(share.plain_entries, rules[at], widths)
+        and (if share.plain_entries is some(plain) { share.entries <= plain })
+        and every choices: Expansion {
+          if expands_to(rules[at], choices, widths) { share.entries <= product_of_sizes(choices) }
+        }
+    }
+}
+
 // A rule's share of the table.
 pub data Share {
   entries: Size,
@@ -64,13 +88,6 @@ pub data Share {
 
   // How many entries plain prefix expansion would take, or none if that's too many for an Int.
   plain_entries: Int?,
-}
-
-// The shares add up to the total, and none is more than plain prefix expansion would take.
-spec fn are_shares_of(shares: [Share], total: Int) -> Bool {
-  shares.sum(share => share.entries) == total and every share in shares {
-    if share.plain_entries is some(plain) { share.entries <= plain }
-  }
 }
 
 // A rule's prefixes for each field.
@@ -163,20 +180,8 @@ pub fn compile(
     }
   }
 
-  claim if succeeds {
-    are_columns_for(result.encoder.column_widths(), widths, result.encoder.tag_bits().size)
-  }
-
-  claim if succeeds {
-    every entry in result.entries { patterns_fit(entry.patterns, result.encoder.column_widths()) }
-  }
-
-  claim if succeeds {
-    every bit in result.encoder.tag_bits() {
-      bit.field < widths.size and ranges_fit(bit.ranges, widths[bit.field])
-    }
-  }
-
+  claim if succeeds { result.has_columns_for(widths) }
+  claim if succeeds { result.has_shares_for(rules, widths) }
   claim if succeeds {
     result.encoder.column_widths().sum() <= widths.sum() + spare_bits
   }
@@ -185,53 +190,21 @@ pub fn compile(
     result.encoder.tag_bits().size <= spare_bits and result.entries.size <= max_entries
   }
 
-  claim if succeeds {
-    result.shares.size == rules.size and are_shares_of(result.shares, result.entries.size)
-  }
-
-  // Each rule's entries are together, in the rules' order, and its share counts them.
-  claim if succeeds {
-    every at, share in result.shares {
-      share.entries == result.entries.count(entry => entry.rule == at)
-    }
-  }
-
-  claim if succeeds {
-    every at in 1..result.entries.size { result.entries[at - 1].rule <= result.entries[at].rule }
-  }
-
-  claim if succeeds {
-    every at, share in result.shares { is_plain_size(share.plain_entries, rules[at], widths) }
-  }
-
-  // No rule would be shorter as prefixes, however they were chosen.
-  claim if succeeds {
-    every at, share in result.shares {
-      every choices: Expansion {
-        if expands_to(rules[at], choices, widths) { share.entries <= product_of_sizes(choices) }
-      }
-    }
-  }
-
   goals = goals_for(rules, widths, default_outcome)
   prove every expansions: List<Expansion> {
     if are_expansions_of(expansions, rules, widths) { expand_goals(expansions, goals) }
   }
 
-  tags = choose_tags(goals, spare_bits)
-  (draft, shares) = build(goals, tags, max_entries)
-  prove every at, share in shares { is_plain_size(share.plain_entries, rules[at], widths) } by {
-    same_plain_size(goals[at], rules[at], widths, share.plain_entries)
-  }
-
   prove every goal in goals { goal.is_inside(whole_fields(widths)) }
-  prove every tag in tags { tag.set.is_inside(whole_fields(widths)[tag.field]) }
-  prove every tag in tags {
-    every range in tag.set.ranges { tag.set.has(range.high) }
+  tags = choose_tags(goals, spare_bits)
+
+  var work = Work.unlimited()
+  found = rows_within(goals, tags, max_entries, edit work) catch _ {
+    panic("the work has no limit")
   }
 
-  encoder = entries.encoder_for(widths, tags, default_outcome)
-  Table { entries: entries.entries_for(draft.rows(), encoder), encoder, shares }
+  rows = found else fail TooManyEntries { max_entries }
+  table_of(rows, tags, goals, rules, widths, default_outcome)
 }
 
 // `max_entries` refuses just the tables that are longer than it, and has no effect on the others.
@@ -273,156 +246,4 @@ pub fn Table.lookup(self, key: [u64]) -> Int? fails KeyError {
   }
 
   @default_outcome()
-}
-
-// A rule that gives the default gets a goal with no outcome. So its keys look just like those that
-// match nothing, and no row is spent on telling them apart.
-fn goals_for(rules: [Rule], widths: [Width], default_outcome: Int?) -> List<Goal> {
-  claim succeeds == every rule in rules { rule.fits(widths) }
-  claim if succeeds {
-    every goal in result { avoids(goal.outcome, default_outcome) }
-  }
-
-  claim if succeeds {
-    result.size == rules.size
-      and every at, goal in result { goal.rule == at and is_goal_for(goal, rules[at], widths) }
-  }
-
-  claim if succeeds {
-    every tags: List<Tag>, key: List<u64> {
-      if key_fits(key, widths) {
-        (outcome_by_goals(result, tags, key) else default_outcome)
-          == outcome_by_rules(rules, key, default_outcome)
-      }
-    }
-  }
-
-  var goals = List<Goal>()
-  for index, rule in rules {
-    outcome = if rule.outcome == default_outcome { none } else { rule.outcome }
-    goals.push(Goal { rule: index, sets: value_sets(rule, index, widths), outcome })
-  }
-
-  prove every tags: List<Tag>, key: List<u64> {
-    if key_fits(key, widths) {
-      (outcome_by_goals(goals, tags, key) else default_outcome)
-        == outcome_by_rules(rules, key, default_outcome)
-    }
-  } by {
-    same_outcome(goals, rules, widths, default_outcome, tags, key)
-  }
-
-  goals
-}
-
-fn build(goals: [Goal], tags: [Tag], max_entries: Size) -> (Draft, List<Share>) {
-  proved require are_fresh(goals)
-
-  // Rows are only listed once they're known to fit.
-  claim before Plan.rows(plan, _, _) { plan.row_count() <= max_entries }
-  claim if succeeds { identical(draft_for(goals, tags), some(result.0)) }
-  claim if draft_for(goals, tags) is some(whole) { succeeds == (whole.size <= max_entries) }
-  claim every expansions: List<Expansion> {
-    if expand_goals(expansions, goals) and total_size(expansions) <= max_entries { succeeds }
-  }
-
-  claim if succeeds {
-    if goals.size > 0 {
-      are_valid(result.0.listed(), goals[0].sets.size, tags)
-    } else {
-      result.0.listed().is_empty()
-    }
-  }
-
-  claim if succeeds {
-    result.1.size == goals.size
-      and are_shares_of(result.1, result.0.size)
-      and result.0.size <= max_entries
-  }
-
-  claim if succeeds {
-    every key: List<u64> {
-      result.0.outcome(tags, key) == outcome_by_goals(goals, tags, key)
-    }
-  }
-
-  claim if succeeds {
-    every at, share in result.1 { goals[at].has_plain_size(share.plain_entries) }
-  }
-
-  claim if succeeds {
-    every outer: List<Prefix> {
-      if every goal in goals { goal.is_inside(outer) } {
-        every row in result.0.listed() { row.region.is_inside(outer) }
-      }
-    }
-  }
-
-  claim if succeeds {
-    are_in_order(result.0.listed())
-      and every at, share in result.1 { share.entries == rows_of_rule(result.0.listed(), at) }
-  }
-
-  var draft = Draft.new(), shares = List<Share>()
-  for at, goal in reverse goals {
-    // The draft acts just as the rules that it has so far do.
-    invariant every key: List<u64> {
-      draft.outcome(tags, key) == outcome_by_goals(goals[at..], tags, key)
-    }
-
-    invariant shares.size == goals.size - at
-    invariant every done, share in shares {
-      goals[goals.size - 1 - done].has_plain_size(share.plain_entries)
-    }
-
-    invariant are_in_order(draft.listed()) and every row in draft.listed() { row.rule >= at }
-    invariant every done, share in shares {
-      share.entries == rows_of_rule(draft.listed(), goals.size - 1 - done)
-    }
-
-    invariant if at < goals.size {
-      are_valid(draft.listed(), goals[0].sets.size, tags)
-    } else {
-      draft.listed().is_empty()
-    }
-
-    invariant identical(draft_for(goals[at..], tags), some(draft))
-
-    invariant every expansions: List<Expansion> {
-      if expand_goals(expansions, goals) { draft.size <= total_size(expansions[at..]) }
-    }
-
-    proof drafts_only_grow(goals, tags, at)
-    plan = shortest_plan(goal, draft, tags)
-
-    // The rule's plan is no longer than any expansion of it, so it leaves room for the others'.
-    prove every expansions: List<Expansion> {
-      if expand_goals(expansions, goals) {
-        draft.size + plan.row_count() <= total_size(expansions[at..]) <= total_size(expansions)
-      }
-    } by {
-      total_size_splits(expansions, at)
-    }
-
-    size = plan.size() else fail TooManyEntries { max_entries }
-    if size > max_entries - draft.size { fail TooManyEntries { max_entries } }
-
-    rows = plan.rows(goal, tags)
-
-    // The new rows count for this rule alone, which has no others.
-    prove every rule in at..goals.size {
-      rows_of_rule(rows + draft.listed(), rule)
-        == if rule == at { rows.size } else { rows_of_rule(draft.listed(), rule) }
-    }
-
-    shares.push(Share {
-      entries: rows.size,
-      blocking_entries: plan.blocking_size(),
-      plain_entries: plain_size(goal),
-    })
-
-    draft.put_in_front(rows)
-  }
-
-  (draft, shares.reversed())
 }

@@ -156,7 +156,8 @@ fn candidates_in(goals: [Goal]) -> List<Candidate> {
 }
 
 // Compiles the rules on trial. To the rules before it, one that takes more than `longest_kept` rows
-// looks like its hull, which is about what a tag would make of it.
+// looks like its hull, which is about what a tag would make of it. That makes the draft wrong as a
+// table, so this can't use `rows_within`, which is proved to give the right rows.
 fn measure(
   goals: [Goal],
   tags: [Tag],

@@ -5,10 +5,6 @@ part of rangemask
 // README.md gives the time and memory that this allows.
 pub const default_max_steps = 150_000_000_000
 
-// About what a row takes in memory, with its copies.
-const bytes_per_row = 300
-const bytes_per_row_field = 60
-
 pub type Finding = hidden.Finding
 pub type TooManySteps = work.TooManySteps
 
@@ -54,30 +50,6 @@ spec fn is_true_report(report: [Finding], rules: [Rule], widths: [Width]) -> Boo
         and is_least_cover(cover, at, rules, widths)
     }
   }
-}
-
-// The columns are the fields and then the tags, and the entries and the tags fit them.
-spec fn Table.has_columns_for(self, widths: [Width]) -> Bool {
-  are_columns_for(@encoder.column_widths(), widths, @encoder.tag_bits().size)
-    and (every entry in @entries { patterns_fit(entry.patterns, @encoder.column_widths()) })
-    and every bit in @encoder.tag_bits() {
-      bit.field < widths.size and ranges_fit(bit.ranges, widths[bit.field])
-    }
-}
-
-// Each rule's entries are together, in the rules' order. Its share counts them, and no prefix
-// expansion of it would be shorter.
-spec fn Table.has_shares_for(self, rules: [Rule], widths: [Width]) -> Bool {
-  @shares.size == rules.size
-    and @shares.sum(share => share.entries) == @entries.size
-    and (every at in 1..@entries.size { @entries[at - 1].rule <= @entries[at].rule })
-    and every at, share in @shares {
-      share.entries == @entries.count(entry => entry.rule == at)
-        and is_plain_size(share.plain_entries, rules[at], widths)
-        and every choices: Expansion {
-          if expands_to(rules[at], choices, widths) { share.entries <= product_of_sizes(choices) }
-        }
-    }
 }
 
 // Compiles rules as `compile` does, but leaves out every entry that could be deleted without
@@ -191,13 +163,8 @@ pub fn compile_trimmed(
   proof report_is_true(report, goals, rules, widths)
   if rows.size > max_entries { fail TooManyEntries { max_entries } }
 
-  shares = shares_of(rows, goals)
-  prove every at, share in shares { is_plain_size(share.plain_entries, rules[at], widths) } by {
-    same_plain_size(goals[at], rules[at], widths, share.plain_entries)
-  }
-
   proof needed_rows_avoid_default(rows, tags, goals, default_outcome)
-  Trimmed { table: table_of(rows, tags, widths, shares, default_outcome), report }
+  Trimmed { table: table_of(rows, tags, goals, rules, widths, default_outcome), report }
 }
 
 // `max_entries` refuses just the trimmed tables that are longer than it, and has no other effect.
@@ -232,9 +199,9 @@ fn trim_within(
 ) -> (List<Finding>, List<Row>, List<Tag>) {
   proved require are_fresh(goals) and every goal in goals { goal.is_inside(whole_fields(widths)) }
 
-  var budget = Work.new(max_steps)
-  report = find_hidden(goals, widths.size, edit budget)
-  (rows, tags) = trimmed_rows(goals, report, widths, spare_bits, edit budget)
+  var work = Work.new(max_steps)
+  report = find_hidden(goals, widths.size, edit work)
+  (rows, tags) = trimmed_rows(goals, report, widths, spare_bits, edit work)
   (report, rows, tags)
 }
 
@@ -246,9 +213,9 @@ fn trimmed_rows(
   report: [Finding],
   widths: [Width],
   spare_bits: Size,
-  edit budget: Work,
+  edit work: Work,
 ) -> (List<Row>, List<Tag>) {
-  proved require budget.is_limited and can_trim(goals, report, widths)
+  proved require work.is_limited and can_trim(goals, report, widths)
   claim never panics except ["deep recursion"]
   claim if succeeds { are_rows_for(result.0, result.1, goals, report, widths) }
   claim if succeeds {
@@ -264,16 +231,16 @@ fn trimmed_rows(
   }
 
   live = without_hidden(goals, report)
-  tags = choose_tags_within(live, spare_bits, edit budget)
-  built = live_rows(live, report, widths, tags, no_limit, edit budget) else budget.give_up()
+  tags = choose_tags_within(live, spare_bits, edit work)
+  built = live_rows(live, report, widths, tags, no_limit, edit work) else work.give_up()
   proof rows_suit_hidden_too(built, tags, goals, live, report, widths)
-  (rows, used) = trim(built, tags, goals, report, widths, edit budget)
+  (rows, used) = trim(built, tags, goals, report, widths, edit work)
 
   // `compile` chooses these tags too, whatever its limit, so they aren't work that trimming adds.
   usual_tags = choose_tags(goals, spare_bits)
   if rows.size > 0
-      and live_rows(goals, report, widths, usual_tags, rows.size - 1, edit budget) is some(usual) {
-    return trim(usual, usual_tags, goals, report, widths, edit budget)
+      and live_rows(goals, report, widths, usual_tags, rows.size - 1, edit work) is some(usual) {
+    return trim(usual, usual_tags, goals, report, widths, edit work)
   }
 
   (rows, used)
@@ -286,9 +253,9 @@ fn trim(
   goals: [Goal],
   report: [Finding],
   widths: [Width],
-  edit budget: Work,
+  edit work: Work,
 ) -> (List<Row>, List<Tag>) {
-  proved require budget.is_limited
+  proved require work.is_limited
     and are_rows_for(rows, tags, goals, report, widths)
     and tags_fit(tags, widths)
   claim if succeeds { are_rows_for(result.0, result.1, goals, report, widths) }
@@ -299,7 +266,7 @@ fn trim(
 
   claim if succeeds { result.0.size <= rows.size and result.1.size <= tags.size }
 
-  needed = needed_rows(rows, tags, widths.size, edit budget)
+  needed = needed_rows(rows, tags, widths.size, edit work)
   (renumbered, used) = without_unused_tags(needed, tags)
   proof renumbering_changes_nothing(renumbered, used, needed, tags)
   (renumbered, used)
@@ -321,15 +288,15 @@ fn without_hidden(goals: [Goal], report: [Finding]) -> List<Goal> {
   live
 }
 
-// Makes the rows that `build` would, and returns those of the rules that aren't hidden. The result
-// is none if `build` would make more than `limit` rows in all.
+// Makes the rows that `compile` would, and returns those of the rules that aren't hidden. The
+// result is none if `compile` would make more than `limit` rows in all.
 fn live_rows(
   goals: [Goal],
   report: [Finding],
   widths: [Width],
   tags: [Tag],
   limit: Size,
-  edit budget: Work,
+  edit work: Work,
 ) -> List<Row>? {
   proved require can_trim(goals, report, widths)
   claim never panics except ["deep recursion"]
@@ -338,128 +305,7 @@ fn live_rows(
     if result is some(rows) { rows.size <= whole.size } else { whole.size > limit }
   }
 
-  var draft = Draft.new()
-  for at, goal in reverse goals {
-    invariant identical(draft_for(goals[at..], tags), some(draft)) and draft.size <= limit
-    invariant are_valid(draft.listed(), widths.size, tags)
-    invariant every row in draft.listed() { row.rule < goals.size }
-    invariant every key: List<u64> {
-      draft.outcome(tags, key) == outcome_by_goals(goals[at..], tags, key)
-    }
-
-    invariant are_rows_from(at, shown(draft.listed(), report), tags, goals, report, widths)
-
-    proof drafts_only_grow(goals, tags, at)
-    plan = paid_plan(goal, draft, tags, edit budget)
-    size = capped(plan.size())
-    if size > limit - draft.size { return none }
-    budget.keep(size, bytes_per_row + bytes_per_row_field * goal.sets.size)
-    rows = plan.rows(goal, tags)
-    prove goal.is_inside(whole_fields(widths)) and goal.sets.size == widths.size and goal.rule == at
-    prove is_short_for(rows.size, goal)
-    prove every key: List<u64> {
-      if in_sets(goal.sets, key) { any_holds(rows, tags, key) }
-    }
-
-    prove every key: List<u64> {
-      decide(rows, tags, key, draft.outcome(tags, key))
-        == goal.decide(tags, key, draft.outcome(tags, key))
-    }
-
-    proof rows_go_in_front(rows, draft.listed(), at, tags, goals, report, widths)
-    draft.put_in_front(rows)
-  }
-
-  draft.rows().filter(row => not report[row.rule].is_hidden())
-}
-
-fn shares_of(rows: [Row], goals: [Goal]) -> List<Share> {
-  proved require every row in rows { row.rule < goals.size }
-  claim result.size == goals.size and result.sum(share => share.entries) == rows.size
-  claim every at, share in result {
-    share.entries == rows_of_rule(rows, at) and goals[at].has_plain_size(share.plain_entries)
-  }
-
-  var shares = goals.map(goal => {
-    Share { entries: 0, blocking_entries: 0, plain_entries: plain_size(goal) }
-  })
-
-  for done, row in rows {
-    invariant every at, share in shares {
-      share.blocking_entries <= share.entries <= done
-        and share.entries == rows_of_rule(rows[..done], at)
-        and goals[at].has_plain_size(share.plain_entries)
-    }
-
-    shares[row.rule].entries += 1
-    if row.is_blocking { shares[row.rule].blocking_entries += 1 }
-  }
-
-  shares
-}
-
-fn table_of(
-  rows: [Row],
-  tags: [Tag],
-  widths: [Width],
-  take shares: List<Share>,
-  default_outcome: Int?,
-) -> Table {
-  proved require are_valid(rows, widths.size, tags) and tags_fit(tags, widths)
-  proved require every row in rows { row.region.is_inside(whole_fields(widths)) }
-  proved require are_all_needed(rows, tags) and are_all_tested(tags, rows)
-  proved require every row in rows { avoids(row.outcome, default_outcome) }
-  claim identical(result.shares, old shares) and result.has_columns_for(widths)
-  claim result.has_default(default_outcome)
-  claim result.entries.size == rows.size
-    and every at, row in rows { result.entries[at].rule == row.rule }
-  claim result.encoder.tag_bits().size == tags.size
-  claim every n in 0..tags.size {
-    any entry in result.entries { entry.tests_tag(n, widths.size) }
-  }
-
-  claim every key: List<u64> {
-    (result.encoder.encode(key) succeeds) == key_fits(key, widths)
-  }
-
-  claim every key: List<u64> {
-    if key_fits(key, widths) {
-      outcome_by_entries(result.entries, result.encoder.encode(key), default_outcome)
-        == (decide(rows, tags, key, none) else default_outcome)
-    }
-  }
-
-  claim every at in 0..rows.size {
-    any key: List<u64> {
-      key_fits(key, widths)
-        and if result.encoder.encode(key) returns words {
-          outcome_by_entries(result.entries.without(at), words, default_outcome)
-            != (decide(rows, tags, key, none) else default_outcome)
-        }
-    }
-  }
-
-  prove every tag in tags { ranges_fit(tag.set.ranges, widths[tag.field]) } by {
-    ranges_inside_fit(tag, widths)
-  }
-
-  encoder = entries.encoder_for(widths, tags, default_outcome)
-
-  listed = entries.entries_for(rows, encoder)
-  prove every at in 0..rows.size, key: List<u64> {
-    if depends_on(rows, at, tags, key) {
-      key_fits(key, widths)
-        and if encoder.encode(key) returns words {
-          outcome_by_entries(listed.without(at), words, default_outcome)
-            != (decide(rows, tags, key, none) else default_outcome)
-        }
-    }
-  } by {
-    deleting_changes_outcome(rows, at, tags, key)
-    rows_avoid_default(rows, tags, key, default_outcome)
-    rows_avoid_default(rows.without(at), tags, key, default_outcome)
-    keys_inside_fit(rows[at], tags, key, widths)
-  }
-
-  Table { entries: listed, encoder, shares }
+  rows = try rows_within(goals, tags, limit, edit work)
+  proof shown_rows_are_right(0, goals, tags, report, widths)
+  rows.filter(row => not report[row.rule].is_hidden())
 }

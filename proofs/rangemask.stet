@@ -10,6 +10,43 @@ spec fn avoids(outcome: Int?, default_outcome: Int?) -> Bool {
   outcome is none or outcome != default_outcome
 }
 
+spec fn all_avoid(rows: [Row], default_outcome: Int?) -> Bool {
+  every row in rows { avoids(row.outcome, default_outcome) }
+}
+
+spec fn tags_fit(tags: [Tag], widths: [Width]) -> Bool {
+  every tag in tags {
+    tag.field < widths.size and tag.set.is_inside(whole_fields(widths)[tag.field])
+  }
+}
+
+// No prefix expansion of the goal has fewer entries.
+spec fn is_short_for(count: Int, goal: Goal) -> Bool {
+  every choices: Expansion {
+    if goal.expands_to(choices) { count <= product_of_sizes(choices) }
+  }
+}
+
+// The rows are in the goals' order, and no goal has more of them than it would take as prefixes.
+spec fn are_shared_among(rows: [Row], goals: [Goal]) -> Bool {
+  are_in_order(rows)
+    and (every row in rows { row.rule < goals.size })
+    and every at, goal in goals { is_short_for(rows_of_rule(rows, at), goal) }
+}
+
+// The new rows count for this goal alone, which has no others.
+proof fn rows_join_the_shares(rows: [Row], later: [Row], at: Int, goals: [Goal]) {
+  require 0 <= at < goals.size and is_short_for(rows.size, goals[at])
+  require are_shared_among(later, goals)
+  require (every row in rows { row.rule == at }) and every row in later { row.rule > at }
+  claim are_shared_among(rows + later, goals)
+
+  prove every rule in 0..goals.size {
+    rows_of_rule(rows + later, rule)
+      == if rule == at { rows.size } else { rows_of_rule(later, rule) }
+  }
+}
+
 spec fn is_goal_for(goal: Goal, rule: Rule, widths: [Width]) -> Bool {
   goal.tags.is_empty() and are_sets_of(goal.sets, rule, widths)
 }
@@ -52,7 +89,7 @@ spec fn draft_for(goals: [Goal], tags: [Tag]) -> Draft? {
   with_goal(later, goals[0], tags)
 }
 
-// One step of `build`, with no limit. Only proofs call this.
+// One step of `rows_within`, with no limit. Only proofs call this.
 fn with_goal(later: Draft, goal: Goal, tags: [Tag]) -> Draft? {
   proved require goal.tags.is_empty() and are_valid(later.listed(), goal.sets.size, tags)
 

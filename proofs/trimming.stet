@@ -23,19 +23,6 @@ spec fn can_trim(goals: [Goal], report: [Finding], widths: [Width]) -> Bool {
   }
 }
 
-spec fn tags_fit(tags: [Tag], widths: [Width]) -> Bool {
-  every tag in tags {
-    tag.field < widths.size and tag.set.is_inside(whole_fields(widths)[tag.field])
-  }
-}
-
-// No prefix expansion of the goal has fewer entries.
-spec fn is_short_for(count: Int, goal: Goal) -> Bool {
-  every choices: Expansion {
-    if goal.expands_to(choices) { count <= product_of_sizes(choices) }
-  }
-}
-
 // The rows are a table for the goals from `start` on, for the keys that get that far.
 spec fn are_rows_from(
   start: Int,
@@ -115,6 +102,45 @@ proof fn rows_go_in_front(
     }
   } else {
     prove identical(shown(rows + later, report), rest)
+  }
+}
+
+// Leaving out the hidden goals' rows changes nothing for a key that gets as far as goal `at`.
+proof fn shown_rows_are_right(
+  at: Int,
+  goals: [Goal],
+  tags: [Tag],
+  report: [Finding],
+  widths: [Width],
+) {
+  require 0 <= at <= goals.size and can_trim(goals, report, widths)
+  decreases goals.size - at
+  claim if draft_for(goals[at..], tags) is some(draft) {
+    are_rows_from(at, shown(draft.listed(), report), tags, goals, report, widths)
+      and every key: List<u64> {
+        draft.outcome(tags, key) == outcome_by_goals(goals[at..], tags, key)
+      }
+  }
+
+  if at < goals.size
+      and draft_for(goals[at..], tags) is some(draft)
+      and draft_for(goals[at + 1..], tags) is some(later) {
+    shown_rows_are_right(at + 1, goals, tags, report, widths)
+    goal = goals[at]
+    rows = shortest_plan(goal, later, tags).rows(goal, tags)
+    prove identical(draft.listed(), rows + later.listed())
+    prove goal.is_inside(whole_fields(widths)) and goal.sets.size == widths.size and goal.rule == at
+    prove is_short_for(rows.size, goal)
+    prove every key: List<u64> {
+      if in_sets(goal.sets, key) { any_holds(rows, tags, key) }
+    }
+
+    prove every key: List<u64> {
+      decide(rows, tags, key, later.outcome(tags, key))
+        == goal.decide(tags, key, later.outcome(tags, key))
+    }
+
+    rows_go_in_front(rows, later.listed(), at, tags, goals, report, widths)
   }
 }
 
@@ -215,7 +241,7 @@ proof fn goals_avoid_default(goals: [Goal], key: List<u64>, default_outcome: Int
 }
 
 proof fn rows_avoid_default(rows: [Row], tags: [Tag], key: List<u64>, default_outcome: Int?) {
-  require every row in rows { avoids(row.outcome, default_outcome) }
+  require all_avoid(rows, default_outcome)
   claim avoids(decide(rows, tags, key, none), default_outcome)
 }
 
@@ -232,7 +258,7 @@ proof fn needed_rows_avoid_default(rows: [Row], tags: [Tag], goals: [Goal], defa
     decide(rows, tags, key, none) == outcome_by_goals(goals, [], key)
   }
 
-  claim every row in rows { avoids(row.outcome, default_outcome) }
+  claim all_avoid(rows, default_outcome)
 
   prove every at in 0..rows.size, key: List<u64> {
     if depends_on(rows, at, tags, key) { avoids(rows[at].outcome, default_outcome) }
