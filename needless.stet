@@ -15,6 +15,9 @@ import ./zones { Zone, have_fields }
 data Sieve { rows: [Row], zones: [Zone], index: Index, is_kept: List<Bool> }
   where is_kept.size == rows.size
 
+// Rows, and the tags that they refer to by number.
+pub data TaggedRows { rows: List<Row>, tags: List<Tag> }
+
 // The key's first match is this row, and the rows after it would give it another outcome.
 pub spec fn depends_on(rows: [Row], at: Int, tags: [Tag], key: [u64]) -> Bool {
   0 <= at < rows.size
@@ -212,13 +215,13 @@ pub spec fn is_renumbered(row: Row, tags: [Tag], original: Row, original_tags: [
 }
 
 // Returns the rows and the tags that they test, which keep their order but are numbered afresh.
-pub fn without_unused_tags(rows: [Row], tags: [Tag]) -> (List<Row>, List<Tag>) {
+pub fn without_unused_tags(rows: [Row], tags: [Tag]) -> TaggedRows {
   proved require every row in rows, tag in row.region.tags { tag < tags.size }
   claim never panics
-  claim result.1.size <= tags.size and every tag in result.1 { tags.has(tag) }
-  claim are_all_tested(result.1, result.0)
-  claim result.0.size == rows.size
-    and every at, row in rows { is_renumbered(result.0[at], result.1, row, tags) }
+  claim result.tags.size <= tags.size and every tag in result.tags { tags.has(tag) }
+  claim are_all_tested(result.tags, result.rows)
+  claim result.rows.size == rows.size
+    and every at, row in rows { is_renumbered(result.rows[at], result.tags, row, tags) }
 
   is_tested = tested_among(tags.size, rows)
   var used = List<Tag>(), numbers = List<Size>()
@@ -247,7 +250,7 @@ pub fn without_unused_tags(rows: [Row], tags: [Tag]) -> (List<Row>, List<Tag>) {
     every place, tag in row.region.tags { renumbered[at].region.tags[place] == numbers[tag] }
   }
 
-  (renumbered, used)
+  TaggedRows { rows: renumbered, tags: used }
 }
 
 fn tested_among(tag_count: Size, rows: [Row]) -> List<Bool> {

@@ -35,7 +35,7 @@ test "a key can't lack a tag that its field gives it" {
 
 test "the tags that are left are numbered afresh" {
   tags = [tag_for(1, 2), tag_for(3, 4), tag_for(5, 6), tag_for(7, 8)]
-  (rows, used) = without_unused_tags([row_of((0, 15, 1), [3]), row_of((0, 15, 2), [1])], tags)
-  expect used == [tag_for(3, 4), tag_for(7, 8)]
-  expect rows.map(row => row.region.tags) == [[1], [0]]
+  kept = without_unused_tags([row_of((0, 15, 1), [3]), row_of((0, 15, 2), [1])], tags)
+  expect kept.tags == [tag_for(3, 4), tag_for(7, 8)]
+  expect kept.rows.map(row => row.region.tags) == [[1], [0]]
 }

@@ -9,7 +9,8 @@ import ./drafts { Draft }
 import ./entries { are_columns_for, default_in, outcome_by_entries, patterns_fit }
 import ./hidden { find_hidden, is_report_on }
 import ./needless {
-  are_all_needed, are_all_tested, depends_on, is_renumbered, needed_rows, without_unused_tags,
+  TaggedRows, are_all_needed, are_all_tested, depends_on, is_renumbered, needed_rows,
+  without_unused_tags,
 }
 import ./planning { paid_plan, shortest_plan }
 import ./plans { Goal, Plan, are_fresh, plain_size }

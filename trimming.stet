@@ -15,6 +15,9 @@ pub type Trimmed {
   pub readonly report: List<Finding>,
 }
 
+// What trimming finds, before it's made into a table.
+data TrimmedRows { rows: List<Row>, tags: List<Tag>, report: List<Finding> }
+
 // Of the keys that fit the fields, the rule accepts this one and no earlier rule does.
 spec fn is_first_match(at: Int, key: [u64], rules: [Rule], widths: [Width]) -> Bool {
   is_accepted_by(at, key, rules, widths)
@@ -149,17 +152,17 @@ pub fn compile_trimmed(
       widths,
       spare_bits,
     ) returns found {
-      if found.1.size <= max_entries { succeeds } else { fails TooManyEntries }
+      if found.rows.size <= max_entries { succeeds } else { fails TooManyEntries }
     }
   }
 
   claim if succeeds {
-    trim_within(max_steps, goals_for(rules, widths, default_outcome), widths, spare_bits).1.size
+    trim_within(max_steps, goals_for(rules, widths, default_outcome), widths, spare_bits).rows.size
       == result.table.entries.size
   }
 
   goals = goals_for(rules, widths, default_outcome)
-  (report, rows, tags) = trim_within(max_steps, goals, widths, spare_bits)
+  TrimmedRows { rows, tags, report } = trim_within(max_steps, goals, widths, spare_bits)
   proof report_is_true(report, goals, rules, widths)
   if rows.size > max_entries { fail TooManyEntries { max_entries } }
 
@@ -190,19 +193,14 @@ pub proof fn max_entries_judges_the_trimmed_table(
   }
 }
 
-// Does all of the work that `max_steps` limits, and returns the report, the rows and their tags.
-fn trim_within(
-  max_steps: Size,
-  goals: [Goal],
-  widths: [Width],
-  spare_bits: Size,
-) -> (List<Finding>, List<Row>, List<Tag>) {
+// Does all of the work that `max_steps` limits.
+fn trim_within(max_steps: Size, goals: [Goal], widths: [Width], spare_bits: Size) -> TrimmedRows {
   proved require are_fresh(goals) and every goal in goals { goal.is_inside(whole_fields(widths)) }
 
   var work = Work.new(max_steps)
   report = find_hidden(goals, widths.size, edit work)
-  (rows, tags) = trimmed_rows(goals, report, widths, spare_bits, edit work)
-  (report, rows, tags)
+  TaggedRows { rows, tags } = trimmed_rows(goals, report, widths, spare_bits, edit work)
+  TrimmedRows { rows, tags, report }
 }
 
 // The table is made as if the hidden rules weren't there. But tags and blocking are chosen
@@ -214,36 +212,39 @@ fn trimmed_rows(
   widths: [Width],
   spare_bits: Size,
   edit work: Work,
-) -> (List<Row>, List<Tag>) {
+) -> TaggedRows {
   proved require work.is_limited and can_trim(goals, report, widths)
   claim never panics except ["deep recursion"]
-  claim if succeeds { are_rows_for(result.0, result.1, goals, report, widths) }
   claim if succeeds {
-    are_all_needed(result.0, result.1) and result.1.size <= spare_bits
+    are_rows_for(result.rows, result.tags, goals, report, widths)
   }
 
   claim if succeeds {
-    are_all_tested(result.1, result.0) and tags_fit(result.1, widths)
+    are_all_needed(result.rows, result.tags) and result.tags.size <= spare_bits
+  }
+
+  claim if succeeds {
+    are_all_tested(result.tags, result.rows) and tags_fit(result.tags, widths)
   }
 
   claim if succeeds and draft_for(goals, choose_tags(goals, spare_bits)) is some(untrimmed) {
-    result.0.size <= untrimmed.size
+    result.rows.size <= untrimmed.size
   }
 
   live = without_hidden(goals, report)
   tags = choose_tags_within(live, spare_bits, edit work)
   built = live_rows(live, report, widths, tags, no_limit, edit work) else work.give_up()
   proof rows_suit_hidden_too(built, tags, goals, live, report, widths)
-  (rows, used) = trim(built, tags, goals, report, widths, edit work)
+  trimmed = trim(built, tags, goals, report, widths, edit work)
 
   // `compile` chooses these tags too, whatever its limit, so they aren't work that trimming adds.
   usual_tags = choose_tags(goals, spare_bits)
-  if rows.size > 0
-      and live_rows(goals, report, widths, usual_tags, rows.size - 1, edit work) is some(usual) {
+  size = trimmed.rows.size
+  if size > 0 and live_rows(goals, report, widths, usual_tags, size - 1, edit work) is some(usual) {
     return trim(usual, usual_tags, goals, report, widths, edit work)
   }
 
-  (rows, used)
+  trimmed
 }
 
 // Deletes the needless rows and the unused tags. Only the claims use `goals` and `report`.
@@ -254,22 +255,27 @@ fn trim(
   report: [Finding],
   widths: [Width],
   edit work: Work,
-) -> (List<Row>, List<Tag>) {
+) -> TaggedRows {
   proved require work.is_limited
     and are_rows_for(rows, tags, goals, report, widths)
     and tags_fit(tags, widths)
-  claim if succeeds { are_rows_for(result.0, result.1, goals, report, widths) }
-  claim if succeeds { are_all_needed(result.0, result.1) }
   claim if succeeds {
-    are_all_tested(result.1, result.0) and tags_fit(result.1, widths)
+    are_rows_for(result.rows, result.tags, goals, report, widths)
   }
 
-  claim if succeeds { result.0.size <= rows.size and result.1.size <= tags.size }
+  claim if succeeds { are_all_needed(result.rows, result.tags) }
+  claim if succeeds {
+    are_all_tested(result.tags, result.rows) and tags_fit(result.tags, widths)
+  }
+
+  claim if succeeds {
+    result.rows.size <= rows.size and result.tags.size <= tags.size
+  }
 
   needed = needed_rows(rows, tags, widths.size, edit work)
-  (renumbered, used) = without_unused_tags(needed, tags)
-  proof renumbering_changes_nothing(renumbered, used, needed, tags)
-  (renumbered, used)
+  kept = without_unused_tags(needed, tags)
+  proof renumbering_changes_nothing(kept.rows, kept.tags, needed, tags)
+  kept
 }
 
 // Empties each hidden goal, so that it holds its rule's place but takes no rows and wants no tags.
