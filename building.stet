@@ -57,14 +57,17 @@ fn rows_within(goals: [Goal], tags: [Tag], limit: Size, edit work: Work) -> List
   claim before Plan.rows(plan, _, _) { plan.row_count() <= limit }
 
   // Neither limit changes the rows.
-  claim if succeeds and result is some(rows) {
-    draft_for(goals, tags) is some(whole)
-      and identical(rows, whole.listed())
-      and rows.size == whole.size <= limit
+  claim if succeeds and not work.is_limited and result is not none {
+    draft_for(goals, tags) is not none
   }
 
-  claim if succeeds and result is none and draft_for(goals, tags) is some(whole) {
-    whole.size > limit
+  claim if succeeds and result is some(rows) { rows.size <= limit }
+  claim if succeeds and draft_for(goals, tags) is some(whole) {
+    if result is some(rows) {
+      identical(rows, whole.listed()) and rows.size == whole.size
+    } else {
+      whole.size > limit
+    }
   }
 
   claim every expansions: List<Expansion> {
@@ -92,7 +95,9 @@ fn rows_within(goals: [Goal], tags: [Tag], limit: Size, edit work: Work) -> List
   }
 
   claim if succeeds and result is some(rows) { are_shared_among(rows, goals) }
+  claim if succeeds and result is some(rows) { can_spare_hidden_rows(0, rows, tags, goals) }
 
+  proof no_rows_are_spare(tags, goals)
   var draft = Draft.new()
   for at, goal in reverse goals {
     // The draft acts just as the rules that it has so far do.
@@ -109,7 +114,18 @@ fn rows_within(goals: [Goal], tags: [Tag], limit: Size, edit work: Work) -> List
       draft.listed().is_empty()
     }
 
-    invariant identical(draft_for(goals[at..], tags), some(draft)) and draft.size <= limit
+    invariant every outer: List<Prefix> {
+      if every each in goals { each.is_inside(outer) } {
+        every row in draft.listed() { row.region.is_inside(outer) }
+      }
+    }
+
+    invariant can_spare_hidden_rows(at, draft.listed(), tags, goals) and draft.size <= limit
+    invariant if draft_for(goals[at..], tags) is some(unlimited) {
+      identical(unlimited, draft)
+    } else {
+      work.is_limited
+    }
 
     invariant every expansions: List<Expansion> {
       if expand_goals(expansions, goals) { draft.size <= total_size(expansions[at..]) }
@@ -133,7 +149,20 @@ fn rows_within(goals: [Goal], tags: [Tag], limit: Size, edit work: Work) -> List
     work.keep(size, bytes_per_row + bytes_per_row_field * goal.sets.size)
     rows = plan.rows(goal, tags)
     proof rows_join_the_shares(rows, draft.listed(), at, goals)
+    prove every key: List<u64> {
+      decide(rows, tags, key, draft.outcome(tags, key))
+          == goal.decide(tags, key, draft.outcome(tags, key))
+        and if in_sets(goal.sets, key) { any_holds(rows, tags, key) }
+    }
+
+    proof hidden_rows_stay_spare(rows, draft.listed(), at, tags, goals)
+    spec later = draft
     draft.put_in_front(rows)
+    prove if with_goal(later, goal, tags) is some(unlimited) {
+      identical(unlimited, draft)
+    } else {
+      work.is_limited
+    }
   }
 
   draft.rows()

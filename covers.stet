@@ -116,6 +116,8 @@ pub fn choose_covers(fields: [PricedField]) -> List<Cover> {
 // `prefix_counts` has how many prefixes and holes are weighed in each field, and `plain` has the
 // fields' plain prefixes.
 pub fn pay_to_choose_covers(prefix_counts: [Count], plain: [List<Prefix>], edit work: Work) {
+  claim if not work.is_limited { succeeds }
+
   if not work.is_limited { return }
 
   rounds = min(plain.count(prefixes => prefixes.size > 1), most_rounds)

@@ -12,7 +12,7 @@ import ./prefixes { Prefix }
 import ./rows { Region, combinations, is_covered, is_within }
 import ./runs { Run, are_valid_runs }
 import ./surveys { Shortlist }
-import ./tags { Tag }
+import ./tags { Tag, are_tags_for }
 import ./tolls { Chore }
 import ./values { ValueSet, in_prefixes, in_sets }
 import ./work { Work }
@@ -267,21 +267,12 @@ pub fn pay_to_propose(
   proved require whole.is_of(goal.sets, tags)
   proved require every division in divisions { division.size == goal.sets.size }
   proved require if work.is_limited { prefix_counts.size == goal.sets.size }
-  claim never panics except ["deep recursion"]
+  claim if not work.is_limited { succeeds }
 
   if not work.is_limited { return }
 
   for division in divisions {
-    // A divided field's values are shared out among its parts.
-    hulls = combinations(division)
-    weighed: List<Count> = List.filled_by(goal.sets.size, field => {
-      prefix_counts[field].saturating_mul(hulls.size / max(division[field].size, 1))
-    })
-
-    pay_to_choose_covers(weighed, whole.outline.plain.choices, edit work)
-    for prefixes in hulls {
-      pay_to_sketch_piece(prefixes, goal, whole, tags, limit, edit work)
-    }
+    pay_to_sketch_division(division, goal, whole, prefix_counts, tags, limit, edit work)
   }
 }
 
@@ -292,6 +283,15 @@ fn Proposal.capped_size(self) -> Count {
 // Counts the rows exactly, and returns the plan if it's still under the limit.
 pub fn Proposal.counted(self, goal: Goal, tags: [Tag], limit: Count) -> Plan? {
   proved require every sketch in @sketches { sketch.layout.can_count(goal.sets.size, tags) }
+  claim if result is some(plan) { plan.row_count() < limit and identical(plan.tags, goal.tags) }
+  claim every whole: Shortlist {
+    if result is some(plan)
+        and are_layouts_for(@layouts(), goal, whole, tags)
+        and are_tags_for(goal.sets.size, goal.tags, tags) {
+      are_layouts_for(plan.pieces.map(piece => piece.layout), goal, whole, tags)
+        and plan.can_list(goal, tags)
+    }
+  }
 
   pieces = @sketches.map(sketch => sketch.counted(tags, limit))
   plan = Plan { pieces, tags: goal.tags, parts: @parts }
@@ -302,6 +302,8 @@ pub fn Proposal.pay_to_count(self, tags: [Tag], limit: Count, edit work: Work) {
   proved require every sketch in @sketches {
     sketch.layout.can_count(sketch.layout.choices.size, tags)
   }
+
+  claim if not work.is_limited { succeeds }
 
   if not work.is_limited { return }
 
@@ -338,6 +340,31 @@ fn sketch_division(
   }
 
   Proposal { sketches, parts: division.map(prefixes => prefixes.size) }
+}
+
+fn pay_to_sketch_division(
+  division: Division,
+  goal: Goal,
+  whole: Shortlist,
+  prefix_counts: [Count],
+  tags: [Tag],
+  limit: Count,
+  edit work: Work,
+) {
+  proved require whole.is_of(goal.sets, tags)
+    and division.size == prefix_counts.size == goal.sets.size
+  claim never panics except ["deep recursion"]
+
+  // A divided field's values are shared out among its parts.
+  hulls = combinations(division)
+  weighed: List<Count> = List.filled_by(goal.sets.size, field => {
+    prefix_counts[field].saturating_mul(hulls.size / max(division[field].size, 1))
+  })
+
+  pay_to_choose_covers(weighed, whole.outline.plain.choices, edit work)
+  for prefixes in hulls {
+    pay_to_sketch_piece(prefixes, goal, whole, tags, limit, edit work)
+  }
 }
 
 fn sketch_piece(

@@ -40,15 +40,20 @@ pub fn paid_plan(goal: Goal, draft: Draft, tags: [Tag], edit work: Work) -> Plan
   proved require goal.tags.is_empty() and are_valid(draft.listed(), goal.sets.size, tags)
   claim never panics except ["deep recursion"]
   claim terminates
-  claim if not work.is_limited { succeeds }
+  claim if not work.is_limited { succeeds and shortest_plan(goal, draft, tags) returns _ }
+  claim if succeeds { result.suits(goal, draft, tags) }
+  claim if succeeds { result.row_count() <= plain_plan(goal).row_count() }
 
   // A limit can stop the planner, but can't change the plan.
-  claim if succeeds { identical(result, shortest_plan(goal, draft, tags)) }
+  claim if succeeds and shortest_plan(goal, draft, tags) returns unlimited {
+    identical(result, unlimited)
+  }
 
+  if not work.is_limited { return shortest_plan(goal, draft, tags) }
   plan_in_stages(goal, draft, tags, edit work)
 }
 
-// The same plan, with no limit. Only proofs call this.
+// The same plan, with no limit. Claims can name this one, since it edits nothing.
 pub fn shortest_plan(goal: Goal, draft: Draft, tags: [Tag]) -> Plan {
   proved require goal.tags.is_empty() and are_valid(draft.listed(), goal.sets.size, tags)
   claim never panics except ["deep recursion"]
@@ -66,12 +71,17 @@ pub fn shortest_plan(goal: Goal, draft: Draft, tags: [Tag]) -> Plan {
 
 fn plan_in_stages(untagged: Goal, draft: Draft, tags: [Tag], edit work: Work) -> Plan {
   proved require untagged.tags.is_empty() and are_valid(draft.listed(), untagged.sets.size, tags)
+  claim if not work.is_limited { succeeds }
+  claim if succeeds { result.suits(untagged, draft, tags) }
+  claim if succeeds { result.row_count() <= plain_plan(untagged).row_count() }
 
   prefix_counts = pay_to_outline(untagged.sets, tags, edit work)
   goal = untagged.using(tags)
   plain = plain_plan(goal)
   unblocked = if goal.tags.is_empty() { plain } else { plain_plan(untagged).or_shorter(plain) }
   limit = capped(unblocked.size())
+  prove unblocked.suits(untagged, draft, tags)
+  prove unblocked.row_count() <= plain_plan(untagged).row_count()
 
   // A plan that blocks anything has at least two rows.
   if limit <= 2 { return unblocked }
@@ -95,7 +105,26 @@ fn plan_in_stages(untagged: Goal, draft: Draft, tags: [Tag], edit work: Work) ->
   proposal = best_proposal(goal, whole, undivided, divisions, tags, limit) else return unblocked
 
   proposal.pay_to_count(tags, limit, edit work)
-  proposal.counted(goal, tags, limit) else unblocked
+  plan = proposal.counted(goal, tags, limit) else return unblocked
+
+  // A piece only blocks keys that the rule doesn't accept, so the pieces can't get in each other's
+  // way.
+  prove every key: List<u64> {
+    plan.decide(untagged, tags, key, draft.outcome(tags, key))
+        == untagged.decide(tags, key, draft.outcome(tags, key))
+      and if untagged.accepts(tags, key) { plan.matches(tags, key) }
+  } by {
+    sketch_is_right(plan, goal, whole, tags, key)
+  }
+
+  prove every outer: List<Prefix> {
+    if untagged.is_inside(outer) { plan.is_inside(outer) }
+  } by {
+    prove whole.outline.hull.is_inside(outer)
+    plan_is_inside(plan, goal, whole, tags, outer)
+  }
+
+  plan
 }
 
 fn hull_of(goal: Goal) -> Region {

@@ -71,6 +71,9 @@ pub fn Outline.of(sets: [ValueSet], take hull: Region, take plain: Layout) -> Ou
 // Pays for a rule's tags, its plain plans and its outline, and checks that there's memory to plan
 // it. If there's a limit, it returns how many prefixes and holes each field has, for later tolls.
 pub fn pay_to_outline(sets: [ValueSet], tags: [Tag], edit work: Work) -> List<Count> {
+  claim if not work.is_limited { succeeds }
+  claim if succeeds and work.is_limited { result.size == sets.size }
+
   if not work.is_limited { return [] }
 
   work.spend(tags.size + steps_per_prefix, sets.size + 1)
@@ -190,6 +193,7 @@ fn Survey.hopeful_holes(self, sets: [ValueSet], tags: [Tag]) -> List<List<Prefix
 
 fn Survey.pay_to_find_hopeful_holes(self, tags: [Tag], edit work: Work) {
   proved require @is_valid(tags)
+  claim if not work.is_limited { succeeds }
 
   if not work.is_limited { return }
 
@@ -266,6 +270,7 @@ pub fn Shortlist.sketch(self, sets: [ValueSet], rule: Size, tags: [Tag], limit: 
 // division share that.
 pub fn Shortlist.pay_to_sketch(self, tags: [Tag], limit: Count, edit work: Work) {
   proved require @is_valid(tags)
+  claim if not work.is_limited { succeeds }
 
   if not work.is_limited { return }
 

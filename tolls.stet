@@ -40,6 +40,8 @@ const passes_per_search = 16
 
 // Pays for doing the chore to `count` runs.
 pub fn Chore.pay(self, count: Count, field_count: Size, edit work: Work) {
+  claim if not work.is_limited { succeeds }
+
   work.spend(count, @steps + @steps_per_field * field_count)
 }
 

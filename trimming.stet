@@ -312,6 +312,6 @@ fn live_rows(
   }
 
   rows = try rows_within(goals, tags, limit, edit work)
-  proof shown_rows_are_right(0, goals, tags, report, widths)
+  prove every row in rows { row.rule < report.size }
   rows.filter(row => not report[row.rule].is_hidden())
 }

@@ -31,3 +31,9 @@ proof fn sketch_is_right(plan: Plan, goal: Goal, whole: Shortlist, tags: [Tag], 
 
   holes_give_later_outcome(plan.pieces, whole.later, tags, key)
 }
+
+proof fn plan_is_inside(plan: Plan, goal: Goal, whole: Shortlist, tags: [Tag], outer: [Prefix]) {
+  require are_layouts_for(plan.pieces.map(each => each.layout), goal, whole, tags)
+  require whole.outline.hull.is_inside(outer)
+  claim plan.is_inside(outer)
+}

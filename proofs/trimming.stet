@@ -105,42 +105,46 @@ proof fn rows_go_in_front(
   }
 }
 
-// Leaving out the hidden goals' rows changes nothing for a key that gets as far as goal `at`.
-proof fn shown_rows_are_right(
-  at: Int,
-  goals: [Goal],
-  tags: [Tag],
-  report: [Finding],
-  widths: [Width],
-) {
-  require 0 <= at <= goals.size and can_trim(goals, report, widths)
-  decreases goals.size - at
-  claim if draft_for(goals[at..], tags) is some(draft) {
-    are_rows_from(at, shown(draft.listed(), report), tags, goals, report, widths)
-      and every key: List<u64> {
-        draft.outcome(tags, key) == outcome_by_goals(goals[at..], tags, key)
-      }
+// Whichever goals are hidden, the rows are still a table without theirs.
+spec fn can_spare_hidden_rows(start: Int, rows: [Row], tags: [Tag], goals: [Goal]) -> Bool {
+  opaque
+  every report: List<Finding>, widths: List<Width> {
+    if can_trim(goals, report, widths) {
+      are_rows_from(start, shown(rows, report), tags, goals, report, widths)
+    }
+  }
+}
+
+proof fn no_rows_are_spare(tags: [Tag], goals: [Goal]) {
+  claim can_spare_hidden_rows(goals.size, [], tags, goals)
+}
+
+proof fn hidden_rows_stay_spare(rows: [Row], later: [Row], at: Int, tags: [Tag], goals: [Goal]) {
+  require 0 <= at < goals.size and can_spare_hidden_rows(at + 1, later, tags, goals)
+  require are_valid(rows, goals[at].sets.size, tags) and is_short_for(rows.size, goals[at])
+  require every row in rows { row.rule == at }
+  require every outer: List<Prefix> {
+    if goals[at].is_inside(outer) {
+      every row in rows { row.region.is_inside(outer) }
+    }
   }
 
-  if at < goals.size
-      and draft_for(goals[at..], tags) is some(draft)
-      and draft_for(goals[at + 1..], tags) is some(later) {
-    shown_rows_are_right(at + 1, goals, tags, report, widths)
-    goal = goals[at]
-    rows = shortest_plan(goal, later, tags).rows(goal, tags)
-    prove identical(draft.listed(), rows + later.listed())
-    prove goal.is_inside(whole_fields(widths)) and goal.sets.size == widths.size and goal.rule == at
-    prove is_short_for(rows.size, goal)
-    prove every key: List<u64> {
-      if in_sets(goal.sets, key) { any_holds(rows, tags, key) }
-    }
+  require every key: List<u64> {
+    decide(rows, tags, key, outcome_by_goals(goals[at + 1..], tags, key))
+        == outcome_by_goals(goals[at..], tags, key)
+      and if in_sets(goals[at].sets, key) { any_holds(rows, tags, key) }
+  }
 
-    prove every key: List<u64> {
-      decide(rows, tags, key, later.outcome(tags, key))
-        == goal.decide(tags, key, later.outcome(tags, key))
-    }
+  claim can_spare_hidden_rows(at, rows + later, tags, goals)
 
-    rows_go_in_front(rows, later.listed(), at, tags, goals, report, widths)
+  prove every report: List<Finding>, widths: List<Width> {
+    if can_trim(goals, report, widths) {
+      are_rows_from(at, shown(rows + later, report), tags, goals, report, widths)
+    }
+  } by {
+    prove goals[at].is_inside(whole_fields(widths))
+    prove whole_fields(widths).size == widths.size
+    rows_go_in_front(rows, later, at, tags, goals, report, widths)
   }
 }
 
