@@ -97,7 +97,7 @@ fn rows_within(goals: [Goal], tags: [Tag], limit: Size, edit work: Work) -> List
   claim if succeeds and result is some(rows) { are_shared_among(rows, goals) }
   claim if succeeds and result is some(rows) { can_spare_hidden_rows(0, rows, tags, goals) }
 
-  proof no_rows_are_spare(tags, goals)
+  proof empty_draft_can_spare_them(tags, goals)
   var draft = Draft.new()
   for at, goal in reverse goals {
     // The draft acts just as the rules that it has so far do.

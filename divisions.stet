@@ -387,6 +387,7 @@ fn sketch_piece(
   outline = whole.outline.part(prefixes, goal.sets)
   if not outline.is_promising() { return outline.plain_sketch(limit) }
 
+  // `pay_to_sketch_piece` has already paid for this.
   var prepaid = Work.unlimited()
   shortlist = Shortlist.of(outline, whole.later, goal.sets, tags, edit prepaid) catch _ {
     panic("the work has no limit")

@@ -49,6 +49,7 @@ pub fn paid_plan(goal: Goal, draft: Draft, tags: [Tag], edit work: Work) -> Plan
     identical(result, unlimited)
   }
 
+  // Both run the same stages. Calling `shortest_plan` shows the prover that it returns.
   if not work.is_limited { return shortest_plan(goal, draft, tags) }
   plan_in_stages(goal, draft, tags, edit work)
 }
@@ -69,6 +70,7 @@ pub fn shortest_plan(goal: Goal, draft: Draft, tags: [Tag]) -> Plan {
   plan_in_stages(goal, draft, tags, edit work) catch _ { panic("the work has no limit") }
 }
 
+// Other plans are only of use if they take fewer rows than the best one that blocks nothing.
 fn plan_in_stages(untagged: Goal, draft: Draft, tags: [Tag], edit work: Work) -> Plan {
   proved require untagged.tags.is_empty() and are_valid(draft.listed(), untagged.sets.size, tags)
   claim if not work.is_limited { succeeds }
@@ -114,7 +116,7 @@ fn plan_in_stages(untagged: Goal, draft: Draft, tags: [Tag], edit work: Work) ->
         == untagged.decide(tags, key, draft.outcome(tags, key))
       and if untagged.accepts(tags, key) { plan.matches(tags, key) }
   } by {
-    sketch_is_right(plan, goal, whole, tags, key)
+    plan_is_right(plan, goal, whole, tags, key)
   }
 
   prove every outer: List<Prefix> {

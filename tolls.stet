@@ -4,7 +4,7 @@
 // a limit can't change a plan. In place of that, each stage has a *toll*, which estimates the most
 // that it could take from what the stage before it found. A toll is a function named `pay_to_…`,
 // and stands right after the function that it pays for, so change the two together. Where there's
-// no limit, the tolls return at once.
+// no limit, the planner's tolls return at once.
 
 import ./counts { Count }
 import ./prefixes { Prefix }

@@ -18,7 +18,7 @@ proof fn holes_give_later_outcome(pieces: [Piece], later: Later, tags: [Tag], ke
   }
 }
 
-proof fn sketch_is_right(plan: Plan, goal: Goal, whole: Shortlist, tags: [Tag], key: List<u64>) {
+proof fn plan_is_right(plan: Plan, goal: Goal, whole: Shortlist, tags: [Tag], key: List<u64>) {
   require are_layouts_for(plan.pieces.map(each => each.layout), goal, whole, tags)
   require identical(plan.tags, goal.tags) and identical(whole.outline.hull.tags, goal.tags)
   claim if any_blocks(plan.pieces, tags, key) {

@@ -115,7 +115,7 @@ spec fn can_spare_hidden_rows(start: Int, rows: [Row], tags: [Tag], goals: [Goal
   }
 }
 
-proof fn no_rows_are_spare(tags: [Tag], goals: [Goal]) {
+proof fn empty_draft_can_spare_them(tags: [Tag], goals: [Goal]) {
   claim can_spare_hidden_rows(goals.size, [], tags, goals)
 }
 
