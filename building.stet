@@ -97,7 +97,6 @@ fn rows_within(goals: [Goal], tags: [Tag], limit: Size, edit work: Work) -> List
   claim if succeeds and result is some(rows) { are_shared_among(rows, goals) }
   claim if succeeds and result is some(rows) { can_spare_hidden_rows(0, rows, tags, goals) }
 
-  proof empty_draft_can_spare_them(tags, goals)
   var draft = Draft.new()
   for at, goal in reverse goals {
     // The draft acts just as the rules that it has so far do.
@@ -262,7 +261,6 @@ fn table_of(
     }
   } by {
     deleting_changes_outcome(rows, at, tags, key)
-    rows_avoid_default(rows, tags, key, default_outcome)
     rows_avoid_default(rows.without(at), tags, key, default_outcome)
     keys_inside_fit(rows[at], tags, key, widths)
   }

@@ -237,6 +237,7 @@ pub fn combination_count(choices: [List<Prefix>]) -> Count? {
 
   var count: Count = 1
   for at, prefixes in choices {
+    // It counts the combinations of the fields so far.
     invariant count == product_of_sizes(choices[..at])
 
     proof product_only_grows(choices, at + 1)

@@ -175,6 +175,7 @@ fn measure(
   var draft = Draft.new(), costs = List<List<FieldCost>>()
   var capped_size: Count = 0, capped_large_size: Count = 0
   for at, goal in reverse goals {
+    // There's a list of costs for each rule so far.
     invariant costs.size == goals.size - at
     invariant goals.size > 0 and are_valid(draft.listed(), goals[0].sets.size, tags)
       or draft.listed().is_empty()

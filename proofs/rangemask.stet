@@ -40,11 +40,6 @@ proof fn rows_join_the_shares(rows: [Row], later: [Row], at: Int, goals: [Goal])
   require are_shared_among(later, goals)
   require (every row in rows { row.rule == at }) and every row in later { row.rule > at }
   claim are_shared_among(rows + later, goals)
-
-  prove every rule in 0..goals.size {
-    rows_of_rule(rows + later, rule)
-      == if rule == at { rows.size } else { rows_of_rule(later, rule) }
-  }
 }
 
 spec fn is_goal_for(goal: Goal, rule: Rule, widths: [Width]) -> Bool {

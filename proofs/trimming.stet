@@ -115,10 +115,6 @@ spec fn can_spare_hidden_rows(start: Int, rows: [Row], tags: [Tag], goals: [Goal
   }
 }
 
-proof fn empty_draft_can_spare_them(tags: [Tag], goals: [Goal]) {
-  claim can_spare_hidden_rows(goals.size, [], tags, goals)
-}
-
 proof fn hidden_rows_stay_spare(rows: [Row], later: [Row], at: Int, tags: [Tag], goals: [Goal]) {
   require 0 <= at < goals.size and can_spare_hidden_rows(at + 1, later, tags, goals)
   require are_valid(rows, goals[at].sets.size, tags) and is_short_for(rows.size, goals[at])
@@ -142,7 +138,6 @@ proof fn hidden_rows_stay_spare(rows: [Row], later: [Row], at: Int, tags: [Tag],
       are_rows_from(at, shown(rows + later, report), tags, goals, report, widths)
     }
   } by {
-    prove goals[at].is_inside(whole_fields(widths))
     prove whole_fields(widths).size == widths.size
     rows_go_in_front(rows, later, at, tags, goals, report, widths)
   }
