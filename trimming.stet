@@ -166,6 +166,14 @@ pub fn compile_trimmed(
   proof report_is_true(report, goals, rules, widths)
   if rows.size > max_entries { fail TooManyEntries { max_entries } }
 
+  // The rows are all needed and give the rules' outcomes, so the same goes for the entries.
+  prove are_all_needed(rows, tags) and every key: List<u64> {
+    if key_fits(key, widths) {
+      (decide(rows, tags, key, none) else default_outcome)
+        == outcome_by_rules(rules, key, default_outcome)
+    }
+  }
+
   proof needed_rows_avoid_default(rows, tags, goals, default_outcome)
   Trimmed { table: table_of(rows, tags, goals, rules, widths, default_outcome), report }
 }
